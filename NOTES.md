@@ -1,0 +1,24 @@
+# Notes
+
+## Open questions
+1. **What is a stage's agreed minimum a minimum of?** It's taken to be the level of the stage's
+   loudest speaker, at one metre. A reduction turns all of the stage's speakers down alike, so a
+   quieter one may end up below that number.
+2. **May a reduction cover only part of the day?** It doesn't: a stage gets one reduction for all
+   of its hours. To get one for the evening and another for the night, enter it as two stages.
+3. **Is a limit on the level at each moment, or on an average?** At each moment, which is stricter.
+4. **Which wins, a limit or sparing the stages that add little?** If some plan meets every limit,
+   the limits win. If none does, a building is only brought to within 0.1 dB of the quietest that
+   it could be. So a limit that could be met by less than 0.1 dB, with every stage at its minimum,
+   may then be listed as a remaining excess. Otherwise stages that are kilometres away, and can't
+   be heard there, would be turned down for it.
+
+## Rules that must always hold
+1. No stage is turned below its agreed minimum, and every reduction is whole decibels.
+2. No excess is hidden: at every minute of the day, each building meets each of its limits, or
+   the report lists it.
+3. Every level is within a tenth of a decibel of a plain calculation over all the speakers.
+4. If some plan meets every limit, the proposed one does.
+5. No stage turns down for nothing: giving any stage one decibel back would break a limit, or
+   make worse an excess that can't be cured.
+6. A mistake in the input is refused with its file and line, and never left out of the sum.
