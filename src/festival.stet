@@ -1,0 +1,57 @@
+// What the monitors enter: the stages and their speakers, the buildings, and the limits.
+import ./hours { Hours, Minute }
+
+// Air can't carry a louder sound than this.
+pub const max_decibels = 194
+
+pub type Decibels = Decimal(2)
+pub type Level = Decibels where 0 <= it <= max_decibels
+
+// The whole decibels by which all of a stage's speakers are turned down.
+pub type Cut = Int where 0 <= it <= max_decibels
+
+// Metres on a flat map. The range has room for any UTM coordinate.
+pub type Coordinate = F64 where -10_000_000.0 <= it <= 10_000_000.0
+
+// Degrees clockwise from north.
+pub type Bearing = F64 where 0.0 <= it <= 360.0
+
+pub data Position { east: Coordinate, north: Coordinate }
+
+// `level` is measured one metre in front. With no direction, a speaker is equally loud all round.
+pub data Speaker { position: Position, direction: Bearing?, level: Level, hours: Hours }
+
+pub data Stage { name: Text, minimum: Level, speakers: List<Speaker> } where speakers.size > 0
+
+pub type Kind = home | school | hospital
+pub data Building { name: Text, kind: Kind, position: Position }
+pub data Limit { kind: Kind, hours: Hours, level: Level }
+pub data Festival { stages: List<Stage>, buildings: List<Building>, limits: List<Limit> }
+
+// A stage's level is that of its loudest speaker.
+pub fn Stage.level(self) -> Level {
+  claim every speaker in @speakers { speaker.level <= result }
+  claim any speaker in @speakers { speaker.level == result }
+
+  var loudest = @speakers[0].level
+  for speaker in @speakers { loudest = max(loudest, speaker.level) }
+  loudest
+}
+
+// Whether the stage is left alone, or still has a speaker at or above its agreed minimum.
+pub spec fn Stage.allows(self, cut: Int) -> Bool {
+  cut == 0 or any speaker in @speakers { speaker.level.units - 100 * cut >= @minimum.units }
+}
+
+// The deepest cut that may be asked of this stage.
+pub fn Stage.max_cut(self) -> Cut {
+  claim every cut in 0..=result { @allows(cut) }
+  claim not @allows(result + 1)
+
+  level = @level()
+  if level < @minimum { 0 } else { (level - @minimum).to_int(:down) }
+}
+
+pub fn Limit.applies(self, kind: Kind, minute: Minute) -> Bool {
+  @kind == kind and @hours.covers(minute)
+}
