@@ -22,3 +22,12 @@
 5. No stage turns down for nothing: giving any stage one decibel back would break a limit, or
    make worse an excess that can't be cured.
 6. A mistake in the input is refused with its file and line, and never left out of the sum.
+
+## Other rules
+- Names are matched exactly, apart from the spaces around them. A stage or a building that's listed
+  twice is refused, since the report couldn't tell the two apart.
+- A stage with no speakers is refused, and so is a building whose kind has no limit at all. Either
+  is more likely a lost row than a choice.
+- Hours that start and end at the same time are refused. All day is 00:00 to 24:00.
+- A stage that's planned at or below its minimum is left alone.
+- Columns may come in any order and any case. Other columns and blank rows are ignored.

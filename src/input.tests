@@ -1,0 +1,86 @@
+fn valid() -> Sheets {
+  Sheets {
+    stages: "stage,minimum_db\nA,90\n",
+    speakers: "stage,east,north,direction,level_db,from,to\nA,1.5,-2,90,100.25,18:00,01:00\n",
+    buildings: "building,kind,east,north\nB,home,10,20\n",
+    limits: "kind,from,to,limit_db\nhome,00:00,24:00,55\n",
+  }
+}
+
+fn mistake_in(sheets: Sheets) -> Text {
+  _ = parse(sheets) catch mistake { return "{mistake}" }
+  "no mistake"
+}
+
+// Adds a row to one of the valid files, as its line 3, and returns what's said to be wrong.
+fn refusal(sheet: Sheet, row: Str) -> Text {
+  var sheets = valid()
+  match sheet {
+    :stages => sheets.stages.add(row)
+    :speakers => sheets.speakers.add(row)
+    :buildings => sheets.buildings.add(row)
+    :limits => sheets.limits.add(row)
+  }
+
+  mistake = mistake_in(sheets)
+  mistake.strip_prefix("{sheet.name}.csv, line 3: ") else panic("got: {mistake}")
+}
+
+test "every column reaches its field" {
+  speaker = Speaker {
+    position: Position { east: 1.5, north: -2.0 },
+    direction: 90.0,
+    level: 100.25,
+    hours: Hours { from: 1080, to: 60 },
+  }
+
+  expect parse(valid()) == Festival {
+    stages: [Stage { name: "A", minimum: 90, speakers: [speaker] }],
+    buildings: [
+      Building { name: "B", kind: :home, position: Position { east: 10.0, north: 20.0 } },
+    ],
+    limits: [Limit { kind: :home, hours: Hours { from: 0, to: 1440 }, level: 55 }],
+  }
+}
+
+test "a spreadsheet's habits make no difference" {
+  buildings = "\u{feff}North, East ,Kind,Building,Ward\r\n,,,,\r\n20, 10 ,home,\"B\",G\r\n\r\n"
+  expect parse(Sheets { ..valid(), buildings }) == parse(valid())
+}
+
+test "a speaker may have no direction, and may start at 24:00" {
+  speakers = valid().speakers + "A,0,0,,80,24:00,02:00\n"
+  added = parse(Sheets { ..valid(), speakers }).stages[0].speakers[1]
+  expect added.direction is none and added.hours == Hours { from: 0, to: 120 }
+}
+
+test "names have to be unique, and to match between the files" {
+  expect refusal(:stages, "A,80") == `"A" is listed twice`
+  expect refusal(:stages, "Z,80") == `"Z" has no speakers`
+  expect refusal(:speakers, "a,0,0,,80,18:00,22:00") == `"a" isn't in stages.csv`
+  expect refusal(:buildings, "B,home,0,0") == `"B" is listed twice`
+  expect refusal(:buildings, "C,school,0,0") == "limits.csv has no limit for a school"
+}
+
+test "hours have to be on the clock, and to have a length" {
+  expect refusal(:limits, "home,6pm,22:00,55") == `"from" must be a time from 00:00 to 24:00`
+  expect refusal(:limits, "home,18:00,25:00,55") == `"to" must be a time from 00:00 to 24:00`
+  expect refusal(:limits, "home,06:00,06:00,55").starts_with("it starts and ends at the same time")
+}
+
+test "a cell that doesn't fit its column is refused" {
+  expect refusal(:stages, " ,80") == `"stage" can't be blank`
+  expect refusal(:speakers, "A,0,0,,194.01,18:00,22:00") == `"level_db" must be 0 to 194`
+  expect refusal(:speakers, "A,0,0,361,80,18:00,22:00") == `"direction" must be 0.0 to 360.0`
+  expect refusal(:speakers, "A,nan,0,,80,18:00,22:00").starts_with(`"east" must be -1`)
+  expect refusal(:buildings, "C,home,0,1e8").starts_with(`"north" must be -1`)
+  expect refusal(:buildings, "C,shop,0,0")
+    == `"kind" must be one of the allowed values (home, school, hospital)`
+  expect refusal(:buildings, "C,home,0") == "a row has a different number of cells than the header"
+  expect refusal(:limits, "home,06:00,22:00,").starts_with(`"limit_db" is empty`)
+}
+
+test "a file without its header is refused" {
+  expect mistake_in(Sheets { ..valid(), buildings: each("", "B,home,10,20\n") })
+    == `buildings.csv, line 1: no column is named "building"`
+}
