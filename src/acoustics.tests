@@ -1,0 +1,65 @@
+import random
+import ./festival { Bearing }
+import ./hours { Hours }
+import ./plain
+
+const all_day = Hours { from: 0, to: 1440 }
+
+fn at(east: F64, north: F64) -> Position { Position { east, north } }
+
+fn loud(position: Position, direction: Bearing?) -> Speaker {
+  Speaker { position, direction, level: 100, hours: all_day }
+}
+
+fn level_at(speaker: Speaker, place: Position) -> F64 {
+  decibels_of(F64(Tile([place]).hear([Emitter(speaker)], [1])[0][0]))
+}
+
+test "a level falls by 20 dB with ten times the distance, and by 5 dB for each km of air" {
+  speaker = loud(at(0.0, 0.0), none)
+  expect level_at(speaker, at(10.0, 0.0)).to_fixed(2) == "79.95"
+  expect level_at(speaker, at(-600.0, 800.0)).to_fixed(2) == "35.00"
+  expect level_at(speaker, at(0.0, 100_000.0)).to_fixed(2) == "-100.00"
+}
+
+test "nothing is louder than it is at one metre" {
+  expect level_at(loud(at(5.0, 5.0), none), at(5.0, each(5.0, 5.5, 6.0))).to_fixed(1) == "100.0"
+}
+
+test "a speaker that points east is 5 dB quieter to the north, and 10 dB to the west" {
+  speaker = loud(at(0.0, 0.0), 90.0)
+  expect level_at(speaker, at(1000.0, 0.0)).to_fixed(1) == "35.0"
+  expect level_at(speaker, at(0.0, 1000.0)).to_fixed(1) == "30.1"
+  expect level_at(speaker, at(-1000.0, 0.0)).to_fixed(1) == "25.0"
+}
+
+test "two equal speakers in a group are 3 dB louder than one" {
+  emitter = Emitter(loud(at(0.0, 0.0), none))
+  heard = Tile([at(1000.0, 0.0)]).hear([emitter, emitter, emitter], [1, 3])
+  expect heard.map(row => decibels_of(F64(row[0])).to_fixed(1)) == ["35.0", "38.0"]
+}
+
+test "the farthest corners of the map, at the lowest and highest levels" {
+  speaker = Speaker { ..loud(at(-1e7, -1e7), 225.0), level: each(0, 194) }
+  place = each(at(1e7, 1e7), at(-1e7, -1e7))
+  expect level_at(speaker, place).is_near(plain.speaker_level(speaker, place), 0.002)
+}
+
+test "every lane matches the plain calculation, from a centimetre to 1,000 km" (
+  seed: u32,
+  level: Level,
+  direction: Bearing?,
+) {
+  var rng = random.new(seed)
+  position = at(9e6 * rng.float(), -9e6 * rng.float())
+  speaker = Speaker { position, direction, level, hours: all_day }
+  places = List.filled_by(lanes, _ => {
+    (metres, angle) = (F64(10).pow(8.0 * rng.float() - 2.0), 7.0 * rng.float())
+    at(position.east + metres * angle.sin(), position.north + metres * angle.cos())
+  })
+
+  heard = Tile(places).hear([Emitter(speaker)], [1])[0]
+  for lane, place in places {
+    expect decibels_of(F64(heard[lane])).is_near(plain.speaker_level(speaker, place), 0.002)
+  }
+}
