@@ -1,6 +1,7 @@
 // The plain calculation that the tests compare with. It's written from README.md, in decibels and
 // angles, and shares no code with the program.
-import ./festival { Level, Position, Speaker }
+import ./festival { Cut, Festival, Level, Position, Speaker, Stage }
+import ./hours { Hours }
 
 pub fn number(level: Level) -> F64 { F64(level.units) / 100.0 }
 
@@ -14,4 +15,28 @@ pub fn speaker_level(speaker: Speaker, place: Position) -> F64 {
   direction = speaker.direction else return on_axis
   cosine = (east.atan2(north) - direction.to_radians()).cos() * min(metres, 1.0)
   on_axis + 10.0 * (0.1 + 0.9 * ((1.0 + cosine) / 2.0).powi(2)).log10()
+}
+
+// In energy, where 0 dB is 1.
+pub fn stage_energy(stage: Stage, cut: Cut, place: Position, minute: Int) -> F64 {
+  var energy = 0.0
+  for speaker in stage.speakers {
+    if is_during(minute, speaker.hours) {
+      energy += F64(10).pow((speaker_level(speaker, place) - F64(cut)) / 10.0)
+    }
+  }
+
+  energy
+}
+
+// This is minus infinity when nothing is playing.
+pub fn level(festival: Festival, cuts: [Cut], place: Position, minute: Int) -> F64 {
+  var energy = 0.0
+  for index, stage in festival.stages { energy += stage_energy(stage, cuts[index], place, minute) }
+  10.0 * energy.log10()
+}
+
+pub fn is_during(minute: Int, hours: Hours) -> Bool {
+  end = if hours.to > hours.from { hours.to } else { hours.to + 1440 }
+  hours.from <= minute < end or hours.from <= minute + 1440 < end
 }

@@ -1,0 +1,134 @@
+// Adds up all of a festival's speakers at many places, for every slot of the day.
+//
+// The costly part, a term for each speaker and place, is done once for all slots and all cuts.
+// It gives an energy for each group of speakers that share a stage and their hours. `mix` then
+// weighs and adds the groups.
+import parallel
+import ./acoustics { Emitter, Row, Tile, lanes }
+import ./festival { Cut, Festival, Position, Speaker, max_decibels }
+import ./hours { Hours, Minute, slot_starts }
+
+// A group is added up in F32s, whose rounding would show in a very long sum.
+const max_group_size = 256
+
+const gains = List.filled_by(max_decibels + 1, cut => F64(10).pow(F64(-cut) / 10.0))
+
+// The share of a stage's energy that's left after a cut.
+pub fn gain(cut: Cut) -> F64 { gains[cut] }
+
+// An energy for each place in a tile.
+pub type Totals = [F64; lanes]
+
+// The groups from `first_group` up to `end_group`, which all play for the same hours.
+type Shift { hours: Hours, first_group: Size, end_group: Size, nodes: List<Size> }
+
+pub type Soundscape {
+  pub readonly slot_starts: List<Minute>,
+  stage_count: Size,
+  shifts: List<Shift> = [],
+  emitters: List<Emitter> = [],
+  group_ends: List<Size> = [],
+  group_stages: List<Size> = [],
+}
+
+// What each group brings, as planned, to `count` places from number `first` on.
+pub type Heard { pub readonly first: Size, pub readonly count: Size, groups: List<Row> }
+
+pub fn Soundscape.new(festival: Festival) -> Soundscape {
+  var by_hours = Map<Hours, Map<Size, List<Speaker>>>()
+  for index, stage in festival.stages {
+    for speaker in stage.speakers {
+      by_hours.get_or_insert(speaker.hours, Map()).get_or_insert(index, []).push(speaker)
+    }
+  }
+
+  starts = slot_starts(by_hours.keys() + festival.limits.map(limit => limit.hours))
+  var soundscape = Soundscape { slot_starts: starts, stage_count: festival.stages.size }
+  for hours, by_stage in by_hours { soundscape.add_shift(hours, by_stage) }
+  soundscape
+}
+
+fn Soundscape.add_shift(edit self, hours: Hours, by_stage: Map<Size, List<Speaker>>) {
+  first_group = @group_ends.size
+  for stage, speakers in by_stage {
+    for group in speakers.chunks(max_group_size) {
+      for speaker in group { @emitters.push(Emitter(speaker)) }
+      @group_ends.push(@emitters.size)
+      @group_stages.push(stage)
+    }
+  }
+
+  nodes = covering_nodes(hours, @slot_starts)
+  @shifts.push(Shift { hours, first_group, end_group: @group_ends.size, nodes })
+}
+
+// The slots are the leaves of a binary tree, in which node n has the children 2n and 2n + 1. So a
+// shift is added to a few nodes, and not to each of up to 1,440 slots. A running total would be
+// simpler, but subtracting a loud stage when it stops would round away the quiet ones.
+fn covering_nodes(hours: Hours, starts: [Minute]) -> List<Size> {
+  var is_covered = List.filled(starts.size, false) + starts.map(start => hours.covers(start))
+  for node in reverse 1..starts.size {
+    is_covered[node] = is_covered[2 * node] and is_covered[2 * node + 1]
+  }
+
+  var nodes = List<Size>()
+  for node in 1..is_covered.size {
+    if is_covered[node] and not is_covered[node / 2] { nodes.push(node) }
+  }
+
+  nodes
+}
+
+// Listens at every place, a tile at a time on all cores, and joins what `report` makes of each.
+pub fn Soundscape.survey<T: Owned>(
+  self,
+  places: [Position],
+  report: pure fn(Heard) -> List<T>,
+) -> List<T> {
+  reports = parallel.filled_by(places.size.ceil_div(lanes), index => {
+    first = index * lanes
+    tile = places[first..].first_items(lanes)
+    report(Heard { first, count: tile.size, groups: Tile(tile).hear(@emitters, @group_ends) })
+  })
+
+  var all = List<T>()
+  for part in take reports { all.append(part) }
+  all
+}
+
+// Returns the total energy in each slot, once each stage has been turned down by its cut.
+pub simd fn Soundscape.mix(self, heard: Heard, cuts: [Cut]) -> List<Totals> {
+  slot_count = @slot_starts.size
+  var tree = List.filled(2 * slot_count, [0.0; lanes])
+  for shift in @shifts {
+    var sum = [0.0; lanes]
+    for group in shift.first_group..shift.end_group {
+      (energy, share) = (heard.groups[group], gain(cuts[@group_stages[group]]))
+      for k in 0..lanes { sum[k] += F64(energy[k]) * share }
+    }
+
+    for node in shift.nodes {
+      for k in 0..lanes { tree[node][k] += sum[k] }
+    }
+  }
+
+  for node in 2..tree.size {
+    parent = tree[node / 2]
+    for k in 0..lanes { tree[node][k] += parent[k] }
+  }
+
+  tree.split_off(slot_count)
+}
+
+// Returns the energy that each stage brings, as planned, to one place in one slot.
+pub fn Soundscape.by_stage(self, heard: Heard, lane: Size, slot: Size) -> List<F64> {
+  var energies = List.filled(@stage_count, 0.0)
+  for shift in @shifts {
+    if not shift.hours.covers(@slot_starts[slot]) { continue }
+    for group in shift.first_group..shift.end_group {
+      energies[@group_stages[group]] += F64(heard.groups[group][lane])
+    }
+  }
+
+  energies
+}

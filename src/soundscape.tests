@@ -1,0 +1,61 @@
+import ./acoustics { decibels_of }
+import ./plain
+import ./samples { around_home, east, stage }
+
+// Returns the level in each slot, for each building.
+fn levels(festival: Festival, cuts: [Cut]) -> List<List<F64>> {
+  soundscape = Soundscape(festival)
+  soundscape.survey(festival.buildings.map(building => building.position), heard => {
+    totals = soundscape.mix(heard, cuts)
+    List.filled_by(heard.count, lane => totals.map(total => decibels_of(total[lane])))
+  })
+}
+
+fn expect_plain_levels(festival: Festival, cuts: [Cut], minutes: [Minute]) {
+  (starts, found) = (Soundscape(festival).slot_starts, levels(festival, cuts))
+  expect found.size == festival.buildings.size
+  for index, building in festival.buildings {
+    for minute in minutes {
+      level = found[index][starts.count(start => start <= minute) - 1]
+      expected = plain.level(festival, cuts, building.position, minute)
+      expect level == expected or level.is_near(expected, 0.002)
+    }
+  }
+}
+
+test "every building's level matches the plain calculation" (seed: u32, cuts: [Cut; 6]) {
+  expect_plain_levels(samples.random_festival(seed), cuts, samples.changes + [359, 1319, 1438])
+}
+
+test "each stage's part matches the plain calculation" (seed: u32) {
+  festival = samples.random_festival(seed)
+  (soundscape, place) = (Soundscape(festival), festival.buildings[0].position)
+  for slot, minute in soundscape.slot_starts {
+    parts = soundscape.survey([east(0.0), place], heard => soundscape.by_stage(heard, 1, slot))
+    for index, each_stage in festival.stages {
+      expected = plain.stage_energy(each_stage, 0, place, minute)
+      expect parts[index].is_near(expected, expected * 1e-4)
+    }
+  }
+}
+
+test "a quiet stage isn't lost when a very loud one stops" {
+  loud = stage(east(0.0), 194, 0, Hours { from: 0, to: 600 })
+  expect_plain_levels(around_home([loud, stage(east(1000.0), 60, 0)], 55), [0, 0], [599, 600])
+}
+
+test "every minute may be a slot of its own" {
+  stages = List.filled_by(720, i => {
+    stage(east(F64(i)), 100, 0, Hours { from: 2 * i, to: (2 * i + 301) % 1440 })
+  })
+
+  festival = around_home(stages, 55)
+  expect Soundscape(festival).slot_starts.size == 1440
+  expect_plain_levels(festival, List.filled(720, 0), List.filled_by(131, i => 11 * i))
+}
+
+test "a stage may have more speakers than fit in a group" {
+  var large = stage(east(10.0), 100, 0)
+  large.speakers = List.filled(3 * max_group_size + 1, large.speakers[0])
+  expect_plain_levels(around_home([large], 55), [0], [0])
+}
