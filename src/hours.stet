@@ -33,16 +33,20 @@ pub fn parse_clock(text: Str) -> ClockTime? {
   ClockTime.of(hour * 60 + minute)
 }
 
-// Splits the day into slots in which nothing starts or stops, so that a sum for a slot's first
-// minute holds for all of it. Returns each slot's first minute. It ends where the next one starts.
-pub fn slot_starts(all: [Hours]) -> List<Minute> {
-  // The slots are in order, and fill the day.
-  claim result.size > 0 and result[0] == 0
-  claim every slot in 1..result.size { result[slot - 1] < result[slot] }
+// A day that's split into slots. Each slot ends where the next one starts.
+pub type Slots { pub readonly starts: List<Minute> }
+  claim @starts.size > 0 and @starts[0] == 0
+  claim every later in 0..@starts.size {
+    every earlier in 0..later { @starts[earlier] < @starts[later] }
+  }
 
-  // Whatever starts or stops does so at the start of a slot.
+// Makes slots in which none of these hours start or stop, so that a sum for a slot's first minute
+// holds for all of it.
+pub fn Slots.new(all: [Hours]) -> Slots {
   claim every minute in 1..minutes_per_day {
-    if any hours in all { hours.covers(minute) != hours.covers(minute - 1) } { result.has(minute) }
+    if any hours in all { hours.covers(minute) != hours.covers(minute - 1) } {
+      result.starts.has(minute)
+    }
   }
 
   var is_edge = [false; minutes_per_day + 1]
@@ -62,5 +66,64 @@ pub fn slot_starts(all: [Hours]) -> List<Minute> {
     if is_edge[minute] { starts.push(minute) }
   }
 
-  starts
+  Slots { starts }
+}
+
+// When a slot starts, or the end of the day for the one after the last.
+pub fn Slots.boundary(self, slot: Size) -> ClockTime {
+  if slot < @starts.size { @starts[slot] } else { minutes_per_day }
+}
+
+pub spec fn is_covered(spans: [Hours], minute: Minute) -> Bool {
+  any span in spans { span.covers(minute) }
+}
+
+// Returns the hours that the chosen slots fill, with neighbours joined, even across midnight.
+pub fn Slots.hours_of(self, is_chosen: [Bool]) -> List<Hours> {
+  require is_chosen.size == @starts.size
+  claim every slot, start in @starts {
+    every minute in start..@boundary(slot + 1) { is_covered(result, minute) == is_chosen[slot] }
+  }
+
+  var spans = List<Hours>()
+  for slot, start in @starts {
+    invariant every span in spans { span.from < span.to <= @boundary(slot) }
+    invariant every done in 0..slot {
+      every minute in @starts[done]..@boundary(done + 1) {
+        is_covered(spans, minute) == is_chosen[done]
+      }
+    }
+
+    if is_chosen[slot] {
+      add_span(edit spans, Hours { from: start, to: @boundary(slot + 1) })
+    }
+  }
+
+  join_at_midnight(edit spans)
+  spans
+}
+
+fn add_span(edit spans: List<Hours>, span: Hours) {
+  proved require span.from < span.to
+  proved require every earlier in spans { earlier.from < earlier.to <= span.from }
+  claim every each in spans { each.from < each.to <= span.to }
+  claim every minute: Minute {
+    is_covered(spans, minute) == (is_covered(old spans, minute) or span.covers(minute))
+  }
+
+  if spans.last() is some(last) and last.to == span.from {
+    spans[spans.size - 1] = Hours { from: last.from, to: span.to }
+  } else {
+    spans.push(span)
+  }
+}
+
+fn join_at_midnight(edit spans: List<Hours>) {
+  claim every minute: Minute { is_covered(spans, minute) == is_covered(old spans, minute) }
+
+  [morning, .., evening] = spans else return
+  if morning.from == 0 and evening.to == minutes_per_day and 0 < morning.to < evening.from {
+    spans[spans.size - 1] = Hours { from: evening.from, to: morning.to }
+    _ = spans.remove(0)
+  }
 }

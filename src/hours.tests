@@ -28,5 +28,22 @@ test "hours may end at midnight, however it's written" {
   expect late.covers(1439) and not late.covers(0)
 }
 
-expect slot_starts([]) == [0]
-expect slot_starts([Hours { from: 1320, to: 360 }, Hours { from: 360, to: 1440 }]) == [0, 360, 1320]
+expect Slots([]).starts == [0]
+
+fn four_slots() -> Slots {
+  Slots([Hours { from: 1320, to: 360 }, Hours { from: 720, to: 1440 }])
+}
+
+expect four_slots().starts == [0, 360, 720, 1320]
+
+fn spans_text(is_chosen: [Bool]) -> Text {
+  four_slots().hours_of(is_chosen).map(span => "{span}").join(" ")
+}
+
+test "chosen slots are joined where they touch" {
+  expect spans_text([false, false, false, false]) == ""
+  expect spans_text([false, true, true, false]) == "06:00-22:00"
+  expect spans_text([true, false, true, false]) == "00:00-06:00 12:00-22:00"
+  expect spans_text([true, false, true, true]) == "12:00-06:00"
+  expect spans_text([true, true, true, true]) == "00:00-24:00"
+}

@@ -6,7 +6,7 @@
 import parallel
 import ./acoustics { Emitter, Row, Tile, lanes }
 import ./festival { Cut, Festival, Position, Speaker, max_decibels }
-import ./hours { Hours, Minute, slot_starts }
+import ./hours { Hours, Minute, Slots }
 
 // A group is added up in F32s, whose rounding would show in a very long sum.
 const max_group_size = 256
@@ -23,7 +23,7 @@ pub type Totals = [F64; lanes]
 type Shift { hours: Hours, first_group: Size, end_group: Size, nodes: List<Size> }
 
 pub type Soundscape {
-  pub readonly slot_starts: List<Minute>,
+  pub readonly slots: Slots,
   stage_count: Size,
   shifts: List<Shift> = [],
   emitters: List<Emitter> = [],
@@ -42,8 +42,8 @@ pub fn Soundscape.new(festival: Festival) -> Soundscape {
     }
   }
 
-  starts = slot_starts(by_hours.keys() + festival.limits.map(limit => limit.hours))
-  var soundscape = Soundscape { slot_starts: starts, stage_count: festival.stages.size }
+  slots = Slots(by_hours.keys() + festival.limits.map(limit => limit.hours))
+  var soundscape = Soundscape { slots, stage_count: festival.stages.size }
   for hours, by_stage in by_hours { soundscape.add_shift(hours, by_stage) }
   soundscape
 }
@@ -58,7 +58,7 @@ fn Soundscape.add_shift(edit self, hours: Hours, by_stage: Map<Size, List<Speake
     }
   }
 
-  nodes = covering_nodes(hours, @slot_starts)
+  nodes = covering_nodes(hours, @slots.starts)
   @shifts.push(Shift { hours, first_group, end_group: @group_ends.size, nodes })
 }
 
@@ -98,7 +98,7 @@ pub fn Soundscape.survey<T: Owned>(
 
 // Returns the total energy in each slot, once each stage has been turned down by its cut.
 pub simd fn Soundscape.mix(self, heard: Heard, cuts: [Cut]) -> List<Totals> {
-  slot_count = @slot_starts.size
+  slot_count = @slots.starts.size
   var tree = List.filled(2 * slot_count, [0.0; lanes])
   for shift in @shifts {
     var sum = [0.0; lanes]
@@ -124,7 +124,7 @@ pub simd fn Soundscape.mix(self, heard: Heard, cuts: [Cut]) -> List<Totals> {
 pub fn Soundscape.by_stage(self, heard: Heard, lane: Size, slot: Size) -> List<F64> {
   var energies = List.filled(@stage_count, 0.0)
   for shift in @shifts {
-    if not shift.hours.covers(@slot_starts[slot]) { continue }
+    if not shift.hours.covers(@slots.starts[slot]) { continue }
     for group in shift.first_group..shift.end_group {
       energies[@group_stages[group]] += F64(heard.groups[group][lane])
     }

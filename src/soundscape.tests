@@ -12,7 +12,7 @@ fn levels(festival: Festival, cuts: [Cut]) -> List<List<F64>> {
 }
 
 fn expect_plain_levels(festival: Festival, cuts: [Cut], minutes: [Minute]) {
-  (starts, found) = (Soundscape(festival).slot_starts, levels(festival, cuts))
+  (starts, found) = (Soundscape(festival).slots.starts, levels(festival, cuts))
   expect found.size == festival.buildings.size
   for index, building in festival.buildings {
     for minute in minutes {
@@ -30,7 +30,7 @@ test "every building's level matches the plain calculation" (seed: u32, cuts: [C
 test "each stage's part matches the plain calculation" (seed: u32) {
   festival = samples.random_festival(seed)
   (soundscape, place) = (Soundscape(festival), festival.buildings[0].position)
-  for slot, minute in soundscape.slot_starts {
+  for slot, minute in soundscape.slots.starts {
     parts = soundscape.survey([east(0.0), place], heard => soundscape.by_stage(heard, 1, slot))
     for index, each_stage in festival.stages {
       expected = plain.stage_energy(each_stage, 0, place, minute)
@@ -50,7 +50,7 @@ test "every minute may be a slot of its own" {
   })
 
   festival = around_home(stages, 55)
-  expect Soundscape(festival).slot_starts.size == 1440
+  expect Soundscape(festival).slots.starts.size == 1440
   expect_plain_levels(festival, List.filled(720, 0), List.filled_by(131, i => 11 * i))
 }
 
