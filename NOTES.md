@@ -31,3 +31,7 @@
 - Hours that start and end at the same time are refused. All day is 00:00 to 24:00.
 - A stage that's planned at or below its minimum is left alone.
 - Columns may come in any order and any case. Other columns and blank rows are ignored.
+- A level that equals its limit meets it. To allow for rounding, so does one up to 0.001 dB above.
+- Limits may overlap, and each is checked and listed separately. Outside its hours, a limit asks
+  nothing.
+- An excess names its loudest stage, and up to two more that each bring at least 5% of the energy.

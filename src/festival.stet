@@ -1,5 +1,5 @@
 // What the monitors enter: the stages and their speakers, the buildings, and the limits.
-import ./hours { Hours, Minute }
+import ./hours { Hours }
 
 // Air can't carry a louder sound than this.
 pub const max_decibels = 194
@@ -50,8 +50,4 @@ pub fn Stage.max_cut(self) -> Cut {
 
   level = @level()
   if level < @minimum { 0 } else { (level - @minimum).to_int(:down) }
-}
-
-pub fn Limit.applies(self, kind: Kind, minute: Minute) -> Bool {
-  @kind == kind and @hours.covers(minute)
 }
