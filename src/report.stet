@@ -1,0 +1,73 @@
+// Writes the results for a person to read.
+import unicode { Align }
+import ./excess { Excess }
+import ./festival { Festival, Level }
+import ./hours { clock_text }
+
+pub fn write(festival: Festival, predicted: [Excess]) -> Text {
+  [summary(festival, predicted), excess_section("Predicted excesses", festival, predicted)].join(
+    "\n"
+  )
+}
+
+fn summary(festival: Festival, predicted: [Excess]) -> Text {
+  speakers = festival.stages.sum(stage => stage.speakers.size).with_noun("speaker", "speakers")
+  stages = festival.stages.size.with_noun("stage", "stages")
+  buildings = festival.buildings.size.with_noun("building", "buildings")
+  "Checked {speakers} on {stages} at {buildings}.\nAs planned, {verdict(predicted)}.\n"
+}
+
+fn verdict(excesses: [Excess]) -> Text {
+  if excesses.is_empty() { return "every limit is met" }
+  buildings = Set.of(excesses.map(excess => excess.building))
+  "{buildings.size.with_noun("building is", "buildings are")} over a limit"
+}
+
+const excess_columns: List<(Text, Align)> = [
+  ("Building", :left),
+  ("Kind", :left),
+  ("Hours over", :left),
+  ("Loudest", :left),
+  ("Level", :right),
+  ("Limit", :right),
+  ("Over", :right),
+  ("Main contributors", :left),
+]
+
+// The largest excess comes first.
+fn excess_section(title: Str, festival: Festival, excesses: [Excess]) -> Text {
+  var order = List.filled_by(excesses.size, index => index)
+  order.sort_by(index => -over_by(festival, excesses[index]))
+  section(title, excess_columns, order.map(index => excess_row(festival, excesses[index])))
+}
+
+fn over_by(festival: Festival, excess: Excess) -> F64 {
+  excess.level - F64(festival.limits[excess.limit].level.units) / 100.0
+}
+
+fn excess_row(festival: Festival, excess: Excess) -> List<Text> {
+  building = festival.buildings[excess.building]
+  over = over_by(festival, excess).to_fixed(1)
+  contributors = excess.contributors.map(each => {
+    "{festival.stages[each.stage].name} {(100.0 * each.share).to_fixed(0)}%"
+  })
+
+  [
+    building.name,
+    building.kind.name,
+    excess.hours.map(span => "{span}").join(","),
+    clock_text(excess.loudest_at),
+    excess.level.to_fixed(1),
+    level_text(festival.limits[excess.limit].level),
+    if over == "0.0" { "<0.1" } else { over },
+    contributors.join(", "),
+  ]
+}
+
+fn level_text(level: Level) -> Text { level.text().without_trailing_zeros() }
+
+fn section(title: Str, columns: [(Text, Align)], take rows: List<List<Text>>) -> Text {
+  if rows.is_empty() { return "{title}: none\n" }
+  rows.insert(0, columns.map(((heading, _)) => heading))
+  "{title}, in dB:\n{unicode.format_table(rows, columns.map(((_, align)) => align))}"
+}

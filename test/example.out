@@ -1,0 +1,10 @@
+Checked 6 speakers on 4 stages at 5 buildings.
+As planned, 3 buildings are over a limit.
+
+Predicted excesses, in dB:
+Building        Kind      Hours over   Loudest  Level  Limit  Over  Main contributors
+Tejukaya Chawl  home      22:00-23:00  22:00     64.3     45  19.3  Ganesh Galli 100%
+Ward Hospital   hospital  22:00-23:00  22:00     55.0     40  15.0  Ganesh Galli 100%
+Sai Sadan       home      10:00-22:00  19:00     68.9     55  13.9  Parel Naka 97%
+Tejukaya Chawl  home      18:00-22:00  19:00     68.6     55  13.6  Lalbaug 58%, Ganesh Galli 42%
+Ward Hospital   hospital  18:00-22:00  19:00     61.7     50  11.7  Lalbaug 69%, Ganesh Galli 25%, Parel Naka 6%
