@@ -1,0 +1,67 @@
+import random
+
+fn balanced(max_cuts: List<Cut>, budgets: [(List<F64>, F64)]) -> Faders {
+  var faders = Faders(max_cuts)
+  for (energies, budget) in budgets {
+    faders.add_budget(energies, budget)
+    faders.balance()
+  }
+
+  faders
+}
+
+test "nothing is cut when everything fits" {
+  expect balanced([50, 50], [([40.0, 50.0], 100.0)]).cuts == [0, 0]
+}
+
+test "the loud stage is cut, and the quiet ones are spared" {
+  expect balanced([50, 50, 50], [([1.0, 1000.0, 10.0], 100.0)]).cuts == [0, 11, 0]
+}
+
+test "equal stages share the cut, to within a decibel" {
+  expect balanced([50, 50, 50], [([100.0, 100.0, 100.0], 100.0)]).cuts == [5, 5, 5]
+  expect balanced([50, 50, 50], [([100.0, 100.0, 100.0], 110.0)]).cuts == [5, 5, 4]
+}
+
+test "a stage that's at its minimum leaves the rest to the others" {
+  expect balanced([0, 50], [([1000.0, 100.0], 11.0)]).cuts == [0, 10]
+}
+
+test "a cut that a later one makes needless is given back" {
+  shared = ([80.0, 70.0], 100.0)
+  expect balanced([50, 50], [shared]).cuts == [2, 2]
+  faders = balanced([50, 50], [shared, ([0.0, 70.0], 8.0)])
+  expect faders.cuts == [0, 10] and faders.broken_by_raising(1) == 1
+}
+
+test "every budget holds, and no stage is cut more than it must be" (
+  seed: u32,
+  max_cuts: [Cut; 5],
+) {
+  var rng = random.new(seed)
+  decades = rng.choice([1.0, 4.0, 25.0]) else panic("there are choices")
+  budgets = List.filled_by(rng.between(1, 8), _ => {
+    (List.filled_by(5, _ => F64(10).pow(decades * rng.float())), F64(10).pow(rng.float()))
+  })
+
+  cuts = balanced(copy max_cuts[..], budgets).cuts
+  expect fits(cuts, max_cuts, budgets, 1.0 + 1e-9)
+  for stage, cut in cuts {
+    if cut == 0 { continue }
+    var louder = copy cuts
+    louder[stage] -= 1
+    expect not fits(louder, max_cuts, budgets, 1.0 - 1e-9)
+  }
+}
+
+fn fits(cuts: [Cut], max_cuts: [Cut], budgets: [(List<F64>, F64)], margin: F64) -> Bool {
+  budgets.all(((energies, budget)) => {
+    var used = 0.0
+    for stage, energy in energies {
+      now = F64(10).pow(F64(-cuts[stage]) / 10.0)
+      used += energy * (now - F64(10).pow(F64(-max_cuts[stage]) / 10.0))
+    }
+
+    used <= budget * margin
+  })
+}
