@@ -1,0 +1,159 @@
+// Proposes a cut for each stage.
+//
+// There's a budget for every building in every slot, which is far too many to balance at once, and
+// only a few of them decide anything. So each round listens at the buildings, gives the faders the
+// budgets that are furthest over, and balances them again. It ends when none is over.
+import ./excess { Ceiling }
+import ./faders { Faders }
+import ./festival { Cut, Festival, Kind }
+import ./hours { Minute }
+import ./soundscape { Soundscape, gain }
+
+// When not every limit can be met, a building's target is never less than this many times the
+// least energy that it could get, which is 0.1 dB more. NOTES.md says why.
+const sparing_margin = 1.0232
+
+// The faders and the soundscape add the same terms in different orders. This much is left between
+// what one aims at and what the other accepts, so no budget is ever found to be over twice.
+const rounding = 1e-9
+
+// The place and time that would be too loud if a stage were cut one decibel less.
+pub data Reason { building: Size, minute: Minute }
+
+// Each list has an item for each stage. A stage has a reason if it's cut.
+pub data Plan { cuts: List<Cut>, reasons: List<Reason?> }
+
+pub fn propose(festival: Festival, soundscape: Soundscape) -> Plan {
+  // No stage is turned below its agreed minimum.
+  claim result.cuts.size == festival.stages.size
+  claim every index, stage in festival.stages { stage.allows(result.cuts[index]) }
+
+  var faders = Faders(festival.stages.map(stage => stage.max_cut()))
+  targets = Targets(festival, soundscape, faders.max_cuts)
+  var watched = List<Reason>()
+  loop {
+    overloads = worst_of_each_stage(targets.overloads(faders.cuts))
+    if overloads.is_empty() { break }
+
+    for index, energies in targets.planned_energies(overloads) {
+      Overload { building, slot, budget, .. } = overloads[index]
+      faders.add_budget(energies, budget)
+      watched.push(Reason { building, minute: soundscape.slots.starts[slot] })
+    }
+
+    faders.balance()
+  }
+
+  reasons = List.filled_by(faders.cuts.size, stage => {
+    if faders.cuts[stage] == 0 { return none }
+    watched[faders.broken_by_raising(stage) else panic("a needless cut is given back")]
+  })
+
+  Plan { cuts: faders.cuts, reasons }
+}
+
+// Decides how much energy each building may get in each slot.
+type Targets {
+  festival: read Festival,
+  soundscape: read Soundscape,
+  max_cuts: List<Cut>,
+  ceilings: List<List<F64>>,  // For each kind of building, the lowest limit in each slot.
+  floor_margin: F64 = 1.0 + rounding,
+}
+
+// A building that's `ratio` times over its target in this slot, which is its worst. `stage` is the
+// loudest there of those that can still be cut.
+data Overload { building: Size, slot: Size, ratio: F64, budget: F64, stage: Size }
+
+fn Targets.new(festival: Festival, soundscape: Soundscape, max_cuts: [Cut]) -> Targets {
+  var ceilings = Kind.all.map(_ => List.filled(soundscape.slots.starts.size, F64.infinity()))
+  for limit in festival.limits {
+    Ceiling { energy, applies } = Ceiling(limit, soundscape.slots)
+    for slot, edit lowest in ceilings[Int(limit.kind)] {
+      if applies[slot] { lowest = min(lowest, energy) }
+    }
+  }
+
+  var targets = Targets { festival, soundscape, max_cuts: copy max_cuts, ceilings }
+  if not targets.can_meet_every_limit() { targets.floor_margin = sparing_margin }
+  targets
+}
+
+fn Targets.ceilings_at(self, building: Size) -> [F64] {
+  @ceilings[Int(@festival.buildings[building].kind)]
+}
+
+fn Targets.can_meet_every_limit(self) -> Bool {
+  places = @festival.buildings.map(building => building.position)
+  can_meet = @soundscape.survey(places, heard => {
+    floors = @soundscape.mix(heard, @max_cuts)
+    List.filled_by(heard.count, lane => {
+      for slot, ceiling in @ceilings_at(heard.first + lane) {
+        if floors[slot][lane] > ceiling { return false }
+      }
+
+      true
+    })
+  })
+
+  not can_meet.has(false)
+}
+
+// `floor` is the energy with every stage at its minimum.
+fn Targets.target(self, ceiling: F64, floor: F64) -> F64 {
+  max(ceiling * (1.0 - 2.0 * rounding), floor * @floor_margin)
+}
+
+fn Targets.overloads(self, cuts: [Cut]) -> List<Overload> {
+  places = @festival.buildings.map(building => building.position)
+  @soundscape.survey(places, heard => {
+    (totals, floors) = (@soundscape.mix(heard, cuts), @soundscape.mix(heard, @max_cuts))
+    var overloads = List<Overload>()
+    for lane in 0..heard.count {
+      building = heard.first + lane
+      ceilings = @ceilings_at(building)
+      ratios = List.filled_by(ceilings.size, slot => {
+        totals[slot][lane] / @target(ceilings[slot], floors[slot][lane])
+      })
+
+      slot = ratios.find_max_by(ratio => ratio) else panic("a day has a slot")
+      if ratios[slot] <= 1.0 + rounding { continue }
+
+      floor = floors[slot][lane]
+      budget = @target(ceilings[slot], floor) - floor
+      stage = @loudest_with_room(@soundscape.by_stage(heard, lane, slot), cuts)
+      overloads.push(Overload { building, slot, ratio: ratios[slot], budget, stage })
+    }
+
+    overloads
+  })
+}
+
+fn Targets.loudest_with_room(self, planned: [F64], cuts: [Cut]) -> Size {
+  var loudest: Size? = none, most = 0.0
+  for stage, cut in cuts {
+    energy = planned[stage] * gain(cut)
+    if energy > most and cut < @max_cuts[stage] { (loudest, most) = (stage, energy) }
+  }
+
+  loudest else panic("with every stage at its minimum, no building is over its target")
+}
+
+// Curing the worst building near a stage usually cures its neighbours too.
+fn worst_of_each_stage(overloads: [Overload]) -> List<Overload> {
+  var by_stage = Map<Size, Overload>()
+  for overload in overloads {
+    edit worst = by_stage.get_or_insert(overload.stage, overload)
+    if overload.ratio > worst.ratio { worst = overload }
+  }
+
+  by_stage.values()
+}
+
+// For each overload, what each stage brings as planned.
+fn Targets.planned_energies(self, overloads: [Overload]) -> List<List<F64>> {
+  places = overloads.map(overload => @festival.buildings[overload.building].position)
+  @soundscape.survey(places, heard => List.filled_by(heard.count, lane => {
+    @soundscape.by_stage(heard, lane, overloads[heard.first + lane].slot)
+  }))
+}

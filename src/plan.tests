@@ -1,0 +1,127 @@
+import ./festival { Building }
+import ./hours { Hours }
+import ./plain
+import ./samples { around_home, east, stage }
+
+// Two calculations of one level agree to within this many decibels.
+const error = 0.002
+
+fn cuts_for(festival: Festival) -> List<Cut> { propose(festival, Soundscape(festival)).cuts }
+
+test "a stage that's 10 dB over is cut by 10, and one that's a little more by 11" {
+  expect cuts_for(around_home([stage(east(1000.0), 130, 0)], 55)) == [10]
+  expect cuts_for(around_home([stage(east(1000.0), 130.01, 0)], 55)) == [11]
+}
+
+test "a stage that adds little is spared" {
+  (near, far) = (stage(east(50.0), 110, 0), stage(east(1000.0), 105, 0))
+  expect cuts_for(around_home([far, near], 55)) == [0, 21]
+}
+
+test "a stage that's silent while the limit is exceeded is spared" {
+  early = stage(east(1000.0), 119, 0, Hours { from: 600, to: 1080 })
+  late = stage(east(1000.0), 125, 0, Hours { from: 1080, to: 1320 })
+  expect cuts_for(around_home([early, late], 55)) == [0, 5]
+}
+
+test "many stages that each add little share the cut" {
+  expect cuts_for(around_home([stage(east(1000.0), 105, 0); 100], 55)) == [Cut(5); 100]
+}
+
+test "an excess that can't be cured is lessened, but only by the stages that matter to it" {
+  stuck = stage(east(1000.0), 140, 135)
+  helpful = stage(east(1000.0), 130, 0)
+  slight = stage(east(1000.0), 105, 0)
+  expect cuts_for(around_home([stuck, helpful, slight], 55)) == [5, 12, 0]
+}
+
+test "a faint stage is cut for a limit that can barely be met, only if all limits can be" {
+  var festival = around_home([stage(east(1000.0), 130, 120), stage(east(1000.0), 95, 0)], 55.01)
+  expect cuts_for(festival) == [10, 1]
+
+  festival.buildings.push(Building { name: "beside it", kind: :home, position: east(999.0) })
+  expect cuts_for(festival) == [10, 0]
+}
+
+test "the loudest possible stage, right at a building with the lowest possible limit" {
+  expect cuts_for(around_home([stage(east(0.0), 194, 0), stage(east(0.0), 194, 0)], 10))
+    == [188, 187]
+}
+
+// The lowest limit on a building at this minute, or infinity.
+fn limit_at(festival: Festival, building: Building, minute: Minute) -> F64 {
+  var lowest = F64.infinity()
+  for limit in festival.limits {
+    if limit.kind == building.kind and plain.is_during(minute, limit.hours) {
+      lowest = min(lowest, plain.number(limit.level))
+    }
+  }
+
+  lowest
+}
+
+// How far the plan is over a limit at the worst building and time. It's negative if all are met.
+fn worst_excess(festival: Festival, cuts: [Cut]) -> F64 {
+  var worst = -F64.infinity()
+  for building in festival.buildings {
+    for minute in samples.changes {
+      level = plain.level(festival, cuts, building.position, minute)
+      worst = max(worst, level - limit_at(festival, building, minute))
+    }
+  }
+
+  worst
+}
+
+fn deepest_cuts(festival: Festival) -> List<Cut> {
+  festival.stages.map(each => {
+    var cut = 0
+    while each.speakers.any(
+      speaker => speaker.level.units >= each.minimum.units + 100 * (cut + 1)
+    ) {
+      cut += 1
+    }
+
+    Cut(cut)
+  })
+}
+
+// Checks rules 1, 4 and 5 by the plain calculation. Returns whether every limit could be met.
+fn expect_good_plan(festival: Festival) -> Bool {
+  Plan { cuts, reasons } = propose(festival, Soundscape(festival))
+  deepest = deepest_cuts(festival)
+  least_excess = worst_excess(festival, deepest)
+  if least_excess <= 0.0 { expect worst_excess(festival, cuts) < error }
+
+  for building in festival.buildings {
+    for minute in samples.changes {
+      quietest = plain.level(festival, deepest, building.position, minute)
+      target = max(limit_at(festival, building, minute), quietest + 0.1)
+      expect plain.level(festival, cuts, building.position, minute) < target + error
+    }
+  }
+
+  for index, cut in cuts {
+    expect cut <= deepest[index] and (reasons[index] is none) == (cut == 0)
+    reason = reasons[index] else continue
+    var louder = copy cuts
+    louder[index] -= 1
+
+    building = festival.buildings[reason.building]
+    level = plain.level(festival, louder, building.position, reason.minute)
+    quietest = plain.level(festival, deepest, building.position, reason.minute)
+    expect level > limit_at(festival, building, reason.minute)
+    if least_excess > error { expect level > quietest + 0.1 - error }
+  }
+
+  least_excess <= 0.0
+}
+
+test "a plan meets what can be met, and cuts no stage for nothing" (seed: u32) {
+  _ = expect_good_plan(samples.random_festival(seed))
+}
+
+test "the random festivals include plenty that can meet their limits, and plenty that can't" {
+  can_meet = List.filled_by(60, seed => expect_good_plan(samples.random_festival(seed)))
+  expect 15 <= can_meet.count(each => each) <= 45
+}
