@@ -5,9 +5,10 @@ import cli
 import io
 import system
 import ./excess
-import ./festival { Cut }
+import ./festival { Cut, Festival }
 import ./input { Sheet, Sheets }
-import ./report
+import ./plan { propose }
+import ./report { Outcome }
 import ./soundscape { Soundscape }
 
 // Predicts a festival's sound at nearby buildings, and says which stages should turn down.
@@ -28,6 +29,16 @@ fn read_sheets(folder: Path) -> Sheets {
   }
 }
 
+fn assess(festival: Festival) -> Outcome {
+  soundscape = Soundscape(festival)
+  predicted = excess.find(festival, soundscape, festival.stages.map(_ => Cut(0)))
+  plan = propose(festival, soundscape)
+
+  // What remains is measured afresh, so a fault in the planner can't hide an excess.
+  remaining = excess.find(festival, soundscape, plan.cuts)
+  Outcome { predicted, plan, remaining }
+}
+
 fn stop(exit_code: u8, message: Str) -> u8 {
   io.report(exit_code, "speaker-budget: {system.unquoted_line(message)}")
 }
@@ -37,10 +48,10 @@ fn main() -> u8 {
   sheets = read_sheets(options.folder.path()) catch e { return stop(2, "{e}") }
   festival = input.parse(sheets) catch mistake { return stop(2, "{mistake}") }
 
-  predicted = excess.find(festival, Soundscape(festival), festival.stages.map(_ => Cut(0)))
-  io.write_stdout(report.write(festival, predicted)) catch e {
+  outcome = assess(festival)
+  io.write_stdout(report.write(festival, outcome)) catch e {
     return stop(3, "the report is incomplete: {e}")
   }
 
-  if predicted.is_empty() { 0 } else { 1 }
+  if outcome.remaining.is_empty() { 0 } else { 1 }
 }

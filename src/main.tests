@@ -37,11 +37,34 @@ test "a festival that meets its limits as planned" with scenarios {
     stdout = """
       Checked 6 speakers on 4 stages at 5 buildings.
       As planned, every limit is met.
+      With 0 stages turned down, every limit is met.
 
       Predicted excesses: none
 
+      Proposed reductions: none
+
+      Remaining excesses: none
+
       """
     expect run_command("plans") == CommandResult { stdout }
+  })
+}
+
+test "a festival that meets its limits once it's turned down" with scenarios {
+  with_example(() => {
+    write_limits("68.7")
+    run = run_command("plans")
+    expect run.exit_code == 0
+      and run.stdout.contains("With 1 stage turned down, every limit is met.")
+    ending = """
+      Proposed reductions, in dB:
+      Stage       Down by  From   To  Minimum  Needed for
+      Parel Naka        1   106  105      100  Sai Sadan at 19:00
+
+      Remaining excesses: none
+
+      """
+    expect run.stdout.ends_with(ending)
   })
 }
 

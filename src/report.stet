@@ -1,20 +1,33 @@
 // Writes the results for a person to read.
 import unicode { Align }
 import ./excess { Excess }
-import ./festival { Festival, Level }
+import ./festival { Decibels, Festival, Level }
 import ./hours { clock_text }
+import ./plan { Plan }
 
-pub fn write(festival: Festival, predicted: [Excess]) -> Text {
-  [summary(festival, predicted), excess_section("Predicted excesses", festival, predicted)].join(
-    "\n"
-  )
+// The excesses with no cuts, the plan, and the excesses that it leaves.
+pub data Outcome { predicted: List<Excess>, plan: Plan, remaining: List<Excess> }
+
+pub fn write(festival: Festival, outcome: Outcome) -> Text {
+  [
+    summary(festival, outcome),
+    excess_section("Predicted excesses", festival, outcome.predicted),
+    reduction_section(festival, outcome.plan),
+    excess_section("Remaining excesses", festival, outcome.remaining),
+  ].join("\n")
 }
 
-fn summary(festival: Festival, predicted: [Excess]) -> Text {
+fn summary(festival: Festival, outcome: Outcome) -> Text {
   speakers = festival.stages.sum(stage => stage.speakers.size).with_noun("speaker", "speakers")
   stages = festival.stages.size.with_noun("stage", "stages")
   buildings = festival.buildings.size.with_noun("building", "buildings")
-  "Checked {speakers} on {stages} at {buildings}.\nAs planned, {verdict(predicted)}.\n"
+  turned_down = outcome.plan.cuts.count(cut => cut > 0).with_noun("stage", "stages")
+  """
+    Checked {speakers} on {stages} at {buildings}.
+    As planned, {verdict(outcome.predicted)}.
+    With {turned_down} turned down, {verdict(outcome.remaining)}.
+
+    """
 }
 
 fn verdict(excesses: [Excess]) -> Text {
@@ -62,6 +75,35 @@ fn excess_row(festival: Festival, excess: Excess) -> List<Text> {
     if over == "0.0" { "<0.1" } else { over },
     contributors.join(", "),
   ]
+}
+
+const reduction_columns: List<(Text, Align)> = [
+  ("Stage", :left),
+  ("Down by", :right),
+  ("From", :right),
+  ("To", :right),
+  ("Minimum", :right),
+  ("Needed for", :left),
+]
+
+// The stages that are cut, in the order that they were entered.
+fn reduction_section(festival: Festival, plan: Plan) -> Text {
+  var rows = List<List<Text>>()
+  for index, stage in festival.stages {
+    cut = plan.cuts[index]
+    if cut == 0 { continue }
+    reason = plan.reasons[index] else panic("a stage that's cut has a reason")
+    rows.push([
+      stage.name,
+      "{cut}",
+      level_text(stage.level()),
+      level_text(stage.level() - Decibels.units(100 * cut)),
+      level_text(stage.minimum),
+      "{festival.buildings[reason.building].name} at {clock_text(reason.minute)}",
+    ])
+  }
+
+  section("Proposed reductions", reduction_columns, rows)
 }
 
 fn level_text(level: Level) -> Text { level.text().without_trailing_zeros() }
