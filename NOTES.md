@@ -8,10 +8,10 @@
    of its hours. To get one for the evening and another for the night, enter it as two stages.
 3. **Is a limit on the level at each moment, or on an average?** At each moment, which is stricter.
 4. **Which wins, a limit or sparing the stages that add little?** If some plan meets every limit,
-   the limits win. If none does, a building is only brought to within 0.1 dB of the quietest that
-   it could be. So a limit that could be met by less than 0.1 dB, with every stage at its minimum,
-   may then be listed as a remaining excess. Otherwise stages that are kilometres away, and can't
-   be heard there, would be turned down for it.
+   the limits win. If none does, each building is brought down to its limit, or to within 0.1 dB
+   of the quietest that it could be, whichever is louder. So a limit that could be met by less than
+   0.1 dB, with every stage at its minimum, may then be listed as a remaining excess. Otherwise
+   stages that are kilometres away, and can't be heard there, would be turned down for it.
 
 ## Rules that must always hold
 1. No stage is turned below its agreed minimum, and every reduction is whole decibels.
@@ -35,3 +35,4 @@
 - Limits may overlap, and each is checked and listed separately. Outside its hours, a limit asks
   nothing.
 - An excess names its loudest stage, and up to two more that each bring at least 5% of the energy.
+- Excesses are listed largest first, and reductions in the order of stages.csv.
