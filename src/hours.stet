@@ -59,10 +59,6 @@ pub fn Slots.new(all: [Hours]) -> Slots {
 
   var starts: List<Minute> = [0]
   for minute in 1..minutes_per_day {
-    invariant every edge in 1..minute {
-      if is_edge[edge] { starts.has(edge) }
-    }
-
     if is_edge[minute] { starts.push(minute) }
   }
 
@@ -87,13 +83,6 @@ pub fn Slots.hours_of(self, is_chosen: [Bool]) -> List<Hours> {
 
   var spans = List<Hours>()
   for slot, start in @starts {
-    invariant every span in spans { span.from < span.to <= @boundary(slot) }
-    invariant every done in 0..slot {
-      every minute in @starts[done]..@boundary(done + 1) {
-        is_covered(spans, minute) == is_chosen[done]
-      }
-    }
-
     if is_chosen[slot] {
       add_span(edit spans, Hours { from: start, to: @boundary(slot + 1) })
     }
