@@ -1,5 +1,7 @@
 // These tests run the real main on a simulated machine.
 import server/scenarios { CommandResult, run_command, start_command, write_file }
+import ./reference
+import ./samples
 
 const stages: [u8] = embed "../example/stages.csv"
 const speakers: [u8] = embed "../example/speakers.csv"
@@ -116,4 +118,28 @@ test "a reader that goes away is reported" with scenarios {
     process.close_output()
     expect process.wait_for_exit(1m) == 3
   })
+}
+
+fn expect_reference_report(festival: Festival) {
+  (printed, expected) = (report.write(festival, assess(festival)), reference.report(festival))
+  expected_lines = expected.lines()
+  for index, line in printed.lines() { expect line == expected_lines[index] }
+  expect printed == expected
+}
+
+test "the report is the reference's, for a small festival" (seed: u32) {
+  expect_reference_report(samples.random_festival(seed))
+}
+
+test "the report is the reference's, for a town" (seed: u32, size: u8) {
+  expect_reference_report(samples.random_town(seed, 12, size))
+}
+
+test "the report is the reference's, when everything ties" (seed: u32) {
+  expect_reference_report(samples.random_grid(seed, 40))
+}
+
+test "the report is the reference's, for thousands of buildings" {
+  set_time_limit(120s)
+  expect_reference_report(samples.random_town(each(1..4), 10, 6000))
 }

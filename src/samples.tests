@@ -71,3 +71,85 @@ fn random_hours(edit rng: Rng) -> Hours {
   ends = rng.sample(changes, 2)
   if rng.chance(0.2) { all_day } else { Hours { from: ends[0], to: ends[1] } }
 }
+
+// Stages and buildings in a few clusters, which may be close together or far out of earshot. Some
+// stages play twice or in parts, and some names take more bytes than columns.
+pub fn random_town(seed: Int, stage_count: Size, building_count: Size) -> Festival {
+  var rng = random.new(seed)
+  (width, spread) = (500.0 * F64(200).pow(rng.float()), 30.0 * F64(100).pow(rng.float()))
+  clusters = List.filled_by(rng.between(1, 4), _ => random_position(edit rng, width))
+  (step, most_room) = (pick(edit rng, [5, 60, 180]), pick(edit rng, [10, 25, 80]))
+
+  stages = List.filled_by(stage_count, index => {
+    middle = scatter(edit rng, pick(edit rng, clusters), spread)
+    (level, is_mixed) = (rng.between(85, 120), rng.chance(0.2))
+    var hours = stepped_hours(edit rng, step)
+    speakers = List.filled_by(rng.between(1, 4), _ => {
+      if is_mixed { hours = stepped_hours(edit rng, step) }
+      Speaker {
+        position: scatter(edit rng, middle, if is_mixed { spread } else { 10.0 }),
+        direction: if rng.chance(0.8) { 360.0 * rng.float() } else { none },
+        level: random_level(edit rng, level - 6, level),
+        hours,
+      }
+    })
+
+    minimum = Decibels.units(100 * (level - rng.between(most_room / 3, most_room)))
+    Stage { name: random_name(edit rng, index), minimum, speakers }
+  })
+
+  buildings = List.filled_by(building_count, index => Building {
+    name: random_name(edit rng, index),
+    kind: if rng.chance(0.8) { :home } else { Kind.all[rng.below(3)] },
+    position: scatter(edit rng, pick(edit rng, clusters), spread),
+  })
+
+  limits = List.filled_by(rng.between(3, 6), index => Limit {
+    kind: Kind.all[index % 3],
+    hours: random_hours(edit rng),
+    level: random_level(edit rng, 35, 65),
+  })
+
+  Festival { stages, buildings, limits }
+}
+
+// Equal stages and buildings on a grid, so that levels, shares and budgets tie exactly.
+pub fn random_grid(seed: Int, building_count: Size) -> Festival {
+  var rng = random.new(seed)
+  (size, pitch) = (rng.between(1, 4), pick(edit rng, [0.5, 64.0, 8192.0]))
+  stages = List.filled_by(pick(edit rng, [2, 8, 20, 40]), index => {
+    place = grid_point(edit rng, rng.below(2), pitch)
+    Stage { ..stage(place, 120, pick(edit rng, [20, 100])), name: "stage {index}" }
+  })
+
+  buildings = List.filled_by(building_count, index => Building {
+    name: "building {index}",
+    kind: :home,
+    position: grid_point(edit rng, size, pitch),
+  })
+
+  limit = Limit { kind: :home, hours: all_day, level: 40 }
+  Festival { stages, buildings, limits: [limit, limit] }
+}
+
+fn pick<T: Copy>(edit rng: Rng, choices: [T]) -> T { choices[rng.below(choices.size)] }
+
+fn scatter(edit rng: Rng, middle: Position, reach: F64) -> Position {
+  (metres, angle) = (reach * rng.float(), 7.0 * rng.float())
+  Position { east: middle.east + metres * angle.sin(), north: middle.north + metres * angle.cos() }
+}
+
+fn grid_point(edit rng: Rng, size: Int, pitch: F64) -> Position {
+  (across, up) = (rng.between(-size, size), rng.between(-size, size))
+  Position { east: pitch * F64(across), north: pitch * F64(up) }
+}
+
+fn stepped_hours(edit rng: Rng, step: Int) -> Hours {
+  from = step * rng.below(1440 / step)
+  Hours { from, to: (from + step * rng.between(1, 900 / step)) % 1440 }
+}
+
+fn random_name(edit rng: Rng, index: Size) -> Text {
+  odd: List<Text> = ["लालबाग", "会館", "a\tb\u{202e}", "\u{200e}", "🇮🇳", "e\u{301}\u{a0}", "\u{7f}"]
+  if rng.chance(0.02) { "{index} {pick(edit rng, odd)}" } else { "place {index}" }
+}
