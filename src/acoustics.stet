@@ -1,12 +1,12 @@
-// The sound model, worked out for 16 places at a time. README.md gives it as a formula.
+// The sound model, worked out for many places at a time. README.md gives it as a formula.
 //
 // Sounds are added as energies, in which 0 dB is 1 and each 10 dB is ten times as much.
+//
+// The report lists excesses in order of size, so even the last bit of an energy can show in it.
+// The tests hold this code to the rounding in reference_sound.tests.
+import ./disc { Disc }
 import ./festival { Level, Position, Speaker }
-
-pub const lanes = 16
-
-// One number for each place in a tile.
-pub type Row = [F32; lanes]
+import ./rows { larger, row, smaller }
 
 // A speaker sends this share of its energy straight behind it.
 const rear_share = 0.1
@@ -24,13 +24,17 @@ pub fn decibels_of(energy: F64) -> F64 { 10.0 * energy.log10() }
 // coordinate is kept as two that add up to it, and each is subtracted separately.
 type Split<T> { coarse: T, fine: T }
 
-fn split(metres: F64) -> Split<F32> {
+inline fn split(metres: F64) -> Split<F32> {
   coarse = F32(metres)
   Split { coarse, fine: F32(metres - F64(coarse)) }
 }
 
+// `scaled_inverse_sqrt` is this many times too large. The numbers that it's multiplied by are made
+// smaller to match, which is exact, since it's a power of two.
+const scale = F32(16)
+
 // A speaker, as the inner loop needs it. At one metre, and an angle `a` from where it points, its
-// energy is `rear + beam * ((1 + cos a) / 2)²`.
+// energy is `rear + beam * ((1 + cos a) / 2)²`, apart from the scale.
 pub type Emitter {
   east: Split<F32>,
   north: Split<F32>,
@@ -38,6 +42,7 @@ pub type Emitter {
   aim_north: F32,
   rear: F32,
   beam: F32,
+  has_direction: Bool,
 }
 
 pub fn Emitter.new(speaker: Speaker) -> Emitter {
@@ -50,84 +55,115 @@ pub fn Emitter.new(speaker: Speaker) -> Emitter {
   Emitter {
     east: split(speaker.position.east),
     north: split(speaker.position.north),
-    aim_east: F32(angle.sin() / 2.0),
-    aim_north: F32(angle.cos() / 2.0),
-    rear: F32(rear),
-    beam: F32(energy - rear),
+    aim_east: F32(angle.sin() / 2.0) / scale,
+    aim_north: F32(angle.cos() / 2.0) / scale,
+    rear: F32(rear) / (scale * scale),
+    beam: F32(energy - rear) / (scale * scale),
+    has_direction: speaker.direction is not none,
   }
 }
 
-// The places that are listened at together, one in each lane. Spare lanes listen at the origin.
-pub type Tile { east: Split<Row>, north: Split<Row> }
+// Whether the distances from some speakers to some places are all within `max_air_metres`, or all
+// beyond it. Knowing that changes no result, but saves steps.
+pub type Reach = unknown | within | beyond
 
-pub fn Tile.new(places: [Position]) -> Tile {
-  require places.size <= lanes
-
-  origin = Split { coarse: [F32(0); lanes], fine: [F32(0); lanes] }
-  var tile = Tile { east: origin, north: origin }
-  for lane, place in places {
-    (east, north) = (split(place.east), split(place.north))
-    (tile.east.coarse[lane], tile.east.fine[lane]) = (east.coarse, east.fine)
-    (tile.north.coarse[lane], tile.north.fine[lane]) = (north.coarse, north.fine)
-  }
-
-  tile
+pub inline fn Reach.between(speakers: Disc, places: Disc) -> Reach {
+  (square, radii) = (speakers.square_distance(places), speakers.radius + places.radius)
+  (inner, outer) = (F32(max_air_metres) - radii, F32(max_air_metres) + radii)
+  if square > outer * outer { return :beyond }
+  if inner > 0.0 and square < inner * inner { :within } else { :unknown }
 }
 
-// Returns the energy that each group of emitters brings to each place. The groups follow one
-// another in `emitters`, and `ends` says where each one ends.
-pub simd fn Tile.hear(self, emitters: [Emitter], ends: [Size]) -> List<Row> {
-  var heard = List<Row>(), start: Size = 0
-  heard.reserve(ends.size)
-  for end in ends {
-    var sum = [F32(0); lanes]
-    for emitter in emitters[start..end] {
-      for k in 0..lanes {
-        east = (@east.coarse[k] - emitter.east.coarse) + (@east.fine[k] - emitter.east.fine)
-        north = (@north.coarse[k] - emitter.north.coarse) + (@north.fine[k] - emitter.north.fine)
-        sum[k] += emitter.energy_at(east, north)
-      }
+// The places that are listened at together, one in each of `n` lanes.
+pub type Tile<n> { east: Split<[F32; n]>, north: Split<[F32; n]> }
+
+// Spare lanes listen at the last place again.
+pub inline fn Tile.new<n>(places: [Position]) -> Tile<n> {
+  require 0 < places.size <= n
+
+  var east = [0.0; n], north = [0.0; n]
+  for k in 0..n {
+    place = places[min(k, places.size - 1)]
+    (east[k], north[k]) = (place.east, place.north)
+  }
+
+  Tile { east: split_each(east), north: split_each(north) }
+}
+
+inline fn split_each<n>(metres: [F64; n]) -> Split<[F32; n]> {
+  Split { coarse: row<n>(k => split(metres[k]).coarse), fine: row<n>(k => split(metres[k]).fine) }
+}
+
+// Returns the energy that the emitters together bring to each place.
+pub inline fn Tile.hear<n>(self, emitters: [Emitter], reach: Reach) -> [F32; n] {
+  // Each arm gets a loop of its own, with only the steps that it needs.
+  match reach {
+    :unknown => @add_up(emitters, :unknown)
+    :within => @add_up(emitters, :within)
+    :beyond => @add_up(emitters, :beyond)
+  }
+}
+
+// The compiler only unrolls a short loop over the lanes, so each step has its own.
+inline fn Tile.add_up<n>(self, emitters: [Emitter], reach: Reach) -> [F32; n] {
+  var sum = [F32(0); n]
+  for emitter in emitters {
+    (east, north) = (offsets(@east, emitter.east), offsets(@north, emitter.north))
+    square = row<n>(k => larger(east[k].mul_add(east[k], north[k] * north[k]), 1.0))
+    inverse = scaled_inverse_sqrt(square)
+    sent = emitter.sent_toward(east, north, inverse)
+    spread = row<n>(k => sent[k] * (inverse[k] * inverse[k]))
+    air = match reach {
+      :unknown => left_by_air(row<n>(k => smaller(square[k] * inverse[k], max_scaled_metres)))
+      :within => left_by_air(row<n>(k => square[k] * inverse[k]))
+      :beyond => [least_left_by_air; n]
     }
 
-    heard.push(sum)
-    start = end
+    for k in 0..n { sum[k] += spread[k] * air[k] }
   }
 
-  heard
+  sum
 }
 
-// The place is given in metres from the emitter.
-inline fn Emitter.energy_at(self, east: F32, north: F32) -> F32 {
-  true_square = east.mul_add(east, north * north)
-  square = if true_square > 1.0 { true_square } else { 1.0 }
-  inverse = inverse_sqrt(square)
-  facing = east.mul_add(@aim_east, north * @aim_north).mul_add(inverse, 0.5)
-  (facing * facing).mul_add(@beam, @rear) * (inverse * inverse) * left_by_air(square * inverse)
+inline fn offsets<n>(places: Split<[F32; n]>, from: Split<F32>) -> [F32; n] {
+  row<n>(k => (places.coarse[k] - from.coarse) + (places.fine[k] - from.fine))
 }
 
-// A guess from the number's bits, and two Newton steps. With AVX-512, the whole loop takes a
-// quarter less time this way than with a root and a division.
-inline fn inverse_sqrt(x: F32) -> F32 {
-  guess = F32.from_bits(0x5f37_5a86 -% (x.bits() >> 1))
-  minus_half = x * -0.5
-  closer = guess * (minus_half * guess).mul_add(guess, 1.5)
-  closer * (minus_half * closer).mul_add(closer, 1.5)
+// The energy at one metre, toward places that are given in metres from the emitter.
+inline fn Emitter.sent_toward<n>(
+  self,
+  east: [F32; n],
+  north: [F32; n],
+  inverse: [F32; n],
+) -> [F32; n] {
+  if not @has_direction { return [@rear; n] }
+  facing = row<n>(k => east[k].mul_add(@aim_east, north[k] * @aim_north).mul_add(inverse[k], 0.5))
+  row<n>(k => (facing[k] * facing[k]).mul_add(@beam, @rear))
+}
+
+// A guess from the number's bits, and two Newton steps. Leaving out their halving saves a
+// multiplication, and makes the first result -2 times what it should be, and the second 16 times.
+inline fn scaled_inverse_sqrt<n>(x: [F32; n]) -> [F32; n] {
+  guess = row<n>(k => F32.from_bits(0x5f37_5a86 -% (x[k].bits() >> 1)))
+  closer = row<n>(k => guess[k] * (x[k] * guess[k]).mul_add(guess[k], -3.0))
+  row<n>(k => closer[k] * (x[k] * closer[k]).mul_add(closer[k], -12.0))
 }
 
 const air_exponent_per_metre = F32(-air_decibels_per_metre * F64(10).ln() / 10.0)
+const max_scaled_metres = F32(max_air_metres) * scale
+const least_left_by_air = left_by_air([max_scaled_metres])[0]
 
 // The share of the energy that's left after this much air. It's an exponential, so this takes a
 // short Taylor series for a 64th of the way, and squares that six times.
-inline fn left_by_air(metres: F32) -> F32 {
-  counted = if metres < max_air_metres { metres } else { max_air_metres }
-  x = counted * (air_exponent_per_metre / 64.0)
-  high_terms = x.mul_add(1.0 / 120.0, 1.0 / 24.0).mul_add(x, 1.0 / 6.0)
-  share = high_terms.mul_add(x, 0.5).mul_add(x, 1.0).mul_add(x, 1.0)
+inline fn left_by_air<n>(scaled_metres: [F32; n]) -> [F32; n] {
+  x = row<n>(k => scaled_metres[k] * (air_exponent_per_metre / 64.0 / scale))
+  high_terms = row<n>(k => x[k].mul_add(1.0 / 120.0, 1.0 / 24.0).mul_add(x[k], 1.0 / 6.0))
+  share = row<n>(k => high_terms[k].mul_add(x[k], 0.5).mul_add(x[k], 1.0).mul_add(x[k], 1.0))
   eighth_power(eighth_power(share))
 }
 
-inline fn eighth_power(x: F32) -> F32 {
-  square = x * x
-  fourth = square * square
-  fourth * fourth
+inline fn eighth_power<n>(x: [F32; n]) -> [F32; n] {
+  square = row<n>(k => x[k] * x[k])
+  fourth = row<n>(k => square[k] * square[k])
+  row<n>(k => fourth[k] * fourth[k])
 }

@@ -2,6 +2,9 @@ import random
 import ./festival { Bearing }
 import ./hours { Hours }
 import ./plain
+import ./reference_sound { Source }
+
+const lanes = 16
 
 const all_day = Hours { from: 0, to: 1440 }
 
@@ -12,7 +15,7 @@ fn loud(position: Position, direction: Bearing?) -> Speaker {
 }
 
 fn level_at(speaker: Speaker, place: Position) -> F64 {
-  decibels_of(F64(Tile([place]).hear([Emitter(speaker)], [1])[0][0]))
+  decibels_of(F64(Tile.new<lanes>([place]).hear([Emitter(speaker)], :unknown)[0]))
 }
 
 test "a level falls by 20 dB with ten times the distance, and by 5 dB for each km of air" {
@@ -35,7 +38,8 @@ test "a speaker that points east is 5 dB quieter to the north, and 10 dB to the 
 
 test "two equal speakers in a group are 3 dB louder than one" {
   emitter = Emitter(loud(at(0.0, 0.0), none))
-  heard = Tile([at(1000.0, 0.0)]).hear([emitter, emitter, emitter], [1, 3])
+  tile = Tile.new<lanes>([at(1000.0, 0.0)])
+  heard = [tile.hear([emitter], :unknown), tile.hear([emitter, emitter], :unknown)]
   expect heard.map(row => decibels_of(F64(row[0])).to_fixed(1)) == ["35.0", "38.0"]
 }
 
@@ -58,8 +62,27 @@ test "every lane matches the plain calculation, from a centimetre to 1,000 km" (
     at(position.east + metres * angle.sin(), position.north + metres * angle.cos())
   })
 
-  heard = Tile(places).hear([Emitter(speaker)], [1])[0]
+  heard = Tile.new<lanes>(places).hear([Emitter(speaker)], :unknown)
   for lane, place in places {
     expect decibels_of(F64(heard[lane])).is_near(plain.speaker_level(speaker, place), 0.002)
+  }
+}
+
+test "the steps that a reach saves never change a bit" (
+  seed: u32,
+  level: Level,
+  direction: Bearing?,
+) {
+  var rng = random.new(seed)
+  position = at(9e6 * rng.float(), -9e6 * rng.float())
+  speaker = Speaker { position, direction, level, hours: all_day }
+  for edge in [0.0, 1.0, 5.0, 3000.0, 19_995.0, 20_000.0, 20_005.0, 900_000.0] {
+    (metres, angle) = (edge + 4.0 * rng.float() - 2.0, 7.0 * rng.float())
+    place = at(position.east + metres * angle.sin(), position.north + metres * angle.cos())
+    reach = Reach.between(Disc.around([position]), Disc.around([place]))
+    heard = Tile.new<lanes>([place]).hear([Emitter(speaker)], reach)
+    expect heard[0] == Source(speaker).energy_at(place)
+    if edge == 3000.0 { expect reach == :within }
+    if edge == 900_000.0 { expect reach == :beyond }
   }
 }

@@ -3,10 +3,16 @@
 // The costly part, a term for each speaker and place, is done once for all slots and all cuts.
 // It gives an energy for each group of speakers that share a stage and their hours. `mix` then
 // weighs and adds the groups.
+import hint
 import parallel
-import ./acoustics { Emitter, Row, Tile, lanes }
+import ./acoustics { Emitter, Reach, Tile }
+import ./disc { Disc }
 import ./festival { Cut, Festival, Position, Speaker, max_decibels }
 import ./hours { Hours, Minute, Slots }
+
+// A term takes some thirty steps that each wait for the last. This many places fill four AVX-512
+// registers, which is enough for the processor to have another step ready.
+pub const lanes = 64
 
 // A group is added up in F32s, whose rounding would show in a very long sum.
 const max_group_size = 256
@@ -29,10 +35,11 @@ pub type Soundscape {
   emitters: List<Emitter> = [],
   group_ends: List<Size> = [],
   group_stages: List<Size> = [],
+  group_discs: List<Disc> = [],
 }
 
 // What each group brings, as planned, to `count` places from number `first` on.
-pub type Heard { pub readonly first: Size, pub readonly count: Size, groups: List<Row> }
+pub type Heard { pub readonly first: Size, pub readonly count: Size, groups: List<[F32; lanes]> }
 
 pub fn Soundscape.new(festival: Festival) -> Soundscape {
   var by_hours = Map<Hours, Map<Size, List<Speaker>>>()
@@ -55,6 +62,7 @@ fn Soundscape.add_shift(edit self, hours: Hours, by_stage: Map<Size, List<Speake
       for speaker in group { @emitters.push(Emitter(speaker)) }
       @group_ends.push(@emitters.size)
       @group_stages.push(stage)
+      @group_discs.push(Disc.around(group.map(speaker => speaker.position)))
     }
   }
 
@@ -88,12 +96,26 @@ pub fn Soundscape.survey<T: Owned>(
   reports = parallel.filled_by(places.size.ceil_div(lanes), index => {
     first = index * lanes
     tile = places[first..].first_items(lanes)
-    report(Heard { first, count: tile.size, groups: Tile(tile).hear(@emitters, @group_ends) })
+    var groups = List.filled(@group_ends.size, [F32(0); lanes])
+    @hear(Tile.new<lanes>(tile), Disc.around(tile), edit groups)
+    report(Heard { first, count: tile.size, groups })
   })
 
   var all = List<T>()
   for part in take reports { all.append(part) }
   all
+}
+
+simd fn Soundscape.hear(self, tile: Tile<lanes>, disc: Disc, edit groups: [[F32; lanes]]) {
+  require groups.size == @group_ends.size, @group_discs.size == groups.size
+
+  hint.no_inline()
+
+  var start: Size = 0
+  for group, end in @group_ends {
+    groups[group] = tile.hear(@emitters[start..end], Reach.between(@group_discs[group], disc))
+    start = end
+  }
 }
 
 // Returns the total energy in each slot, once each stage has been turned down by its cut.

@@ -1,0 +1,13 @@
+test "a disc holds its places, anywhere on the map" (first: Position, others: List<Position>) {
+  places = others + [first]
+  disc = Disc.around(places)
+  for place in places {
+    metres = (place.east - disc.centre().east).hypot(place.north - disc.centre().north)
+    expect metres + 1.0 < F64(disc.radius)
+  }
+}
+
+test "a disc is barely larger than it has to be" {
+  disc = Disc.around([Position { east: 0.0, north: 0.0 }, Position { east: 60.0, north: 80.0 }])
+  expect disc.centre() == Position { east: 30.0, north: 40.0 } and disc.radius.is_near(52.0, 0.01)
+}
