@@ -167,3 +167,34 @@ inline fn eighth_power<n>(x: [F32; n]) -> [F32; n] {
   fourth = row<n>(k => square[k] * square[k])
   row<n>(k => fourth[k] * fourth[k])
 }
+
+// No place gets more from this emitter.
+pub fn Emitter.peak(self) -> F32 { (@rear + @beam) * (scale * scale) * (1.0 + kernel_error) }
+
+// This is far more than the share by which `hear` can differ from the model.
+const kernel_error = F32(0.005)
+
+// Discs of places, one in each lane, that are listened at from their centres.
+pub type Areas<n> { pub readonly centres: Tile<n>, radius: [F32; n], air: [F32; n] }
+
+pub fn Areas.new<n>(discs: [Disc]) -> Areas<n> {
+  require 0 < discs.size <= n
+
+  radius = row<n>(k => discs[min(k, discs.size - 1)].radius)
+  air = row<n>(k => (radius[k] * air_exponent_per_metre).exp() * (1.0 - 2.0 * kernel_error))
+  Areas { centres: Tile.new<n>(discs.map(disc => disc.centre())), radius, air }
+}
+
+// Every place in an area gets at least this share of what its centre gets from the speakers, and
+// at most the inverse of it. It's 0 if they may be inside the area.
+//
+// At `d` metres, a metre's step changes the logarithm of a speaker's energy by at most 2 / d for
+// spreading, and 1.45 / d sideways for direction. Together that's under 2.5 / d, besides the air.
+pub inline fn Areas.least_share<n>(self, speakers: Disc) -> [F32; n] {
+  east = row<n>(k => @centres.east.coarse[k] - speakers.east)
+  north = row<n>(k => @centres.north.coarse[k] - speakers.north)
+  between = row<n>(k => east[k].mul_add(east[k], north[k] * north[k]).sqrt() * (1.0 - 1e-6))
+  nearest = row<n>(k => larger(between[k] - speakers.radius, @radius[k]))
+  left = row<n>(k => 1.0 - @radius[k] / nearest[k])
+  row<n>(k => left[k] * left[k] * left[k].sqrt() * @air[k])
+}

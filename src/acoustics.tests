@@ -86,3 +86,21 @@ test "the steps that a reach saves never change a bit" (
     if edge == 900_000.0 { expect reach == :beyond }
   }
 }
+
+test "an area's bounds hold all round its edge" (seed: u32, level: Level, direction: Bearing?) {
+  var rng = random.new(seed)
+  emitter = Emitter(Speaker { position: at(0.0, 0.0), direction, level, hours: all_day })
+  radius = F64(10).pow(5.0 * rng.float())
+  centre = at(0.0, radius * F64(100).pow(rng.float()))
+  places = List.filled_by(lanes, k => {
+    angle = (22.5 * F64(k)).to_radians()
+    at(radius * angle.sin(), centre.north + radius * angle.cos())
+  })
+
+  areas = Areas.new<lanes>([Disc.around(places)])
+  share = areas.least_share(Disc.around([at(0.0, 0.0)]))[0]
+  middle = areas.centres.hear([emitter], :unknown)[0]
+  for energy in Tile.new<lanes>(places).hear([emitter], :unknown) {
+    expect middle * share <= energy <= middle / share and energy <= emitter.peak()
+  }
+}

@@ -7,6 +7,7 @@ import system
 import ./excess
 import ./festival { Cut, Festival }
 import ./input { Sheet, Sheets }
+import ./layout { Layout }
 import ./plan { propose }
 import ./report { Outcome }
 import ./soundscape { Soundscape }
@@ -32,7 +33,7 @@ fn read_sheets(folder: Path) -> Sheets {
 fn assess(festival: Festival) -> Outcome {
   soundscape = Soundscape(festival)
   predicted = excess.find(festival, soundscape, festival.stages.map(_ => Cut(0)))
-  plan = propose(festival, soundscape)
+  plan = propose(festival, Layout(festival.buildings), soundscape)
 
   // What remains is measured afresh, so a fault in the planner can't hide an excess.
   remaining = excess.find(festival, soundscape, plan.cuts)

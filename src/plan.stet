@@ -1,13 +1,15 @@
 // Proposes a cut for each stage.
 //
 // There's a budget for every building in every slot, which is far too many to balance at once, and
-// only a few of them decide anything. So each round listens at the buildings, gives the faders the
+// only a few of them decide anything. So each round screens the buildings, gives the faders the
 // budgets that are furthest over, and balances them again. It ends when none is over.
 import ./excess { Ceiling }
 import ./faders { Faders }
-import ./festival { Cut, Festival, Kind }
+import ./festival { Cut, Festival, Kind, Position }
 import ./hours { Minute }
-import ./soundscape { Soundscape, gain }
+import ./layout { Layout }
+import ./screen { Round, Screen }
+import ./soundscape { Soundscape, gain, lanes }
 
 // When not every limit can be met, a building's target is never less than this many times the
 // least energy that it could get, which is 0.1 dB more. NOTES.md says why.
@@ -23,13 +25,14 @@ pub data Reason { building: Size, minute: Minute }
 // Each list has an item for each stage. A stage has a reason if it's cut.
 pub data Plan { cuts: List<Cut>, reasons: List<Reason?> }
 
-pub fn propose(festival: Festival, soundscape: Soundscape) -> Plan {
+pub fn propose(festival: Festival, layout: Layout, soundscape: Soundscape) -> Plan {
   // No stage is turned below its agreed minimum.
   claim result.cuts.size == festival.stages.size
   claim every index, stage in festival.stages { stage.allows(result.cuts[index]) }
 
-  var faders = Faders(festival.stages.map(stage => stage.max_cut()))
-  targets = Targets(festival, soundscape, faders.max_cuts)
+  max_cuts = festival.stages.map(stage => stage.max_cut())
+  var faders = Faders(max_cuts)
+  targets = Targets(festival, layout, soundscape, max_cuts)
   var watched = List<Reason>()
   loop {
     overloads = worst_of_each_stage(targets.overloads(faders.cuts))
@@ -56,6 +59,7 @@ pub fn propose(festival: Festival, soundscape: Soundscape) -> Plan {
 type Targets {
   festival: read Festival,
   soundscape: read Soundscape,
+  screen: Screen,
   max_cuts: List<Cut>,
   ceilings: List<List<F64>>,  // For each kind of building, the lowest limit in each slot.
   floor_margin: F64 = 1.0 + rounding,
@@ -65,7 +69,12 @@ type Targets {
 // loudest there of those that can still be cut.
 data Overload { building: Size, slot: Size, ratio: F64, budget: F64, stage: Size }
 
-fn Targets.new(festival: Festival, soundscape: Soundscape, max_cuts: [Cut]) -> Targets {
+fn Targets.new(
+  festival: Festival,
+  layout: Layout,
+  soundscape: Soundscape,
+  max_cuts: [Cut],
+) -> Targets {
   var ceilings = Kind.all.map(_ => List.filled(soundscape.slots.starts.size, F64.infinity()))
   for limit in festival.limits {
     Ceiling { energy, applies } = Ceiling(limit, soundscape.slots)
@@ -74,7 +83,8 @@ fn Targets.new(festival: Festival, soundscape: Soundscape, max_cuts: [Cut]) -> T
     }
   }
 
-  var targets = Targets { festival, soundscape, max_cuts: copy max_cuts, ceilings }
+  screen = Screen(festival.buildings, layout, soundscape)
+  var targets = Targets { festival, soundscape, screen, max_cuts: copy max_cuts, ceilings }
   if not targets.can_meet_every_limit() { targets.floor_margin = sparing_margin }
   targets
 }
@@ -83,12 +93,27 @@ fn Targets.ceilings_at(self, building: Size) -> [F64] {
   @ceilings[Int(@festival.buildings[building].kind)]
 }
 
+fn Targets.places_of(self, buildings: [u32]) -> List<Position> {
+  buildings.map(building => @festival.buildings[building].position)
+}
+
 fn Targets.can_meet_every_limit(self) -> Bool {
-  places = @festival.buildings.map(building => building.position)
-  can_meet = @soundscape.survey(places, heard => {
+  // If they can't be met, a few buildings are often enough to show it.
+  if not @can_meet_limits_at(
+    List.filled_by(min(@festival.buildings.size, lanes), index => u32(index))
+  ) {
+    return false
+  }
+
+  round = Round { cuts: @max_cuts, max_cuts: @max_cuts, ceilings: @ceilings, floor_margin: 0.0 }
+  @screen.suspects(round).chunks(16 * lanes).all(buildings => @can_meet_limits_at(buildings))
+}
+
+fn Targets.can_meet_limits_at(self, buildings: [u32]) -> Bool {
+  can_meet = @soundscape.survey(@places_of(buildings), heard => {
     floors = @soundscape.mix(heard, @max_cuts)
     List.filled_by(heard.count, lane => {
-      for slot, ceiling in @ceilings_at(heard.first + lane) {
+      for slot, ceiling in @ceilings_at(buildings[heard.first + lane]) {
         if floors[slot][lane] > ceiling { return false }
       }
 
@@ -104,13 +129,18 @@ fn Targets.target(self, ceiling: F64, floor: F64) -> F64 {
   max(ceiling * (1.0 - 2.0 * rounding), floor * @floor_margin)
 }
 
+// This leaves out only overloads that `worst_of_each_stage` would have no use for.
 fn Targets.overloads(self, cuts: [Cut]) -> List<Overload> {
-  places = @festival.buildings.map(building => building.position)
-  @soundscape.survey(places, heard => {
+  round = Round { cuts, max_cuts: @max_cuts, ceilings: @ceilings, floor_margin: @floor_margin }
+  @overloads_at(@screen.suspects(round), cuts)
+}
+
+fn Targets.overloads_at(self, buildings: [u32], cuts: [Cut]) -> List<Overload> {
+  @soundscape.survey(@places_of(buildings), heard => {
     (totals, floors) = (@soundscape.mix(heard, cuts), @soundscape.mix(heard, @max_cuts))
     var overloads = List<Overload>()
     for lane in 0..heard.count {
-      building = heard.first + lane
+      building = buildings[heard.first + lane]
       ceilings = @ceilings_at(building)
       ratios = List.filled_by(ceilings.size, slot => {
         totals[slot][lane] / @target(ceilings[slot], floors[slot][lane])

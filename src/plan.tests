@@ -1,3 +1,4 @@
+import random
 import ./festival { Building }
 import ./hours { Hours }
 import ./plain
@@ -6,7 +7,9 @@ import ./samples { around_home, east, stage }
 // Two calculations of one level agree to within this many decibels.
 const error = 0.002
 
-fn cuts_for(festival: Festival) -> List<Cut> { propose(festival, Soundscape(festival)).cuts }
+fn cuts_for(festival: Festival) -> List<Cut> {
+  propose(festival, Layout(festival.buildings), Soundscape(festival)).cuts
+}
 
 test "a stage that's 10 dB over is cut by 10, and one that's a little more by 11" {
   expect cuts_for(around_home([stage(east(1000.0), 130, 0)], 55)) == [10]
@@ -88,7 +91,7 @@ fn deepest_cuts(festival: Festival) -> List<Cut> {
 
 // Checks rules 1, 4 and 5 by the plain calculation. Returns whether every limit could be met.
 fn expect_good_plan(festival: Festival) -> Bool {
-  Plan { cuts, reasons } = propose(festival, Soundscape(festival))
+  Plan { cuts, reasons } = propose(festival, Layout(festival.buildings), Soundscape(festival))
   deepest = deepest_cuts(festival)
   least_excess = worst_excess(festival, deepest)
   if least_excess <= 0.0 { expect worst_excess(festival, cuts) < error }
@@ -124,4 +127,36 @@ test "a plan meets what can be met, and cuts no stage for nothing" (seed: u32) {
 test "the random festivals include plenty that can meet their limits, and plenty that can't" {
   can_meet = List.filled_by(60, seed => expect_good_plan(samples.random_festival(seed)))
   expect 15 <= can_meet.count(each => each) <= 45
+}
+
+fn expect_screen_loses_nothing(festival: Festival, seed: u32) {
+  var rng = random.new(seed)
+  max_cuts = festival.stages.map(each => each.max_cut())
+  (layout, soundscape) = (Layout(festival.buildings), Soundscape(festival))
+  targets = Targets(festival, layout, soundscape, max_cuts)
+  everyone = List.filled_by(festival.buildings.size, index => u32(index))
+  expect targets.can_meet_every_limit() == targets.can_meet_limits_at(everyone)
+
+  for shortfall in [194, 10, 2] {
+    cuts = max_cuts.map(most => Cut(most - rng.between(0, min(most, shortfall))))
+    expect worst_of_each_stage(targets.overloads(cuts))
+      == worst_of_each_stage(targets.overloads_at(everyone, cuts))
+  }
+}
+
+test "a round picks what it would from all the buildings, whatever the cuts" (seed: u32) {
+  expect_screen_loses_nothing(samples.random_town(seed, 16, 400), seed)
+}
+
+test "one building that can't meet its limit is found among many that can" {
+  var festival = around_home([stage(east(0.0), 130, 120)], 55)
+  festival.buildings = List.filled_by(300, index => Building {
+    name: "{index}",
+    kind: :home,
+    position: east(if index == 200 { 999.0 } else { 1001.0 + F64(index) }),
+  })
+
+  (layout, soundscape) = (Layout(festival.buildings), Soundscape(festival))
+  expect not Targets(festival, layout, soundscape, [Cut(10)]).can_meet_every_limit()
+  expect Targets(festival, layout, soundscape, [Cut(11)]).can_meet_every_limit()
 }

@@ -25,17 +25,18 @@ pub fn gain(cut: Cut) -> F64 { gains[cut] }
 // An energy for each place in a tile.
 pub type Totals = [F64; lanes]
 
+// The emitters from `start` up to `end`, which share a stage and a shift, and stand in `disc`.
+pub data Group { stage: Size, shift: Size, start: Size, end: Size, disc: Disc }
+
 // The groups from `first_group` up to `end_group`, which all play for the same hours.
-type Shift { hours: Hours, first_group: Size, end_group: Size, nodes: List<Size> }
+pub data Shift { hours: Hours, first_group: Size, end_group: Size, nodes: List<Size> }
 
 pub type Soundscape {
   pub readonly slots: Slots,
-  stage_count: Size,
-  shifts: List<Shift> = [],
-  emitters: List<Emitter> = [],
-  group_ends: List<Size> = [],
-  group_stages: List<Size> = [],
-  group_discs: List<Disc> = [],
+  pub readonly stage_groups: List<List<Size>>,  // For each stage, the numbers of its groups.
+  pub readonly shifts: List<Shift> = [],
+  pub readonly groups: List<Group> = [],
+  pub readonly emitters: List<Emitter> = [],
 }
 
 // What each group brings, as planned, to `count` places from number `first` on.
@@ -50,24 +51,25 @@ pub fn Soundscape.new(festival: Festival) -> Soundscape {
   }
 
   slots = Slots(by_hours.keys() + festival.limits.map(limit => limit.hours))
-  var soundscape = Soundscape { slots, stage_count: festival.stages.size }
+  var soundscape = Soundscape { slots, stage_groups: festival.stages.map(_ => []) }
   for hours, by_stage in by_hours { soundscape.add_shift(hours, by_stage) }
   soundscape
 }
 
 fn Soundscape.add_shift(edit self, hours: Hours, by_stage: Map<Size, List<Speaker>>) {
-  first_group = @group_ends.size
+  first_group = @groups.size
   for stage, speakers in by_stage {
     for group in speakers.chunks(max_group_size) {
+      start = @emitters.size
       for speaker in group { @emitters.push(Emitter(speaker)) }
-      @group_ends.push(@emitters.size)
-      @group_stages.push(stage)
-      @group_discs.push(Disc.around(group.map(speaker => speaker.position)))
+      disc = Disc.around(group.map(speaker => speaker.position))
+      @stage_groups[stage].push(@groups.size)
+      @groups.push(Group { stage, shift: @shifts.size, start, end: @emitters.size, disc })
     }
   }
 
   nodes = covering_nodes(hours, @slots.starts)
-  @shifts.push(Shift { hours, first_group, end_group: @group_ends.size, nodes })
+  @shifts.push(Shift { hours, first_group, end_group: @groups.size, nodes })
 }
 
 // The slots are the leaves of a binary tree, in which node n has the children 2n and 2n + 1. So a
@@ -96,7 +98,7 @@ pub fn Soundscape.survey<T: Owned>(
   reports = parallel.filled_by(places.size.ceil_div(lanes), index => {
     first = index * lanes
     tile = places[first..].first_items(lanes)
-    var groups = List.filled(@group_ends.size, [F32(0); lanes])
+    var groups = List.filled(@groups.size, [F32(0); lanes])
     @hear(Tile.new<lanes>(tile), Disc.around(tile), edit groups)
     report(Heard { first, count: tile.size, groups })
   })
@@ -107,14 +109,12 @@ pub fn Soundscape.survey<T: Owned>(
 }
 
 simd fn Soundscape.hear(self, tile: Tile<lanes>, disc: Disc, edit groups: [[F32; lanes]]) {
-  require groups.size == @group_ends.size, @group_discs.size == groups.size
+  require groups.size == @groups.size
 
   hint.no_inline()
 
-  var start: Size = 0
-  for group, end in @group_ends {
-    groups[group] = tile.hear(@emitters[start..end], Reach.between(@group_discs[group], disc))
-    start = end
+  for index, group in @groups {
+    groups[index] = tile.hear(@emitters[group.start..group.end], Reach.between(group.disc, disc))
   }
 }
 
@@ -125,7 +125,7 @@ pub simd fn Soundscape.mix(self, heard: Heard, cuts: [Cut]) -> List<Totals> {
   for shift in @shifts {
     var sum = [0.0; lanes]
     for group in shift.first_group..shift.end_group {
-      (energy, share) = (heard.groups[group], gain(cuts[@group_stages[group]]))
+      (energy, share) = (heard.groups[group], gain(cuts[@groups[group].stage]))
       for k in 0..lanes { sum[k] += F64(energy[k]) * share }
     }
 
@@ -144,11 +144,11 @@ pub simd fn Soundscape.mix(self, heard: Heard, cuts: [Cut]) -> List<Totals> {
 
 // Returns the energy that each stage brings, as planned, to one place in one slot.
 pub fn Soundscape.by_stage(self, heard: Heard, lane: Size, slot: Size) -> List<F64> {
-  var energies = List.filled(@stage_count, 0.0)
+  var energies = List.filled(@stage_groups.size, 0.0)
   for shift in @shifts {
     if not shift.hours.covers(@slots.starts[slot]) { continue }
     for group in shift.first_group..shift.end_group {
-      energies[@group_stages[group]] += F64(heard.groups[group][lane])
+      energies[@groups[group].stage] += F64(heard.groups[group][lane])
     }
   }
 
