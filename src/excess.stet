@@ -39,14 +39,14 @@ pub fn Ceiling.new(limit: Limit, slots: Slots) -> Ceiling {
 pub fn find(festival: Festival, soundscape: Soundscape, cuts: [Cut]) -> List<Excess> {
   slots = soundscape.slots
   ceilings = festival.limits.map(limit => Ceiling(limit, slots))
-  soundscape.survey(festival.buildings.map(building => building.position), heard => {
+  soundscape.survey(festival.buildings.positions, heard => {
     totals = soundscape.mix(heard, cuts)
     var excesses = List<Excess>()
     for lane in 0..heard.count {
       building = heard.first + lane
       energies = totals.map(total => total[lane])
       for limit, ceiling in ceilings {
-        if festival.limits[limit].kind != festival.buildings[building].kind { continue }
+        if festival.limits[limit].kind != festival.buildings.kinds[building] { continue }
         Breach { hours, loudest_slot } = ceiling.breach(slots, energies) else continue
         excesses.push(Excess {
           building,

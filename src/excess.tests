@@ -48,7 +48,7 @@ test "the list agrees with the plain calculation" (seed: u32, small_cuts: [u8; 6
   cuts = small_cuts.map(cut => Cut(cut % 20))
   excesses = find(festival, Soundscape(festival), cuts)
 
-  for building_index, building in festival.buildings {
+  for building_index, building in samples.buildings_of(festival) {
     levels = samples.changes.map(minute => plain.level(festival, cuts, building.position, minute))
     for limit_index, limit in festival.limits {
       listed =
@@ -68,7 +68,7 @@ test "the list agrees with the plain calculation" (seed: u32, small_cuts: [u8; 6
   }
 
   for excess in excesses {
-    (place, minute) = (festival.buildings[excess.building].position, excess.loudest_at)
+    (place, minute) = (festival.buildings.positions[excess.building], excess.loudest_at)
     level = plain.level(festival, cuts, place, minute)
     expect excess.level.is_near(level, 0.002)
     expect excess.hours.any(span => plain.is_during(minute, span))

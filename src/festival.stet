@@ -1,5 +1,7 @@
 // What the monitors enter: the stages and their speakers, the buildings, and the limits.
+import parallel
 import ./hours { Hours }
+import ./names { Names }
 
 // Air can't carry a louder sound than this.
 pub const max_decibels = 194
@@ -24,9 +26,44 @@ pub data Speaker { position: Position, direction: Bearing?, level: Level, hours:
 pub data Stage { name: Text, minimum: Level, speakers: List<Speaker> } where speakers.size > 0
 
 pub type Kind = home | school | hospital
-pub data Building { name: Text, kind: Kind, position: Position }
 pub data Limit { kind: Kind, hours: Hours, level: Level }
-pub data Festival { stages: List<Stage>, buildings: List<Building>, limits: List<Limit> }
+pub data Festival { stages: List<Stage>, buildings: Buildings, limits: List<Limit> }
+
+// A city's buildings, with a list for each field.
+pub type Buildings {
+  pub readonly names: Names = Names(),
+  pub readonly kinds: List<Kind> = [],
+  pub readonly positions: List<Position> = [],
+}
+
+pub fn Buildings.new() -> Buildings { Buildings {} }
+pub fn Buildings.count(self) -> Size { @kinds.size }
+
+pub inline fn Buildings.push(edit self, name: [u8], kind: Kind, position: Position) {
+  @names.push(name)
+  @kinds.push(kind)
+  @positions.push(position)
+}
+
+pub fn Buildings.join(parts: [Buildings]) -> Buildings {
+  (names, (kinds, positions)) = parallel.both_complete(
+    () => Names.join(parts.map(part => part.names)),
+    () => {
+      count = parts.sum(part => part.count())
+      var kinds = List<Kind>(), positions = List<Position>()
+      kinds.reserve_exact(count)
+      positions.reserve_exact(count)
+      for part in parts {
+        kinds.extend(part.kinds)
+        positions.extend(part.positions)
+      }
+
+      (kinds, positions)
+    },
+  )
+
+  Buildings { names, kinds, positions }
+}
 
 // A stage's level is that of its loudest speaker.
 pub fn Stage.level(self) -> Level {

@@ -1,9 +1,11 @@
 // Reads a festival from its four CSV files, and refuses anything that would leave a speaker or a
 // building out of the calculation.
 import csv
-import ./festival { Bearing, Building, Coordinate, Festival, Kind, Level, Limit }
+import parallel
+import ./festival { Bearing, Buildings, Coordinate, Festival, Kind, Level, Limit }
 import ./festival { Position, Speaker, Stage }
 import ./hours { ClockTime, Hours, minutes_per_day, parse_clock }
+import ./quick_csv { Cursor }
 
 pub type Sheet = stages | speakers | buildings | limits
 
@@ -45,10 +47,23 @@ type BadRow { message: Text }
 // A stage whose speakers are still being read.
 type PendingStage { line: Int, minimum: Level, speakers: List<Speaker> = [] }
 
+// buildings.csv is read on all cores, in pieces of about this many bytes.
+const piece_bytes = 128 * 1024
+
 pub fn parse(sheets: Sheets) -> Festival {
-  stages = parse_stages(sheets.stages, sheets.speakers)
+  (stages, quickly_read) = parallel.both_complete(
+    () => parse_stages(sheets.stages, sheets.speakers),
+    () => parse_pieces(sheets.buildings, piece_bytes),
+  )
+
   limits = parse_limits(sheets.limits)
-  Festival { stages, buildings: parse_buildings(sheets.buildings, limits), limits }
+  limited = Kind.all.filter(kind => limits.any(limit => limit.kind == kind))
+  buildings = match take quickly_read {
+    some(found) if Kind.all.all(kind => limited.has(kind) or not found.kinds.has(kind)) => found
+    else => parse_buildings(sheets.buildings, limited)
+  }
+
+  Festival { stages, buildings, limits }
 }
 
 fn parse_stages(stages_text: Str, speakers_text: Str) -> List<Stage> {
@@ -87,24 +102,83 @@ fn parse_limits(text: Str) -> List<Limit> {
   limits
 }
 
-fn parse_buildings(text: Str, limits: [Limit]) -> List<Building> {
-  var buildings = List<Building>(), names = Set<Text>()
+// `limited` has the kinds that have a limit.
+fn parse_buildings(text: Str, limited: [Kind]) -> Buildings {
+  var buildings = Buildings(), names = Set<Text>()
   each_row<BuildingRow>(:buildings, text, (_, row) => {
     if names.has(row.building) {
       fail BadRow { message: "\"{row.building}\" is listed twice" }
     }
 
-    if not limits.any(limit => limit.kind == row.kind) {
+    if not limited.has(row.kind) {
       fail BadRow { message: "limits.csv has no limit for a {row.kind.name}" }
     }
 
     names.add(row.building)
-    position = Position { east: row.east, north: row.north }
-    buildings.push(Building { name: row.building, kind: row.kind, position })
+    buildings.push(row.building, row.kind, Position { east: row.east, north: row.north })
   })
 
   buildings
 }
+
+// Reads the buildings faster than `parse_buildings`, but leaves any mistake for that to describe.
+// If a piece ends inside a quoted cell, that looks like a mistake too.
+fn parse_pieces(text: Str, size: Size) -> Buildings? {
+  (header, some(rows)) = text.cut('\n') else return none
+  columns = try columns_of("{header}\n")
+  parts = parallel.map(quick_csv.whole_lines(rows, size), piece => {
+    parse_ordinary_rows(piece, columns) else parse_buildings("{header}\n{piece}", Kind.all)
+  }) catch _ {
+    return none
+  }
+
+  buildings = Buildings.join(parts)
+  if buildings.names.are_surely_distinct() { buildings } else { none }
+}
+
+type Column = building | kind | east | north | other
+
+fn columns_of(header: Str) -> List<Column>? {
+  {
+    _ = parse_buildings(header, [])
+    reader = csv.named_reader(header, ',')
+    reader.names.map(name => Column.from_name(column_name(name)) else :other)
+  } catch _ {
+    none
+  }
+}
+
+fn parse_ordinary_rows(rows: [u8], columns: [Column]) -> Buildings? {
+  var buildings = Buildings(), cursor = Cursor(rows)
+  while not cursor.is_done() {
+    var name = rows[..0], kind = Kind.home, position = Position { east: 0.0, north: 0.0 }
+    for at, column in columns {
+      cell = try cursor.cell(at == columns.size - 1)
+      match column {
+        :building => name = cell
+        :kind => kind = try kind_named(cell)
+        :east => position.east = try Coordinate.of(try quick_csv.number(cell))
+        :north => position.north = try Coordinate.of(try quick_csv.number(cell))
+        :other => {}
+      }
+    }
+
+    if not is_ordinary_name(name) { return none }
+    buildings.push(name, kind, position)
+  }
+
+  buildings
+}
+
+// Whether it has no spaces to trim, and isn't blank, which a wider space such as U+00A0 is too.
+inline fn is_ordinary_name(name: [u8]) -> Bool {
+  if name.is_empty() or name[0] <= ' ' or name[name.size - 1] <= ' ' { return false }
+  name[0] < 0x80 or name.utf8()?.is_blank() == false
+}
+
+inline fn kind_named(name: [u8]) -> Kind? { Kind.all.first_where(kind => kind.name.bytes == name) }
+
+fn column_name(heading: Str) -> Text { heading.trim().lower_ascii() }
 
 fn parse_hours(from_text: Str, to_text: Str) -> Hours {
   from = parse_time("from", from_text) % minutes_per_day
@@ -127,7 +201,7 @@ fn each_row<Row: csv.Csv + Owned>(sheet: Sheet, text: Str, handle: fn(Int, Row) 
   var line = 1
   {
     var reader = csv.named_reader(text, ',')
-    reader.rename_columns(name => name.trim().lower_ascii())
+    reader.rename_columns(name => column_name(name))
 
     // Without this, a file that lacks its header could lose its only row unnoticed.
     for column in csv.column_names<Row>() {

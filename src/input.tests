@@ -1,3 +1,6 @@
+import random { Rng }
+import ./samples { Building }
+
 fn valid() -> Sheets {
   Sheets {
     stages: "stage,minimum_db\nA,90\n",
@@ -36,9 +39,9 @@ test "every column reaches its field" {
 
   expect parse(valid()) == Festival {
     stages: [Stage { name: "A", minimum: 90, speakers: [speaker] }],
-    buildings: [
+    buildings: samples.packed([
       Building { name: "B", kind: :home, position: Position { east: 10.0, north: 20.0 } },
-    ],
+    ]),
     limits: [Limit { kind: :home, hours: Hours { from: 0, to: 1440 }, level: 55 }],
   }
 }
@@ -84,3 +87,75 @@ test "a file without its header is refused" {
   expect mistake_in(Sheets { ..valid(), buildings: each("", "B,home,10,20\n") })
     == `buildings.csv, line 1: no column is named "building"`
 }
+
+// Mostly an ordinary cell, and otherwise one that's odd or wrong.
+fn random_cell(edit rng: Rng, column: Str, row: Int) -> Text {
+  ordinary = match column {
+    "kind" => "{Kind.all[rng.below(3)].name}"
+    "east" | "north" => (2e6 * rng.float() - 1e6).to_fixed(rng.below(12))
+    else => "साई {row}"
+  }
+
+  odd: List<Text> = [
+    "\"{ordinary}\"",
+    "\"{ordinary},\"",
+    "\"{ordinary}\"\"\"",
+    "\"{ordinary}\nx\"",
+    "\"{ordinary}",
+    "\" {ordinary}\"",
+    "\"{ordinary}\" ",
+    "{ordinary}\"",
+    " {ordinary}",
+    "{ordinary}\t",
+    "{ordinary},",
+    "{ordinary}\u{a0}",
+    "\u{feff}{ordinary}",
+    "{ordinary}\r",
+    "a\rb",
+    "{ordinary.upper_ascii()}",
+    "",
+    " ",
+    "\u{a0}",
+    "साई 0",
+    "1e3",
+    "+5",
+    ".5",
+    "007",
+    "-0",
+    "10000000.01",
+    "1.500",
+  ]
+
+  if rng.chance(0.95) { ordinary } else { odd[rng.below(odd.size)] }
+}
+
+fn random_buildings_file(seed: Int) -> Text {
+  var rng = random.new(seed), columns: List<Text> = ["building", "kind", "east", "north"]
+  if rng.chance(0.3) { columns.push(["ward", "other", "East"][rng.below(3)]) }
+  rng.shuffle(edit columns)
+
+  var lines = [columns.join(",")].list()
+  for row in 0..rng.below(6) {
+    lines.push(columns.map(column => random_cell(edit rng, column, row)).join(","))
+    if rng.chance(0.05) { lines.push(["", ",,,"][rng.below(2)]) }
+  }
+
+  if rng.chance(0.7) { lines.push("") }
+  lines.join(if rng.chance(0.5) { "\n" } else { "\r\n" })
+}
+
+test "reading in pieces gives the same buildings, and accepts no mistake" (seed: u32, size: u8) {
+  for number in 0..40 {
+    text = random_buildings_file(40 * Int(seed) + number)
+    if parse_pieces(text, size) is some(found) { expect found == parse_buildings(text, Kind.all) }
+  }
+}
+
+test "ordinary files are read in pieces" {
+  ending = each("\n", "\r\n")
+  rows = "\"B, 1\",home,-1.5,2{ending}C,\"school\",3,4{each("", ending)}"
+  expect parse_ordinary_rows(rows, [:building, :kind, :east, :north])?.count() == 2
+  expect parse_pieces("\u{feff}Building,kind,east,north{ending}{rows}", each(0, 99))?.count() == 2
+}
+
+expect refusal(:buildings, "\u{a0},home,0,0") == `"building" can't be blank`

@@ -1,6 +1,6 @@
 // Puts the buildings in an order in which any run of them is close together on the map.
 import sorted/numbers
-import ./festival { Building, Kind, Position }
+import ./festival { Buildings, Kind, Position }
 import ./rows { larger, smaller }
 
 // The map is divided into 2^15 by 2^15 cells.
@@ -10,12 +10,10 @@ const cells_per_side = 1 << cell_bits
 // For each kind, the numbers of its buildings.
 pub type Layout { by_kind: List<List<u32>> }
 
-pub fn Layout.new(buildings: [Building]) -> Layout {
-  grid = Grid(buildings)
-  var keys = List.filled(buildings.size, u64(0))
-  keys.parallel_chunks(8192, (first, edit part) => {
-    grid.fill_keys(buildings[first..first + part.size], first, edit part)
-  })
+pub fn Layout.new(buildings: Buildings) -> Layout {
+  grid = Grid(buildings.positions)
+  var keys = List.filled(buildings.count(), u64(0))
+  keys.parallel_chunks(2048, (first, edit part) => { grid.fill_keys(buildings, first, edit part) })
 
   numbers.sort_u64s(edit keys)
   by_kind = Kind.all.map(kind => {
@@ -45,10 +43,9 @@ pub fn Layout.runs(self, size: Size) -> List<Run> {
 
 type Grid { west: F64, south: F64, cells_per_metre: F64 }
 
-fn Grid.new(buildings: [Building]) -> Grid {
+fn Grid.new(places: [Position]) -> Grid {
   var west = F64.infinity(), south = west, east = -west, north = -west
-  for building in buildings {
-    place = building.position
+  for place in places {
     (west, east) = (smaller<F64>(west, place.east), larger<F64>(east, place.east))
     (south, north) = (smaller<F64>(south, place.north), larger<F64>(north, place.north))
   }
@@ -58,22 +55,15 @@ fn Grid.new(buildings: [Building]) -> Grid {
 }
 
 // A building's key has its kind, then its place along a curve through the cells, then its number.
-simd fn Grid.fill_keys(self, buildings: [Building], first: Size, edit keys: [u64]) {
-  require keys.size == buildings.size
+simd fn Grid.fill_keys(self, buildings: Buildings, first: Size, edit keys: [u64]) {
+  var across = List.filled(keys.size, u32(0)), up = List.filled(keys.size, u32(0))
+  for at, place in buildings.positions[first..first + keys.size] {
+    (across[at], up[at]) = (@cell(place.east - @west), @cell(place.north - @south))
+  }
 
-  for start in 0..buildings.size by 16 {
-    batch = buildings[start..].first_items(16)
-    var across = [u32(0); 16], up = [u32(0); 16]
-    for k, building in batch {
-      across[k] = @cell(building.position.east - @west)
-      up[k] = @cell(building.position.north - @south)
-    }
-
-    along = hilbert_distance(across, up)
-    for k, building in batch {
-      number = u32(first + start + k)
-      keys[start + k] = (u64(Int(building.kind)) << 62) | (u64(along[k]) << 32) | u64(number)
-    }
+  along = hilbert_distances(across, up)
+  for at, kind in buildings.kinds[first..first + keys.size] {
+    keys[at] = (u64(Int(kind)) << 62) | (u64(along[at]) << 32) | u64(u32(first + at))
   }
 }
 
@@ -82,20 +72,22 @@ inline fn Grid.cell(self, metres: F64) -> u32 {
 }
 
 // How far each cell is along a Hilbert curve, which only ever steps to a neighbouring cell.
-inline fn hilbert_distance(across: [u32; 16], up: [u32; 16]) -> [u32; 16] {
-  var x = across, y = up, distance = [u32(0); 16]
-  for _ in 0..cell_bits {
-    for k in 0..16 {
-      (right, top) = ((x[k] >> (cell_bits - 1)) & 1, (y[k] >> (cell_bits - 1)) & 1)
-      distance[k] = (distance[k] <<% 2) | (right <<% 1) | (right ^ top)
+inline fn hilbert_distances(take xs: List<u32>, take ys: List<u32>) -> List<u32> {
+  require xs.size == ys.size
+
+  var distances = List.filled(xs.size, u32(0))
+  for bit in reverse 0..cell_bits {
+    for at in 0..xs.size {
+      (x, y) = (xs[at], ys[at])
+      (right, top) = ((x >> bit) & 1, (y >> bit) & 1)
+      distances[at] = (distances[at] <<% 2) | (right << 1) | (right ^ top)
 
       // In the two lower quarters the curve is mirrored, about one diagonal or the other.
       flip = u32(0) -% right
-      (next_x, next_y) =
-        (if top == 1 { x[k] } else { y[k] ^ flip }, if top == 1 { y[k] } else { x[k] ^ flip })
-      (x[k], y[k]) = (next_x <<% 1, next_y <<% 1)
+      xs[at] = if top == 1 { x } else { y ^ flip }
+      ys[at] = if top == 1 { y } else { x ^ flip }
     }
   }
 
-  distance
+  distances
 }

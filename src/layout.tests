@@ -1,4 +1,4 @@
-import ./samples
+import ./samples { Building }
 
 test "each building is in one run, of its own kind" (seed: u32, count: u8) {
   buildings = samples.random_town(seed, 0, count).buildings
@@ -7,7 +7,7 @@ test "each building is in one run, of its own kind" (seed: u32, count: u8) {
   for run in layout.runs(7) {
     expect 1 <= run.buildings.size <= 7
     for building in run.buildings {
-      expect buildings[building].kind == run.kind
+      expect buildings.kinds[building] == run.kind
       listed.push(building)
     }
   }
@@ -22,6 +22,6 @@ test "on a square grid, each building is followed by a neighbour" {
     position: Position { east: F64(index % 16), north: F64(index / 16) },
   })
 
-  order = Layout(buildings).by_kind[0].map(building => Int(building))
+  order = Layout(samples.packed(buildings)).by_kind[0].map(building => Int(building))
   for at in 1..256 { expect (order[at] - order[at - 1]).abs() is 1 | 16 }
 }

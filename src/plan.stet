@@ -83,24 +83,24 @@ fn Targets.new(
     }
   }
 
-  screen = Screen(festival.buildings, layout, soundscape)
+  screen = Screen(festival.buildings.positions, layout, soundscape)
   var targets = Targets { festival, soundscape, screen, max_cuts: copy max_cuts, ceilings }
   if not targets.can_meet_every_limit() { targets.floor_margin = sparing_margin }
   targets
 }
 
 fn Targets.ceilings_at(self, building: Size) -> [F64] {
-  @ceilings[Int(@festival.buildings[building].kind)]
+  @ceilings[Int(@festival.buildings.kinds[building])]
 }
 
 fn Targets.places_of(self, buildings: [u32]) -> List<Position> {
-  buildings.map(building => @festival.buildings[building].position)
+  buildings.map(building => @festival.buildings.positions[building])
 }
 
 fn Targets.can_meet_every_limit(self) -> Bool {
   // If they can't be met, a few buildings are often enough to show it.
   if not @can_meet_limits_at(
-    List.filled_by(min(@festival.buildings.size, lanes), index => u32(index))
+    List.filled_by(min(@festival.buildings.count(), lanes), index => u32(index))
   ) {
     return false
   }
@@ -182,7 +182,7 @@ fn worst_of_each_stage(overloads: [Overload]) -> List<Overload> {
 
 // For each overload, what each stage brings as planned.
 fn Targets.planned_energies(self, overloads: [Overload]) -> List<List<F64>> {
-  places = overloads.map(overload => @festival.buildings[overload.building].position)
+  places = overloads.map(overload => @festival.buildings.positions[overload.building])
   @soundscape.survey(places, heard => List.filled_by(heard.count, lane => {
     @soundscape.by_stage(heard, lane, overloads[heard.first + lane].slot)
   }))

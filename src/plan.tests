@@ -1,8 +1,7 @@
 import random
-import ./festival { Building }
 import ./hours { Hours }
 import ./plain
-import ./samples { around_home, east, stage }
+import ./samples { Building, around_home, east, stage }
 
 // Two calculations of one level agree to within this many decibels.
 const error = 0.002
@@ -42,7 +41,7 @@ test "a faint stage is cut for a limit that can barely be met, only if all limit
   var festival = around_home([stage(east(1000.0), 130, 120), stage(east(1000.0), 95, 0)], 55.01)
   expect cuts_for(festival) == [10, 1]
 
-  festival.buildings.push(Building { name: "beside it", kind: :home, position: east(999.0) })
+  festival.buildings.push("beside it", :home, east(999.0))
   expect cuts_for(festival) == [10, 0]
 }
 
@@ -66,7 +65,7 @@ fn limit_at(festival: Festival, building: Building, minute: Minute) -> F64 {
 // How far the plan is over a limit at the worst building and time. It's negative if all are met.
 fn worst_excess(festival: Festival, cuts: [Cut]) -> F64 {
   var worst = -F64.infinity()
-  for building in festival.buildings {
+  for building in samples.buildings_of(festival) {
     for minute in samples.changes {
       level = plain.level(festival, cuts, building.position, minute)
       worst = max(worst, level - limit_at(festival, building, minute))
@@ -96,7 +95,7 @@ fn expect_good_plan(festival: Festival) -> Bool {
   least_excess = worst_excess(festival, deepest)
   if least_excess <= 0.0 { expect worst_excess(festival, cuts) < error }
 
-  for building in festival.buildings {
+  for building in samples.buildings_of(festival) {
     for minute in samples.changes {
       quietest = plain.level(festival, deepest, building.position, minute)
       target = max(limit_at(festival, building, minute), quietest + 0.1)
@@ -110,7 +109,7 @@ fn expect_good_plan(festival: Festival) -> Bool {
     var louder = copy cuts
     louder[index] -= 1
 
-    building = festival.buildings[reason.building]
+    building = samples.buildings_of(festival)[reason.building]
     level = plain.level(festival, louder, building.position, reason.minute)
     quietest = plain.level(festival, deepest, building.position, reason.minute)
     expect level > limit_at(festival, building, reason.minute)
@@ -134,7 +133,7 @@ fn expect_screen_loses_nothing(festival: Festival, seed: u32) {
   max_cuts = festival.stages.map(each => each.max_cut())
   (layout, soundscape) = (Layout(festival.buildings), Soundscape(festival))
   targets = Targets(festival, layout, soundscape, max_cuts)
-  everyone = List.filled_by(festival.buildings.size, index => u32(index))
+  everyone = List.filled_by(festival.buildings.count(), index => u32(index))
   expect targets.can_meet_every_limit() == targets.can_meet_limits_at(everyone)
 
   for shortfall in [194, 10, 2] {
@@ -150,11 +149,11 @@ test "a round picks what it would from all the buildings, whatever the cuts" (se
 
 test "one building that can't meet its limit is found among many that can" {
   var festival = around_home([stage(east(0.0), 130, 120)], 55)
-  festival.buildings = List.filled_by(300, index => Building {
+  festival.buildings = samples.packed(List.filled_by(300, index => Building {
     name: "{index}",
     kind: :home,
     position: east(if index == 200 { 999.0 } else { 1001.0 + F64(index) }),
-  })
+  }))
 
   (layout, soundscape) = (Layout(festival.buildings), Soundscape(festival))
   expect not Targets(festival, layout, soundscape, [Cut(10)]).can_meet_every_limit()

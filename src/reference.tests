@@ -7,17 +7,18 @@ import ./hours { clock_text }
 import ./plan { Plan }
 import ./reference_plan
 import ./reference_sound { Heard, Sound, gain }
+import ./samples
 
 pub fn report(festival: Festival) -> Text {
   sound = Sound(festival)
-  heard = festival.buildings.map(building => sound.hear(building.position))
+  heard = festival.buildings.positions.map(place => sound.hear(place))
   plan = reference_plan.propose(festival, sound, heard)
   predicted = excesses(festival, sound, heard, plan.cuts.map(_ => Cut(0)))
   remaining = excesses(festival, sound, heard, plan.cuts)
 
   speakers = festival.stages.sum(stage => stage.speakers.size).with_noun("speaker", "speakers")
   stages = festival.stages.size.with_noun("stage", "stages")
-  buildings = festival.buildings.size.with_noun("building", "buildings")
+  buildings = festival.buildings.count().with_noun("building", "buildings")
   turned_down = plan.cuts.count(cut => cut > 0).with_noun("stage", "stages")
   """
     Checked {speakers} on {stages} at {buildings}.
@@ -35,7 +36,7 @@ data Excess { building: Size, over: F64, cells: List<Text> }
 fn excesses(festival: Festival, sound: Sound, heard: [Heard], cuts: [Cut]) -> List<Excess> {
   (starts, gains) = (sound.slots.starts, cuts.map(cut => gain(cut)))
   var found = List<Excess>()
-  for index, building in festival.buildings {
+  for index, building in samples.buildings_of(festival) {
     energies = sound.mix(heard[index], gains)
     for limit in festival.limits {
       if limit.kind != building.kind { continue }
@@ -106,7 +107,7 @@ fn reduction_section(festival: Festival, plan: Plan) -> Text {
       level_text(stage.level()),
       level_text(stage.level() - Decibels.units(100 * plan.cuts[index])),
       level_text(stage.minimum),
-      "{festival.buildings[reason.building].name} at {clock_text(reason.minute)}",
+      "{festival.buildings.names.at(reason.building).utf8_lossy()} at {clock_text(reason.minute)}",
     ])
   }
 

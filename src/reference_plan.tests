@@ -44,7 +44,7 @@ fn targets_of(
     var slots =
       sound.mix(heard[building], gains).map(floor => Target { most: F64.infinity(), floor })
     for limit in festival.limits {
-      if limit.kind != festival.buildings[building].kind { continue }
+      if limit.kind != festival.buildings.kinds[building] { continue }
       ceiling = F64(10).pow(F64(limit.level.units) / 1000.0) * 1.00023
       for slot, edit target in slots {
         if limit.hours.covers(sound.slots.starts[slot]) { target.most = min(target.most, ceiling) }

@@ -20,7 +20,7 @@ pub fn write(festival: Festival, outcome: Outcome) -> Text {
 fn summary(festival: Festival, outcome: Outcome) -> Text {
   speakers = festival.stages.sum(stage => stage.speakers.size).with_noun("speaker", "speakers")
   stages = festival.stages.size.with_noun("stage", "stages")
-  buildings = festival.buildings.size.with_noun("building", "buildings")
+  buildings = festival.buildings.count().with_noun("building", "buildings")
   turned_down = outcome.plan.cuts.count(cut => cut > 0).with_noun("stage", "stages")
   """
     Checked {speakers} on {stages} at {buildings}.
@@ -59,15 +59,14 @@ fn over_by(festival: Festival, excess: Excess) -> F64 {
 }
 
 fn excess_row(festival: Festival, excess: Excess) -> List<Text> {
-  building = festival.buildings[excess.building]
   over = over_by(festival, excess).to_fixed(1)
   contributors = excess.contributors.map(each => {
     "{festival.stages[each.stage].name} {(100.0 * each.share).to_fixed(0)}%"
   })
 
   [
-    building.name,
-    building.kind.name,
+    festival.buildings.names.at(excess.building).utf8_lossy(),
+    festival.buildings.kinds[excess.building].name,
     excess.hours.map(span => "{span}").join(","),
     clock_text(excess.loudest_at),
     excess.level.to_fixed(1),
@@ -99,7 +98,7 @@ fn reduction_section(festival: Festival, plan: Plan) -> Text {
       level_text(stage.level()),
       level_text(stage.level() - Decibels.units(100 * cut)),
       level_text(stage.minimum),
-      "{festival.buildings[reason.building].name} at {clock_text(reason.minute)}",
+      "{festival.buildings.names.at(reason.building).utf8_lossy()} at {clock_text(reason.minute)}",
     ])
   }
 

@@ -1,12 +1,31 @@
 // Festivals for the tests, made by hand or from a seed.
 import random { Rng }
-import ./festival { Building, Decibels, Festival, Kind, Level, Limit, Position, Speaker, Stage }
+import ./festival { Buildings, Decibels, Festival, Kind, Level, Limit, Position, Speaker, Stage }
 import ./hours { Hours, Minute }
 
 pub const all_day = Hours { from: 0, to: 1440 }
 
 // In a random festival, everything starts and stops on one of these minutes.
 pub const changes: List<Minute> = [0, 1, 360, 1080, 1200, 1320, 1439]
+
+pub data Building { name: Text, kind: Kind, position: Position }
+
+pub fn packed(list: [Building]) -> Buildings {
+  var buildings = Buildings()
+  for building in list {
+    buildings.push(building.name, building.kind, building.position)
+  }
+
+  buildings
+}
+
+pub fn buildings_of(festival: Festival) -> List<Building> {
+  List.filled_by(festival.buildings.count(), index => Building {
+    name: festival.buildings.names.at(index).utf8_lossy(),
+    kind: festival.buildings.kinds[index],
+    position: festival.buildings.positions[index],
+  })
+}
 
 pub fn east(metres: F64) -> Position { Position { east: metres, north: 0.0 } }
 
@@ -19,7 +38,7 @@ pub fn stage(position: Position, level: Level, minimum: Level, hours: Hours = al
 pub fn around_home(stages: [Stage], limit: Level) -> Festival {
   Festival {
     stages: copy stages,
-    buildings: [Building { name: "home", kind: :home, position: east(0.0) }],
+    buildings: packed([Building { name: "home", kind: :home, position: east(0.0) }]),
     limits: [Limit { kind: :home, hours: all_day, level: limit }],
   }
 }
@@ -55,7 +74,7 @@ pub fn random_festival(seed: Int) -> Festival {
     level: random_level(edit rng, 40, 70),
   })
 
-  Festival { stages, buildings, limits }
+  Festival { stages, buildings: packed(buildings), limits }
 }
 
 // Somewhere in Mumbai, in UTM.
@@ -110,7 +129,7 @@ pub fn random_town(seed: Int, stage_count: Size, building_count: Size) -> Festiv
     level: random_level(edit rng, 35, 65),
   })
 
-  Festival { stages, buildings, limits }
+  Festival { stages, buildings: packed(buildings), limits }
 }
 
 // Equal stages and buildings on a grid, so that levels, shares and budgets tie exactly.
@@ -129,7 +148,7 @@ pub fn random_grid(seed: Int, building_count: Size) -> Festival {
   })
 
   limit = Limit { kind: :home, hours: all_day, level: 40 }
-  Festival { stages, buildings, limits: [limit, limit] }
+  Festival { stages, buildings: packed(buildings), limits: [limit, limit] }
 }
 
 fn pick<T: Copy>(edit rng: Rng, choices: [T]) -> T { choices[rng.below(choices.size)] }

@@ -11,7 +11,7 @@ import masks
 import parallel
 import ./acoustics { Areas, Emitter, Tile }
 import ./disc { Disc }
-import ./festival { Building, Cut, Kind }
+import ./festival { Cut, Kind, Position }
 import ./layout { Layout, Run }
 import ./rows { larger, row, smaller }
 import ./shortlist { Shortlist, Suspect }
@@ -27,20 +27,20 @@ type Row = [F32; width]
 // trades the time spent here against the number of buildings that are left.
 const tolerance = F32(0.003)
 
-pub type Screen { buildings: [Building], soundscape: read Soundscape, regions: List<Region> }
+pub type Screen { positions: [Position], soundscape: read Soundscape, regions: List<Region> }
 
 type Region { run: Run, districts: List<Disc>, streets: List<Disc> }
 
-pub fn Screen.new(buildings: [Building], layout: Layout, soundscape: Soundscape) -> Screen {
+pub fn Screen.new(positions: [Position], layout: Layout, soundscape: Soundscape) -> Screen {
   runs = layout.runs(region_size)
   var regions = runs.map(run => Region { run, districts: [], streets: [] })
   regions.parallel_each((_, edit region) => {
-    places = region.run.buildings.map(building => buildings[building].position)
+    places = region.run.buildings.map(building => positions[building])
     region.districts = places.chunks(district_size).map(part => Disc.around(part))
     region.streets = places.chunks(width).map(part => Disc.around(part))
   })
 
-  Screen { buildings, soundscape, regions }
+  Screen { positions, soundscape, regions }
 }
 
 // A building's target in a slot is its ceiling, or `floor_margin` times what it would get with
@@ -239,7 +239,7 @@ fn Search.region(self, region: Region) -> Shortlist {
     for (street, scene) in @divide(outer, Areas.new<width>(streets)) {
       if street >= streets.size { break }
       buildings = region.run.buildings.chunk_up_to(district * width + street, width)
-      places = buildings.map(building => @screen.buildings[building].position)
+      places = buildings.map(building => @screen.positions[building])
       @street(scene, Tile.new<width>(places), buildings, edit shortlist)
     }
   }

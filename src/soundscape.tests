@@ -5,7 +5,7 @@ import ./samples { around_home, east, stage }
 // Returns the level in each slot, for each building.
 fn levels(festival: Festival, cuts: [Cut]) -> List<List<F64>> {
   soundscape = Soundscape(festival)
-  soundscape.survey(festival.buildings.map(building => building.position), heard => {
+  soundscape.survey(festival.buildings.positions, heard => {
     totals = soundscape.mix(heard, cuts)
     List.filled_by(heard.count, lane => totals.map(total => decibels_of(total[lane])))
   })
@@ -13,8 +13,8 @@ fn levels(festival: Festival, cuts: [Cut]) -> List<List<F64>> {
 
 fn expect_plain_levels(festival: Festival, cuts: [Cut], minutes: [Minute]) {
   (starts, found) = (Soundscape(festival).slots.starts, levels(festival, cuts))
-  expect found.size == festival.buildings.size
-  for index, building in festival.buildings {
+  expect found.size == festival.buildings.count()
+  for index, building in samples.buildings_of(festival) {
     for minute in minutes {
       level = found[index][starts.count(start => start <= minute) - 1]
       expected = plain.level(festival, cuts, building.position, minute)
@@ -29,7 +29,7 @@ test "every building's level matches the plain calculation" (seed: u32, cuts: [C
 
 test "each stage's part matches the plain calculation" (seed: u32) {
   festival = samples.random_festival(seed)
-  (soundscape, place) = (Soundscape(festival), festival.buildings[0].position)
+  (soundscape, place) = (Soundscape(festival), festival.buildings.positions[0])
   for slot, minute in soundscape.slots.starts {
     parts = soundscape.survey([east(0.0), place], heard => soundscape.by_stage(heard, 1, slot))
     for index, each_stage in festival.stages {

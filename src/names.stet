@@ -1,0 +1,57 @@
+// Many names in one block of bytes, which takes a third of the memory of a list of Texts.
+import sorted/numbers
+
+pub type Names { pub readonly bytes: List<u8> = [], ends: List<Size> = [0] }
+
+pub fn Names.new() -> Names { Names {} }
+pub inline fn Names.count(self) -> Size { @ends.size - 1 }
+pub inline fn Names.at(self, index: Size) -> [u8] { @bytes[@ends[index]..@ends[index + 1]] }
+
+pub inline fn Names.push(edit self, name: [u8]) {
+  @bytes.extend(name)
+  @ends.push(@bytes.size)
+}
+
+pub fn Names.join(parts: [read Names]) -> Names {
+  var all = Names {}
+  all.bytes.reserve_exact(parts.sum(part => part.bytes.size))
+  all.ends.reserve_exact(parts.sum(part => part.count()))
+  for part in parts {
+    start = all.bytes.size
+    for end in part.ends[1..] { all.ends.push(start + end) }
+    all.bytes.extend(part.bytes)
+  }
+
+  all
+}
+
+// This is true only if no name is there twice. It's very rarely false otherwise.
+pub fn Names.are_surely_distinct(self) -> Bool {
+  var hashes = List.filled(@count(), u64(0))
+  hashes.parallel_chunks(8192, (first, edit part) => {
+    for at, edit each in part { each = hash(@at(first + at)) }
+  })
+
+  numbers.sort_u64s(edit hashes)
+  for at in 1..hashes.size {
+    if hashes[at - 1] == hashes[at] { return false }
+  }
+
+  true
+}
+
+inline fn hash(name: [u8]) -> u64 {
+  var state = u64(name.size), at = 0
+  while at + 8 < name.size {
+    state = scramble(state) ^ name.load_le64(at)
+    at += 8
+  }
+
+  last = if name.size >= 8 { name.load_le64(name.size - 8) } else { name.load_le64_padded() }
+  scramble(state) ^ last
+}
+
+inline fn scramble(state: u64) -> u64 {
+  odd: u64 = 0x9e37_79b9_7f4a_7c15
+  (state *% odd) ^ state.mul_high(odd)
+}

@@ -1,0 +1,77 @@
+// Reads the cells of ordinary CSV rows quickly. It gives up at anything else, such as a blank row,
+// a doubled quote or a number with an exponent, and leaves that to the csv package.
+
+const special = ascii_set(",\"\r\n")
+const special_in_quotes = ascii_set("\"\r\n")
+
+pub type Cursor { bytes: [u8], at: Size = 0 }
+
+pub fn Cursor.new(bytes: [u8]) -> Cursor { Cursor { bytes } }
+pub inline fn Cursor.is_done(self) -> Bool { @at >= @bytes.size }
+
+// Reads a cell, and the comma or the line ending after it.
+pub inline fn Cursor.cell(edit self, is_last: Bool) -> [u8]? {
+  is_quoted = @skip('"')
+  rest = @bytes[@at..]
+  size = if is_quoted {
+    rest.find_in_or_end(special_in_quotes)
+  } else {
+    rest.find_in_or_end(special)
+  }
+
+  @at += size
+  if is_quoted and not @skip('"') { return none }
+
+  has_ending = if is_last {
+    @is_done() or @skip('\n') or (@skip('\r') and @skip('\n'))
+  } else {
+    @skip(',')
+  }
+
+  if has_ending { rest[..size] } else { none }
+}
+
+inline fn Cursor.skip(edit self, byte: u8) -> Bool {
+  if @bytes.get(@at) != byte { return false }
+  @at += 1
+  true
+}
+
+// An F64 holds any whole number of this many digits, so dividing one by a power of ten rounds once.
+const max_digits = 15
+const powers_of_ten = List.filled_by(max_digits + 1, exponent => F64(Int(10).pow(exponent)))
+
+// Reads a number such as 12 or -0.5.
+pub inline fn number(cell: [u8]) -> F64? {
+  is_negative = cell.first() == '-'
+  digits = if is_negative { cell[1..] } else { cell }
+  if digits.is_empty() { return none }
+
+  var whole = 0, point = digits.size - 1
+  for at, byte in digits {
+    if byte.is_digit() {
+      if at < max_digits { whole = 10 * whole + (byte - '0') }
+    } else if byte == '.' and 0 < at < point and point == digits.size - 1 {
+      point = at
+    } else {
+      return none
+    }
+  }
+
+  if digits.size > max_digits { return cell.to_float() }
+  size = F64(whole) / powers_of_ten[digits.size - 1 - point]
+  if is_negative { -size } else { size }
+}
+
+// Divides text into pieces of about `size` bytes, each of which ends where a line does.
+pub fn whole_lines(text: Str, size: Size) -> List<Str> {
+  var pieces = List<Str>(), rest = text
+  while not rest.is_empty() {
+    from = min(size, rest.size)
+    end = min(from + rest.bytes[from..].find_or_end('\n') + 1, rest.size)
+    pieces.push(rest.slice(0, end) else panic("a line ends between characters"))
+    rest = rest.slice(end, rest.size) else panic("a line ends between characters")
+  }
+
+  pieces
+}
