@@ -2,7 +2,8 @@
 import math
 import ./acoustics { decibels_of, energy_of }
 import ./festival { Cut, Festival, Limit }
-import ./hours { Hours, Minute, Slots, is_covered }
+import ./hours { Hours, Slots, is_covered }
+import ./ledger { Contributor, Draft, Excess, Ledger }
 import ./soundscape { Soundscape, gain }
 
 // A level may be this many times a limit's energy, which is 0.001 dB more, and still meet it.
@@ -12,18 +13,8 @@ const tie_margin = 1.00023
 const max_contributors = 3
 const min_contributor_share = 0.05
 
-// `share` is the stage's part of the energy, from 0 to 1.
-pub data Contributor { stage: Size, share: F64 }
-
-// One building is over one limit during `hours`. The rest describes the loudest of those times.
-pub data Excess {
-  building: Size,
-  limit: Size,
-  hours: List<Hours>,
-  loudest_at: Minute,
-  level: F64,
-  contributors: List<Contributor>,
-}
+// `is_listed` says for each building whether the ledger has an excess of it.
+pub data Findings { ledger: Ledger, is_listed: List<Bool> }
 
 // A limit, as the most energy that meets it, and whether it holds in each slot.
 pub data Ceiling { energy: F64, applies: List<Bool> }
@@ -35,11 +26,11 @@ pub fn Ceiling.new(limit: Limit, slots: Slots) -> Ceiling {
   }
 }
 
-// Lists every excess that there is with these cuts, in the order of the buildings and the limits.
-pub fn find(festival: Festival, soundscape: Soundscape, cuts: [Cut]) -> List<Excess> {
+// Lists every excess that there is with these cuts.
+pub fn find(festival: Festival, soundscape: Soundscape, cuts: [Cut]) -> Findings {
   slots = soundscape.slots
   ceilings = festival.limits.map(limit => Ceiling(limit, slots))
-  soundscape.survey(festival.buildings.positions, heard => {
+  excesses = soundscape.survey(festival.buildings.positions, heard => {
     totals = soundscape.mix(heard, cuts)
     var excesses = List<Excess>()
     for lane in 0..heard.count {
@@ -49,7 +40,7 @@ pub fn find(festival: Festival, soundscape: Soundscape, cuts: [Cut]) -> List<Exc
         if festival.limits[limit].kind != festival.buildings.kinds[building] { continue }
         Breach { hours, loudest_slot } = ceiling.breach(slots, energies) else continue
         excesses.push(Excess {
-          building,
+          building: u32(building),
           limit,
           hours,
           loudest_at: slots.starts[loudest_slot],
@@ -61,6 +52,19 @@ pub fn find(festival: Festival, soundscape: Soundscape, cuts: [Cut]) -> List<Exc
 
     excesses
   })
+
+  var is_listed = List.filled(festival.buildings.count(), false)
+  batches = excesses.chunks(1024).map(part => {
+    var draft = Draft(festival.limits)
+    for excess in part {
+      draft.add(excess)
+      is_listed[excess.building] = true
+    }
+
+    draft.finish()
+  })
+
+  Findings { ledger: Ledger(festival.limits, batches), is_listed }
 }
 
 data Breach { hours: List<Hours>, loudest_slot: Size }
@@ -96,7 +100,11 @@ fn main_contributors(planned: [F64], cuts: [Cut]) -> List<Contributor> {
     stage = energies.find_max_by(energy => energy) else break
     share = energies[stage] / total
     if rank > 0 and share < min_contributor_share { break }
-    contributors.push(Contributor { stage, share })
+    contributors.push(Contributor {
+      stage,
+      percent: (100.0 * share).round().to_int() else panic("a share is finite"),
+    })
+
     energies[stage] = 0.0
   }
 

@@ -1,12 +1,18 @@
 import ./plain
 import ./samples { around_home, east, stage }
 
+fn listed_with(festival: Festival, cuts: [Cut]) -> List<Excess> {
+  samples.read_all(find(festival, Soundscape(festival), cuts).ledger)
+}
+
 fn as_planned(festival: Festival) -> List<Excess> {
-  find(festival, Soundscape(festival), festival.stages.map(_ => Cut(0)))
+  listed_with(festival, festival.stages.map(_ => Cut(0)))
 }
 
 fn shares(excess: Excess) -> Text {
-  excess.contributors.map(each => "{each.stage}:{each.share.to_fixed(2)}").join(" ")
+  excess.contributors
+    .map(each => "{each.stage}:{(F64(each.percent) / 100.0).to_fixed(2)}")
+    .join(" ")
 }
 
 test "a level that equals its limit meets it" {
@@ -46,7 +52,7 @@ test "at most three stages are named, and a small one only if it's the loudest" 
 test "the list agrees with the plain calculation" (seed: u32, small_cuts: [u8; 6]) {
   festival = samples.random_festival(seed)
   cuts = small_cuts.map(cut => Cut(cut % 20))
-  excesses = find(festival, Soundscape(festival), cuts)
+  excesses = listed_with(festival, cuts)
 
   for building_index, building in samples.buildings_of(festival) {
     levels = samples.changes.map(minute => plain.level(festival, cuts, building.position, minute))
@@ -72,9 +78,10 @@ test "the list agrees with the plain calculation" (seed: u32, small_cuts: [u8; 6
     level = plain.level(festival, cuts, place, minute)
     expect excess.level.is_near(level, 0.002)
     expect excess.hours.any(span => plain.is_during(minute, span))
-    for Contributor { stage: index, share } in excess.contributors {
+    for Contributor { stage: index, percent } in excess.contributors {
       energy = plain.stage_energy(festival.stages[index], cuts[index], place, minute)
-      expect share.is_near(energy / F64(10).pow(level / 10.0), 0.001)
+      share = energy / F64(10).pow(level / 10.0)
+      expect F64(percent).is_near(100.0 * share, 0.5 + 0.1)  // It's rounded to a whole number.
     }
   }
 }

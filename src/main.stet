@@ -2,6 +2,7 @@
 //
 // Reads a festival's plans from the folder, and prints the report.
 import cli
+import cores
 import io
 import system
 import ./excess
@@ -9,7 +10,7 @@ import ./festival { Cut, Festival }
 import ./input { Sheet, Sheets }
 import ./layout { Layout }
 import ./plan { propose }
-import ./report { Outcome }
+import ./report { Outcome, Piece }
 import ./soundscape { Soundscape }
 
 // Predicts a festival's sound at nearby buildings, and says which stages should turn down.
@@ -40,6 +41,17 @@ fn assess(festival: Festival) -> Outcome {
   Outcome { predicted, plan, remaining }
 }
 
+// The other cores make the next pieces while one is being written.
+fn print(pieces: [Piece]) {
+  _ = cores.fold(
+    pieces,
+    :in_order,
+    (),
+    piece => piece.bytes(),
+    (edit _, take bytes) => io.write_stdout(bytes),
+  )
+}
+
 fn stop(exit_code: u8, message: Str) -> u8 {
   io.report(exit_code, "speaker-budget: {system.unquoted_line(message)}")
 }
@@ -50,9 +62,9 @@ fn main() -> u8 {
   festival = input.parse(sheets) catch mistake { return stop(2, "{mistake}") }
 
   outcome = assess(festival)
-  io.write_stdout(report.write(festival, outcome)) catch e {
+  report.with_pieces(festival, outcome, pieces => print(pieces)) catch e {
     return stop(3, "the report is incomplete: {e}")
   }
 
-  if outcome.remaining.is_empty() { 0 } else { 1 }
+  if outcome.remaining.ledger.is_empty() { 0 } else { 1 }
 }

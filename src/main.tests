@@ -121,7 +121,12 @@ test "a reader that goes away is reported" with scenarios {
 }
 
 fn expect_reference_report(festival: Festival) {
-  (printed, expected) = (report.write(festival, assess(festival)), reference.report(festival))
+  var printed = ""
+  report.with_pieces(festival, assess(festival), pieces => {
+    for piece in pieces { printed.add(piece.bytes().utf8_lossy()) }
+  })
+
+  expected = reference.report(festival)
   expected_lines = expected.lines()
   for index, line in printed.lines() { expect line == expected_lines[index] }
   expect printed == expected

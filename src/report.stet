@@ -1,20 +1,39 @@
 // Writes the results for a person to read.
 import unicode { Align }
-import ./excess { Excess }
-import ./festival { Decibels, Festival, Level }
+import ./excess { Findings }
+import ./excess_table { ExcessTable, level_text }
+import ./festival { Decibels, Festival }
 import ./hours { clock_text }
+import ./labels { Labels }
+import ./names { Names }
 import ./plan { Plan }
 
 // The excesses with no cuts, the plan, and the excesses that it leaves.
-pub data Outcome { predicted: List<Excess>, plan: Plan, remaining: List<Excess> }
+pub data Outcome { predicted: Findings, plan: Plan, remaining: Findings }
 
-pub fn write(festival: Festival, outcome: Outcome) -> Text {
-  [
-    summary(festival, outcome),
-    excess_section("Predicted excesses", festival, outcome.predicted),
-    reduction_section(festival, outcome.plan),
-    excess_section("Remaining excesses", festival, outcome.remaining),
-  ].join("\n")
+// A city's report is tens of megabytes, so it's made in pieces, which can be made in any order.
+pub type Piece = text(Text) | page(table: read ExcessTable, number: Size)
+
+pub fn Piece.bytes(self) -> List<u8> {
+  match self {
+    :text(text) => copy text.bytes
+    :page(table, number) => table.page(number)
+  }
+}
+
+// Passes all of the report's pieces to `write`.
+pub fn with_pieces<E>(festival: Festival, outcome: Outcome, write: fn([Piece]) fails E) {
+  var stage_names = Names()
+  for stage in festival.stages { stage_names.push(stage.name) }
+  (buildings, stages) = (Labels(festival.buildings.names), Labels(stage_names))
+  predicted = ExcessTable(festival, outcome.predicted, buildings, stages)
+  remaining = ExcessTable(festival, outcome.remaining, buildings, stages)
+
+  var pieces: List<Piece> = [:text(summary(festival, outcome))]
+  pieces.append(excess_section("Predicted excesses", predicted))
+  pieces.push(:text(reduction_section(festival, outcome.plan)))
+  pieces.append(excess_section("Remaining excesses", remaining))
+  write(pieces)
 }
 
 fn summary(festival: Festival, outcome: Outcome) -> Text {
@@ -30,50 +49,22 @@ fn summary(festival: Festival, outcome: Outcome) -> Text {
     """
 }
 
-fn verdict(excesses: [Excess]) -> Text {
-  if excesses.is_empty() { return "every limit is met" }
-  buildings = Set.of(excesses.map(excess => excess.building))
-  "{buildings.size.with_noun("building is", "buildings are")} over a limit"
+fn verdict(findings: Findings) -> Text {
+  buildings = findings.is_listed.count(is_listed => is_listed)
+  if buildings == 0 { return "every limit is met" }
+  "{buildings.with_noun("building is", "buildings are")} over a limit"
 }
 
-const excess_columns: List<(Text, Align)> = [
-  ("Building", :left),
-  ("Kind", :left),
-  ("Hours over", :left),
-  ("Loudest", :left),
-  ("Level", :right),
-  ("Limit", :right),
-  ("Over", :right),
-  ("Main contributors", :left),
-]
+fn title(name: Str, is_empty: Bool) -> Text {
+  if is_empty { "\n{name}: none\n" } else { "\n{name}, in dB:\n" }
+}
 
 // The largest excess comes first.
-fn excess_section(title: Str, festival: Festival, excesses: [Excess]) -> Text {
-  var order = List.filled_by(excesses.size, index => index)
-  order.sort_by(index => -over_by(festival, excesses[index]))
-  section(title, excess_columns, order.map(index => excess_row(festival, excesses[index])))
-}
-
-fn over_by(festival: Festival, excess: Excess) -> F64 {
-  excess.level - F64(festival.limits[excess.limit].level.units) / 100.0
-}
-
-fn excess_row(festival: Festival, excess: Excess) -> List<Text> {
-  over = over_by(festival, excess).to_fixed(1)
-  contributors = excess.contributors.map(each => {
-    "{festival.stages[each.stage].name} {(100.0 * each.share).to_fixed(0)}%"
-  })
-
-  [
-    festival.buildings.names.at(excess.building).utf8_lossy(),
-    festival.buildings.kinds[excess.building].name,
-    excess.hours.map(span => "{span}").join(","),
-    clock_text(excess.loudest_at),
-    excess.level.to_fixed(1),
-    level_text(festival.limits[excess.limit].level),
-    if over == "0.0" { "<0.1" } else { over },
-    contributors.join(", "),
-  ]
+fn excess_section(name: Str, table: ExcessTable) -> List<Piece> {
+  if table.page_count() == 0 { return [:text(title(name, is_empty: true))] }
+  var pieces: List<Piece> = [:text(title(name, is_empty: false) + table.heading)]
+  for number in 0..table.page_count() { pieces.push(:page(table, number)) }
+  pieces
 }
 
 const reduction_columns: List<(Text, Align)> = [
@@ -102,13 +93,8 @@ fn reduction_section(festival: Festival, plan: Plan) -> Text {
     ])
   }
 
-  section("Proposed reductions", reduction_columns, rows)
-}
-
-fn level_text(level: Level) -> Text { level.text().without_trailing_zeros() }
-
-fn section(title: Str, columns: [(Text, Align)], take rows: List<List<Text>>) -> Text {
-  if rows.is_empty() { return "{title}: none\n" }
-  rows.insert(0, columns.map(((heading, _)) => heading))
-  "{title}, in dB:\n{unicode.format_table(rows, columns.map(((_, align)) => align))}"
+  if rows.is_empty() { return title("Proposed reductions", is_empty: true) }
+  rows.insert(0, reduction_columns.map(((heading, _)) => heading))
+  table = unicode.format_table(rows, reduction_columns.map(((_, align)) => align))
+  title("Proposed reductions", is_empty: false) + table
 }

@@ -2,6 +2,7 @@
 import random { Rng }
 import ./festival { Buildings, Decibels, Festival, Kind, Level, Limit, Position, Speaker, Stage }
 import ./hours { Hours, Minute }
+import ./ledger { Excess, Ledger }
 
 pub const all_day = Hours { from: 0, to: 1440 }
 
@@ -171,4 +172,16 @@ fn stepped_hours(edit rng: Rng, step: Int) -> Hours {
 fn random_name(edit rng: Rng, index: Size) -> Text {
   odd: List<Text> = ["लालबाग", "会館", "a\tb\u{202e}", "\u{200e}", "🇮🇳", "e\u{301}\u{a0}", "\u{7f}"]
   if rng.chance(0.02) { "{index} {pick(edit rng, odd)}" } else { "place {index}" }
+}
+
+pub fn read_all(ledger: Ledger) -> List<Excess> {
+  var excesses = List<Excess>(), excess = Excess {}
+  for page in 0..ledger.page_count() {
+    for entry in ledger.page(page) {
+      entry.unpack(edit excess)
+      excesses.push(excess)
+    }
+  }
+
+  excesses
 }

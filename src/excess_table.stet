@@ -1,0 +1,157 @@
+// Writes a table of excesses, a page at a time, as `unicode.format_table` would lay it out.
+import ./excess { Findings }
+import ./festival { Festival, Level }
+import ./hours { clock_text, minutes_per_day }
+import ./labels { Labels }
+import ./ledger { Excess }
+
+const gap = 2
+const clock_width = "00:00".size
+const span_width = "00:00-00:00,".size
+
+const clock_texts = List.filled_by(minutes_per_day + 1, time => five_bytes(clock_text(time)))
+
+fn five_bytes(text: [u8]) -> [u8; 5] { [text[0], text[1], text[2], text[3], text[4]] }
+
+// Each is at most 8 bytes, such as " 58%, ".
+data Short { bytes: u64, size: Size }
+
+const percent_texts = List.filled_by(101, percent => {
+  text = " {percent}%, "
+  Short { bytes: text.bytes.load_le64_padded(), size: text.size }
+})
+
+// Where each cell starts, or ends if it's a number, counted from the end of the building's name.
+data Columns { hours: Size, loudest: Size, level_end: Size, over_end: Size }
+
+pub type ExcessTable {
+  pub readonly heading: Text,
+  findings: read Findings,
+  buildings: read Labels,
+  stages: read Labels,
+  name_width: Size,
+  columns: Columns,
+  blanks: List<Text>,  // For each limit, the cells after the name, with only its kind and level.
+}
+
+pub fn ExcessTable.new(
+  festival: Festival,
+  findings: Findings,
+  buildings: Labels,
+  stages: Labels,
+) -> ExcessTable {
+  var name_width = "Building".size, kind_width = "Kind".size, limit_width = "Limit".size
+  for building, is_listed in findings.is_listed {
+    name_width = max(name_width, buildings.width(building) * Int(is_listed))
+  }
+
+  extent = findings.ledger.extent
+  for index, limit in festival.limits {
+    if not extent.is_exceeded[index] { continue }
+    kind_width = max(kind_width, limit.kind.name.size)
+    limit_width = max(limit_width, level_text(limit.level).size)
+  }
+
+  hours_width = max(extent.spans * span_width - 1, "Hours over".size)
+  level_width = max(extent.level.to_fixed(1).size, "Level".size)
+  over_width = max(extent.over.to_fixed(1).size, "Over".size)
+
+  hours = gap + kind_width + gap
+  loudest = hours + hours_width + gap
+  level_end = loudest + "Loudest".size + gap + level_width
+  over_end = level_end + gap + limit_width + gap + over_width
+
+  heading = [
+    "Building".pad_end(name_width),
+    "Kind".pad_end(kind_width),
+    "Hours over".pad_end(hours_width),
+    "Loudest",
+    "Level".pad_start(level_width),
+    "Limit".pad_start(limit_width),
+    "Over".pad_start(over_width),
+    "Main contributors\n",
+  ].join("  ")
+
+  blanks = festival.limits.map(limit => {
+    start = "  {limit.kind.name}".pad_end(level_end + gap)
+    "{start}{level_text(limit.level).pad_start(limit_width)}".pad_end(over_end + gap)
+  })
+
+  columns = Columns { hours, loudest, level_end, over_end }
+  ExcessTable { heading, findings, buildings, stages, name_width, columns, blanks }
+}
+
+pub fn level_text(level: Level) -> Text { level.text().without_trailing_zeros() }
+
+pub fn ExcessTable.page_count(self) -> Size { @findings.ledger.page_count() }
+
+pub fn ExcessTable.page(self, page: Size) -> List<u8> {
+  entries = @findings.ledger.page(page)
+
+  // The names are all over memory. In a loop of their own, many are fetched at once.
+  names = entries.map(entry => @buildings.text(entry.building))
+  for name in names { name.prefetch(0) }
+
+  var out = List<u8>(), excess = Excess {}
+  out.reserve(entries.size * (@heading.size + 32))
+  for at, entry in entries {
+    entry.unpack(edit excess)
+    out.extend(names[at])
+    out.grow_by(@name_width - @buildings.width(entry.building), ' ')
+
+    start = out.size
+    out.extend(@blanks[excess.limit])
+    @columns.fill(edit out[start..], excess, entry.over)
+
+    for contributor in excess.contributors {
+      out.extend(@stages.text(contributor.stage))
+      percent = percent_texts[contributor.percent]
+      out.put_le64(percent.bytes)
+      out.truncate(out.size - 8 + percent.size)
+    }
+
+    out.truncate(out.size - ", ".size)
+    out.push('\n')
+  }
+
+  out
+}
+
+inline fn Columns.fill(self, edit cells: [u8], excess: Excess, over: F64) {
+  for index, span in excess.hours {
+    at = @hours + index * span_width
+    if index > 0 { cells[at - 1] = ',' }
+    put_clock(edit cells, at, span.from)
+    cells[at + clock_width] = '-'
+    put_clock(edit cells, at + clock_width + 1, span.to)
+  }
+
+  put_clock(edit cells, @loudest, excess.loudest_at)
+  put_tenths(edit cells, @level_end, tenths_in(excess.level))
+  match tenths_in(over) {
+    0 => cells[@over_end - 4..@over_end].copy_from("<0.1")
+    tenths => put_tenths(edit cells, @over_end, tenths)
+  }
+}
+
+inline fn put_clock(edit cells: [u8], at: Size, time: Size) {
+  cells[at..at + clock_width].copy_from(clock_texts[time])
+}
+
+// Rounds as `to_fixed(1)` does. The product may itself round up to a tie, which `mul_add` shows.
+inline fn tenths_in(decibels: F64) -> Size {
+  nearest = (10.0 * decibels + 0.5).floor()
+  tenths = nearest.to_int() else panic("a level is finite")
+  tenths - Int(decibels.mul_add(10.0, 0.5 - nearest) < 0.0)
+}
+
+inline fn put_tenths(edit cells: [u8], end: Size, tenths: Size) {
+  cells[end - 1] = '0' + u8(tenths % 10)
+  cells[end - 2] = '.'
+  var whole = tenths / 10, at = end - 3
+  loop {
+    cells[at] = '0' + u8(whole % 10)
+    (whole, at) = (whole / 10, at - 1)
+    if whole == 0 { break }
+  }
+}
