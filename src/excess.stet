@@ -1,112 +1,142 @@
 // Finds where and when a limit is exceeded, and which stages are behind it.
-import math
-import ./acoustics { decibels_of, energy_of }
-import ./festival { Cut, Festival, Limit }
-import ./hours { Hours, Slots, is_covered }
-import ./ledger { Contributor, Draft, Excess, Ledger }
-import ./soundscape { Soundscape, gain }
+import parallel
+import ./acoustics { decibels_of }
+import ./ceiling { Watch }
+import ./contributors { Podium, main_contributors }
+import ./festival { Cut, Festival }
+import ./layout { Layout, Run }
+import ./ledger { Batch, Draft, Excess, Ledger }
+import ./rows { whole }
+import ./soundscape { Heard, Setting, Settings, Soundscape, Totals, lanes, width }
 
-// A level may be this many times a limit's energy, which is 0.001 dB more, and still meet it.
-// Otherwise rounding would decide whether a level that equals its limit is an excess.
-const tie_margin = 1.00023
-
-const max_contributors = 3
-const min_contributor_share = 0.05
+// The buildings are shared out among the cores in about this many runs. More would even out the
+// work, but each run is a batch that every page of the report has to search.
+const run_count = 400
 
 // `is_listed` says for each building whether the ledger has an excess of it.
 pub data Findings { ledger: Ledger, is_listed: List<Bool> }
 
-// A limit, as the most energy that meets it, and whether it holds in each slot.
-pub data Ceiling { energy: F64, applies: List<Bool> }
-
-pub fn Ceiling.new(limit: Limit, slots: Slots) -> Ceiling {
-  Ceiling {
-    energy: energy_of(limit.level) * tie_margin,
-    applies: slots.starts.map(start => limit.hours.covers(start)),
+// Lists every excess that there is as planned, and every one that there is with these cuts. Both
+// come from one sum of every speaker at every building.
+pub fn find(
+  festival: Festival,
+  layout: Layout,
+  soundscape: Soundscape,
+  cuts: [Cut],
+) -> (Findings, Findings) {
+  no_cuts = cuts.map(_ => Cut(0))
+  inspector = Inspector {
+    festival,
+    soundscape,
+    cuts: [no_cuts[..], cuts],
+    settings: soundscape.settings(no_cuts, cuts),
+    watches: List.filled_by(
+      festival.limits.size,
+      index => Watch(index, festival.limits[index], soundscape.slots),
+    ),
   }
+
+  runs = layout.runs((festival.buildings.count() / run_count + 1).round_up(lanes))
+  var predicted = List<Part>(), remaining = List<Part>()
+  for (as_planned, with_cuts) in take parallel.map(runs, run => inspector.inspect(run)) {
+    predicted.push(as_planned)
+    remaining.push(with_cuts)
+  }
+
+  parallel.both_complete(
+    () => join(festival, runs, predicted.take()),
+    () => join(festival, runs, remaining.take()),
+  )
 }
 
-// Lists every excess that there is with these cuts.
-pub fn find(festival: Festival, soundscape: Soundscape, cuts: [Cut]) -> Findings {
-  slots = soundscape.slots
-  ceilings = festival.limits.map(limit => Ceiling(limit, slots))
-  excesses = soundscape.survey(festival.buildings.positions, heard => {
-    totals = soundscape.mix(heard, cuts)
-    var excesses = List<Excess>()
-    for lane in 0..heard.count {
-      building = heard.first + lane
-      energies = totals.map(total => total[lane])
-      for limit, ceiling in ceilings {
-        if festival.limits[limit].kind != festival.buildings.kinds[building] { continue }
-        Breach { hours, loudest_slot } = ceiling.breach(slots, energies) else continue
-        excesses.push(Excess {
-          building: u32(building),
-          limit,
-          hours,
-          loudest_at: slots.starts[loudest_slot],
-          level: decibels_of(energies[loudest_slot]),
-          contributors: main_contributors(soundscape.by_stage(heard, lane, loudest_slot), cuts),
-        })
-      }
+// The excesses of one run with one set of cuts, and a bit for each of its buildings that has any.
+data Part { batch: Batch, listed: List<u16> }
+
+fn join(festival: Festival, runs: [Run], take parts: List<Part>) -> Findings {
+  var is_listed = List.filled(festival.buildings.count(), false), batches = List<Batch>()
+  for index, part in take parts {
+    for at, building in runs[index].buildings {
+      is_listed[building] = (part.listed[at / width] >> (at % width)) & 1 == 1
     }
 
-    excesses
-  })
-
-  var is_listed = List.filled(festival.buildings.count(), false)
-  batches = excesses.chunks(1024).map(part => {
-    var draft = Draft(festival.limits)
-    for excess in part {
-      draft.add(excess)
-      is_listed[excess.building] = true
-    }
-
-    draft.finish()
-  })
+    batches.push(part.batch)
+  }
 
   Findings { ledger: Ledger(festival.limits, batches), is_listed }
 }
 
-data Breach { hours: List<Hours>, loudest_slot: Size }
-
-// Compares one building's energy in each slot with a limit.
-fn Ceiling.breach(self, slots: Slots, energies: [F64]) -> Breach? {
-  require energies.size == slots.starts.size, @applies.size == energies.size
-
-  // A minute is reported exactly if the limit holds then, and the sound is above it.
-  claim every slot, start in slots.starts {
-    every minute in start..slots.boundary(slot + 1) {
-      (result is some(breach) and is_covered(breach.hours, minute))
-        == (@applies[slot] and energies[slot] > @energy)
-    }
-  }
-
-  is_over = List.filled_by(energies.size, slot => @applies[slot] and energies[slot] > @energy)
-  var loudest_slot = try is_over.find(true)
-  for slot, energy in energies {
-    if is_over[slot] and energy > energies[loudest_slot] { loudest_slot = slot }
-  }
-
-  Breach { hours: slots.hours_of(is_over), loudest_slot }
+type Inspector {
+  festival: read Festival,
+  soundscape: read Soundscape,
+  cuts: [[Cut]; 2],
+  settings: Settings,
+  watches: List<Watch>,
 }
 
-// The loudest few stages, loudest first. The first is named however small its share is.
-fn main_contributors(planned: [F64], cuts: [Cut]) -> List<Contributor> {
-  var energies = List.filled_by(planned.size, stage => planned[stage] * gain(cuts[stage]))
-  total = math.sum(energies)
+fn Inspector.inspect(self, run: Run) -> (Part, Part) {
+  watches = @watches.filter(watch => @festival.limits[watch.limit].kind == run.kind)
+  lowest_ceiling = watches.map(watch => watch.ceiling.energy).min() else F64.infinity()
+  var drafts = [Draft(@festival.limits), Draft(@festival.limits)]
+  var listed = [List<u16>(), List<u16>()]
 
-  var contributors = List<Contributor>()
-  for rank in 0..max_contributors {
-    stage = energies.find_max_by(energy => energy) else break
-    share = energies[stage] / total
-    if rank > 0 and share < min_contributor_share { break }
-    contributors.push(Contributor {
-      stage,
-      percent: (100.0 * share).round().to_int() else panic("a share is finite"),
-    })
+  places = run.buildings.map(building => @festival.buildings.positions[building])
+  @soundscape.listen(places, heard => {
+    mix = @soundscape.mix(heard, @settings)
+    buildings = run.buildings[heard.first..heard.first + heard.count]
+    strip = Strip {
+      heard,
+      buildings,
+      slots: mix.slots(),
+      candidates: contributors.candidates(@soundscape, heard, lowest_ceiling),
+    }
 
-    energies[stage] = 0.0
+    for set in 0..2 {
+      var lanes_over: u16 = 0
+      for watch in watches { lanes_over |= @record(strip, set, watch, edit drafts[set]) }
+      listed[set].push(lanes_over)
+    }
+  })
+
+  (
+    Part { batch: drafts[0].finish(), listed: listed[0] },
+    Part { batch: drafts[1].finish(), listed: listed[1] },
+  )
+}
+
+// The buildings that are mixed together, and their sound.
+type Strip { heard: read Heard, buildings: [u32], slots: [[Totals; 2]], candidates: List<Size> }
+
+// Adds a strip's excesses over one limit with one set of cuts, and returns the lanes that had one.
+fn Inspector.record(self, strip: Strip, set: Setting, watch: Watch, edit draft: Draft) -> u16 {
+  scan = watch.scan(strip.slots, set)
+  lanes_over = scan.lanes_over & u16((1 << strip.buildings.size) - 1)
+  if lanes_over == 0 { return 0 }
+
+  slots = @soundscape.slots
+  podium = Podium(@soundscape, strip.heard, strip.candidates, @cuts[set], scan.peaks)
+  var excess = Excess { limit: watch.limit }
+  for lane, building in strip.buildings {
+    if (lanes_over >> lane) & 1 == 0 { continue }
+    excess.building = building
+    excess.loudest_at = whole(scan.peaks.minutes[lane])
+    excess.level = decibels_of(scan.peaks.energies[lane])
+
+    if scan.single_span(lane) is some(span) {
+      excess.hours.clear()
+      excess.hours.push(span)
+    } else {
+      breach = watch.ceiling.breach(slots, strip.slots.map(totals => totals[set][lane]))
+      excess.hours = breach?.hours else panic("the scan found a slot that's over")
+    }
+
+    if not podium.read(lane, edit excess.contributors) {
+      slot = slots.starts.find(excess.loudest_at) else panic("a peak is at the start of a slot")
+      excess.contributors =
+        main_contributors(@soundscape.by_stage(strip.heard, lane, slot), @cuts[set])
+    }
+
+    draft.add(excess)
   }
 
-  contributors
+  lanes_over
 }

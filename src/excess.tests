@@ -1,8 +1,11 @@
+import ./hours { Hours }
+import ./ledger { Contributor }
 import ./plain
 import ./samples { around_home, east, stage }
 
 fn listed_with(festival: Festival, cuts: [Cut]) -> List<Excess> {
-  samples.read_all(find(festival, Soundscape(festival), cuts).ledger)
+  (_, remaining) = find(festival, Layout(festival.buildings), Soundscape(festival), cuts)
+  samples.read_all(remaining.ledger)
 }
 
 fn as_planned(festival: Festival) -> List<Excess> {

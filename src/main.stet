@@ -4,9 +4,10 @@
 import cli
 import cores
 import io
+import parallel
 import system
 import ./excess
-import ./festival { Cut, Festival }
+import ./festival { Festival }
 import ./input { Sheet, Sheets }
 import ./layout { Layout }
 import ./plan { propose }
@@ -32,12 +33,12 @@ fn read_sheets(folder: Path) -> Sheets {
 }
 
 fn assess(festival: Festival) -> Outcome {
-  soundscape = Soundscape(festival)
-  predicted = excess.find(festival, soundscape, festival.stages.map(_ => Cut(0)))
-  plan = propose(festival, Layout(festival.buildings), soundscape)
+  (layout, soundscape) =
+    parallel.both_complete(() => Layout(festival.buildings), () => Soundscape(festival))
+  plan = propose(festival, layout, soundscape)
 
   // What remains is measured afresh, so a fault in the planner can't hide an excess.
-  remaining = excess.find(festival, soundscape, plan.cuts)
+  (predicted, remaining) = excess.find(festival, layout, soundscape, plan.cuts)
   Outcome { predicted, plan, remaining }
 }
 

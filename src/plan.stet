@@ -3,7 +3,7 @@
 // There's a budget for every building in every slot, which is far too many to balance at once, and
 // only a few of them decide anything. So each round screens the buildings, gives the faders the
 // budgets that are furthest over, and balances them again. It ends when none is over.
-import ./excess { Ceiling }
+import ./ceiling { Ceiling }
 import ./faders { Faders }
 import ./festival { Cut, Festival, Kind, Position }
 import ./hours { Minute }
@@ -110,11 +110,12 @@ fn Targets.can_meet_every_limit(self) -> Bool {
 }
 
 fn Targets.can_meet_limits_at(self, buildings: [u32]) -> Bool {
+  settings = @soundscape.settings(@max_cuts, @max_cuts)
   can_meet = @soundscape.survey(@places_of(buildings), heard => {
-    floors = @soundscape.mix(heard, @max_cuts)
+    floors = @soundscape.mix(heard, settings)
     List.filled_by(heard.count, lane => {
       for slot, ceiling in @ceilings_at(buildings[heard.first + lane]) {
-        if floors[slot][lane] > ceiling { return false }
+        if floors.slots()[slot][0][lane] > ceiling { return false }
       }
 
       true
@@ -136,20 +137,22 @@ fn Targets.overloads(self, cuts: [Cut]) -> List<Overload> {
 }
 
 fn Targets.overloads_at(self, buildings: [u32], cuts: [Cut]) -> List<Overload> {
+  settings = @soundscape.settings(cuts, @max_cuts)
   @soundscape.survey(@places_of(buildings), heard => {
-    (totals, floors) = (@soundscape.mix(heard, cuts), @soundscape.mix(heard, @max_cuts))
+    mix = @soundscape.mix(heard, settings)
     var overloads = List<Overload>()
     for lane in 0..heard.count {
       building = buildings[heard.first + lane]
       ceilings = @ceilings_at(building)
       ratios = List.filled_by(ceilings.size, slot => {
-        totals[slot][lane] / @target(ceilings[slot], floors[slot][lane])
+        [totals, floors] = mix.slots()[slot]
+        totals[lane] / @target(ceilings[slot], floors[lane])
       })
 
       slot = ratios.find_max_by(ratio => ratio) else panic("a day has a slot")
       if ratios[slot] <= 1.0 + rounding { continue }
 
-      floor = floors[slot][lane]
+      floor = mix.slots()[slot][1][lane]
       budget = @target(ceilings[slot], floor) - floor
       stage = @loudest_with_room(@soundscape.by_stage(heard, lane, slot), cuts)
       overloads.push(Overload { building, slot, ratio: ratios[slot], budget, stage })

@@ -1,7 +1,13 @@
-// Helpers for vector code. In a `simd fn`, a row of F32s is kept in vector registers.
+// Helpers for vector code. In a `simd fn`, a row of numbers is kept in vector registers.
 
 pub inline fn row<n>(lane: fn(Int) -> F32) -> [F32; n] {
   var values = [F32(0); n]
+  for k in 0..n { values[k] = lane(k) }
+  values
+}
+
+pub inline fn doubles<n>(lane: fn(Int) -> F64) -> [F64; n] {
+  var values = [0.0; n]
   for k in 0..n { values[k] = lane(k) }
   values
 }
@@ -14,3 +20,6 @@ pub inline fn larger<T: Ordered + Plain>(a: T, b: T) -> T {
 pub inline fn smaller<T: Ordered + Plain>(a: T, b: T) -> T {
   if a < b { a } else { b }
 }
+
+// A row holds whole numbers as floats, so that one comparison can choose among all of its rows.
+pub inline fn whole(number: F64) -> Int { number.to_int() else panic("the number is whole") }

@@ -114,7 +114,7 @@ fn voices_of(soundscape: Soundscape, round: Round) -> List<Voice> {
         floor_gain: F32(least),
         surplus_gain: F32(now - least),
         blame_gain: if now > least { F32(now) } else { 0.0 },
-        group_count: F32(groups.size),
+        group_count: group.siblings,
         times: times[group.shift],
       })
     }

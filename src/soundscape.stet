@@ -9,10 +9,14 @@ import ./acoustics { Emitter, Reach, Tile }
 import ./disc { Disc }
 import ./festival { Cut, Festival, Position, Speaker, max_decibels }
 import ./hours { Hours, Minute, Slots }
+import ./rows { doubles, row }
 
 // A term takes some thirty steps that each wait for the last. This many places fill four AVX-512
 // registers, which is enough for the processor to have another step ready.
 pub const lanes = 64
+
+// They're then mixed this many at a time, so that the sums for a day fit in the nearest cache.
+pub const width = 16
 
 // A group is added up in F32s, whose rounding would show in a very long sum.
 const max_group_size = 256
@@ -22,11 +26,12 @@ const gains = List.filled_by(max_decibels + 1, cut => F64(10).pow(F64(-cut) / 10
 // The share of a stage's energy that's left after a cut.
 pub fn gain(cut: Cut) -> F64 { gains[cut] }
 
-// An energy for each place in a tile.
-pub type Totals = [F64; lanes]
+// An energy for each of the places that are mixed together.
+pub type Totals = [F64; width]
 
 // The emitters from `start` up to `end`, which share a stage and a shift, and stand in `disc`.
-pub data Group { stage: Size, shift: Size, start: Size, end: Size, disc: Disc }
+// `siblings` is how many groups the stage has.
+pub data Group { stage: Size, shift: Size, start: Size, end: Size, disc: Disc, siblings: F32 = 1.0 }
 
 // The groups from `first_group` up to `end_group`, which all play for the same hours.
 pub data Shift { hours: Hours, first_group: Size, end_group: Size, nodes: List<Size> }
@@ -40,7 +45,17 @@ pub type Soundscape {
 }
 
 // What each group brings, as planned, to `count` places from number `first` on.
-pub type Heard { pub readonly first: Size, pub readonly count: Size, groups: List<[F32; lanes]> }
+pub type Heard {
+  pub readonly first: Size,
+  pub readonly count: Size,
+  groups: [[F32; lanes]],
+  first_lane: Int where 0 <= it <= lanes - width,
+}
+
+pub inline fn Heard.energies(self, group: Size) -> [F32; width] {
+  energies = @groups[group]
+  row<width>(k => energies[@first_lane + k])
+}
 
 pub fn Soundscape.new(festival: Festival) -> Soundscape {
   var by_hours = Map<Hours, Map<Size, List<Speaker>>>()
@@ -53,6 +68,10 @@ pub fn Soundscape.new(festival: Festival) -> Soundscape {
   slots = Slots(by_hours.keys() + festival.limits.map(limit => limit.hours))
   var soundscape = Soundscape { slots, stage_groups: festival.stages.map(_ => []) }
   for hours, by_stage in by_hours { soundscape.add_shift(hours, by_stage) }
+  for edit group in soundscape.groups {
+    group.siblings = F32(soundscape.stage_groups[group.stage].size)
+  }
+
   soundscape
 }
 
@@ -89,18 +108,33 @@ fn covering_nodes(hours: Hours, starts: [Minute]) -> List<Size> {
   nodes
 }
 
-// Listens at every place, a tile at a time on all cores, and joins what `report` makes of each.
+// Hears every speaker at every place, and passes that to `use`, for `width` places at a time.
+// It's quickest if the places are close together.
+pub fn Soundscape.listen(self, places: [Position], use: fn(Heard)) {
+  var groups = List.filled(@groups.size, [F32(0); lanes])
+  for start in 0..places.size by lanes {
+    tile = places[start..].first_items(lanes)
+    @hear(Tile.new<lanes>(tile), Disc.around(tile), edit groups)
+    for first_lane in 0..tile.size by width {
+      count = min(tile.size - first_lane, width)
+      use(Heard { first: start + first_lane, count, groups, first_lane })
+    }
+  }
+}
+
+// Listens at every place on all cores, and joins what `report` makes of them.
 pub fn Soundscape.survey<T: Owned>(
   self,
   places: [Position],
   report: pure fn(Heard) -> List<T>,
 ) -> List<T> {
   reports = parallel.filled_by(places.size.ceil_div(lanes), index => {
-    first = index * lanes
-    tile = places[first..].first_items(lanes)
-    var groups = List.filled(@groups.size, [F32(0); lanes])
-    @hear(Tile.new<lanes>(tile), Disc.around(tile), edit groups)
-    report(Heard { first, count: tile.size, groups })
+    var part = List<T>()
+    @listen(places.chunk_up_to(index, lanes), heard => {
+      part.append(report(Heard { ..heard, first: index * lanes + heard.first }))
+    })
+
+    part
   })
 
   var all = List<T>()
@@ -118,28 +152,42 @@ simd fn Soundscape.hear(self, tile: Tile<lanes>, disc: Disc, edit groups: [[F32;
   }
 }
 
-// Returns the total energy in each slot, once each stage has been turned down by its cut.
-pub simd fn Soundscape.mix(self, heard: Heard, cuts: [Cut]) -> List<Totals> {
-  slot_count = @slots.starts.size
-  var tree = List.filled(2 * slot_count, [0.0; lanes])
+// Two sets of cuts, which are mixed in one go. It holds each group's gain in each.
+pub type Settings { gains: List<[F64; 2]> }
+
+pub type Setting = Int where 0 <= it < 2
+
+pub fn Soundscape.settings(self, first: [Cut], second: [Cut]) -> Settings {
+  Settings { gains: @groups.map(group => [gain(first[group.stage]), gain(second[group.stage])]) }
+}
+
+pub type Mix { tree: List<[Totals; 2]> }
+
+// For each slot, the total energy with each of the two sets of cuts.
+pub inline fn Mix.slots(self) -> [[Totals; 2]] { @tree[@tree.size / 2..] }
+
+pub simd fn Soundscape.mix(self, heard: Heard, settings: Settings) -> Mix {
+  hint.no_inline()
+
+  var tree = List.filled(2 * @slots.starts.size, [[0.0; width]; 2])
   for shift in @shifts {
-    var sum = [0.0; lanes]
+    var sums = [[0.0; width]; 2]
     for group in shift.first_group..shift.end_group {
-      (energy, share) = (heard.groups[group], gain(cuts[@groups[group].stage]))
-      for k in 0..lanes { sum[k] += F64(energy[k]) * share }
+      (energies, shares) = (heard.energies(group), settings.gains[group])
+      for set in 0..2 {
+        for k in 0..width { sums[set][k] += F64(energies[k]) * shares[set] }
+      }
     }
 
-    for node in shift.nodes {
-      for k in 0..lanes { tree[node][k] += sum[k] }
-    }
+    for node in shift.nodes { tree[node] = add_both(tree[node], sums) }
   }
 
-  for node in 2..tree.size {
-    parent = tree[node / 2]
-    for k in 0..lanes { tree[node][k] += parent[k] }
-  }
+  for node in 2..tree.size { tree[node] = add_both(tree[node], tree[node / 2]) }
+  Mix { tree }
+}
 
-  tree.split_off(slot_count)
+inline fn add_both(a: [Totals; 2], b: [Totals; 2]) -> [Totals; 2] {
+  [doubles<width>(k => a[0][k] + b[0][k]), doubles<width>(k => a[1][k] + b[1][k])]
 }
 
 // Returns the energy that each stage brings, as planned, to one place in one slot.
@@ -148,7 +196,7 @@ pub fn Soundscape.by_stage(self, heard: Heard, lane: Size, slot: Size) -> List<F
   for shift in @shifts {
     if not shift.hours.covers(@slots.starts[slot]) { continue }
     for group in shift.first_group..shift.end_group {
-      energies[@groups[group].stage] += F64(heard.groups[group][lane])
+      energies[@groups[group].stage] += F64(heard.groups[group][heard.first_lane + lane])
     }
   }
 

@@ -6,8 +6,8 @@ import ./samples { around_home, east, stage }
 fn levels(festival: Festival, cuts: [Cut]) -> List<List<F64>> {
   soundscape = Soundscape(festival)
   soundscape.survey(festival.buildings.positions, heard => {
-    totals = soundscape.mix(heard, cuts)
-    List.filled_by(heard.count, lane => totals.map(total => decibels_of(total[lane])))
+    mix = soundscape.mix(heard, soundscape.settings(cuts, cuts))
+    List.filled_by(heard.count, lane => mix.slots().map(totals => decibels_of(totals[1][lane])))
   })
 }
 

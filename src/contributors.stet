@@ -1,0 +1,146 @@
+// Chooses the stages that an excess names.
+import hint
+import masks
+import math
+import ./festival { Cut }
+import ./hours { minutes_per_day }
+import ./ledger { Contributor }
+import ./rows { doubles, whole }
+import ./soundscape { Heard, Soundscape, Totals, gain, width }
+
+const max_contributors = 3
+const min_share = 0.05
+
+// A stage with less than this share is passed over. It leaves room for rounding.
+const min_candidate_share = 0.049
+
+// The loudest few stages, loudest first. The first is named however small its share is.
+pub fn main_contributors(planned: [F64], cuts: [Cut]) -> List<Contributor> {
+  var energies = List.filled_by(planned.size, stage => planned[stage] * gain(cuts[stage]))
+  total = math.sum(energies)
+
+  var contributors = List<Contributor>()
+  for rank in 0..max_contributors {
+    stage = energies.find_max_by(energy => energy) else break
+    share = energies[stage] / total
+    if rank > 0 and share < min_share { break }
+    percent = (100.0 * share).round().to_int() else panic("a share is finite")
+    contributors.push(Contributor { stage, percent })
+    energies[stage] = 0.0
+  }
+
+  contributors
+}
+
+// Lists, in order, the stages that could have a candidate's share of `energy` at any of the places.
+pub simd fn candidates(soundscape: Soundscape, heard: Heard, energy: F64) -> List<Size> {
+  least = F32(min_candidate_share * energy)
+  var stages = List<Size>()
+  for index, group in soundscape.groups {
+    row = heard.energies(index)
+    if masks.bitmask_x16(k => row[k] * group.siblings >= least) != 0 { stages.push(group.stage) }
+  }
+
+  stages.sort()
+  stages.dedup()
+  stages
+}
+
+// The main contributors at each place, found together. Those of the places in `is_doubtful` have to
+// come from `main_contributors`: either no stage stands out, or a share is so near a tie that it
+// matters in which order the total was added.
+pub type Podium {
+  stages: [Totals; max_contributors],
+  percents: [Totals; max_contributors],  // This is 0 for a stage that isn't named.
+  is_doubtful: u16,
+}
+
+// Each place has its own minute, and the total energy there then.
+pub data Peaks { minutes: Totals, energies: Totals }
+
+pub simd fn Podium.new(
+  soundscape: Soundscape,
+  heard: Heard,
+  stages: [Size],
+  cuts: [Cut],
+  peaks: Peaks,
+) -> Podium {
+  hint.no_inline()
+
+  least = doubles<width>(k => peaks.energies[k] * min_candidate_share)
+  var loudest = [[0.0; width]; max_contributors], named = [[0.0; width]; max_contributors]
+  for stage in stages {
+    left = gain(cuts[stage])
+    planned = stage_energies(soundscape, heard, stage, peaks.minutes)
+    var energy = doubles<width>(k => planned[k] * left), number = [F64(stage); width]
+    if masks.bitmask_x16(k => energy[k] >= least[k]) == 0 { continue }
+
+    // It goes in ahead of the first that's quieter, and the rest move down.
+    entering = energy
+    for rank in 0..max_contributors {
+      (held, held_number) = (loudest[rank], named[rank])
+      loudest[rank] = doubles<width>(k => if entering[k] > held[k] { energy[k] } else { held[k] })
+      named[rank] =
+        doubles<width>(k => if entering[k] > held[k] { number[k] } else { held_number[k] })
+      energy = doubles<width>(k => if entering[k] > held[k] { held[k] } else { energy[k] })
+      number = doubles<width>(k => if entering[k] > held[k] { held_number[k] } else { number[k] })
+    }
+  }
+
+  var podium = Podium { stages: named, percents: loudest, is_doubtful: 0 }
+  to_percent = doubles<width>(k => 100.0 / peaks.energies[k])
+  for rank in 0..max_contributors {
+    exact = doubles<width>(k => loudest[rank][k] * to_percent[k])
+    rounded = doubles<width>(k => (exact[k] + 0.5).floor())
+    podium.percents[rank] =
+      doubles<width>(k => if exact[k] < 100.0 * min_share { 0.0 } else { rounded[k] })
+    podium.is_doubtful |= masks.bitmask_x16(k => (exact[k] - rounded[k]).abs() > 0.5 - 1e-6)
+    podium.is_doubtful |= masks.bitmask_x16(k => (exact[k] - 100.0 * min_share).abs() < 1e-6)
+  }
+
+  podium.is_doubtful |= masks.bitmask_x16(k => podium.percents[0][k] == 0.0)
+  podium
+}
+
+// What a stage brings as planned to each place, at that place's minute.
+inline fn stage_energies(
+  soundscape: Soundscape,
+  heard: Heard,
+  stage: Size,
+  minutes: Totals,
+) -> Totals {
+  var sum = [0.0; width]
+  for group in soundscape.stage_groups[stage] {
+    hours = soundscape.shifts[soundscape.groups[group].shift].hours
+    (from, to) = (
+      F64(hours.from),
+      F64(if hours.to > hours.from { hours.to } else { hours.to + minutes_per_day }),
+    )
+    since = doubles<width>(k => if minutes[k] < from {
+      minutes[k] + F64(minutes_per_day)
+    } else {
+      minutes[k]
+    })
+
+    energies = heard.energies(group)
+    for k in 0..width {
+      sum[k] += if since[k] < to { F64(energies[k]) } else { 0.0 }
+    }
+  }
+
+  sum
+}
+
+// Replaces `named` with one place's main contributors, unless they're in doubt.
+pub inline fn Podium.read(self, lane: masks.Lane16, edit named: List<Contributor>) -> Bool {
+  if (@is_doubtful >> lane) & 1 == 1 { return false }
+
+  named.clear()
+  for rank in 0..max_contributors {
+    percent = whole(@percents[rank][lane])
+    if percent == 0 { break }
+    named.push(Contributor { stage: whole(@stages[rank][lane]), percent })
+  }
+
+  true
+}
