@@ -42,7 +42,6 @@ pub type Emitter {
   aim_north: F32,
   rear: F32,
   beam: F32,
-  has_direction: Bool,
 }
 
 pub fn Emitter.new(speaker: Speaker) -> Emitter {
@@ -59,7 +58,6 @@ pub fn Emitter.new(speaker: Speaker) -> Emitter {
     aim_north: F32(angle.cos() / 2.0) / scale,
     rear: F32(rear) / (scale * scale),
     beam: F32(energy - rear) / (scale * scale),
-    has_direction: speaker.direction is not none,
   }
 }
 
@@ -136,7 +134,6 @@ inline fn Emitter.sent_toward<n>(
   north: [F32; n],
   inverse: [F32; n],
 ) -> [F32; n] {
-  if not @has_direction { return [@rear; n] }
   facing = row<n>(k => east[k].mul_add(@aim_east, north[k] * @aim_north).mul_add(inverse[k], 0.5))
   row<n>(k => (facing[k] * facing[k]).mul_add(@beam, @rear))
 }

@@ -3,7 +3,6 @@ import hint
 import masks
 import math
 import ./festival { Cut }
-import ./hours { minutes_per_day }
 import ./ledger { Contributor }
 import ./rows { doubles, whole }
 import ./soundscape { Heard, Soundscape, Totals, gain, width }
@@ -12,7 +11,7 @@ const max_contributors = 3
 const min_share = 0.05
 
 // A stage with less than this share is passed over. It leaves room for rounding.
-const min_candidate_share = 0.049
+pub const min_candidate_share = 0.049
 
 // The loudest few stages, loudest first. The first is named however small its share is.
 pub fn main_contributors(planned: [F64], cuts: [Cut]) -> List<Contributor> {
@@ -32,20 +31,6 @@ pub fn main_contributors(planned: [F64], cuts: [Cut]) -> List<Contributor> {
   contributors
 }
 
-// Lists, in order, the stages that could have a candidate's share of `energy` at any of the places.
-pub simd fn candidates(soundscape: Soundscape, heard: Heard, energy: F64) -> List<Size> {
-  least = F32(min_candidate_share * energy)
-  var stages = List<Size>()
-  for index, group in soundscape.groups {
-    row = heard.energies(index)
-    if masks.bitmask_x16(k => row[k] * group.siblings >= least) != 0 { stages.push(group.stage) }
-  }
-
-  stages.sort()
-  stages.dedup()
-  stages
-}
-
 // The main contributors at each place, found together. Those of the places in `is_doubtful` have to
 // come from `main_contributors`: either no stage stands out, or a share is so near a tie that it
 // matters in which order the total was added.
@@ -58,20 +43,15 @@ pub type Podium {
 // Each place has its own minute, and the total energy there then.
 pub data Peaks { minutes: Totals, energies: Totals }
 
-pub simd fn Podium.new(
-  soundscape: Soundscape,
-  heard: Heard,
-  stages: [Size],
-  cuts: [Cut],
-  peaks: Peaks,
-) -> Podium {
+// `heard` has to count as loud whatever brings `min_candidate_share` of a peak.
+pub simd fn Podium.new(soundscape: Soundscape, heard: Heard, cuts: [Cut], peaks: Peaks) -> Podium {
   hint.no_inline()
 
   least = doubles<width>(k => peaks.energies[k] * min_candidate_share)
   var loudest = [[0.0; width]; max_contributors], named = [[0.0; width]; max_contributors]
-  for stage in stages {
+  for stage in heard.loud_stages {
     left = gain(cuts[stage])
-    planned = stage_energies(soundscape, heard, stage, peaks.minutes)
+    planned = soundscape.stage_energies(heard, stage, peaks.minutes)
     var energy = doubles<width>(k => planned[k] * left), number = [F64(stage); width]
     if masks.bitmask_x16(k => energy[k] >= least[k]) == 0 { continue }
 
@@ -100,35 +80,6 @@ pub simd fn Podium.new(
 
   podium.is_doubtful |= masks.bitmask_x16(k => podium.percents[0][k] == 0.0)
   podium
-}
-
-// What a stage brings as planned to each place, at that place's minute.
-inline fn stage_energies(
-  soundscape: Soundscape,
-  heard: Heard,
-  stage: Size,
-  minutes: Totals,
-) -> Totals {
-  var sum = [0.0; width]
-  for group in soundscape.stage_groups[stage] {
-    hours = soundscape.shifts[soundscape.groups[group].shift].hours
-    (from, to) = (
-      F64(hours.from),
-      F64(if hours.to > hours.from { hours.to } else { hours.to + minutes_per_day }),
-    )
-    since = doubles<width>(k => if minutes[k] < from {
-      minutes[k] + F64(minutes_per_day)
-    } else {
-      minutes[k]
-    })
-
-    energies = heard.energies(group)
-    for k in 0..width {
-      sum[k] += if since[k] < to { F64(energies[k]) } else { 0.0 }
-    }
-  }
-
-  sum
 }
 
 // Replaces `named` with one place's main contributors, unless they're in doubt.

@@ -2,7 +2,7 @@
 import parallel
 import ./acoustics { decibels_of }
 import ./ceiling { Watch }
-import ./contributors { Podium, main_contributors }
+import ./contributors { Podium, main_contributors, min_candidate_share }
 import ./festival { Cut, Festival }
 import ./layout { Layout, Run }
 import ./ledger { Batch, Draft, Excess, Ledger }
@@ -80,16 +80,10 @@ fn Inspector.inspect(self, run: Run) -> (Part, Part) {
   var listed = [List<u16>(), List<u16>()]
 
   places = run.buildings.map(building => @festival.buildings.positions[building])
-  @soundscape.listen(places, heard => {
+  @soundscape.listen(places, lowest_ceiling * min_candidate_share, heard => {
     mix = @soundscape.mix(heard, @settings)
     buildings = run.buildings[heard.first..heard.first + heard.count]
-    strip = Strip {
-      heard,
-      buildings,
-      slots: mix.slots(),
-      candidates: contributors.candidates(@soundscape, heard, lowest_ceiling),
-    }
-
+    strip = Strip { heard, buildings, slots: mix.slots() }
     for set in 0..2 {
       var lanes_over: u16 = 0
       for watch in watches { lanes_over |= @record(strip, set, watch, edit drafts[set]) }
@@ -104,7 +98,7 @@ fn Inspector.inspect(self, run: Run) -> (Part, Part) {
 }
 
 // The buildings that are mixed together, and their sound.
-type Strip { heard: read Heard, buildings: [u32], slots: [[Totals; 2]], candidates: List<Size> }
+type Strip { heard: read Heard, buildings: [u32], slots: [[Totals; 2]] }
 
 // Adds a strip's excesses over one limit with one set of cuts, and returns the lanes that had one.
 fn Inspector.record(self, strip: Strip, set: Setting, watch: Watch, edit draft: Draft) -> u16 {
@@ -113,7 +107,7 @@ fn Inspector.record(self, strip: Strip, set: Setting, watch: Watch, edit draft: 
   if lanes_over == 0 { return 0 }
 
   slots = @soundscape.slots
-  podium = Podium(@soundscape, strip.heard, strip.candidates, @cuts[set], scan.peaks)
+  podium = Podium(@soundscape, strip.heard, @cuts[set], scan.peaks)
   var excess = Excess { limit: watch.limit }
   for lane, building in strip.buildings {
     if (lanes_over >> lane) & 1 == 0 { continue }

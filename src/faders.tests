@@ -3,7 +3,7 @@ import random
 fn balanced(max_cuts: List<Cut>, budgets: [(List<F64>, F64)]) -> Faders {
   var faders = Faders(max_cuts)
   for (energies, budget) in budgets {
-    faders.add_budget(energies, budget)
+    faders.add_budgets([Budget { planned: energies, energy: budget }])
     faders.balance()
   }
 

@@ -4,12 +4,13 @@
 // only a few of them decide anything. So each round screens the buildings, gives the faders the
 // budgets that are furthest over, and balances them again. It ends when none is over.
 import ./ceiling { Ceiling }
-import ./faders { Faders }
+import ./faders { Budget, Faders }
 import ./festival { Cut, Festival, Kind, Position }
 import ./hours { Minute }
 import ./layout { Layout }
+import ./rows { larger, whole }
 import ./screen { Round, Screen }
-import ./soundscape { Soundscape, gain, lanes }
+import ./soundscape { Heard, Soundscape, Totals, gain, lanes, width }
 
 // When not every limit can be met, a building's target is never less than this many times the
 // least energy that it could get, which is 0.1 dB more. NOTES.md says why.
@@ -38,12 +39,11 @@ pub fn propose(festival: Festival, layout: Layout, soundscape: Soundscape) -> Pl
     overloads = worst_of_each_stage(targets.overloads(faders.cuts))
     if overloads.is_empty() { break }
 
-    for index, energies in targets.planned_energies(overloads) {
-      Overload { building, slot, budget, .. } = overloads[index]
-      faders.add_budget(energies, budget)
+    for Overload { building, slot, .. } in overloads {
       watched.push(Reason { building, minute: soundscape.slots.starts[slot] })
     }
 
+    faders.add_budgets(targets.budgets(overloads))
     faders.balance()
   }
 
@@ -140,36 +140,48 @@ fn Targets.overloads_at(self, buildings: [u32], cuts: [Cut]) -> List<Overload> {
   settings = @soundscape.settings(cuts, @max_cuts)
   @soundscape.survey(@places_of(buildings), heard => {
     mix = @soundscape.mix(heard, settings)
-    var overloads = List<Overload>()
+    var overloads = List<Overload>(), minutes = [0.0; width], lanes_over = List<Size>()
     for lane in 0..heard.count {
       building = buildings[heard.first + lane]
-      ceilings = @ceilings_at(building)
-      ratios = List.filled_by(ceilings.size, slot => {
-        [totals, floors] = mix.slots()[slot]
-        totals[lane] / @target(ceilings[slot], floors[lane])
-      })
+      var worst = Overload { building, slot: 0, ratio: 0.0, budget: 0.0, stage: 0 }
+      for slot, ceiling in @ceilings_at(building) {
+        (total, floor) = (mix.slots()[slot][0][lane], mix.slots()[slot][1][lane])
+        target = @target(ceiling, floor)
+        if total / target > worst.ratio {
+          worst = Overload { ..worst, slot, ratio: total / target, budget: target - floor }
+        }
+      }
 
-      slot = ratios.find_max_by(ratio => ratio) else panic("a day has a slot")
-      if ratios[slot] <= 1.0 + rounding { continue }
+      if worst.ratio <= 1.0 + rounding { continue }
+      overloads.push(worst)
+      lanes_over.push(lane)
+      minutes[lane] = F64(@soundscape.slots.starts[worst.slot])
+    }
 
-      floor = mix.slots()[slot][1][lane]
-      budget = @target(ceilings[slot], floor) - floor
-      stage = @loudest_with_room(@soundscape.by_stage(heard, lane, slot), cuts)
-      overloads.push(Overload { building, slot, ratio: ratios[slot], budget, stage })
+    stages = @loudest_with_room(heard, minutes, cuts)
+    for at, edit overload in overloads {
+      overload.stage = Size.of(whole(stages[lanes_over[at]]))
+        else panic("with every stage at its minimum, no building is over its target")
     }
 
     overloads
   })
 }
 
-fn Targets.loudest_with_room(self, planned: [F64], cuts: [Cut]) -> Size {
-  var loudest: Size? = none, most = 0.0
+// For each place, the loudest stage at its minute of those that can still be cut, or else -1.
+simd fn Targets.loudest_with_room(self, heard: Heard, minutes: Totals, cuts: [Cut]) -> Totals {
+  var loudest = [-1.0; width], most = [0.0; width]
   for stage, cut in cuts {
-    energy = planned[stage] * gain(cut)
-    if energy > most and cut < @max_cuts[stage] { (loudest, most) = (stage, energy) }
+    if cut == @max_cuts[stage] { continue }
+    (planned, left) = (@soundscape.stage_energies(heard, stage, minutes), gain(cut))
+    for k in 0..width {
+      loudest[k] = if planned[k] * left > most[k] { F64(stage) } else { loudest[k] }
+    }
+
+    for k in 0..width { most[k] = larger(planned[k] * left, most[k]) }
   }
 
-  loudest else panic("with every stage at its minimum, no building is over its target")
+  loudest
 }
 
 // Curing the worst building near a stage usually cures its neighbours too.
@@ -183,10 +195,10 @@ fn worst_of_each_stage(overloads: [Overload]) -> List<Overload> {
   by_stage.values()
 }
 
-// For each overload, what each stage brings as planned.
-fn Targets.planned_energies(self, overloads: [Overload]) -> List<List<F64>> {
+fn Targets.budgets(self, overloads: [Overload]) -> List<Budget> {
   places = overloads.map(overload => @festival.buildings.positions[overload.building])
   @soundscape.survey(places, heard => List.filled_by(heard.count, lane => {
-    @soundscape.by_stage(heard, lane, overloads[heard.first + lane].slot)
+    overload = overloads[heard.first + lane]
+    Budget { planned: @soundscape.by_stage(heard, lane, overload.slot), energy: overload.budget }
   }))
 }

@@ -25,7 +25,7 @@ type Row = [F32; width]
 
 // A group is settled if its bounds differ by less than about this share of a limit. That only
 // trades the time spent here against the number of buildings that are left.
-const tolerance = F32(0.003)
+const tolerance = F32(0.005)
 
 pub type Screen { positions: [Position], soundscape: read Soundscape, regions: List<Region> }
 
@@ -219,8 +219,8 @@ inline fn Goal.lowest(self, slot: Size, sound: Bounds) -> Row {
   row<width>(k => @ratio(slot, sound.surplus_low[k], sound.floor_low[k], sound.floor_high[k]))
 }
 
-// What's known about an area. No stage that can be cut brings more than `most_blame` by its
-// settled groups.
+// What's known about an area. By its settled groups, no stage that can be cut ever brings more
+// than `most_blame` times the ceiling.
 type Scene { open: List<Size>, settled: List<Range>, most_blame: F32 }
 
 type Search { screen: read Screen, voices: [Voice], goal: read Goal }
@@ -283,7 +283,7 @@ simd fn Search.divide(self, scene: Scene, parts: Areas<width>) -> List<(Size, Sc
     stays = row<width>(k => if doubt[k] * per_ceiling > tolerance { 1.0 } else { 0.0 })
     settled_high = row<width>(k => high[k] * (1.0 - stays[k]))
     voice.add_to(edit settled, row<width>(k => low[k] * (1.0 - stays[k])), settled_high)
-    blame = voice.blame_gain * voice.group_count
+    blame = voice.blame_gain * voice.group_count * per_ceiling
     for k in 0..width {
       most_blame[k] = larger(most_blame[k], settled_high[k] * blame)
     }
@@ -384,15 +384,25 @@ simd fn Search.street(
 
   // These are the periods that could hold a building's worst slot, if it's over.
   low = row<width>(k => low[k] / @goal.slack)
-  var periods = [u64(0); width]
+  var periods = [u64(0); width], least_per_ceiling = [F32.infinity(); width]
   for slot, highest in highs {
-    period = @goal.periods[slot]
+    (period, per_ceiling) = (@goal.periods[slot], @goal.per_ceiling[slot])
+    for k in 0..width {
+      least = least_per_ceiling[k]
+      least_per_ceiling[k] = if highest[k] >= larger(low[k], 1.0) {
+        smaller(least, per_ceiling)
+      } else {
+        least
+      }
+    }
+
     for k in 0..width {
       periods[k] |= if highest[k] >= larger(low[k], 1.0) { period } else { 0 }
     }
   }
 
-  blames = @blames(scene, heard, periods, may_be_over)
+  settled_blame = row<width>(k => scene.most_blame / least_per_ceiling[k])
+  blames = @blames(scene, heard, periods, settled_blame, may_be_over)
   var once: u16 = 0, twice = blames.unknown
   for (_, lanes) in blames.stages { (once, twice) = (once | lanes, twice | (once & lanes)) }
 
@@ -427,6 +437,7 @@ inline fn Search.blames(
   scene: Scene,
   heard: [Row],
   periods: [u64; width],
+  settled_blame: Row,
   lanes: u16,
 ) -> Blames {
   // Whichever slot is the worst, some stage brings `loudest` then, and none more than its `most`.
@@ -450,7 +461,7 @@ inline fn Search.blames(
     (least, most) = (no_sound, no_sound)
   }
 
-  needed = row<width>(k => loudest[k] / (@goal.slack * @goal.slack) - scene.most_blame)
+  needed = row<width>(k => loudest[k] / (@goal.slack * @goal.slack) - settled_blame[k])
   unknown = masks.bitmask_x16(k => needed[k] <= 0.0) & lanes
   var blames = Blames { stages: [], unknown }
   for (stage, energy) in stages {

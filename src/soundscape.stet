@@ -4,19 +4,21 @@
 // It gives an energy for each group of speakers that share a stage and their hours. `mix` then
 // weighs and adds the groups.
 import hint
+import masks
 import parallel
 import ./acoustics { Emitter, Reach, Tile }
 import ./disc { Disc }
 import ./festival { Cut, Festival, Position, Speaker, max_decibels }
-import ./hours { Hours, Minute, Slots }
-import ./rows { doubles, row }
+import ./hours { Hours, Minute, Slots, minutes_per_day }
+import ./rows { doubles, larger }
 
-// A term takes some thirty steps that each wait for the last. This many places fill four AVX-512
-// registers, which is enough for the processor to have another step ready.
-pub const lanes = 64
+// A term takes some thirty steps that each wait for the last. This many places fill eight AVX-512
+// registers, so the processor always has another step ready. Twice as many are far slower.
+pub const lanes = 128
 
 // They're then mixed this many at a time, so that the sums for a day fit in the nearest cache.
 pub const width = 16
+const strips = lanes / width
 
 // A group is added up in F32s, whose rounding would show in a very long sum.
 const max_group_size = 256
@@ -44,18 +46,16 @@ pub type Soundscape {
   pub readonly emitters: List<Emitter> = [],
 }
 
-// What each group brings, as planned, to `count` places from number `first` on.
+// What each group brings, as planned, to `count` places from number `first` on. `loud_stages` is
+// in order, and has at least those that bring the energy which was asked for to any of them.
 pub type Heard {
   pub readonly first: Size,
   pub readonly count: Size,
-  groups: [[F32; lanes]],
-  first_lane: Int where 0 <= it <= lanes - width,
+  pub readonly loud_stages: [Size],
+  groups: [Row],
 }
 
-pub inline fn Heard.energies(self, group: Size) -> [F32; width] {
-  energies = @groups[group]
-  row<width>(k => energies[@first_lane + k])
-}
+type Row = [F32; width]
 
 pub fn Soundscape.new(festival: Festival) -> Soundscape {
   var by_hours = Map<Hours, Map<Size, List<Speaker>>>()
@@ -110,14 +110,16 @@ fn covering_nodes(hours: Hours, starts: [Minute]) -> List<Size> {
 
 // Hears every speaker at every place, and passes that to `use`, for `width` places at a time.
 // It's quickest if the places are close together.
-pub fn Soundscape.listen(self, places: [Position], use: fn(Heard)) {
-  var groups = List.filled(@groups.size, [F32(0); lanes])
+pub fn Soundscape.listen(self, places: [Position], loud_energy: F64, use: fn(Heard)) {
+  var rows = List.filled(strips * @groups.size, [F32(0); width])
   for start in 0..places.size by lanes {
     tile = places[start..].first_items(lanes)
-    @hear(Tile.new<lanes>(tile), Disc.around(tile), edit groups)
-    for first_lane in 0..tile.size by width {
-      count = min(tile.size - first_lane, width)
-      use(Heard { first: start + first_lane, count, groups, first_lane })
+    var loud_stages = @hear(Tile.new<lanes>(tile), Disc.around(tile), F32(loud_energy), edit rows)
+    loud_stages.sort()
+    loud_stages.dedup()
+    for strip in 0..tile.size.ceil_div(width) {
+      (first, count) = (start + strip * width, min(tile.size - strip * width, width))
+      use(Heard { first, count, loud_stages, groups: rows.chunk(strip, @groups.size) })
     }
   }
 }
@@ -130,7 +132,7 @@ pub fn Soundscape.survey<T: Owned>(
 ) -> List<T> {
   reports = parallel.filled_by(places.size.ceil_div(lanes), index => {
     var part = List<T>()
-    @listen(places.chunk_up_to(index, lanes), heard => {
+    @listen(places.chunk_up_to(index, lanes), F64.infinity(), heard => {
       part.append(report(Heard { ..heard, first: index * lanes + heard.first }))
     })
 
@@ -142,14 +144,34 @@ pub fn Soundscape.survey<T: Owned>(
   all
 }
 
-simd fn Soundscape.hear(self, tile: Tile<lanes>, disc: Disc, edit groups: [[F32; lanes]]) {
-  require groups.size == @groups.size
+// Fills in each group's row for each strip of the tile, and returns the stages of the loud groups.
+simd fn Soundscape.hear(
+  self,
+  tile: Tile<lanes>,
+  disc: Disc,
+  loud_energy: F32,
+  edit rows: [Row],
+) -> List<Size> {
+  require rows.size == strips * @groups.size
 
   hint.no_inline()
 
+  var loud_stages = List.filled(@groups.size, Size(0)), loud_count = 0
   for index, group in @groups {
-    groups[index] = tile.hear(@emitters[group.start..group.end], Reach.between(group.disc, disc))
+    energies = tile.hear(@emitters[group.start..group.end], Reach.between(group.disc, disc))
+    var most = [F32(0); width]
+    for strip in 0..strips {
+      edit heard = rows[strip * @groups.size + index]
+      for k in 0..width { heard[k] = energies[strip * width + k] }
+      for k in 0..width { most[k] = larger(most[k], energies[strip * width + k]) }
+    }
+
+    loud_stages[loud_count] = group.stage
+    loud_count += Int(masks.bitmask_x16(k => most[k] * group.siblings >= loud_energy) != 0)
   }
+
+  loud_stages.truncate(loud_count)
+  loud_stages
 }
 
 // Two sets of cuts, which are mixed in one go. It holds each group's gain in each.
@@ -173,21 +195,45 @@ pub simd fn Soundscape.mix(self, heard: Heard, settings: Settings) -> Mix {
   for shift in @shifts {
     var sums = [[0.0; width]; 2]
     for group in shift.first_group..shift.end_group {
-      (energies, shares) = (heard.energies(group), settings.gains[group])
+      (energies, shares) = (heard.groups[group], settings.gains[group])
       for set in 0..2 {
         for k in 0..width { sums[set][k] += F64(energies[k]) * shares[set] }
       }
     }
 
-    for node in shift.nodes { tree[node] = add_both(tree[node], sums) }
+    for node in shift.nodes { add_both(edit tree[node], sums) }
   }
 
-  for node in 2..tree.size { tree[node] = add_both(tree[node], tree[node / 2]) }
+  for node in 2..tree.size { add_both(edit tree[node], tree[node / 2]) }
   Mix { tree }
 }
 
-inline fn add_both(a: [Totals; 2], b: [Totals; 2]) -> [Totals; 2] {
-  [doubles<width>(k => a[0][k] + b[0][k]), doubles<width>(k => a[1][k] + b[1][k])]
+inline fn add_both(edit sums: [Totals; 2], terms: [Totals; 2]) {
+  for set in 0..2 {
+    for k in 0..width { sums[set][k] += terms[set][k] }
+  }
+}
+
+// What a stage brings as planned to each place, at that place's minute.
+pub inline fn Soundscape.stage_energies(
+  self,
+  heard: Heard,
+  stage: Size,
+  minutes: Totals,
+) -> Totals {
+  day = F64(minutes_per_day)
+  var sum = [0.0; width]
+  for group in @stage_groups[stage] {
+    hours = @shifts[@groups[group].shift].hours
+    (from, to) = (F64(hours.from), F64(hours.to) + (if hours.to < hours.from { day } else { 0.0 }))
+    since = doubles<width>(k => if minutes[k] < from { minutes[k] + day } else { minutes[k] })
+    energies = heard.groups[group]
+    for k in 0..width {
+      sum[k] += if since[k] < to { F64(energies[k]) } else { 0.0 }
+    }
+  }
+
+  sum
 }
 
 // Returns the energy that each stage brings, as planned, to one place in one slot.
@@ -196,7 +242,7 @@ pub fn Soundscape.by_stage(self, heard: Heard, lane: Size, slot: Size) -> List<F
   for shift in @shifts {
     if not shift.hours.covers(@slots.starts[slot]) { continue }
     for group in shift.first_group..shift.end_group {
-      energies[@groups[group].stage] += F64(heard.groups[group][heard.first_lane + lane])
+      energies[@groups[group].stage] += F64(heard.groups[group][lane])
     }
   }
 
