@@ -165,33 +165,87 @@ inline fn eighth_power<n>(x: [F32; n]) -> [F32; n] {
   row<n>(k => fourth[k] * fourth[k])
 }
 
-// No place gets more from this emitter.
-pub fn Emitter.peak(self) -> F32 { (@rear + @beam) * (scale * scale) * (1.0 + kernel_error) }
+// This is far more than the share by which an energy here can differ from the model.
+const kernel_error = F32(0.002)
 
-// This is far more than the share by which `hear` can differ from the model.
-const kernel_error = F32(0.005)
+// Speakers that stand in a disc, taken together as if they were all at its centre. At one metre,
+// toward a unit vector (x, y), they send `flat + x (east + x east_east + y east_north) +
+// y (north + y north_north)`. The scales are the emitters'.
+pub type Blend {
+  disc: Disc,
+  air: F32,  // The share that's left after the disc's radius.
+  peak: F32 = 0.0,
+  flat: F32 = 0.0,
+  east: F32 = 0.0,
+  north: F32 = 0.0,
+  east_east: F32 = 0.0,
+  east_north: F32 = 0.0,
+  north_north: F32 = 0.0,
+}
 
-// Discs of places, one in each lane, that are listened at from their centres.
-pub type Areas<n> { pub readonly centres: Tile<n>, radius: [F32; n], air: [F32; n] }
+fn left_after(metres: F32) -> F32 {
+  (metres * air_exponent_per_metre).exp() * (1.0 - kernel_error)
+}
+
+pub fn Blend.new(emitters: [Emitter], disc: Disc) -> Blend {
+  var blend = Blend { disc, air: left_after(disc.radius) }
+  for emitter in emitters {
+    Emitter { aim_east, aim_north, rear, beam, .. } = emitter
+    blend.peak += (rear + beam) * (scale * scale) * (1.0 + kernel_error)
+    blend.flat += rear + 0.25 * beam
+    blend.east += beam * aim_east
+    blend.north += beam * aim_north
+    blend.east_east += beam * aim_east * aim_east
+    blend.east_north += 2.0 * beam * aim_east * aim_north
+    blend.north_north += beam * aim_north * aim_north
+  }
+
+  blend
+}
+
+// Discs of places, one in each lane. Spare lanes have the last one again.
+pub type Areas<n> { east: [F32; n], north: [F32; n], radius: [F32; n], air: [F32; n] }
 
 pub fn Areas.new<n>(discs: [Disc]) -> Areas<n> {
   require 0 < discs.size <= n
 
-  radius = row<n>(k => discs[min(k, discs.size - 1)].radius)
-  air = row<n>(k => (radius[k] * air_exponent_per_metre).exp() * (1.0 - 2.0 * kernel_error))
-  Areas { centres: Tile.new<n>(discs.map(disc => disc.centre())), radius, air }
+  last = discs.size - 1
+  radius = row<n>(k => discs[min(k, last)].radius)
+  Areas {
+    east: row<n>(k => discs[min(k, last)].east),
+    north: row<n>(k => discs[min(k, last)].north),
+    radius,
+    air: row<n>(k => left_after(radius[k])),
+  }
 }
 
-// Every place in an area gets at least this share of what its centre gets from the speakers, and
-// at most the inverse of it. It's 0 if they may be inside the area.
-//
-// At `d` metres, a metre's step changes the logarithm of a speaker's energy by at most 2 / d for
-// spreading, and 1.45 / d sideways for direction. Together that's under 2.5 / d, besides the air.
-pub inline fn Areas.least_share<n>(self, speakers: Disc) -> [F32; n] {
-  east = row<n>(k => @centres.east.coarse[k] - speakers.east)
-  north = row<n>(k => @centres.north.coarse[k] - speakers.north)
-  between = row<n>(k => east[k].mul_add(east[k], north[k] * north[k]).sqrt() * (1.0 - 1e-6))
-  nearest = row<n>(k => larger(between[k] - speakers.radius, @radius[k]))
-  left = row<n>(k => 1.0 - @radius[k] / nearest[k])
-  row<n>(k => left[k] * left[k] * left[k].sqrt() * @air[k])
+// What the centre of each area gets, roughly, and the least and the most that any place in it does.
+pub data Estimate<n> { middle: [F32; n], low: [F32; n], high: [F32; n] }
+
+// At `d` metres, a metre's step by a speaker or a place changes the logarithm of the energy by at
+// most 2 / d for spreading, and 1.45 / d sideways for direction. Together that's under 2.5 / d,
+// besides the air. So steps of `r` in all change the energy by at most (1 - r / d)^2.5, either way.
+pub inline fn Areas.estimate<n>(self, blend: Blend) -> Estimate<n> {
+  east = row<n>(k => @east[k] - blend.disc.east)
+  north = row<n>(k => @north[k] - blend.disc.north)
+  square = row<n>(k => larger(east[k].mul_add(east[k], north[k] * north[k]), 1.0))
+  inverse = scaled_inverse_sqrt(square)
+  air = left_by_air(row<n>(k => smaller(square[k] * inverse[k], max_scaled_metres)))
+
+  (x, y) = (row<n>(k => east[k] * inverse[k]), row<n>(k => north[k] * inverse[k]))
+  by_x = row<n>(k => x[k].mul_add(blend.east_east, y[k].mul_add(blend.east_north, blend.east)))
+  by_y = row<n>(k => y[k].mul_add(blend.north_north, blend.north))
+  sent = row<n>(k => x[k].mul_add(by_x[k], y[k].mul_add(by_y[k], blend.flat)))
+  middle = row<n>(k => sent[k] * (inverse[k] * inverse[k]) * air[k])
+
+  // This polynomial is just under the power of 2.5. It's 0 if the discs may overlap.
+  steps = row<n>(k => (@radius[k] + blend.disc.radius) * ((1.0 + kernel_error) / scale))
+  left = row<n>(k => larger(1.0 - steps[k] * inverse[k], 0.0))
+  spreading = row<n>(k => left[k] * left[k] * left[k] * left[k].mul_add(-0.5, 1.5))
+  share = row<n>(k => spreading[k] * @air[k] * blend.air)
+  Estimate {
+    middle,
+    low: row<n>(k => middle[k] * share[k]),
+    high: row<n>(k => smaller(middle[k] / share[k], blend.peak)),
+  }
 }

@@ -89,18 +89,33 @@ test "the steps that a reach saves never change a bit" (
 
 test "an area's bounds hold all round its edge" (seed: u32, level: Level, direction: Bearing?) {
   var rng = random.new(seed)
-  emitter = Emitter(Speaker { position: at(0.0, 0.0), direction, level, hours: all_day })
-  radius = F64(10).pow(5.0 * rng.float())
-  centre = at(0.0, radius * F64(100).pow(rng.float()))
+  (radius, spread) = (F64(10).pow(5.0 * rng.float()), F64(10).pow(4.0 * rng.float() - 1.0))
+  (metres, bearing) = ((radius + spread) * F64(100).pow(rng.float()), 7.0 * rng.float())
   places = List.filled_by(lanes, k => {
     angle = (22.5 * F64(k)).to_radians()
-    at(radius * angle.sin(), centre.north + radius * angle.cos())
+    at(
+      metres * bearing.sin() / 2.0 + radius * angle.sin(),
+      metres * bearing.cos() / 2.0 + radius * angle.cos(),
+    )
   })
 
-  areas = Areas.new<lanes>([Disc.around(places)])
-  share = areas.least_share(Disc.around([at(0.0, 0.0)]))[0]
-  middle = areas.centres.hear([emitter], :unknown)[0]
-  for energy in Tile.new<lanes>(places).hear([emitter], :unknown) {
-    expect middle * share <= energy <= middle / share and energy <= emitter.peak()
+  speakers = [
+    Speaker { position: at(-spread, 0.0), direction, level, hours: all_day },
+    loud(at(spread, 0.0), 360.0 * rng.float()),
+  ]
+  emitters = speakers.map(speaker => Emitter(speaker))
+  blend = Blend(emitters, Disc.around(speakers.map(speaker => speaker.position)))
+  Estimate { low, high, .. } = Areas.new<lanes>([Disc.around(places)]).estimate(blend)
+  for energy in Tile.new<lanes>(places).hear(emitters, :unknown) {
+    expect low[0] <= energy <= high[0]
   }
+}
+
+test "far from a small area, its bounds are close" {
+  speakers = [loud(at(0.0, 0.0), 30.0), loud(at(0.0, 0.0), 250.0), loud(at(0.0, 0.0), none)]
+  (emitters, place) = (speakers.map(speaker => Emitter(speaker)), at(3000.0, each(-4000.0, 4000.0)))
+  blend = Blend(emitters, Disc.around([at(0.0, 0.0)]))
+  Estimate { middle, low, high } = Areas.new<lanes>([Disc.around([place])]).estimate(blend)
+  energy = Tile.new<lanes>([place]).hear(emitters, :unknown)[0]
+  expect middle[0].is_near(energy, energy * 1e-4) and high[0] < 1.03 * low[0]
 }

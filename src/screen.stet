@@ -9,7 +9,7 @@
 import hint
 import masks
 import parallel
-import ./acoustics { Areas, Emitter, Tile }
+import ./acoustics { Areas, Blend, Emitter, Estimate, Tile }
 import ./disc { Disc }
 import ./festival { Cut, Kind, Position }
 import ./layout { Layout, Run }
@@ -68,10 +68,9 @@ pub fn Screen.suspects(self, round: Round) -> List<u32> {
 type Voice {
   stage: u32,
   shift: Size,
-  disc: Disc,
+  blend: Blend,
   emitters: [Emitter],
   nodes: [Size],
-  peak: F32,
   floor_gain: F32,
   surplus_gain: F32,
   blame_gain: F32,   // All that's left of its energy, or 0 if its stage can't be cut.
@@ -107,10 +106,9 @@ fn voices_of(soundscape: Soundscape, round: Round) -> List<Voice> {
       voices.push(Voice {
         stage: u32(stage),
         shift: group.shift,
-        disc: group.disc,
+        blend: Blend(emitters, group.disc),
         emitters,
         nodes: soundscape.shifts[group.shift].nodes,
-        peak: emitters.sum(emitter => emitter.peak()),
         floor_gain: F32(least),
         surplus_gain: F32(now - least),
         blame_gain: if now > least { F32(now) } else { 0.0 },
@@ -251,14 +249,14 @@ fn Search.region(self, region: Region) -> Shortlist {
 simd fn Search.divide(self, scene: Scene, parts: Areas<width>) -> List<(Size, Scene)> {
   hint.no_inline()
 
-  var heard = List<Row>(), floor = no_sound, surplus = no_sound
+  var heard = List<(Row, Row)>(), floor = no_sound, surplus = no_sound
   heard.reserve(scene.open.size)
   for index in scene.open {
     voice = @voices[index]
-    energy = parts.centres.hear(voice.emitters, :unknown)
-    for k in 0..width { floor[k] += energy[k] * voice.floor_gain }
-    for k in 0..width { surplus[k] += energy[k] * voice.surplus_gain }
-    heard.push(energy)
+    Estimate { middle, low, high } = parts.estimate(voice.blend)
+    for k in 0..width { floor[k] += middle[k] * voice.floor_gain }
+    for k in 0..width { surplus[k] += middle[k] * voice.surplus_gain }
+    heard.push((low, high))
   }
 
   // Where the sound is many times its target, the surplus needn't be known so closely.
@@ -271,10 +269,7 @@ simd fn Search.divide(self, scene: Scene, parts: Areas<width>) -> List<(Size, Sc
   var open = List.filled(2 * slot_count, no_bounds)
   var still_open = List<(Size, u16)>(), most_blame = [scene.most_blame; width]
   for at, index in scene.open {
-    (voice, energy) = (@voices[index], heard[at])
-    share = parts.least_share(voice.disc)
-    low = row<width>(k => energy[k] * share[k])
-    high = row<width>(k => smaller(energy[k] / share[k], voice.peak))
+    (voice, (low, high)) = (@voices[index], heard[at])
     doubt = row<width>(k => {
       larger((high[k] - low[k]) * voice.floor_gain, high[k] * voice.surplus_gain * weight[k])
     })
