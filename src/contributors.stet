@@ -4,7 +4,7 @@ import masks
 import math
 import ./festival { Cut }
 import ./ledger { Contributor }
-import ./rows { doubles, whole }
+import ./rows { doubles, row, whole }
 import ./soundscape { Heard, Soundscape, Totals, gain, width }
 
 const max_contributors = 3
@@ -47,13 +47,17 @@ pub data Peaks { minutes: Totals, energies: Totals }
 pub simd fn Podium.new(soundscape: Soundscape, heard: Heard, cuts: [Cut], peaks: Peaks) -> Podium {
   hint.no_inline()
 
-  least = doubles<width>(k => peaks.energies[k] * min_candidate_share)
+  least = row<width>(k => F32(peaks.energies[k] * min_candidate_share))
+  var last_stage = -1
   var loudest = [[0.0; width]; max_contributors], named = [[0.0; width]; max_contributors]
-  for stage in heard.loud_stages {
+  for group in heard.loud_groups {
+    stage = soundscape.groups[group].stage
     left = gain(cuts[stage])
+    if stage == last_stage or not soundscape.is_loud(heard, group, left, least) { continue }
+    last_stage = stage
+
     planned = soundscape.stage_energies(heard, stage, peaks.minutes)
     var energy = doubles<width>(k => planned[k] * left), number = [F64(stage); width]
-    if masks.bitmask_x16(k => energy[k] >= least[k]) == 0 { continue }
 
     // It goes in ahead of the first that's quieter, and the rest move down.
     entering = energy

@@ -11,7 +11,7 @@ import ./soundscape { Heard, Setting, Settings, Soundscape, Totals, lanes, width
 
 // The buildings are shared out among the cores in about this many runs. More would even out the
 // work, but each run is a batch that every page of the report has to search.
-const run_count = 400
+const run_count = 200
 
 // `is_listed` says for each building whether the ledger has an excess of it.
 pub data Findings { ledger: Ledger, is_listed: List<Bool> }

@@ -88,15 +88,15 @@ pub fn ExcessTable.page_count(self) -> Size { @findings.ledger.page_count() }
 pub fn ExcessTable.page(self, page: Size) -> List<u8> {
   entries = @findings.ledger.page(page)
 
-  // The names are all over memory. In a loop of their own, many are fetched at once.
-  names = entries.map(entry => @buildings.text(entry.building))
-  for name in names { name.prefetch(0) }
-
   var out = List<u8>(), excess = Excess {}
   out.reserve(entries.size * (@heading.size + 32))
   for at, entry in entries {
+    // The names are all over memory, and it takes two fetches to reach one.
+    if entries.get(at + 16) is some(later) { @buildings.prefetch_place(later.building) }
+    if entries.get(at + 8) is some(soon) { @buildings.text(soon.building).prefetch(0) }
+
     entry.unpack(edit excess)
-    out.extend(names[at])
+    out.extend(@buildings.text(entry.building))
     out.grow_by(@name_width - @buildings.width(entry.building), ' ')
 
     start = out.size

@@ -1,5 +1,4 @@
 // What the monitors enter: the stages and their speakers, the buildings, and the limits.
-import parallel
 import ./hours { Hours }
 import ./names { Names }
 
@@ -45,24 +44,16 @@ pub inline fn Buildings.push(edit self, name: [u8], kind: Kind, position: Positi
   @positions.push(position)
 }
 
-pub fn Buildings.join(parts: [Buildings]) -> Buildings {
-  (names, (kinds, positions)) = parallel.both_complete(
-    () => Names.join(parts.map(part => part.names)),
-    () => {
-      count = parts.sum(part => part.count())
-      var kinds = List<Kind>(), positions = List<Position>()
-      kinds.reserve_exact(count)
-      positions.reserve_exact(count)
-      for part in parts {
-        kinds.extend(part.kinds)
-        positions.extend(part.positions)
-      }
+pub fn Buildings.reserve(edit self, count: Size, name_bytes: Size) {
+  @names.reserve(count, name_bytes)
+  @kinds.reserve_exact(count)
+  @positions.reserve_exact(count)
+}
 
-      (kinds, positions)
-    },
-  )
-
-  Buildings { names, kinds, positions }
+pub fn Buildings.extend(edit self, more: Buildings) {
+  @names.extend(more.names)
+  @kinds.extend(more.kinds)
+  @positions.extend(more.positions)
 }
 
 // A stage's level is that of its loudest speaker.

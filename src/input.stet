@@ -1,5 +1,6 @@
 // Reads a festival from its four CSV files, and refuses anything that would leave a speaker or a
 // building out of the calculation.
+import cores
 import csv
 import parallel
 import ./festival { Bearing, Buildings, Coordinate, Festival, Kind, Level, Limit }
@@ -48,18 +49,21 @@ type BadRow { message: Text }
 type PendingStage { line: Int, minimum: Level, speakers: List<Speaker> = [] }
 
 // buildings.csv is read on all cores, in pieces of about this many bytes.
-const piece_bytes = 128 * 1024
+const piece_bytes = 64 * 1024
 
 pub fn parse(sheets: Sheets) -> Festival {
-  (stages, quickly_read) = parallel.both_complete(
+  quickly_read = parse_pieces(sheets.buildings, piece_bytes)
+  (stages, are_distinct) = parallel.both_complete(
     () => parse_stages(sheets.stages, sheets.speakers),
-    () => parse_pieces(sheets.buildings, piece_bytes),
+    () => quickly_read is some(found) and found.names.are_surely_distinct(),
   )
 
   limits = parse_limits(sheets.limits)
   limited = Kind.all.filter(kind => limits.any(limit => limit.kind == kind))
   buildings = match take quickly_read {
-    some(found) if Kind.all.all(kind => limited.has(kind) or not found.kinds.has(kind)) => found
+    some(found)
+      if are_distinct and Kind.all.all(kind => limited.has(kind) or not found.kinds.has(kind)) =>
+        found
     else => parse_buildings(sheets.buildings, limited)
   }
 
@@ -122,18 +126,25 @@ fn parse_buildings(text: Str, limited: [Kind]) -> Buildings {
 }
 
 // Reads the buildings faster than `parse_buildings`, but leaves any mistake for that to describe.
-// If a piece ends inside a quoted cell, that looks like a mistake too.
+// If a piece ends inside a quoted cell, that looks like a mistake too. It doesn't check that the
+// names differ, or that the kinds have limits.
 fn parse_pieces(text: Str, size: Size) -> Buildings? {
   (header, some(rows)) = text.cut('\n') else return none
   columns = try columns_of("{header}\n")
-  parts = parallel.map(quick_csv.whole_lines(rows, size), piece => {
-    parse_ordinary_rows(piece, columns) else parse_buildings("{header}\n{piece}", Kind.all)
-  }) catch _ {
+
+  // This is more than the names need, but the part that's never written takes no memory.
+  var room = Buildings()
+  room.reserve(quick_csv.count_lines(rows), rows.size)
+  cores.fold(
+    quick_csv.whole_lines(rows, size),
+    :in_order,
+    room,
+    piece => parse_ordinary_rows(piece, columns)
+      else parse_buildings("{header}\n{piece}", Kind.all),
+    (edit all, take part) => all.extend(part),
+  ) catch _ {
     return none
   }
-
-  buildings = Buildings.join(parts)
-  if buildings.names.are_surely_distinct() { buildings } else { none }
 }
 
 type Column = building | kind | east | north | other
@@ -150,6 +161,7 @@ fn columns_of(header: Str) -> List<Column>? {
 
 fn parse_ordinary_rows(rows: [u8], columns: [Column]) -> Buildings? {
   var buildings = Buildings(), cursor = Cursor(rows)
+  buildings.reserve(quick_csv.count_lines(rows), rows.size)
   while not cursor.is_done() {
     var name = rows[..0], kind = Kind.home, position = Position { east: 0.0, north: 0.0 }
     for at, column in columns {

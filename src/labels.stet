@@ -17,7 +17,10 @@ pub fn Labels.new(names: Names) -> Labels {
     parts[part] = show(names, part * names_per_part, edit widths.chunk_up_to(part, names_per_part))
   })
 
-  Labels { names, shown: Names.join(parts.map(part => part)), widths }
+  var shown = Names()
+  shown.reserve(names.count(), names.bytes.size)
+  for part in parts { shown.extend(part) }
+  Labels { names, shown, widths }
 }
 
 // Shows a name for each of `widths`, from number `first` on.
@@ -51,4 +54,10 @@ pub inline fn Labels.text(self, index: Size) -> [u8] {
 
 pub inline fn Labels.width(self, index: Size) -> Size {
   if @shown is none { @names.at(index).size } else { @widths[index] }
+}
+
+// Starts to fetch what `text` and `width` will need.
+pub inline fn Labels.prefetch_place(self, index: Size) {
+  @widths.prefetch(index)
+  if @shown is some(shown) { shown.prefetch_place(index) } else { @names.prefetch_place(index) }
 }

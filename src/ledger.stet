@@ -157,7 +157,7 @@ pub type Ledger {
   tops: List<F64>,
 }
 
-pub fn Ledger.new(limits: [Limit], take batches: List<Batch>, page_size: Size = 4096) -> Ledger {
+pub fn Ledger.new(limits: [Limit], take batches: List<Batch>, page_size: Size = 2048) -> Ledger {
   var extent = Extent { is_exceeded: limits.map(_ => false) }, samples = List<F64>()
   for batch in batches {
     extent.spans = max(extent.spans, batch.extent.spans)

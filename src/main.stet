@@ -59,8 +59,7 @@ fn stop(exit_code: u8, message: Str) -> u8 {
 
 fn main() -> u8 {
   options = cli.read<Options>("speaker-budget") catch e { return cli.report(e) }
-  sheets = read_sheets(options.folder.path()) catch e { return stop(2, "{e}") }
-  festival = input.parse(sheets) catch mistake { return stop(2, "{mistake}") }
+  festival = input.parse(read_sheets(options.folder.path())) catch e { return stop(2, "{e}") }
 
   outcome = assess(festival)
   report.with_pieces(festival, outcome, pieces => print(pieces)) catch e {

@@ -7,22 +7,22 @@ pub fn Names.new() -> Names { Names {} }
 pub inline fn Names.count(self) -> Size { @ends.size - 1 }
 pub inline fn Names.at(self, index: Size) -> [u8] { @bytes[@ends[index]..@ends[index + 1]] }
 
+pub inline fn Names.prefetch_place(self, index: Size) { @ends.prefetch(index) }
+
 pub inline fn Names.push(edit self, name: [u8]) {
   @bytes.extend(name)
   @ends.push(@bytes.size)
 }
 
-pub fn Names.join(parts: [read Names]) -> Names {
-  var all = Names {}
-  all.bytes.reserve_exact(parts.sum(part => part.bytes.size))
-  all.ends.reserve_exact(parts.sum(part => part.count()))
-  for part in parts {
-    start = all.bytes.size
-    for end in part.ends[1..] { all.ends.push(start + end) }
-    all.bytes.extend(part.bytes)
-  }
+pub fn Names.reserve(edit self, count: Size, bytes: Size) {
+  @bytes.reserve_exact(bytes)
+  @ends.reserve_exact(count)
+}
 
-  all
+pub fn Names.extend(edit self, more: Names) {
+  start = @bytes.size
+  for end in more.ends[1..] { @ends.push(start + end) }
+  @bytes.extend(more.bytes)
 }
 
 // This is true only if no name is there twice. It's very rarely false otherwise.

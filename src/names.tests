@@ -5,8 +5,8 @@ fn names_of(texts: [Text]) -> Names {
 }
 
 test "joined names read back" (first: List<Text>, second: List<Text>) {
-  parts = [names_of(first), names_of(second)]
-  all = Names.join([parts[0], parts[1]])
+  var all = names_of(first)
+  all.extend(names_of(second))
   expect List.filled_by(all.count(), index => all.at(index).utf8_lossy()) == first + second
 }
 

@@ -75,3 +75,6 @@ pub fn whole_lines(text: Str, size: Size) -> List<Str> {
 
   pieces
 }
+
+// The last line counts even if it's empty.
+pub simd fn count_lines(bytes: [u8]) -> Size { bytes.count(byte => byte == '\n') + 1 }

@@ -46,16 +46,17 @@ pub type Soundscape {
   pub readonly emitters: List<Emitter> = [],
 }
 
-// What each group brings, as planned, to `count` places from number `first` on. `loud_stages` is
-// in order, and has at least those that bring the energy which was asked for to any of them.
+// What each group brings, as planned, to `count` places from number `first` on. `loud_groups` is
+// in the order of the stages, and has each group for which `is_loud` could be true of the energy
+// that `listen` was given.
 pub type Heard {
   pub readonly first: Size,
   pub readonly count: Size,
-  pub readonly loud_stages: [Size],
+  pub readonly loud_groups: [Size],
   groups: [Row],
 }
 
-type Row = [F32; width]
+pub type Row = [F32; width]
 
 pub fn Soundscape.new(festival: Festival) -> Soundscape {
   var by_hours = Map<Hours, Map<Size, List<Speaker>>>()
@@ -114,12 +115,11 @@ pub fn Soundscape.listen(self, places: [Position], loud_energy: F64, use: fn(Hea
   var rows = List.filled(strips * @groups.size, [F32(0); width])
   for start in 0..places.size by lanes {
     tile = places[start..].first_items(lanes)
-    var loud_stages = @hear(Tile.new<lanes>(tile), Disc.around(tile), F32(loud_energy), edit rows)
-    loud_stages.sort()
-    loud_stages.dedup()
+    var loud_groups = @hear(Tile.new<lanes>(tile), Disc.around(tile), F32(loud_energy), edit rows)
+    loud_groups.sort_by(group => @groups[group].stage)
     for strip in 0..tile.size.ceil_div(width) {
       (first, count) = (start + strip * width, min(tile.size - strip * width, width))
-      use(Heard { first, count, loud_stages, groups: rows.chunk(strip, @groups.size) })
+      use(Heard { first, count, loud_groups, groups: rows.chunk(strip, @groups.size) })
     }
   }
 }
@@ -144,7 +144,7 @@ pub fn Soundscape.survey<T: Owned>(
   all
 }
 
-// Fills in each group's row for each strip of the tile, and returns the stages of the loud groups.
+// Fills in each group's row for each strip of the tile, and returns the loud groups.
 simd fn Soundscape.hear(
   self,
   tile: Tile<lanes>,
@@ -156,7 +156,7 @@ simd fn Soundscape.hear(
 
   hint.no_inline()
 
-  var loud_stages = List.filled(@groups.size, Size(0)), loud_count = 0
+  var loud_groups = List.filled(@groups.size, Size(0)), loud_count = 0
   for index, group in @groups {
     energies = tile.hear(@emitters[group.start..group.end], Reach.between(group.disc, disc))
     var most = [F32(0); width]
@@ -166,12 +166,12 @@ simd fn Soundscape.hear(
       for k in 0..width { most[k] = larger(most[k], energies[strip * width + k]) }
     }
 
-    loud_stages[loud_count] = group.stage
+    loud_groups[loud_count] = index
     loud_count += Int(masks.bitmask_x16(k => most[k] * group.siblings >= loud_energy) != 0)
   }
 
-  loud_stages.truncate(loud_count)
-  loud_stages
+  loud_groups.truncate(loud_count)
+  loud_groups
 }
 
 // Two sets of cuts, which are mixed in one go. It holds each group's gain in each.
@@ -212,6 +212,19 @@ inline fn add_both(edit sums: [Totals; 2], terms: [Totals; 2]) {
   for set in 0..2 {
     for k in 0..width { sums[set][k] += terms[set][k] }
   }
+}
+
+// Whether a group brings its part of these energies to any place. If a whole stage brings them,
+// then at least one of its groups does that.
+pub inline fn Soundscape.is_loud(
+  self,
+  heard: Heard,
+  group: Size,
+  left: F64,
+  energies: Row,
+) -> Bool {
+  (brought, factor) = (heard.groups[group], @groups[group].siblings * F32(left))
+  masks.bitmask_x16(k => brought[k] * factor >= energies[k]) != 0
 }
 
 // What a stage brings as planned to each place, at that place's minute.
