@@ -1,5 +1,4 @@
 // Compares the sound in each slot of the day with a limit.
-import hint
 import masks
 import ./acoustics { energy_of }
 import ./contributors { Peaks }
@@ -74,8 +73,6 @@ pub type Scan {
 }
 
 pub simd fn Watch.scan(self, slots: [[Totals; 2]], set: Setting) -> Scan {
-  hint.no_inline()
-
   most = @ceiling.energy
   var loudest = [most; width], loudest_at = [0.0; width]
   var from = [F64.infinity(); width], to = [0.0; width], minutes = [0.0; width]

@@ -1,5 +1,4 @@
 // Chooses the stages that an excess names.
-import hint
 import masks
 import math
 import ./festival { Cut }
@@ -45,8 +44,6 @@ pub data Peaks { minutes: Totals, energies: Totals }
 
 // `heard` has to count as loud whatever brings `min_candidate_share` of a peak.
 pub simd fn Podium.new(soundscape: Soundscape, heard: Heard, cuts: [Cut], peaks: Peaks) -> Podium {
-  hint.no_inline()
-
   least = row<width>(k => F32(peaks.energies[k] * min_candidate_share))
   var last_stage = -1
   var loudest = [[0.0; width]; max_contributors], named = [[0.0; width]; max_contributors]

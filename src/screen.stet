@@ -8,7 +8,6 @@
 // building. An area that's certainly quiet enough is skipped.
 part screen_bounds, screen_street
 
-import hint
 import masks
 import parallel
 import ./acoustics { Areas, Blend, Emitter, Estimate, Tile }
@@ -92,8 +91,6 @@ fn Search.region(self, region: Region) -> Shortlist {
 
 // Settles what it can for each part of an area, and returns the parts that may be too loud.
 simd fn Search.divide(self, scene: Scene, parts: Areas<width>) -> List<(Size, Scene)> {
-  hint.no_inline()
-
   var heard = List<(Row, Row)>(), floor = no_sound, surplus = no_sound
   heard.reserve(scene.open.size)
   for index in scene.open {

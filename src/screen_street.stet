@@ -9,8 +9,6 @@ simd fn Search.street(
   buildings: [u32],
   edit shortlist: Shortlist,
 ) {
-  hint.no_inline()
-
   slot_count = scene.settled.size
   var heard = List<Row>()
   var floors = List.filled(2 * slot_count, no_sound)

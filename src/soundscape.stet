@@ -3,7 +3,6 @@
 // The costly part, a term for each speaker and place, is done once for all slots and all cuts.
 // It gives an energy for each group of speakers that share a stage and their hours. `mix` then
 // weighs and adds the groups.
-import hint
 import masks
 import parallel
 import ./acoustics { Emitter, Reach, Tile }
@@ -154,8 +153,6 @@ simd fn Soundscape.hear(
 ) -> List<Size> {
   require rows.size == strips * @groups.size
 
-  hint.no_inline()
-
   var loud_groups = List.filled(@groups.size, Size(0)), loud_count = 0
   for index, group in @groups {
     energies = tile.hear(@emitters[group.start..group.end], Reach.between(group.disc, disc))
@@ -189,8 +186,6 @@ pub type Mix { tree: List<[Totals; 2]> }
 pub inline fn Mix.slots(self) -> [[Totals; 2]] { @tree[@tree.size / 2..] }
 
 pub simd fn Soundscape.mix(self, heard: Heard, settings: Settings) -> Mix {
-  hint.no_inline()
-
   var tree = List.filled(2 * @slots.starts.size, [[0.0; width]; 2])
   for shift in @shifts {
     var sums = [[0.0; width]; 2]
