@@ -144,6 +144,13 @@ test "the report is the reference's, when everything ties" (seed: u32) {
   expect_reference_report(samples.random_grid(seed, 40))
 }
 
+test "the report is the reference's, when a share is exactly on a boundary" {
+  (count, metres) = (each(8, 20), F64(each(10..40)))
+  expect_reference_report(
+    samples.around_home(List.filled(count, samples.stage(samples.east(metres), 120, 103)), 40)
+  )
+}
+
 test "the report is the reference's, for thousands of buildings" {
   set_time_limit(120s)
   expect_reference_report(samples.random_town(each(1..4), 10, 6000))

@@ -136,8 +136,12 @@ fn expect_screen_loses_nothing(festival: Festival, seed: u32) {
   everyone = List.filled_by(festival.buildings.count(), index => u32(index))
   expect targets.can_meet_every_limit() == targets.can_meet_limits_at(everyone)
 
+  var trials = [max_cuts.map(_ => Cut(0))].list()
   for shortfall in [194, 10, 2] {
-    cuts = max_cuts.map(most => Cut(most - rng.between(0, min(most, shortfall))))
+    trials.push(max_cuts.map(most => Cut(most - rng.between(0, min(most, shortfall)))))
+  }
+
+  for cuts in trials {
     expect worst_of_each_stage(targets.overloads(cuts))
       == worst_of_each_stage(targets.overloads_at(everyone, cuts))
   }
@@ -145,6 +149,22 @@ fn expect_screen_loses_nothing(festival: Festival, seed: u32) {
 
 test "a round picks what it would from all the buildings, whatever the cuts" (seed: u32) {
   expect_screen_loses_nothing(samples.random_town(seed, 16, 400), seed)
+}
+
+test "a building may be blamed on a stage that's too faint to be heard in the screen" {
+  (stuck, faint) = (stage(east(1000.0), 120, 120), stage(east(-1000.0), 95, 0))
+  var festival = around_home([stuck, faint, stage(east(0.0), 40, 0)], 55.01)
+  festival.buildings.push("next door", :home, Position { east: 0.0, north: 10.0 })
+  expect_screen_loses_nothing(festival, 0)
+}
+
+test "a building may be blamed on a quieter stage, whose hours are only just the worst" {
+  (morning, evening) = (Hours { from: 600, to: 720 }, Hours { from: 1080, to: 1200 })
+  (quieter, louder) = (stage(east(100.0), 125, 105, morning), stage(east(100.0), 130, 110, evening))
+  (stuck, nearby) = (stage(east(100.0), 61, 61, evening), stage(east(0.0), 75, 0, evening))
+  var festival = around_home([quieter, louder, stuck, nearby], 45)
+  festival.buildings.push("further", :home, east(200.0))
+  expect_screen_loses_nothing(festival, 0)
 }
 
 test "one building that can't meet its limit is found among many that can" {
