@@ -32,6 +32,15 @@ fn read_sheets(folder: Path) -> Sheets {
   }
 }
 
+// For files this small, starting the other cores would take longer than all of the work.
+const one_core_bytes = 4096
+
+fn read_festival(folder: Path) -> Festival {
+  sheets = read_sheets(folder)
+  if sheets.speakers.size + sheets.buildings.size < one_core_bytes { cores.at_most(1) }
+  input.parse(sheets)
+}
+
 fn assess(festival: Festival) -> Outcome {
   (layout, soundscape) =
     parallel.both_complete(() => Layout(festival.buildings), () => Soundscape(festival))
@@ -59,7 +68,7 @@ fn stop(exit_code: u8, message: Str) -> u8 {
 
 fn main() -> u8 {
   options = cli.read<Options>("speaker-budget") catch e { return cli.report(e) }
-  festival = input.parse(read_sheets(options.folder.path())) catch e { return stop(2, "{e}") }
+  festival = read_festival(options.folder.path()) catch e { return stop(2, "{e}") }
 
   outcome = assess(festival)
   report.with_pieces(festival, outcome, pieces => print(pieces)) catch e {
