@@ -73,24 +73,38 @@ limit, or to within 0.1 dB of the quietest that the agreed minimums allow. No si
 cut less, but another plan might have a smaller total.
 
 ## Speed
-The sum runs at 16 buildings at a time in SIMD, on all cores. On four cores with AVX-512, a whole
-run takes about 1 second for 500 stages, 3,000 speakers and 50,000 buildings. For 1,000 stages,
-8,000 speakers and 200,000 buildings, it takes about 6 seconds and 350 MB.
+Every speaker is summed at every building once, for 128 buildings at a time in SIMD, on all cores.
+That gives both lists of excesses, and takes over half of the time. The search for the reductions
+uses quick bounds on the levels to find the few buildings that could decide them, and sums only
+those in full.
+
+On four cores with AVX-512, a city's day of 800 stages, 6,300 speakers and 200,000 buildings takes
+about 0.4 seconds and 42 MB, and its report is 50 MB. With only AVX2 it takes half as long again.
+The search is slow when thousands of stages are all within earshot: 10,000 take some 20 seconds.
+
+slow/festival_day.py writes that day. slow/compare.py times two builds on it and on some unusual
+inputs, and checks that they print the same.
 
 ## What's proved, and what's tested
 Proved, for every input:
 - Each proposed reduction is whole decibels, and a stage that's turned down still has a speaker at
   or above its agreed minimum.
 - The day is split wherever any of the hours that it's given start or stop, even for one minute.
-- Given a building's sound and a limit for each of those parts of the day, the hours listed as over
-  are exactly those in which the sound is above the limit.
+- Given a building's sound and a limit for each of those parts of the day, the plain comparison
+  lists exactly the hours in which the sound is above the limit. The report uses it only for an
+  excess whose hours have a gap. Finding the excesses, and the hours of the rest, is only tested.
 
 Only tested:
 - Levels match a plain calculation to 0.002 dB, before they're rounded to a tenth for printing.
+- The faster comparison, of 16 buildings at a time, finds the excesses and the hours that the plain
+  one does.
 - Every speaker's and limit's hours are used, and every building is compared with its own limits.
 - All that "The reductions" says, and the choice of main contributors.
+- The bounds leave out no building that would change the reductions.
 - Reading the files, and printing the report.
 
 The tests compare with a plain calculation on random festivals, and test/city.py checks the printed
-report for a whole city against another. On every run, the remaining excesses are measured afresh
-from the final reductions, and not taken from the search for them.
+report for a whole city against another. They also compare whole reports, byte for byte, with those
+of a slow version in src/reference.tests, which takes one building at a time. On every run, the
+remaining excesses are measured afresh from the final reductions, and not taken from the search for
+them.
