@@ -21,6 +21,19 @@ pub Mistake is Shown {
   fn text(self) -> Text { "{@sheet.file_name()}, line {@line}: {@message}" }
 }
 
+// Returns a file's text, or refuses the line that has the first byte that isn't UTF-8.
+pub fn Sheet.decode(self, take bytes: List<u8>) -> Text {
+  claim succeeds == is_utf8(old bytes)
+  claim if succeeds { result.bytes == old bytes }
+
+  if bytes.find_invalid_utf8() is some(at) {
+    line = quick_csv.count_lines(bytes[..at])
+    fail Mistake { sheet: self, line, message: "it isn't UTF-8 text; save the file as CSV UTF-8" }
+  }
+
+  bytes.into_text() else panic("every byte was checked")
+}
+
 type Name = Text where not it.is_blank(), "can't be blank"
 
 data StageRow { stage: Name, minimum_db: Level }

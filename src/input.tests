@@ -88,6 +88,10 @@ test "a file without its header is refused" {
     == `buildings.csv, line 1: no column is named "building"`
 }
 
+test "a file in UTF-16 is refused at its first line" {
+  expect Sheet.stages.decode([0xff, 0xfe, 's', 0, '\n', 0]) fails Mistake { line: 1, .. }
+}
+
 // Mostly an ordinary cell, and otherwise one that's odd or wrong.
 fn random_cell(edit rng: Rng, column: Str, row: Int) -> Text {
   ordinary = match column {

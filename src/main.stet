@@ -21,7 +21,9 @@ data Options {
 
 Options is cli.Cli { folder as "FOLDER" }
 
-fn read_sheet(folder: Path, sheet: Sheet) -> Text { io.read_text("{folder}/{sheet.file_name()}") }
+fn read_sheet(folder: Path, sheet: Sheet) -> Text {
+  sheet.decode(io.read("{folder}/{sheet.file_name()}"))
+}
 
 fn read_sheets(folder: Path) -> Sheets {
   Sheets {

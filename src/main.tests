@@ -112,6 +112,22 @@ test "a mistake or a missing file gives no report" with scenarios {
   })
 }
 
+test "a byte that isn't UTF-8 is refused with its file and line" with scenarios {
+  with_example(() => {
+    (name, valid, line) = each(
+      ("stages.csv", stages, 6),
+      ("speakers.csv", speakers, 8),
+      ("buildings.csv", buildings, 7),
+      ("limits.csv", limits, 7),
+    )
+
+    write_file("plans/{name}", concat([valid, "Caf", [u8(0xe9)], each("", ",home,0,0\n\n")]))
+    message = "it isn't UTF-8 text; save the file as CSV UTF-8"
+    expect run_command("plans")
+      == CommandResult { exit_code: 2, stderr: "speaker-budget: {name}, line {line}: {message}\n" }
+  })
+}
+
 test "a reader that goes away is reported" with scenarios {
   with_example(() => {
     process = start_command("plans")
