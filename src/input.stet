@@ -206,15 +206,14 @@ inline fn kind_named(name: [u8]) -> Kind? { Kind.all.first_where(kind => kind.na
 fn column_name(heading: Str) -> Text { heading.trim().lower_ascii() }
 
 fn parse_hours(from_text: Str, to_text: Str) -> Hours {
-  from = parse_time("from", from_text) % minutes_per_day
-  to = parse_time("to", to_text)
-  if from == to {
+  (from, to) = (parse_time("from", from_text), parse_time("to", to_text))
+  if from == to or (from == minutes_per_day and to == 0) {
     fail BadRow {
       message: "it starts and ends at the same time; for all day, write 00:00 to 24:00",
     }
   }
 
-  Hours { from, to }
+  Hours { from: from % minutes_per_day, to }
 }
 
 fn parse_time(column: Str, text: Str) -> ClockTime {

@@ -71,6 +71,11 @@ test "hours have to be on the clock, and to have a length" {
   expect refusal(:limits, "home,06:00,06:00,55").starts_with("it starts and ends at the same time")
 }
 
+test "hours from midnight to midnight are all day only if they're written 00:00 to 24:00" {
+  hours = each("00:00,00:00", "24:00,00:00", "24:00,24:00")
+  expect refusal(:limits, "home,{hours},55").starts_with("it starts and ends at the same time")
+}
+
 test "a cell that doesn't fit its column is refused" {
   expect refusal(:stages, " ,80") == `"stage" can't be blank`
   expect refusal(:speakers, "A,0,0,,194.01,18:00,22:00") == `"level_db" must be 0 to 194`
