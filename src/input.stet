@@ -6,7 +6,7 @@ import parallel
 import ./festival { Bearing, Buildings, Coordinate, Festival, Kind, Level, Limit }
 import ./festival { Position, Speaker, Stage }
 import ./hours { ClockTime, Hours, minutes_per_day, parse_clock }
-import ./quick_csv { Cursor }
+import ./quick_csv { Cursor, lines_in }
 
 pub type Sheet = stages | speakers | buildings | limits
 
@@ -61,10 +61,8 @@ type BadRow { message: Text }
 // A stage whose speakers are still being read.
 type PendingStage { line: Int, minimum: Level, speakers: List<Speaker> = [] }
 
-// buildings.csv is read on all cores, in pieces of about this many bytes.
-const piece_bytes = 64 * 1024
-
-pub fn parse(sheets: Sheets) -> Festival {
+// buildings.csv is read on all cores, in pieces of about `piece_bytes`.
+pub fn parse(sheets: Sheets, piece_bytes: Size = 64 * 1024) -> Festival {
   quickly_read = parse_pieces(sheets.buildings, piece_bytes)
   (stages, are_distinct) = parallel.both_complete(
     () => parse_stages(sheets.stages, sheets.speakers),
@@ -173,11 +171,25 @@ fn columns_of(header: Str) -> List<Column>? {
 }
 
 fn parse_ordinary_rows(rows: [u8], columns: [Column]) -> Buildings? {
+  require columns.size > 0
+
+  // No line is passed over, and none is read twice.
+  claim if result is some(found) { found.count() == lines_in(rows) }
+
   var buildings = Buildings(), cursor = Cursor(rows)
   buildings.reserve(quick_csv.count_lines(rows), rows.size)
   while not cursor.is_done() {
+    invariant cursor.bytes == rows and cursor.has_read_lines(buildings.count())
+
     var name = rows[..0], kind = Kind.home, position = Position { east: 0.0, north: 0.0 }
     for at, column in columns {
+      invariant cursor.bytes == rows
+      invariant if at < columns.size {
+        cursor.is_in_line(buildings.count())
+      } else {
+        cursor.has_read_lines(buildings.count() + 1)
+      }
+
       cell = try cursor.cell(at == columns.size - 1)
       match column {
         :building => name = cell

@@ -10,8 +10,8 @@ fn valid() -> Sheets {
   }
 }
 
-fn mistake_in(sheets: Sheets) -> Text {
-  _ = parse(sheets) catch mistake { return "{mistake}" }
+fn mistake_in(sheets: Sheets, piece_bytes: Size = 999) -> Text {
+  _ = parse(sheets, piece_bytes) catch mistake { return "{mistake}" }
   "no mistake"
 }
 
@@ -170,3 +170,36 @@ test "ordinary files are read in pieces" {
 }
 
 expect refusal(:buildings, "\u{a0},home,0,0") == `"building" can't be blank`
+
+// Compares `parse` with what the csv package alone makes of the buildings. Hospitals have no limit.
+fn expect_readers_agree(buildings: Str, piece_bytes: Size) {
+  sheets = Sheets { ..valid(), buildings, limits: valid().limits + "school,00:00,24:00,50\n" }
+  expected = parse_buildings(buildings, [:home, :school]) catch mistake {
+    expect mistake_in(sheets, piece_bytes) == "{mistake}"
+    return
+  }
+
+  expect parse(sheets, piece_bytes).buildings == expected
+}
+
+test "both readers make the same of a file with any one slip in it" {
+  set_time_limit(120s)
+  good = each(
+    "building,kind,east,north\nA,home,1.5,-2\nA1,school,30,4\n",
+    "north,ward,east,kind,building\r\n\"1\",,2,home,\"A,\"\r\n3,\"G\",4,\"home\",A",
+  )
+
+  (slip, piece_bytes) =
+    (each("", ",", "\"", "\r", "\n", " ", "\t", ".", "-", "1", "e", "\0", "\u{feff}"), each(0, 999))
+  for at in 0..=good.size {
+    for replaced in 0..=min(1, good.size - at) {
+      expect_readers_agree("{good[..at]}{slip}{good[at + replaced..]}", piece_bytes)
+    }
+  }
+}
+
+test "both readers find the same first mistake, or the same buildings" (seed: u32, size: u8) {
+  for number in 0..40 {
+    expect_readers_agree(random_buildings_file(40 * Int(seed) + number), size)
+  }
+}

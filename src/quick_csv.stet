@@ -4,13 +4,36 @@
 const special = ascii_set(",\"\r\n")
 const special_in_quotes = ascii_set("\"\r\n")
 
-pub type Cursor { bytes: [u8], at: Size = 0 }
+spec fn endings_in(bytes: [u8]) -> Int { bytes.count_of('\n') }
+spec fn ends_mid_line(bytes: [u8]) -> Bool { bytes.size > 0 and bytes[bytes.size - 1] != '\n' }
+
+// The last line needs no ending.
+pub spec fn lines_in(bytes: [u8]) -> Int { endings_in(bytes) + Int(ends_mid_line(bytes)) }
+
+pub type Cursor { pub readonly bytes: [u8], at: Size = 0 }
+  claim @at <= @bytes.size
+
+// Whether it's in a line that has this many before it.
+pub spec fn Cursor.is_in_line(self, line: Int) -> Bool {
+  endings_in(@bytes[..@at]) == line and (@at < @bytes.size or ends_mid_line(@bytes))
+}
+
+pub spec fn Cursor.has_read_lines(self, count: Int) -> Bool {
+  if @at == @bytes.size { lines_in(@bytes) == count } else { endings_in(@bytes[..@at]) == count }
+}
 
 pub fn Cursor.new(bytes: [u8]) -> Cursor { Cursor { bytes } }
 pub inline fn Cursor.is_done(self) -> Bool { @at >= @bytes.size }
 
 // Reads a cell, and the comma or the line ending after it.
 pub inline fn Cursor.cell(edit self, is_last: Bool) -> [u8]? {
+  claim @bytes == old @bytes
+  claim every line: Size {
+    if result is not none and (old self).is_in_line(line) {
+      if is_last { @has_read_lines(line + 1) } else { @is_in_line(line) }
+    }
+  }
+
   is_quoted = @skip('"')
   rest = @bytes[@at..]
   size = if is_quoted {
@@ -65,8 +88,16 @@ pub inline fn number(cell: [u8]) -> F64? {
 
 // Divides text into pieces of about `size` bytes, each of which ends where a line does.
 pub fn whole_lines(text: Str, size: Size) -> List<Str> {
+  claim result.flat_map(piece => piece.bytes) == text.bytes
+  claim every at in 0..result.size - 1 { not ends_mid_line(result[at]) }
+
   var pieces = List<Str>(), rest = text
   while not rest.is_empty() {
+    invariant pieces.flat_map(piece => piece.bytes) + rest.bytes == text.bytes
+    invariant every at, piece in pieces {
+      not ends_mid_line(piece) or (at == pieces.size - 1 and rest.is_empty())
+    }
+
     from = min(size, rest.size)
     end = min(from + rest.bytes[from..].find_or_end('\n') + 1, rest.size)
     pieces.push(rest.slice(0, end) else panic("a line ends between characters"))
