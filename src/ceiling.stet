@@ -3,8 +3,8 @@ import masks
 import ./acoustics { energy_of }
 import ./contributors { Peaks }
 import ./festival { Limit }
-import ./hours { Hours, Slots, is_covered, minutes_per_day }
-import ./rows { larger, smaller, whole }
+import ./hours { Hours, Slots, is_covered }
+import ./rows { larger }
 import ./soundscape { Setting, Totals, width }
 
 // A level may be this many times a limit's energy, which is 0.001 dB more, and still meet it.
@@ -45,67 +45,174 @@ pub fn Ceiling.breach(self, slots: Slots, energies: [F64]) -> Breach? {
 }
 
 // A ceiling, made ready to be compared with many buildings at once. `limit` is its number.
-pub type Watch { pub readonly limit: Size, pub readonly ceiling: Ceiling, steps: List<Step> }
-
-// A slot in which the limit holds. `from` and `to` run on past 24:00 if the limit does.
-data Step { slot: Size, minute: F64, from: F64, to: F64 }
+// `first_slot` is where its hours start.
+pub type Watch { pub readonly limit: Size, pub readonly ceiling: Ceiling, first_slot: Size }
+  claim @first_slot < @ceiling.applies.size
 
 pub fn Watch.new(index: Size, limit: Limit, slots: Slots) -> Watch {
-  ceiling = Ceiling(limit, slots)
-  var steps = List<Step>()
-  for slot, start in slots.starts {
-    if not ceiling.applies[slot] { continue }
-    day = if start < limit.hours.from { minutes_per_day } else { 0 }
-    (from, to) = (F64(day + start), F64(day + slots.boundary(slot + 1)))
-    steps.push(Step { slot, minute: F64(start), from, to })
-  }
-
-  Watch { limit: index, ceiling, steps }
+  first_slot = slots.starts.find(limit.hours.from) else panic("a limit starts with a slot")
+  Watch { limit: index, ceiling: Ceiling(limit, slots), first_slot }
 }
 
-// In each of `lanes_over`, the sound is over for `minutes` in all, between `from` and `to`.
+// A scan takes the slots in turn from the start of the limit's hours, and counts on past midnight.
+inline fn slot_at(turn: Int, slot_count: Size) -> Int {
+  if turn < slot_count { turn } else { turn - slot_count }
+}
+
+// The comparison of some buildings with a limit. `totals` has their sound in each slot.
 pub type Scan {
+  pub readonly watch: read Watch,
+  pub readonly totals: [[Totals; 2]],
+  pub readonly set: Setting,
   pub readonly lanes_over: u16,
   pub readonly peaks: Peaks,
-  from: Totals,
-  to: Totals,
-  minutes: Totals,
+  spells: Spells,
+}
+  claim @totals.size == @watch.ceiling.applies.size
+  // A lane is marked exactly if it's over in some slot.
+  claim every lane in 0..width {
+    ((@lanes_over >> lane) & 1 == 1)
+      == any slot in 0..@totals.size { @watch.is_over(@totals, @set, slot, lane) }
+  }
+  claim every lane in 0..width {
+    @spells.is_right(@watch, @totals, @set, lane, @watch.first_slot + @totals.size)
+  }
+
+// Whether the limit holds in a slot, and one lane's sound is above it then.
+pub spec fn Watch.is_over(self, totals: [[Totals; 2]], set: Setting, slot: Int, lane: Int) -> Bool {
+  0 <= slot < min(totals.size, @ceiling.applies.size)
+    and 0 <= lane < width
+    and @ceiling.applies[slot]
+    and totals[slot][set][lane] > @ceiling.energy
 }
 
-pub simd fn Watch.scan(self, slots: [[Totals; 2]], set: Setting) -> Scan {
-  most = @ceiling.energy
-  var loudest = [most; width], loudest_at = [0.0; width]
-  var from = [F64.infinity(); width], to = [0.0; width], minutes = [0.0; width]
-  for step in @steps {
-    (energies, length) = (slots[step.slot][set], step.to - step.from)
+// Each lane is first over at turn `first`. Its latest unbroken spell is from turn `from` up to
+// `to`. They're all -1 in a lane that's never over.
+data Spells { first: [Int; width], from: [Int; width], to: [Int; width] }
+
+// Whether that's true of one lane, in the turns before `end`.
+spec fn Spells.is_right(
+  self,
+  watch: Watch,
+  totals: [[Totals; 2]],
+  set: Setting,
+  lane: masks.Lane16,
+  end: Int,
+) -> Bool {
+  (first, from, to) = (@first[lane], @from[lane], @to[lane])
+  (if first < 0 { from < 0 and to < 0 } else { watch.first_slot <= first <= from < to <= end })
+    and (first < 0
+      or watch.is_over(
+        totals,
+        set,
+        if first < totals.size { first } else { first - totals.size },
+        lane,
+      ))
+    and every slot in 0..totals.size {
+      turn = if slot < watch.first_slot { slot + totals.size } else { slot }
+      if turn < end and watch.is_over(totals, set, slot, lane) {
+        0 <= first <= turn < to
+      } else {
+        first < 0 or not (from <= turn < to)
+      }
+    }
+}
+
+pub simd fn Watch.scan(self, totals: [[Totals; 2]], set: Setting, slots: Slots) -> Scan {
+  require totals.size == @ceiling.applies.size, slots.starts.size == totals.size
+  claim identical(result.watch, self) and identical(result.totals, totals) and result.set == set
+
+  spells = @spells(totals, set)
+  lanes_over = masks.bitmask_x16(k => spells.first[k] >= 0)
+  Scan { watch: self, totals, set, lanes_over, peaks: @peaks(totals, set, slots), spells }
+}
+
+inline fn Watch.spells(self, totals: [[Totals; 2]], set: Setting) -> Spells {
+  require totals.size == @ceiling.applies.size
+  claim every lane in 0..width {
+    result.is_right(self, totals, set, lane, @first_slot + totals.size)
+  }
+
+  var spells = Spells { first: [-1; width], from: [-1; width], to: [-1; width] }
+  for turn in @first_slot..@first_slot + totals.size {
+    invariant every lane in 0..width { spells.is_right(self, totals, set, lane, turn) }
+
+    slot = slot_at(turn, totals.size)
+    if @ceiling.applies[slot] { spells.add(turn, totals[slot][set], @ceiling.energy) }
+  }
+
+  spells
+}
+
+inline fn Spells.add(edit self, turn: Int, energies: Totals, most: F64) {
+  claim every k in 0..width {
+    is_over = energies[k] > most
+    @first[k] == (if is_over and old @first[k] < 0 { turn } else { old @first[k] })
+      and @from[k] == (if is_over and old @to[k] != turn { turn } else { old @from[k] })
+      and @to[k] == (if is_over { turn + 1 } else { old @to[k] })
+  }
+
+  next = turn + 1
+  for k in 0..width {
+    @first[k] = if (energies[k] > most) & (@first[k] < 0) { turn } else { @first[k] }
+  }
+
+  for k in 0..width {
+    @from[k] = if (energies[k] > most) & (@to[k] != turn) { turn } else { @from[k] }
+  }
+
+  for k in 0..width {
+    @to[k] = if energies[k] > most { next } else { @to[k] }
+  }
+}
+
+// The earliest of the loudest slots in each lane that's over.
+inline fn Watch.peaks(self, totals: [[Totals; 2]], set: Setting, slots: Slots) -> Peaks {
+  require totals.size == @ceiling.applies.size, slots.starts.size == totals.size
+
+  var loudest = [@ceiling.energy; width], loudest_at = [0.0; width]
+  for slot, start in slots.starts {
+    if not @ceiling.applies[slot] { continue }
+    (energies, minute) = (totals[slot][set], F64(start))
     for k in 0..width {
-      loudest_at[k] = if energies[k] > loudest[k] { step.minute } else { loudest_at[k] }
+      loudest_at[k] = if energies[k] > loudest[k] { minute } else { loudest_at[k] }
     }
 
     for k in 0..width { loudest[k] = larger(energies[k], loudest[k]) }
-    for k in 0..width {
-      from[k] = if energies[k] > most { smaller(from[k], step.from) } else { from[k] }
-    }
-
-    for k in 0..width {
-      to[k] = if energies[k] > most { larger(to[k], step.to) } else { to[k] }
-    }
-
-    for k in 0..width {
-      minutes[k] = if energies[k] > most { minutes[k] + length } else { minutes[k] }
-    }
   }
 
-  lanes_over = masks.bitmask_x16(k => minutes[k] > 0.0)
-  Scan { lanes_over, peaks: Peaks { minutes: loudest_at, energies: loudest }, from, to, minutes }
+  Peaks { minutes: loudest_at, energies: loudest }
 }
 
-// The hours that are over in one of `lanes_over`, if they have no gap. Otherwise ask `breach`.
-pub inline fn Scan.single_span(self, lane: masks.Lane16) -> Hours? {
-  if @to[lane] - @from[lane] != @minutes[lane] { return none }
-  (from, to) = (whole(@from[lane]), whole(@to[lane]))
-  Hours {
-    from: from % minutes_per_day,
-    to: if to > minutes_per_day { to - minutes_per_day } else { to },
+// Whether `hours` has exactly the minutes in which a lane is over.
+pub spec fn Scan.is_over_during(self, slots: Slots, lane: Int, hours: [Hours]) -> Bool {
+  every slot, start in slots.starts {
+    every minute in start..slots.boundary(slot + 1) {
+      is_covered(hours, minute) == @watch.is_over(@totals, @set, slot, lane)
+    }
   }
+}
+
+// Replaces `hours` with those that are over in one of `lanes_over`.
+pub inline fn Scan.read_hours(self, slots: Slots, lane: masks.Lane16, edit hours: List<Hours>) {
+  require slots.starts.size == @totals.size, (@lanes_over >> lane) & 1 == 1
+  claim @is_over_during(slots, lane, hours)
+
+  if @single_span(slots, lane) is some(span) {
+    hours.clear()
+    hours.push(span)
+  } else {
+    breach = @watch.ceiling.breach(slots, @totals.map(both => both[@set][lane]))
+    hours = breach?.hours else panic("the scan found a slot that's over")
+  }
+}
+
+// The hours that are over in a lane, if there are some and they have no gap.
+inline fn Scan.single_span(self, slots: Slots, lane: masks.Lane16) -> Hours? {
+  require slots.starts.size == @totals.size
+  claim if result is some(span) { @is_over_during(slots, lane, [span]) }
+
+  (from, to) = (@spells.from[lane], @spells.to[lane])
+  if from < 0 or from != @spells.first[lane] { return none }
+  slots.span(slot_at(from, @totals.size), slot_at(to - 1, @totals.size))
 }

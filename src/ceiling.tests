@@ -1,4 +1,5 @@
 import random
+import ./rows { whole }
 
 test "a scan finds what the proved comparison does" (seed: u32, hours: Hours, others: List<Hours>) {
   var rng = random.new(seed)
@@ -14,13 +15,15 @@ test "a scan finds what the proved comparison does" (seed: u32, hours: Hours, ot
     [[0.0; width], energies]
   })
 
-  scan = watch.scan(totals, 1)
+  scan = watch.scan(totals, 1, slots)
   for lane in 0..width {
     found = watch.ceiling.breach(slots, totals.map(each => each[1][lane]))
     expect ((scan.lanes_over >> lane) & 1 == 1) == (found is not none)
     breach = found else continue
     expect whole(scan.peaks.minutes[lane]) == slots.starts[breach.loudest_slot]
     expect scan.peaks.energies[lane] == totals[breach.loudest_slot][1][lane]
-    if scan.single_span(lane) is some(span) { expect breach.hours == [span] }
+    var listed = List<Hours>()
+    scan.read_hours(slots, lane, edit listed)
+    expect listed == breach.hours
   }
 }

@@ -102,11 +102,11 @@ type Strip { heard: read Heard, buildings: [u32], slots: [[Totals; 2]] }
 
 // Adds a strip's excesses over one limit with one set of cuts, and returns the lanes that had one.
 fn Inspector.record(self, strip: Strip, set: Setting, watch: Watch, edit draft: Draft) -> u16 {
-  scan = watch.scan(strip.slots, set)
+  slots = @soundscape.slots
+  scan = watch.scan(strip.slots, set, slots)
   lanes_over = scan.lanes_over & u16((1 << strip.buildings.size) - 1)
   if lanes_over == 0 { return 0 }
 
-  slots = @soundscape.slots
   podium = Podium(@soundscape, strip.heard, @cuts[set], scan.peaks)
   var excess = Excess { limit: watch.limit }
   for lane, building in strip.buildings {
@@ -114,14 +114,7 @@ fn Inspector.record(self, strip: Strip, set: Setting, watch: Watch, edit draft: 
     excess.building = building
     excess.loudest_at = whole(scan.peaks.minutes[lane])
     excess.level = decibels_of(scan.peaks.energies[lane])
-
-    if scan.single_span(lane) is some(span) {
-      excess.hours.clear()
-      excess.hours.push(span)
-    } else {
-      breach = watch.ceiling.breach(slots, strip.slots.map(totals => totals[set][lane]))
-      excess.hours = breach?.hours else panic("the scan found a slot that's over")
-    }
+    scan.read_hours(slots, lane, edit excess.hours)
 
     if not podium.read(lane, edit excess.contributors) {
       slot = slots.starts.find(excess.loudest_at) else panic("a peak is at the start of a slot")

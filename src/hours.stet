@@ -70,6 +70,19 @@ pub fn Slots.boundary(self, slot: Size) -> ClockTime {
   if slot < @starts.size { @starts[slot] } else { minutes_per_day }
 }
 
+// The hours from the start of one slot to the end of another, which may be past midnight.
+pub inline fn Slots.span(self, first: Size, last: Size) -> Hours {
+  require first < @starts.size, last < @starts.size
+  claim every slot, start in @starts {
+    every minute in start..@boundary(slot + 1) {
+      result.covers(minute)
+        == if first <= last { first <= slot <= last } else { slot >= first or slot <= last }
+    }
+  }
+
+  Hours { from: @starts[first], to: @boundary(last + 1) }
+}
+
 pub spec fn is_covered(spans: [Hours], minute: Minute) -> Bool {
   any span in spans { span.covers(minute) }
 }
