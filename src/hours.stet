@@ -40,6 +40,13 @@ pub type Slots { pub readonly starts: List<Minute> }
     every earlier in 0..later { @starts[earlier] < @starts[later] }
   }
 
+// Whether these hours have either all of each slot or none of it.
+pub spec fn Slots.fit(self, hours: Hours) -> Bool {
+  every slot, start in @starts {
+    every minute in start..@boundary(slot + 1) { hours.covers(minute) == hours.covers(start) }
+  }
+}
+
 // Makes slots in which none of these hours start or stop, so that a sum for a slot's first minute
 // holds for all of it.
 pub fn Slots.new(all: [Hours]) -> Slots {
@@ -48,6 +55,8 @@ pub fn Slots.new(all: [Hours]) -> Slots {
       result.starts.has(minute)
     }
   }
+
+  claim every hours in all { result.fit(hours) }
 
   var is_edge = [false; minutes_per_day + 1]
   for at, hours in all {
@@ -62,7 +71,14 @@ pub fn Slots.new(all: [Hours]) -> Slots {
     if is_edge[minute] { starts.push(minute) }
   }
 
-  Slots { starts }
+  slots = Slots { starts }
+  prove every hours in all { slots.fit(hours) } by { fit_between_edges(slots, hours) }
+  slots
+}
+
+proof fn fit_between_edges(slots: Slots, hours: Hours) {
+  require slots.starts.has(hours.from), hours.to == minutes_per_day or slots.starts.has(hours.to)
+  claim slots.fit(hours)
 }
 
 // When a slot starts, or the end of the day for the one after the last.

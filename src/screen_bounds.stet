@@ -40,7 +40,7 @@ fn voices_of(soundscape: Soundscape, round: Round) -> List<Voice> {
     (now, least) = (gain(round.cuts[stage]), gain(round.max_cuts[stage]))
     for index in groups {
       group = soundscape.groups[index]
-      emitters = soundscape.emitters[group.start..group.end]
+      emitters = group.emitters[..]
       voices.push(Voice {
         stage: u32(stage),
         shift: group.shift,

@@ -3,11 +3,13 @@
 // The costly part, a term for each speaker and place, is done once for all slots and all cuts.
 // It gives an energy for each group of speakers that share a stage and their hours. `mix` then
 // weighs and adds the groups.
+part soundscape_groups
+
 import masks
 import parallel
 import ./acoustics { Emitter, Reach, Tile }
 import ./disc { Disc }
-import ./festival { Cut, Festival, Position, Speaker, max_decibels }
+import ./festival { Cut, Festival, Position, Speaker, Stage, max_decibels }
 import ./hours { Hours, Minute, Slots, minutes_per_day }
 import ./rows { doubles, larger }
 
@@ -19,9 +21,6 @@ pub const lanes = 128
 pub const width = 16
 const strips = lanes / width
 
-// A group is added up in F32s, whose rounding would show in a very long sum.
-const max_group_size = 256
-
 const gains = List.filled_by(max_decibels + 1, cut => F64(10).pow(F64(-cut) / 10.0))
 
 // The share of a stage's energy that's left after a cut.
@@ -30,19 +29,27 @@ pub fn gain(cut: Cut) -> F64 { gains[cut] }
 // An energy for each of the places that are mixed together.
 pub type Totals = [F64; width]
 
-// The emitters from `start` up to `end`, which share a stage and a shift, and stand in `disc`.
-// `siblings` is how many groups the stage has.
-pub data Group { stage: Size, shift: Size, start: Size, end: Size, disc: Disc, siblings: F32 = 1.0 }
-
 // The groups from `first_group` up to `end_group`, which all play for the same hours.
 pub data Shift { hours: Hours, first_group: Size, end_group: Size, nodes: List<Size> }
 
 pub type Soundscape {
   pub readonly slots: Slots,
   pub readonly stage_groups: List<List<Size>>,  // For each stage, the numbers of its groups.
-  pub readonly shifts: List<Shift> = [],
-  pub readonly groups: List<Group> = [],
-  pub readonly emitters: List<Emitter> = [],
+  pub readonly shifts: List<Shift>,
+  pub readonly groups: List<Group>,
+}
+  claim are_in_shifts(@groups, @shifts)
+  claim every shift in @shifts { @slots.fit(shift.hours) }
+
+// Whether each group is in just one shift, which has its hours.
+spec fn are_in_shifts(groups: [Group], shifts: [Shift]) -> Bool {
+  (every shift in shifts { shift.end_group <= groups.size }) and every index, group in groups {
+    group.shift < shifts.size
+      and shifts[group.shift].hours == group.hours
+      and every number, shift in shifts {
+        (shift.first_group <= index < shift.end_group) == (number == group.shift)
+      }
+  }
 }
 
 // What each group brings, as planned, to `count` places from number `first` on. `loud_groups` is
@@ -58,37 +65,40 @@ pub type Heard {
 pub type Row = [F32; width]
 
 pub fn Soundscape.new(festival: Festival) -> Soundscape {
-  var by_hours = Map<Hours, Map<Size, List<Speaker>>>()
-  for index, stage in festival.stages {
-    for speaker in stage.speakers {
-      by_hours.get_or_insert(speaker.hours, Map()).get_or_insert(index, []).push(speaker)
+  // Every speaker is in exactly one group, which has its stage and its hours.
+  claim every stage: Size {
+    every hours: Hours {
+      identical(grouped(result.groups, stage, hours), planned(festival.stages, stage, hours))
     }
   }
 
+  claim every limit in festival.limits { result.slots.fit(limit.hours) }
+
+  by_hours = speakers_by_hours(festival.stages)
   slots = Slots(by_hours.keys() + festival.limits.map(limit => limit.hours))
-  var soundscape = Soundscape { slots, stage_groups: festival.stages.map(_ => []) }
-  for hours, by_stage in by_hours { soundscape.add_shift(hours, by_stage) }
-  for edit group in soundscape.groups {
-    group.siblings = F32(soundscape.stage_groups[group.stage].size)
-  }
-
-  soundscape
-}
-
-fn Soundscape.add_shift(edit self, hours: Hours, by_stage: Map<Size, List<Speaker>>) {
-  first_group = @groups.size
-  for stage, speakers in by_stage {
-    for group in speakers.chunks(max_group_size) {
-      start = @emitters.size
-      for speaker in group { @emitters.push(Emitter(speaker)) }
-      disc = Disc.around(group.map(speaker => speaker.position))
-      @stage_groups[stage].push(@groups.size)
-      @groups.push(Group { stage, shift: @shifts.size, start, end: @emitters.size, disc })
+  var groups = List<Group>(), shifts = List<Shift>()
+  for hours, by_stage in by_hours {
+    invariant are_in_shifts(groups, shifts)
+    invariant every shift in shifts { slots.fit(shift.hours) }
+    invariant every stage: Size {
+      every each: Hours {
+        identical(
+          grouped(groups, stage, each),
+          if _rest.has(each) { [] } else { sorted_into(by_hours, stage, each) },
+        )
+      }
     }
+
+    first_group = groups.size
+    groups.append(groups_of(shifts.size, hours, by_stage))
+    nodes = covering_nodes(hours, slots.starts)
+    shifts.push(Shift { hours, first_group, end_group: groups.size, nodes })
   }
 
-  nodes = covering_nodes(hours, @slots.starts)
-  @shifts.push(Shift { hours, first_group, end_group: @groups.size, nodes })
+  var stage_groups = festival.stages.map(_ => List<Size>())
+  for index, group in groups { stage_groups[group.stage].push(index) }
+  count_siblings(edit groups, stage_groups)
+  Soundscape { slots, stage_groups, shifts, groups }
 }
 
 // The slots are the leaves of a binary tree, in which node n has the children 2n and 2n + 1. So a
@@ -155,7 +165,7 @@ simd fn Soundscape.hear(
 
   var loud_groups = List.filled(@groups.size, Size(0)), loud_count = 0
   for index, group in @groups {
-    energies = tile.hear(@emitters[group.start..group.end], Reach.between(group.disc, disc))
+    energies = tile.hear(group.emitters, Reach.between(group.disc, disc))
     var most = [F32(0); width]
     for strip in 0..strips {
       edit heard = rows[strip * @groups.size + index]
@@ -232,7 +242,7 @@ pub inline fn Soundscape.stage_energies(
   day = F64(minutes_per_day)
   var sum = [0.0; width]
   for group in @stage_groups[stage] {
-    hours = @shifts[@groups[group].shift].hours
+    hours = @groups[group].hours
     (from, to) = (F64(hours.from), F64(hours.to) + (if hours.to < hours.from { day } else { 0.0 }))
     since = doubles<width>(k => if minutes[k] < from { minutes[k] + day } else { minutes[k] })
     energies = heard.groups[group]
