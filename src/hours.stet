@@ -12,6 +12,10 @@ pub type ClockTime = Int where 0 <= it <= minutes_per_day
 pub data Hours { from: Minute, to: ClockTime } where from != to
 
 pub fn Hours.covers(self, minute: Minute) -> Bool {
+  // It's fewer minutes since the hours started than they last.
+  claim result
+    == ((minute - @from).floor_mod(minutes_per_day) <= (@to - 1 - @from).floor_mod(minutes_per_day))
+
   if @from < @to { @from <= minute < @to } else { minute >= @from or minute < @to }
 }
 

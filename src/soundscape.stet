@@ -3,7 +3,7 @@
 // The costly part, a term for each speaker and place, is done once for all slots and all cuts.
 // It gives an energy for each group of speakers that share a stage and their hours. `mix` then
 // weighs and adds the groups.
-part soundscape_groups
+part soundscape_groups, soundscape_mix
 
 import masks
 import parallel
@@ -21,10 +21,10 @@ pub const lanes = 128
 pub const width = 16
 const strips = lanes / width
 
-const gains = List.filled_by(max_decibels + 1, cut => F64(10).pow(F64(-cut) / 10.0))
+const gain_by_cut = List.filled_by(max_decibels + 1, cut => F64(10).pow(F64(-cut) / 10.0))
 
 // The share of a stage's energy that's left after a cut.
-pub fn gain(cut: Cut) -> F64 { gains[cut] }
+pub fn gain(cut: Cut) -> F64 { gain_by_cut[cut] }
 
 // An energy for each of the places that are mixed together.
 pub type Totals = [F64; width]
@@ -39,7 +39,9 @@ pub type Soundscape {
   pub readonly groups: List<Group>,
 }
   claim are_in_shifts(@groups, @shifts)
-  claim every shift in @shifts { @slots.fit(shift.hours) }
+  claim every shift in @shifts {
+    @slots.fit(shift.hours) and covers_once(shift.nodes, shift.hours, @slots.starts)
+  }
 
 // Whether each group is in just one shift, which has its hours.
 spec fn are_in_shifts(groups: [Group], shifts: [Shift]) -> Bool {
@@ -79,7 +81,10 @@ pub fn Soundscape.new(festival: Festival) -> Soundscape {
   var groups = List<Group>(), shifts = List<Shift>()
   for hours, by_stage in by_hours {
     invariant are_in_shifts(groups, shifts)
-    invariant every shift in shifts { slots.fit(shift.hours) }
+    invariant every shift in shifts {
+      slots.fit(shift.hours) and covers_once(shift.nodes, shift.hours, slots.starts)
+    }
+
     invariant every stage: Size {
       every each: Hours {
         identical(
@@ -99,23 +104,6 @@ pub fn Soundscape.new(festival: Festival) -> Soundscape {
   for index, group in groups { stage_groups[group.stage].push(index) }
   count_siblings(edit groups, stage_groups)
   Soundscape { slots, stage_groups, shifts, groups }
-}
-
-// The slots are the leaves of a binary tree, in which node n has the children 2n and 2n + 1. So a
-// shift is added to a few nodes, and not to each of up to 1,440 slots. A running total would be
-// simpler, but subtracting a loud stage when it stops would round away the quiet ones.
-fn covering_nodes(hours: Hours, starts: [Minute]) -> List<Size> {
-  var is_covered = List.filled(starts.size, false) + starts.map(start => hours.covers(start))
-  for node in reverse 1..starts.size {
-    is_covered[node] = is_covered[2 * node] and is_covered[2 * node + 1]
-  }
-
-  var nodes = List<Size>()
-  for node in 1..is_covered.size {
-    if is_covered[node] and not is_covered[node / 2] { nodes.push(node) }
-  }
-
-  nodes
 }
 
 // Hears every speaker at every place, and passes that to `use`, for `width` places at a time.
@@ -179,44 +167,6 @@ simd fn Soundscape.hear(
 
   loud_groups.truncate(loud_count)
   loud_groups
-}
-
-// Two sets of cuts, which are mixed in one go. It holds each group's gain in each.
-pub type Settings { gains: List<[F64; 2]> }
-
-pub type Setting = Int where 0 <= it < 2
-
-pub fn Soundscape.settings(self, first: [Cut], second: [Cut]) -> Settings {
-  Settings { gains: @groups.map(group => [gain(first[group.stage]), gain(second[group.stage])]) }
-}
-
-pub type Mix { tree: List<[Totals; 2]> }
-
-// For each slot, the total energy with each of the two sets of cuts.
-pub inline fn Mix.slots(self) -> [[Totals; 2]] { @tree[@tree.size / 2..] }
-
-pub simd fn Soundscape.mix(self, heard: Heard, settings: Settings) -> Mix {
-  var tree = List.filled(2 * @slots.starts.size, [[0.0; width]; 2])
-  for shift in @shifts {
-    var sums = [[0.0; width]; 2]
-    for group in shift.first_group..shift.end_group {
-      (energies, shares) = (heard.groups[group], settings.gains[group])
-      for set in 0..2 {
-        for k in 0..width { sums[set][k] += F64(energies[k]) * shares[set] }
-      }
-    }
-
-    for node in shift.nodes { add_both(edit tree[node], sums) }
-  }
-
-  for node in 2..tree.size { add_both(edit tree[node], tree[node / 2]) }
-  Mix { tree }
-}
-
-inline fn add_both(edit sums: [Totals; 2], terms: [Totals; 2]) {
-  for set in 0..2 {
-    for k in 0..width { sums[set][k] += terms[set][k] }
-  }
 }
 
 // Whether a group brings its part of these energies to any place. If a whole stage brings them,
