@@ -3,7 +3,7 @@
 // The costly part, a term for each speaker and place, is done once for all slots and all cuts.
 // It gives an energy for each group of speakers that share a stage and their hours. `mix` then
 // weighs and adds the groups.
-part soundscape_groups, soundscape_mix
+part soundscape_groups, soundscape_mix, proofs/mix
 
 import masks
 import parallel

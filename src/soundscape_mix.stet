@@ -45,6 +45,8 @@ spec fn are_ascending(nodes: [Size]) -> Bool {
 
 // How many of `nodes` are on the way from this one up to the root.
 spec fn count_above(nodes: [Size], node: Int) -> Int {
+  claim result >= 0
+
   if node < 1 {
     0
   } else {
@@ -92,11 +94,16 @@ pub type Mix { tree: List<[Totals; 2]> }
 pub inline fn Mix.slots(self) -> [[Totals; 2]] { @tree[@tree.size / 2..] }
 
 // What `mix` has to give for one place and one set of cuts, down to the order of the additions.
-spec data Terms { heard: [Row], gains: [[F64; 2]], set: Setting, lane: masks.Lane16 }
+pub spec data Terms { heard: [Row], gains: [[F64; 2]], set: Setting, lane: masks.Lane16 }
+
+spec fn Terms.of_group(self, group: Int) -> F64 {
+  if not (0 <= group < min(@heard.size, @gains.size)) { return 0.0 }
+  F64(@heard[group][@lane]) * @gains[group][@set]
+}
 
 spec fn Terms.of_groups(self, first: Int, end: Int) -> F64 {
   if not (0 <= first < end <= min(@heard.size, @gains.size)) { return 0.0 }
-  @of_groups(first, end - 1) + F64(@heard[end - 1][@lane]) * @gains[end - 1][@set]
+  @of_groups(first, end - 1) + @of_group(end - 1)
 }
 
 spec fn Terms.at_node(self, shifts: [Shift], count: Int, node: Int) -> F64 {
