@@ -34,6 +34,7 @@ pub type Buildings {
   pub readonly kinds: List<Kind> = [],
   pub readonly positions: List<Position> = [],
 }
+  claim @names.count() == @kinds.size and @positions.size == @kinds.size
 
 pub fn Buildings.new() -> Buildings { Buildings {} }
 pub fn Buildings.count(self) -> Size { @kinds.size }

@@ -9,33 +9,149 @@ const cells_per_side = 1 << cell_bits
 
 // For each kind, the numbers of its buildings.
 pub type Layout { by_kind: List<List<u32>> }
+  claim @by_kind.size == Kind.all.size
+
+// Whether `listed` has each building of this kind once, and nothing else.
+pub spec fn lists_once(listed: [u32], kinds: [Kind], kind: Kind) -> Bool {
+  (every building in listed { building < kinds.size and kinds[building] == kind })
+    and listed.all_distinct(building => building)
+    and every index, each in kinds {
+      each != kind or any building in listed { building == index }
+    }
+}
+
+pub spec fn Layout.holds(self, buildings: Buildings) -> Bool {
+  every kind: Kind { lists_once(@by_kind[Int(kind)], buildings.kinds, kind) }
+}
 
 pub fn Layout.new(buildings: Buildings) -> Layout {
+  claim result.holds(buildings)
+
+  var keys = keys_of(buildings)
+  spec unsorted = keys
+  numbers.sort_u64s(edit keys)
+  proof sorting_keeps_keys(unsorted, keys, buildings.kinds)
+  Layout { by_kind: Kind.all.map(kind => buildings_of_kind(keys, kind)) }
+}
+
+// A building's key has its kind, then its place along a curve through the cells, then its number.
+inline fn key_of(kind: Kind, along: u32, building: u32) -> u64 {
+  claim kind_in(result) == Int(kind) and building_in(result) == building
+
+  (u64(Int(kind)) << 62) | (u64(along & ((1 << (2 * cell_bits)) - 1)) << 32) | u64(building)
+}
+
+inline fn kind_in(key: u64) -> Int { Int(key >> 62) }
+inline fn building_in(key: u64) -> u32 { u32.wrap(key) }
+
+spec fn is_key(key: u64, kinds: [Kind], building: Int) -> Bool {
+  building_in(key) == building and building < kinds.size and kind_in(key) == Int(kinds[building])
+}
+
+fn keys_of(buildings: Buildings) -> List<u64> {
+  claim result.size == buildings.count()
+  claim every building, key in result { is_key(key, buildings.kinds, building) }
+
   grid = Grid(buildings.positions)
   var keys = List.filled(buildings.count(), u64(0))
-  keys.parallel_chunks(2048, (first, edit part) => { grid.fill_keys(buildings, first, edit part) })
+  keys.parallel_chunks(2048, (first, edit part) => {
+    invariant every building in 0..min(first, keys.size) {
+      is_key(keys[building], buildings.kinds, building)
+    }
 
-  numbers.sort_u64s(edit keys)
-  by_kind = Kind.all.map(kind => {
-    start = keys.partition_point(key => key >> 62 < Int(kind))
-    end = keys.partition_point(key => key >> 62 <= Int(kind))
-    keys[start..end].map(key => u32.wrap(key))
+    grid.fill_keys(buildings, first, edit part)
   })
 
-  Layout { by_kind }
+  keys
+}
+
+spec fn are_keys(keys: [u64], kinds: [Kind]) -> Bool {
+  (every key in keys { is_key(key, kinds, building_in(key)) })
+    and keys.all_distinct(key => building_in(key))
+    and every building in 0..kinds.size {
+      any key in keys { building_in(key) == building }
+    }
+}
+
+proof fn sorting_keeps_keys(unsorted: [u64], keys: [u64], kinds: [Kind]) {
+  require unsorted.size == kinds.size, is_permutation(keys, unsorted)
+  require every building, key in unsorted { is_key(key, kinds, building) }
+  claim are_keys(keys, kinds)
+
+  permutation_distinct(keys, unsorted, key => building_in(key))
+  permutation_has_same_items(keys, unsorted)
+  prove every building in 0..kinds.size {
+    building_in(unsorted[building]) == building and any key in keys { key == unsorted[building] }
+  }
+}
+
+fn buildings_of_kind(keys: [u64], kind: Kind) -> List<u32> {
+  proved require every at in 1..keys.size { keys[at - 1] <= keys[at] }
+  claim every kinds: List<Kind> {
+    if are_keys(keys, kinds) { lists_once(result, kinds, kind) }
+  }
+
+  start = keys.partition_point(key => kind_in(key) < Int(kind))
+  end = keys.partition_point(key => kind_in(key) <= Int(kind))
+  prove every later in 0..keys.size {
+    every earlier in 0..later { keys[earlier] <= keys[later] }
+  }
+
+  prove every at, key in keys { (start <= at < end) == (kind_in(key) == Int(kind)) }
+  found = keys[start..end].map(key => building_in(key))
+  prove every at in start..end { found[at - start] == building_in(keys[at]) }
+  found
 }
 
 // Some buildings of one kind that are close together.
 pub data Run { kind: Kind, buildings: [u32] }
 
+// All the buildings in the runs of one kind.
+pub spec fn members(runs: [Run], kind: Kind) -> List<u32> {
+  runs.flat_map(run => if run.kind == kind { run.buildings } else { [] })
+}
+
 // Divides all of the buildings into runs of at most `size`. The rarer kinds are more spread out,
 // which makes them slower to work on, so they come first.
 pub fn Layout.runs(self, size: Size) -> List<Run> {
   require size > 0
+  claim every kind: Kind { members(result, kind) == @by_kind[Int(kind)] }
+
+  // Each building is in exactly one run, and that run has its kind.
+  claim every buildings: Buildings {
+    if @holds(buildings) {
+      every kind: Kind { lists_once(members(result, kind), buildings.kinds, kind) }
+    }
+  }
 
   var runs = List<Run>()
-  for kind in Kind.all.sorted_by(each => @by_kind[Int(each)].size) {
-    for buildings in @by_kind[Int(kind)].chunks(size) { runs.push(Run { kind, buildings }) }
+  kinds = Kind.all.sorted_by(each => @by_kind[Int(each)].size)
+  prove every kind: Kind { kinds.count_of(kind) == 1 }
+  for at, kind in kinds {
+    invariant every each: Kind {
+      members(runs, each) == if kinds[..at].has(each) { @by_kind[Int(each)] } else { [] }
+    }
+
+    prove not kinds[..at].has(kind)
+    all = @by_kind[Int(kind)]
+    var done: Size = 0
+    while done < all.size {
+      invariant done <= all.size
+      invariant every each: Kind {
+        members(runs, each)
+          == if each == kind {
+            all[..done]
+          } else if kinds[..at].has(each) {
+            @by_kind[Int(each)]
+          } else {
+            []
+          }
+      }
+
+      buildings = all[done..].first_items(size)
+      runs.push(Run { kind, buildings })
+      done += buildings.size
+    }
   }
 
   runs
@@ -54,8 +170,9 @@ fn Grid.new(places: [Position]) -> Grid {
   Grid { west, south, cells_per_metre: F64(cells_per_side) / width }
 }
 
-// A building's key has its kind, then its place along a curve through the cells, then its number.
 simd fn Grid.fill_keys(self, buildings: Buildings, first: Size, edit keys: [u64]) {
+  claim every at, key in keys { is_key(key, buildings.kinds, first + at) }
+
   var across = List.filled(keys.size, u32(0)), up = List.filled(keys.size, u32(0))
   for at, place in buildings.positions[first..first + keys.size] {
     (across[at], up[at]) = (@cell(place.east - @west), @cell(place.north - @south))
@@ -63,7 +180,7 @@ simd fn Grid.fill_keys(self, buildings: Buildings, first: Size, edit keys: [u64]
 
   along = hilbert_distances(across, up)
   for at, kind in buildings.kinds[first..first + keys.size] {
-    keys[at] = (u64(Int(kind)) << 62) | (u64(along[at]) << 32) | u64(u32(first + at))
+    keys[at] = key_of(kind, along[at], u32(first + at))
   }
 }
 

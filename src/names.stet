@@ -2,6 +2,7 @@
 import sorted/numbers
 
 pub type Names { pub readonly bytes: List<u8> = [], ends: List<Size> = [0] }
+  claim @ends.size > 0
 
 pub fn Names.new() -> Names { Names {} }
 pub inline fn Names.count(self) -> Size { @ends.size - 1 }
