@@ -1,7 +1,7 @@
 // Holds hundreds of thousands of excesses, at under 30 bytes each, and gives them back largest
 // first. Each core writes and sorts batches of its own. They're only merged as they're read, a
 // page at a time, so that can be done on all cores too.
-part ledger_entry
+part ledger_entry, ledger_batch, proofs/pages
 
 import leb128
 import sorted/numbers
@@ -26,206 +26,145 @@ pub data Excess {
 // The most of each thing in some excesses, which decides how wide their table is.
 pub data Extent { spans: Size = 0, level: F64 = 0.0, over: F64 = 0.0, is_exceeded: List<Bool> }
 
-// A batch that's still being written.
-pub type Draft {
-  pub readonly excesses: ProofOnly<List<Excess>> = proof_only([]),
-  limit_levels: List<F64>,
-  extent: Extent,
-  bytes: List<u8> = [],
-  ends: List<Size> = [0],
-}
-  claim @ends.size == @excesses.size + 1 and @ends[@excesses.size] == @bytes.size
-  claim every at, excess in @excesses {
-    @ends[at] <= @ends[at + 1] <= @bytes.size and @bytes[@ends[at]..@ends[at + 1]] == packed(excess)
-  }
-
-fn levels_of(limits: [Limit]) -> List<F64> { limits.map(limit => F64(limit.level.units) / 100.0) }
-
-pub fn Draft.new(limits: [Limit]) -> Draft {
-  claim result.excesses.size == 0
-
-  Draft { limit_levels: levels_of(limits), extent: Extent { is_exceeded: limits.map(_ => false) } }
-}
-
-pub fn Draft.add(edit self, excess: Excess) {
-  require excess.level > @limit_levels[excess.limit]
-  claim identical(@excesses, old @excesses + [excess])
-
-  pack(excess, edit @bytes)
-  @ends.push(@bytes.size)
-  @excesses = proof_only(@excesses + [excess])
-  @extent.spans = max(@extent.spans, excess.hours.size)
-  if excess.level > @extent.level { @extent.level = excess.level }
-  @extent.is_exceeded[excess.limit] = true
-}
-
-// Records in order, each after its size. A mark says where every 16th is.
-pub type Batch {
-  pub readonly excesses: ProofOnly<List<Excess>>,
-  limit_levels: List<F64>,
-  bytes: List<u8>,
-  marks: List<Mark>,
-  extent: Extent,
-}
-  claim @bytes == framed(@excesses)
-  claim are_largest_first(@excesses, @limit_levels)
-  claim are_marks_of(@marks, @excesses, @limit_levels)
-
-data Mark { over: F64, at: Size }
-
-const records_per_mark = 16
-
-spec fn framed(excesses: [Excess]) -> List<u8> {
-  excesses.flat_map(excess => leb128.encoding(packed(excess).size) + packed(excess))
-}
-
-spec fn are_largest_first(excesses: [Excess], limit_levels: [F64]) -> Bool {
-  every later, excess in excesses {
-    excess.over(limit_levels) > 0.0 and every earlier in 0..later {
-      excesses[earlier].over(limit_levels) >= excess.over(limit_levels)
-    }
-  }
-}
-
-spec fn are_marks_of(marks: [Mark], excesses: [Excess], limit_levels: [F64]) -> Bool {
-  marks.size == excesses.size.ceil_div(records_per_mark) and every number, mark in marks {
-    rank = number * records_per_mark
-    mark.at == framed(excesses[..rank]).size
-      and identical(mark.over, excesses[rank].over(limit_levels))
-  }
-}
-
-pub spec fn excesses_of(entries: [Entry]) -> List<Excess> { entries.map(entry => entry.excess) }
-
-inline fn Draft.entry(self, at: Size) -> Entry {
-  require at < @ends.size - 1
-  claim identical(result.excess, @excesses[at])
-  claim identical(result.over, result.excess.over(@limit_levels))
-
-  Entry(@bytes[@ends[at]..@ends[at + 1]], @limit_levels, proof_only(@excesses[at]))
-}
-
-pub fn Draft.finish(self) -> Batch {
-  claim is_permutation(result.excesses, @excesses)
-
-  entries = List.filled_by(@ends.size - 1, at => @entry(at))
-  sorted = largest_first(entries)
-  prove identical(excesses_of(entries), @excesses)
-  proof permutation_map(sorted, entries, entry => entry.excess)
-  proof permutation_all(
-    sorted,
-    entries,
-    entry => identical(entry.over, entry.excess.over(@limit_levels)),
-  )
-  Batch(sorted, @limit_levels, @extent, @bytes.size + entries.size)
-}
-
-// It checks the order of `entries`, since a page would miss one that's out of place.
-fn Batch.new(entries: [Entry], limit_levels: [F64], extent: Extent, byte_count: Size) -> Batch {
-  proved require every entry in entries { identical(entry.over, entry.excess.over(limit_levels)) }
-  claim identical(result.excesses, excesses_of(entries))
-
-  spec excesses = excesses_of(entries)
-  var bytes = List<u8>(), marks = List<Mark>(), least = F64.infinity()
-  bytes.reserve_exact(byte_count)
-  marks.reserve_exact(entries.size.ceil_div(records_per_mark))
-  for rank, entry in entries {
-    invariant bytes == framed(excesses[..rank])
-    invariant are_largest_first(excesses[..rank], limit_levels)
-    invariant every earlier in 0..rank { excesses[earlier].over(limit_levels) >= least }
-    invariant marks.size == rank.ceil_div(records_per_mark)
-    invariant every number, mark in marks {
-      mark.at == framed(excesses[..number * records_per_mark]).size
-        and identical(mark.over, excesses[number * records_per_mark].over(limit_levels))
-    }
-
-    if not (least >= entry.over > 0.0) { panic("the entries are largest first") }
-    least = entry.over
-    if rank % records_per_mark == 0 { marks.push(Mark { over: entry.over, at: bytes.size }) }
-    leb128.put(edit bytes, u64(entry.record.size))
-    bytes.extend(entry.record)
-  }
-
-  over = entries.first()?.over else 0.0
-  Batch {
-    excesses: proof_only(excesses),
-    limit_levels,
-    bytes,
-    marks,
-    extent: Extent { ..extent, over },
-  }
-}
-
-// A page has the excesses that are over by at most `top`, and by more than `bottom`.
-pub spec fn Batch.between(self, top: F64, bottom: F64) -> List<Excess> {
-  @excesses.filter(excess => top >= excess.over(@limit_levels) > bottom)
-}
-
-inline fn Batch.add_between(self, top: F64, bottom: F64, edit entries: List<Entry>) {
-  from self
-
-  claim identical(excesses_of(entries), excesses_of(old entries) + @between(top, bottom))
-
-  marks_above = @marks.partition_point(mark => mark.over > top)
-  var at: Size = if marks_above == 0 { 0 } else { @marks[marks_above - 1].at }
-  spec var rank: Size = max(marks_above - 1, 0) * records_per_mark
-  while at < @bytes.size {
-    invariant rank <= @excesses.size
-      and at <= @bytes.size
-      and @bytes[at..] == framed(@excesses[rank..])
-    invariant identical(
-      excesses_of(entries),
-      excesses_of(old entries)
-        + @excesses[..rank].filter(excess => top >= excess.over(@limit_levels) > bottom),
-    )
-
-    spec excess = @excesses[rank]
-    prove identical(@excesses[rank..], [excess] + @excesses[rank + 1..])
-    size = read_size(
-      @bytes,
-      edit at,
-      proof_only(packed(excess).size),
-      proof_only(packed(excess) + framed(@excesses[rank + 1..])),
-    )
-    entry = Entry(@bytes[at..at + size], @limit_levels, proof_only(excess))
-    if not (entry.over > bottom) {
-      prove every later in @excesses[rank..] { not (later.over(@limit_levels) > bottom) }
-      return
-    }
-
-    if entry.over <= top { entries.push(entry) }
-    at += size
-    spec rank += 1
-  }
-}
-
 // Page n has the excesses that are over by at most `tops[n]`, and by more than `tops[n + 1]`.
 pub type Ledger { pub readonly extent: Extent, batches: List<Batch>, tops: List<F64> }
+  claim are_tops(@tops)
+  claim every batch in @batches { batch.marks.size == 0 or batch.marks[0].over <= @tops[0] }
+  claim @tops.size == 1 or any batch in @batches { batch.marks.size > 0 }
+
+spec fn are_tops(tops: [F64]) -> Bool {
+  tops.size > 0
+    and tops[tops.size - 1] == 0.0
+    and every at in 1..tops.size { tops[at - 1] >= tops[at] }
+}
+
+pub spec fn excesses_in(batches: [Batch]) -> List<Excess> {
+  batches.flat_map(batch => batch.excesses)
+}
+
+pub spec fn Ledger.excesses(self) -> List<Excess> { excesses_in(@batches) }
 
 pub fn Ledger.new(limits: [Limit], take batches: List<Batch>, page_size: Size = 2048) -> Ledger {
-  var extent = Extent { is_exceeded: limits.map(_ => false) }, samples = List<F64>()
+  claim identical(result.excesses(), excesses_in(old batches))
+
+  var extent = Extent { is_exceeded: limits.map(_ => false) }
   for batch in batches {
     extent.spans = max(extent.spans, batch.extent.spans)
     extent.level = max(extent.level, batch.extent.level)
     extent.over = max(extent.over, batch.extent.over)
     for limit, is_exceeded in batch.extent.is_exceeded { extent.is_exceeded[limit] |= is_exceeded }
-    for mark in batch.marks { samples.push(-mark.over) }
   }
 
-  numbers.sort_floats(edit samples)
-  var tops = samples.chunks(page_size.ceil_div(records_per_mark)).map(page => -page[0])
-  tops.push(0.0)
+  tops = tops_from(samples_of(batches), page_size.ceil_div(records_per_mark))
   Ledger { extent, batches, tops }
 }
 
-pub fn Ledger.page_count(self) -> Size { @tops.size - 1 }
-pub fn Ledger.is_empty(self) -> Bool { @page_count() == 0 }
-
-pub fn Ledger.page(self, page: Size) -> List<Entry> {
-  var entries = List<Entry>()
-  for batch in @batches {
-    batch.add_between(@tops[page], @tops[page + 1], edit entries)
+// How far over each mark is.
+fn samples_of(batches: [Batch]) -> List<F64> {
+  claim every sample in result { sample > 0.0 }
+  claim every batch in batches {
+    batch.marks.size == 0 or any sample in result { sample >= batch.marks[0].over }
   }
 
-  largest_first(entries)
+  claim result.size == 0 or any batch in batches { batch.marks.size > 0 }
+
+  var samples = List<F64>()
+  for at, batch in batches {
+    invariant every sample in samples { sample > 0.0 }
+    invariant every done in batches[..at] {
+      done.marks.size == 0 or any sample in samples { sample >= done.marks[0].over }
+    }
+
+    invariant samples.size == 0 or any each in batches { each.marks.size > 0 }
+
+    spec start = samples.size
+    samples.append(batch.marks.map(mark => mark.over))
+    prove batch.marks.size == 0 or samples[start] >= batch.marks[0].over
+  }
+
+  samples
+}
+
+// Starts a page at the largest sample, and after every `step` more.
+fn tops_from(take samples: List<F64>, step: Size) -> List<F64> {
+  require step > 0
+  proved require every sample in samples { sample > 0.0 }
+  claim are_tops(result) and (result.size == 1) == (old samples.size == 0)
+  claim every sample in old samples { sample <= result[0] }
+
+  numbers.sort_floats(edit samples)
+  prove is_permutation(samples, old samples)
+  proof permutation_size(samples, old samples)
+  proof permutation_has_same_items(samples, old samples)
+  prove every sample in samples { sample > 0.0 }
+  prove every later in 0..samples.size {
+    every earlier in 0..=later { samples[earlier] <= samples[later] }
+  }
+
+  var tops = List<F64>(), at = samples.size - 1
+  while at >= 0 {
+    invariant at < samples.size
+      and every top in tops { top > 0.0 and (at < 0 or top >= samples[at]) }
+    invariant every later in 1..tops.size { tops[later - 1] >= tops[later] }
+    invariant if tops.size == 0 {
+      at == samples.size - 1
+    } else {
+      samples.size > 0 and tops[0] == samples[samples.size - 1]
+    }
+
+    tops.push(samples[at])
+    at -= step
+  }
+
+  tops.push(0.0)
+  tops
+}
+
+pub fn Ledger.page_count(self) -> Size { @tops.size - 1 }
+
+pub fn Ledger.is_empty(self) -> Bool {
+  claim result == (@excesses().size == 0)
+
+  proof pages_hold_each_excess_once(self)
+  @page_count() == 0
+}
+
+spec fn between(batches: [Batch], top: F64, bottom: F64) -> List<Excess> {
+  batches.flat_map(batch => batch.between(top, bottom))
+}
+
+pub spec fn Ledger.on_page(self, page: Int) -> List<Excess> {
+  if 0 <= page < @tops.size - 1 { between(@batches, @tops[page], @tops[page + 1]) } else { [] }
+}
+
+pub fn Ledger.page(self, page: Size) -> List<Entry> {
+  claim is_permutation(excesses_of(result), @on_page(page))
+
+  (top, bottom) = (@tops[page], @tops[page + 1])
+  var entries = List<Entry>()
+  for at, batch in @batches {
+    invariant identical(excesses_of(entries), between(@batches[..at], top, bottom))
+
+    batch.add_between(top, bottom, edit entries)
+  }
+
+  sorted = largest_first(entries)
+  proof permutation_map(sorted, entries, entry => entry.excess)
+  sorted
+}
+
+pub spec fn Ledger.on_pages(self, count: Int) -> List<Excess> {
+  if count <= 0 { [] } else { @on_pages(count - 1) + @on_page(count - 1) }
+}
+
+// The pages have every excess that the ledger was given, once, and no others.
+pub proof fn pages_hold_each_excess_once(ledger: Ledger) {
+  claim is_permutation(ledger.on_pages(ledger.page_count()), ledger.excesses())
+
+  prove every excess: Excess {
+    ledger.on_pages(ledger.page_count()).count_of(excess) == ledger.excesses().count_of(excess)
+  } by {
+    pages_join(ledger, ledger.page_count(), excess)
+    all_are_between(ledger.batches, ledger.tops[0], ledger.tops[ledger.page_count()])
+  }
 }
