@@ -14,9 +14,24 @@ const tie_margin = 1.00023
 // A limit, as the most energy that meets it, and whether it holds in each slot.
 pub data Ceiling { energy: F64, applies: List<Bool> }
 
+pub fn most_energy(limit: Limit) -> F64 { energy_of(limit.level) * tie_margin }
+
+// Whether it stands for this limit, at every minute of the day.
+pub spec fn Ceiling.is_of(self, limit: Limit, slots: Slots) -> Bool {
+  identical(@energy, most_energy(limit))
+    and @applies.size == slots.starts.size
+    and every slot, start in slots.starts {
+      every minute in start..slots.boundary(slot + 1) {
+        @applies[slot] == limit.hours.covers(minute)
+      }
+    }
+}
+
 pub fn Ceiling.new(limit: Limit, slots: Slots) -> Ceiling {
+  claim if slots.fit(limit.hours) { result.is_of(limit, slots) }
+
   Ceiling {
-    energy: energy_of(limit.level) * tie_margin,
+    energy: most_energy(limit),
     applies: slots.starts.map(start => limit.hours.covers(start)),
   }
 }
@@ -44,14 +59,16 @@ pub fn Ceiling.breach(self, slots: Slots, energies: [F64]) -> Breach? {
   Breach { hours: slots.hours_of(is_over), loudest_slot }
 }
 
-// A ceiling, made ready to be compared with many buildings at once. `limit` is its number.
-// `first_slot` is where its hours start.
-pub type Watch { pub readonly limit: Size, pub readonly ceiling: Ceiling, first_slot: Size }
+// A ceiling, made ready to be compared with many buildings at once. Its hours start at
+// `first_slot`.
+pub type Watch { pub readonly ceiling: Ceiling, first_slot: Size }
   claim @first_slot < @ceiling.applies.size
 
-pub fn Watch.new(index: Size, limit: Limit, slots: Slots) -> Watch {
+pub fn Watch.new(limit: Limit, slots: Slots) -> Watch {
+  claim if slots.fit(limit.hours) { result.ceiling.is_of(limit, slots) }
+
   first_slot = slots.starts.find(limit.hours.from) else panic("a limit starts with a slot")
-  Watch { limit: index, ceiling: Ceiling(limit, slots), first_slot }
+  Watch { ceiling: Ceiling(limit, slots), first_slot }
 }
 
 // A scan takes the slots in turn from the start of the limit's hours, and counts on past midnight.

@@ -4,7 +4,7 @@ import ./rows { whole }
 test "a scan finds what the proved comparison does" (seed: u32, hours: Hours, others: List<Hours>) {
   var rng = random.new(seed)
   (limit, slots) = (Limit { kind: :home, hours, level: 50 }, Slots(others + [hours]))
-  watch = Watch(0, limit, slots)
+  watch = Watch(limit, slots)
   totals = slots.starts.map(_ => {
     var energies = [0.0; width]
     for lane, edit energy in energies {

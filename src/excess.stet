@@ -1,11 +1,12 @@
 // Finds where and when a limit is exceeded, and which stages are behind it.
 import parallel
 import ./acoustics { decibels_of }
-import ./ceiling { Watch }
+import ./ceiling { Watch, most_energy }
 import ./contributors { Podium, main_contributors, min_candidate_share }
-import ./festival { Cut, Festival }
+import ./festival { Cut, Festival, Kind }
+import ./hours { Minute, is_covered }
 import ./layout { Layout, Run }
-import ./ledger { Batch, Draft, Excess, Ledger }
+import ./ledger { Batch, Draft, Excess, Ledger, excesses_in }
 import ./rows { whole }
 import ./soundscape { Heard, Setting, Settings, Soundscape, Totals, lanes, width }
 
@@ -24,16 +25,15 @@ pub fn find(
   soundscape: Soundscape,
   cuts: [Cut],
 ) -> (Findings, Findings) {
+  proved require every limit in festival.limits { soundscape.slots.fit(limit.hours) }
+
   no_cuts = cuts.map(_ => Cut(0))
   inspector = Inspector {
     festival,
     soundscape,
     cuts: [no_cuts[..], cuts],
     settings: soundscape.settings(no_cuts, cuts),
-    watches: List.filled_by(
-      festival.limits.size,
-      index => Watch(index, festival.limits[index], soundscape.slots),
-    ),
+    watches: festival.limits.map(limit => Watch(limit, soundscape.slots)),
   }
 
   runs = layout.runs((festival.buildings.count() / run_count + 1).round_up(lanes))
@@ -53,8 +53,12 @@ pub fn find(
 data Part { batch: Batch, listed: List<u16> }
 
 fn join(festival: Festival, runs: [Run], take parts: List<Part>) -> Findings {
+  claim identical(result.ledger.excesses(), excesses_in((old parts).map(part => part.batch)))
+
   var is_listed = List.filled(festival.buildings.count(), false), batches = List<Batch>()
   for index, part in take parts {
+    invariant identical(batches, (old parts)[..index].map(each => each.batch))
+
     for at, building in runs[index].buildings {
       is_listed[building] = (part.listed[at / width] >> (at % width)) & 1 == 1
     }
@@ -72,44 +76,135 @@ type Inspector {
   settings: Settings,
   watches: List<Watch>,
 }
+  claim @watches.size == @festival.limits.size
+  claim every index, watch in @watches {
+    watch.ceiling.is_of(@festival.limits[index], @soundscape.slots)
+  }
+
+// A part that's still being written. `compared` has the buildings that it has dealt with.
+type Notes { draft: Draft, listed: List<u16> = [], compared: ProofOnly<List<u32>> = proof_only([]) }
+
+fn Notes.finish(take self) -> Part {
+  claim is_permutation(result.batch.excesses, old @draft.excesses)
+
+  Part { batch: @draft.finish(), listed: @listed }
+}
 
 fn Inspector.inspect(self, run: Run) -> (Part, Part) {
-  watches = @watches.filter(watch => @festival.limits[watch.limit].kind == run.kind)
-  lowest_ceiling = watches.map(watch => watch.ceiling.energy).min() else F64.infinity()
-  var drafts = [Draft(@festival.limits), Draft(@festival.limits)]
-  var listed = [List<u16>(), List<u16>()]
+  (as_planned, with_cuts) = @take_notes(run)
+  (as_planned.finish(), with_cuts.finish())
+}
+
+fn Inspector.take_notes(self, run: Run) -> (Notes, Notes) {
+  // Each of the run's buildings is compared once, with each set of cuts.
+  claim result.0.compared == run.buildings and result.1.compared == run.buildings
+
+  limits = @festival.limits.filter(limit => limit.kind == run.kind)
+  lowest_ceiling = limits.map(limit => most_energy(limit)).min() else F64.infinity()
+  var as_planned = Notes { draft: Draft(@festival.limits) }
+  var with_cuts = Notes { draft: Draft(@festival.limits) }
 
   places = run.buildings.map(building => @festival.buildings.positions[building])
-  @soundscape.listen(places, lowest_ceiling * min_candidate_share, heard => {
+  @soundscape.listen(places, lowest_ceiling * min_candidate_share, (number, heard) => {
+    invariant number >= 0
+      and as_planned.compared == run.buildings[..min(number * width, run.buildings.size)]
+    invariant with_cuts.compared == as_planned.compared
+
     mix = @soundscape.mix(heard, @settings)
     buildings = run.buildings[heard.first..heard.first + heard.count]
-    strip = Strip { heard, buildings, slots: mix.slots() }
-    for set in 0..2 {
-      var lanes_over: u16 = 0
-      for watch in watches { lanes_over |= @record(strip, set, watch, edit drafts[set]) }
-      listed[set].push(lanes_over)
-    }
+    strip = Strip { heard, kind: run.kind, buildings, slots: mix.slots() }
+    @compare(strip, 0, edit as_planned)
+    @compare(strip, 1, edit with_cuts)
   })
 
-  (
-    Part { batch: drafts[0].finish(), listed: listed[0] },
-    Part { batch: drafts[1].finish(), listed: listed[1] },
-  )
+  (as_planned, with_cuts)
 }
 
 // The buildings that are mixed together, and their sound.
-type Strip { heard: read Heard, buildings: [u32], slots: [[Totals; 2]] }
+type Strip { heard: read Heard, kind: Kind, buildings: [u32], slots: [[Totals; 2]] }
+
+spec fn is_listed(excesses: [Excess], building: u32, limit: Int, minute: Minute) -> Bool {
+  any excess in excesses {
+    excess.building == building and excess.limit == limit and is_covered(excess.hours, minute)
+  }
+}
+
+// Whether at every minute, each of a strip's buildings meets this limit or is listed.
+spec fn Inspector.hides_nothing(
+  self,
+  strip: Strip,
+  set: Setting,
+  index: Size,
+  excesses: [Excess],
+) -> Bool {
+  limit = @festival.limits.get(index) else return false
+  slots = @soundscape.slots
+  strip.buildings.size <= width
+    and strip.slots.size == slots.starts.size
+    and every lane, building in strip.buildings {
+      every slot, start in slots.starts {
+        every minute in start..slots.boundary(slot + 1) {
+          if limit.hours.covers(minute) and strip.slots[slot][set][lane] > most_energy(limit) {
+            is_listed(excesses, building, index, minute)
+          }
+        }
+      }
+    }
+}
+
+// Compares a strip's buildings with each of their limits, with one set of cuts.
+fn Inspector.compare(self, strip: Strip, set: Setting, edit notes: Notes) {
+  claim every index, limit in @festival.limits {
+    if limit.kind == strip.kind { @hides_nothing(strip, set, index, notes.draft.excesses) }
+  }
+
+  claim (old notes.draft.excesses).is_prefix_of(notes.draft.excesses)
+  claim notes.compared == old notes.compared + strip.buildings
+
+  var lanes_over: u16 = 0
+  for index, limit in @festival.limits {
+    invariant (old notes.draft.excesses).is_prefix_of(notes.draft.excesses)
+    invariant every done in 0..index {
+      if @festival.limits[done].kind == strip.kind {
+        @hides_nothing(strip, set, done, notes.draft.excesses)
+      }
+    }
+
+    if limit.kind == strip.kind { lanes_over |= @record(strip, set, index, edit notes.draft) }
+  }
+
+  notes.listed.push(lanes_over)
+  notes.compared = proof_only(notes.compared + strip.buildings)
+}
 
 // Adds a strip's excesses over one limit with one set of cuts, and returns the lanes that had one.
-fn Inspector.record(self, strip: Strip, set: Setting, watch: Watch, edit draft: Draft) -> u16 {
+fn Inspector.record(self, strip: Strip, set: Setting, limit: Size, edit draft: Draft) -> u16 {
+  require strip.buildings.size <= width
+  claim @hides_nothing(strip, set, limit, draft.excesses)
+  claim (old draft.excesses).is_prefix_of(draft.excesses)
+
+  watch = @watches[limit]
   slots = @soundscape.slots
   scan = watch.scan(strip.slots, set, slots)
   lanes_over = scan.lanes_over & u16((1 << strip.buildings.size) - 1)
+  prove every lane in 0..strip.buildings.size {
+    (lanes_over >> lane) & 1 == (scan.lanes_over >> lane) & 1
+  }
+
   if lanes_over == 0 { return 0 }
 
   podium = Podium(@soundscape, strip.heard, @cuts[set], scan.peaks)
-  var excess = Excess { limit: watch.limit }
+  var excess = Excess { limit }
   for lane, building in strip.buildings {
+    invariant excess.limit == limit and (old draft.excesses).is_prefix_of(draft.excesses)
+    invariant every done in 0..lane {
+      (scan.lanes_over >> done) & 1 == 0 or any added in draft.excesses {
+        added.building == strip.buildings[done]
+          and added.limit == limit
+          and scan.is_over_during(slots, done, added.hours)
+      }
+    }
+
     if (lanes_over >> lane) & 1 == 0 { continue }
     excess.building = building
     excess.loudest_at = whole(scan.peaks.minutes[lane])

@@ -61,6 +61,12 @@ fn title(name: Str, is_empty: Bool) -> Text {
 
 // The largest excess comes first.
 fn excess_section(name: Str, table: ExcessTable) -> List<Piece> {
+  // After the heading, it has each page once.
+  claim result.size == 1 + table.page_count()
+  claim every number in 0..table.page_count() {
+    result[1 + number] is :page(of, page) and page == number and identical(of, table)
+  }
+
   if table.page_count() == 0 { return [:text(title(name, is_empty: true))] }
   var pieces: List<Piece> = [:text(title(name, is_empty: false) + table.heading)]
   for number in 0..table.page_count() { pieces.push(:page(table, number)) }

@@ -106,18 +106,20 @@ pub fn Soundscape.new(festival: Festival) -> Soundscape {
   Soundscape { slots, stage_groups, shifts, groups }
 }
 
-// Hears every speaker at every place, and passes that to `use`, for `width` places at a time.
-// It's quickest if the places are close together.
-pub fn Soundscape.listen(self, places: [Position], loud_energy: F64, use: fn(Heard)) {
-  var rows = List.filled(strips * @groups.size, [F32(0); width])
-  for start in 0..places.size by lanes {
-    tile = places[start..].first_items(lanes)
-    var loud_groups = @hear(Tile.new<lanes>(tile), Disc.around(tile), F32(loud_energy), edit rows)
-    loud_groups.sort_by(group => @groups[group].stage)
-    for strip in 0..tile.size.ceil_div(width) {
-      (first, count) = (start + strip * width, min(tile.size - strip * width, width))
-      use(Heard { first, count, loud_groups, groups: rows.chunk(strip, @groups.size) })
+// Hears every speaker at every place, and passes that to `use` with its number, for each strip of
+// `width` places. It's quickest if the places are close together.
+pub fn Soundscape.listen(self, places: [Position], loud_energy: F64, use: fn(Int, Heard)) {
+  var rows = List.filled(strips * @groups.size, [F32(0); width]), loud_groups = List<Size>()
+  for strip in 0..places.size.ceil_div(width) {
+    first = strip * width
+    if strip % strips == 0 {
+      tile = places[first..].first_items(lanes)
+      loud_groups = @hear(Tile.new<lanes>(tile), Disc.around(tile), F32(loud_energy), edit rows)
+      loud_groups.sort_by(group => @groups[group].stage)
     }
+
+    (count, groups) = (min(places.size - first, width), rows.chunk(strip % strips, @groups.size))
+    use(strip, Heard { first, count, loud_groups, groups })
   }
 }
 
@@ -129,7 +131,7 @@ pub fn Soundscape.survey<T: Owned>(
 ) -> List<T> {
   reports = parallel.filled_by(places.size.ceil_div(lanes), index => {
     var part = List<T>()
-    @listen(places.chunk_up_to(index, lanes), F64.infinity(), heard => {
+    @listen(places.chunk_up_to(index, lanes), F64.infinity(), (_, heard) => {
       part.append(report(Heard { ..heard, first: index * lanes + heard.first }))
     })
 
