@@ -36,6 +36,8 @@ pub fn propose(festival: Festival, layout: Layout, soundscape: Soundscape) -> Pl
   targets = Targets(festival, layout, soundscape, max_cuts)
   var watched = List<Reason>()
   loop {
+    invariant faders.has_no_needless_cut()
+
     overloads = worst_of_each_stage(targets.overloads(faders.cuts))
     if overloads.is_empty() { break }
 
@@ -49,7 +51,7 @@ pub fn propose(festival: Festival, layout: Layout, soundscape: Soundscape) -> Pl
 
   reasons = List.filled_by(faders.cuts.size, stage => {
     if faders.cuts[stage] == 0 { return none }
-    watched[faders.broken_by_raising(stage) else panic("a needless cut is given back")]
+    watched[faders.broken_by_raising(stage)]
   })
 
   Plan { cuts: faders.cuts, reasons }

@@ -26,6 +26,16 @@ const gain_by_cut = List.filled_by(max_decibels + 1, cut => F64(10).pow(F64(-cut
 // The share of a stage's energy that's left after a cut.
 pub fn gain(cut: Cut) -> F64 { gain_by_cut[cut] }
 
+const gains_fall: Bool = gain_by_cut[0] == 1.0
+  and every cut in 1..max_decibels + 1 { 0.0 < gain_by_cut[cut] < gain_by_cut[cut - 1] <= 1.0 }
+
+pub proof fn each_decibel_is_quieter(cut: Cut) {
+  require cut > 0
+  claim 0.0 < gain(cut) < gain(cut - 1) <= 1.0
+
+  prove gains_fall
+}
+
 // An energy for each of the places that are mixed together.
 pub type Totals = [F64; width]
 
