@@ -2,7 +2,8 @@
 //
 // There's a budget for every building in every slot, which is far too many to balance at once, and
 // only a few of them decide anything. So each round screens the buildings, gives the faders the
-// budgets that are furthest over, and balances them again. It ends when none is over.
+// budgets that are furthest over, and balances them again. It ends when none is over,
+// or when rounding is all that's left.
 import ./ceiling { Ceiling }
 import ./faders { Budget, Faders }
 import ./festival { Cut, Festival, Kind, Position }
@@ -17,7 +18,7 @@ import ./soundscape { Heard, Soundscape, Totals, gain, lanes, width }
 const sparing_margin = 1.0232
 
 // The faders and the soundscape add the same terms in different orders. This much is left between
-// what one aims at and what the other accepts, so no budget is ever found to be over twice.
+// what one aims at and what the other accepts, so a budget is seldom found to be over twice.
 const rounding = 1e-9
 
 // The place and time that would be too loud if a stage were cut one decibel less.
@@ -30,16 +31,27 @@ pub fn propose(festival: Festival, layout: Layout, soundscape: Soundscape) -> Pl
   // No stage is turned below its agreed minimum.
   claim result.cuts.size == festival.stages.size
   claim every index, stage in festival.stages { stage.allows(result.cuts[index]) }
+  claim result.reasons.size == result.cuts.size
+  claim every stage, cut in result.cuts { (result.reasons[stage] is none) == (cut == 0) }
 
   max_cuts = festival.stages.map(stage => stage.max_cut())
   var faders = Faders(max_cuts)
   targets = Targets(festival, layout, soundscape, max_cuts)
   var watched = List<Reason>()
+  var seen = Seen(festival.buildings.count(), soundscape.slots.starts.size)
+  var was_repeat = false
   loop {
     invariant faders.has_no_needless_cut()
+    decreases (seen.unseen(), Int(not was_repeat))
 
     overloads = worst_of_each_stage(targets.overloads(faders.cuts))
     if overloads.is_empty() { break }
+
+    // Thousands of steps can leave the faders' running totals a little out. Balancing the same
+    // budgets again starts from fresh totals, but doing that a second time could mend nothing.
+    is_repeat = not seen.add_all(overloads)
+    if is_repeat and was_repeat { break }
+    was_repeat = is_repeat
 
     for Overload { building, slot, .. } in overloads {
       watched.push(Reason { building, minute: soundscape.slots.starts[slot] })
@@ -55,6 +67,32 @@ pub fn propose(festival: Festival, layout: Layout, soundscape: Soundscape) -> Pl
   })
 
   Plan { cuts: faders.cuts, reasons }
+}
+
+// The budgets that the faders have been given. Each building in each slot has a number.
+type Seen { slot_count: Size, count: Size, numbers: Set<Int> = Set() }
+  claim every number in @numbers { 0 <= number < @count }
+
+fn Seen.new(building_count: Size, slot_count: Size) -> Seen {
+  Seen { slot_count, count: building_count * slot_count }
+}
+
+spec fn Seen.unseen(self) -> Int { @count - @numbers.size }
+
+// Returns whether any of them is new.
+fn Seen.add_all(edit self, overloads: [Overload]) -> Bool {
+  claim @unseen() >= 0
+  claim if result { @unseen() < (old self).unseen() } else { @unseen() == (old self).unseen() }
+
+  before = @numbers.size
+  for Overload { building, slot, .. } in overloads {
+    number = building * @slot_count + slot
+    if number >= @count { panic("an overload is at one of the buildings") }
+    @numbers.add(number)
+  }
+
+  proof pigeonhole_in_range(@numbers.keys(), number => number, 0, @count)
+  @numbers.size > before
 }
 
 // Decides how much energy each building may get in each slot.

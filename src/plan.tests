@@ -179,3 +179,26 @@ test "one building that can't meet its limit is found among many that can" {
   expect not Targets(festival, layout, soundscape, [Cut(10)]).can_meet_every_limit()
   expect Targets(festival, layout, soundscape, [Cut(11)]).can_meet_every_limit()
 }
+
+test "a round is a repeat only if each of its buildings has been seen in the same slot" {
+  var seen = Seen(2, 3)
+  rounds: List<List<(Size, Size)>> = [
+    [(0, 1)],
+    [(0, 1)],
+    [(1, 0), (0, 1)],
+    [(0, 2)],
+    [(1, 0), (0, 2)],
+    [(1, 2)],
+  ]
+  are_new = rounds.map(round => {
+    seen.add_all(round.map(((building, slot)) => Overload {
+      building,
+      slot,
+      ratio: 2.0,
+      budget: 1.0,
+      stage: 0,
+    }))
+  })
+
+  expect are_new == [true, false, true, true, false, true]
+}
