@@ -1,5 +1,6 @@
 // These tests run the real main on a simulated machine.
 import server/scenarios { CommandResult, run_command, start_command, write_file }
+import ./festival { Level }
 import ./reference
 import ./samples
 
@@ -134,6 +135,27 @@ test "a reader that goes away is reported" with scenarios {
     process.close_output()
     expect process.wait_for_exit(1m) == 3
   })
+}
+
+// The stuck stage is moved until it leaves the faint one less room than the planner's rounding.
+test "a limit that can be met by only the last few bits is met" {
+  faint_level: Level = each(25, 45, 5)
+  (loud, faint) = (
+    samples.stage(samples.east(1000.0), 130, 120),
+    samples.stage(samples.east(1000.0), faint_level, 0),
+  )
+  var near = 900.0, far = 1100.0
+  for _ in 0..40 {
+    middle = (near + far) / 2.0
+    stuck = samples.stage(samples.east(middle), 83.6, 83.6)
+    festival = samples.around_home([loud, stuck, faint], 55)
+    deepest = festival.stages.map(stage => stage.max_cut())
+    (_, least) = excess.find(festival, Layout(festival.buildings), Soundscape(festival), deepest)
+    expect assess(festival).remaining.ledger.is_empty() == least.ledger.is_empty()
+    if least.ledger.is_empty() { far = middle } else { near = middle }
+  }
+
+  expect 900.0 < near < far < 1100.0
 }
 
 fn expect_reference_report(festival: Festival) {

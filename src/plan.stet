@@ -24,8 +24,9 @@ const rounding = 1e-9
 // The place and time that would be too loud if a stage were cut one decibel less.
 pub data Reason { building: Size, minute: Minute }
 
-// Each list has an item for each stage. A stage has a reason if it's cut.
-pub data Plan { cuts: List<Cut>, reasons: List<Reason?> }
+// Each list has an item for each stage. A stage has a reason if it's cut. `can_meet_limits` is
+// false only if a building was found to be over a limit with every stage at its minimum.
+pub data Plan { cuts: List<Cut>, reasons: List<Reason?>, can_meet_limits: Bool }
 
 pub fn propose(festival: Festival, layout: Layout, soundscape: Soundscape) -> Plan {
   // No stage is turned below its agreed minimum.
@@ -66,7 +67,7 @@ pub fn propose(festival: Festival, layout: Layout, soundscape: Soundscape) -> Pl
     watched[faders.broken_by_raising(stage)]
   })
 
-  Plan { cuts: faders.cuts, reasons }
+  Plan { cuts: faders.cuts, reasons, can_meet_limits: targets.can_meet_limits }
 }
 
 // The budgets that the faders have been given. Each building in each slot has a number.
@@ -102,7 +103,7 @@ type Targets {
   screen: Screen,
   max_cuts: List<Cut>,
   ceilings: List<List<F64>>,  // For each kind of building, the lowest limit in each slot.
-  floor_margin: F64 = 1.0 + rounding,
+  can_meet_limits: Bool = true,
 }
 
 // A building that's `ratio` times over its target in this slot, which is its worst. `stage` is the
@@ -125,8 +126,12 @@ fn Targets.new(
 
   screen = Screen(festival.buildings.positions, layout, soundscape)
   var targets = Targets { festival, soundscape, screen, max_cuts: copy max_cuts, ceilings }
-  if not targets.can_meet_every_limit() { targets.floor_margin = sparing_margin }
+  targets.can_meet_limits = targets.can_meet_every_limit()
   targets
+}
+
+fn Targets.floor_margin(self) -> F64 {
+  if @can_meet_limits { 1.0 + rounding } else { sparing_margin }
 }
 
 fn Targets.ceilings_at(self, building: Size) -> [F64] {
@@ -165,14 +170,34 @@ fn Targets.can_meet_limits_at(self, buildings: [u32]) -> Bool {
   not can_meet.has(false)
 }
 
+// How many times its target a building gets in one slot, and how much it may get above the floor.
+data Strain { ratio: F64, budget: F64 }
+
 // `floor` is the energy with every stage at its minimum.
-fn Targets.target(self, ceiling: F64, floor: F64) -> F64 {
-  max(ceiling * (1.0 - 2.0 * rounding), floor * @floor_margin)
+inline fn Targets.strain(self, total: F64, floor: F64, ceiling: F64) -> Strain {
+  // If every limit can be met, no margin lets a round pass a building that's over one.
+  claim if @can_meet_limits and 1.0 <= ceiling < total <= 1e50 and 0.0 <= floor {
+    result.ratio > 1.0 + rounding
+  }
+
+  (aim, least) = (ceiling * (1.0 - 2.0 * rounding), floor * @floor_margin())
+  if @can_meet_limits and least > aim { return tight_strain(total, floor, ceiling) }
+  target = max(aim, least)
+  Strain { ratio: total / target, budget: target - floor }
+}
+
+// Here the limit is too near the floor to leave the usual margin between them. If there's no room
+// for a hundredth of it either, the budget is so small that all who matter go to their minimums.
+fn tight_strain(total: F64, floor: F64, ceiling: F64) -> Strain {
+  Strain {
+    ratio: if total > ceiling { max(total / ceiling, 1.0 + 2.0 * rounding) } else { 0.0 },
+    budget: max(ceiling * (1.0 - rounding / 100.0) - floor, ceiling * 1e-30),
+  }
 }
 
 // This leaves out only overloads that `worst_of_each_stage` would have no use for.
 fn Targets.overloads(self, cuts: [Cut]) -> List<Overload> {
-  round = Round { cuts, max_cuts: @max_cuts, ceilings: @ceilings, floor_margin: @floor_margin }
+  round = Round { cuts, max_cuts: @max_cuts, ceilings: @ceilings, floor_margin: @floor_margin() }
   @overloads_at(@screen.suspects(round), cuts)
 }
 
@@ -186,10 +211,8 @@ fn Targets.overloads_at(self, buildings: [u32], cuts: [Cut]) -> List<Overload> {
       var worst = Overload { building, slot: 0, ratio: 0.0, budget: 0.0, stage: 0 }
       for slot, ceiling in @ceilings_at(building) {
         (total, floor) = (mix.slots()[slot][0][lane], mix.slots()[slot][1][lane])
-        target = @target(ceiling, floor)
-        if total / target > worst.ratio {
-          worst = Overload { ..worst, slot, ratio: total / target, budget: target - floor }
-        }
+        Strain { ratio, budget } = @strain(total, floor, ceiling)
+        if ratio > worst.ratio { worst = Overload { ..worst, slot, ratio, budget } }
       }
 
       if worst.ratio <= 1.0 + rounding { continue }

@@ -90,9 +90,11 @@ fn deepest_cuts(festival: Festival) -> List<Cut> {
 
 // Checks rules 1, 4 and 5 by the plain calculation. Returns whether every limit could be met.
 fn expect_good_plan(festival: Festival) -> Bool {
-  Plan { cuts, reasons } = propose(festival, Layout(festival.buildings), Soundscape(festival))
+  Plan { cuts, reasons, can_meet_limits } =
+    propose(festival, Layout(festival.buildings), Soundscape(festival))
   deepest = deepest_cuts(festival)
   least_excess = worst_excess(festival, deepest)
+  expect if can_meet_limits { least_excess < error } else { least_excess > 0.0 }
   if least_excess <= 0.0 { expect worst_excess(festival, cuts) < error }
 
   for building in samples.buildings_of(festival) {

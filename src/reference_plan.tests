@@ -1,4 +1,5 @@
-// The planner as the program first had it. Every round looks at every building.
+// The planner as the program first had it. Every round looks at every building. It lacks the
+// case of a limit that can be met by only a few parts in a billion, which main.tests tries by hand.
 import ./festival { Cut, Festival }
 import ./plan { Plan, Reason }
 import ./reference_sound { Heard, Sound, gain }
@@ -8,7 +9,7 @@ const rounding = 1e-9
 // `heard` has an item for each building.
 pub fn propose(festival: Festival, sound: Sound, heard: [Heard]) -> Plan {
   max_cuts = festival.stages.map(stage => stage.max_cut())
-  targets = targets_of(festival, sound, heard, max_cuts)
+  (targets, can_meet_limits) = targets_of(festival, sound, heard, max_cuts)
   var faders = Faders { cuts: max_cuts.map(_ => Cut(0)), max_cuts }, watched = List<Reason>()
   loop {
     overloads = worst_of_each_stage(sound, heard, targets, faders)
@@ -27,7 +28,7 @@ pub fn propose(festival: Festival, sound: Sound, heard: [Heard]) -> Plan {
     watched[try faders.broken_by_raising(stage)]
   })
 
-  Plan { cuts: faders.cuts, reasons }
+  Plan { cuts: faders.cuts, reasons, can_meet_limits }
 }
 
 // The most energy that a building may get in a slot, and the least that it can.
@@ -38,7 +39,7 @@ fn targets_of(
   sound: Sound,
   heard: [Heard],
   max_cuts: [Cut],
-) -> List<List<Target>> {
+) -> (List<List<Target>>, Bool) {
   gains = max_cuts.map(cut => gain(cut))
   var targets = List.filled_by(heard.size, building => {
     var slots =
@@ -62,7 +63,7 @@ fn targets_of(
     }
   }
 
-  targets
+  (targets, can_meet)
 }
 
 data Overload { building: Size, slot: Size, ratio: F64 }
