@@ -44,13 +44,23 @@ fn read_festival(folder: Path) -> Festival {
 }
 
 fn assess(festival: Festival) -> Outcome {
+  claim every index, stage in festival.stages { stage.allows(result.plan.cuts[index]) }
+  claim if result.plan.can_meet_limits { result.remaining.ledger.excesses().size == 0 }
+
   (layout, soundscape) =
     parallel.both_complete(() => Layout(festival.buildings), () => Soundscape(festival))
   plan = propose(festival, layout, soundscape)
 
   // What remains is measured afresh, so a fault in the planner can't hide an excess.
   (predicted, remaining) = excess.find(festival, layout, soundscape, plan.cuts)
-  Outcome { predicted, plan, remaining }
+  outcome = Outcome { predicted, plan, remaining }
+  if falls_short(outcome) { panic("the planner met every limit, so no excess remains") }
+  outcome
+}
+
+// This would mean that the screen had dropped a building that matters.
+fn falls_short(outcome: Outcome) -> Bool {
+  outcome.plan.can_meet_limits and not outcome.remaining.ledger.is_empty()
 }
 
 // The other cores make the next pieces while one is being written.

@@ -137,6 +137,17 @@ test "a reader that goes away is reported" with scenarios {
   })
 }
 
+test "a plan that falls short of a limit that could be met is noticed" {
+  minimum: Level = each(0, 125)
+  shortfall = each(0, 1)
+  festival = samples.around_home([samples.stage(samples.east(1000.0), 130, minimum)], 55)
+  var outcome = assess(festival)
+  outcome.plan.cuts[0] -= shortfall
+  (layout, soundscape) = (Layout(festival.buildings), Soundscape(festival))
+  outcome.remaining = excess.find(festival, layout, soundscape, outcome.plan.cuts).1
+  expect falls_short(outcome) == (minimum == 0 and shortfall == 1)
+}
+
 // The stuck stage is moved until it leaves the faint one less room than the planner's rounding.
 test "a limit that can be met by only the last few bits is met" {
   faint_level: Level = each(25, 45, 5)
