@@ -189,6 +189,10 @@ test "the report is the reference's, for a town" (seed: u32, size: u8) {
   expect_reference_report(samples.random_town(seed, 12, size))
 }
 
+test "the report is the reference's, at the extremes" (seed: u32, size: u8) {
+  expect_reference_report(samples.random_extreme(seed, 8, size))
+}
+
 test "the report is the reference's, when everything ties" (seed: u32) {
   expect_reference_report(samples.random_grid(seed, 40))
 }

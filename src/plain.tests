@@ -1,7 +1,7 @@
 // The plain calculation that the tests compare with. It's written from README.md, in decibels and
 // angles, and shares no code with the program.
 import ./festival { Cut, Festival, Level, Position, Speaker, Stage }
-import ./hours { Hours }
+import ./hours { Hours, Minute }
 
 pub fn number(level: Level) -> F64 { F64(level.units) / 100.0 }
 
@@ -39,4 +39,16 @@ pub fn level(festival: Festival, cuts: [Cut], place: Position, minute: Int) -> F
 pub fn is_during(minute: Int, hours: Hours) -> Bool {
   end = if hours.to > hours.from { hours.to } else { hours.to + 1440 }
   hours.from <= minute < end or hours.from <= minute + 1440 < end
+}
+
+// Midnight, and every minute at which a speaker or a limit starts or stops.
+pub fn changes(festival: Festival) -> List<Minute> {
+  playing = festival.stages.flat_map(stage => stage.speakers.map(speaker => speaker.hours))
+  var minutes: List<Minute> = [0]
+  for hours in playing + festival.limits.map(limit => limit.hours) {
+    minutes.push_unique(hours.from)
+    minutes.push_unique(hours.to % 1440)
+  }
+
+  minutes
 }

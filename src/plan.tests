@@ -66,7 +66,7 @@ fn limit_at(festival: Festival, building: Building, minute: Minute) -> F64 {
 fn worst_excess(festival: Festival, cuts: [Cut]) -> F64 {
   var worst = -F64.infinity()
   for building in samples.buildings_of(festival) {
-    for minute in samples.changes {
+    for minute in plain.changes(festival) {
       level = plain.level(festival, cuts, building.position, minute)
       worst = max(worst, level - limit_at(festival, building, minute))
     }
@@ -98,7 +98,7 @@ fn expect_good_plan(festival: Festival) -> Bool {
   if least_excess <= 0.0 { expect worst_excess(festival, cuts) < error }
 
   for building in samples.buildings_of(festival) {
-    for minute in samples.changes {
+    for minute in plain.changes(festival) {
       quietest = plain.level(festival, deepest, building.position, minute)
       target = max(limit_at(festival, building, minute), quietest + 0.1)
       expect plain.level(festival, cuts, building.position, minute) < target + error
@@ -123,6 +123,10 @@ fn expect_good_plan(festival: Festival) -> Bool {
 
 test "a plan meets what can be met, and cuts no stage for nothing" (seed: u32) {
   _ = expect_good_plan(samples.random_festival(seed))
+}
+
+test "a plan is as good at the extremes" (seed: u32) {
+  _ = expect_good_plan(samples.random_extreme(seed, 4, 6))
 }
 
 test "the random festivals include plenty that can meet their limits, and plenty that can't" {
@@ -151,6 +155,10 @@ fn expect_screen_loses_nothing(festival: Festival, seed: u32) {
 
 test "a round picks what it would from all the buildings, whatever the cuts" (seed: u32) {
   expect_screen_loses_nothing(samples.random_town(seed, 16, 400), seed)
+}
+
+test "a round picks what it would from all the buildings, at the extremes" (seed: u32) {
+  expect_screen_loses_nothing(samples.random_extreme(seed, 16, 300), seed)
 }
 
 test "a building may be blamed on a stage that's too faint to be heard in the screen" {

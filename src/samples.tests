@@ -152,6 +152,71 @@ pub fn random_grid(seed: Int, building_count: Size) -> Festival {
   Festival { stages, buildings: packed(buildings), limits: [limit, limit] }
 }
 
+// Anything that the files allow, favouring the extremes: levels from 0 to 194 dB, places from a
+// centimetre to a continent apart, anywhere on the map, and hours that start on any minute.
+pub fn random_extreme(seed: Int, stage_count: Size, building_count: Size) -> Festival {
+  var rng = random.new(seed)
+  middle = Position {
+    east: 9e6 * (2.0 * rng.float() - 1.0),
+    north: pick(edit rng, [0.0, 9e6, -9e6]),
+  }
+
+  spots = List.filled_by(rng.between(1, 5), _ => scatter_widely(edit rng, middle))
+  is_curable = rng.chance(0.5)
+
+  stages = List.filled_by(stage_count, index => {
+    spot = pick(edit rng, spots)
+    speakers = List.filled_by(pick(edit rng, [1, 1, 2, 6]), _ => Speaker {
+      position: scatter_widely(edit rng, spot),
+      direction: if rng.chance(0.8) { 360.0 * rng.float() } else { none },
+      level: extreme_level(edit rng),
+      hours: stepped_hours(edit rng, 1),
+    })
+
+    Stage {
+      name: "stage {index}",
+      minimum: if is_curable { 0 } else { extreme_level(edit rng) },
+      speakers,
+    }
+  })
+
+  // Each street is compact, or the screen's bounds would be too loose to drop anything.
+  var street = middle, reach = 0.0
+  buildings = List.filled_by(building_count, index => {
+    if index % 40 == 0 {
+      (street, reach) =
+        (scatter_widely(edit rng, pick(edit rng, spots)), F64(10).pow(5.0 * rng.float() - 2.0))
+    }
+
+    kind = if rng.chance(0.8) { Kind.home } else { Kind.all[rng.below(3)] }
+    Building { name: "building {index}", kind, position: scatter(edit rng, street, reach) }
+  })
+
+  limits = List.filled_by(rng.between(3, 6), index => Limit {
+    kind: Kind.all[index % 3],
+    hours: if rng.chance(0.3) { all_day } else { stepped_hours(edit rng, 1) },
+    level: if rng.chance(0.5) { random_level(edit rng, 0, 60) } else { extreme_level(edit rng) },
+  })
+
+  Festival { stages, buildings: packed(buildings), limits }
+}
+
+fn extreme_level(edit rng: Rng) -> Level {
+  if rng.chance(0.3) {
+    pick<Level>(edit rng, [0, 194, 194])
+  } else {
+    random_level(edit rng, 0, 194)
+  }
+}
+
+fn scatter_widely(edit rng: Rng, middle: Position) -> Position {
+  if rng.chance(0.1) {
+    middle
+  } else {
+    scatter(edit rng, middle, F64(10).pow(7.6 * rng.float() - 2.0))
+  }
+}
+
 fn pick<T: Copy>(edit rng: Rng, choices: [T]) -> T { choices[rng.below(choices.size)] }
 
 fn scatter(edit rng: Rng, middle: Position, reach: F64) -> Position {

@@ -27,6 +27,11 @@ test "every building's level matches the plain calculation" (seed: u32, cuts: [C
   expect_plain_levels(samples.random_festival(seed), cuts, samples.changes + [359, 1319, 1438])
 }
 
+test "levels match the plain calculation at the extremes" (seed: u32, cuts: [Cut; 6]) {
+  festival = samples.random_extreme(seed, 6, 20)
+  expect_plain_levels(festival, cuts, plain.changes(festival))
+}
+
 test "each stage's part matches the plain calculation" (seed: u32) {
   festival = samples.random_festival(seed)
   (soundscape, place) = (Soundscape(festival), festival.buildings.positions[0])
