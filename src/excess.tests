@@ -52,6 +52,11 @@ test "at most three stages are named, and a small one only if it's the loudest" 
   expect shares(as_planned(around_home([loud; 50], 55))[0]) == "0:0.02"
 }
 
+test "a stage is named for all of its groups, though each brings too little by itself" {
+  stages = [stage(east(1000.0), 120, 0), samples.stage_in_parts(east(1000.0), 103, 0, 10)]
+  expect shares(as_planned(around_home(stages, 55))[0]) == "0:0.83 1:0.17"
+}
+
 test "the list agrees with the plain calculation" (seed: u32, small_cuts: [u8; 6]) {
   festival = samples.random_festival(seed)
   cuts = small_cuts.map(cut => Cut(cut % 20))

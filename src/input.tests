@@ -203,3 +203,16 @@ test "both readers find the same first mistake, or the same buildings" (seed: u3
     expect_readers_agree(random_buildings_file(40 * Int(seed) + number), size)
   }
 }
+
+test "a mistake at the end of a city's file is refused with its line" {
+  set_time_limit(120s)
+  (row, message) = each(
+    ("Building 7,home,0,0", `"Building 7" is listed twice`),
+    ("Last,school,0,0", "limits.csv has no limit for a school"),
+    ("Last,home,0", "a row has a different number of cells than the header"),
+  )
+
+  rows = List.filled_by(9000, index => "Building {index},home,{index},0\n").join("")
+  sheets = Sheets { ..valid(), buildings: "building,kind,east,north\n{rows}{row}" }
+  expect mistake_in(sheets, 64 * 1024) == "buildings.csv, line 9002: {message}"
+}

@@ -168,6 +168,13 @@ test "a building may be blamed on a stage that's too faint to be heard in the sc
   expect_screen_loses_nothing(festival, 0)
 }
 
+test "a building may be blamed on a stage of many groups that are each too faint for the screen" {
+  (stuck, many) = (stage(east(1000.0), 120, 120), samples.stage_in_parts(east(-1000.0), 93, 0, 30))
+  var festival = around_home([stuck, many, stage(Position { east: 0.0, north: 4.0 }, 60, 0)], 55.01)
+  festival.buildings.push("next door", :home, Position { east: 0.0, north: -6.0 })
+  expect_screen_loses_nothing(festival, 0)
+}
+
 test "a building may be blamed on a quieter stage, whose hours are only just the worst" {
   (morning, evening) = (Hours { from: 600, to: 720 }, Hours { from: 1080, to: 1200 })
   (quieter, louder) = (stage(east(100.0), 125, 105, morning), stage(east(100.0), 130, 110, evening))

@@ -35,6 +35,15 @@ pub fn stage(position: Position, level: Level, minimum: Level, hours: Hours = al
   Stage { name: "stage", minimum, speakers: [Speaker { position, direction: none, level, hours }] }
 }
 
+// A stage whose speakers all play at noon, but each for its own hours, so each is a group.
+pub fn stage_in_parts(position: Position, level: Level, minimum: Level, count: Size) -> Stage {
+  speakers = List.filled_by(count, at => {
+    Speaker { position, direction: none, level, hours: Hours { from: 600 + at, to: 1320 } }
+  })
+
+  Stage { name: "stage", minimum, speakers }
+}
+
 // A festival with one home, at the origin, and one limit for the whole day.
 pub fn around_home(stages: [Stage], limit: Level) -> Festival {
   Festival {
