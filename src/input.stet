@@ -63,6 +63,13 @@ type PendingStage { line: Int, minimum: Level, speakers: List<Speaker> = [] }
 
 // buildings.csv is read on all cores, in pieces of about `piece_bytes`.
 pub fn parse(sheets: Sheets, piece_bytes: Size = 64 * 1024) -> Festival {
+  // Whichever reader is used, no building is let in with nothing to compare it with.
+  claim if succeeds {
+    every kind in result.buildings.kinds {
+      any limit in result.limits { limit.kind == kind }
+    }
+  }
+
   quickly_read = parse_pieces(sheets.buildings, piece_bytes)
   (stages, are_distinct) = parallel.both_complete(
     () => parse_stages(sheets.stages, sheets.speakers),
@@ -119,6 +126,10 @@ fn parse_limits(text: Str) -> List<Limit> {
 
 // `limited` has the kinds that have a limit.
 fn parse_buildings(text: Str, limited: [Kind]) -> Buildings {
+  claim if succeeds {
+    every kind in result.kinds { limited.has(kind) }
+  }
+
   var buildings = Buildings(), names = Set<Text>()
   each_row<BuildingRow>(:buildings, text, (_, row) => {
     if names.has(row.building) {
