@@ -152,6 +152,7 @@ inline fn Watch.spells(self, totals: [[Totals; 2]], set: Setting) -> Spells {
 
   var spells = Spells { first: [-1; width], from: [-1; width], to: [-1; width] }
   for turn in @first_slot..@first_slot + totals.size {
+    // The spells describe all the turns so far.
     invariant every lane in 0..width { spells.is_right(self, totals, set, lane, turn) }
 
     slot = slot_at(turn, totals.size)

@@ -163,7 +163,6 @@ fn Inspector.compare(self, strip: Strip, set: Setting, edit notes: Notes) {
 
   var lanes_over: u16 = 0
   for index, limit in @festival.limits {
-    invariant (old notes.draft.excesses).is_prefix_of(notes.draft.excesses)
     invariant every done in 0..index {
       if @festival.limits[done].kind == strip.kind {
         @hides_nothing(strip, set, done, notes.draft.excesses)
@@ -196,7 +195,6 @@ fn Inspector.record(self, strip: Strip, set: Setting, limit: Size, edit draft: D
   podium = Podium(@soundscape, strip.heard, @cuts[set], scan.peaks)
   var excess = Excess { limit }
   for lane, building in strip.buildings {
-    invariant excess.limit == limit and (old draft.excesses).is_prefix_of(draft.excesses)
     invariant every done in 0..lane {
       (scan.lanes_over >> done) & 1 == 0 or any added in draft.excesses {
         added.building == strip.buildings[done]

@@ -54,15 +54,7 @@ pub fn Faders.add_budgets(edit self, budgets: [Budget]) {
   claim terminates
 
   // Each core takes a few stages, whose energies are side by side in every budget.
-  spec count = @used.size
-  @loads.parallel_chunks(16, (first, edit part) => {
-    invariant @loads.size == @cuts.size
-    invariant every stage, loads in @loads {
-      are_loads(loads, if stage < first { count + budgets.size } else { count })
-    }
-
-    add_loads(edit part, first, budgets)
-  })
+  @loads.parallel_chunks(16, (first, edit part) => { add_loads(edit part, first, budgets) })
 
   @used.grow_by(budgets.size, 0.0)
 
@@ -152,10 +144,10 @@ fn Faders.give_back(edit self) {
   claim @is_within_budgets() and @has_no_needless_cut()
 
   var waiting = List.filled_by(@cuts.size, stage => Size(stage))
-  prove every stage in 0..@cuts.size { waiting[stage] == stage }
   while not waiting.is_empty() {
     decreases @cuts.sum() + waiting.size
-    invariant @is_within_budgets()
+
+    // A stage only stops waiting when it has nothing to get back, or some budget needs its cut.
     invariant every stage in 0..@cuts.size { waiting.has(stage) or @is_settled(stage) }
 
     waiting = @take_turns(waiting)
@@ -172,7 +164,6 @@ fn Faders.take_turns(edit self, stages: [Size]) -> List<Size> {
 
   var raised = List<Size>()
   for at, stage in stages {
-    invariant @is_within_budgets() and @cuts.sum() + raised.size == old @cuts.sum()
     invariant every each in 0..@cuts.size {
       raised.has(each) or stages[at..].has(each) or @is_settled(each)
     }

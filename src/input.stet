@@ -194,7 +194,6 @@ fn parse_ordinary_rows(rows: [u8], columns: [Column]) -> Buildings? {
 
     var name = rows[..0], kind = Kind.home, position = Position { east: 0.0, north: 0.0 }
     for at, column in columns {
-      invariant cursor.bytes == rows
       invariant if at < columns.size {
         cursor.is_in_line(buildings.count())
       } else {

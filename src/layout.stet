@@ -77,12 +77,6 @@ proof fn sorting_keeps_keys(unsorted: [u64], keys: [u64], kinds: [Kind]) {
   require unsorted.size == kinds.size, is_permutation(keys, unsorted)
   require every building, key in unsorted { is_key(key, kinds, building) }
   claim are_keys(keys, kinds)
-
-  permutation_distinct(keys, unsorted, key => building_in(key))
-  permutation_has_same_items(keys, unsorted)
-  prove every building in 0..kinds.size {
-    building_in(unsorted[building]) == building and any key in keys { key == unsorted[building] }
-  }
 }
 
 fn buildings_of_kind(keys: [u64], kind: Kind) -> List<u32> {
@@ -97,10 +91,7 @@ fn buildings_of_kind(keys: [u64], kind: Kind) -> List<u32> {
     every earlier in 0..later { keys[earlier] <= keys[later] }
   }
 
-  prove every at, key in keys { (start <= at < end) == (kind_in(key) == Int(kind)) }
-  found = keys[start..end].map(key => building_in(key))
-  prove every at in start..end { found[at - start] == building_in(keys[at]) }
-  found
+  keys[start..end].map(key => building_in(key))
 }
 
 // Some buildings of one kind that are close together.
@@ -126,17 +117,14 @@ pub fn Layout.runs(self, size: Size) -> List<Run> {
 
   var runs = List<Run>()
   kinds = Kind.all.sorted_by(each => @by_kind[Int(each)].size)
-  prove every kind: Kind { kinds.count_of(kind) == 1 }
   for at, kind in kinds {
     invariant every each: Kind {
       members(runs, each) == if kinds[..at].has(each) { @by_kind[Int(each)] } else { [] }
     }
 
-    prove not kinds[..at].has(kind)
     all = @by_kind[Int(kind)]
     var done: Size = 0
     while done < all.size {
-      invariant done <= all.size
       invariant every each: Kind {
         members(runs, each)
           == if each == kind {

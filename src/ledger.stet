@@ -69,14 +69,7 @@ fn samples_of(batches: [Batch]) -> List<F64> {
   claim result.size == 0 or any batch in batches { batch.marks.size > 0 }
 
   var samples = List<F64>()
-  for at, batch in batches {
-    invariant every sample in samples { sample > 0.0 }
-    invariant every done in batches[..at] {
-      done.marks.size == 0 or any sample in samples { sample >= done.marks[0].over }
-    }
-
-    invariant samples.size == 0 or any each in batches { each.marks.size > 0 }
-
+  for batch in batches {
     spec start = samples.size
     samples.append(batch.marks.map(mark => mark.over))
     prove batch.marks.size == 0 or samples[start] >= batch.marks[0].over
@@ -94,9 +87,6 @@ fn tops_from(take samples: List<F64>, step: Size) -> List<F64> {
 
   numbers.sort_floats(edit samples)
   prove is_permutation(samples, old samples)
-  proof permutation_size(samples, old samples)
-  proof permutation_has_same_items(samples, old samples)
-  prove every sample in samples { sample > 0.0 }
   prove every later in 0..samples.size {
     every earlier in 0..=later { samples[earlier] <= samples[later] }
   }
@@ -105,7 +95,6 @@ fn tops_from(take samples: List<F64>, step: Size) -> List<F64> {
   while at >= 0 {
     invariant at < samples.size
       and every top in tops { top > 0.0 and (at < 0 or top >= samples[at]) }
-    invariant every later in 1..tops.size { tops[later - 1] >= tops[later] }
     invariant if tops.size == 0 {
       at == samples.size - 1
     } else {
@@ -125,7 +114,6 @@ pub fn Ledger.page_count(self) -> Size { @tops.size - 1 }
 pub fn Ledger.is_empty(self) -> Bool {
   claim result == (@excesses().size == 0)
 
-  proof pages_hold_each_excess_once(self)
   @page_count() == 0
 }
 
@@ -148,9 +136,7 @@ pub fn Ledger.page(self, page: Size) -> List<Entry> {
     batch.add_between(top, bottom, edit entries)
   }
 
-  sorted = largest_first(entries)
-  proof permutation_map(sorted, entries, entry => entry.excess)
-  sorted
+  largest_first(entries)
 }
 
 pub spec fn Ledger.on_pages(self, count: Int) -> List<Excess> {

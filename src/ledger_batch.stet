@@ -86,12 +86,6 @@ pub fn Draft.finish(self) -> Batch {
   entries = List.filled_by(@ends.size - 1, at => @entry(at))
   sorted = largest_first(entries)
   prove identical(excesses_of(entries), @excesses)
-  proof permutation_map(sorted, entries, entry => entry.excess)
-  proof permutation_all(
-    sorted,
-    entries,
-    entry => identical(entry.over, entry.excess.over(@limit_levels)),
-  )
   Batch(sorted, @limit_levels, @extent, @bytes.size + entries.size)
 }
 
@@ -105,14 +99,11 @@ fn Batch.new(entries: [Entry], limit_levels: [F64], extent: Extent, byte_count: 
   bytes.reserve_exact(byte_count)
   marks.reserve_exact(entries.size.ceil_div(records_per_mark))
   for rank, entry in entries {
+    // The records so far are written, and are in order.
     invariant bytes == framed(excesses[..rank])
     invariant are_largest_first(excesses[..rank], limit_levels)
     invariant every earlier in 0..rank { excesses[earlier].over(limit_levels) >= least }
     invariant marks.size == rank.ceil_div(records_per_mark)
-    invariant every number, mark in marks {
-      mark.at == framed(excesses[..number * records_per_mark]).size
-        and identical(mark.over, excesses[number * records_per_mark].over(limit_levels))
-    }
 
     if not (least >= entry.over > 0.0) { panic("the entries are largest first") }
     least = entry.over

@@ -46,9 +46,7 @@ inline fn put_time(edit out: List<u8>, time: ClockTime) {
 inline fn pack_spans(spans: [Hours], edit out: List<u8>) {
   claim out == old out + packed_spans(spans)
 
-  for at, span in spans {
-    invariant out == old out + packed_spans(spans[..at])
-
+  for span in spans {
     put_time(edit out, span.from)
     put_time(edit out, span.to)
   }
@@ -57,9 +55,7 @@ inline fn pack_spans(spans: [Hours], edit out: List<u8>) {
 inline fn pack_contributors(contributors: [Contributor], edit out: List<u8>) {
   claim out == old out + packed_contributors(contributors)
 
-  for at, contributor in contributors {
-    invariant out == old out + packed_contributors(contributors[..at])
-
+  for contributor in contributors {
     leb128.put(edit out, u64(contributor.stage))
     out.push(u8(contributor.percent))
   }
@@ -75,7 +71,6 @@ inline fn read_size(
   proved require at <= bytes.size and bytes[at..] == leb128.encoding(expected) + rest
   claim result == expected and at <= bytes.size and bytes[at..] == rest
 
-  proof leb128.reads_back(bytes[at..], u64(expected))
   var next: Int = at
   size = leb128.read(bytes, edit next) else panic("a record holds what was packed")
   at = next
@@ -136,7 +131,6 @@ inline fn Entry.new(record: [u8], limit_levels: [F64], excess: ProofOnly<Excess>
   proved require record == packed(excess)
   claim identical(result.excess, excess) and identical(result.over, excess.over(limit_levels))
 
-  proof record_starts(record, excess)
   var at: Size = limit_offset
   limit = read_size(record, edit at, proof_only(excess.limit), proof_only(after_limit(excess)))
   over = F64.from_bits(record.load_le64(0)) - limit_levels[limit]
@@ -188,7 +182,6 @@ inline fn unpack_spans(
     invariant at <= bytes.size and bytes[at..] == packed_spans(expected[done..]) + rest
 
     spec later = packed_spans(expected[done + 1..]) + rest
-    prove expected[done..] == [expected[done]] + expected[done + 1..]
     from = read_time(
       bytes,
       edit at,
@@ -215,7 +208,6 @@ inline fn unpack_contributors(
     invariant at <= bytes.size and bytes[at..] == packed_contributors(expected[contributors.size..])
 
     spec done = contributors.size
-    prove expected[done..] == [expected[done]] + expected[done + 1..]
     spec later = packed_contributors(expected[done + 1..])
     stage = read_size(
       bytes,
@@ -276,9 +268,7 @@ proof fn positions_permute(
 
   claim is_permutation(sorted, entries)
 
-  permutation_size(keys, unsorted)
   if entries.size > 0 {
-    permutation_map(keys, unsorted, key => entries[min(Int(key & low_bits), entries.size - 1)])
     prove identical(
       unsorted.map(key => entries[min(Int(key & low_bits), entries.size - 1)]),
       entries,

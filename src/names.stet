@@ -53,7 +53,6 @@ pub fn Names.are_surely_distinct(self) -> Bool {
   }
 
   proof permutation_distinct(hashes, unsorted, each => each)
-  prove unsorted.all_distinct(each => each)
   true
 }
 

@@ -90,7 +90,6 @@ pub fn Soundscape.new(festival: Festival) -> Soundscape {
   slots = Slots(by_hours.keys() + festival.limits.map(limit => limit.hours))
   var groups = List<Group>(), shifts = List<Shift>()
   for hours, by_stage in by_hours {
-    invariant are_in_shifts(groups, shifts)
     invariant every shift in shifts {
       slots.fit(shift.hours) and covers_once(shift.nodes, shift.hours, slots.starts)
     }

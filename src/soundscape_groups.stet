@@ -96,7 +96,6 @@ fn groups_of(shift: Size, hours: Hours, by_stage: ByStage) -> List<Group> {
 
   var groups = List<Group>()
   for stage, speakers in by_stage {
-    invariant every group in groups { group.shift == shift and group.hours == hours }
     invariant every other: Size {
       every each: Hours {
         identical(
@@ -126,16 +125,6 @@ fn divide(stage: Size, shift: Size, hours: Hours, speakers: [Speaker]) -> List<G
 
   var groups = List<Group>(), done: Size = 0
   while done < speakers.size {
-    invariant done <= speakers.size
-    invariant every other: Size {
-      every each: Hours {
-        identical(
-          grouped(groups, other, each),
-          if other == stage and each == hours { speakers[..done] } else { [] },
-        )
-      }
-    }
-
     part = speakers[done..].first_items(max_group_size)
     emitters = part.map(speaker => Emitter(speaker))
     disc = Disc.around(part.map(speaker => speaker.position))

@@ -11,9 +11,6 @@ fn covering_nodes(hours: Hours, starts: [Minute]) -> List<Size> {
   for node in reverse 1..starts.size {
     invariant is_covered.size == 2 * starts.size and (starts.size == 0 or not is_covered[0])
     invariant every slot, start in starts { is_covered[starts.size + slot] == hours.covers(start) }
-    invariant every done in node..starts.size {
-      is_covered[done] == (is_covered[2 * done] and is_covered[2 * done + 1])
-    }
 
     is_covered[node] = is_covered[2 * node] and is_covered[2 * node + 1]
   }
@@ -135,7 +132,6 @@ pub simd fn Soundscape.mix(self, heard: Heard, settings: Settings) -> Mix {
 
   var tree = List.filled(2 * @slots.starts.size, [[0.0; width]; 2])
   for count, shift in @shifts {
-    invariant tree.size == 2 * @slots.starts.size
     invariant every node, totals in tree {
       every set in 0..2 {
         every lane in 0..width {
@@ -149,7 +145,6 @@ pub simd fn Soundscape.mix(self, heard: Heard, settings: Settings) -> Mix {
   }
 
   for node in 2..tree.size {
-    invariant tree.size == 2 * @slots.starts.size
     invariant every each, totals in tree {
       every set in 0..2 {
         every lane in 0..width {
@@ -183,16 +178,7 @@ inline fn Shift.sum(self, heard: [Row], gains: [[F64; 2]]) -> [Totals; 2] {
   }
 
   var sums = [[0.0; width]; 2]
-  for group in @first_group..@end_group {
-    invariant group == @first_group or group <= min(heard.size, gains.size)
-    invariant every set in 0..2 {
-      every lane in 0..width {
-        identical(sums[set][lane], Terms { heard, gains, set, lane }.of_groups(@first_group, group))
-      }
-    }
-
-    add_both(edit sums, weighed(heard[group], gains[group]))
-  }
+  for group in @first_group..@end_group { add_both(edit sums, weighed(heard[group], gains[group])) }
 
   sums
 }
@@ -213,17 +199,7 @@ inline fn add_at(edit tree: [[Totals; 2]], nodes: [Size], sums: [Totals; 2]) {
     }
   }
 
-  for at, node in nodes {
-    invariant every each, totals in tree {
-      if nodes[..at].has(each) {
-        is_sum(totals, (old tree)[each], sums)
-      } else {
-        identical(totals, (old tree)[each])
-      }
-    }
-
-    add_both(edit tree[node], sums)
-  }
+  for node in nodes { add_both(edit tree[node], sums) }
 }
 
 inline fn weighed(energies: Row, gains: [F64; 2]) -> [Totals; 2] {

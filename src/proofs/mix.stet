@@ -21,7 +21,6 @@ pub proof fn no_group_is_lost(
 
   number = soundscape.groups[group].shift
   shift = soundscape.shifts[number]
-  prove shift.hours.covers(soundscape.slots.starts[slot])
   groups_hold_each(terms, soundscape.groups.size, shift.first_group, shift.end_group, group)
   path_holds_shift(
     terms,

@@ -1,15 +1,6 @@
 // Why a ledger's pages meet, with no gap and no overlap.
 part of ledger
 
-proof fn batch_count(batch: Batch, top: F64, bottom: F64, excess: Excess) {
-  claim batch.between(top, bottom).count_of(excess)
-    == if top >= excess.over(batch.limit_levels) > bottom {
-      batch.excesses.count_of(excess)
-    } else {
-      0
-    }
-}
-
 proof fn ranges_join(batches: [Batch], top: F64, middle: F64, bottom: F64, excess: Excess) {
   require top >= middle >= bottom
   claim between(batches, top, bottom).count_of(excess)
@@ -18,9 +9,6 @@ proof fn ranges_join(batches: [Batch], top: F64, middle: F64, bottom: F64, exces
 
   if batches.last() is some(last) {
     ranges_join(batches[..batches.size - 1], top, middle, bottom, excess)
-    batch_count(last, top, bottom, excess)
-    batch_count(last, top, middle, excess)
-    batch_count(last, middle, bottom, excess)
   }
 }
 
@@ -43,7 +31,5 @@ proof fn all_are_between(batches: [Batch], top: F64, bottom: F64) {
     every batch in batches { batch.marks.size == 0 or batch.marks[0].over <= top }
   claim identical(between(batches, top, bottom), excesses_in(batches))
 
-  prove every batch in batches { identical(batch.between(top, bottom), batch.excesses) } by {
-    prove every excess in batch.excesses { top >= excess.over(batch.limit_levels) > bottom }
-  }
+  prove every batch in batches { identical(batch.between(top, bottom), batch.excesses) }
 }
