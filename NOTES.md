@@ -28,7 +28,8 @@
   twice is refused, since the report couldn't tell the two apart.
 - A stage with no speakers is refused, and so is a building whose kind has no limit at all. Either
   is more likely a lost row than a choice.
-- Hours that start and end at the same time are refused. All day is 00:00 to 24:00.
+- Hours that start and end at the same time are refused, and so are 24:00 to 00:00 and 24:00 to
+  24:00. All day is 00:00 to 24:00.
 - A stage that's planned at or below its minimum is left alone.
 - Columns may come in any order and any case. Other columns and blank rows are ignored.
 - A level that equals its limit meets it. To allow for rounding, so does one up to 0.001 dB above.

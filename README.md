@@ -35,7 +35,8 @@ That prints:
 be too loud if the stage came down one decibel less.
 
 It exits with 0 if the proposed plan meets every limit, 1 if an excess remains, 2 if the input
-can't be used, and 3 if the report couldn't be written.
+can't be used, and 3 if the report couldn't be written. If one of its own checks fails, which is a
+bug, it stops with 101.
 
 ## The input
 A folder holds four CSV files in UTF-8, for one day. Copy example/ to start.
@@ -86,25 +87,59 @@ slow/festival_day.py writes that day. slow/compare.py times two builds on it and
 inputs, and checks that they print the same.
 
 ## What's proved, and what's tested
-Proved, for every input:
-- Each proposed reduction is whole decibels, and a stage that's turned down still has a speaker at
-  or above its agreed minimum.
-- The day is split wherever any of the hours that it's given start or stop, even for one minute.
-- Given a building's sound and a limit for each of those parts of the day, the plain comparison
-  lists exactly the hours in which the sound is above the limit. The report uses it only for an
-  excess whose hours have a gap. Finding the excesses, and the hours of the rest, is only tested.
+The rules are those in NOTES.md. A proof covers every input, but says nothing about a run that stops
+at one of the program's own checks.
 
-Only tested:
-- Levels match a plain calculation to 0.002 dB, before they're rounded to a tenth for printing.
-- The faster comparison, of 16 buildings at a time, finds the excesses and the hours that the plain
-  one does.
-- Every speaker's and limit's hours are used, and every building is compared with its own limits.
-- All that "The reductions" says, and the choice of main contributors.
-- The bounds leave out no building that would change the reductions.
-- Reading the files, and printing the report.
+**No stage goes below its minimum (rule 1).** It's proved that each proposed reduction is whole
+decibels, and that a stage that's turned down still has a speaker at or above its agreed minimum.
 
-The tests compare with a plain calculation on random festivals, and test/city.py checks the printed
-report for a whole city against another. They also compare whole reports, byte for byte, with those
-of a slow version in src/reference.tests, which takes one building at a time. On every run, the
-remaining excesses are measured afresh from the final reductions, and not taken from the search for
-them.
+**No excess is hidden (rule 2).** Each of these steps is proved:
+- Every speaker is in exactly one group, with its own stage and hours. The day is split into slots
+  wherever a speaker or a limit starts or stops, even for one minute.
+- Given what each group brings to a place, a slot's total has each group that plays then, once, at
+  its stage's reduction, and no other group.
+- The buildings are divided into runs, and each is in exactly one, of its own kind.
+- Each building of a run is compared with every limit for its kind, both as planned and as reduced.
+  If its total is above a limit at any minute of that limit's hours, an excess is recorded, with
+  exactly those minutes.
+- Each recorded excess comes back unchanged on exactly one page, and a table has each page once.
+  That needs each core's excesses to be in order, which is checked on every run.
+
+No one proof joins those steps. Handing each one's results to the next is only tested, and so are
+turning a limit's decibels into energy, and writing a page's rows as text.
+
+**Levels are within a tenth of a decibel (rule 3).** This is only tested. They match a plain
+calculation to 0.002 dB, before they're rounded to a tenth for printing.
+
+**If some plan meets every limit, this one does (rule 4).** This is checked on every run. Unless the
+planner has found a building that's over a limit with every stage at its minimum, the final sum has
+to leave no excess, or the program stops. That sum doesn't use the quick bounds. It's only tested
+that the check passes, and that such a building really is over. When not every limit can be met,
+coming within 0.1 dB of the quietest is only tested, and does rest on the bounds.
+
+**No stage turns down for nothing (rule 5).** The planner keeps a running total for each place and
+time that it watches. It's proved that by those totals, none is over its target, and giving any
+stage a decibel back would put one over. That doesn't depend on which buildings the bounds pick.
+It's only tested that the totals and targets are the model's, and that "Needed for" names that
+place. Rounding can put them out by a few parts in a billion.
+
+The planner's rounds, and its steps of a decibel, are proved to end. The code that sums the sound
+within a round isn't covered by that. Nor is it proved that a place that's over always has a stage
+left to turn down, which is checked on every run. If rounding made two rounds in a row find only
+places that were already watched, the search would stop there. No test reaches that case.
+
+**A mistake is refused with its file and line (rule 6).** It's proved that a file is refused if it
+isn't UTF-8, and that every building that's accepted has a limit for its kind. Of the quick reader
+for buildings.csv, it's proved that its pieces are whole lines that make up the file, that it takes
+one building from each line of a piece or else gives up, and that its test for repeated names
+misses none. The other mistakes, the line numbers, and reading the cells are only tested. That
+includes comparing the quick reader with the general one, on random files and on two small ones
+with a character added, changed or removed at each position.
+
+Also only tested: the rest of what "The reductions" says, the loudest time and the main
+contributors, the order of the rows, and the counts in the summary.
+
+The tests compare with a plain calculation on random festivals, including ones at the extremes of
+level and distance, and test/city.py checks the printed report for a whole city against another.
+They also compare whole reports, byte for byte, with those of a slow version in
+src/reference.tests, which takes one building at a time.
