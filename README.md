@@ -106,7 +106,7 @@ decibels, and that a stage that's turned down still has a speaker at or above it
   That needs each core's excesses to be in order, which is checked on every run.
 
 No one proof joins those steps. Handing each one's results to the next is only tested, and so are
-turning a limit's decibels into energy, and writing a page's rows as text.
+turning limits and reductions into energies, and writing a page's rows as text.
 
 **Levels are within a tenth of a decibel (rule 3).** This is only tested. They match a plain
 calculation to 0.002 dB, before they're rounded to a tenth for printing.
