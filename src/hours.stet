@@ -72,10 +72,19 @@ pub fn Slots.new(all: [Hours]) -> Slots {
 
   var starts: List<Minute> = [0]
   for minute in 1..minutes_per_day {
+    // Every edge so far starts a slot.
+    invariant every earlier in 0..minute { not is_edge[earlier] or starts.has(earlier) }
+
     if is_edge[minute] { starts.push(minute) }
   }
 
   slots = Slots { starts }
+
+  // So all of the hours start and stop where slots do.
+  prove every hours in all {
+    slots.starts.has(hours.from) and (hours.to == minutes_per_day or slots.starts.has(hours.to))
+  }
+
   prove every hours in all { slots.fit(hours) } by { fit_between_edges(slots, hours) }
   slots
 }
