@@ -93,6 +93,11 @@ test "a file without its header is refused" {
     == `buildings.csv, line 1: no column is named "building"`
 }
 
+test "a missing column is refused at the header, which may be below some empty lines" {
+  expect mistake_in(Sheets { ..valid(), buildings: "\n\nbuilding,kind,east\nB,home,10\n" })
+    == `buildings.csv, line 3: no column is named "north"`
+}
+
 test "a file in UTF-16 is refused at its first line" {
   expect Sheet.stages.decode([0xff, 0xfe, 's', 0, '\n', 0]) fails Mistake { line: 1, .. }
 }
