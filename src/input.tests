@@ -15,17 +15,26 @@ fn mistake_in(sheets: Sheets, piece_bytes: Size = 999) -> Text {
   "no mistake"
 }
 
+fn Sheets.text_of(self, sheet: Sheet) -> edit Text {
+  match sheet {
+    :stages => @stages
+    :speakers => @speakers
+    :buildings => @buildings
+    :limits => @limits
+  }
+}
+
+// The valid files, with one of them replaced.
+fn valid_but(sheet: Sheet, text: Str) -> Sheets {
+  var sheets = valid()
+  edit replaced = sheets.text_of(sheet)
+  replaced = text
+  sheets
+}
+
 // Adds a row to one of the valid files, as its line 3, and returns what's said to be wrong.
 fn refusal(sheet: Sheet, row: Str) -> Text {
-  var sheets = valid()
-  match sheet {
-    :stages => sheets.stages.add(row)
-    :speakers => sheets.speakers.add(row)
-    :buildings => sheets.buildings.add(row)
-    :limits => sheets.limits.add(row)
-  }
-
-  mistake = mistake_in(sheets)
+  mistake = mistake_in(valid_but(sheet, valid().text_of(sheet) + row))
   mistake.strip_prefix("{sheet.name}.csv, line 3: ") else panic("got: {mistake}")
 }
 
@@ -96,6 +105,25 @@ test "a file without its header is refused" {
 test "a missing column is refused at the header, which may be below some empty lines" {
   expect mistake_in(Sheets { ..valid(), buildings: "\n\nbuilding,kind,east\nB,home,10\n" })
     == `buildings.csv, line 3: no column is named "north"`
+}
+
+// Each of these is a mistake in any line of any file, whether it's the header or a row.
+fn spoiled(line: Str) -> List<Text> {
+  (start, _) = line.cut_last(',')
+  [start, "{start},", "{start},?", "{line},{line}", "x\"{line}", "\"{line}", "{line}\rx"]
+}
+
+test "a mistake is refused with the line that it's on" (sheet: Sheet, gaps: [u8; 2]) {
+  (bad, ending) = (each(0, 1), each("\n", "\r\n"))
+  var text = "", expected = 0
+  for at, line in valid().text_of(sheet).lines() {
+    text.add(ending.repeat(gaps[at]))
+    if at == bad { expected = text.count("\n") + 1 }
+    text.add(if at == bad { each(spoiled(line)) } else { line })
+    text.add(ending)
+  }
+
+  expect mistake_in(valid_but(sheet, text)).starts_with("{sheet.name}.csv, line {expected}: ")
 }
 
 test "a file in UTF-16 is refused at its first line" {
