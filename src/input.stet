@@ -248,6 +248,7 @@ fn each_row<Row: csv.Csv + Owned>(sheet: Sheet, text: Str, handle: fn(Int, Row) 
   {
     var reader = csv.named_reader(text, ',')
     reader.rename_columns(name => column_name(name))
+    line = reader.line
 
     // Without this, a file that lacks its header could lose its only row unnoticed.
     for column in csv.column_names<Row>() {
