@@ -60,6 +60,17 @@ test "a spreadsheet's habits make no difference" {
   expect parse(Sheets { ..valid(), buildings }) == parse(valid())
 }
 
+test "blank rows and other columns are ignored, even if they're uneven or have the same name" {
+  buildings = each(
+    "building,kind,east,north\nB,home,10,20\n ",
+    "building,kind,east,north\n,,\nB,home,10,20\n",
+    ",,,\nbuilding,kind,east,north\nB,home,10,20\n",
+    "building,note,kind,east,north,note\nB,old,home,10,20,tall\n",
+  )
+
+  expect parse(Sheets { ..valid(), buildings }) == parse(valid())
+}
+
 test "a speaker may have no direction, and may start at 24:00" {
   speakers = valid().speakers + "A,0,0,,80,24:00,02:00\n"
   added = parse(Sheets { ..valid(), speakers }).stages[0].speakers[1]
