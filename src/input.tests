@@ -71,6 +71,38 @@ test "blank rows and other columns are ignored, even if they're uneven or have t
   expect parse(Sheets { ..valid(), buildings }) == parse(valid())
 }
 
+// The same table as a person might keep it: with its columns in any order and case, other columns
+// among them, and blank rows anywhere.
+fn untidy(edit rng: Rng, text: Str) -> Text {
+  var rows = text.lines().map(line => line.split(',').map(cell => "{cell}"))
+  if rng.chance(0.5) { rows[0] = rows[0].map(name => " {name.upper_ascii()}") }
+
+  others: List<Text> = ["", " ", "note", "Note", "\"a, \"\"b\"\"\""]
+  for _ in 0..rng.below(4) {
+    for edit cells in rows { cells.push(others[rng.below(others.size)]) }
+  }
+
+  var order = List.filled_by(rows[0].size, at => at)
+  rng.shuffle(edit order)
+  var lines = rows.map(cells => order.map(at => cells[at]).join(","))
+
+  blanks: List<Text> = ["", " ", "\t", "\"\"", "\u{a0}"]
+  for _ in 0..rng.below(4) {
+    cells = List.filled_by(rng.between(1, 9), _ => blanks[rng.below(blanks.size)])
+    lines.insert(rng.between(0, lines.size), cells.join(","))
+  }
+
+  lines.join(if rng.chance(0.5) { "\n" } else { "\r\n" })
+}
+
+test "how a file is laid out makes no difference" (sheet: Sheet, seed: u32, piece_bytes: u8) {
+  var rng = random.new(seed)
+  for _ in 0..10 {
+    text = untidy(edit rng, valid().text_of(sheet))
+    expect parse(valid_but(sheet, text), piece_bytes) == parse(valid())
+  }
+}
+
 test "a speaker may have no direction, and may start at 24:00" {
   speakers = valid().speakers + "A,0,0,,80,24:00,02:00\n"
   added = parse(Sheets { ..valid(), speakers }).stages[0].speakers[1]
