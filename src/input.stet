@@ -174,8 +174,7 @@ type Column = building | kind | east | north | other
 fn columns_of(header: Str) -> List<Column>? {
   {
     _ = parse_buildings(header, [])
-    reader = csv.named_reader(header, ',')
-    reader.names.map(name => Column.from_name(column_name(name)) else :other)
+    csv.rows(header, ',')[0].map(name => Column.from_name(column_name(name)) else :other)
   } catch _ {
     none
   }
@@ -246,19 +245,14 @@ fn parse_time(column: Str, text: Str) -> ClockTime {
 fn each_row<Row: csv.Csv + Owned>(sheet: Sheet, text: Str, handle: fn(Int, Row) fails BadRow) {
   var line = 1
   {
-    var reader = csv.named_reader(text, ',')
-    reader.rename_columns(name => column_name(name))
-    line = reader.line
+    // A `named_reader` would refuse some blank rows and other columns, which are to be ignored.
+    var reader = csv.reader(text, ',')
+    if next_filled_row(edit reader) { line = reader.line }
+    header = Header(reader.row, csv.column_names<Row>())
 
-    // Without this, a file that lacks its header could lose its only row unnoticed.
-    for column in csv.column_names<Row>() {
-      if not reader.names.has(column) { fail BadRow { message: "no column is named \"{column}\"" } }
-    }
-
-    while reader.next() {
+    while next_filled_row(edit reader) {
       line = reader.line
-      if reader.row.all(cell => cell.is_blank()) { continue }
-      handle(line, reader.decode<Row>(csv.RecordOptions { trim_cells: true }))
+      handle(line, header.decode<Row>(reader.row))
     }
   } catch e {
     fail match e {
@@ -267,6 +261,46 @@ fn each_row<Row: csv.Csv + Owned>(sheet: Sheet, text: Str, handle: fn(Int, Row) 
       BadRow(bad) => Mistake { sheet, line, message: bad.message }
     }
   }
+}
+
+fn next_filled_row(edit reader: csv.Reader) -> Bool {
+  while reader.next() {
+    if not reader.row.all(cell => cell.is_blank()) { return true }
+  }
+
+  false
+}
+
+// How many cells a file's rows have, and where each of the columns that are needed is among them.
+type Header { width: Size, places: List<Size> }
+
+fn Header.new(headings: [Text], columns: [Text]) -> Header {
+  names = headings.map(heading => column_name(heading))
+  places: List<Size> = columns.map(column => {
+    if names.count(name => name == column) > 1 {
+      fail BadRow { message: "two columns are named \"{column}\"" }
+    }
+
+    names.find(column) else fail BadRow { message: "no column is named \"{column}\"" }
+  })
+
+  Header { width: names.size, places }
+}
+
+fn Header.decode<Row: csv.Csv + Owned>(self, cells: [Text]) -> Row {
+  if cells.size != @width {
+    fail BadRow { message: "a row has a different number of cells than the header" }
+  }
+
+  // The csv package decodes only what it has read, so it's given a tidy table of this one row.
+  var writer = csv.Writer.for_programs(',')
+  writer.write_row(csv.column_names<Row>())
+  for place in @places { writer.write_cell(cells[place]) }
+  writer.end_row()
+  text = writer.take_text()
+  var reader = csv.named_reader(text, ',')
+  _ = reader.next()
+  reader.decode<Row>(csv.RecordOptions { trim_cells: true })
 }
 
 fn describe_cell(bad: csv.RecordError) -> Text {

@@ -145,6 +145,11 @@ test "a file without its header is refused" {
     == `buildings.csv, line 1: no column is named "building"`
 }
 
+test "a column that's needed can't be there twice" {
+  expect mistake_in(valid_but(:stages, "stage,minimum_db,Stage\nA,90,A\n"))
+    == `stages.csv, line 1: two columns are named "stage"`
+}
+
 test "a missing column is refused at the header, which may be below some empty lines" {
   expect mistake_in(Sheets { ..valid(), buildings: "\n\nbuilding,kind,east\nB,home,10\n" })
     == `buildings.csv, line 3: no column is named "north"`
