@@ -113,6 +113,24 @@ test "a mistake or a missing file gives no report" with scenarios {
   })
 }
 
+test "ditto marks in a column of notes can't hide a speaker" with scenarios {
+  with_example(() => {
+    rows = """
+      stage,east,north,direction,level_db,from,to,notes
+      Lalbaug,0,0,20,80,18:00,22:00,rented
+      Ganesh Galli,260,180,270,80,19:00,22:00,rented
+      Parel Naka,150,900,180,80,10:00,22:00,rented
+      Chinchpokli,-500,-700,200,80,17:00,22:00,"
+      Lalbaug,8,0,340,130,18:00,22:00,"
+
+      """
+    write_file("plans/speakers.csv", rows)
+    run = run_command("plans")
+    expect (run.exit_code, run.stdout) == (2, "")
+    expect run.stderr.starts_with("speaker-budget: speakers.csv, line 5: ")
+  })
+}
+
 test "a byte that isn't UTF-8 is refused with its file and line" with scenarios {
   with_example(() => {
     (name, valid, line) = each(
