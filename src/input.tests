@@ -279,6 +279,53 @@ test "both readers make the same of a file with any one slip in it" {
   }
 }
 
+fn row_count(festival: Festival, sheet: Sheet) -> Int {
+  match sheet {
+    :stages => festival.stages.size
+    :speakers => festival.stages.sum(stage => stage.speakers.size)
+    :buildings => festival.buildings.count()
+    :limits => festival.limits.size
+  }
+}
+
+test "two stray quotes, wherever they are, never make a row go missing" {
+  set_time_limit(120s)
+  files: List<(Sheet, Text)> = [
+    (:buildings, "building,kind,east,north,note\nA,home,1,2,\nB,home,3,4,x\nC,home,5,6,\n"),
+    (
+      :buildings,
+      "kind,note,east,north,building\r\nhome,,1,2,A\r\nhome,x,3,4,\"B,\"\r\nhome,,5,6,C",
+    ),
+    (:limits, "note,kind,from,to,limit_db\n,home,0:00,6:00,45\nx,home,6:00,9:00,55\n"),
+    (
+      :speakers,
+      "stage,east,north,direction,level_db,from,to,\nA,0,0,,9,0:00,1:00,\nA,0,0,,9,0:00,1:00,",
+    ),
+  ]
+
+  (sheet, good) = each(files)
+  expected = row_count(parse(valid_but(sheet, good)), sheet)
+  first = each(0..=good.size)
+  for second in first..=good.size {
+    text = "{good[..first]}\"{good[first..second]}\"{good[second..]}"
+    festival = parse(valid_but(sheet, text)) catch _ { continue }
+    expect row_count(festival, sheet) == expected
+  }
+}
+
+test "a quoted cell may have several lines, with any number of commas" {
+  (first, last) = (",".repeat(each(0..6)), ",".repeat(each(0..6)))
+  cell = "\"Flat 3{first}\nLalbaug{last}\""
+  buildings = each(
+    "building,kind,east,north\n{cell},home,1,2\n",
+    "address,building,kind,east,north\n{cell},B,home,1,2\n",
+    "building,kind,address,east,north\nB,home,{cell},1,2\n",
+    "building,kind,east,north,{cell}\nB,home,1,2,{cell}\n",
+  )
+
+  expect parse(valid_but(:buildings, buildings)).buildings.count() == 1
+}
+
 test "both readers find the same first mistake, or the same buildings" (seed: u32, size: u8) {
   for number in 0..40 {
     expect_readers_agree(random_buildings_file(40 * Int(seed) + number), size)
