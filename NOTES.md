@@ -32,6 +32,8 @@
   24:00. All day is 00:00 to 24:00.
 - A stage that's planned at or below its minimum is left alone.
 - Columns may come in any order and any case. Other columns and blank rows are ignored.
+- A quoted cell may have several lines, but is refused if it takes in what would be another row.
+  That's what two stray quotes do, such as ditto marks in a column of notes.
 - A level that equals its limit meets it. To allow for rounding, so does one up to 0.001 dB above.
 - Limits may overlap, and each is checked and listed separately. Outside its hours, a limit asks
   nothing.

@@ -249,9 +249,11 @@ fn each_row<Row: csv.Csv + Owned>(sheet: Sheet, text: Str, handle: fn(Int, Row) 
     var reader = csv.reader(text, ',')
     if next_filled_row(edit reader) { line = reader.line }
     header = Header(reader.row, csv.column_names<Row>())
+    header.refuse_hidden_rows<Row>(reader.row, own_rows: 0)
 
     while next_filled_row(edit reader) {
       line = reader.line
+      header.refuse_hidden_rows<Row>(reader.row, own_rows: 1)
       handle(line, header.decode<Row>(reader.row))
     }
   } catch e {
@@ -301,6 +303,25 @@ fn Header.decode<Row: csv.Csv + Owned>(self, cells: [Text]) -> Row {
   var reader = csv.named_reader(text, ',')
   _ = reader.next()
   reader.decode<Row>(csv.RecordOptions { trim_cells: true })
+}
+
+// Two stray quotes, such as ditto marks, make one cell of all the lines between them. That's valid
+// CSV, and differs from a note of several lines only in that those lines are rows by themselves.
+fn Header.refuse_hidden_rows<Row: csv.Csv + Owned>(self, cells: [Text], own_rows: Int) {
+  if not cells.any(cell => cell.has('\n')) { return }
+
+  as_typed = cells.map(cell => if cell.has('\n') { "\"{cell}\"" } else { cell.replace(",", " ") })
+  if as_typed.join(",").lines().count(line => @is_row<Row>(line)) > own_rows {
+    fail BadRow { message: "a quote here is closed on a later row, which would be lost" }
+  }
+}
+
+// The line's width doesn't count, since a stray quote in the header can change the header's.
+fn Header.is_row<Row: csv.Csv + Owned>(self, line: Str) -> Bool {
+  var cells = line.split(',').map(cell => "{cell}")
+  cells.grow_to(@width, "")
+  _ = @decode<Row>(cells[..@width]) catch _ { return false }
+  true
 }
 
 fn describe_cell(bad: csv.RecordError) -> Text {
