@@ -243,6 +243,14 @@ test "reading in pieces gives the same buildings, and accepts no mistake" (seed:
   }
 }
 
+test "the pieces are joined in the file's order, whichever is read first" {
+  rows = List.filled_by(6, index => "B{index},home,{index},0\n").join("")
+  text = "building,kind,east,north\n{rows}"
+  simulate(() => {
+    expect parse_pieces(text, 0) == parse_buildings(text, Kind.all)
+  })
+}
+
 test "ordinary files are read in pieces" {
   ending = each("\n", "\r\n")
   rows = "\"B, 1\",home,-1.5,2{ending}C,\"school\",3,4{each("", ending)}"
