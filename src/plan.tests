@@ -129,6 +129,28 @@ test "a plan is as good at the extremes" (seed: u32) {
   _ = expect_good_plan(samples.random_extreme(seed, 4, 6))
 }
 
+// Whether a stage with this cut takes more than an equal share of the room that some building has,
+// above what it would get with every stage at its minimum.
+fn takes_over_its_share(festival: Festival, stage: Size, cut: Cut, margin: F64) -> Bool {
+  deepest = deepest_cuts(festival)
+  samples.buildings_of(festival).any(building => plain.changes(festival).any(minute => {
+    quietest = plain.level(festival, deepest, building.position, minute)
+    target = max(limit_at(festival, building, minute), quietest + margin)
+    room = F64(10).pow((target - error) / 10.0) - F64(10).pow(quietest / 10.0)
+    plain.stage_energy(festival.stages[stage], cut, building.position, minute)
+      > room / F64(festival.stages.size)
+  }))
+}
+
+test "a stage that keeps within its share everywhere is cut no further" (seed: u32) {
+  festival = each(samples.random_festival(seed), samples.random_extreme(seed, 4, 6))
+  plan = propose(festival, Layout(festival.buildings), Soundscape(festival))
+  margin = if plan.can_meet_limits { 0.0 } else { 0.1 }
+  for stage, cut in plan.cuts {
+    expect cut == 0 or takes_over_its_share(festival, stage, cut - 1, margin)
+  }
+}
+
 test "the random festivals include plenty that can meet their limits, and plenty that can't" {
   can_meet = List.filled_by(60, seed => expect_good_plan(samples.random_festival(seed)))
   expect 15 <= can_meet.count(each => each) <= 45
