@@ -81,8 +81,14 @@ type Inspector {
     watch.ceiling.is_of(@festival.limits[index], @soundscape.slots)
   }
 
-// A part that's still being written. `compared` has the buildings that it has dealt with.
-type Notes { draft: Draft, listed: List<u16> = [], compared: ProofOnly<List<u32>> = proof_only([]) }
+// A part that's still being written, for one set of cuts. `compared` has the buildings that it has
+// dealt with.
+type Notes {
+  set: Setting,
+  draft: Draft,
+  listed: List<u16> = [],
+  compared: ProofOnly<List<u32>> = proof_only([]),
+}
 
 fn Notes.finish(take self) -> Part {
   claim is_permutation(result.batch.excesses, old @draft.excesses)
@@ -98,11 +104,12 @@ fn Inspector.inspect(self, run: Run) -> (Part, Part) {
 fn Inspector.take_notes(self, run: Run) -> (Notes, Notes) {
   // Each of the run's buildings is compared once, with each set of cuts.
   claim result.0.compared == run.buildings and result.1.compared == run.buildings
+  claim result.0.set == 0 and result.1.set == 1
 
   limits = @festival.limits.filter(limit => limit.kind == run.kind)
   lowest_ceiling = limits.map(limit => most_energy(limit)).min() else F64.infinity()
-  var as_planned = Notes { draft: Draft(@festival.limits) }
-  var with_cuts = Notes { draft: Draft(@festival.limits) }
+  var as_planned = Notes { set: 0, draft: Draft(@festival.limits) }
+  var with_cuts = Notes { set: 1, draft: Draft(@festival.limits) }
 
   places = run.buildings.map(building => @festival.buildings.positions[building])
   @soundscape.listen(places, lowest_ceiling * min_candidate_share, (number, heard) => {
@@ -113,8 +120,8 @@ fn Inspector.take_notes(self, run: Run) -> (Notes, Notes) {
     mix = @soundscape.mix(heard, @settings)
     buildings = run.buildings[heard.first..heard.first + heard.count]
     strip = Strip { heard, kind: run.kind, buildings, slots: mix.slots() }
-    @compare(strip, 0, edit as_planned)
-    @compare(strip, 1, edit with_cuts)
+    @compare(strip, edit as_planned)
+    @compare(strip, edit with_cuts)
   })
 
   (as_planned, with_cuts)
@@ -152,24 +159,28 @@ spec fn Inspector.hides_nothing(
     }
 }
 
-// Compares a strip's buildings with each of their limits, with one set of cuts.
-fn Inspector.compare(self, strip: Strip, set: Setting, edit notes: Notes) {
+// Compares a strip's buildings with each of their limits, with the notes' set of cuts.
+fn Inspector.compare(self, strip: Strip, edit notes: Notes) {
   claim every index, limit in @festival.limits {
-    if limit.kind == strip.kind { @hides_nothing(strip, set, index, notes.draft.excesses) }
+    if limit.kind == strip.kind {
+      @hides_nothing(strip, notes.set, index, notes.draft.excesses)
+    }
   }
 
   claim (old notes.draft.excesses).is_prefix_of(notes.draft.excesses)
-  claim notes.compared == old notes.compared + strip.buildings
+  claim notes.compared == old notes.compared + strip.buildings and notes.set == old notes.set
 
   var lanes_over: u16 = 0
   for index, limit in @festival.limits {
     invariant every done in 0..index {
       if @festival.limits[done].kind == strip.kind {
-        @hides_nothing(strip, set, done, notes.draft.excesses)
+        @hides_nothing(strip, notes.set, done, notes.draft.excesses)
       }
     }
 
-    if limit.kind == strip.kind { lanes_over |= @record(strip, set, index, edit notes.draft) }
+    if limit.kind == strip.kind {
+      lanes_over |= @record(strip, notes.set, index, edit notes.draft)
+    }
   }
 
   notes.listed.push(lanes_over)
