@@ -39,7 +39,7 @@ pub spec fn Faders.is_within_budgets(self) -> Bool {
 }
 
 pub fn Faders.new(take max_cuts: List<Cut>) -> Faders {
-  claim result.has_no_needless_cut()
+  claim result.is_within_budgets() and result.has_no_needless_cut()
 
   Faders { cuts: List.filled(max_cuts.size, Cut(0)), loads: max_cuts.map(_ => []), max_cuts }
 }

@@ -42,7 +42,7 @@ pub fn propose(festival: Festival, layout: Layout, soundscape: Soundscape) -> Pl
   var seen = Seen(festival.buildings.count(), soundscape.slots.starts.size)
   var was_repeat = false
   loop {
-    invariant faders.has_no_needless_cut()
+    invariant faders.is_within_budgets() and faders.has_no_needless_cut()
     decreases (seen.unseen(), Int(not was_repeat))
 
     overloads = worst_of_each_stage(targets.overloads(faders.cuts))
