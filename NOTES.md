@@ -3,7 +3,9 @@
 ## Open questions
 1. **What is a stage's agreed minimum a minimum of?** It's taken to be the level of the stage's
    loudest speaker, at one metre. A reduction turns all of the stage's speakers down alike, so a
-   quieter one may end up below that number.
+   quieter one may end up below that number, even in hours when it plays alone. With a minimum of
+   95, an evening at 112 and a night at 96, a reduction of 17 leaves the night at 79. The
+   alternative is to keep the minimum in all of the stage's hours, which here allows only 1 dB.
 2. **May a reduction cover only part of the day?** It doesn't: a stage gets one reduction for all
    of its hours. To get one for the evening and another for the night, enter it as two stages.
 3. **Is a limit on the level at each moment, or on an average?** At each moment, which is stricter.
@@ -12,6 +14,16 @@
    of the quietest that it could be, whichever is louder. So a limit that could be met by less than
    0.1 dB, with every stage at its minimum, may then be listed as a remaining excess. Otherwise
    stages that are kilometres away, and can't be heard there, would be turned down for it.
+5. **Should a loud stage give up one more decibel, so that a faint one can have some back?** It
+   doesn't. So a stage's last few decibels may be "needed for" a place where it brings 1% of the
+   sound, and which louder stages have filled to its limit. On a made-up city day, 23 of 798 stages
+   were held only by such places, where they brought under a tenth of what a louder stage did. The
+   alternative is to trade decibels, which could turn down a stage that's now left alone.
+6. **Should a stage that's far from every building be refused?** It isn't. So if speakers.csv is in
+   latitude and longitude and buildings.csv is in UTM, the report says that every limit is met. So
+   it does if buildings.csv has only its header. A refusal would need a distance to be chosen.
+7. **May the four files be links to other folders,** so that several days can share one
+   buildings.csv? They may not. The program can read only inside the folder that it's given.
 
 ## Rules that must always hold
 1. No stage is turned below its agreed minimum, and every reduction is whole decibels.
@@ -24,15 +36,15 @@
 6. A mistake in the input is refused with its file and line, and never left out of the sum.
 
 ## Other rules
-- Names are matched exactly, apart from the spaces around them. A stage or a building that's listed
-  twice is refused, since the report couldn't tell the two apart.
+- Names are matched exactly, apart from plain spaces and tabs around them. A stage or a building
+  that's listed twice is refused, since the report couldn't tell the two apart.
 - A stage with no speakers is refused, and so is a building whose kind has no limit at all. Either
   is more likely a lost row than a choice.
 - Hours that start and end at the same time are refused, and so are 24:00 to 00:00 and 24:00 to
   24:00. All day is 00:00 to 24:00.
 - A stage that's planned at or below its minimum is left alone.
 - Columns may come in any order and any case. Other columns and blank rows are ignored.
-- A quoted cell may have several lines, but is refused if it takes in what would be another row.
+- A quoted cell may have several lines, but is refused if it takes in another valid row.
   That's what two stray quotes do, such as ditto marks in a column of notes.
 - A level that equals its limit meets it. To allow for rounding, so does one up to 0.001 dB above.
 - Limits may overlap, and each is checked and listed separately. Outside its hours, a limit asks

@@ -68,10 +68,12 @@ echoes or traffic.
 
 ## The reductions
 Each decibel is taken from the stage that's loudest where things are worst, so a stage that adds
-little is reached last, if at all. Any decibel that turns out not to be needed is given back. If
-some plan meets every limit, this one does. If none does, each building is brought down to its
-limit, or to within 0.1 dB of the quietest that the agreed minimums allow. No single stage could be
-cut less, but another plan might have a smaller total.
+little is reached last, if at all. It's left alone if it never takes more than an equal share of the
+room that a building has, above what it would get with every stage at its minimum. Any decibel that
+turns out not to be needed is given back. If some plan meets every limit, this one does. If none
+does, each building is brought down to its limit, or to within 0.1 dB of the quietest that the
+agreed minimums allow. No single stage could be cut less, but another plan might have a smaller
+total, or be easier on a faint stage.
 
 ## Speed
 Every speaker is summed at every building once, for 128 buildings at a time in SIMD, on all cores.
@@ -92,6 +94,7 @@ at one of the program's own checks.
 
 **No stage goes below its minimum (rule 1).** It's proved that each proposed reduction is whole
 decibels, and that a stage that's turned down still has a speaker at or above its agreed minimum.
+That speaker may not play in all of the stage's hours. Printing the reductions is only tested.
 
 **No excess is hidden (rule 2).** Each of these steps is proved:
 - Every speaker is in exactly one group, with its own stage and hours. The day is split into slots
@@ -106,7 +109,8 @@ decibels, and that a stage that's turned down still has a speaker at or above it
   That needs each core's excesses to be in order, which is checked on every run.
 
 No one proof joins those steps. Handing each one's results to the next is only tested, and so are
-turning limits and reductions into energies, and writing a page's rows as text.
+turning limits and reductions into energies, writing a page's rows as text, and that nothing is
+listed that isn't an excess.
 
 **Levels are within a tenth of a decibel (rule 3).** This is only tested. They match a plain
 calculation to 0.002 dB, before they're rounded to a tenth for printing.
@@ -126,7 +130,8 @@ place. Rounding can put them out by a few parts in a billion.
 The planner's rounds, and its steps of a decibel, are proved to end. The code that sums the sound
 within a round isn't covered by that. Nor is it proved that a place that's over always has a stage
 left to turn down, which is checked on every run. If rounding made two rounds in a row find only
-places that were already watched, the search would stop there. No test reaches that case.
+places that were already watched, the search would stop there. test/repeated_round.py reaches one
+such round, with 6,000 stages, but no test reaches two.
 
 **A mistake is refused with its file and line (rule 6).** It's proved that a file is refused if it
 isn't UTF-8, and that every building that's accepted has a limit for its kind. Of the quick reader
@@ -134,7 +139,8 @@ for buildings.csv, it's proved that its pieces are whole lines that make up the 
 one building from each line of a piece or else gives up, and that its test for repeated names
 misses none. The other mistakes, the line numbers, and reading the cells are only tested. That
 includes comparing the quick reader with the general one, on random files and on two small ones
-with a character added, changed or removed at each position.
+with a character added, changed or removed at each position, and checking that no pair of stray
+quotes in four small files makes a row go missing.
 
 Also only tested: the rest of what "The reductions" says, the loudest time and the main
 contributors, the order of the rows, and the counts in the summary.

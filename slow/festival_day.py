@@ -1,4 +1,4 @@
-"""Writes the festival day that TICKET.md describes, for timing.
+"""Writes the city's day that README.md describes, for timing.
 
     python3 slow/festival_day.py FOLDER [SEED [BUILDINGS [STAGES]]]
 """
