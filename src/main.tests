@@ -71,6 +71,114 @@ test "a festival that meets its limits once it's turned down" with scenarios {
   })
 }
 
+// Runs the command on one stage, Lalbaug, with a minimum of 95. `speaker_rows` has no header.
+fn run_lalbaug(
+  speaker_rows: Str,
+  buildings_file: Str = "building,kind,east,north\nSai Sadan,home,0,200\n",
+) -> CommandResult {
+  write_file("plans/stages.csv", "stage,minimum_db\nLalbaug,95\n")
+  write_file("plans/speakers.csv", "stage,east,north,direction,level_db,from,to\n{speaker_rows}")
+  write_file("plans/buildings.csv", buildings_file)
+  run_command("plans")
+}
+
+test "a stage keeps its minimum in its quieter hours" with scenarios {
+  with_example(() => {
+    stdout = """
+      Checked 2 speakers on 1 stage at 1 building.
+      As planned, 1 building is over a limit.
+      With 1 stage turned down, 1 building is over a limit.
+
+      Predicted excesses, in dB:
+      Building   Kind  Hours over   Loudest  Level  Limit  Over  Main contributors
+      Sai Sadan  home  18:00-22:00  18:00     65.0     55  10.0  Lalbaug 100%
+
+      Proposed reductions, in dB:
+      Stage    Down by  From   To  Minimum  Needed for
+      Lalbaug        1   112  111       95  Sai Sadan at 18:00
+
+      Remaining excesses, in dB:
+      Building   Kind  Hours over   Loudest  Level  Limit  Over  Main contributors
+      Sai Sadan  home  18:00-22:00  18:00     64.0     55   9.0  Lalbaug 100%
+
+      """
+    expect run_lalbaug("Lalbaug,0,0,,96,16:00,18:00\nLalbaug,0,0,,112,18:00,22:00\n")
+      == CommandResult { exit_code: 1, stdout }
+  })
+}
+
+test "a quieter speaker may go below the minimum while a louder one plays" with scenarios {
+  with_example(() => {
+    stdout = """
+      Checked 2 speakers on 1 stage at 1 building.
+      As planned, 1 building is over a limit.
+      With 1 stage turned down, every limit is met.
+
+      Predicted excesses, in dB:
+      Building   Kind  Hours over   Loudest  Level  Limit  Over  Main contributors
+      Sai Sadan  home  18:00-22:00  18:00     65.1     55  10.1  Lalbaug 100%
+
+      Proposed reductions, in dB:
+      Stage    Down by  From   To  Minimum  Needed for
+      Lalbaug       11   112  101       95  Sai Sadan at 18:00
+
+      Remaining excesses: none
+
+      """
+    expect run_lalbaug("Lalbaug,0,0,,96,18:00,22:00\nLalbaug,0,0,,112,18:00,22:00\n")
+      == CommandResult { stdout }
+  })
+}
+
+test "a stage keeps its minimum in the one minute that a quieter speaker plays alone"
+    with scenarios {
+  with_example(() => {
+    stdout = """
+      Checked 2 speakers on 1 stage at 1 building.
+      As planned, 1 building is over a limit.
+      With 1 stage turned down, 1 building is over a limit.
+
+      Predicted excesses, in dB:
+      Building   Kind  Hours over   Loudest  Level  Limit  Over  Main contributors
+      Sai Sadan  home  18:00-21:59  18:00     65.2     55  10.2  Lalbaug 100%
+
+      Proposed reductions, in dB:
+      Stage    Down by  From   To  Minimum  Needed for
+      Lalbaug        4   112  108       95  Sai Sadan at 18:00
+
+      Remaining excesses, in dB:
+      Building   Kind  Hours over   Loudest  Level  Limit  Over  Main contributors
+      Sai Sadan  home  18:00-21:59  18:00     61.2     55   6.2  Lalbaug 100%
+
+      """
+    expect run_lalbaug("Lalbaug,0,0,,99.5,18:00,22:00\nLalbaug,0,0,,112,18:00,21:59\n")
+      == CommandResult { exit_code: 1, stdout }
+  })
+}
+
+test "a stage that's planned below its minimum around midnight is left alone" with scenarios {
+  with_example(() => {
+    stdout = """
+      Checked 2 speakers on 1 stage at 1 building.
+      As planned, 1 building is over a limit.
+      With 0 stages turned down, 1 building is over a limit.
+
+      Predicted excesses, in dB:
+      Building   Kind  Hours over   Loudest  Level  Limit  Over  Main contributors
+      Sai Sadan  home  18:00-22:00  18:00     65.0     55  10.0  Lalbaug 100%
+
+      Proposed reductions: none
+
+      Remaining excesses, in dB:
+      Building   Kind  Hours over   Loudest  Level  Limit  Over  Main contributors
+      Sai Sadan  home  18:00-22:00  18:00     65.0     55  10.0  Lalbaug 100%
+
+      """
+    expect run_lalbaug("Lalbaug,0,0,,85,23:00,01:00\nLalbaug,0,0,,112,18:00,22:00\n")
+      == CommandResult { exit_code: 1, stdout }
+  })
+}
+
 test "a tiny excess isn't shown as zero" with scenarios {
   with_example(() => {
     write_limits("68.85")
