@@ -1,5 +1,5 @@
 // What the monitors enter: the stages and their speakers, the buildings, and the limits.
-import ./hours { Hours }
+import ./hours { Hours, Minute }
 import ./names { Names }
 
 // Air can't carry a louder sound than this.
@@ -67,15 +67,24 @@ pub fn Stage.level(self) -> Level {
   loudest
 }
 
-// Whether the stage is left alone, or still has a speaker at or above its agreed minimum.
+// Whether the stage is silent in this minute, or a speaker that plays is at or above the minimum.
+spec fn Stage.keeps_minimum(self, cut: Int, minute: Minute) -> Bool {
+  (every speaker in @speakers { not speaker.hours.covers(minute) }) or any speaker in @speakers {
+    speaker.hours.covers(minute) and speaker.level.units - 100 * cut >= @minimum.units
+  }
+}
+
+// Whether the stage is left alone, or keeps its agreed minimum all day.
 pub spec fn Stage.allows(self, cut: Int) -> Bool {
-  cut == 0 or any speaker in @speakers { speaker.level.units - 100 * cut >= @minimum.units }
+  cut == 0 or every minute: Minute { @keeps_minimum(cut, minute) }
 }
 
 // The deepest cut that may be asked of this stage.
 pub fn Stage.max_cut(self) -> Cut {
   claim every cut in 0..=result { @allows(cut) }
-  claim not @allows(result + 1)
+  claim every cut: Cut {
+    if @allows(cut) { cut <= result }
+  }
 
   level = @level()
   if level < @minimum { 0 } else { (level - @minimum).to_int(:down) }

@@ -1,3 +1,6 @@
+import ./plain
+import ./samples
+
 fn stage_with(minimum: Level, levels: [Level]) -> Stage {
   speakers = levels.map(level => Speaker {
     position: Position { east: 0.0, north: 0.0 },
@@ -20,4 +23,14 @@ test "a part of a decibel above the minimum can't be cut" {
 
 test "a stage that's planned below its minimum is left alone" {
   expect stage_with(90, [70]).max_cut() == 0
+}
+
+test "a stage can go down until it would be below its minimum in some minute" (seed: u32) {
+  festival = each(samples.random_festival(seed), samples.random_extreme(seed, 6, 1))
+  day = List.filled_by(1440, minute => minute)
+  for stage in festival.stages {
+    cut = stage.max_cut()
+    expect cut == 0 or not day.any(minute => plain.is_below_minimum(stage, cut, minute))
+    expect day.any(minute => plain.is_below_minimum(stage, cut + 1, minute))
+  }
 }

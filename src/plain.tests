@@ -36,6 +36,21 @@ pub fn level(festival: Festival, cuts: [Cut], place: Position, minute: Int) -> F
   10.0 * energy.log10()
 }
 
+// Turns the stage down until one more decibel would leave it below its minimum in some minute.
+pub fn deepest_cut(stage: Stage) -> Cut {
+  // Who's playing changes only when a speaker starts or stops.
+  minutes = stage.speakers.flat_map(speaker => [speaker.hours.from, speaker.hours.to % 1440].list())
+  var cut = 0
+  while not minutes.any(minute => is_below_minimum(stage, cut + 1, minute)) { cut += 1 }
+  Cut(cut)
+}
+
+pub fn is_below_minimum(stage: Stage, cut: Int, minute: Int) -> Bool {
+  playing = stage.speakers.filter(speaker => is_during(minute, speaker.hours))
+  loudest = playing.max_by(speaker => speaker.level.units) else return false
+  loudest.level.units - 100 * cut < stage.minimum.units
+}
+
 pub fn is_during(minute: Int, hours: Hours) -> Bool {
   end = if hours.to > hours.from { hours.to } else { hours.to + 1440 }
   hours.from <= minute < end or hours.from <= minute + 1440 < end

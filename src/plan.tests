@@ -76,16 +76,7 @@ fn worst_excess(festival: Festival, cuts: [Cut]) -> F64 {
 }
 
 fn deepest_cuts(festival: Festival) -> List<Cut> {
-  festival.stages.map(each => {
-    var cut = 0
-    while each.speakers.any(
-      speaker => speaker.level.units >= each.minimum.units + 100 * (cut + 1)
-    ) {
-      cut += 1
-    }
-
-    Cut(cut)
-  })
+  festival.stages.map(each => plain.deepest_cut(each))
 }
 
 // Checks rules 1, 4 and 5 by the plain calculation. Returns whether every limit could be met.

@@ -1,6 +1,7 @@
 // The planner as the program first had it. Every round looks at every building. It lacks the
 // case of a limit that can be met by only a few parts in a billion, which main.tests tries by hand.
 import ./festival { Cut, Festival }
+import ./plain
 import ./plan { Plan, Reason }
 import ./reference_sound { Heard, Sound, gain }
 
@@ -8,7 +9,7 @@ const rounding = 1e-9
 
 // `heard` has an item for each building.
 pub fn propose(festival: Festival, sound: Sound, heard: [Heard]) -> Plan {
-  max_cuts = festival.stages.map(stage => stage.max_cut())
+  max_cuts = festival.stages.map(stage => plain.deepest_cut(stage))
   (targets, can_meet_limits) = targets_of(festival, sound, heard, max_cuts)
   var faders = Faders { cuts: max_cuts.map(_ => Cut(0)), max_cuts }, watched = List<Reason>()
   loop {

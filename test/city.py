@@ -1,9 +1,9 @@
 #!/usr/bin/env python3
 """Runs the built program, $PROGRAM, on a whole city, and checks the printed report.
 
-Every reduction is checked against its stage's minimum. For a sample of the buildings, both lists
-of excesses are checked against a plain calculation. It writes the CSV files to the current folder.
-It takes some 20 seconds with an optimized build, and minutes with a development one.
+Every reduction is checked against its stage's minimum, all day. For a sample of the buildings, both
+lists of excesses are checked against a plain calculation. It writes the CSV files to the current
+folder. It takes some 20 seconds with an optimized build, and minutes with a development one.
 """
 import collections
 import math
@@ -128,7 +128,10 @@ def main():
 
     cuts = {row[0]: int(row[1]) for row in reductions}
     for name, cut in cuts.items():
-        assert cut > 0 and loudest[name] - cut >= minimums[name], name
+        assert cut > 0, name
+        for minute in range(0, 1440, STEP):
+            playing = [each.level for each in stages[name] if is_during(minute, each.start, each.end)]
+            assert not playing or max(playing) - cut >= minimums[name], (name, minute)
 
     # The sample has buildings at random, and those that the plan leaves closest to their limits.
     names = {building[0] for building in rng.sample(buildings, 60) + buildings[-1:]}
