@@ -1,11 +1,6 @@
 # Notes
 
 ## Open questions
-1. **What is a stage's agreed minimum a minimum of?** It's taken to be the level of the stage's
-   loudest speaker, at one metre. A reduction turns all of the stage's speakers down alike, so a
-   quieter one may end up below that number, even in hours when it plays alone. With a minimum of
-   95, an evening at 112 and a night at 96, a reduction of 17 leaves the night at 79. The
-   alternative is to keep the minimum in all of the stage's hours, which here allows only 1 dB.
 2. **May a reduction cover only part of the day?** It doesn't: a stage gets one reduction for all
    of its hours. To get one for the evening and another for the night, enter it as two stages.
 3. **Is a limit on the level at each moment, or on an average?** At each moment, which is stricter.
@@ -26,11 +21,12 @@
    buildings.csv? They may not. The program can read only inside the folder that it's given.
 
 ## Rules that must always hold
-1. No stage is turned below its agreed minimum, and every reduction is whole decibels.
+1. At no minute does a reduction leave a stage below its agreed minimum: the loudest of its speakers
+   that are playing is still at or above it. Every reduction is whole decibels.
 2. No excess is hidden: at every minute of the day, each building meets each of its limits, or
    the report lists it.
 3. Every level is within a tenth of a decibel of a plain calculation over all the speakers.
-4. If some plan meets every limit, the proposed one does.
+4. If some plan that keeps those minimums meets every limit, the proposed one does.
 5. No stage turns down for nothing: giving any stage one decibel back would break a limit, or
    make worse an excess that can't be cured.
 6. A mistake in the input is refused with its file and line, and never left out of the sum.
@@ -42,7 +38,6 @@
   is more likely a lost row than a choice.
 - Hours that start and end at the same time are refused, and so are 24:00 to 00:00 and 24:00 to
   24:00. All day is 00:00 to 24:00.
-- A stage that's planned at or below its minimum is left alone.
 - Columns may come in any order and any case. Other columns and blank rows are ignored.
 - A quoted cell may have several lines, but is refused if it takes in another valid row.
   That's what two stray quotes do, such as ditto marks in a column of notes.

@@ -43,7 +43,7 @@ A folder holds four CSV files in UTF-8, for one day. Copy example/ to start.
 
 | File | Columns | A row is |
 |-|-|-|
-| stages.csv | `stage,minimum_db` | a stage, and the level that its loudest speaker may be turned down to |
+| stages.csv | `stage,minimum_db` | a stage, and the level that it may be turned down to |
 | speakers.csv | `stage,east,north,direction,level_db,from,to` | a speaker, with its level one metre in front |
 | buildings.csv | `building,kind,east,north` | a `home`, `school` or `hospital` |
 | limits.csv | `kind,from,to,limit_db` | the most that may reach that kind of building during those hours |
@@ -67,13 +67,23 @@ time are added as energy, however far away they are. The ground is flat, and the
 echoes or traffic.
 
 ## The reductions
+A stage gets one reduction, for all of its speakers and all of its hours. Its minimum holds at every
+minute that it plays: the loudest speaker that's playing then stays at or above it. A quieter one
+alongside may go below, and silent minutes ask nothing. So the stage's quietest minute decides how
+far it can come down, and one that's planned at or below its minimum in any minute is left alone.
+A stage is "at its minimum" when it has the deepest reduction that this allows.
+
+"From" and "To" show the day's loudest speaker, so "To" can stay above "Minimum" while an excess
+remains. With a minimum of 95, an afternoon at 96 dB and an evening at 112, the stage can come down
+by only 1, and "To" is 111.
+
 Each decibel is taken from the stage that's loudest where things are worst, so a stage that adds
 little is reached last, if at all. It's left alone if it never takes more than an equal share of the
 room that a building has, above what it would get with every stage at its minimum. Any decibel that
-turns out not to be needed is given back. If some plan meets every limit, this one does. If none
-does, each building is brought down to its limit, or to within 0.1 dB of the quietest that the
-agreed minimums allow. No single stage could be cut less, but another plan might have a smaller
-total, or be easier on a faint stage.
+turns out not to be needed is given back. If some plan that keeps the minimums meets every limit,
+this one does. If none does, each building is brought down to its limit, or to within 0.1 dB of the
+quietest that the agreed minimums allow. No single stage could be cut less, but another plan might
+have a smaller total, or be easier on a faint stage.
 
 ## Speed
 Every speaker is summed at every building once, for 128 buildings at a time in SIMD, on all cores.
@@ -93,8 +103,9 @@ The rules are those in NOTES.md. A proof covers every input, but says nothing ab
 at one of the program's own checks.
 
 **No stage goes below its minimum (rule 1).** It's proved that each proposed reduction is whole
-decibels, and that a stage that's turned down still has a speaker at or above its agreed minimum.
-That speaker may not play in all of the stage's hours. Printing the reductions is only tested.
+decibels, and that in every minute that a turned-down stage plays, one of the speakers playing is
+still at or above its agreed minimum. It's also proved that the deepest reduction that the planner
+may use is the deepest that this allows. Printing the reductions is only tested.
 
 **No excess is hidden (rule 2).** Each of these steps is proved:
 - Every speaker is in exactly one group, with its own stage and hours. The day is split into slots

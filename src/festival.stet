@@ -1,5 +1,5 @@
 // What the monitors enter: the stages and their speakers, the buildings, and the limits.
-import ./hours { Hours, Minute }
+import ./hours { Hours, Minute, Slots }
 import ./names { Names }
 
 // Air can't carry a louder sound than this.
@@ -67,6 +67,21 @@ pub fn Stage.level(self) -> Level {
   loudest
 }
 
+// The level of the loudest speaker that plays in this minute, if any does.
+fn Stage.level_at(self, minute: Minute) -> Level? {
+  claim every cut: Int {
+    @keeps_minimum(cut, minute)
+      == if result is some(level) { level.units - 100 * cut >= @minimum.units } else { true }
+  }
+
+  var loudest: Level? = none
+  for speaker in @speakers {
+    if speaker.hours.covers(minute) { loudest = max(loudest else speaker.level, speaker.level) }
+  }
+
+  loudest
+}
+
 // Whether the stage is silent in this minute, or a speaker that plays is at or above the minimum.
 spec fn Stage.keeps_minimum(self, cut: Int, minute: Minute) -> Bool {
   (every speaker in @speakers { not speaker.hours.covers(minute) }) or any speaker in @speakers {
@@ -79,13 +94,48 @@ pub spec fn Stage.allows(self, cut: Int) -> Bool {
   cut == 0 or every minute: Minute { @keeps_minimum(cut, minute) }
 }
 
-// The deepest cut that may be asked of this stage.
+// The deepest cut that may be asked of this stage, which its quietest minute decides. A stage is
+// said to be at its minimum when it has this cut.
 pub fn Stage.max_cut(self) -> Cut {
   claim every cut in 0..=result { @allows(cut) }
   claim every cut: Cut {
     if @allows(cut) { cut <= result }
   }
 
-  level = @level()
+  level = @quietest_level()
   if level < @minimum { 0 } else { (level - @minimum).to_int(:down) }
+}
+
+// The stage's level in the quietest minute that it plays.
+fn Stage.quietest_level(self) -> Level {
+  claim every cut: Cut {
+    (every minute: Minute { @keeps_minimum(cut, minute) })
+      == (result.units - 100 * cut >= @minimum.units)
+  }
+
+  slots = Slots(@speakers.map(speaker => speaker.hours))
+  prove every speaker in @speakers { slots.fit(speaker.hours) }
+  var quietest = @level()
+  prove @speakers[0].hours.covers(@speakers[0].hours.from)
+  prove every cut: Cut {
+    if @keeps_minimum(cut, @speakers[0].hours.from) { quietest.units - 100 * cut >= @minimum.units }
+  }
+
+  for slot, start in slots.starts {
+    invariant every cut: Cut {
+      if quietest.units - 100 * cut >= @minimum.units {
+        every minute in 0..slots.boundary(slot) { @keeps_minimum(cut, minute) }
+      } else {
+        any minute: Minute { not @keeps_minimum(cut, minute) }
+      }
+    }
+
+    prove every minute in start..slots.boundary(slot + 1) {
+      every cut: Cut { @keeps_minimum(cut, minute) == @keeps_minimum(cut, start) }
+    }
+
+    if @level_at(start) is some(level) { quietest = min(quietest, level) }
+  }
+
+  quietest
 }
