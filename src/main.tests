@@ -239,6 +239,23 @@ test "ditto marks in a column of notes can't hide a speaker" with scenarios {
   })
 }
 
+test "ditto marks can't hide a building whose own row has a mistake" with scenarios {
+  with_example(() => {
+    rows = """
+      building,kind,east,north,ward
+      Sai Sadan,home,0,1000,F South
+      Kamgar Niwas,home,0,900,"
+      Ward Hospital,hospitl,0,10,"
+
+      """
+    message = "a quote isn't closed on this line; each row must be on one line"
+    expect run_lalbaug("Lalbaug,0,0,,90,18:00,22:00\n", rows) == CommandResult {
+      exit_code: 2,
+      stderr: "speaker-budget: buildings.csv, line 3: {message}\n",
+    }
+  })
+}
+
 test "a byte that isn't UTF-8 is refused with its file and line" with scenarios {
   with_example(() => {
     (name, valid, line) = each(
