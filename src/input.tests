@@ -309,10 +309,17 @@ test "two stray quotes, wherever they are, never make a row go missing" {
       :speakers,
       "stage,east,north,direction,level_db,from,to,\nA,0,0,,9,0:00,1:00,\nA,0,0,,9,0:00,1:00,",
     ),
+
+    // Each of these has a bad row, which the quotes mustn't hide.
+    (:stages, "stage,minimum_db,\nA,90,\nB,9O,\n"),
+    (:speakers, "stage,east,north,direction,level_db,from,to,\nA,0,0,,9,0:00,1:00,\nA,0,"),
+    (:buildings, "building,kind,east,north,\nA,home,1,2,\rB,home,3,4,\nC,home,5,6,"),
+    (:buildings, "building,kind,east,north,\nA,hom,1,2,\nB,home,3,4,\n"),
+    (:limits, "kind,from,to,limit_db,\nhome,0:00,6:00,45,\nhome,6pm,9:00,55,\n"),
   ]
 
   (sheet, good) = each(files)
-  expected = row_count(parse(valid_but(sheet, good)), sheet)
+  expected = good.replace("\r", "\n").lines().count(line => not line.is_empty()) - 1
   first = each(0..=good.size)
   for second in first..=good.size {
     text = "{good[..first]}\"{good[first..second]}\"{good[second..]}"
@@ -321,17 +328,43 @@ test "two stray quotes, wherever they are, never make a row go missing" {
   }
 }
 
-test "a quoted cell may have several lines, with any number of commas" {
-  (first, last) = (",".repeat(each(0..6)), ",".repeat(each(0..6)))
-  cell = "\"Flat 3{first}\nLalbaug{last}\""
-  buildings = each(
-    "building,kind,east,north\n{cell},home,1,2\n",
-    "address,building,kind,east,north\n{cell},B,home,1,2\n",
-    "building,kind,address,east,north\nB,home,{cell},1,2\n",
-    "building,kind,east,north,{cell}\nB,home,1,2,{cell}\n",
+const not_one_line = "a quote isn't closed on this line; each row must be on one line"
+
+test "a line break in any cell is refused at the line where its row starts" {
+  (sheet, line_break, piece_bytes) = (each(Sheet.all), each("\n", "\r\n", "\r"), each(0, 999))
+  [header, row] = valid().text_of(sheet).lines() else panic("a valid file has two lines")
+  lines: List<Text> = [",", "{header},note", " , ", "{row},x", ""]
+  for at, line in lines {
+    cells = line.split(',').map(cell => "{cell}")
+    for column, cell in cells {
+      // Whatever comes after the break, even another mistake, the break is what's reported.
+      for rest in ["\"", "more\"", "\"more", ""] {
+        var broken_cells = copy cells, broken = copy lines
+        broken_cells[column] = "\"{cell}{line_break}{rest}"
+        broken[at] = broken_cells.join(",")
+        expect mistake_in(valid_but(sheet, broken.join("\n")), piece_bytes)
+          == "{sheet.name}.csv, line {at + 1}: {not_one_line}"
+      }
+    }
+  }
+}
+
+test "a quoted cell may have any number of commas, but only one line" {
+  (first, last, gap) = (",".repeat(each(0..6)), ",".repeat(each(0..6)), each(" ", "\n"))
+  cell = "\"Flat 3{first}{gap}Lalbaug{last}\""
+  (buildings, line) = each(
+    ("building,kind,east,north\n{cell},home,1,2\n", 2),
+    ("address,building,kind,east,north\n{cell},B,home,1,2\n", 2),
+    ("building,kind,address,east,north\nB,home,{cell},1,2\n", 2),
+    ("building,kind,east,north,{cell}\nB,home,1,2,{cell}\n", 1),
   )
 
-  expect parse(valid_but(:buildings, buildings)).buildings.count() == 1
+  sheets = valid_but(:buildings, buildings)
+  if gap == " " {
+    expect parse(sheets).buildings.count() == 1
+  } else {
+    expect mistake_in(sheets) == "buildings.csv, line {line}: {not_one_line}"
+  }
 }
 
 test "both readers find the same first mistake, or the same buildings" (seed: u32, size: u8) {
