@@ -30,6 +30,8 @@
 5. No stage turns down for nothing: giving any stage one decibel back would break a limit, or
    make worse an excess that can't be cured.
 6. A mistake in the input is refused with its file and line, and never left out of the sum.
+7. Every line of the input that isn't blank or a header is counted as its own row, or the input is
+   refused.
 
 ## Other rules
 - Names are matched exactly, apart from plain spaces and tabs around them. A stage or a building
@@ -39,8 +41,8 @@
 - Hours that start and end at the same time are refused, and so are 24:00 to 00:00 and 24:00 to
   24:00. All day is 00:00 to 24:00.
 - Columns may come in any order and any case. Other columns and blank rows are ignored.
-- A quoted cell may have several lines, but is refused if it takes in another valid row.
-  That's what two stray quotes do, such as ditto marks in a column of notes.
+- A carriage return by itself counts as a line break in a quoted cell. A quote that's never closed
+  gets the same message as a cell of several lines.
 - A level that equals its limit meets it. To allow for rounding, so does one up to 0.001 dB above.
 - Limits may overlap, and each is checked and listed separately. Outside its hours, a limit asks
   nothing.

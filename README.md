@@ -54,6 +54,9 @@ A folder holds four CSV files in UTF-8, for one day. Copy example/ to start.
   loud all round.
 - Levels are 0 to 194 dB, with up to two decimal places.
 - Hours such as `22:00,06:00` include their start and not their end, and may run past midnight.
+- Each row must be on one line. A cell may be quoted, but one with a line break in it is refused, in
+  any column and in the header too. So **notes of several lines aren't accepted**, since they can't
+  be told from rows that are caught between two ditto marks (").
 
 ## The model
 At `d` metres, where anything under 1 counts as 1, a speaker's level is
@@ -151,7 +154,7 @@ one building from each line of a piece or else gives up, and that its test for r
 misses none. The other mistakes, the line numbers, and reading the cells are only tested. That
 includes comparing the quick reader with the general one, on random files and on two small ones
 with a character added, changed or removed at each position, and checking that no pair of stray
-quotes in four small files makes a row go missing.
+quotes in nine small files makes a row go missing.
 
 Also only tested: the rest of what "The reductions" says, the loudest time and the main
 contributors, the order of the rows, and the counts in the summary.

@@ -148,8 +148,7 @@ fn parse_buildings(text: Str, limited: [Kind]) -> Buildings {
 }
 
 // Reads the buildings faster than `parse_buildings`, but leaves any mistake for that to describe.
-// If a piece ends inside a quoted cell, that looks like a mistake too. It doesn't check that the
-// names differ, or that the kinds have limits.
+// It doesn't check that the names differ, or that the kinds have limits.
 fn parse_pieces(text: Str, size: Size) -> Buildings? {
   (header, some(rows)) = text.cut('\n') else return none
   columns = try columns_of("{header}\n")
@@ -243,34 +242,54 @@ fn parse_time(column: Str, text: Str) -> ClockTime {
 
 // Passes each row that isn't blank to `handle`, with its line number.
 fn each_row<Row: csv.Csv + Owned>(sheet: Sheet, text: Str, handle: fn(Int, Row) fails BadRow) {
-  var line = 1
+  lines = filled_lines(text)
+  var line = lines.first() else Line { number: 1, text: "" }
   {
     // A `named_reader` would refuse some blank rows and other columns, which are to be ignored.
-    var reader = csv.reader(text, ',')
-    if next_filled_row(edit reader) { line = reader.line }
-    header = Header(reader.row, csv.column_names<Row>())
-    header.refuse_hidden_rows<Row>(reader.row, own_rows: 0)
-
-    while next_filled_row(edit reader) {
-      line = reader.line
-      header.refuse_hidden_rows<Row>(reader.row, own_rows: 1)
-      handle(line, header.decode<Row>(reader.row))
+    header = Header(cells_in(line.text), csv.column_names<Row>())
+    for at in 1..lines.size {
+      line = lines[at]
+      handle(line.number, header.decode<Row>(cells_in(line.text)))
     }
   } catch e {
-    fail match e {
-      csv.ParseError(bad) => Mistake { sheet, line: bad.line, message: "{bad.kind.message()}" }
-      csv.RecordError(bad) => Mistake { sheet, line, message: describe_cell(bad) }
-      BadRow(bad) => Mistake { sheet, line, message: bad.message }
+    message = match e {
+      csv.ParseError(bad) => "{bad.kind.message()}"
+      csv.RecordError(bad) => describe_cell(bad)
+      BadRow(bad) => bad.message
     }
+
+    fail Mistake { sheet, line: line.number, message }
   }
 }
 
-fn next_filled_row(edit reader: csv.Reader) -> Bool {
-  while reader.next() {
-    if not reader.row.all(cell => cell.is_blank()) { return true }
+data Line { number: Int, text: Str }
+
+// The header, and then the rows.
+fn filled_lines(text: Str) -> List<Line> {
+  var filled = List<Line>()
+  for index, line in text.lines() {
+    if not is_blank_row(line) { filled.push(Line { number: index + 1, text: line }) }
   }
 
-  false
+  filled
+}
+
+fn is_blank_row(line: Str) -> Bool {
+  if line.bytes.any(byte => byte.is_digit()) { return false }  // This saves reading a row twice.
+  cells_in(line).all(cell => cell.is_blank()) catch _ { false }
+}
+
+// The csv package is given one line at a time. Otherwise two stray quotes, such as ditto marks,
+// would make one cell of all the rows between them. A CR by itself is a line break too.
+fn cells_in(line: Str) -> List<Text> {
+  (before_cr, after_cr) = line.cut('\r')
+  var reader = csv.reader_with_blank_lines(before_cr, ',')
+  _ = reader.next() catch csv.ParseError { kind: :unclosed_quote, .. } {
+    fail BadRow { message: "a quote isn't closed on this line; each row must be on one line" }
+  }
+
+  if after_cr is not none { fail BadRow { message: "{csv.ErrorKind.bare_cr.message()}" } }
+  reader.row
 }
 
 // How many cells a file's rows have, and where each of the columns that are needed is among them.
@@ -303,25 +322,6 @@ fn Header.decode<Row: csv.Csv + Owned>(self, cells: [Text]) -> Row {
   var reader = csv.named_reader(text, ',')
   _ = reader.next()
   reader.decode<Row>(csv.RecordOptions { trim_cells: true })
-}
-
-// Two stray quotes, such as ditto marks, make one cell of all the lines between them. That's valid
-// CSV, and differs from a note of several lines only in that those lines are rows by themselves.
-fn Header.refuse_hidden_rows<Row: csv.Csv + Owned>(self, cells: [Text], own_rows: Int) {
-  if not cells.any(cell => cell.has('\n')) { return }
-
-  as_typed = cells.map(cell => if cell.has('\n') { "\"{cell}\"" } else { cell.replace(",", " ") })
-  if as_typed.join(",").lines().count(line => @is_row<Row>(line)) > own_rows {
-    fail BadRow { message: "a quote here is closed on a later row, which would be lost" }
-  }
-}
-
-// The line's width doesn't count, since a stray quote in the header can change the header's.
-fn Header.is_row<Row: csv.Csv + Owned>(self, line: Str) -> Bool {
-  var cells = line.split(',').map(cell => "{cell}")
-  cells.grow_to(@width, "")
-  _ = @decode<Row>(cells[..@width]) catch _ { return false }
-  true
 }
 
 fn describe_cell(bad: csv.RecordError) -> Text {

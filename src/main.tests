@@ -188,8 +188,12 @@ test "a tiny excess isn't shown as zero" with scenarios {
 
 test "a name can't send commands to the terminal, or fake a row" with scenarios {
   with_example(() => {
-    write_file("plans/buildings.csv", "building,kind,east,north\n\"a\u{1b}[2J\nb\",home,0,9\n")
+    write_file("plans/buildings.csv", "building,kind,east,north\n\"a\u{1b}[2J\u{b}b\",home,0,9\n")
     expect run_command("plans").stdout.contains("\na\u{fffd}[2J\u{fffd}b   home")
+
+    write_file("plans/buildings.csv", "building,kind,east,north\n\"a\u{1b}[2J\nb\",home,0,9\n")
+    run = run_command("plans")
+    expect (run.exit_code, run.stdout) == (2, "")
   })
 }
 
