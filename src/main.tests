@@ -260,6 +260,33 @@ test "ditto marks can't hide a building whose own row has a mistake" with scenar
   })
 }
 
+const same_map = "positions must be metres on the same map"
+
+test "a speaker in longitude and latitude is refused among buildings in UTM" with scenarios {
+  with_example(() => {
+    rows = "building,kind,east,north\nSai Sadan,home,272100,2101000\n"
+    message = "it's more than 100 km from every building; {same_map}"
+    expect run_lalbaug("Lalbaug,72.836,18.991,,112,18:00,22:00\n", rows)
+      == CommandResult { exit_code: 2, stderr: "speaker-budget: speakers.csv, line 2: {message}\n" }
+  })
+}
+
+test "a building whose east and north are swapped is refused" with scenarios {
+  with_example(() => {
+    rows = """
+      building,kind,east,north
+      Sai Sadan,home,272100,2101000
+      Kamgar Niwas,home,2100910,272100
+
+      """
+    message = "it's more than 100 km from every speaker; {same_map}"
+    expect run_lalbaug("Lalbaug,272100,2100900,,90,18:00,22:00\n", rows) == CommandResult {
+      exit_code: 2,
+      stderr: "speaker-budget: buildings.csv, line 3: {message}\n",
+    }
+  })
+}
+
 test "a byte that isn't UTF-8 is refused with its file and line" with scenarios {
   with_example(() => {
     (name, valid, line) = each(
