@@ -385,3 +385,104 @@ test "a mistake at the end of a city's file is refused with its line" {
   sheets = Sheets { ..valid(), buildings: "building,kind,east,north\n{rows}{row}" }
   expect mistake_in(sheets, 64 * 1024) == "buildings.csv, line 9002: {message}"
 }
+
+// A place in whole millimetres, so that the model's distances are exact, and its line in the file.
+data Spot { east: Int, north: Int, line: Int }
+
+fn metres_text(millimetres: Int) -> Text { (F64(millimetres) / 1000.0).to_fixed(3) }
+
+// Adds a few rows, with blank ones among them. Their places are on a grid of 20 km or a millimetre
+// off it, so that many are exactly 100 km apart, or only just more or less.
+fn add_spots(
+  edit rng: Rng,
+  origin: Spot,
+  edit text: Text,
+  row: fn(Int, Str) -> Text,
+) -> List<Spot> {
+  List.filled_by(rng.between(2, 4), index => {
+    if rng.chance(0.2) {
+      text.add(if rng.chance(0.5) { "\n" } else { ",,\n" })
+    }
+
+    nudge = if rng.chance(0.2) { rng.between(-1, 1) } else { 0 }
+    east = origin.east + 20_000_000 * rng.below(9) + nudge
+    north = origin.north + 20_000_000 * rng.below(6)
+    text.add(row(index, "{metres_text(east)},{metres_text(north)}"))
+    Spot { east, north, line: text.count("\n") }
+  })
+}
+
+fn is_far_from_all(spot: Spot, others: [Spot]) -> Bool {
+  others.all(other => {
+    (spot.east - other.east).pow(2) + (spot.north - other.north).pow(2) > 100_000_000.pow(2)
+  })
+}
+
+test "the first speaker that's far from all is refused, or else the first building" (seed: u32) {
+  var rng = random.new(seed)
+  for _ in 0..20 {
+    reach = [100_000, 9_000_000_000][rng.below(2)]
+    origin = Spot { east: rng.between(-reach, reach), north: rng.between(-reach, reach), line: 0 }
+    var sheets = Sheets {
+      ..valid(),
+      stages: "stage,minimum_db\n1,90\n0,90\n",
+      speakers: "stage,east,north,direction,level_db,from,to\n",
+      buildings: "building,kind,east,north\n",
+    }
+
+    // The two stages take turns, so the speakers aren't in the order of their stages.
+    speakers = add_spots(edit rng, origin, edit sheets.speakers, (index, place) => {
+      "{index % 2},{place},,90,{index}:00,{index + 1}:00\n"
+    })
+
+    buildings = add_spots(edit rng, origin, edit sheets.buildings, (index, place) => {
+      "B{index},home,{place}\n"
+    })
+
+    said = mistake_in(sheets, piece_bytes: rng.below(100))
+    if speakers.first_where(spot => is_far_from_all(spot, buildings)) is some(far) {
+      expect said.starts_with("speakers.csv, line {far.line}: it's more than 100 km")
+    } else if buildings.first_where(spot => is_far_from_all(spot, speakers)) is some(far) {
+      expect said.starts_with("buildings.csv, line {far.line}: it's more than 100 km")
+    } else {
+      expect said == "no mistake"
+    }
+  }
+}
+
+test "exactly 100 km passes, even where rounding makes it more, and a micrometre more doesn't" {
+  (speaker, building, is_far) = each(
+    ("0,0", "60000,-80000", false),
+    ("0,0", "100000,1", true),
+    ("162144.4,0", "262144.4,0", false),
+    ("162144.4,0", "262144.400001,0", true),
+    ("0,8288608.05", "0,8388608.05", false),
+    ("0,8288608.05", "0,8388608.050001", true),
+  )
+
+  said = mistake_in(Sheets {
+    ..valid(),
+    speakers: "stage,east,north,direction,level_db,from,to\nA,{speaker},,90,18:00,22:00\n",
+    buildings: "building,kind,east,north\nB,home,{building}\n",
+  })
+
+  expect if is_far { said.contains("more than 100 km") } else { said == "no mistake" }
+}
+
+test "any other mistake is reported before a place that's too far" {
+  (sheet, row, line) = each(
+    (Sheet.stages, "Z,80", 3),
+    (Sheet.speakers, "A,0,0,,200,18:00,22:00", 4),
+    (Sheet.buildings, "B,home,0,0", 4),
+    (Sheet.buildings, "C,school,0,0", 4),
+    (Sheet.limits, "home,6pm,22:00,55", 3),
+  )
+
+  var sheets = valid()
+  sheets.speakers.add("A,5000000,0,,80,18:00,22:00\n")
+  sheets.buildings.add("Far,home,0,5000000\n")
+  expect mistake_in(sheets).starts_with("speakers.csv, line 3: it's more than 100 km")
+
+  sheets.text_of(sheet).add(row)
+  expect mistake_in(sheets).starts_with("{sheet.name}.csv, line {line}: ")
+}
