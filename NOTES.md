@@ -14,9 +14,6 @@
    sound, and which louder stages have filled to its limit. On a made-up city day, 23 of 798 stages
    were held only by such places, where they brought under a tenth of what a louder stage did. The
    alternative is to trade decibels, which could turn down a stage that's now left alone.
-6. **Should a stage that's far from every building be refused?** It isn't. So if speakers.csv is in
-   latitude and longitude and buildings.csv is in UTM, the report says that every limit is met. So
-   it does if buildings.csv has only its header. A refusal would need a distance to be chosen.
 7. **May the four files be links to other folders,** so that several days can share one
    buildings.csv? They may not. The program can read only inside the folder that it's given.
 
@@ -43,6 +40,9 @@
 - Columns may come in any order and any case. Other columns and blank rows are ignored.
 - A carriage return by itself counts as a line break in a quoted cell. A quote that's never closed
   gets the same message as a cell of several lines.
+- A place is refused for being too far only when there's no other mistake. The first such speaker is
+  named, or else the first such building. Exactly 100 km passes, and to allow for rounding, so does
+  a hundredth of a micrometre more.
 - A level that equals its limit meets it. To allow for rounding, so does one up to 0.001 dB above.
 - Limits may overlap, and each is checked and listed separately. Outside its hours, a limit asks
   nothing.

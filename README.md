@@ -49,7 +49,8 @@ A folder holds four CSV files in UTF-8, for one day. Copy example/ to start.
 | limits.csv | `kind,from,to,limit_db` | the most that may reach that kind of building during those hours |
 
 - `east` and `north` are **metres**, from any origin up to 10,000 km away. UTM will do, but latitude
-  and longitude won't.
+  and longitude won't. They must all be on the same map, so a speaker that's more than 100 km from
+  every building is refused, and so is a building that far from every speaker, whatever their hours.
 - `direction` is 0 to 360 degrees, clockwise from north. Leave it empty for a speaker that's equally
   loud all round.
 - Levels are 0 to 194 dB, with up to two decimal places.

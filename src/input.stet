@@ -7,6 +7,7 @@ import ./festival { Bearing, Buildings, Coordinate, Festival, Kind, Level, Limit
 import ./festival { Position, Speaker, Stage }
 import ./hours { ClockTime, Hours, minutes_per_day, parse_clock }
 import ./quick_csv { Cursor, lines_in }
+import ./strays
 
 pub type Sheet = stages | speakers | buildings | limits
 
@@ -71,7 +72,7 @@ pub fn parse(sheets: Sheets, piece_bytes: Size = 64 * 1024) -> Festival {
   }
 
   quickly_read = parse_pieces(sheets.buildings, piece_bytes)
-  (stages, are_distinct) = parallel.both_complete(
+  ((stages, speaker_places), are_distinct) = parallel.both_complete(
     () => parse_stages(sheets.stages, sheets.speakers),
     () => quickly_read is some(found) and found.names.are_surely_distinct(),
   )
@@ -85,34 +86,58 @@ pub fn parse(sheets: Sheets, piece_bytes: Size = 64 * 1024) -> Festival {
     else => parse_buildings(sheets.buildings, limited)
   }
 
+  if strays.find_first(speaker_places, buildings.positions) is some(row) {
+    fail too_far(:speakers, sheets.speakers, row, "building")
+  }
+
+  if strays.find_first(buildings.positions, speaker_places) is some(row) {
+    fail too_far(:buildings, sheets.buildings, row, "speaker")
+  }
+
   Festival { stages, buildings, limits }
 }
 
-fn parse_stages(stages_text: Str, speakers_text: Str) -> List<Stage> {
+// `row` counts from 0, at the first row after the header.
+fn too_far(sheet: Sheet, text: Str, row: Size, other: Str) -> Mistake {
+  problem = "it's more than {strays.max_kilometres} km from every {other}"
+  Mistake {
+    sheet,
+    line: filled_lines(text)[1 + row].number,
+    message: "{problem}; positions must be metres on the same map",
+  }
+}
+
+// Also returns the speakers' places, in the order of their rows.
+fn parse_stages(stages_text: Str, speakers_text: Str) -> (List<Stage>, List<Position>) {
   var pending = Map<Text, PendingStage>()
   each_row<StageRow>(:stages, stages_text, (line, row) => {
     if pending.has(row.stage) { fail BadRow { message: "\"{row.stage}\" is listed twice" } }
     pending[row.stage] = PendingStage { line, minimum: row.minimum_db }
   })
 
+  var places = List<Position>()
   each_row<SpeakerRow>(:speakers, speakers_text, (_, row) => {
     edit stage = pending.get(row.stage)
       else fail BadRow { message: "\"{row.stage}\" isn't in stages.csv" }
+    position = Position { east: row.east, north: row.north }
+    places.push(position)
     stage.speakers.push(Speaker {
-      position: Position { east: row.east, north: row.north },
+      position,
       direction: row.direction,
       level: row.level_db,
       hours: parse_hours(row.from, row.to),
     })
   })
 
-  pending.map((name, stage) => {
+  stages = pending.map((name, stage) => {
     if stage.speakers.is_empty() {
       fail Mistake { sheet: :stages, line: stage.line, message: "\"{name}\" has no speakers" }
     }
 
     Stage { name, minimum: stage.minimum, speakers: stage.speakers }
   })
+
+  (stages, places)
 }
 
 fn parse_limits(text: Str) -> List<Limit> {

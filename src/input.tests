@@ -262,13 +262,20 @@ expect refusal(:buildings, "\u{a0},home,0,0") == `"building" can't be blank`
 
 // Compares `parse` with what the csv package alone makes of the buildings. Hospitals have no limit.
 fn expect_readers_agree(buildings: Str, piece_bytes: Size) {
-  sheets = Sheets { ..valid(), buildings, limits: valid().limits + "school,00:00,24:00,50\n" }
+  var sheets = Sheets { ..valid(), buildings, limits: valid().limits + "school,00:00,24:00,50\n" }
   expected = parse_buildings(buildings, [:home, :school]) catch mistake {
     expect mistake_in(sheets, piece_bytes) == "{mistake}"
     return
   }
 
-  expect parse(sheets, piece_bytes).buildings == expected
+  // Each building gets a speaker, so that none is refused for being far away.
+  rows = expected.positions.map(place => "A,{place.east},{place.north},,90,18:00,22:00\n")
+  sheets.speakers = "stage,east,north,direction,level_db,from,to\n{rows.join("")}"
+  if rows.is_empty() {
+    expect mistake_in(sheets, piece_bytes) != "no mistake"
+  } else {
+    expect parse(sheets, piece_bytes).buildings == expected
+  }
 }
 
 test "both readers make the same of a file with any one slip in it" {

@@ -201,7 +201,7 @@ test "files that have only their headers" with scenarios {
   with_example(() => {
     write_file("plans/stages.csv", "stage,minimum_db\n")
     write_file("plans/speakers.csv", "stage,east,north,direction,level_db,from,to\n")
-    expect run_command("plans").stdout.starts_with("Checked 0 speakers on 0 stages at 5 buildings.")
+    expect run_command("plans").exit_code == 2
     write_file("plans/buildings.csv", "building,kind,east,north\n")
     write_file("plans/limits.csv", "kind,from,to,limit_db\n")
     expect run_command("plans").exit_code == 0
