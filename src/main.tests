@@ -197,14 +197,17 @@ test "a name can't send commands to the terminal, or fake a row" with scenarios 
   })
 }
 
-test "files that have only their headers" with scenarios {
+test "files that have only their headers are refused" with scenarios {
   with_example(() => {
+    message = "line 1: there are no rows below this header"
+    expect run_lalbaug("Lalbaug,0,0,,112,18:00,22:00\n", "building,kind,east,north\n")
+      == CommandResult { exit_code: 2, stderr: "speaker-budget: buildings.csv, {message}\n" }
+
     write_file("plans/stages.csv", "stage,minimum_db\n")
     write_file("plans/speakers.csv", "stage,east,north,direction,level_db,from,to\n")
-    expect run_command("plans").exit_code == 2
-    write_file("plans/buildings.csv", "building,kind,east,north\n")
     write_file("plans/limits.csv", "kind,from,to,limit_db\n")
-    expect run_command("plans").exit_code == 0
+    expect run_command("plans")
+      == CommandResult { exit_code: 2, stderr: "speaker-budget: stages.csv, {message}\n" }
   })
 }
 
