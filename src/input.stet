@@ -71,6 +71,9 @@ pub fn parse(sheets: Sheets, piece_bytes: Size = 64 * 1024) -> Festival {
     }
   }
 
+  // A report is never about nothing.
+  claim if succeeds { result.stages.size > 0 and result.buildings.count() > 0 }
+
   quickly_read = parse_pieces(sheets.buildings, piece_bytes)
   ((stages, speaker_places), are_distinct) = parallel.both_complete(
     () => parse_stages(sheets.stages, sheets.speakers),

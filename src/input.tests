@@ -145,6 +145,21 @@ test "a file without its header is refused" {
     == `buildings.csv, line 1: no column is named "building"`
 }
 
+test "stages or buildings with no rows are refused at their header" (above: u8, piece_bytes: u8) {
+  (sheet, blank) = (each(Sheet.stages, Sheet.buildings), each("\n", ",,\r\n"))
+  (header, _) = valid().text_of(sheet).cut('\n')
+  text = "{blank.repeat(above)}{header}{each("", "\n", "\r\n\r\n", "\n,,,\n \n\"\"")}"
+  expect mistake_in(valid_but(sheet, text), piece_bytes)
+    == "{sheet.name}.csv, line {Int(above) + 1}: there are no rows below this header"
+}
+
+test "speakers or limits with no rows are refused at the row that needs one" {
+  expect mistake_in(valid_but(:speakers, "stage,east,north,direction,level_db,from,to\n"))
+    == `stages.csv, line 2: "A" has no speakers`
+  expect mistake_in(valid_but(:limits, "kind,from,to,limit_db\n"))
+    == "buildings.csv, line 2: limits.csv has no limit for a home"
+}
+
 test "a column that's needed can't be there twice" {
   expect mistake_in(valid_but(:stages, "stage,minimum_db,Stage\nA,90,A\n"))
     == `stages.csv, line 1: two columns are named "stage"`
@@ -268,14 +283,16 @@ fn expect_readers_agree(buildings: Str, piece_bytes: Size) {
     return
   }
 
+  if expected.count() == 0 {
+    expect mistake_in(sheets, piece_bytes)
+      == "buildings.csv, line 1: there are no rows below this header"
+    return
+  }
+
   // Each building gets a speaker, so that none is refused for being far away.
   rows = expected.positions.map(place => "A,{place.east},{place.north},,90,18:00,22:00\n")
   sheets.speakers = "stage,east,north,direction,level_db,from,to\n{rows.join("")}"
-  if rows.is_empty() {
-    expect mistake_in(sheets, piece_bytes) != "no mistake"
-  } else {
-    expect parse(sheets, piece_bytes).buildings == expected
-  }
+  expect parse(sheets, piece_bytes).buildings == expected
 }
 
 test "both readers make the same of a file with any one slip in it" {
