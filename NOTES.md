@@ -35,6 +35,7 @@
   that's listed twice is refused, since the report couldn't tell the two apart.
 - A stage with no speakers is refused, and so is a building whose kind has no limit at all. Either
   is more likely a lost row than a choice.
+- A stages.csv or a buildings.csv with no rows is refused at its header's line.
 - Hours that start and end at the same time are refused, and so are 24:00 to 00:00 and 24:00 to
   24:00. All day is 00:00 to 24:00.
 - Columns may come in any order and any case. Other columns and blank rows are ignored.

@@ -39,7 +39,8 @@ can't be used, and 3 if the report couldn't be written. If one of its own checks
 bug, it stops with 101.
 
 ## The input
-A folder holds four CSV files in UTF-8, for one day. Copy example/ to start.
+A folder holds four CSV files in UTF-8, for one day. Copy example/ to start. A stages.csv or a
+buildings.csv that has no rows is refused.
 
 | File | Columns | A row is |
 |-|-|-|

@@ -89,6 +89,8 @@ pub fn parse(sheets: Sheets, piece_bytes: Size = 64 * 1024) -> Festival {
     else => parse_buildings(sheets.buildings, limited)
   }
 
+  if buildings.count() == 0 { fail no_rows(:buildings, sheets.buildings) }
+
   if strays.find_first(speaker_places, buildings.positions) is some(row) {
     fail too_far(:speakers, sheets.speakers, row, "building")
   }
@@ -98,6 +100,14 @@ pub fn parse(sheets: Sheets, piece_bytes: Size = 64 * 1024) -> Festival {
   }
 
   Festival { stages, buildings, limits }
+}
+
+fn no_rows(sheet: Sheet, text: Str) -> Mistake {
+  Mistake {
+    sheet,
+    line: filled_lines(text)[0].number,
+    message: "there are no rows below this header",
+  }
 }
 
 // `row` counts from 0, at the first row after the header.
@@ -112,14 +122,20 @@ fn too_far(sheet: Sheet, text: Str, row: Size, other: Str) -> Mistake {
 
 // Also returns the speakers' places, in the order of their rows.
 fn parse_stages(stages_text: Str, speakers_text: Str) -> (List<Stage>, List<Position>) {
+  claim if succeeds { result.0.size > 0 }
+
   var pending = Map<Text, PendingStage>()
   each_row<StageRow>(:stages, stages_text, (line, row) => {
     if pending.has(row.stage) { fail BadRow { message: "\"{row.stage}\" is listed twice" } }
     pending[row.stage] = PendingStage { line, minimum: row.minimum_db }
   })
 
+  if pending.is_empty() { fail no_rows(:stages, stages_text) }
+
   var places = List<Position>()
   each_row<SpeakerRow>(:speakers, speakers_text, (_, row) => {
+    invariant pending.size > 0
+
     edit stage = pending.get(row.stage)
       else fail BadRow { message: "\"{row.stage}\" isn't in stages.csv" }
     position = Position { east: row.east, north: row.north }
