@@ -150,13 +150,19 @@ places that were already watched, the search would stop there. test/repeated_rou
 such round, with 6,000 stages, but no test reaches two.
 
 **A mistake is refused with its file and line (rule 6).** It's proved that a file is refused if it
-isn't UTF-8, and that every building that's accepted has a limit for its kind. Of the quick reader
-for buildings.csv, it's proved that its pieces are whole lines that make up the file, that it takes
-one building from each line of a piece or else gives up, and that its test for repeated names
-misses none. The other mistakes, the line numbers, and reading the cells are only tested. That
-includes comparing the quick reader with the general one, on random files and on two small ones
-with a character added, changed or removed at each position, and checking that no pair of stray
-quotes in nine small files makes a row go missing.
+isn't UTF-8, that what's accepted has a stage and a building, and that every building has a limit
+for its kind. The search for a place that's too far is proved to find the first that the distance
+check rejects, if there is one. That check itself, and which places the search is given, are only
+tested, against a model in whole millimetres. The quick reader for buildings.csv is proved to miss
+no repeated name. The other mistakes, the line numbers, and reading the cells are only tested.
+
+**Every line is its own row (rule 7).** It's proved that there are as many stages, speakers and
+limits as their files have lines that aren't blank or a header. So it is for the buildings, with the
+general reader. Of the quick reader, it's proved that its pieces are whole lines that make up the
+file, and that it takes one building from each line of a piece or else gives up. Joining the pieces,
+and telling which lines are blank, are only tested. That includes comparing the two readers, on
+random files and on two small ones with a character added, changed or removed at each position, and
+checking that no pair of stray quotes in nine small files makes a row go missing.
 
 Also only tested: the rest of what "The reductions" says, the loudest time and the main
 contributors, the order of the rows, and the counts in the summary.

@@ -74,6 +74,13 @@ pub fn parse(sheets: Sheets, piece_bytes: Size = 64 * 1024) -> Festival {
   // A report is never about nothing.
   claim if succeeds { result.stages.size > 0 and result.buildings.count() > 0 }
 
+  // No row is lost. The buildings' two readers each have a claim of their own.
+  claim if succeeds {
+    result.stages.size == rows_in(sheets.stages)
+      and result.stages.sum(stage => stage.speakers.size) == rows_in(sheets.speakers)
+      and result.limits.size == rows_in(sheets.limits)
+  }
+
   quickly_read = parse_pieces(sheets.buildings, piece_bytes)
   ((stages, speaker_places), are_distinct) = parallel.both_complete(
     () => parse_stages(sheets.stages, sheets.speakers),
@@ -122,19 +129,56 @@ fn too_far(sheet: Sheet, text: Str, row: Size, other: Str) -> Mistake {
 
 // Also returns the speakers' places, in the order of their rows.
 fn parse_stages(stages_text: Str, speakers_text: Str) -> (List<Stage>, List<Position>) {
-  claim if succeeds { result.0.size > 0 }
+  claim if succeeds { result.0.size > 0 and result.0.size == rows_in(stages_text) }
+  claim if succeeds {
+    result.0.sum(stage => stage.speakers.size) == rows_in(speakers_text)
+  }
+
+  var pending = parse_minimums(stages_text)
+  if pending.is_empty() { fail no_rows(:stages, stages_text) }
+
+  places = add_speakers(edit pending, speakers_text)
+  stages = pending.map((name, stage) => {
+    if stage.speakers.is_empty() {
+      fail Mistake { sheet: :stages, line: stage.line, message: "\"{name}\" has no speakers" }
+    }
+
+    Stage { name, minimum: stage.minimum, speakers: stage.speakers }
+  })
+
+  (stages, places)
+}
+
+spec fn speakers_in(pending: Map<Text, PendingStage>) -> Int {
+  pending.values().sum(stage => stage.speakers.size)
+}
+
+fn parse_minimums(text: Str) -> Map<Text, PendingStage> {
+  claim if succeeds { result.size == rows_in(text) }
+  claim if succeeds { speakers_in(result) == 0 }
 
   var pending = Map<Text, PendingStage>()
-  each_row<StageRow>(:stages, stages_text, (line, row) => {
+  each_row<StageRow>(:stages, text, (line, row) => {
     if pending.has(row.stage) { fail BadRow { message: "\"{row.stage}\" is listed twice" } }
     pending[row.stage] = PendingStage { line, minimum: row.minimum_db }
   })
 
-  if pending.is_empty() { fail no_rows(:stages, stages_text) }
+  pending
+}
+
+fn add_speakers(edit pending: Map<Text, PendingStage>, text: Str) -> List<Position> {
+  claim if succeeds {
+    pending.size == old pending.size and result.size == rows_in(text)
+  }
+
+  claim if succeeds {
+    speakers_in(pending) == speakers_in(old pending) + result.size
+  }
 
   var places = List<Position>()
-  each_row<SpeakerRow>(:speakers, speakers_text, (_, row) => {
-    invariant pending.size > 0
+  each_row<SpeakerRow>(:speakers, text, (_, row) => {
+    invariant pending.size == old pending.size
+    invariant speakers_in(pending) == speakers_in(old pending) + places.size
 
     edit stage = pending.get(row.stage)
       else fail BadRow { message: "\"{row.stage}\" isn't in stages.csv" }
@@ -148,18 +192,12 @@ fn parse_stages(stages_text: Str, speakers_text: Str) -> (List<Stage>, List<Posi
     })
   })
 
-  stages = pending.map((name, stage) => {
-    if stage.speakers.is_empty() {
-      fail Mistake { sheet: :stages, line: stage.line, message: "\"{name}\" has no speakers" }
-    }
-
-    Stage { name, minimum: stage.minimum, speakers: stage.speakers }
-  })
-
-  (stages, places)
+  places
 }
 
 fn parse_limits(text: Str) -> List<Limit> {
+  claim if succeeds { result.size == rows_in(text) }
+
   var limits = List<Limit>()
   each_row<LimitRow>(:limits, text, (_, row) => {
     limits.push(Limit { kind: row.kind, hours: parse_hours(row.from, row.to), level: row.limit_db })
@@ -173,6 +211,8 @@ fn parse_buildings(text: Str, limited: [Kind]) -> Buildings {
   claim if succeeds {
     every kind in result.kinds { limited.has(kind) }
   }
+
+  claim if succeeds { result.count() == rows_in(text) }
 
   var buildings = Buildings(), names = Set<Text>()
   each_row<BuildingRow>(:buildings, text, (_, row) => {
@@ -308,8 +348,15 @@ fn each_row<Row: csv.Csv + Owned>(sheet: Sheet, text: Str, handle: fn(Int, Row) 
 
 data Line { number: Int, text: Str }
 
+// How many lines aren't blank or the header.
+spec fn rows_in(text: Str) -> Int {
+  max(text.lines().count(line => not is_blank_row(line)) - 1, 0)
+}
+
 // The header, and then the rows.
 fn filled_lines(text: Str) -> List<Line> {
+  claim result.size == text.lines().count(line => not is_blank_row(line))
+
   var filled = List<Line>()
   for index, line in text.lines() {
     if not is_blank_row(line) { filled.push(Line { number: index + 1, text: line }) }
