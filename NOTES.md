@@ -1,21 +1,7 @@
 # Notes
 
 ## Open questions
-2. **May a reduction cover only part of the day?** It doesn't: a stage gets one reduction for all
-   of its hours. To get one for the evening and another for the night, enter it as two stages.
-3. **Is a limit on the level at each moment, or on an average?** At each moment, which is stricter.
-4. **Which wins, a limit or sparing the stages that add little?** If some plan meets every limit,
-   the limits win. If none does, each building is brought down to its limit, or to within 0.1 dB
-   of the quietest that it could be, whichever is louder. So a limit that could be met by less than
-   0.1 dB, with every stage at its minimum, may then be listed as a remaining excess. Otherwise
-   stages that are kilometres away, and can't be heard there, would be turned down for it.
-5. **Should a loud stage give up one more decibel, so that a faint one can have some back?** It
-   doesn't. So a stage's last few decibels may be "needed for" a place where it brings 1% of the
-   sound, and which louder stages have filled to its limit. On a made-up city day, 23 of 798 stages
-   were held only by such places, where they brought under a tenth of what a louder stage did. The
-   alternative is to trade decibels, which could turn down a stage that's now left alone.
-7. **May the four files be links to other folders,** so that several days can share one
-   buildings.csv? They may not. The program can read only inside the folder that it's given.
+None.
 
 ## Rules that must always hold
 1. At no minute does a reduction leave a stage below its agreed minimum: the loudest of its speakers
@@ -31,6 +17,17 @@
    refused.
 
 ## Other rules
+- A stage gets one reduction for all of its hours. To get one for the evening and another for the
+  night, enter it as two stages.
+- A limit is on the level at each moment, and not on an average.
+- If some plan meets every limit, the limits come before sparing the stages that add little. If none
+  does, each building is brought down to its limit, or to within 0.1 dB of the quietest that it
+  could be, whichever is louder. So a limit that could be met by less than 0.1 dB, with every stage
+  at its minimum, may then be listed as a remaining excess.
+- A loud stage doesn't give up one more decibel so that a faint one can have some back. So a stage's
+  last few decibels may be "needed for" a place where it brings 1% of the sound, and which louder
+  stages have filled to its limit.
+- The four files may not be links to other folders. Only the folder that's given can be read.
 - Names are matched exactly, apart from plain spaces and tabs around them. A stage or a building
   that's listed twice is refused, since the report couldn't tell the two apart.
 - A stage with no speakers is refused, and so is a building whose kind has no limit at all. Either

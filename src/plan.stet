@@ -14,7 +14,8 @@ import ./screen { Round, Screen }
 import ./soundscape { Heard, Soundscape, Totals, gain, lanes, width }
 
 // When not every limit can be met, a building's target is never less than this many times the
-// least energy that it could get, which is 0.1 dB more. NOTES.md says why.
+// least energy that it could get, which is 0.1 dB more. Otherwise stages that are kilometres away,
+// and can't be heard there, would be turned down for it.
 const sparing_margin = 1.0232
 
 // The faders and the soundscape add the same terms in different orders. This much is left between
