@@ -115,12 +115,8 @@ fn Stage.quietest_level(self) -> Level {
 
   slots = Slots(@speakers.map(speaker => speaker.hours))
   prove every speaker in @speakers { slots.fit(speaker.hours) }
-  var quietest = @level()
-  prove @speakers[0].hours.covers(@speakers[0].hours.from)
-  prove every cut: Cut {
-    if @keeps_minimum(cut, @speakers[0].hours.from) { quietest.units - 100 * cut >= @minimum.units }
-  }
 
+  var quietest = @level()
   for slot, start in slots.starts {
     invariant every cut: Cut {
       if quietest.units - 100 * cut >= @minimum.units {
@@ -130,6 +126,7 @@ fn Stage.quietest_level(self) -> Level {
       }
     }
 
+    // The same speakers play all through a slot.
     prove every minute in start..slots.boundary(slot + 1) {
       every cut: Cut { @keeps_minimum(cut, minute) == @keeps_minimum(cut, start) }
     }

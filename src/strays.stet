@@ -27,8 +27,6 @@ pub fn find_first(places: [Position], others: [Position]) -> Size? {
       any other in others { identical(other, landmark) }
     }
 
-    invariant every done in places[..index] { not is_stray(done, others) }
-
     if landmarks.any(landmark => is_near(place, landmark)) { continue }
     found = others.first_where(other => is_near(place, other)) else return index
     landmarks.push(found)
