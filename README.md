@@ -109,8 +109,9 @@ at one of the program's own checks.
 
 **No stage goes below its minimum (rule 1).** It's proved that each proposed reduction is whole
 decibels, and that in every minute that a turned-down stage plays, one of the speakers playing is
-still at or above its agreed minimum. It's also proved that the deepest reduction that the planner
-may use is the deepest that this allows. Printing the reductions is only tested.
+still at or above its agreed minimum. It's also proved that each stage's deepest reduction is worked
+out exactly, so no deeper one would keep its minimum. That the planner can use all of it, and
+printing the reductions, are only tested.
 
 **No excess is hidden (rule 2).** Each of these steps is proved:
 - Every speaker is in exactly one group, with its own stage and hours. The day is split into slots
@@ -131,11 +132,12 @@ listed that isn't an excess.
 **Levels are within a tenth of a decibel (rule 3).** This is only tested. They match a plain
 calculation to 0.002 dB, before they're rounded to a tenth for printing.
 
-**If some plan meets every limit, this one does (rule 4).** This is checked on every run. Unless the
-planner has found a building that's over a limit with every stage at its minimum, the final sum has
-to leave no excess, or the program stops. That sum doesn't use the quick bounds. It's only tested
-that the check passes, and that such a building really is over. When not every limit can be met,
-coming within 0.1 dB of the quietest is only tested, and does rest on the bounds.
+**If some plan that keeps the minimums meets every limit, this one does (rule 4).** This is checked
+on every run. Unless the planner has found a building that's over a limit with every stage at its
+minimum, the final sum has to leave no excess, or the program stops. That sum doesn't use the quick
+bounds. It's only tested that the check passes, and that such a building really is over. When not
+every limit can be met, coming within 0.1 dB of the quietest is only tested, and does rest on the
+bounds.
 
 **No stage turns down for nothing (rule 5).** The planner keeps a running total for each place and
 time that it watches. It's proved that by those totals, none is over its target, and giving any
