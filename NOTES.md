@@ -39,8 +39,8 @@ None.
 - A carriage return by itself counts as a line break in a quoted cell. A quote that's never closed
   gets the same message as a cell of several lines.
 - A place is refused for being too far only when there's no other mistake. The first such speaker is
-  named, or else the first such building. Exactly 100 km passes, and to allow for rounding, so does
-  a hundredth of a micrometre more.
+  named, or else the first such building. Exactly 100 km passes. For this, how far east and north
+  one place is from another are each taken to the nearest micrometre.
 - A level that equals its limit meets it. To allow for rounding, so does one up to 0.001 dB above.
 - Limits may overlap, and each is checked and listed separately. Outside its hours, a limit asks
   nothing.

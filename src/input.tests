@@ -478,6 +478,7 @@ test "exactly 100 km passes, even where rounding makes it more, and a micrometre
   (speaker, building, is_far) = each(
     ("0,0", "60000,-80000", false),
     ("0,0", "100000,1", true),
+    ("0,0", "0.001,100000", true),
     ("162144.4,0", "262144.4,0", false),
     ("162144.4,0", "262144.400001,0", true),
     ("0,8288608.05", "0,8388608.05", false),

@@ -1,14 +1,20 @@
 // Finds a place that's so far from all of the others that it must be on a different map.
 import ./festival { Position }
+import ./rows { whole }
 
 pub const max_kilometres = 100
+const max_metres = 1000.0 * F64(max_kilometres)
 
-// Rounding can add a few billionths of a metre to a distance that's exactly the most allowed.
-const max_metres = 1000.0 * F64(max_kilometres) + 1e-8
-
+// This is in whole numbers, since floats could put a place on the wrong side of the limit.
 inline fn is_near(place: Position, other: Position) -> Bool {
   (across, up) = (place.east - other.east, place.north - other.north)
-  across * across + up * up <= max_metres * max_metres
+  if across.abs() + up.abs() > 2.0 * max_metres { return false }  // This only saves time.
+  square_micrometres(across) + square_micrometres(up) <= square_micrometres(max_metres)
+}
+
+inline fn square_micrometres(metres: F64) -> i128 {
+  micrometres = i128(whole((1e6 * metres).round()))
+  micrometres * micrometres
 }
 
 spec fn is_stray(place: Position, others: [Position]) -> Bool {
@@ -23,6 +29,8 @@ pub fn find_first(places: [Position], others: [Position]) -> Size? {
   // What's near one place is near most of a city, so few places need a search of all the others.
   var landmarks = List<Position>()
   for index, place in places {
+    // Each place so far is near a landmark, and each landmark is one of the others.
+    invariant every done in places[..index] { not is_stray(done, others) }
     invariant every landmark in landmarks {
       any other in others { identical(other, landmark) }
     }
