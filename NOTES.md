@@ -15,10 +15,20 @@ None.
 6. A mistake in the input is refused with its file and line, and never left out of the sum.
 7. Every line of the input that isn't blank or a header is counted as its own row, or the input is
    refused.
+8. With `--by-period`, rules 1, 4 and 5 hold for each period. No period's reduction leaves its stage
+   below its minimum. If some plan by periods meets every limit, the proposed one does. Giving any
+   period one decibel back would break a limit during that period, or make worse an excess then
+   that can't be cured.
+9. With `--by-period`, every period that's too loud even alone is listed, and no other.
 
 ## Other rules
-- A stage gets one reduction for all of its hours. To get one for the evening and another for the
-  night, enter it as two stages.
+- A stage gets one reduction for all of its hours, or with `--by-period`, one for each period.
+- A stage's day is split wherever any limit or one of its own speakers starts or stops, even if
+  another just like it takes over. So speakers of 23:00 to 24:00 and 00:00 to 01:00 make two
+  periods, and one of 23:00 to 01:00 makes one.
+- "Predicted excesses" is the same with `--by-period` as without it.
+- For "Worst at", buildings tie if they're within 0.0001 dB of the one that's furthest over, so that
+  rounding doesn't choose between two that are equally far from a stage.
 - A limit is on the level at each moment, and not on an average.
 - If some plan meets every limit, the limits come before sparing the stages that add little. If none
   does, each building is brought down to its limit, or to within 0.1 dB of the quietest that it
