@@ -11,6 +11,8 @@ pub type ClockTime = Int where 0 <= it <= minutes_per_day
 // Includes the minute `from`, and stops just before `to`. It runs past midnight if `to` is earlier.
 pub data Hours { from: Minute, to: ClockTime } where from != to
 
+pub const all_day = Hours { from: 0, to: minutes_per_day }
+
 pub fn Hours.covers(self, minute: Minute) -> Bool {
   // It's fewer minutes since the hours started than they last.
   claim result
@@ -110,6 +112,18 @@ pub inline fn Slots.span(self, first: Size, last: Size) -> Hours {
   }
 
   Hours { from: @starts[first], to: @boundary(last + 1) }
+}
+
+// Splits the day wherever any of these hours start or stop, and nowhere else, so a piece may run
+// past midnight. The pieces are in the order of their starts.
+pub fn split_day(all: [Hours]) -> List<Hours> {
+  slots = Slots(all)
+  last = slots.starts.size - 1
+  if last == 0 or all.any(hours => hours.covers(0) != hours.covers(minutes_per_day - 1)) {
+    return List.filled_by(last + 1, slot => slots.span(slot, slot))
+  }
+
+  List.filled_by(last, at => slots.span(at + 1, if at + 1 == last { 0 } else { at + 1 }))
 }
 
 pub spec fn is_covered(spans: [Hours], minute: Minute) -> Bool {

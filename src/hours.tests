@@ -47,3 +47,12 @@ test "chosen slots are joined where they touch" {
   expect spans_text([true, false, true, true]) == "12:00-06:00"
   expect spans_text([true, true, true, true]) == "00:00-24:00"
 }
+
+fn pieces_text(all: [Hours]) -> Text { split_day(all).map(piece => "{piece}").join(" ") }
+
+test "the day is split at midnight only if something starts or stops then" {
+  expect pieces_text([all_day]) == "00:00-24:00"
+  expect pieces_text([all_day, Hours { from: 1320, to: 360 }]) == "06:00-22:00 22:00-06:00"
+  expect pieces_text([Hours { from: 1320, to: each(0, 1440) }]) == "00:00-22:00 22:00-24:00"
+  expect pieces_text([Hours { from: 0, to: 1 }]) == "00:00-00:01 00:01-24:00"
+}

@@ -67,3 +67,41 @@ pub fn changes(festival: Festival) -> List<Minute> {
 
   minutes
 }
+
+fn starts_or_stops(hours: Hours, minute: Int) -> Bool {
+  is_during(minute, hours) != is_during((minute + 1439) % 1440, hours)
+}
+
+// Each period's stage and hours.
+pub fn periods(festival: Festival) -> List<(Size, Hours)> {
+  var found = List<(Size, Hours)>()
+  for index, stage in festival.stages {
+    own = stage.speakers.map(speaker => speaker.hours)
+    all = own + festival.limits.map(limit => limit.hours)
+    var splits = List<Minute>()
+    for minute in 0..1440 {
+      if all.any(hours => starts_or_stops(hours, minute)) { splits.push(minute) }
+    }
+
+    if splits.is_empty() { splits.push(0) }
+    for at, from in splits {
+      next = splits[(at + 1) % splits.size]
+      piece = Hours { from, to: if next == 0 { 1440 } else { next } }
+      if own.any(hours => is_during(from, hours)) { found.push((index, piece)) }
+    }
+  }
+
+  found
+}
+
+// The festival with each period entered as a stage, as monitors would do it by hand.
+pub fn by_period(festival: Festival) -> Festival {
+  stages = periods(festival).map(((index, hours)) => {
+    var stage = festival.stages[index]
+    stage.speakers.retain(speaker => is_during(hours.from, speaker.hours))
+    for edit speaker in stage.speakers { speaker.hours = hours }
+    stage
+  })
+
+  Festival { ..festival, stages }
+}

@@ -1,0 +1,34 @@
+// Splits each stage's day into periods, which can be turned down separately.
+import ./festival { Festival, Limit, Speaker, Stage }
+import ./hours { Hours, split_day }
+
+// Some hours of one stage, which get one cut.
+pub data Period { stage: Size, hours: Hours }
+
+// `festival` has each period as a stage of its own, with the real stage's name and minimum. They're
+// in the order of the real stages, and then of their starts.
+pub type Split { pub readonly periods: List<Period>, pub readonly festival: Festival }
+
+pub fn Split.new(festival: Festival) -> Split {
+  var periods = List<Period>(), parts = List<Stage>()
+  for index, stage in festival.stages {
+    for hours in hours_of_periods(stage, festival.limits) {
+      periods.push(Period { stage: index, hours })
+      parts.push(part_of(stage, hours))
+    }
+  }
+
+  Split { periods, festival: Festival { ..festival, stages: parts } }
+}
+
+fn hours_of_periods(stage: Stage, limits: [Limit]) -> List<Hours> {
+  pieces = split_day(stage.speakers.map(each => each.hours) + limits.map(limit => limit.hours))
+  pieces.filter(piece => stage.speakers.any(speaker => speaker.hours.covers(piece.from)))
+}
+
+// The speakers that play in a period, each for just its hours.
+fn part_of(stage: Stage, hours: Hours) -> Stage {
+  playing = stage.speakers.filter(speaker => speaker.hours.covers(hours.from))
+  speakers = playing.map(speaker => Speaker { ..speaker, hours })
+  Stage { name: stage.name, minimum: stage.minimum, speakers }
+}
