@@ -1,4 +1,4 @@
-// speaker-budget FOLDER
+// speaker-budget [--by-period] FOLDER
 //
 // Reads a festival's plans from the folder, and prints the report.
 import cli
@@ -7,16 +7,18 @@ import io
 import parallel
 import system
 import ./excess
-import ./festival { Festival }
+import ./festival { Cut, Festival }
 import ./input { Sheet, Sheets }
 import ./layout { Layout }
+import ./periods { Split }
 import ./plan { propose }
-import ./report { Outcome, Piece }
+import ./report { ByPeriod, Outcome, Piece }
 import ./soundscape { Soundscape }
 
 // Predicts a festival's sound at nearby buildings, and says which stages should turn down.
 data Options {
   folder: cli.File,  // holds stages.csv, speakers.csv, buildings.csv and limits.csv
+  by_period: Bool,   // give each period of a stage's day its own reduction
 }
 
 Options is cli.Cli { folder as "FOLDER" }
@@ -58,6 +60,18 @@ fn assess(festival: Festival) -> Outcome {
   outcome
 }
 
+fn assess_by_period(festival: Festival) -> Outcome {
+  split = Split(festival)
+  var outcome = assess(split.festival)
+
+  // The split adds the speakers in another order, which could swap two nearly equal excesses.
+  no_cuts = festival.stages.map(_ => Cut(0))
+  outcome.predicted =
+    excess.find(festival, Layout(festival.buildings), Soundscape(festival), no_cuts).0
+  outcome.by_period = ByPeriod { split }
+  outcome
+}
+
 // This would mean that the screen had dropped a building that matters.
 fn falls_short(outcome: Outcome) -> Bool {
   outcome.plan.can_meet_limits and not outcome.remaining.ledger.is_empty()
@@ -82,7 +96,7 @@ fn main() -> u8 {
   options = cli.read<Options>("speaker-budget") catch e { return cli.report(e) }
   festival = read_festival(options.folder.path()) catch e { return stop(2, "{e}") }
 
-  outcome = assess(festival)
+  outcome = if options.by_period { assess_by_period(festival) } else { assess(festival) }
   report.with_pieces(festival, outcome, pieces => print(pieces)) catch e {
     return stop(3, "the report is incomplete: {e}")
   }

@@ -314,6 +314,137 @@ test "a reader that goes away is reported" with scenarios {
   })
 }
 
+// Runs the command on these rows, which have no headers.
+fn run_by_period(
+  stage_rows: Str,
+  speaker_rows: Str,
+  building_rows: Str = "Sai Sadan,home,0,200\n",
+  limit_rows: Str = "home,06:00,22:00,55\nhome,22:00,06:00,45\n",
+  arguments: Str = "--by-period plans",
+) -> CommandResult {
+  write_file("plans/stages.csv", "stage,minimum_db\n{stage_rows}")
+  write_file("plans/speakers.csv", "stage,east,north,direction,level_db,from,to\n{speaker_rows}")
+  write_file("plans/buildings.csv", "building,kind,east,north\n{building_rows}")
+  write_file("plans/limits.csv", "kind,from,to,limit_db\n{limit_rows}")
+  run_command(arguments)
+}
+
+test "by period, the evening keeps what the night limit would have taken" with scenarios {
+  with_example(() => {
+    stdout = """
+      Checked 1 speaker on 1 stage at 1 building.
+      As planned, 1 building is over a limit.
+      With 1 stage turned down, every limit is met.
+
+      Predicted excesses, in dB:
+      Building   Kind  Hours over   Loudest  Level  Limit  Over  Main contributors
+      Sai Sadan  home  22:00-23:00  22:00     65.0     45  20.0  Lalbaug 100%
+      Sai Sadan  home  18:00-22:00  18:00     65.0     55  10.0  Lalbaug 100%
+
+      Proposed reductions, in dB:
+      Stage    Hours        Down by  From   To  Minimum  Needed for
+      Lalbaug  18:00-22:00       10   112  102       85  Sai Sadan at 18:00
+      Lalbaug  22:00-23:00       20   112   92       85  Sai Sadan at 22:00
+
+      Remaining excesses: none
+
+      """
+    expect run_by_period("Lalbaug,85\n", "Lalbaug,0,0,,112,18:00,23:00\n")
+      == CommandResult { stdout }
+  })
+}
+
+test "by period, a quiet period is left alone, and doesn't hold back a loud one" with scenarios {
+  with_example(() => {
+    stdout = """
+      Checked 2 speakers on 1 stage at 1 building.
+      As planned, 1 building is over a limit.
+      With 1 stage turned down, every limit is met.
+
+      Predicted excesses, in dB:
+      Building   Kind  Hours over   Loudest  Level  Limit  Over  Main contributors
+      Sai Sadan  home  18:00-22:00  18:00     65.0     55  10.0  Lalbaug 100%
+
+      Proposed reductions, in dB:
+      Stage    Hours        Down by  From   To  Minimum  Needed for
+      Lalbaug  18:00-22:00       10   112  102       95  Sai Sadan at 18:00
+
+      Remaining excesses: none
+
+      """
+    expect run_by_period(
+      "Lalbaug,95\n",
+      "Lalbaug,0,0,,94,16:00,18:00\nLalbaug,0,0,,112,18:00,22:00\n",
+      arguments: "plans --by-period",
+    ) == CommandResult { stdout }
+  })
+}
+
+test "by period, a limit for another kind splits a period, and rows that say the same are joined"
+    with scenarios {
+  with_example(() => {
+    speaker_rows = """
+      Lalbaug,0,0,,112,10:00,12:00
+      Lalbaug,0,0,,112,16:00,21:00
+      Lalbaug,0,0,,111.5,21:00,22:00
+
+      """
+    limit_rows = """
+      home,06:00,22:00,55
+      home,22:00,06:00,45
+      school,07:00,18:00,50
+
+      """
+    stdout = """
+      Checked 3 speakers on 1 stage at 1 building.
+      As planned, 1 building is over a limit.
+      With 1 stage turned down, every limit is met.
+
+      Predicted excesses, in dB:
+      Building   Kind  Hours over               Loudest  Level  Limit  Over  Main contributors
+      Sai Sadan  home  10:00-12:00,16:00-22:00  10:00     65.0     55  10.0  Lalbaug 100%
+
+      Proposed reductions, in dB:
+      Stage    Hours        Down by   From     To  Minimum  Needed for
+      Lalbaug  10:00-12:00       10    112    102       95  Sai Sadan at 10:00
+      Lalbaug  16:00-21:00       10    112    102       95  Sai Sadan at 16:00
+      Lalbaug  21:00-22:00       10  111.5  101.5       95  Sai Sadan at 21:00
+
+      Remaining excesses: none
+
+      """
+    expect run_by_period("Lalbaug,95\n", speaker_rows, limit_rows: limit_rows)
+      == CommandResult { stdout }
+  })
+}
+
+test "by period, neither midnight nor another stage splits a period" with scenarios {
+  with_example(() => {
+    stdout = """
+      Checked 2 speakers on 2 stages at 1 building.
+      As planned, 1 building is over a limit.
+      With 1 stage turned down, every limit is met.
+
+      Predicted excesses, in dB:
+      Building   Kind  Hours over   Loudest  Level  Limit  Over  Main contributors
+      Sai Sadan  home  22:00-01:00  23:00     65.0     45  20.0  Lalbaug 100%
+      Sai Sadan  home  20:00-22:00  20:00     65.0     55  10.0  Lalbaug 100%
+
+      Proposed reductions, in dB:
+      Stage    Hours        Down by  From   To  Minimum  Needed for
+      Lalbaug  20:00-22:00       10   112  102       85  Sai Sadan at 20:00
+      Lalbaug  22:00-01:00       21   112   91       85  Sai Sadan at 23:00
+
+      Remaining excesses: none
+
+      """
+    expect run_by_period(
+      "Ganesh Galli,85\nLalbaug,85\n",
+      "Lalbaug,0,0,,112,20:00,01:00\nGanesh Galli,0,400,,85,23:00,23:30\n",
+    ) == CommandResult { stdout }
+  })
+}
+
 test "a plan that falls short of a limit that could be met is noticed" {
   minimum: Level = each(0, 125)
   shortfall = each(0, 1)
@@ -346,13 +477,26 @@ test "a limit that can be met by only the last few bits is met" {
   expect 900.0 < near < far < 1100.0
 }
 
-fn expect_reference_report(festival: Festival) {
+fn report_text(festival: Festival, outcome: Outcome) -> Text {
   var printed = ""
-  report.with_pieces(festival, assess(festival), pieces => {
+  report.with_pieces(festival, outcome, pieces => {
     for piece in pieces { printed.add(piece.bytes().utf8_lossy()) }
   })
 
-  expected = reference.report(festival)
+  printed
+}
+
+test "the predicted excesses are the same by period" (seed: u32) {
+  festival = each(samples.random_town(seed, 8, 40), samples.random_extreme(seed, 4, 20))
+  sections = [assess(festival), assess_by_period(festival)].map(outcome => {
+    "{report_text(festival, outcome).split_text("\n\n").list()[1]}"
+  })
+
+  expect sections[0] == sections[1]
+}
+
+fn expect_reference_report(festival: Festival) {
+  (printed, expected) = (report_text(festival, assess(festival)), reference.report(festival))
   expected_lines = expected.lines()
   for index, line in printed.lines() { expect line == expected_lines[index] }
   expect printed == expected

@@ -1,9 +1,14 @@
 // Splits each stage's day into periods, which can be turned down separately.
 import ./festival { Festival, Limit, Speaker, Stage }
-import ./hours { Hours, split_day }
+import ./hours { Hours, all_day, split_day }
 
 // Some hours of one stage, which get one cut.
 pub data Period { stage: Size, hours: Hours }
+
+// One period for each stage, for a plan that isn't made period by period.
+pub fn whole_days(festival: Festival) -> List<Period> {
+  List.filled_by(festival.stages.size, stage => Period { stage, hours: all_day })
+}
 
 // `festival` has each period as a stage of its own, with the real stage's name and minimum. They're
 // in the order of the real stages, and then of their starts.

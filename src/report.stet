@@ -2,14 +2,24 @@
 import unicode { Align }
 import ./excess { Findings }
 import ./excess_table { ExcessTable, level_text }
-import ./festival { Decibels, Festival }
+import ./festival { Decibels, Festival, Stage }
 import ./hours { clock_text }
 import ./labels { Labels }
 import ./names { Names }
+import ./period_rows { PeriodRow }
+import ./periods { Period, Split }
 import ./plan { Plan }
 
-// The excesses with no cuts, the plan, and the excesses that it leaves.
-pub data Outcome { predicted: Findings, plan: Plan, remaining: Findings }
+// The excesses with no cuts, the plan, and the excesses that it leaves. With `by_period`, the
+// stages in the plan and in what it leaves are those of the split.
+pub data Outcome {
+  predicted: Findings,
+  plan: Plan,
+  remaining: Findings,
+  by_period: ByPeriod? = none,
+}
+
+pub data ByPeriod { split: Split }
 
 // A city's report is tens of megabytes, so it's made in pieces, which can be made in any order.
 pub type Piece = text(Text) | page(table: read ExcessTable, number: Size)
@@ -23,30 +33,52 @@ pub fn Piece.bytes(self) -> List<u8> {
 
 // Passes all of the report's pieces to `write`.
 pub fn with_pieces<E>(festival: Festival, outcome: Outcome, write: fn([Piece]) fails E) {
-  var stage_names = Names()
-  for stage in festival.stages { stage_names.push(stage.name) }
-  (buildings, stages) = (Labels(festival.buildings.names), Labels(stage_names))
+  stage_names = names_of(festival.stages)
+  part_names = if outcome.by_period is some(each) {
+    names_of(each.split.festival.stages)
+  } else {
+    names_of(festival.stages)
+  }
+
+  (buildings, stages, parts) =
+    (Labels(festival.buildings.names), Labels(stage_names), Labels(part_names))
   predicted = ExcessTable(festival, outcome.predicted, buildings, stages)
-  remaining = ExcessTable(festival, outcome.remaining, buildings, stages)
+  remaining = ExcessTable(festival, outcome.remaining, buildings, parts)
 
   var pieces: List<Piece> = [:text(summary(festival, outcome))]
   pieces.append(excess_section("Predicted excesses", predicted))
-  pieces.push(:text(reduction_section(festival, outcome.plan)))
+  pieces.push(:text(reduction_section(festival, outcome)))
   pieces.append(excess_section("Remaining excesses", remaining))
   write(pieces)
+}
+
+fn names_of(stages: [Stage]) -> Names {
+  var names = Names()
+  for stage in stages { names.push(stage.name) }
+  names
 }
 
 fn summary(festival: Festival, outcome: Outcome) -> Text {
   speakers = festival.stages.sum(stage => stage.speakers.size).with_noun("speaker", "speakers")
   stages = festival.stages.size.with_noun("stage", "stages")
   buildings = festival.buildings.count().with_noun("building", "buildings")
-  turned_down = outcome.plan.cuts.count(cut => cut > 0).with_noun("stage", "stages")
+  turned_down = count_turned_down(outcome).with_noun("stage", "stages")
   """
     Checked {speakers} on {stages} at {buildings}.
     As planned, {verdict(outcome.predicted)}.
     With {turned_down} turned down, {verdict(outcome.remaining)}.
 
     """
+}
+
+fn count_turned_down(outcome: Outcome) -> Size {
+  by_period = outcome.by_period else return outcome.plan.cuts.count(cut => cut > 0)
+  var stages = Set<Size>()
+  for index, period in by_period.split.periods {
+    if outcome.plan.cuts[index] > 0 { stages.add(period.stage) }
+  }
+
+  stages.size
 }
 
 fn verdict(findings: Findings) -> Text {
@@ -73,8 +105,9 @@ fn excess_section(name: Str, table: ExcessTable) -> List<Piece> {
   pieces
 }
 
-const reduction_columns: List<(Text, Align)> = [
-  ("Stage", :left),
+type Column = (Text, Align)
+
+const reduction_columns: List<Column> = [
   ("Down by", :right),
   ("From", :right),
   ("To", :right),
@@ -82,25 +115,59 @@ const reduction_columns: List<(Text, Align)> = [
   ("Needed for", :left),
 ]
 
-// The stages that are cut, in the order that they were entered.
-fn reduction_section(festival: Festival, plan: Plan) -> Text {
-  var rows = List<List<Text>>()
-  for index, stage in festival.stages {
+// The stages or periods that are cut, in the order that the stages were entered.
+fn reduction_section(festival: Festival, outcome: Outcome) -> Text {
+  rows = match outcome.by_period {
+    some(ByPeriod { split, .. }) => reduction_rows(split.festival, split.periods, outcome.plan)
+    none => reduction_rows(festival, periods.whole_days(festival), outcome.plan)
+  }
+
+  has_hours = outcome.by_period is not none
+  stage_section("Proposed reductions", reduction_columns, festival, rows, has_hours)
+}
+
+// `parts` has a stage for each of the periods.
+fn reduction_rows(parts: Festival, all: [Period], plan: Plan) -> List<PeriodRow> {
+  var rows = List<PeriodRow>()
+  for index, part in parts.stages {
     cut = plan.cuts[index]
     if cut == 0 { continue }
     reason = plan.reasons[index] else panic("a stage that's cut has a reason")
-    rows.push([
-      stage.name,
-      "{cut}",
-      level_text(stage.level()),
-      level_text(stage.level() - Decibels.units(100 * cut)),
-      level_text(stage.minimum),
-      "{festival.buildings.names.at(reason.building).utf8_lossy()} at {clock_text(reason.minute)}",
-    ])
+    rows.push(PeriodRow {
+      period: all[index],
+      cells: [
+        "{cut}",
+        level_text(part.level()),
+        level_text(part.level() - Decibels.units(100 * cut)),
+        level_text(part.minimum),
+      ],
+      last: "{parts.buildings.names.at(reason.building).utf8_lossy()} at {clock_text(reason.minute)}",
+    })
   }
 
-  if rows.is_empty() { return title("Proposed reductions", is_empty: true) }
-  rows.insert(0, reduction_columns.map(((heading, _)) => heading))
-  table = unicode.format_table(rows, reduction_columns.map(((_, align)) => align))
-  title("Proposed reductions", is_empty: false) + table
+  rows
+}
+
+// `columns` are those after the stage and its hours.
+fn stage_section(
+  name: Str,
+  columns: [Column],
+  festival: Festival,
+  rows: [PeriodRow],
+  has_hours: Bool,
+) -> Text {
+  if rows.is_empty() { return title(name, is_empty: true) }
+
+  var all: List<Column> = [("Stage", :left)]
+  if has_hours { all.push(("Hours", :left)) }
+  all.extend(columns)
+
+  var lines: List<List<Text>> = [all.map(((heading, _)) => heading)]
+  for PeriodRow { period, cells, last } in period_rows.joined(rows) {
+    var line: List<Text> = [festival.stages[period.stage].name]
+    if has_hours { line.push("{period.hours}") }
+    lines.push(line + cells + [last])
+  }
+
+  title(name, is_empty: false) + unicode.format_table(lines, all.map(((_, align)) => align))
 }
