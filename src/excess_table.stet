@@ -1,6 +1,6 @@
 // Writes a table of excesses, a page at a time, as `unicode.format_table` would lay it out.
 import ./excess { Findings }
-import ./festival { Festival, Level }
+import ./festival { Decibels, Festival }
 import ./hours { clock_text, minutes_per_day }
 import ./labels { Labels }
 import ./ledger { Excess }
@@ -81,7 +81,7 @@ pub fn ExcessTable.new(
   ExcessTable { heading, findings, buildings, stages, name_width, columns, blanks }
 }
 
-pub fn level_text(level: Level) -> Text { level.text().without_trailing_zeros() }
+pub fn level_text(level: Decibels) -> Text { level.text().without_trailing_zeros() }
 
 pub fn ExcessTable.page_count(self) -> Size { @findings.ledger.page_count() }
 

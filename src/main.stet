@@ -6,6 +6,7 @@ import cores
 import io
 import parallel
 import system
+import ./alone
 import ./excess
 import ./festival { Cut, Festival }
 import ./input { Sheet, Sheets }
@@ -68,7 +69,11 @@ fn assess_by_period(festival: Festival) -> Outcome {
   no_cuts = festival.stages.map(_ => Cut(0))
   outcome.predicted =
     excess.find(festival, Layout(festival.buildings), Soundscape(festival), no_cuts).0
-  outcome.by_period = ByPeriod { split }
+  outcome.by_period = ByPeriod {
+    needs: alone.needs(split, Layout(festival.buildings), Soundscape(split.festival)),
+    split,
+  }
+
   outcome
 }
 

@@ -1,6 +1,6 @@
 // The plain calculation that the tests compare with. It's written from README.md, in decibels and
 // angles, and shares no code with the program.
-import ./festival { Cut, Festival, Level, Position, Speaker, Stage }
+import ./festival { Cut, Festival, Kind, Level, Position, Speaker, Stage }
 import ./hours { Hours, Minute }
 
 pub fn number(level: Level) -> F64 { F64(level.units) / 100.0 }
@@ -104,4 +104,25 @@ pub fn by_period(festival: Festival) -> Festival {
   })
 
   Festival { ..festival, stages }
+}
+
+// The lowest limit on a kind of building at this minute, or infinity.
+pub fn limit_at(festival: Festival, kind: Kind, minute: Int) -> F64 {
+  var lowest = F64.infinity()
+  for limit in festival.limits {
+    if limit.kind == kind and is_during(minute, limit.hours) {
+      lowest = min(lowest, number(limit.level))
+    }
+  }
+
+  lowest
+}
+
+// How many decibels one of the stages of `by_period` puts each building over its lowest limit.
+pub fn overs_alone(festival: Festival, part: Stage) -> List<F64> {
+  minute = part.speakers[0].hours.from
+  List.filled_by(festival.buildings.count(), index => {
+    energy = stage_energy(part, 0, festival.buildings.positions[index], minute)
+    10.0 * energy.log10() - limit_at(festival, festival.buildings.kinds[index], minute)
+  })
 }

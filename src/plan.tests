@@ -50,25 +50,13 @@ test "the loudest possible stage, right at a building with the lowest possible l
     == [188, 187]
 }
 
-// The lowest limit on a building at this minute, or infinity.
-fn limit_at(festival: Festival, building: Building, minute: Minute) -> F64 {
-  var lowest = F64.infinity()
-  for limit in festival.limits {
-    if limit.kind == building.kind and plain.is_during(minute, limit.hours) {
-      lowest = min(lowest, plain.number(limit.level))
-    }
-  }
-
-  lowest
-}
-
 // How far the plan is over a limit at the worst building and time. It's negative if all are met.
 fn worst_excess(festival: Festival, cuts: [Cut]) -> F64 {
   var worst = -F64.infinity()
   for building in samples.buildings_of(festival) {
     for minute in plain.changes(festival) {
       level = plain.level(festival, cuts, building.position, minute)
-      worst = max(worst, level - limit_at(festival, building, minute))
+      worst = max(worst, level - plain.limit_at(festival, building.kind, minute))
     }
   }
 
@@ -91,7 +79,7 @@ fn expect_good_plan(festival: Festival) -> Bool {
   for building in samples.buildings_of(festival) {
     for minute in plain.changes(festival) {
       quietest = plain.level(festival, deepest, building.position, minute)
-      target = max(limit_at(festival, building, minute), quietest + 0.1)
+      target = max(plain.limit_at(festival, building.kind, minute), quietest + 0.1)
       expect plain.level(festival, cuts, building.position, minute) < target + error
     }
   }
@@ -105,7 +93,7 @@ fn expect_good_plan(festival: Festival) -> Bool {
     building = samples.buildings_of(festival)[reason.building]
     level = plain.level(festival, louder, building.position, reason.minute)
     quietest = plain.level(festival, deepest, building.position, reason.minute)
-    expect level > limit_at(festival, building, reason.minute)
+    expect level > plain.limit_at(festival, building.kind, reason.minute)
     if least_excess > error { expect level > quietest + 0.1 - error }
   }
 
@@ -126,7 +114,7 @@ fn takes_over_its_share(festival: Festival, stage: Size, cut: Cut, margin: F64) 
   deepest = deepest_cuts(festival)
   samples.buildings_of(festival).any(building => plain.changes(festival).any(minute => {
     quietest = plain.level(festival, deepest, building.position, minute)
-    target = max(limit_at(festival, building, minute), quietest + margin)
+    target = max(plain.limit_at(festival, building.kind, minute), quietest + margin)
     room = F64(10).pow((target - error) / 10.0) - F64(10).pow(quietest / 10.0)
     plain.stage_energy(festival.stages[stage], cut, building.position, minute)
       > room / F64(festival.stages.size)

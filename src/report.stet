@@ -1,5 +1,6 @@
 // Writes the results for a person to read.
 import unicode { Align }
+import ./alone { Need }
 import ./excess { Findings }
 import ./excess_table { ExcessTable, level_text }
 import ./festival { Decibels, Festival, Stage }
@@ -19,7 +20,8 @@ pub data Outcome {
   by_period: ByPeriod? = none,
 }
 
-pub data ByPeriod { split: Split }
+// `needs` has an item for each period.
+pub data ByPeriod { split: Split, needs: List<Need?> }
 
 // A city's report is tens of megabytes, so it's made in pieces, which can be made in any order.
 pub type Piece = text(Text) | page(table: read ExcessTable, number: Size)
@@ -49,6 +51,10 @@ pub fn with_pieces<E>(festival: Festival, outcome: Outcome, write: fn([Piece]) f
   pieces.append(excess_section("Predicted excesses", predicted))
   pieces.push(:text(reduction_section(festival, outcome)))
   pieces.append(excess_section("Remaining excesses", remaining))
+  if outcome.by_period is some(by_period) {
+    pieces.push(:text(too_loud_section(festival, by_period)))
+  }
+
   write(pieces)
 }
 
@@ -142,6 +148,39 @@ fn reduction_rows(parts: Festival, all: [Period], plan: Plan) -> List<PeriodRow>
         level_text(part.minimum),
       ],
       last: "{parts.buildings.names.at(reason.building).utf8_lossy()} at {clock_text(reason.minute)}",
+    })
+  }
+
+  rows
+}
+
+const too_loud_columns: List<Column> = [
+  ("From", :right),
+  ("At most", :right),
+  ("Minimum", :right),
+  ("Worst at", :left),
+]
+
+fn too_loud_section(festival: Festival, by_period: ByPeriod) -> Text {
+  rows = too_loud_rows(by_period)
+  stage_section("Too loud even alone", too_loud_columns, festival, rows, has_hours: true)
+}
+
+// The periods that need more than their deepest cut.
+fn too_loud_rows(by_period: ByPeriod) -> List<PeriodRow> {
+  ByPeriod { split, needs } = by_period
+  var rows = List<PeriodRow>()
+  for index, part in split.festival.stages {
+    need = needs[index] else continue
+    if need.decibels <= part.max_cut() { continue }
+    rows.push(PeriodRow {
+      period: split.periods[index],
+      cells: [
+        level_text(part.level()),
+        level_text(part.level() - Decibels.units(100 * need.decibels)),
+        level_text(part.minimum),
+      ],
+      last: split.festival.buildings.names.at(need.worst_at).utf8_lossy(),
     })
   }
 
