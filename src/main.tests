@@ -653,7 +653,18 @@ test "the predicted excesses are the same by period" (seed: u32) {
 }
 
 fn expect_reference_report(festival: Festival) {
-  (printed, expected) = (report_text(festival, assess(festival)), reference.report(festival))
+  expect_same_lines(report_text(festival, assess(festival)), reference.report(festival))
+}
+
+fn expect_reference_report_by_period(festival: Festival) {
+  outcome = assess_by_period(festival)
+  expect_same_lines(
+    report_text(festival, outcome),
+    reference.report_by_period(festival, outcome.plan),
+  )
+}
+
+fn expect_same_lines(printed: Str, expected: Str) {
   expected_lines = expected.lines()
   for index, line in printed.lines() { expect line == expected_lines[index] }
   expect printed == expected
@@ -685,4 +696,16 @@ test "the report is the reference's, when a share is exactly on a boundary" {
 test "the report is the reference's, for thousands of buildings" {
   set_time_limit(120s)
   expect_reference_report(samples.random_town(each(1..4), 10, 6000))
+}
+
+test "the report by period is the reference's, for a small festival" (seed: u32) {
+  expect_reference_report_by_period(
+    each(samples.random_festival(seed), samples.random_grid(seed, 10))
+  )
+}
+
+test "the report by period is the reference's, for a town and at the extremes" (seed: u32) {
+  expect_reference_report_by_period(
+    each(samples.random_town(seed, 6, 30), samples.random_extreme(seed, 3, 20))
+  )
 }

@@ -1,5 +1,6 @@
 import random
 import ./hours { Hours }
+import ./periods { Split }
 import ./plain
 import ./samples { Building, around_home, east, stage }
 
@@ -69,8 +70,11 @@ fn deepest_cuts(festival: Festival) -> List<Cut> {
 
 // Checks rules 1, 4 and 5 by the plain calculation. Returns whether every limit could be met.
 fn expect_good_plan(festival: Festival) -> Bool {
-  Plan { cuts, reasons, can_meet_limits } =
-    propose(festival, Layout(festival.buildings), Soundscape(festival))
+  expect_good(festival, propose(festival, Layout(festival.buildings), Soundscape(festival)))
+}
+
+fn expect_good(festival: Festival, plan: Plan) -> Bool {
+  Plan { cuts, reasons, can_meet_limits } = plan
   deepest = deepest_cuts(festival)
   least_excess = worst_excess(festival, deepest)
   expect if can_meet_limits { least_excess < error } else { least_excess > 0.0 }
@@ -108,26 +112,61 @@ test "a plan is as good at the extremes" (seed: u32) {
   _ = expect_good_plan(samples.random_extreme(seed, 4, 6))
 }
 
-// Whether a stage with this cut takes more than an equal share of the room that some building has,
-// above what it would get with every stage at its minimum.
-fn takes_over_its_share(festival: Festival, stage: Size, cut: Cut, margin: F64) -> Bool {
+// Whether a stage with this cut takes more than one of `shares` equal shares of the room that some
+// building has, above what it would get with every stage at its minimum.
+fn takes_over_its_share(
+  festival: Festival,
+  stage: Size,
+  cut: Cut,
+  margin: F64,
+  shares: Size,
+) -> Bool {
   deepest = deepest_cuts(festival)
   samples.buildings_of(festival).any(building => plain.changes(festival).any(minute => {
     quietest = plain.level(festival, deepest, building.position, minute)
     target = max(plain.limit_at(festival, building.kind, minute), quietest + margin)
     room = F64(10).pow((target - error) / 10.0) - F64(10).pow(quietest / 10.0)
-    plain.stage_energy(festival.stages[stage], cut, building.position, minute)
-      > room / F64(festival.stages.size)
+    plain.stage_energy(festival.stages[stage], cut, building.position, minute) > room / F64(shares)
   }))
 }
 
 test "a stage that keeps within its share everywhere is cut no further" (seed: u32) {
   festival = each(samples.random_festival(seed), samples.random_extreme(seed, 4, 6))
   plan = propose(festival, Layout(festival.buildings), Soundscape(festival))
+  expect_spared(festival, plan, festival.stages.size)
+}
+
+fn expect_spared(festival: Festival, plan: Plan, shares: Size) {
   margin = if plan.can_meet_limits { 0.0 } else { 0.1 }
   for stage, cut in plan.cuts {
-    expect cut == 0 or takes_over_its_share(festival, stage, cut - 1, margin)
+    expect cut == 0 or takes_over_its_share(festival, stage, cut - 1, margin, shares)
   }
+}
+
+fn plan_by_period(festival: Festival) -> Plan {
+  split = Split(festival)
+  propose(split.festival, Layout(festival.buildings), Soundscape(split.festival))
+}
+
+// Checks rule 8, and that periods that add little are spared.
+fn expect_good_plan_by_period(festival: Festival) {
+  (plan, parts) = (plan_by_period(festival), plain.by_period(festival))
+  _ = expect_good(parts, plan)
+  expect_spared(parts, plan, festival.stages.size)
+
+  for index, (stage, hours) in plain.periods(festival) {
+    reason = plan.reasons[index] else continue
+    expect plain.is_during(reason.minute, hours)
+    for minute in plain.changes(festival).filter(each => plain.is_during(each, hours)) {
+      expect not plain.is_below_minimum(festival.stages[stage], plan.cuts[index], minute)
+    }
+  }
+}
+
+test "a plan by periods keeps the same rules, in each period" (seed: u32) {
+  expect_good_plan_by_period(
+    each(samples.random_festival(seed), samples.random_extreme(seed, 3, 4))
+  )
 }
 
 test "the random festivals include plenty that can meet their limits, and plenty that can't" {

@@ -2,8 +2,9 @@
 // print the same, byte for byte.
 import math
 import unicode { Align }
-import ./festival { Cut, Decibels, Festival, Level }
-import ./hours { clock_text }
+import ./festival { Cut, Decibels, Festival }
+import ./hours { Hours, clock_text }
+import ./plain
 import ./plan { Plan }
 import ./reference_plan
 import ./reference_sound { Heard, Sound, gain }
@@ -15,18 +16,62 @@ pub fn report(festival: Festival) -> Text {
   plan = reference_plan.propose(festival, sound, heard)
   predicted = excesses(festival, sound, heard, plan.cuts.map(_ => Cut(0)))
   remaining = excesses(festival, sound, heard, plan.cuts)
+  reductions = reduction_section(festival, plan)
+  sections(festival, plan.cuts.count(cut => cut > 0), predicted, reductions, remaining)
+}
 
+// Many plans by periods would keep the rules, so this is given one. plan.tests checks those.
+pub fn report_by_period(festival: Festival, plan: Plan) -> Text {
+  (periods, parts) = (plain.periods(festival), plain.by_period(festival))
+  (whole_sound, sound) = (Sound(festival), Sound(parts))
+  whole_heard = festival.buildings.positions.map(place => whole_sound.hear(place))
+  heard = festival.buildings.positions.map(place => sound.hear(place))
+  predicted = excesses(festival, whole_sound, whole_heard, festival.stages.map(_ => Cut(0)))
+  remaining = excesses(parts, sound, heard, plan.cuts)
+
+  var turned_down = Set<Size>()
+  for index, (stage, _) in periods {
+    if plan.cuts[index] > 0 { turned_down.add(stage) }
+  }
+
+  reductions = section(
+    "Proposed reductions",
+    "Stage,Hours,Down by,From,To,Minimum,Needed for",
+    [:left, :left, :right, :right, :right, :right],
+    joined(periods, List.filled_by(periods.size, index => reduction_row(parts, plan, index))),
+  )
+
+  too_loud = section(
+    "Too loud even alone",
+    "Stage,Hours,From,At most,Minimum,Worst at",
+    [:left, :left, :right, :right, :right],
+    joined(
+      periods,
+      List.filled_by(periods.size, index => too_loud_row(parts, sound, heard, index)),
+    ),
+  )
+
+  "{sections(festival, turned_down.size, predicted, reductions, remaining)}\n{too_loud}"
+}
+
+fn sections(
+  festival: Festival,
+  cut_count: Size,
+  predicted: [Excess],
+  reductions: Str,
+  remaining: [Excess],
+) -> Text {
   speakers = festival.stages.sum(stage => stage.speakers.size).with_noun("speaker", "speakers")
   stages = festival.stages.size.with_noun("stage", "stages")
   buildings = festival.buildings.count().with_noun("building", "buildings")
-  turned_down = plan.cuts.count(cut => cut > 0).with_noun("stage", "stages")
+  turned_down = cut_count.with_noun("stage", "stages")
   """
     Checked {speakers} on {stages} at {buildings}.
     As planned, {verdict(predicted)}.
     With {turned_down} turned down, {verdict(remaining)}.
 
     {excess_section("Predicted excesses", predicted)}
-    {reduction_section(festival, plan)}
+    {reductions}
     {excess_section("Remaining excesses", remaining)}
     """
 }
@@ -98,24 +143,88 @@ fn excess_section(title: Str, found: [Excess]) -> Text {
 }
 
 fn reduction_section(festival: Festival, plan: Plan) -> Text {
-  var rows = List<List<Text>>()
-  for index, stage in festival.stages {
-    reason = plan.reasons[index] else continue
-    rows.push([
-      stage.name,
-      "{plan.cuts[index]}",
-      level_text(stage.level()),
-      level_text(stage.level() - Decibels.units(100 * plan.cuts[index])),
-      level_text(stage.minimum),
-      "{festival.buildings.names.at(reason.building).utf8_lossy()} at {clock_text(reason.minute)}",
-    ])
-  }
-
+  rows = List
+    .filled_by(festival.stages.size, index => reduction_row(festival, plan, index))
+    .filter(row => not row.is_empty())
   alignments: List<Align> = [:left, :right, :right, :right, :right]
   section("Proposed reductions", "Stage,Down by,From,To,Minimum,Needed for", alignments, rows)
 }
 
-fn level_text(level: Level) -> Text { level.text().without_trailing_zeros() }
+// This is empty if the stage has no row.
+fn reduction_row(festival: Festival, plan: Plan, index: Size) -> List<Text> {
+  reason = plan.reasons[index] else return []
+  stage = festival.stages[index]
+  [
+    stage.name,
+    "{plan.cuts[index]}",
+    level_text(stage.level()),
+    level_text(stage.level() - Decibels.units(100 * plan.cuts[index])),
+    level_text(stage.minimum),
+    "{festival.buildings.names.at(reason.building).utf8_lossy()} at {clock_text(reason.minute)}",
+  ]
+}
+
+// This is empty if the period has no row.
+fn too_loud_row(parts: Festival, sound: Sound, heard: [Heard], index: Size) -> List<Text> {
+  part = parts.stages[index]
+  minute = part.speakers[0].hours.from
+  slot = sound.slots.starts.find(minute) else panic("a period starts with a slot")
+  overs = List.filled_by(heard.size, building => {
+    level = 10.0 * (sound.by_stage(heard[building], slot)[index] / 1.00023).log10()
+    level - plain.limit_at(parts, parts.buildings.kinds[building], minute)
+  })
+
+  most = overs.max() else panic("there's a building")
+  if most <= F64(plain.deepest_cut(part)) { return [] }
+
+  decibels = most.ceil().to_int() else panic("a level is finite")
+  worst = overs.find_where(over => over >= most - 10.0 * F64(1.000023).log10())
+    else panic("one is the most")
+  [
+    part.name,
+    level_text(part.level()),
+    level_text(part.level() - Decibels.units(100 * decibels)),
+    level_text(part.minimum),
+    parts.buildings.names.at(worst).utf8_lossy(),
+  ]
+}
+
+// Puts the hours into each period's row. A row starts at each period that doesn't carry on from
+// another, and runs for as long as the next one does.
+fn joined(periods: [(Size, Hours)], rows: [List<Text>]) -> List<List<Text>> {
+  indexes = List.filled_by(periods.size, index => index)
+  nexts = indexes.map(index => indexes.find_where(next => {
+    ((stage, hours), (next_stage, next_hours)) = (periods[index], periods[next])
+    stage == next_stage
+      and hours.to % 1440 == next_hours.from
+      and not rows[index].is_empty()
+      and not rows[next].is_empty()
+      and rows[index][..rows[index].size - 1] == rows[next][..rows[next].size - 1]
+  }))
+
+  var lines = List<List<Text>>()
+  for first, (stage, hours) in periods {
+    if rows[first].is_empty() { continue }
+    var last = first
+    while nexts[last] is some(next) and next != first { last = next }
+
+    fills_day = nexts[last] is not none
+    is_earliest = periods.find_where(((each, _)) => each == stage) == first
+    if (fills_day and not is_earliest) or (not fills_day and nexts.has(first)) { continue }
+
+    var line = copy rows[first]
+    to = periods[last].1.to
+    line.insert(
+      1,
+      if fills_day { "00:00-24:00" } else { "{clock_text(hours.from)}-{clock_text(to)}" },
+    )
+    lines.push(line)
+  }
+
+  lines
+}
+
+fn level_text(level: Decibels) -> Text { level.text().without_trailing_zeros() }
 
 fn section(title: Str, headings: Str, alignments: [Align], take rows: List<List<Text>>) -> Text {
   if rows.is_empty() { return "{title}: none\n" }
