@@ -1,73 +1,119 @@
-// Chooses a cut for each stage, so that the stages fit into a set of budgets.
+// Chooses a cut for each period, so that the stages fit into a set of budgets.
 //
 // A budget stands for one building at one time. It's the energy that may arrive there beyond what
-// would with every stage at its minimum. So there's always a way to fit into all of them.
+// would with every stage at its minimum. So there's always a way to fit into all of them. A
+// period's cut counts only toward the budgets that are in its hours.
 import ./festival { Cut, max_decibels }
+import ./periods { Timetable }
 import ./rows { larger }
 import ./soundscape { each_decibel_is_quieter, gain }
 
 pub type Faders {
   pub readonly cuts: List<Cut>,
   pub readonly max_cuts: List<Cut>,
-  loads: List<List<F64>>,  // For each stage, its planned energy as a multiple of each budget.
-  used: List<F64> = [],    // The share of each budget that's used.
+  timetable: read Timetable,
+  loads: List<List<F64>>,   // For each stage, its planned energy as a multiple of each budget.
+  spans: List<List<Span>>,  // For each period, the budgets that are in its hours.
+  turns: List<Size> = [],   // For each budget, its turn in the timetable.
+  used: List<F64> = [],     // The share of each budget that's used.
 }
   claim @cuts.size == @max_cuts.size
-  claim every stage, cut in @cuts { cut <= @max_cuts[stage] }
-  claim @loads.size == @cuts.size
+  claim every period, cut in @cuts { cut <= @max_cuts[period] }
+  claim @timetable.periods.size == @cuts.size and @spans.size == @cuts.size
+  claim every period in @timetable.periods { period.stage < @loads.size }
   claim every loads in @loads { are_loads(loads, @used.size) }
+  claim every spans in @spans { are_spans(spans, @used.size) }
 
-// Whether a budget would be over if this stage were one decibel louder.
-pub spec fn Faders.is_needed_for(self, stage: Size, budget: Size) -> Bool {
-  stage < @cuts.size
-    and budget < @used.size
-    and @cuts[stage] > 0
-    and @used[budget] + @loads[stage][budget] * (gain(@cuts[stage] - 1) - gain(@cuts[stage])) > 1.0
+// The budgets from number `first` up to `end`.
+data Span { first: Size, end: Size }
+
+spec fn are_spans(spans: [Span], count: Int) -> Bool {
+  every later, span in spans {
+    span.first <= span.end <= count
+      and every earlier in 0..later { spans[earlier].end <= span.first }
+  }
 }
 
-spec fn Faders.is_settled(self, stage: Size) -> Bool {
-  stage < @cuts.size
-    and (@cuts[stage] == 0 or any budget in 0..@used.size { @is_needed_for(stage, budget) })
+spec fn is_in(spans: [Span], budget: Int) -> Bool {
+  any span in spans { span.first <= budget < span.end }
+}
+
+inline fn Faders.loads_of(self, period: Size) -> [F64] { @loads[@timetable.periods[period].stage] }
+
+// Whether a budget would be over if this period were one decibel louder.
+pub spec fn Faders.is_needed_for(self, period: Size, budget: Size) -> Bool {
+  period < @cuts.size
+    and budget < @used.size
+    and @cuts[period] > 0
+    and is_in(@spans[period], budget)
+    and @used[budget] + @loads_of(period)[budget] * (gain(@cuts[period] - 1) - gain(@cuts[period]))
+      > 1.0
+}
+
+spec fn Faders.is_settled(self, period: Size) -> Bool {
+  period < @cuts.size
+    and (@cuts[period] == 0 or any budget in 0..@used.size { @is_needed_for(period, budget) })
 }
 
 pub spec fn Faders.has_no_needless_cut(self) -> Bool {
-  every stage in 0..@cuts.size { @is_settled(stage) }
+  every period in 0..@cuts.size { @is_settled(period) }
 }
 
 pub spec fn Faders.is_within_budgets(self) -> Bool {
   every share in @used { not (share > 1.0) }
 }
 
-pub fn Faders.new(take max_cuts: List<Cut>) -> Faders {
+pub fn Faders.new(timetable: Timetable, take max_cuts: List<Cut>) -> Faders {
+  require max_cuts.size == timetable.periods.size
   claim result.is_within_budgets() and result.has_no_needless_cut()
 
-  Faders { cuts: List.filled(max_cuts.size, Cut(0)), loads: max_cuts.map(_ => []), max_cuts }
+  Faders {
+    cuts: List.filled(max_cuts.size, Cut(0)),
+    timetable,
+    loads: List.filled(timetable.stage_count(), []),
+    spans: max_cuts.map(_ => []),
+    max_cuts,
+  }
 }
 
 // `planned` has what each stage brings. `energy` is the most that may arrive beyond the minimum.
-pub data Budget { planned: List<F64>, energy: F64 }
+pub data Budget { turn: Size, planned: List<F64>, energy: F64 }
   where energy > 0.0 and planned.all(each => 0.0 <= each <= F64.max_value())
 
-// The budgets are numbered as they're added.
+// The budgets are numbered as they're added. It's quickest if they're in the order of their turns.
 pub fn Faders.add_budgets(edit self, budgets: [Budget]) {
-  require budgets.all(budget => budget.planned.size == @cuts.size)
+  require budgets.all(budget => budget.planned.size == @loads.size)
   claim terminates
 
   // Each core takes a few stages, whose energies are side by side in every budget.
   @loads.parallel_chunks(16, (first, edit part) => { add_loads(edit part, first, budgets) })
 
+  first_new = @used.size
   @used.grow_by(budgets.size, 0.0)
+  for budget in budgets { @turns.push(budget.turn) }
+  add_spans(edit @spans, @timetable, @turns, first_new)
 
-  // A stage has to fit by itself, whatever the others do. Seeing to that here also keeps huge
+  // A period has to fit by itself, whatever the others do. Seeing to that here also keeps huge
   // numbers out of `used`, whose rounding errors would outlast them.
-  for stage in 0..@cuts.size {
-    load = largest(@loads[stage].last_items(budgets.size))
-    while @cuts[stage] < @max_cuts[stage] and load * @gain_above_minimum(stage) > 1.0 {
-      decreases @max_cuts[stage] - @cuts[stage]
+  for period in 0..@cuts.size {
+    load = @largest_load(period, first_new)
+    while @cuts[period] < @max_cuts[period] and load * @gain_above_minimum(period) > 1.0 {
+      decreases @max_cuts[period] - @cuts[period]
 
-      @cuts[stage] += 1
+      @cuts[period] += 1
     }
   }
+}
+
+// A period's largest load on the budgets from number `first` on.
+fn Faders.largest_load(self, period: Size, first: Size) -> F64 {
+  var most = 0.0
+  for span in @spans[period] {
+    if span.end <= first { continue }
+    most = larger(largest(@loads_of(period)[max(span.first, first)..span.end]), most)
+  }
+
+  most
 }
 
 spec fn are_loads(loads: [F64], count: Int) -> Bool {
@@ -89,27 +135,52 @@ inline fn add_loads(edit stages: [List<F64>], first: Size, budgets: [Budget]) {
   }
 }
 
-// Afterward every budget holds, and no stage could be given a decibel back.
+// Gives the budgets from number `first` on to the periods whose hours they're in.
+fn add_spans(edit spans: [List<Span>], timetable: Timetable, turns: [Size], take first: Size) {
+  for end in first + 1..=turns.size {
+    if end < turns.size and turns[end] == turns[first] { continue }
+    for period in timetable.during(turns[first]) {
+      add_span(edit spans[period], Span { first, end })
+    }
+
+    first = end
+  }
+}
+
+inline fn add_span(edit spans: List<Span>, span: Span) {
+  if spans.last() is some(last) and last.end == span.first {
+    spans[spans.size - 1].end = span.end
+  } else {
+    spans.push(span)
+  }
+}
+
+// Afterward every budget holds, and no period could be given a decibel back.
 pub fn Faders.balance(edit self) {
   claim @is_within_budgets() and @has_no_needless_cut()
   claim terminates
 
   @used.fill(0.0)
-  for stage in 0..@cuts.size {
-    if @cuts[stage] == @max_cuts[stage] { continue }
-    add_scaled(edit @used, @loads[stage], @gain_above_minimum(stage))
+  for period in 0..@cuts.size {
+    if @cuts[period] == @max_cuts[period] { continue }
+    add_scaled(
+      edit @used,
+      @loads[@timetable.periods[period].stage],
+      @spans[period],
+      @gain_above_minimum(period),
+    )
   }
 
   @turn_down()
   @give_back()
 }
 
-fn Faders.gain_above_minimum(self, stage: Size) -> F64 {
-  gain(@cuts[stage]) - gain(@max_cuts[stage])
+fn Faders.gain_above_minimum(self, period: Size) -> F64 {
+  gain(@cuts[period]) - gain(@max_cuts[period])
 }
 
-// Takes each decibel from the stage that's loudest where things are worst. That's what spares the
-// others: a stage is only reached once the louder ones are down to its level, or to their minimum.
+// Takes each decibel from the period that's loudest where things are worst. That's what spares the
+// others: a period is only reached once the louder ones are down to its level, or to their minimum.
 fn Faders.turn_down(edit self) {
   claim @is_within_budgets()
 
@@ -119,92 +190,104 @@ fn Faders.turn_down(edit self) {
     most = largest(@used)
     if most <= 1.0 { return }
     worst = @used.find(most) else panic("the largest is one of them")
-    stage = @loudest_with_room(worst) else panic("stages at their minimum use none of a budget")
-    @set_cut(stage, @cuts[stage] + 1)
+    period = @loudest_with_room(worst) else panic("periods at their minimum use none of a budget")
+    @set_cut(period, @cuts[period] + 1)
   }
 }
 
 fn Faders.loudest_with_room(self, budget: Size) -> Size? {
-  claim if result is some(stage) { stage < @cuts.size and @cuts[stage] < @max_cuts[stage] }
+  claim if result is some(period) { period < @cuts.size and @cuts[period] < @max_cuts[period] }
 
   var loudest: Size? = none, most = 0.0
-  for stage, cut in @cuts {
-    if cut == @max_cuts[stage] { continue }
-    load = @loads[stage][budget] * gain(cut)
-    if load > most { (loudest, most) = (stage, load) }
+  for period in @timetable.during(@turns[budget]) {
+    cut = @cuts[period]
+    if cut == @max_cuts[period] { continue }
+    load = @loads_of(period)[budget] * gain(cut)
+    if load > most { (loudest, most) = (period, load) }
   }
 
   loudest
 }
 
-// A later cut can make an earlier one needless. The stages take turns, a decibel at a time, so
+// A later cut can make an earlier one needless. The periods take turns, a decibel at a time, so
 // that the first doesn't get all that's free. One that's refused would be refused again.
 fn Faders.give_back(edit self) {
   proved require @is_within_budgets()
   claim @is_within_budgets() and @has_no_needless_cut()
 
-  var waiting = List.filled_by(@cuts.size, stage => Size(stage))
+  var waiting = List.filled_by(@cuts.size, period => Size(period))
   while not waiting.is_empty() {
     decreases @cuts.sum() + waiting.size
 
-    // A stage only stops waiting when it has nothing to get back, or some budget needs its cut.
-    invariant every stage in 0..@cuts.size { waiting.has(stage) or @is_settled(stage) }
+    // A period only stops waiting when it has nothing to get back, or some budget needs its cut.
+    invariant every period in 0..@cuts.size { waiting.has(period) or @is_settled(period) }
 
     waiting = @take_turns(waiting)
   }
 }
 
-// Gives a decibel back to each of these stages that can have one, and returns those.
-fn Faders.take_turns(edit self, stages: [Size]) -> List<Size> {
+// Gives a decibel back to each of these periods that can have one, and returns those.
+fn Faders.take_turns(edit self, periods: [Size]) -> List<Size> {
   proved require @is_within_budgets()
-  proved require every stage in 0..@cuts.size { stages.has(stage) or @is_settled(stage) }
+  proved require every period in 0..@cuts.size { periods.has(period) or @is_settled(period) }
   claim @is_within_budgets()
-  claim every stage in 0..@cuts.size { result.has(stage) or @is_settled(stage) }
+  claim every period in 0..@cuts.size { result.has(period) or @is_settled(period) }
   claim @cuts.sum() + result.size == old @cuts.sum()
 
   var raised = List<Size>()
-  for at, stage in stages {
+  for at, period in periods {
     invariant every each in 0..@cuts.size {
-      raised.has(each) or stages[at..].has(each) or @is_settled(each)
+      raised.has(each) or periods[at..].has(each) or @is_settled(each)
     }
 
-    if @try_raising(stage) { raised.push(stage) }
+    if @try_raising(period) { raised.push(period) }
   }
 
   raised
 }
 
-fn Faders.try_raising(edit self, stage: Size) -> Bool {
-  require stage < @cuts.size
+fn Faders.try_raising(edit self, period: Size) -> Bool {
+  require period < @cuts.size
   proved require @is_within_budgets()
   claim @is_within_budgets() and @cuts.size == old @cuts.size
   claim @cuts.sum() + Int(result) == old @cuts.sum()
-  claim result or @is_settled(stage)
+  claim result or @is_settled(period)
   claim every other in 0..@cuts.size {
-    if other != stage and (old self).is_settled(other) { @is_settled(other) }
+    if other != period and (old self).is_settled(other) { @is_settled(other) }
   }
 
-  if @cuts[stage] == 0 or would_break(@used, @loads[stage], @rise(stage)) { return false }
-  proof each_decibel_is_quieter(@cuts[stage])
-  spec step = @rise(stage)
+  if @cuts[period] == 0 or would_break(@used, @loads_of(period), @spans[period], @rise(period)) {
+    return false
+  }
+
+  proof each_decibel_is_quieter(@cuts[period])
+  spec step = @rise(period)
   prove 0.0 < step <= 1.0
-  @set_cut(stage, @cuts[stage] - 1)
+  @set_cut(period, @cuts[period] - 1)
   prove every budget, share in @used {
-    identical(share, (old @used)[budget] + @loads[stage][budget] * step)
+    before = (old @used)[budget]
+    identical(
+      share,
+      if is_in(@spans[period], budget) {
+        before + @loads_of(period)[budget] * step
+      } else {
+        before
+      },
+    )
   }
 
-  prove every load in @loads[stage] { load * step >= 0.0 }
+  prove every load in @loads_of(period) { load * step >= 0.0 }
   prove every other in 0..@cuts.size {
     every budget in 0..@used.size {
-      if other != stage and (old self).is_needed_for(other, budget) {
+      if other != period and (old self).is_needed_for(other, budget) {
         @is_needed_for(other, budget)
       }
     }
   } by {
     stays_over(
       (old @used)[budget],
-      @loads[stage][budget] * step,
-      @loads[other][budget] * (gain(@cuts[other] - 1) - gain(@cuts[other])),
+      @loads_of(period)[budget] * step,
+      @loads_of(other)[budget] * (gain(@cuts[other] - 1) - gain(@cuts[other])),
     )
   }
 
@@ -215,45 +298,72 @@ proof fn stays_over(used: F64, added: F64, raised: F64) {
   claim if added >= 0.0 and used + raised > 1.0 { (used + added) + raised > 1.0 }
 }
 
-fn Faders.rise(self, stage: Size) -> F64 { gain(@cuts[stage] - 1) - gain(@cuts[stage]) }
+fn Faders.rise(self, period: Size) -> F64 { gain(@cuts[period] - 1) - gain(@cuts[period]) }
 
-// The budget that would be furthest over if this stage were one decibel louder.
-pub fn Faders.broken_by_raising(self, stage: Size) -> Size {
-  require @cuts[stage] > 0
+// The budget that would be furthest over if this period were one decibel louder.
+pub fn Faders.broken_by_raising(self, period: Size) -> Size {
+  require @cuts[period] > 0
   proved require @has_no_needless_cut()
-  claim @is_needed_for(stage, result)
+  claim @is_needed_for(period, result)
 
-  rise = @rise(stage)
+  rise = @rise(period)
   var worst: Size = 0, most = 1.0
-  for budget, load in @loads[stage] {
-    invariant if most == 1.0 {
-      every earlier in 0..budget { not @is_needed_for(stage, earlier) }
-    } else {
-      most > 1.0 and @is_needed_for(stage, worst)
+  loads = @loads_of(period)
+  for span in @spans[period] {
+    for budget in span.first..span.end {
+      used = @used[budget] + loads[budget] * rise
+      if used > most { (worst, most) = (budget, used) }
     }
-
-    used = @used[budget] + load * rise
-    if used > most { (worst, most) = (budget, used) }
   }
 
   worst
 }
 
-fn Faders.set_cut(edit self, stage: Size, cut: Cut) {
-  proved require stage < @max_cuts.size and cut <= @max_cuts[stage]
+fn Faders.set_cut(edit self, period: Size, cut: Cut) {
+  proved require period < @max_cuts.size and cut <= @max_cuts[period]
 
-  add_scaled(edit @used, @loads[stage], gain(cut) - gain(@cuts[stage]))
-  @cuts[stage] = cut
+  add_scaled(
+    edit @used,
+    @loads[@timetable.periods[period].stage],
+    @spans[period],
+    gain(cut) - gain(@cuts[period]),
+  )
+  @cuts[period] = cut
 }
 
-simd fn add_scaled(edit totals: [F64], terms: [F64], scale: F64) {
+simd fn add_scaled(edit totals: [F64], terms: [F64], spans: [Span], scale: F64) {
+  require totals.size == terms.size
+  proved require are_spans(spans, totals.size)
+  claim every i, total in totals {
+    identical(
+      total,
+      if is_in(spans, i) { (old totals)[i] + terms[i] * scale } else { (old totals)[i] },
+    )
+  }
+
+  for Span { first, end } in spans { add_each(edit totals[first..end], terms[first..end], scale) }
+}
+
+inline fn add_each(edit totals: [F64], terms: [F64], scale: F64) {
   require totals.size == terms.size
   claim every i, total in totals { identical(total, (old totals)[i] + terms[i] * scale) }
 
   for i in 0..totals.size { totals[i] += terms[i] * scale }
 }
 
-simd fn would_break(used: [F64], loads: [F64], rise: F64) -> Bool {
+simd fn would_break(used: [F64], loads: [F64], spans: [Span], rise: F64) -> Bool {
+  require used.size == loads.size
+  proved require are_spans(spans, used.size)
+  claim result == any i in 0..used.size { is_in(spans, i) and used[i] + loads[i] * rise > 1.0 }
+
+  for Span { first, end } in spans {
+    if would_break_any(used[first..end], loads[first..end], rise) { return true }
+  }
+
+  false
+}
+
+inline fn would_break_any(used: [F64], loads: [F64], rise: F64) -> Bool {
   require used.size == loads.size
   claim result == any i in 0..used.size { used[i] + loads[i] * rise > 1.0 }
 

@@ -1,13 +1,33 @@
 import random
+import ./hours { Hours, all_day }
+import ./periods { Period }
 
-fn balanced(max_cuts: List<Cut>, budgets: [(List<F64>, F64)]) -> Faders {
-  var faders = Faders(max_cuts)
-  for (energies, budget) in budgets {
-    faders.add_budgets([Budget { planned: energies, energy: budget }])
+// Each cut, and the budget that needs it.
+data Balanced { cuts: List<Cut>, needed_for: List<Size?> }
+
+fn balanced_by(timetable: Timetable, max_cuts: List<Cut>, budgets: [Budget]) -> Balanced {
+  var faders = Faders(timetable, max_cuts)
+  for budget in budgets {
+    faders.add_budgets([budget])
     faders.balance()
   }
 
-  faders
+  needed_for = List.filled_by(faders.cuts.size, period => {
+    if faders.cuts[period] == 0 { return none }
+    faders.broken_by_raising(period)
+  })
+
+  Balanced { cuts: faders.cuts, needed_for }
+}
+
+// Each stage has one period, for the whole day.
+fn balanced(max_cuts: List<Cut>, budgets: [(List<F64>, F64)]) -> Balanced {
+  timetable = Timetable(List.filled_by(max_cuts.size, stage => Period { stage, hours: all_day }))
+  balanced_by(timetable, max_cuts, budgets.map(((planned, energy)) => Budget {
+    turn: 0,
+    planned,
+    energy,
+  }))
 }
 
 test "nothing is cut when everything fits" {
@@ -31,7 +51,22 @@ test "a cut that a later one makes needless is given back" {
   shared = ([80.0, 70.0], 100.0)
   expect balanced([50, 50], [shared]).cuts == [2, 2]
   faders = balanced([50, 50], [shared, ([0.0, 70.0], 8.0)])
-  expect faders.cuts == [0, 10] and faders.broken_by_raising(1) == 1
+  expect faders.cuts == [0, 10] and faders.needed_for[1] == 1
+}
+
+test "a period is cut only for the budgets in its hours" {
+  (day, night) = (Hours { from: 360, to: 1320 }, Hours { from: 1320, to: 360 })
+  timetable = Timetable([
+    Period { stage: 0, hours: day },
+    Period { stage: 0, hours: night },
+    Period { stage: 1, hours: all_day },
+  ])
+  budgets = [(0, 900.0), (720, 180.0), (1380, 1800.0), (600, 10.0)].map(((minute, energy)) => {
+    Budget { turn: timetable.turn(minute), planned: [energy, 1.0], energy: 100.0 }
+  })
+
+  expect balanced_by(timetable, [50, 50, 50], budgets)
+    == Balanced { cuts: [3, 13, 0], needed_for: [1, 2, none] }
 }
 
 test "every budget holds, and no stage is cut more than it must be" (

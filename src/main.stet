@@ -52,7 +52,7 @@ fn assess(festival: Festival) -> Outcome {
 
   (layout, soundscape) =
     parallel.both_complete(() => Layout(festival.buildings), () => Soundscape(festival))
-  plan = propose(festival, layout, soundscape)
+  plan = propose(festival, periods.whole_days(festival), layout, soundscape)
 
   // What remains is measured afresh, so a fault in the planner can't hide an excess.
   (predicted, remaining) = excess.find(festival, layout, soundscape, plan.cuts)
@@ -63,17 +63,17 @@ fn assess(festival: Festival) -> Outcome {
 
 fn assess_by_period(festival: Festival) -> Outcome {
   split = Split(festival)
-  var outcome = assess(split.festival)
+  (layout, soundscape) =
+    parallel.both_complete(() => Layout(festival.buildings), () => Soundscape(split.festival))
+  needs = alone.needs(split, layout, soundscape)
+  plan = propose(split.festival, split.periods, layout, soundscape)
+  (_, remaining) = excess.find(split.festival, layout, soundscape, plan.cuts)
 
   // The split adds the speakers in another order, which could swap two nearly equal excesses.
   no_cuts = festival.stages.map(_ => Cut(0))
-  outcome.predicted =
-    excess.find(festival, Layout(festival.buildings), Soundscape(festival), no_cuts).0
-  outcome.by_period = ByPeriod {
-    needs: alone.needs(split, Layout(festival.buildings), Soundscape(split.festival)),
-    split,
-  }
-
+  (predicted, _) = excess.find(festival, layout, Soundscape(festival), no_cuts)
+  outcome = Outcome { predicted, plan, remaining, by_period: ByPeriod { split, needs } }
+  if falls_short(outcome) { panic("the planner met every limit, so no excess remains") }
   outcome
 }
 

@@ -1,6 +1,7 @@
 // Splits each stage's day into periods, which can be turned down separately.
+import parallel
 import ./festival { Festival, Limit, Speaker, Stage }
-import ./hours { Hours, all_day, split_day }
+import ./hours { Hours, Minute, Slots, all_day, split_day }
 
 // Some hours of one stage, which get one cut.
 pub data Period { stage: Size, hours: Hours }
@@ -9,6 +10,35 @@ pub data Period { stage: Size, hours: Hours }
 pub fn whole_days(festival: Festival) -> List<Period> {
   List.filled_by(festival.stages.size, stage => Period { stage, hours: all_day })
 }
+
+// Says which periods take in each minute of the day.
+pub type Timetable { pub readonly periods: List<Period>, slots: Slots, by_slot: List<List<Size>> }
+
+pub fn Timetable.new(periods: [Period]) -> Timetable {
+  slots = Slots(periods.map(period => period.hours))
+  by_slot = parallel.map(slots.starts, start => {
+    var found = List<Size>()
+    for index, period in periods {
+      if period.hours.covers(start) { found.push(index) }
+    }
+
+    found
+  })
+
+  Timetable { periods: copy periods, slots, by_slot }
+}
+
+pub fn Timetable.stage_count(self) -> Size {
+  (@periods.map(period => period.stage).max() else -1) + 1
+}
+
+// The turn goes up with the clock, whenever any period starts or stops.
+pub fn Timetable.turn(self, minute: Minute) -> Size {
+  @slots.starts.partition_point(start => start <= minute) - 1
+}
+
+// The numbers of the periods, in order.
+pub fn Timetable.during(self, turn: Size) -> [Size] { @by_slot[turn] }
 
 // `festival` has each period as a stage of its own, with the real stage's name and minimum. They're
 // in the order of the real stages, and then of their starts.

@@ -9,6 +9,7 @@ import ./faders { Budget, Faders }
 import ./festival { Cut, Festival, Kind, Position }
 import ./hours { Minute }
 import ./layout { Layout }
+import ./periods { Period, Timetable }
 import ./rows { larger, whole }
 import ./screen { Round, Screen }
 import ./soundscape { Heard, Soundscape, Totals, gain, lanes, width }
@@ -29,7 +30,15 @@ pub data Reason { building: Size, minute: Minute }
 // false only if a building was found to be over a limit with every stage at its minimum.
 pub data Plan { cuts: List<Cut>, reasons: List<Reason?>, can_meet_limits: Bool }
 
-pub fn propose(festival: Festival, layout: Layout, soundscape: Soundscape) -> Plan {
+// `festival` has a stage for each of the periods, which plays only in that period's hours.
+pub fn propose(
+  festival: Festival,
+  periods: [Period],
+  layout: Layout,
+  soundscape: Soundscape,
+) -> Plan {
+  require periods.size == festival.stages.size
+
   // No stage is turned below its agreed minimum.
   claim result.cuts.size == festival.stages.size
   claim every index, stage in festival.stages { stage.allows(result.cuts[index]) }
@@ -37,8 +46,9 @@ pub fn propose(festival: Festival, layout: Layout, soundscape: Soundscape) -> Pl
   claim every stage, cut in result.cuts { (result.reasons[stage] is none) == (cut == 0) }
 
   max_cuts = festival.stages.map(stage => stage.max_cut())
-  var faders = Faders(max_cuts)
-  targets = Targets(festival, layout, soundscape, max_cuts)
+  timetable = Timetable(periods)
+  var faders = Faders(timetable, max_cuts)
+  targets = Targets(festival, timetable, layout, soundscape, max_cuts)
   var watched = List<Reason>()
   var seen = Seen(festival.buildings.count(), soundscape.slots.starts.size)
   var was_repeat = false
@@ -47,6 +57,7 @@ pub fn propose(festival: Festival, layout: Layout, soundscape: Soundscape) -> Pl
     decreases (seen.unseen(), Int(not was_repeat))
 
     overloads = worst_of_each_stage(targets.overloads(faders.cuts))
+      .sorted_by(overload => targets.turn_of(overload))
     if overloads.is_empty() { break }
 
     // Thousands of steps can leave the faders' running totals a little out. Balancing the same
@@ -100,6 +111,7 @@ fn Seen.add_all(edit self, overloads: [Overload]) -> Bool {
 // Decides how much energy each building may get in each slot.
 type Targets {
   festival: read Festival,
+  timetable: read Timetable,
   soundscape: read Soundscape,
   screen: Screen,
   max_cuts: List<Cut>,
@@ -113,6 +125,7 @@ data Overload { building: Size, slot: Size, ratio: F64, budget: F64, stage: Size
 
 fn Targets.new(
   festival: Festival,
+  timetable: Timetable,
   layout: Layout,
   soundscape: Soundscape,
   max_cuts: [Cut],
@@ -126,7 +139,15 @@ fn Targets.new(
   }
 
   screen = Screen(festival.buildings.positions, layout, soundscape)
-  var targets = Targets { festival, soundscape, screen, max_cuts: copy max_cuts, ceilings }
+  var targets = Targets {
+    festival,
+    timetable,
+    soundscape,
+    screen,
+    max_cuts: copy max_cuts,
+    ceilings,
+  }
+
   targets.can_meet_limits = targets.can_meet_every_limit()
   targets
 }
@@ -259,10 +280,22 @@ fn worst_of_each_stage(overloads: [Overload]) -> List<Overload> {
   by_stage.values()
 }
 
+fn Targets.turn_of(self, overload: Overload) -> Size {
+  @timetable.turn(@soundscape.slots.starts[overload.slot])
+}
+
 fn Targets.budgets(self, overloads: [Overload]) -> List<Budget> {
   places = overloads.map(overload => @festival.buildings.positions[overload.building])
+  stage_count = @timetable.stage_count()
   @soundscape.survey(places, heard => List.filled_by(heard.count, lane => {
     overload = overloads[heard.first + lane]
-    Budget { planned: @soundscape.by_stage(heard, lane, overload.slot), energy: overload.budget }
+    (turn, minute) = (@turn_of(overload), @soundscape.slots.starts[overload.slot])
+    var planned = List.filled(stage_count, 0.0)
+    for period in @timetable.during(turn) {
+      planned[@timetable.periods[period].stage] =
+        @soundscape.stage_energy(heard, period, lane, minute)
+    }
+
+    Budget { turn, planned, energy: overload.budget }
   }))
 }

@@ -1,15 +1,17 @@
 import random
 import ./hours { Hours }
-import ./periods { Split }
+import ./periods { Split, whole_days }
 import ./plain
 import ./samples { Building, around_home, east, stage }
 
 // Two calculations of one level agree to within this many decibels.
 const error = 0.002
 
-fn cuts_for(festival: Festival) -> List<Cut> {
-  propose(festival, Layout(festival.buildings), Soundscape(festival)).cuts
+fn plan_for(festival: Festival) -> Plan {
+  propose(festival, whole_days(festival), Layout(festival.buildings), Soundscape(festival))
 }
+
+fn cuts_for(festival: Festival) -> List<Cut> { plan_for(festival).cuts }
 
 test "a stage that's 10 dB over is cut by 10, and one that's a little more by 11" {
   expect cuts_for(around_home([stage(east(1000.0), 130, 0)], 55)) == [10]
@@ -69,9 +71,7 @@ fn deepest_cuts(festival: Festival) -> List<Cut> {
 }
 
 // Checks rules 1, 4 and 5 by the plain calculation. Returns whether every limit could be met.
-fn expect_good_plan(festival: Festival) -> Bool {
-  expect_good(festival, propose(festival, Layout(festival.buildings), Soundscape(festival)))
-}
+fn expect_good_plan(festival: Festival) -> Bool { expect_good(festival, plan_for(festival)) }
 
 fn expect_good(festival: Festival, plan: Plan) -> Bool {
   Plan { cuts, reasons, can_meet_limits } = plan
@@ -132,7 +132,7 @@ fn takes_over_its_share(
 
 test "a stage that keeps within its share everywhere is cut no further" (seed: u32) {
   festival = each(samples.random_festival(seed), samples.random_extreme(seed, 4, 6))
-  plan = propose(festival, Layout(festival.buildings), Soundscape(festival))
+  plan = plan_for(festival)
   expect_spared(festival, plan, festival.stages.size)
 }
 
@@ -145,7 +145,7 @@ fn expect_spared(festival: Festival, plan: Plan, shares: Size) {
 
 fn plan_by_period(festival: Festival) -> Plan {
   split = Split(festival)
-  propose(split.festival, Layout(festival.buildings), Soundscape(split.festival))
+  propose(split.festival, split.periods, Layout(festival.buildings), Soundscape(split.festival))
 }
 
 // Checks rule 8, and that periods that add little are spared.
@@ -178,7 +178,8 @@ fn expect_screen_loses_nothing(festival: Festival, seed: u32) {
   var rng = random.new(seed)
   max_cuts = festival.stages.map(each => each.max_cut())
   (layout, soundscape) = (Layout(festival.buildings), Soundscape(festival))
-  targets = Targets(festival, layout, soundscape, max_cuts)
+  timetable = Timetable(whole_days(festival))
+  targets = Targets(festival, timetable, layout, soundscape, max_cuts)
   everyone = List.filled_by(festival.buildings.count(), index => u32(index))
   expect targets.can_meet_every_limit() == targets.can_meet_limits_at(everyone)
 
@@ -233,8 +234,9 @@ test "one building that can't meet its limit is found among many that can" {
   }))
 
   (layout, soundscape) = (Layout(festival.buildings), Soundscape(festival))
-  expect not Targets(festival, layout, soundscape, [Cut(10)]).can_meet_every_limit()
-  expect Targets(festival, layout, soundscape, [Cut(11)]).can_meet_every_limit()
+  timetable = Timetable(whole_days(festival))
+  expect not Targets(festival, timetable, layout, soundscape, [Cut(10)]).can_meet_every_limit()
+  expect Targets(festival, timetable, layout, soundscape, [Cut(11)]).can_meet_every_limit()
 }
 
 test "a round is a repeat only if each of its buildings has been seen in the same slot" {

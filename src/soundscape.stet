@@ -215,6 +215,22 @@ pub inline fn Soundscape.stage_energies(
   sum
 }
 
+// The same for one place.
+pub inline fn Soundscape.stage_energy(
+  self,
+  heard: Heard,
+  stage: Size,
+  lane: Size,
+  minute: Minute,
+) -> F64 {
+  var sum = 0.0
+  for group in @stage_groups[stage] {
+    if @groups[group].hours.covers(minute) { sum += F64(heard.groups[group][lane]) }
+  }
+
+  sum
+}
+
 // Returns the energy that each stage brings, as planned, to one place in one slot.
 pub fn Soundscape.by_stage(self, heard: Heard, lane: Size, slot: Size) -> List<F64> {
   var energies = List.filled(@stage_groups.size, 0.0)
