@@ -7,12 +7,12 @@
 import ./ceiling { Ceiling }
 import ./faders { Budget, Faders }
 import ./festival { Cut, Festival, Kind, Position }
-import ./hours { Minute }
+import ./hours { Hours, Minute, all_day, minutes_per_day }
 import ./layout { Layout }
 import ./periods { Period, Timetable }
-import ./rows { larger, whole }
+import ./rows { doubles, larger, whole }
 import ./screen { Round, Screen }
-import ./soundscape { Heard, Soundscape, Totals, gain, lanes, width }
+import ./soundscape { Heard, Mix, Soundscape, Totals, gain, lanes, width }
 
 // When not every limit can be met, a building's target is never less than this many times the
 // least energy that it could get, which is 0.1 dB more. Otherwise stages that are kilometres away,
@@ -56,7 +56,7 @@ pub fn propose(
     invariant faders.is_within_budgets() and faders.has_no_needless_cut()
     decreases (seen.unseen(), Int(not was_repeat))
 
-    overloads = worst_of_each_stage(targets.overloads(faders.cuts))
+    overloads = worst_of_each_period(targets.overloads(faders.cuts))
       .sorted_by(overload => targets.turn_of(overload))
     if overloads.is_empty() { break }
 
@@ -119,9 +119,9 @@ type Targets {
   can_meet_limits: Bool = true,
 }
 
-// A building that's `ratio` times over its target in this slot, which is its worst. `stage` is the
-// loudest there of those that can still be cut.
-data Overload { building: Size, slot: Size, ratio: F64, budget: F64, stage: Size }
+// A building that's `ratio` times over its target in this slot. `period` is the loudest there and
+// then of those that can still be cut.
+data Overload { building: Size, slot: Size, ratio: F64, budget: F64, period: Size }
 
 fn Targets.new(
   festival: Festival,
@@ -217,40 +217,91 @@ fn tight_strain(total: F64, floor: F64, ceiling: F64) -> Strain {
   }
 }
 
-// This leaves out only overloads that `worst_of_each_stage` would have no use for.
+// This leaves out only overloads that `worst_of_each_period` would have no use for.
 fn Targets.overloads(self, cuts: [Cut]) -> List<Overload> {
   round = Round { cuts, max_cuts: @max_cuts, ceilings: @ceilings, floor_margin: @floor_margin() }
   @overloads_at(@screen.suspects(round), cuts)
 }
 
+// Each building's worst slot is blamed on a period, then its worst outside that period, and so on.
+// The overloads are in the order of the buildings.
 fn Targets.overloads_at(self, buildings: [u32], cuts: [Cut]) -> List<Overload> {
   settings = @soundscape.settings(cuts, @max_cuts)
+  starts = @soundscape.slots.starts
   @soundscape.survey(@places_of(buildings), heard => {
-    mix = @soundscape.mix(heard, settings)
-    var overloads = List<Overload>(), minutes = [0.0; width], lanes_over = List<Size>()
-    for lane in 0..heard.count {
-      building = buildings[heard.first + lane]
-      var worst = Overload { building, slot: 0, ratio: 0.0, budget: 0.0, stage: 0 }
-      for slot, ceiling in @ceilings_at(building) {
+    (mix, strip) = (@soundscape.mix(heard, settings), buildings[heard.first..][..heard.count])
+    var ratios = @ratios(mix, strip), by_lane = strip.map(_ => List<Overload>())
+    loop {
+      worst = Worst(ratios, starts)
+      if worst.ratios.all(ratio => ratio <= 1.0 + rounding) { break }
+
+      periods = @loudest_with_room(heard, worst.minutes, cuts)
+      var blamed = [all_day; width]
+      for lane, building in strip {
+        if worst.ratios[lane] <= 1.0 + rounding { continue }
+        slot = starts.partition_point(start => F64(start) < worst.minutes[lane])
         (total, floor) = (mix.slots()[slot][0][lane], mix.slots()[slot][1][lane])
-        Strain { ratio, budget } = @strain(total, floor, ceiling)
-        if ratio > worst.ratio { worst = Overload { ..worst, slot, ratio, budget } }
+        Strain { ratio, budget } = @strain(total, floor, @ceilings_at(building)[slot])
+        period = Size.of(whole(periods[lane]))
+          else panic("with every stage at its minimum, no building is over its target")
+        by_lane[lane].push(Overload { building, slot, ratio, budget, period })
+        blamed[lane] = @timetable.periods[period].hours
       }
 
-      if worst.ratio <= 1.0 + rounding { continue }
-      overloads.push(worst)
-      lanes_over.push(lane)
-      minutes[lane] = F64(@soundscape.slots.starts[worst.slot])
+      clear_during(edit ratios, starts, blamed)
     }
 
-    stages = @loudest_with_room(heard, minutes, cuts)
-    for at, edit overload in overloads {
-      overload.stage = Size.of(whole(stages[lanes_over[at]]))
-        else panic("with every stage at its minimum, no building is over its target")
-    }
-
-    overloads
+    by_lane.join([])
   })
+}
+
+// For each slot, how many times its target each building gets.
+fn Targets.ratios(self, mix: Mix, buildings: [u32]) -> List<Totals> {
+  ceilings = buildings.map(building => @ceilings_at(building))
+  List.filled_by(mix.slots().size, slot => {
+    var ratios = [0.0; width]
+    for lane, ceiling in ceilings {
+      ratios[lane] =
+        @strain(mix.slots()[slot][0][lane], mix.slots()[slot][1][lane], ceiling[slot]).ratio
+    }
+
+    ratios
+  })
+}
+
+// Each lane's highest ratio, and the first minute that has it.
+data Worst { ratios: Totals, minutes: Totals }
+
+simd fn Worst.new(by_slot: [Totals], starts: [Minute]) -> Worst {
+  require by_slot.size == starts.size
+
+  var highest = [0.0; width], minutes = [0.0; width]
+  for slot, ratios in by_slot {
+    minute = F64(starts[slot])
+    for k in 0..width {
+      minutes[k] = if ratios[k] > highest[k] { minute } else { minutes[k] }
+    }
+
+    for k in 0..width { highest[k] = larger(ratios[k], highest[k]) }
+  }
+
+  Worst { ratios: highest, minutes }
+}
+
+// Sets each lane's ratios to 0 in that lane's hours.
+simd fn clear_during(edit by_slot: [Totals], starts: [Minute], hours: [Hours; width]) {
+  require by_slot.size == starts.size
+
+  day = F64(minutes_per_day)
+  from = doubles<width>(k => F64(hours[k].from))
+  to = doubles<width>(k => F64(hours[k].to) + (if hours[k].to < hours[k].from { day } else { 0.0 }))
+  for slot, edit ratios in by_slot {
+    minute = F64(starts[slot])
+    since = doubles<width>(k => if minute < from[k] { minute + day } else { minute })
+    for k in 0..width {
+      ratios[k] = if since[k] < to[k] { 0.0 } else { ratios[k] }
+    }
+  }
 }
 
 // For each place, the loudest stage at its minute of those that can still be cut, or else -1.
@@ -270,14 +321,14 @@ simd fn Targets.loudest_with_room(self, heard: Heard, minutes: Totals, cuts: [Cu
 }
 
 // Curing the worst building near a stage usually cures its neighbours too.
-fn worst_of_each_stage(overloads: [Overload]) -> List<Overload> {
-  var by_stage = Map<Size, Overload>()
+fn worst_of_each_period(overloads: [Overload]) -> List<Overload> {
+  var by_period = Map<Size, Overload>()
   for overload in overloads {
-    edit worst = by_stage.get_or_insert(overload.stage, overload)
+    edit worst = by_period.get_or_insert(overload.period, overload)
     if overload.ratio > worst.ratio { worst = overload }
   }
 
-  by_stage.values()
+  by_period.values()
 }
 
 fn Targets.turn_of(self, overload: Overload) -> Size {

@@ -1,5 +1,5 @@
 import random
-import ./hours { Hours }
+import ./festival { Limit }
 import ./periods { Split, whole_days }
 import ./plain
 import ./samples { Building, around_home, east, stage }
@@ -189,8 +189,8 @@ fn expect_screen_loses_nothing(festival: Festival, seed: u32) {
   }
 
   for cuts in trials {
-    expect worst_of_each_stage(targets.overloads(cuts))
-      == worst_of_each_stage(targets.overloads_at(everyone, cuts))
+    expect worst_of_each_period(targets.overloads(cuts))
+      == worst_of_each_period(targets.overloads_at(everyone, cuts))
   }
 }
 
@@ -239,6 +239,20 @@ test "one building that can't meet its limit is found among many that can" {
   expect Targets(festival, timetable, layout, soundscape, [Cut(11)]).can_meet_every_limit()
 }
 
+test "one round finds a building's worst time in each period" {
+  var festival = around_home(
+    [stage(east(1000.0), 130, 0), stage(east(1000.0), 110, 0, Hours { from: 60, to: 120 })],
+    55,
+  )
+  festival.limits.push(Limit { kind: :home, hours: Hours { from: 1320, to: 360 }, level: 45 })
+  split = Split(festival)
+  (layout, soundscape) = (Layout(festival.buildings), Soundscape(split.festival))
+  timetable = Timetable(split.periods)
+  targets = Targets(split.festival, timetable, layout, soundscape, [Cut(99); 3])
+  found = targets.overloads_at([0], [Cut(0); 3])
+  expect found.map(each => (each.period, soundscape.slots.starts[each.slot])) == [(1, 60), (0, 360)]
+}
+
 test "a round is a repeat only if each of its buildings has been seen in the same slot" {
   var seen = Seen(2, 3)
   rounds: List<List<(Size, Size)>> = [
@@ -255,7 +269,7 @@ test "a round is a repeat only if each of its buildings has been seen in the sam
       slot,
       ratio: 2.0,
       budget: 1.0,
-      stage: 0,
+      period: 0,
     }))
   })
 
