@@ -5,7 +5,7 @@ import ./contributors { Peaks }
 import ./festival { Limit }
 import ./hours { Hours, Slots, is_covered }
 import ./rows { larger }
-import ./soundscape { Setting, Totals, width }
+import ./soundscape { Totals, width }
 
 // A level may be this many times a limit's energy, which is 0.001 dB more, and still meet it.
 // Otherwise rounding would decide whether a level that equals its limit is an excess.
@@ -79,8 +79,7 @@ inline fn slot_at(turn: Int, slot_count: Size) -> Int {
 // The comparison of some buildings with a limit. `totals` has their sound in each slot.
 pub type Scan {
   pub readonly watch: read Watch,
-  pub readonly totals: [[Totals; 2]],
-  pub readonly set: Setting,
+  pub readonly totals: [Totals],
   pub readonly lanes_over: u16,
   pub readonly peaks: Peaks,
   spells: Spells,
@@ -89,18 +88,18 @@ pub type Scan {
   // A lane is marked exactly if it's over in some slot.
   claim every lane in 0..width {
     ((@lanes_over >> lane) & 1 == 1)
-      == any slot in 0..@totals.size { @watch.is_over(@totals, @set, slot, lane) }
+      == any slot in 0..@totals.size { @watch.is_over(@totals, slot, lane) }
   }
   claim every lane in 0..width {
-    @spells.is_right(@watch, @totals, @set, lane, @watch.first_slot + @totals.size)
+    @spells.is_right(@watch, @totals, lane, @watch.first_slot + @totals.size)
   }
 
 // Whether the limit holds in a slot, and one lane's sound is above it then.
-pub spec fn Watch.is_over(self, totals: [[Totals; 2]], set: Setting, slot: Int, lane: Int) -> Bool {
+pub spec fn Watch.is_over(self, totals: [Totals], slot: Int, lane: Int) -> Bool {
   0 <= slot < min(totals.size, @ceiling.applies.size)
     and 0 <= lane < width
     and @ceiling.applies[slot]
-    and totals[slot][set][lane] > @ceiling.energy
+    and totals[slot][lane] > @ceiling.energy
 }
 
 // Each lane is first over at turn `first`. Its latest unbroken spell is from turn `from` up to
@@ -111,23 +110,17 @@ data Spells { first: [Int; width], from: [Int; width], to: [Int; width] }
 spec fn Spells.is_right(
   self,
   watch: Watch,
-  totals: [[Totals; 2]],
-  set: Setting,
+  totals: [Totals],
   lane: masks.Lane16,
   end: Int,
 ) -> Bool {
   (first, from, to) = (@first[lane], @from[lane], @to[lane])
   (if first < 0 { from < 0 and to < 0 } else { watch.first_slot <= first <= from < to <= end })
     and (first < 0
-      or watch.is_over(
-        totals,
-        set,
-        if first < totals.size { first } else { first - totals.size },
-        lane,
-      ))
+      or watch.is_over(totals, if first < totals.size { first } else { first - totals.size }, lane))
     and every slot in 0..totals.size {
       turn = if slot < watch.first_slot { slot + totals.size } else { slot }
-      if turn < end and watch.is_over(totals, set, slot, lane) {
+      if turn < end and watch.is_over(totals, slot, lane) {
         0 <= first <= turn < to
       } else {
         first < 0 or not (from <= turn < to)
@@ -135,28 +128,28 @@ spec fn Spells.is_right(
     }
 }
 
-pub simd fn Watch.scan(self, totals: [[Totals; 2]], set: Setting, slots: Slots) -> Scan {
+pub simd fn Watch.scan(self, totals: [Totals], slots: Slots) -> Scan {
   require totals.size == @ceiling.applies.size, slots.starts.size == totals.size
-  claim identical(result.watch, self) and identical(result.totals, totals) and result.set == set
+  claim identical(result.watch, self) and identical(result.totals, totals)
 
-  spells = @spells(totals, set)
+  spells = @spells(totals)
   lanes_over = masks.bitmask_x16(k => spells.first[k] >= 0)
-  Scan { watch: self, totals, set, lanes_over, peaks: @peaks(totals, set, slots), spells }
+  Scan { watch: self, totals, lanes_over, peaks: @peaks(totals, slots), spells }
 }
 
-inline fn Watch.spells(self, totals: [[Totals; 2]], set: Setting) -> Spells {
+inline fn Watch.spells(self, totals: [Totals]) -> Spells {
   require totals.size == @ceiling.applies.size
   claim every lane in 0..width {
-    result.is_right(self, totals, set, lane, @first_slot + totals.size)
+    result.is_right(self, totals, lane, @first_slot + totals.size)
   }
 
   var spells = Spells { first: [-1; width], from: [-1; width], to: [-1; width] }
   for turn in @first_slot..@first_slot + totals.size {
     // The spells describe all the turns so far.
-    invariant every lane in 0..width { spells.is_right(self, totals, set, lane, turn) }
+    invariant every lane in 0..width { spells.is_right(self, totals, lane, turn) }
 
     slot = slot_at(turn, totals.size)
-    if @ceiling.applies[slot] { spells.add(turn, totals[slot][set], @ceiling.energy) }
+    if @ceiling.applies[slot] { spells.add(turn, totals[slot], @ceiling.energy) }
   }
 
   spells
@@ -185,13 +178,13 @@ inline fn Spells.add(edit self, turn: Int, energies: Totals, most: F64) {
 }
 
 // The earliest of the loudest slots in each lane that's over.
-inline fn Watch.peaks(self, totals: [[Totals; 2]], set: Setting, slots: Slots) -> Peaks {
+inline fn Watch.peaks(self, totals: [Totals], slots: Slots) -> Peaks {
   require totals.size == @ceiling.applies.size, slots.starts.size == totals.size
 
   var loudest = [@ceiling.energy; width], loudest_at = [0.0; width]
   for slot, start in slots.starts {
     if not @ceiling.applies[slot] { continue }
-    (energies, minute) = (totals[slot][set], F64(start))
+    (energies, minute) = (totals[slot], F64(start))
     for k in 0..width {
       loudest_at[k] = if energies[k] > loudest[k] { minute } else { loudest_at[k] }
     }
@@ -206,7 +199,7 @@ inline fn Watch.peaks(self, totals: [[Totals; 2]], set: Setting, slots: Slots) -
 pub spec fn Scan.is_over_during(self, slots: Slots, lane: Int, hours: [Hours]) -> Bool {
   every slot, start in slots.starts {
     every minute in start..slots.boundary(slot + 1) {
-      is_covered(hours, minute) == @watch.is_over(@totals, @set, slot, lane)
+      is_covered(hours, minute) == @watch.is_over(@totals, slot, lane)
     }
   }
 }
@@ -220,7 +213,7 @@ pub inline fn Scan.read_hours(self, slots: Slots, lane: masks.Lane16, edit hours
     hours.clear()
     hours.push(span)
   } else {
-    breach = @watch.ceiling.breach(slots, @totals.map(both => both[@set][lane]))
+    breach = @watch.ceiling.breach(slots, @totals.map(energies => energies[lane]))
     hours = breach?.hours else panic("the scan found a slot that's over")
   }
 }

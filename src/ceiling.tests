@@ -12,16 +12,16 @@ test "a scan finds what the proved comparison does" (seed: u32, hours: Hours, ot
       energy = watch.ceiling.energy * F64(factor)
     }
 
-    [[0.0; width], energies]
+    energies
   })
 
-  scan = watch.scan(totals, 1, slots)
+  scan = watch.scan(totals, slots)
   for lane in 0..width {
-    found = watch.ceiling.breach(slots, totals.map(each => each[1][lane]))
+    found = watch.ceiling.breach(slots, totals.map(each => each[lane]))
     expect ((scan.lanes_over >> lane) & 1 == 1) == (found is not none)
     breach = found else continue
     expect whole(scan.peaks.minutes[lane]) == slots.starts[breach.loudest_slot]
-    expect scan.peaks.energies[lane] == totals[breach.loudest_slot][1][lane]
+    expect scan.peaks.energies[lane] == totals[breach.loudest_slot][lane]
     var listed = List<Hours>()
     scan.read_hours(slots, lane, edit listed)
     expect listed == breach.hours

@@ -8,7 +8,7 @@ import ./hours { Minute, is_covered }
 import ./layout { Layout, Run }
 import ./ledger { Batch, Draft, Excess, Ledger, excesses_in }
 import ./rows { whole }
-import ./soundscape { Heard, Setting, Settings, Soundscape, Totals, lanes, width }
+import ./soundscape { Heard, Settings, Soundscape, Totals, lanes, width }
 
 // The buildings are shared out among the cores in about this many runs. More would even out the
 // work, but each run is a batch that every page of the report has to search.
@@ -32,7 +32,7 @@ pub fn find(
     festival,
     soundscape,
     cuts: [no_cuts[..], cuts],
-    settings: soundscape.settings(no_cuts, cuts),
+    settings: [soundscape.settings(no_cuts), soundscape.settings(cuts)],
     watches: festival.limits.map(limit => Watch(limit, soundscape.slots)),
   }
 
@@ -73,7 +73,7 @@ type Inspector {
   festival: read Festival,
   soundscape: read Soundscape,
   cuts: [[Cut]; 2],
-  settings: Settings,
+  settings: [Settings; 2],
   watches: List<Watch>,
 }
   claim @watches.size == @festival.limits.size
@@ -84,7 +84,7 @@ type Inspector {
 // A part that's still being written, for one set of cuts. `compared` has the buildings that it has
 // dealt with.
 type Notes {
-  set: Setting,
+  set: Size,
   draft: Draft,
   listed: List<u16> = [],
   compared: ProofOnly<List<u32>> = proof_only([]),
@@ -117,18 +117,21 @@ fn Inspector.take_notes(self, run: Run) -> (Notes, Notes) {
       and as_planned.compared == run.buildings[..min(number * width, run.buildings.size)]
     invariant with_cuts.compared == as_planned.compared
 
-    mix = @soundscape.mix(heard, @settings)
-    buildings = run.buildings[heard.first..heard.first + heard.count]
-    strip = Strip { heard, kind: run.kind, buildings, slots: mix.slots() }
-    @compare(strip, edit as_planned)
-    @compare(strip, edit with_cuts)
+    @mix_and_compare(run, heard, edit as_planned)
+    @mix_and_compare(run, heard, edit with_cuts)
   })
 
   (as_planned, with_cuts)
 }
 
+fn Inspector.mix_and_compare(self, run: Run, heard: Heard, edit notes: Notes) {
+  mix = @soundscape.mix(heard, @settings[notes.set])
+  buildings = run.buildings[heard.first..heard.first + heard.count]
+  @compare(Strip { heard, kind: run.kind, buildings, slots: mix.slots() }, edit notes)
+}
+
 // The buildings that are mixed together, and their sound.
-type Strip { heard: read Heard, kind: Kind, buildings: [u32], slots: [[Totals; 2]] }
+type Strip { heard: read Heard, kind: Kind, buildings: [u32], slots: [Totals] }
 
 spec fn is_listed(excesses: [Excess], building: u32, limit: Int, minute: Minute) -> Bool {
   any excess in excesses {
@@ -137,13 +140,7 @@ spec fn is_listed(excesses: [Excess], building: u32, limit: Int, minute: Minute)
 }
 
 // Whether at every minute, each of a strip's buildings meets this limit or is listed.
-spec fn Inspector.hides_nothing(
-  self,
-  strip: Strip,
-  set: Setting,
-  index: Size,
-  excesses: [Excess],
-) -> Bool {
+spec fn Inspector.hides_nothing(self, strip: Strip, index: Size, excesses: [Excess]) -> Bool {
   limit = @festival.limits.get(index) else return false
   slots = @soundscape.slots
   strip.buildings.size <= width
@@ -151,7 +148,7 @@ spec fn Inspector.hides_nothing(
     and every lane, building in strip.buildings {
       every slot, start in slots.starts {
         every minute in start..slots.boundary(slot + 1) {
-          if limit.hours.covers(minute) and strip.slots[slot][set][lane] > most_energy(limit) {
+          if limit.hours.covers(minute) and strip.slots[slot][lane] > most_energy(limit) {
             is_listed(excesses, building, index, minute)
           }
         }
@@ -162,9 +159,7 @@ spec fn Inspector.hides_nothing(
 // Compares a strip's buildings with each of their limits, with the notes' set of cuts.
 fn Inspector.compare(self, strip: Strip, edit notes: Notes) {
   claim every index, limit in @festival.limits {
-    if limit.kind == strip.kind {
-      @hides_nothing(strip, notes.set, index, notes.draft.excesses)
-    }
+    if limit.kind == strip.kind { @hides_nothing(strip, index, notes.draft.excesses) }
   }
 
   claim (old notes.draft.excesses).is_prefix_of(notes.draft.excesses)
@@ -174,7 +169,7 @@ fn Inspector.compare(self, strip: Strip, edit notes: Notes) {
   for index, limit in @festival.limits {
     invariant every done in 0..index {
       if @festival.limits[done].kind == strip.kind {
-        @hides_nothing(strip, notes.set, done, notes.draft.excesses)
+        @hides_nothing(strip, done, notes.draft.excesses)
       }
     }
 
@@ -188,14 +183,14 @@ fn Inspector.compare(self, strip: Strip, edit notes: Notes) {
 }
 
 // Adds a strip's excesses over one limit with one set of cuts, and returns the lanes that had one.
-fn Inspector.record(self, strip: Strip, set: Setting, limit: Size, edit draft: Draft) -> u16 {
+fn Inspector.record(self, strip: Strip, set: Size, limit: Size, edit draft: Draft) -> u16 {
   require strip.buildings.size <= width
-  claim @hides_nothing(strip, set, limit, draft.excesses)
+  claim @hides_nothing(strip, limit, draft.excesses)
   claim (old draft.excesses).is_prefix_of(draft.excesses)
 
   watch = @watches[limit]
   slots = @soundscape.slots
-  scan = watch.scan(strip.slots, set, slots)
+  scan = watch.scan(strip.slots, slots)
   lanes_over = scan.lanes_over & u16((1 << strip.buildings.size) - 1)
   prove every lane in 0..strip.buildings.size {
     (lanes_over >> lane) & 1 == (scan.lanes_over >> lane) & 1

@@ -12,7 +12,7 @@ import ./layout { Layout }
 import ./periods { Period, Timetable }
 import ./rows { doubles, larger, whole }
 import ./screen { Round, Screen }
-import ./soundscape { Heard, Mix, Soundscape, Totals, gain, lanes, width }
+import ./soundscape { Heard, Soundscape, Totals, gain, lanes, width }
 
 // When not every limit can be met, a building's target is never less than this many times the
 // least energy that it could get, which is 0.1 dB more. Otherwise stages that are kilometres away,
@@ -177,12 +177,12 @@ fn Targets.can_meet_every_limit(self) -> Bool {
 }
 
 fn Targets.can_meet_limits_at(self, buildings: [u32]) -> Bool {
-  settings = @soundscape.settings(@max_cuts, @max_cuts)
+  settings = @soundscape.settings(@max_cuts)
   can_meet = @soundscape.survey(@places_of(buildings), heard => {
     floors = @soundscape.mix(heard, settings)
     List.filled_by(heard.count, lane => {
       for slot, ceiling in @ceilings_at(buildings[heard.first + lane]) {
-        if floors.slots()[slot][0][lane] > ceiling { return false }
+        if floors.slots()[slot][lane] > ceiling { return false }
       }
 
       true
@@ -226,11 +226,13 @@ fn Targets.overloads(self, cuts: [Cut]) -> List<Overload> {
 // Each building's worst slot is blamed on a period, then its worst outside that period, and so on.
 // The overloads are in the order of the buildings.
 fn Targets.overloads_at(self, buildings: [u32], cuts: [Cut]) -> List<Overload> {
-  settings = @soundscape.settings(cuts, @max_cuts)
+  (now, least) = (@soundscape.settings(cuts), @soundscape.settings(@max_cuts))
   starts = @soundscape.slots.starts
   @soundscape.survey(@places_of(buildings), heard => {
-    (mix, strip) = (@soundscape.mix(heard, settings), buildings[heard.first..][..heard.count])
-    var ratios = @ratios(mix, strip), by_lane = strip.map(_ => List<Overload>())
+    (totals, floors) = (@soundscape.mix(heard, now), @soundscape.mix(heard, least))
+    strip = buildings[heard.first..heard.first + heard.count]
+    var ratios = @ratios(totals.slots(), floors.slots(), strip)
+    var by_lane = strip.map(_ => List<Overload>())
     loop {
       worst = Worst(ratios, starts)
       if worst.ratios.all(ratio => ratio <= 1.0 + rounding) { break }
@@ -240,7 +242,7 @@ fn Targets.overloads_at(self, buildings: [u32], cuts: [Cut]) -> List<Overload> {
       for lane, building in strip {
         if worst.ratios[lane] <= 1.0 + rounding { continue }
         slot = starts.partition_point(start => F64(start) < worst.minutes[lane])
-        (total, floor) = (mix.slots()[slot][0][lane], mix.slots()[slot][1][lane])
+        (total, floor) = (totals.slots()[slot][lane], floors.slots()[slot][lane])
         Strain { ratio, budget } = @strain(total, floor, @ceilings_at(building)[slot])
         period = Size.of(whole(periods[lane]))
           else panic("with every stage at its minimum, no building is over its target")
@@ -256,13 +258,12 @@ fn Targets.overloads_at(self, buildings: [u32], cuts: [Cut]) -> List<Overload> {
 }
 
 // For each slot, how many times its target each building gets.
-fn Targets.ratios(self, mix: Mix, buildings: [u32]) -> List<Totals> {
+fn Targets.ratios(self, totals: [Totals], floors: [Totals], buildings: [u32]) -> List<Totals> {
   ceilings = buildings.map(building => @ceilings_at(building))
-  List.filled_by(mix.slots().size, slot => {
+  List.filled_by(totals.size, slot => {
     var ratios = [0.0; width]
     for lane, ceiling in ceilings {
-      ratios[lane] =
-        @strain(mix.slots()[slot][0][lane], mix.slots()[slot][1][lane], ceiling[slot]).ratio
+      ratios[lane] = @strain(totals[slot][lane], floors[slot][lane], ceiling[slot]).ratio
     }
 
     ratios

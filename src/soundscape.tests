@@ -6,8 +6,8 @@ import ./samples { around_home, east, stage }
 fn levels(festival: Festival, cuts: [Cut]) -> List<List<F64>> {
   soundscape = Soundscape(festival)
   soundscape.survey(festival.buildings.positions, heard => {
-    mix = soundscape.mix(heard, soundscape.settings(cuts, cuts))
-    List.filled_by(heard.count, lane => mix.slots().map(totals => decibels_of(totals[1][lane])))
+    mix = soundscape.mix(heard, soundscape.settings(cuts))
+    List.filled_by(heard.count, lane => mix.slots().map(totals => decibels_of(totals[lane])))
   })
 }
 

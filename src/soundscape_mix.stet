@@ -70,32 +70,29 @@ proof fn highest_is_counted(is_covered: [Bool], nodes: [Size], node: Size) {
   if node >= 1 { highest_is_counted(is_covered, nodes, node / 2) }
 }
 
-// Two sets of cuts, which are mixed in one go. It holds each group's gain in each.
-pub type Settings { gains: List<[F64; 2]> }
+// The share of each group's energy that some cuts leave.
+pub type Settings { gains: List<F64> }
 
-pub type Setting = Int where 0 <= it < 2
-
-pub fn Soundscape.settings(self, first: [Cut], second: [Cut]) -> Settings {
+pub fn Soundscape.settings(self, cuts: [Cut]) -> Settings {
   claim result.gains.size == @groups.size
   claim every index, group in @groups {
-    group.stage < min(first.size, second.size)
-      and identical(result.gains[index], [gain(first[group.stage]), gain(second[group.stage])])
+    group.stage < cuts.size and identical(result.gains[index], gain(cuts[group.stage]))
   }
 
-  Settings { gains: @groups.map(group => [gain(first[group.stage]), gain(second[group.stage])]) }
+  Settings { gains: @groups.map(group => gain(cuts[group.stage])) }
 }
 
-pub type Mix { tree: List<[Totals; 2]> }
+pub type Mix { tree: List<Totals> }
 
-// For each slot, the total energy with each of the two sets of cuts.
-pub inline fn Mix.slots(self) -> [[Totals; 2]] { @tree[@tree.size / 2..] }
+// The total energy in each slot.
+pub inline fn Mix.slots(self) -> [Totals] { @tree[@tree.size / 2..] }
 
-// What `mix` has to give for one place and one set of cuts, down to the order of the additions.
-pub spec data Terms { heard: [Row], gains: [[F64; 2]], set: Setting, lane: masks.Lane16 }
+// What `mix` has to give for one place, down to the order of the additions.
+pub spec data Terms { heard: [Row], gains: [F64], lane: masks.Lane16 }
 
 spec fn Terms.of_group(self, group: Int) -> F64 {
   if not (0 <= group < min(@heard.size, @gains.size)) { return 0.0 }
-  F64(@heard[group][@lane]) * @gains[group][@set]
+  F64(@heard[group][@lane]) * @gains[group]
 }
 
 spec fn Terms.of_groups(self, first: Int, end: Int) -> F64 {
@@ -122,22 +119,18 @@ pub simd fn Soundscape.mix(self, heard: Heard, settings: Settings) -> Mix {
   // A slot gets the shifts at the nodes above it. By `covers_once`, those are the ones that play.
   claim result.slots().size == @slots.starts.size
   claim every slot, totals in result.slots() {
-    every set in 0..2 {
-      every lane in 0..width {
-        terms = Terms { heard: heard.groups, gains: settings.gains, set, lane }
-        identical(totals[set][lane], terms.up_from(@shifts, @slots.starts.size + slot))
-      }
+    every lane in 0..width {
+      terms = Terms { heard: heard.groups, gains: settings.gains, lane }
+      identical(totals[lane], terms.up_from(@shifts, @slots.starts.size + slot))
     }
   }
 
-  var tree = List.filled(2 * @slots.starts.size, [[0.0; width]; 2])
+  var tree = List.filled(2 * @slots.starts.size, [0.0; width])
   for count, shift in @shifts {
     invariant every node, totals in tree {
-      every set in 0..2 {
-        every lane in 0..width {
-          terms = Terms { heard: heard.groups, gains: settings.gains, set, lane }
-          identical(totals[set][lane], terms.at_node(@shifts, count, node))
-        }
+      every lane in 0..width {
+        terms = Terms { heard: heard.groups, gains: settings.gains, lane }
+        identical(totals[lane], terms.at_node(@shifts, count, node))
       }
     }
 
@@ -146,50 +139,41 @@ pub simd fn Soundscape.mix(self, heard: Heard, settings: Settings) -> Mix {
 
   for node in 2..tree.size {
     invariant every each, totals in tree {
-      every set in 0..2 {
-        every lane in 0..width {
-          terms = Terms { heard: heard.groups, gains: settings.gains, set, lane }
-          identical(
-            totals[set][lane],
-            if each < node {
-              terms.up_from(@shifts, each)
-            } else {
-              terms.at_node(@shifts, @shifts.size, each)
-            },
-          )
-        }
+      every lane in 0..width {
+        terms = Terms { heard: heard.groups, gains: settings.gains, lane }
+        identical(
+          totals[lane],
+          if each < node {
+            terms.up_from(@shifts, each)
+          } else {
+            terms.at_node(@shifts, @shifts.size, each)
+          },
+        )
       }
     }
 
-    add_both(edit tree[node], tree[node / 2])
+    add(edit tree[node], tree[node / 2])
   }
 
   Mix { tree }
 }
 
-inline fn Shift.sum(self, heard: [Row], gains: [[F64; 2]]) -> [Totals; 2] {
-  claim every set in 0..2 {
-    every lane in 0..width {
-      identical(
-        result[set][lane],
-        Terms { heard, gains, set, lane }.of_groups(@first_group, @end_group),
-      )
-    }
+inline fn Shift.sum(self, heard: [Row], gains: [F64]) -> Totals {
+  claim every lane in 0..width {
+    identical(result[lane], Terms { heard, gains, lane }.of_groups(@first_group, @end_group))
   }
 
-  var sums = [[0.0; width]; 2]
-  for group in @first_group..@end_group { add_both(edit sums, weighed(heard[group], gains[group])) }
+  var sums = [0.0; width]
+  for group in @first_group..@end_group { add(edit sums, weighed(heard[group], gains[group])) }
 
   sums
 }
 
-spec fn is_sum(sum: [Totals; 2], a: [Totals; 2], b: [Totals; 2]) -> Bool {
-  every set in 0..2 {
-    every k in 0..width { identical(sum[set][k], a[set][k] + b[set][k]) }
-  }
+spec fn is_sum(sum: Totals, a: Totals, b: Totals) -> Bool {
+  every k in 0..width { identical(sum[k], a[k] + b[k]) }
 }
 
-inline fn add_at(edit tree: [[Totals; 2]], nodes: [Size], sums: [Totals; 2]) {
+inline fn add_at(edit tree: [Totals], nodes: [Size], sums: Totals) {
   proved require are_ascending(nodes)
   claim every node, totals in tree {
     if nodes.has(node) {
@@ -199,24 +183,17 @@ inline fn add_at(edit tree: [[Totals; 2]], nodes: [Size], sums: [Totals; 2]) {
     }
   }
 
-  for node in nodes { add_both(edit tree[node], sums) }
+  for node in nodes { add(edit tree[node], sums) }
 }
 
-inline fn weighed(energies: Row, gains: [F64; 2]) -> [Totals; 2] {
-  claim every set in 0..2 {
-    every k in 0..width { identical(result[set][k], F64(energies[k]) * gains[set]) }
-  }
+inline fn weighed(energies: Row, left: F64) -> Totals {
+  claim every k in 0..width { identical(result[k], F64(energies[k]) * left) }
 
-  [
-    doubles<width>(k => F64(energies[k]) * gains[0]),
-    doubles<width>(k => F64(energies[k]) * gains[1]),
-  ]
+  doubles<width>(k => F64(energies[k]) * left)
 }
 
-inline fn add_both(edit sums: [Totals; 2], terms: [Totals; 2]) {
+inline fn add(edit sums: Totals, terms: Totals) {
   claim is_sum(sums, old sums, terms)
 
-  for set in 0..2 {
-    for k in 0..width { sums[set][k] += terms[set][k] }
-  }
+  for k in 0..width { sums[k] += terms[k] }
 }
