@@ -17,36 +17,34 @@ const run_count = 200
 // `is_listed` says for each building whether the ledger has an excess of it.
 pub data Findings { ledger: Ledger, is_listed: List<Bool> }
 
-// Lists every excess that there is as planned, and every one that there is with these cuts. Both
-// come from one sum of every speaker at every building.
+// For each of these sets of cuts, lists every excess that there is with it. They all come from one
+// sum of every speaker at every building.
 pub fn find(
   festival: Festival,
   layout: Layout,
   soundscape: Soundscape,
-  cuts: [Cut],
-) -> (Findings, Findings) {
+  cuts: [[Cut]],
+) -> List<Findings> {
   proved require every limit in festival.limits { soundscape.slots.fit(limit.hours) }
+  claim result.size == cuts.size
 
-  no_cuts = cuts.map(_ => Cut(0))
   inspector = Inspector {
     festival,
     soundscape,
-    cuts: [no_cuts[..], cuts],
-    settings: [soundscape.settings(no_cuts), soundscape.settings(cuts)],
+    cuts,
+    settings: cuts.map(set => soundscape.settings(set)),
     watches: festival.limits.map(limit => Watch(limit, soundscape.slots)),
   }
 
   runs = layout.runs((festival.buildings.count() / run_count + 1).round_up(lanes))
-  var predicted = List<Part>(), remaining = List<Part>()
-  for (as_planned, with_cuts) in take parallel.map(runs, run => inspector.inspect(run)) {
-    predicted.push(as_planned)
-    remaining.push(with_cuts)
+  var by_set = cuts.map(_ => List<Part>())
+  for parts in take parallel.map(runs, run => inspector.inspect(run)) {
+    for set, part in take parts { by_set[set].push(part) }
   }
 
-  parallel.both_complete(
-    () => join(festival, runs, predicted.take()),
-    () => join(festival, runs, remaining.take()),
-  )
+  var findings = List<Findings>()
+  for parts in take by_set { findings.push(join(festival, runs, parts)) }
+  findings
 }
 
 // The excesses of one run with one set of cuts, and a bit for each of its buildings that has any.
@@ -72,8 +70,8 @@ fn join(festival: Festival, runs: [Run], take parts: List<Part>) -> Findings {
 type Inspector {
   festival: read Festival,
   soundscape: read Soundscape,
-  cuts: [[Cut]; 2],
-  settings: [Settings; 2],
+  cuts: [[Cut]],
+  settings: List<Settings>,
   watches: List<Watch>,
 }
   claim @watches.size == @festival.limits.size
@@ -96,38 +94,37 @@ fn Notes.finish(take self) -> Part {
   Part { batch: @draft.finish(), listed: @listed }
 }
 
-fn Inspector.inspect(self, run: Run) -> (Part, Part) {
-  (as_planned, with_cuts) = @take_notes(run)
-  (as_planned.finish(), with_cuts.finish())
+fn Inspector.inspect(self, run: Run) -> List<Part> {
+  var parts = List<Part>()
+  for notes in take @take_notes(run) { parts.push(notes.finish()) }
+  parts
 }
 
-fn Inspector.take_notes(self, run: Run) -> (Notes, Notes) {
+fn Inspector.take_notes(self, run: Run) -> List<Notes> {
   // Each of the run's buildings is compared once, with each set of cuts.
-  claim result.0.compared == run.buildings and result.1.compared == run.buildings
-  claim result.0.set == 0 and result.1.set == 1
+  claim result.size == @cuts.size
+  claim every set, notes in result { notes.compared == run.buildings and notes.set == set }
 
   limits = @festival.limits.filter(limit => limit.kind == run.kind)
   lowest_ceiling = limits.map(limit => most_energy(limit)).min() else F64.infinity()
-  var as_planned = Notes { set: 0, draft: Draft(@festival.limits) }
-  var with_cuts = Notes { set: 1, draft: Draft(@festival.limits) }
+  var by_set = List.filled_by(@cuts.size, set => Notes { set, draft: Draft(@festival.limits) })
 
   places = run.buildings.map(building => @festival.buildings.positions[building])
   @soundscape.listen(places, lowest_ceiling * min_candidate_share, (number, heard) => {
-    invariant number >= 0
-      and as_planned.compared == run.buildings[..min(number * width, run.buildings.size)]
-    invariant with_cuts.compared == as_planned.compared
+    invariant number >= 0 and by_set.size == @cuts.size
+    invariant every set, notes in by_set {
+      notes.compared == run.buildings[..min(number * width, run.buildings.size)]
+        and notes.set == set
+    }
 
-    @mix_and_compare(run, heard, edit as_planned)
-    @mix_and_compare(run, heard, edit with_cuts)
+    buildings = run.buildings[heard.first..heard.first + heard.count]
+    for edit notes in by_set {
+      mix = @soundscape.mix(heard, @settings[notes.set])
+      @compare(Strip { heard, kind: run.kind, buildings, slots: mix.slots() }, edit notes)
+    }
   })
 
-  (as_planned, with_cuts)
-}
-
-fn Inspector.mix_and_compare(self, run: Run, heard: Heard, edit notes: Notes) {
-  mix = @soundscape.mix(heard, @settings[notes.set])
-  buildings = run.buildings[heard.first..heard.first + heard.count]
-  @compare(Strip { heard, kind: run.kind, buildings, slots: mix.slots() }, edit notes)
+  by_set
 }
 
 // The buildings that are mixed together, and their sound.

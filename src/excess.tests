@@ -4,8 +4,8 @@ import ./plain
 import ./samples { around_home, east, stage }
 
 fn listed_with(festival: Festival, cuts: [Cut]) -> List<Excess> {
-  (_, remaining) = find(festival, Layout(festival.buildings), Soundscape(festival), cuts)
-  samples.read_all(remaining.ledger)
+  found = find(festival, Layout(festival.buildings), Soundscape(festival), [cuts])
+  samples.read_all(found[0].ledger)
 }
 
 fn as_planned(festival: Festival) -> List<Excess> {

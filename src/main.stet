@@ -55,8 +55,9 @@ fn assess(festival: Festival) -> Outcome {
   plan = propose(festival, periods.whole_days(festival), layout, soundscape)
 
   // What remains is measured afresh, so a fault in the planner can't hide an excess.
-  (predicted, remaining) = excess.find(festival, layout, soundscape, plan.cuts)
-  outcome = Outcome { predicted, plan, remaining }
+  no_cuts = festival.stages.map(_ => Cut(0))
+  var found = excess.find(festival, layout, soundscape, [no_cuts[..], plan.cuts[..]])
+  outcome = Outcome { predicted: found.remove(0), remaining: found.remove(0), plan }
   if falls_short(outcome) { panic("the planner met every limit, so no excess remains") }
   outcome
 }
@@ -67,11 +68,11 @@ fn assess_by_period(festival: Festival) -> Outcome {
     parallel.both_complete(() => Layout(festival.buildings), () => Soundscape(split.festival))
   needs = alone.needs(split, layout, soundscape)
   plan = propose(split.festival, split.periods, layout, soundscape)
-  (_, remaining) = excess.find(split.festival, layout, soundscape, plan.cuts)
+  remaining = excess.find(split.festival, layout, soundscape, [plan.cuts[..]]).remove(0)
 
   // The split adds the speakers in another order, which could swap two nearly equal excesses.
   no_cuts = festival.stages.map(_ => Cut(0))
-  (predicted, _) = excess.find(festival, layout, Soundscape(festival), no_cuts)
+  predicted = excess.find(festival, layout, Soundscape(festival), [no_cuts[..]]).remove(0)
   outcome = Outcome { predicted, plan, remaining, by_period: ByPeriod { split, needs } }
   if falls_short(outcome) { panic("the planner met every limit, so no excess remains") }
   outcome

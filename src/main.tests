@@ -609,7 +609,7 @@ test "a plan that falls short of a limit that could be met is noticed" {
   var outcome = assess(festival)
   outcome.plan.cuts[0] -= shortfall
   (layout, soundscape) = (Layout(festival.buildings), Soundscape(festival))
-  outcome.remaining = excess.find(festival, layout, soundscape, outcome.plan.cuts).1
+  outcome.remaining = excess.find(festival, layout, soundscape, [outcome.plan.cuts[..]]).remove(0)
   expect falls_short(outcome) == (minimum == 0 and shortfall == 1)
 }
 
@@ -626,7 +626,8 @@ test "a limit that can be met by only the last few bits is met" {
     stuck = samples.stage(samples.east(middle), 83.6, 83.6)
     festival = samples.around_home([loud, stuck, faint], 55)
     deepest = festival.stages.map(stage => stage.max_cut())
-    (_, least) = excess.find(festival, Layout(festival.buildings), Soundscape(festival), deepest)
+    least = excess.find(festival, Layout(festival.buildings), Soundscape(festival), [deepest[..]])
+      .remove(0)
     expect assess(festival).remaining.ledger.is_empty() == least.ledger.is_empty()
     if least.ledger.is_empty() { far = middle } else { near = middle }
   }
