@@ -4,6 +4,7 @@
 //
 // The report lists excesses in order of size, so even the last bit of an energy can show in it.
 // The tests hold this code to the rounding in reference_sound.tests.
+import arrays
 import ./disc { Disc }
 import ./festival { Level, Position, Speaker }
 import ./rows { larger, row, smaller }
@@ -59,6 +60,21 @@ pub fn Emitter.new(speaker: Speaker) -> Emitter {
     rear: F32(rear) / (scale * scale),
     beam: F32(energy - rear) / (scale * scale),
   }
+}
+
+// Two emitters with the same bits bring the same energy to every place.
+pub fn Emitter.bits(self) -> [u32; 8] {
+  numbers = [
+    @east.coarse,
+    @east.fine,
+    @north.coarse,
+    @north.fine,
+    @aim_east,
+    @aim_north,
+    @rear,
+    @beam,
+  ]
+  arrays.map(numbers, number => number.bits())
 }
 
 // Whether the distances from some speakers to some places are all within `max_air_metres`, or all

@@ -3,7 +3,7 @@
 // The costly part, a term for each speaker and place, is done once for all slots and all cuts.
 // It gives an energy for each group of speakers that share a stage and their hours. `mix` then
 // weighs and adds the groups.
-part soundscape_groups, soundscape_mix, proofs/mix
+part soundscape_groups, soundscape_sources, soundscape_mix, proofs/mix
 
 import masks
 import parallel
@@ -47,6 +47,7 @@ pub type Soundscape {
   pub readonly stage_groups: List<List<Size>>,  // For each stage, the numbers of its groups.
   pub readonly shifts: List<Shift>,
   pub readonly groups: List<Group>,
+  sources: Sources?,
 }
   claim are_in_shifts(@groups, @shifts)
   claim every shift in @shifts {
@@ -112,23 +113,42 @@ pub fn Soundscape.new(festival: Festival) -> Soundscape {
   var stage_groups = festival.stages.map(_ => List<Size>())
   for index, group in groups { stage_groups[group.stage].push(index) }
   count_siblings(edit groups, stage_groups)
-  Soundscape { slots, stage_groups, shifts, groups }
+  sources = Sources(groups, stage_groups)
+  Soundscape { slots, stage_groups, shifts, groups, sources }
 }
 
 // Hears every speaker at every place, and passes that to `use` with its number, for each strip of
 // `width` places. It's quickest if the places are close together.
 pub fn Soundscape.listen(self, places: [Position], loud_energy: F64, use: fn(Int, Heard)) {
-  var rows = List.filled(strips * @groups.size, [F32(0); width]), loud_groups = List<Size>()
+  // With sources, a tile has a row for each emitter, and the groups' rows are made a strip at a
+  // time.
+  row_count = @sources?.emitters.size else @groups.size
+  var rows = List.filled(strips * row_count, [F32(0); width]), loud_groups = List<Size>()
+  var sums = List.filled(if @sources is none { 0 } else { @groups.size }, [F32(0); width])
   for strip in 0..places.size.ceil_div(width) {
     first = strip * width
     if strip % strips == 0 {
-      tile = places[first..].first_items(lanes)
-      loud_groups = @hear(Tile.new<lanes>(tile), Disc.around(tile), F32(loud_energy), edit rows)
-      loud_groups.sort_by(group => @groups[group].stage)
+      part = places[first..].first_items(lanes)
+      (tile, disc) = (Tile.new<lanes>(part), Disc.around(part))
+      if @sources is some(sources) {
+        sources.hear(tile, disc, edit rows)
+      } else {
+        loud_groups = @hear(tile, disc, F32(loud_energy), edit rows)
+        loud_groups.sort_by(group => @groups[group].stage)
+      }
     }
 
-    (count, groups) = (min(places.size - first, width), rows.chunk(strip % strips, @groups.size))
-    use(strip, Heard { first, count, loud_groups, groups })
+    (count, heard) = (min(places.size - first, width), rows.chunk(strip % strips, row_count))
+    if @sources is some(sources) {
+      loud_groups = sources.add_up(heard, F32(loud_energy), edit sums)
+    }
+
+    use(strip, Heard {
+      first,
+      count,
+      loud_groups,
+      groups: if @sources is none { heard } else { sums },
+    })
   }
 }
 

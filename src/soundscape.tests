@@ -1,4 +1,5 @@
 import ./acoustics { decibels_of }
+import ./periods { Split }
 import ./plain
 import ./samples { around_home, east, stage }
 
@@ -63,4 +64,22 @@ test "a stage may have more speakers than fit in a group" {
   var large = stage(east(10.0), 100, 0)
   large.speakers = List.filled(3 * max_group_size + 1, large.speakers[0])
   expect_plain_levels(around_home([large], 55), [0], [0])
+}
+
+test "hearing a speaker once for all of its periods changes no bit of any level" (seed: u32) {
+  var festival = samples.random_extreme(seed, 4, 150)
+  for edit each_stage in festival.stages {
+    for edit speaker in each_stage.speakers { speaker.hours = samples.all_day }
+  }
+
+  festival.limits[0].hours = Hours { from: 1, to: 2 }
+  festival.limits[1].hours = Hours { from: 3, to: 4 }
+  shared = Soundscape(Split(festival).festival)
+  expect shared.sources is not none
+
+  rows = [shared, Soundscape { ..shared, sources: none }].map(soundscape => {
+    soundscape.survey(festival.buildings.positions, heard => copy heard.groups)
+  })
+
+  expect rows[0] == rows[1]
 }
