@@ -10,6 +10,7 @@ import ./festival { Kind, Limit }
 import ./hours { Minute }
 import ./layout { Layout, Run }
 import ./periods { Split }
+import ./rows { larger }
 import ./soundscape { Group, Soundscape, lanes, width }
 
 // Buildings tie if one is less than this many times as far over as the other, which is 0.0001 dB.
@@ -18,7 +19,7 @@ const tie_ratio = 1.000023
 // A period meets every limit by itself only if it's cut by `decibels` or more.
 pub data Need { decibels: Size, worst_at: u32 }
 
-// Has an item for each period, which is none if it meets every limit by itself as planned.
+// Has an item for each period, which is none if no building has a limit during it.
 // `soundscape` is that of the split.
 pub fn needs(split: Split, layout: Layout, soundscape: Soundscape) -> List<Need?> {
   positions = split.festival.buildings.positions
@@ -51,7 +52,6 @@ fn need_of(contenders: [Contender]) -> Need? {
   worst = try contenders.max_by(contender => contender.ratio)
   var decibels: Size = 0
   while is_over(worst.ratio, decibels) { decibels += 1 }
-  if decibels == 0 { return none }
 
   var worst_at = worst.building
   for Contender { building, ratio } in contenders {
@@ -69,12 +69,12 @@ type Block { run: Run, tile: Tile<lanes>, disc: Disc }
 // Each of `areas` has the discs of `width` blocks.
 type City { blocks: List<Block>, areas: List<Areas<width>> }
 
-// Lists some buildings. If any is over, they include the worst, and all that tie with it.
+// Lists some buildings that have a limit. They include the worst, and all that tie with it.
 simd fn City.contenders(self, groups: [read Group], ceilings: [F64]) -> List<Contender> {
   blends = groups.map(group => Blend(group.emitters, group.disc))
 
-  // The worst ratio is at least `worst`, unless no building is over.
-  var highs = List<F64>(), worst = 1.0
+  // The worst ratio is at least `worst`.
+  var highs = List<F64>(), worst = 0.0
   for number, areas in @areas {
     var low = [0.0; width], high = [0.0; width]
     for blend in blends {
@@ -85,7 +85,7 @@ simd fn City.contenders(self, groups: [read Group], ceilings: [F64]) -> List<Con
 
     for k, block in @blocks.chunk_up_to(number, width) {
       ceiling = ceilings[Int(block.run.kind)]
-      if low[k] > worst * ceiling { worst = low[k] / ceiling }
+      worst = larger(low[k] / ceiling, worst)
     }
 
     highs.extend(high)
@@ -94,7 +94,7 @@ simd fn City.contenders(self, groups: [read Group], ceilings: [F64]) -> List<Con
   var contenders = List<Contender>()
   for at, block in @blocks {
     ceiling = ceilings[Int(block.run.kind)]
-    if highs[at] * tie_ratio < worst * ceiling { continue }
+    if not ceiling.is_finite() or highs[at] * tie_ratio < worst * ceiling { continue }
 
     var energies = [0.0; lanes]
     for group in groups {

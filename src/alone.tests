@@ -54,8 +54,11 @@ fn expect_plain_needs(festival: Festival) {
     most = overs.max() else panic("there's a building")
     decibels = F64(found[index]?.decibels else 0)
     expect most - decibels < 0.001 + error
-    if found[index] is some(need) {
-      expect most - (decibels - 1.0) > 0.001 - error and overs[need.worst_at] > most - error
+    expect decibels == 0.0 or most - (decibels - 1.0) > 0.001 - error
+    expect if found[index] is some(need) {
+      overs[need.worst_at] > most - error
+    } else {
+      not most.is_finite()
     }
   }
 }

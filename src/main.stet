@@ -67,7 +67,8 @@ fn assess_by_period(festival: Festival) -> Outcome {
   (layout, soundscape) =
     parallel.both_complete(() => Layout(festival.buildings), () => Soundscape(split.festival))
   needs = alone.needs(split, layout, soundscape)
-  plan = propose(split.festival, split.periods, layout, soundscape)
+  likely = needs.filter_map(need => need?.worst_at)
+  plan = propose(split.festival, split.periods, layout, soundscape, likely)
   remaining = excess.find(split.festival, layout, soundscape, [plan.cuts[..]]).remove(0)
 
   // The split adds the speakers in another order, which could swap two nearly equal excesses.

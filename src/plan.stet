@@ -1,9 +1,13 @@
-// Proposes a cut for each stage.
+// Proposes a cut for each period. Without --by-period, a stage has just one, which is all day.
 //
 // There's a budget for every building in every slot, which is far too many to balance at once, and
 // only a few of them decide anything. So each round screens the buildings, gives the faders the
 // budgets that are furthest over, and balances them again. It ends when none is over,
 // or when rounding is all that's left.
+//
+// With thousands of periods, the screen is slow, and leaves most of a city to be heard in full
+// until the cuts are nearly right. But the same few buildings decide period after period. So a
+// round then looks at those first, and screens the rest only if none of them is over.
 import ./ceiling { Ceiling }
 import ./faders { Budget, Faders }
 import ./festival { Cut, Festival, Kind, Position }
@@ -23,19 +27,21 @@ const sparing_margin = 1.0232
 // what one aims at and what the other accepts, so a budget is seldom found to be over twice.
 const rounding = 1e-9
 
-// The place and time that would be too loud if a stage were cut one decibel less.
+// The place and time that would be too loud if a period were cut one decibel less.
 pub data Reason { building: Size, minute: Minute }
 
-// Each list has an item for each stage. A stage has a reason if it's cut. `can_meet_limits` is
+// Each list has an item for each period. A period has a reason if it's cut. `can_meet_limits` is
 // false only if a building was found to be over a limit with every stage at its minimum.
 pub data Plan { cuts: List<Cut>, reasons: List<Reason?>, can_meet_limits: Bool }
 
-// `festival` has a stage for each of the periods, which plays only in that period's hours.
+// `festival` has a stage for each of the periods, which plays only in that period's hours. If
+// there are `likely` buildings, they're the first few to be looked at.
 pub fn propose(
   festival: Festival,
   periods: [Period],
   layout: Layout,
   soundscape: Soundscape,
+  likely: [u32] = [],
 ) -> Plan {
   require periods.size == festival.stages.size
 
@@ -51,13 +57,20 @@ pub fn propose(
   targets = Targets(festival, timetable, layout, soundscape, max_cuts)
   var watched = List<Reason>()
   var seen = Seen(festival.buildings.count(), soundscape.slots.starts.size)
-  var was_repeat = false
+  var was_repeat = false, few = Set.of(likely)
   loop {
     invariant faders.is_within_budgets() and faders.has_no_needless_cut()
     decreases (seen.unseen(), Int(not was_repeat))
 
-    overloads = worst_of_each_period(targets.overloads(faders.cuts))
-      .sorted_by(overload => targets.turn_of(overload))
+    // The search may end after two repeats, so the second has to have looked everywhere.
+    var found = if was_repeat {
+      List<Overload>()
+    } else {
+      targets.overloads_at(few.keys(), faders.cuts)
+    }
+
+    if found.is_empty() { found = targets.overloads(faders.cuts) }
+    overloads = worst_of_each_period(found).sorted_by(overload => targets.turn_of(overload))
     if overloads.is_empty() { break }
 
     // Thousands of steps can leave the faders' running totals a little out. Balancing the same
@@ -68,6 +81,7 @@ pub fn propose(
 
     for Overload { building, slot, .. } in overloads {
       watched.push(Reason { building, minute: soundscape.slots.starts[slot] })
+      if not likely.is_empty() { few.add(u32(building)) }
     }
 
     faders.add_budgets(targets.budgets(overloads))
@@ -305,7 +319,7 @@ simd fn clear_during(edit by_slot: [Totals], starts: [Minute], hours: [Hours; wi
   }
 }
 
-// For each place, the loudest stage at its minute of those that can still be cut, or else -1.
+// For each place, the loudest period at its minute of those that can still be cut, or else -1.
 simd fn Targets.loudest_with_room(self, heard: Heard, minutes: Totals, cuts: [Cut]) -> Totals {
   var loudest = [-1.0; width], most = [0.0; width]
   for stage, cut in cuts {

@@ -143,14 +143,15 @@ fn expect_spared(festival: Festival, plan: Plan, shares: Size) {
   }
 }
 
-fn plan_by_period(festival: Festival) -> Plan {
+fn plan_by_period(festival: Festival, likely: [u32]) -> Plan {
   split = Split(festival)
-  propose(split.festival, split.periods, Layout(festival.buildings), Soundscape(split.festival))
+  (layout, soundscape) = (Layout(festival.buildings), Soundscape(split.festival))
+  propose(split.festival, split.periods, layout, soundscape, likely)
 }
 
 // Checks rule 8, and that periods that add little are spared.
-fn expect_good_plan_by_period(festival: Festival) {
-  (plan, parts) = (plan_by_period(festival), plain.by_period(festival))
+fn expect_good_plan_by_period(festival: Festival, likely: [u32]) {
+  (plan, parts) = (plan_by_period(festival, likely), plain.by_period(festival))
   _ = expect_good(parts, plan)
   expect_spared(parts, plan, festival.stages.size)
 
@@ -165,8 +166,14 @@ fn expect_good_plan_by_period(festival: Festival) {
 
 test "a plan by periods keeps the same rules, in each period" (seed: u32) {
   expect_good_plan_by_period(
-    each(samples.random_festival(seed), samples.random_extreme(seed, 3, 4))
+    each(samples.random_festival(seed), samples.random_extreme(seed, 3, 4)),
+    [],
   )
+}
+
+test "a plan by periods is as good if it looks first at the wrong building" (seed: u32) {
+  festival = each(samples.random_festival(seed), samples.random_town(seed, 3, 20))
+  expect_good_plan_by_period(festival, [seed % u32(festival.buildings.count())])
 }
 
 test "the random festivals include plenty that can meet their limits, and plenty that can't" {
