@@ -6,7 +6,7 @@
 import ./festival { Cut, max_decibels }
 import ./periods { Timetable }
 import ./rows { larger }
-import ./soundscape { each_decibel_is_quieter, gain }
+import ./soundscape { are_ascending, each_decibel_is_quieter, gain }
 
 pub type Faders {
   pub readonly cuts: List<Cut>,
@@ -22,7 +22,9 @@ pub type Faders {
   claim @timetable.periods.size == @cuts.size and @spans.size == @cuts.size
   claim every period in @timetable.periods { period.stage < @loads.size }
   claim every loads in @loads { are_loads(loads, @used.size) }
+  claim @turns.size == @used.size
   claim every spans in @spans { are_spans(spans, @used.size) }
+  claim every period, spans in @spans { are_during(spans, @timetable, period, @turns) }
 
 // The budgets from number `first` up to `end`.
 data Span { first: Size, end: Size }
@@ -36,6 +38,11 @@ spec fn are_spans(spans: [Span], count: Int) -> Bool {
 
 spec fn is_in(spans: [Span], budget: Int) -> Bool {
   any span in spans { span.first <= budget < span.end }
+}
+
+// Whether the spans have just those of these budgets that are in the period's hours.
+spec fn are_during(spans: [Span], timetable: Timetable, period: Size, turns: [Size]) -> Bool {
+  every budget, turn in turns { is_in(spans, budget) == timetable.takes_in(period, turn) }
 }
 
 inline fn Faders.loads_of(self, period: Size) -> [F64] { @loads[@timetable.periods[period].stage] }
@@ -85,9 +92,7 @@ pub fn Faders.add_budgets(edit self, budgets: [Budget]) {
   require budgets.all(budget => budget.planned.size == @loads.size)
   claim terminates
 
-  // Each core takes a few stages, whose energies are side by side in every budget.
-  @loads.parallel_chunks(16, (first, edit part) => { add_loads(edit part, first, budgets) })
-
+  add_all_loads(edit @loads, budgets)
   first_new = @used.size
   @used.grow_by(budgets.size, 0.0)
   for budget in budgets { @turns.push(budget.turn) }
@@ -124,6 +129,15 @@ spec fn extends(loads: [F64], earlier: [F64], count: Int) -> Bool {
   if are_loads(earlier, earlier.size) { are_loads(loads, earlier.size + count) }
 }
 
+// Each core takes a few stages, whose energies are side by side in every budget.
+fn add_all_loads(edit stages: [List<F64>], budgets: [Budget]) {
+  proved require every budget in budgets { budget.planned.size == stages.size }
+  claim every at, loads in stages { extends(loads, (old stages)[at], budgets.size) }
+  claim terminates
+
+  stages.parallel_chunks(16, (first, edit part) => { add_loads(edit part, first, budgets) })
+}
+
 inline fn add_loads(edit stages: [List<F64>], first: Size, budgets: [Budget]) {
   claim every at, loads in stages { extends(loads, (old stages)[at], budgets.size) }
 
@@ -137,17 +151,58 @@ inline fn add_loads(edit stages: [List<F64>], first: Size, budgets: [Budget]) {
 
 // Gives the budgets from number `first` on to the periods whose hours they're in.
 fn add_spans(edit spans: [List<Span>], timetable: Timetable, turns: [Size], take first: Size) {
-  for end in first + 1..=turns.size {
-    if end < turns.size and turns[end] == turns[first] { continue }
-    for period in timetable.during(turns[first]) {
-      add_span(edit spans[period], Span { first, end })
+  proved require first <= turns.size and spans.size == timetable.periods.size
+  proved require every period, each in spans {
+    are_spans(each, first) and are_during(each, timetable, period, turns[..first])
+  }
+
+  claim every period, each in spans {
+    are_spans(each, turns.size) and are_during(each, timetable, period, turns)
+  }
+
+  for end in first + 1..turns.size + 1 {
+    invariant first < end
+      and every budget in first..min(end, turns.size) { turns[budget] == turns[first] }
+
+    invariant end <= turns.size or first == turns.size
+    invariant every period, each in spans {
+      are_spans(each, first) and are_during(each, timetable, period, turns[..first])
     }
 
+    if end < turns.size and turns[end] == turns[first] { continue }
+    add_to_each(edit spans, timetable.during(turns[first]), Span { first, end })
     first = end
   }
 }
 
+spec fn has_gained(spans: [Span], earlier: [Span], span: Span) -> Bool {
+  are_spans(spans, span.end) and every budget in 0..span.end {
+    is_in(spans, budget) == (is_in(earlier, budget) or budget >= span.first)
+  }
+}
+
+inline fn add_to_each(edit spans: [List<Span>], periods: [Size], span: Span) {
+  proved require are_ascending(periods) and span.first <= span.end
+  proved require every each in spans { are_spans(each, span.first) }
+  claim every period, each in spans {
+    earlier = (old spans)[period]
+    if periods.has(period) { has_gained(each, earlier, span) } else { each == earlier }
+  }
+
+  for at, period in periods {
+    invariant every other, each in spans {
+      earlier = (old spans)[other]
+      if periods[..at].has(other) { has_gained(each, earlier, span) } else { each == earlier }
+    }
+
+    add_span(edit spans[period], span)
+  }
+}
+
 inline fn add_span(edit spans: List<Span>, span: Span) {
+  proved require are_spans(spans, span.first) and span.first <= span.end
+  claim has_gained(spans, old spans, span)
+
   if spans.last() is some(last) and last.end == span.first {
     spans[spans.size - 1].end = span.end
   } else {
@@ -309,8 +364,25 @@ pub fn Faders.broken_by_raising(self, period: Size) -> Size {
   rise = @rise(period)
   var worst: Size = 0, most = 1.0
   loads = @loads_of(period)
-  for span in @spans[period] {
+  for at, span in @spans[period] {
+    invariant if most == 1.0 {
+      every earlier in 0..@used.size {
+        not (is_in(@spans[period][..at], earlier) and @is_needed_for(period, earlier))
+      }
+    } else {
+      most > 1.0 and @is_needed_for(period, worst)
+    }
+
     for budget in span.first..span.end {
+      invariant if most == 1.0 {
+        every earlier in 0..@used.size {
+          not ((is_in(@spans[period][..at], earlier) or span.first <= earlier < budget)
+            and @is_needed_for(period, earlier))
+        }
+      } else {
+        most > 1.0 and @is_needed_for(period, worst)
+      }
+
       used = @used[budget] + loads[budget] * rise
       if used > most { (worst, most) = (budget, used) }
     }

@@ -34,7 +34,7 @@ fn covering_nodes(hours: Hours, starts: [Minute]) -> List<Size> {
   nodes
 }
 
-spec fn are_ascending(nodes: [Size]) -> Bool {
+pub spec fn are_ascending(nodes: [Size]) -> Bool {
   every later in 0..nodes.size {
     every earlier in 0..later { nodes[earlier] < nodes[later] }
   }
