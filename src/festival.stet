@@ -83,7 +83,7 @@ fn Stage.level_at(self, minute: Minute) -> Level? {
 }
 
 // Whether the stage is silent in this minute, or a speaker that plays is at or above the minimum.
-spec fn Stage.keeps_minimum(self, cut: Int, minute: Minute) -> Bool {
+pub spec fn Stage.keeps_minimum(self, cut: Int, minute: Minute) -> Bool {
   (every speaker in @speakers { not speaker.hours.covers(minute) }) or any speaker in @speakers {
     speaker.hours.covers(minute) and speaker.level.units - 100 * cut >= @minimum.units
   }

@@ -114,16 +114,60 @@ pub inline fn Slots.span(self, first: Size, last: Size) -> Hours {
   Hours { from: @starts[first], to: @boundary(last + 1) }
 }
 
+// Whether these hours have either all of the piece or none of it.
+pub spec fn Hours.is_steady_in(self, piece: Hours) -> Bool {
+  every minute: Minute {
+    if piece.covers(minute) { @covers(minute) == @covers(piece.from) }
+  }
+}
+
+pub spec fn Hours.overlaps(self, other: Hours) -> Bool {
+  any minute: Minute { @covers(minute) and other.covers(minute) }
+}
+
+pub spec fn are_apart(pieces: [Hours]) -> Bool {
+  every later, piece in pieces {
+    every earlier in 0..later { not pieces[earlier].overlaps(piece) }
+  }
+}
+
 // Splits the day wherever any of these hours start or stop, and nowhere else, so a piece may run
 // past midnight. The pieces are in the order of their starts.
 pub fn split_day(all: [Hours]) -> List<Hours> {
+  claim every minute: Minute { is_covered(result, minute) }
+  claim are_apart(result)
+  claim every piece in result {
+    every hours in all { hours.is_steady_in(piece) }
+  }
+
   slots = Slots(all)
   last = slots.starts.size - 1
   if last == 0 or all.any(hours => hours.covers(0) != hours.covers(minutes_per_day - 1)) {
-    return List.filled_by(last + 1, slot => slots.span(slot, slot))
+    pieces = List.filled_by(last + 1, slot => slots.span(slot, slot))
+    prove every minute: Minute { pieces[slots.slot_of(minute, last)].covers(minute) }
+    return pieces
   }
 
-  List.filled_by(last, at => slots.span(at + 1, if at + 1 == last { 0 } else { at + 1 }))
+  // The last piece runs on through the first slot.
+  pieces = List.filled_by(last, at => slots.span(at + 1, if at + 1 == last { 0 } else { at + 1 }))
+  prove every minute: Minute {
+    slot = slots.slot_of(minute, last)
+    pieces[if slot == 0 { last - 1 } else { slot - 1 }].covers(minute)
+  }
+
+  pieces
+}
+
+// The latest slot, up to `last`, that has started by this minute.
+spec fn Slots.slot_of(self, minute: Minute, last: Size) -> Size {
+  claim result <= last and result < @starts.size and @starts[result] <= minute
+  claim result == last or minute < @boundary(result + 1)
+
+  if last == 0 or (last < @starts.size and @starts[last] <= minute) {
+    last
+  } else {
+    @slot_of(minute, last - 1)
+  }
 }
 
 pub spec fn is_covered(spans: [Hours], minute: Minute) -> Bool {

@@ -63,6 +63,12 @@ fn assess(festival: Festival) -> Outcome {
 }
 
 fn assess_by_period(festival: Festival) -> Outcome {
+  claim result.by_period is some(ByPeriod { split, .. }) and every index, period in split.periods {
+    period.allows(festival.stages, result.plan.cuts[index])
+  }
+
+  claim if result.plan.can_meet_limits { result.remaining.ledger.excesses().size == 0 }
+
   split = Split(festival)
   (layout, soundscape) =
     parallel.both_complete(() => Layout(festival.buildings), () => Soundscape(split.festival))

@@ -1,7 +1,7 @@
 // Splits each stage's day into periods, which can be turned down separately.
 import parallel
-import ./festival { Festival, Limit, Speaker, Stage }
-import ./hours { Hours, Minute, Slots, all_day, split_day }
+import ./festival { Cut, Festival, Limit, Speaker, Stage }
+import ./hours { Hours, Minute, Slots, all_day, are_apart, is_covered, split_day }
 import ./soundscape { are_ascending }
 
 // Some hours of one stage, which get one cut.
@@ -69,11 +69,64 @@ pub spec fn Timetable.takes_in(self, period: Size, turn: Size) -> Bool {
 // `festival` has each period as a stage of its own, with the real stage's name and minimum. They're
 // in the order of the real stages, and then of their starts.
 pub type Split { pub readonly periods: List<Period>, pub readonly festival: Festival }
+  claim @periods.size == @festival.stages.size
+
+// Whether a period is left alone, or its stage keeps its agreed minimum all through it.
+pub spec fn Period.allows(self, stages: [Stage], cut: Int) -> Bool {
+  @stage < stages.size
+    and (cut == 0 or every minute: Minute {
+      if @hours.covers(minute) { stages[@stage].keeps_minimum(cut, minute) }
+    })
+}
+
+// Whether each period's own stage allows just the cuts that the real one does in those hours.
+spec fn are_parts(parts: [Stage], periods: [Period], stages: [Stage]) -> Bool {
+  parts.size == periods.size and every index, period in periods {
+    every cut: Cut { parts[index].allows(cut) == period.allows(stages, cut) }
+  }
+}
+
+spec fn is_in_period(periods: [Period], stage: Size, minute: Minute) -> Bool {
+  any period in periods { period.stage == stage and period.hours.covers(minute) }
+}
+
+spec fn plays_at(stage: Stage, minute: Minute) -> Bool {
+  any speaker in stage.speakers { speaker.hours.covers(minute) }
+}
 
 pub fn Split.new(festival: Festival) -> Split {
+  claim are_parts(result.festival.stages, result.periods, festival.stages)
+
+  // Each minute that a stage plays is in one of its periods.
+  claim every index, stage in festival.stages {
+    every minute: Minute {
+      is_in_period(result.periods, index, minute) == plays_at(stage, minute)
+    }
+  }
+
   var periods = List<Period>(), parts = List<Stage>()
   for index, stage in festival.stages {
-    for hours in hours_of_periods(stage, festival.limits) {
+    invariant are_parts(parts, periods, festival.stages)
+    invariant every each, real in festival.stages {
+      every minute: Minute {
+        is_in_period(periods, each, minute) == (each < index and plays_at(real, minute))
+      }
+    }
+
+    pieces = hours_of_periods(stage, festival.limits)
+    for at, hours in pieces {
+      invariant are_parts(parts, periods, festival.stages)
+      invariant every each, real in festival.stages {
+        every minute: Minute {
+          is_in_period(periods, each, minute)
+            == if each == index {
+              is_covered(pieces[..at], minute)
+            } else {
+              each < index and plays_at(real, minute)
+            }
+        }
+      }
+
       periods.push(Period { stage: index, hours })
       parts.push(part_of(stage, hours))
     }
@@ -83,12 +136,28 @@ pub fn Split.new(festival: Festival) -> Split {
 }
 
 fn hours_of_periods(stage: Stage, limits: [Limit]) -> List<Hours> {
+  // Each minute that the stage plays is in just one period, in which nothing starts or stops.
+  claim every minute: Minute { is_covered(result, minute) == plays_at(stage, minute) }
+  claim are_apart(result)
+  claim every piece in result {
+    (every speaker in stage.speakers { speaker.hours.is_steady_in(piece) })
+      and every limit in limits { limit.hours.is_steady_in(piece) }
+  }
+
   pieces = split_day(stage.speakers.map(each => each.hours) + limits.map(limit => limit.hours))
   pieces.filter(piece => stage.speakers.any(speaker => speaker.hours.covers(piece.from)))
 }
 
 // The speakers that play in a period, each for just its hours.
 fn part_of(stage: Stage, hours: Hours) -> Stage {
+  proved require every speaker in stage.speakers { speaker.hours.is_steady_in(hours) }
+  claim every cut: Int {
+    every minute: Minute {
+      result.keeps_minimum(cut, minute)
+        == (not hours.covers(minute) or stage.keeps_minimum(cut, minute))
+    }
+  }
+
   playing = stage.speakers.filter(speaker => speaker.hours.covers(hours.from))
   speakers = playing.map(speaker => Speaker { ..speaker, hours })
   Stage { name: stage.name, minimum: stage.minimum, speakers }
