@@ -49,9 +49,24 @@ fn ceilings_at(limits: [Limit], minute: Minute) -> List<F64> {
 data Contender { building: u32, ratio: F64 }
 
 fn need_of(contenders: [Contender]) -> Need? {
+  claim (result is none) == contenders.is_empty()
+
+  // It's the fewest decibels that are enough for the worst of them.
+  claim if result is some(need) {
+    any worst in contenders {
+      (every other in contenders { not (other.ratio > worst.ratio) })
+        and not is_over(worst.ratio, need.decibels)
+        and every fewer in 0..need.decibels { is_over(worst.ratio, fewer) }
+    }
+  }
+
   worst = try contenders.max_by(contender => contender.ratio)
   var decibels: Size = 0
-  while is_over(worst.ratio, decibels) { decibels += 1 }
+  while is_over(worst.ratio, decibels) {
+    invariant every fewer in 0..decibels { is_over(worst.ratio, fewer) }
+
+    decibels += 1
+  }
 
   var worst_at = worst.building
   for Contender { building, ratio } in contenders {

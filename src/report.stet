@@ -3,7 +3,7 @@ import unicode { Align }
 import ./alone { Need }
 import ./excess { Findings }
 import ./excess_table { ExcessTable, level_text }
-import ./festival { Decibels, Festival, Stage }
+import ./festival { Decibels, Festival, Stage, max_decibels }
 import ./hours { clock_text }
 import ./labels { Labels }
 import ./names { Names }
@@ -166,11 +166,27 @@ fn too_loud_section(festival: Festival, by_period: ByPeriod) -> Text {
   stage_section("Too loud even alone", too_loud_columns, festival, rows, has_hours: true)
 }
 
+// Whether a period needs a cut that would take it below its minimum.
+spec fn ByPeriod.is_too_loud(self, index: Int) -> Bool {
+  @needs.get(index) is some(some(need))
+    and @split.festival.stages.get(index) is some(part)
+    and (need.decibels > max_decibels or not part.allows(need.decibels))
+}
+
+spec fn ByPeriod.too_loud_before(self, end: Int) -> [Period] {
+  if not (0 < end <= @split.periods.size) { return [] }
+  @too_loud_before(end - 1) + if @is_too_loud(end - 1) { [@split.periods[end - 1]] } else { [] }
+}
+
 // The periods that need more than their deepest cut.
 fn too_loud_rows(by_period: ByPeriod) -> List<PeriodRow> {
+  claim result.map(row => row.period) == by_period.too_loud_before(by_period.split.periods.size)
+
   ByPeriod { split, needs } = by_period
   var rows = List<PeriodRow>()
   for index, part in split.festival.stages {
+    invariant rows.map(row => row.period) == by_period.too_loud_before(index)
+
     need = needs[index] else continue
     if need.decibels <= part.max_cut() { continue }
     rows.push(PeriodRow {
