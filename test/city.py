@@ -105,14 +105,8 @@ def check_building(building, levels, rows):
             assert abs(float(row[4]) - max(during.values())) < 0.052, (name, row)
 
 
-def main():
-    stages = {f"Stage {n}": random_speakers(f"Stage {n}") for n in range(STAGES)}
-    speakers = [speaker for group in stages.values() for speaker in group]
-    loudest = {name: max(speaker.level for speaker in group) for name, group in stages.items()}
-    minimums = {name: level - rng.randint(10, 30) for name, level in loudest.items()}
-    kinds = rng.choices(["home", "school", "hospital"], [90, 6, 4], k=BUILDINGS)
-    buildings = [(f"Building {n}", kind, *random_place()) for n, kind in enumerate(kinds)]
-
+def run_on(minimums, speakers, buildings, *options):
+    """Returns the rows of each of the report's tables."""
     write_csv("stages.csv", "stage,minimum_db", minimums.items())
     write_csv("speakers.csv", "stage,east,north,direction,level_db,from,to",
               [(*speaker[:5], clock(speaker.start), clock(speaker.end)) for speaker in speakers])
@@ -121,10 +115,24 @@ def main():
               [(kind, clock(start), clock(end), limit) for kind, start, end, limit in LIMITS])
 
     started = time.monotonic()
-    run = subprocess.run([os.environ["PROGRAM"], "."], capture_output=True, text=True)
-    print(f"{len(speakers)} speakers at {BUILDINGS} buildings: {time.monotonic() - started:.1f} s")
+    run = subprocess.run([os.environ["PROGRAM"], *options, "."], capture_output=True, text=True)
+    print(f"{len(speakers)} speakers at {len(buildings)} buildings: {time.monotonic() - started:.1f} s")
     assert (run.returncode, run.stderr) == (1, ""), (run.returncode, run.stderr)
-    predicted, reductions, remaining = map(table_rows, run.stdout.split("\n\n")[1:])
+    return map(table_rows, run.stdout.split("\n\n")[1:])
+
+
+def random_buildings():
+    kinds = rng.choices(["home", "school", "hospital"], [90, 6, 4], k=BUILDINGS)
+    return [(f"Building {n}", kind, *random_place()) for n, kind in enumerate(kinds)]
+
+
+def main():
+    stages = {f"Stage {n}": random_speakers(f"Stage {n}") for n in range(STAGES)}
+    speakers = [speaker for group in stages.values() for speaker in group]
+    loudest = {name: max(speaker.level for speaker in group) for name, group in stages.items()}
+    minimums = {name: level - rng.randint(10, 30) for name, level in loudest.items()}
+    buildings = random_buildings()
+    predicted, reductions, remaining = run_on(minimums, speakers, buildings)
 
     cuts = {row[0]: int(row[1]) for row in reductions}
     for name, cut in cuts.items():
@@ -147,4 +155,5 @@ def main():
                 check_building(building, levels, by_name[building[0]])
 
 
-main()
+if __name__ == "__main__":
+    main()
