@@ -239,25 +239,30 @@ fn Faders.gain_above_minimum(self, period: Size) -> F64 {
 fn Faders.turn_down(edit self) {
   claim @is_within_budgets()
 
+  // A budget's loads are far apart in memory, so they're gathered the first time that it's worst.
+  var gathered = Map<Size, List<F64>>()
   loop {
     decreases max_decibels * @cuts.size - @cuts.sum()
 
     most = largest(@used)
     if most <= 1.0 { return }
     worst = @used.find(most) else panic("the largest is one of them")
-    period = @loudest_with_room(worst) else panic("periods at their minimum use none of a budget")
+    loads = gathered.get_or_insert_by(worst, () => @loads.map(each => each[worst]))
+    period = @loudest_with_room(@turns[worst], loads)
+      else panic("periods at their minimum use none of a budget")
     @set_cut(period, @cuts[period] + 1)
   }
 }
 
-fn Faders.loudest_with_room(self, budget: Size) -> Size? {
+// `loads` has each stage's load on a budget that's in this turn.
+fn Faders.loudest_with_room(self, turn: Size, loads: [F64]) -> Size? {
   claim if result is some(period) { period < @cuts.size and @cuts[period] < @max_cuts[period] }
 
   var loudest: Size? = none, most = 0.0
-  for period in @timetable.during(@turns[budget]) {
+  for period in @timetable.during(turn) {
     cut = @cuts[period]
     if cut == @max_cuts[period] { continue }
-    load = @loads_of(period)[budget] * gain(cut)
+    load = loads[@timetable.periods[period].stage] * gain(cut)
     if load > most { (loudest, most) = (period, load) }
   }
 
