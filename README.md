@@ -32,7 +32,8 @@ That prints:
     Tejukaya Chawl  home  22:00-23:00  22:00     48.3     45   3.3  Ganesh Galli 100%
 
 "Level" and the contributors are for the loudest time. "Needed for" is a place and time that would
-be too loud if the stage came down one decibel less.
+be too loud if the stage came down one decibel less. With `--by-period`, a stage can come down by
+different amounts at different times. See "Planning period by period".
 
 It exits with 0 if the proposed plan meets every limit, 1 if an excess remains, 2 if the input
 can't be used, and 3 if the report couldn't be written. If one of its own checks fails, which is a
@@ -72,11 +73,12 @@ time are added as energy, however far away they are. The ground is flat, and the
 echoes or traffic.
 
 ## The reductions
-A stage gets one reduction, for all of its speakers and all of its hours. Its minimum holds at every
-minute that it plays: the loudest speaker that's playing then stays at or above it. A quieter one
-alongside may go below, and silent minutes ask nothing. So the stage's quietest minute decides how
-far it can come down, and one that's planned at or below its minimum in any minute is left alone.
-A stage is "at its minimum" when it has the deepest reduction that this allows.
+Without `--by-period`, a stage gets one reduction, for all of its speakers and all of its hours.
+Its minimum holds at every minute that it plays: the loudest speaker that's playing then stays at or
+above it. A quieter one alongside may go below, and silent minutes ask nothing. So the stage's
+quietest minute decides how far it can come down, and one that's planned at or below its minimum in
+any minute is left alone. A stage is "at its minimum" when it has the deepest reduction that this
+allows.
 
 "From" and "To" show the day's loudest speaker, so "To" can stay above "Minimum" while an excess
 remains. With a minimum of 95, an afternoon at 96 dB and an evening at 112, the stage can come down
@@ -90,6 +92,42 @@ this one does. If none does, each building is brought down to its limit, or to w
 quietest that the agreed minimums allow. No single stage could be cut less, but another plan might
 have a smaller total, or be easier on a faint stage.
 
+## Planning period by period
+    tmp/speaker-budget --by-period example
+
+The option may come before or after the folder. A stage's day is then split wherever any limit, for
+any kind, or one of its own speakers starts or stops, and each piece in which it plays is a period.
+Other stages' hours split nothing, and nor does midnight by itself. Each period gets its own
+reduction, by the rules above, so one that's planned at or below the minimum is left alone. The
+report has these two tables:
+
+    Proposed reductions, in dB:
+    Stage         Hours        Down by  From   To  Minimum  Needed for
+    Lalbaug       18:00-22:00       15   112   97       95  Tejukaya Chawl at 19:00
+    Ganesh Galli  19:00-22:00       13   108   95       92  Tejukaya Chawl at 19:00
+    Ganesh Galli  22:00-23:00       16   108   92       92  Tejukaya Chawl at 22:00
+    Parel Naka    10:00-22:00        6   106  100      100  Sai Sadan at 17:00
+
+    Too loud even alone, in dB:
+    Stage         Hours        From  At most  Minimum  Worst at
+    Ganesh Galli  22:00-23:00   108       88       92  Tejukaya Chawl
+    Parel Naka    10:00-22:00   106       92      100  Sai Sadan
+
+"From" and "To" show the period's loudest speaker. "Remaining excesses", which comes between the
+two, uses the reductions in force at each minute. The summary counts a stage once.
+
+"Too loud even alone" lists each period that would put a building over a limit with its deepest
+allowed reduction, even if every other stage were silent. No plan can cure those, so their hours or
+their minimums have to be agreed afresh. "At most" is "From", less the fewest whole decibels with
+which that period alone would meet every limit, and it may be below zero. **"At most" may not be
+enough once the other stages are added.** "Worst at" is the building that the period alone puts
+furthest over a limit, or on a tie, the one that was entered first.
+
+In both tables, two rows of a stage become one if the first ends when the second starts, even at
+midnight, and they differ only in "Hours" and the last column. The joined row keeps the last column
+of its first period. A row that fills the day shows 00:00-24:00, and its first period is the one
+that starts earliest by the clock. Rows come in the order of stages.csv, and then of their starts.
+
 ## Speed
 Every speaker is summed at every building once, for 128 buildings at a time in SIMD, on all cores.
 That gives both lists of excesses, and takes over half of the time. The search for the reductions
@@ -98,10 +136,17 @@ those in full.
 
 On four cores with AVX-512, a city's day of 800 stages, 6,300 speakers and 200,000 buildings takes
 about 0.4 seconds and 42 MB, and its report is 50 MB. With only AVX2 it takes half as long again.
-The search is slow when thousands of stages are all within earshot: 10,000 take some 20 seconds.
+The search is slow when thousands of stages are all within earshot: 10,000 take some 6 seconds.
+
+With `--by-period`, that day takes under a second. If each speaker starts and stops at a minute of
+its own, there are some 15,000 periods, and it takes about 6 seconds and 270 MB. With those hours,
+two unusual layouts miss the ten seconds that are asked for. It takes 9 to 11 if the whole city is
+put into one square kilometre, and up to 16 if no building is within 250 m of any stage, since many
+more buildings are then close to deciding a reduction.
 
 slow/festival_day.py writes that day. slow/compare.py times two builds on it and on some unusual
-inputs, and checks that they print the same.
+inputs, and checks that they print the same. test/city_by_period.py prints the time for a city whose
+speakers start and stop at any minute.
 
 ## What's proved, and what's tested
 The rules are those in NOTES.md. A proof covers every input, but says nothing about a run that stops
@@ -166,10 +211,26 @@ and telling which lines are blank, are only tested. That includes comparing the 
 random files and on two small ones with a character added, changed or removed at each position, and
 checking that no pair of stray quotes in nine small files makes a row go missing.
 
-Also only tested: the rest of what "The reductions" says, the loudest time and the main
-contributors, the order of the rows, and the counts in the summary.
+**Those rules hold for each period (rule 8).** It's proved that each minute that a stage plays is in
+one of its periods, that the pieces of its day don't overlap, and that none of its speakers and no
+limit starts or stops inside one. It's proved that in every minute of a turned-down period, one of
+the stage's speakers that play then is still at or above its minimum, and that no deeper reduction
+than a period's deepest would keep that. The planner is the same one, so rules 4 and 5 are checked
+and proved as far as above. It's also proved that a period's reduction counts toward just those of
+the watched times that are in its hours. It's only tested that the day is split nowhere else, and
+that the sound of the periods adds up to that of their stage.
+
+**Just the periods that are too loud even alone are listed (rule 9).** Finding a period's worst
+building, and how far over it is, is only tested, and rests on the quick bounds. Given that, it's
+proved that the decibels that it needs are the fewest that are enough, and that it gets a row just
+if those would take it below its minimum. Choosing "Worst at" on a tie, and joining and printing the
+rows, are only tested.
+
+Also only tested: the rest of what "The reductions" and "Planning period by period" say, the loudest
+time and the main contributors, the order of the rows, and the counts in the summary.
 
 The tests compare with a plain calculation on random festivals, including ones at the extremes of
-level and distance, and test/city.py checks the printed report for a whole city against another.
-They also compare whole reports, byte for byte, with those of a slow version in
-src/reference.tests, which takes one building at a time.
+level and distance. test/city.py and test/city_by_period.py check the printed report for a whole
+city against another. The tests also compare whole reports, byte for byte, with those of a slow
+version in src/reference.tests, which takes one building at a time. With `--by-period`, that version
+is given the plan, which is checked against the rules separately.
