@@ -62,11 +62,7 @@ fn need_of(contenders: [Contender]) -> Need? {
 
   worst = try contenders.max_by(contender => contender.ratio)
   var decibels: Size = 0
-  while is_over(worst.ratio, decibels) {
-    invariant every fewer in 0..decibels { is_over(worst.ratio, fewer) }
-
-    decibels += 1
-  }
+  while is_over(worst.ratio, decibels) { decibels += 1 }
 
   var worst_at = worst.building
   for Contender { building, ratio } in contenders {

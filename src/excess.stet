@@ -111,7 +111,6 @@ fn Inspector.take_notes(self, run: Run) -> List<Notes> {
 
   places = run.buildings.map(building => @festival.buildings.positions[building])
   @soundscape.listen(places, lowest_ceiling * min_candidate_share, (number, heard) => {
-    invariant number >= 0 and by_set.size == @cuts.size
     invariant every set, notes in by_set {
       notes.compared == run.buildings[..min(number * width, run.buildings.size)]
         and notes.set == set

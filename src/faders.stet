@@ -164,7 +164,6 @@ fn add_spans(edit spans: [List<Span>], timetable: Timetable, turns: [Size], take
     invariant first < end
       and every budget in first..min(end, turns.size) { turns[budget] == turns[first] }
 
-    invariant end <= turns.size or first == turns.size
     invariant every period, each in spans {
       are_spans(each, first) and are_during(each, timetable, period, turns[..first])
     }

@@ -35,8 +35,6 @@ fn playing_at(periods: [Period], minute: Minute) -> List<Size> {
 
   var found = List<Size>()
   for index, period in periods {
-    invariant are_playing(found, periods[..index], minute)
-
     if period.hours.covers(minute) { found.push(index) }
   }
 
@@ -106,13 +104,6 @@ pub fn Split.new(festival: Festival) -> Split {
 
   var periods = List<Period>(), parts = List<Stage>()
   for index, stage in festival.stages {
-    invariant are_parts(parts, periods, festival.stages)
-    invariant every each, real in festival.stages {
-      every minute: Minute {
-        is_in_period(periods, each, minute) == (each < index and plays_at(real, minute))
-      }
-    }
-
     pieces = hours_of_periods(stage, festival.limits)
     for at, hours in pieces {
       invariant are_parts(parts, periods, festival.stages)

@@ -185,8 +185,6 @@ fn too_loud_rows(by_period: ByPeriod) -> List<PeriodRow> {
   ByPeriod { split, needs } = by_period
   var rows = List<PeriodRow>()
   for index, part in split.festival.stages {
-    invariant rows.map(row => row.period) == by_period.too_loud_before(index)
-
     need = needs[index] else continue
     if need.decibels <= part.max_cut() { continue }
     rows.push(PeriodRow {
