@@ -1,7 +1,11 @@
 # Notes
 
 ## Open questions
-None.
+- With `--step`, what if the step that a stage needs would take it below its minimum? The ticket
+  doesn't say. Take a stage at 112 dB with a minimum of 101, which needs 10 dB, and `--step 3`. Rule
+  1 forbids 12, and its switch can't play 10 or 11. So **it comes down by 9, and the excess that
+  remains is listed,** with exit code 1, though the limit is met without the option. It isn't "too
+  loud even alone", since that table ignores the step. Should a last part of a step be allowed?
 
 ## Rules that must always hold
 1. At no minute does a reduction leave a stage below its agreed minimum: the loudest of its speakers
@@ -20,13 +24,22 @@ None.
    period one decibel back would break a limit during that period, or make worse an excess then
    that can't be cured.
 9. With `--by-period`, every period that's too loud even alone is listed, and no other.
+10. With `--step N`, every reduction is a whole number of steps of N dB, and rule 1 still holds. In
+    rules 4, 5 and 8, a plan is then one in such steps, and the step takes the decibel's place. If
+    some plan in steps meets every limit, the proposed one does. Giving any stage or period one step
+    back would break a limit, or make worse an excess that no plan in steps can cure.
+11. With `--step 1`, every report is just as it is without the option.
 
 ## Other rules
 - A stage gets one reduction for all of its hours, or with `--by-period`, one for each period.
 - A stage's day is split wherever any limit or one of its own speakers starts or stops, even if
   another just like it takes over. So speakers of 23:00 to 24:00 and 00:00 to 01:00 make two
   periods, and one of 23:00 to 01:00 makes one.
-- "Predicted excesses" is the same with `--by-period` as without it.
+- "Predicted excesses" is the same with `--by-period` as without it. It and "Too loud even alone"
+  are the same with `--step` as without it.
+- `--step` takes a whole number from 1 to 10. Any other value, or none, is refused with exit code 2.
+- With `--step`, a stage is "at its minimum" at the last whole step that keeps its minimum. One that
+  has less than a step to spare is left alone.
 - For "Worst at", buildings tie if they're within 0.0001 dB of the one that's furthest over, so that
   rounding doesn't choose between two that are equally far from a stage.
 - A limit is on the level at each moment, and not on an average.
@@ -36,7 +49,7 @@ None.
   at its minimum, may then be listed as a remaining excess.
 - A loud stage doesn't give up one more decibel so that a faint one can have some back. So a stage's
   last few decibels may be "needed for" a place where it brings 1% of the sound, and which louder
-  stages have filled to its limit.
+  stages have filled to its limit. With `--step`, the same goes for steps.
 - The four files may not be links to other folders. Only the folder that's given can be read.
 - Names are matched exactly, apart from plain spaces and tabs around them. A stage or a building
   that's listed twice is refused, since the report couldn't tell the two apart.
