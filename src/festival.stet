@@ -11,6 +11,9 @@ pub type Level = Decibels where 0 <= it <= max_decibels
 // The whole decibels by which all of a stage's speakers are turned down.
 pub type Cut = Int where 0 <= it <= max_decibels
 
+// The decibels in one click of a stage's volume switch.
+pub type Step = Int where 1 <= it <= 10
+
 // Metres on a flat map. The range has room for any UTM coordinate.
 pub type Coordinate = F64 where -10_000_000.0 <= it <= 10_000_000.0
 
@@ -94,8 +97,7 @@ pub spec fn Stage.allows(self, cut: Int) -> Bool {
   cut == 0 or every minute: Minute { @keeps_minimum(cut, minute) }
 }
 
-// The deepest cut that may be asked of this stage, which its quietest minute decides. A stage is
-// said to be at its minimum when it has this cut.
+// The deepest cut that may be asked of this stage, which its quietest minute decides.
 pub fn Stage.max_cut(self) -> Cut {
   claim every cut in 0..=result { @allows(cut) }
   claim every cut: Cut {
@@ -104,6 +106,19 @@ pub fn Stage.max_cut(self) -> Cut {
 
   level = @quietest_level()
   if level < @minimum { 0 } else { (level - @minimum).to_int(:down) }
+}
+
+// The deepest cut that's a whole number of steps. A stage is said to be at its minimum when it has
+// this cut.
+pub fn Stage.max_cut_in(self, step: Step) -> Cut {
+  claim result % step == 0
+  claim every cut in 0..=result { @allows(cut) }
+  claim every cut: Cut {
+    if @allows(cut) and cut % step == 0 { cut <= result }
+  }
+
+  most = @max_cut()
+  most - most % step
 }
 
 // The stage's level in the quietest minute that it plays.

@@ -1,6 +1,6 @@
 // The plain calculation that the tests compare with. It's written from README.md, in decibels and
 // angles, and shares no code with the program.
-import ./festival { Cut, Festival, Kind, Level, Position, Speaker, Stage }
+import ./festival { Cut, Festival, Kind, Level, Position, Speaker, Stage, Step }
 import ./hours { Hours, Minute }
 
 pub fn number(level: Level) -> F64 { F64(level.units) / 100.0 }
@@ -36,12 +36,12 @@ pub fn level(festival: Festival, cuts: [Cut], place: Position, minute: Int) -> F
   10.0 * energy.log10()
 }
 
-// Turns the stage down until one more decibel would leave it below its minimum in some minute.
-pub fn deepest_cut(stage: Stage) -> Cut {
+// Turns the stage down until one more step would leave it below its minimum in some minute.
+pub fn deepest_cut(stage: Stage, step: Step = 1) -> Cut {
   // Who's playing changes only when a speaker starts or stops.
   minutes = stage.speakers.flat_map(speaker => [speaker.hours.from, speaker.hours.to % 1440].list())
   var cut = 0
-  while not minutes.any(minute => is_below_minimum(stage, cut + 1, minute)) { cut += 1 }
+  while not minutes.any(minute => is_below_minimum(stage, cut + step, minute)) { cut += step }
   Cut(cut)
 }
 
