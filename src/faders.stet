@@ -1,16 +1,17 @@
-// Chooses a cut for each period, so that the stages fit into a set of budgets.
+// Chooses a cut for each period, in whole steps, so that the stages fit into a set of budgets.
 //
 // A budget stands for one building at one time. It's the energy that may arrive there beyond what
 // would with every stage at its minimum. So there's always a way to fit into all of them. A
 // period's cut counts only toward the budgets that are in its hours.
-import ./festival { Cut, max_decibels }
+import ./festival { Cut, Step, max_decibels }
 import ./periods { Timetable }
 import ./rows { larger }
-import ./soundscape { are_ascending, each_decibel_is_quieter, gain }
+import ./soundscape { are_ascending, deeper_is_quieter, gain }
 
 pub type Faders {
   pub readonly cuts: List<Cut>,
   pub readonly max_cuts: List<Cut>,
+  pub readonly step: Step,
   timetable: read Timetable,
   loads: List<List<F64>>,   // For each stage, its planned energy as a multiple of each budget.
   spans: List<List<Span>>,  // For each period, the budgets that are in its hours.
@@ -19,12 +20,17 @@ pub type Faders {
 }
   claim @cuts.size == @max_cuts.size
   claim every period, cut in @cuts { cut <= @max_cuts[period] }
+  claim are_in_steps(@cuts, @step) and are_in_steps(@max_cuts, @step)
   claim @timetable.periods.size == @cuts.size and @spans.size == @cuts.size
   claim every period in @timetable.periods { period.stage < @loads.size }
   claim every loads in @loads { are_loads(loads, @used.size) }
   claim @turns.size == @used.size
   claim every spans in @spans { are_spans(spans, @used.size) }
   claim every period, spans in @spans { are_during(spans, @timetable, period, @turns) }
+
+pub spec fn are_in_steps(cuts: [Cut], step: Step) -> Bool {
+  every cut in cuts { cut % step == 0 }
+}
 
 // The budgets from number `first` up to `end`.
 data Span { first: Size, end: Size }
@@ -47,13 +53,14 @@ spec fn are_during(spans: [Span], timetable: Timetable, period: Size, turns: [Si
 
 inline fn Faders.loads_of(self, period: Size) -> [F64] { @loads[@timetable.periods[period].stage] }
 
-// Whether a budget would be over if this period were one decibel louder.
+// Whether a budget would be over if this period were one step louder.
 pub spec fn Faders.is_needed_for(self, period: Size, budget: Size) -> Bool {
   period < @cuts.size
     and budget < @used.size
-    and @cuts[period] > 0
+    and @cuts[period] >= @step
     and is_in(@spans[period], budget)
-    and @used[budget] + @loads_of(period)[budget] * (gain(@cuts[period] - 1) - gain(@cuts[period]))
+    and @used[budget]
+        + @loads_of(period)[budget] * (gain(@cuts[period] - @step) - gain(@cuts[period]))
       > 1.0
 }
 
@@ -70,8 +77,9 @@ pub spec fn Faders.is_within_budgets(self) -> Bool {
   every share in @used { not (share > 1.0) }
 }
 
-pub fn Faders.new(timetable: Timetable, take max_cuts: List<Cut>) -> Faders {
+pub fn Faders.new(timetable: Timetable, take max_cuts: List<Cut>, step: Step) -> Faders {
   require max_cuts.size == timetable.periods.size
+  require max_cuts.all(cut => cut % step == 0)
   claim result.is_within_budgets() and result.has_no_needless_cut()
 
   Faders {
@@ -80,6 +88,7 @@ pub fn Faders.new(timetable: Timetable, take max_cuts: List<Cut>) -> Faders {
     loads: List.filled(timetable.stage_count(), []),
     spans: max_cuts.map(_ => []),
     max_cuts,
+    step,
   }
 }
 
@@ -105,7 +114,7 @@ pub fn Faders.add_budgets(edit self, budgets: [Budget]) {
     while @cuts[period] < @max_cuts[period] and load * @gain_above_minimum(period) > 1.0 {
       decreases @max_cuts[period] - @cuts[period]
 
-      @cuts[period] += 1
+      @cuts[period] += @step
     }
   }
 }
@@ -209,7 +218,7 @@ inline fn add_span(edit spans: List<Span>, span: Span) {
   }
 }
 
-// Afterward every budget holds, and no period could be given a decibel back.
+// Afterward every budget holds, and no period could be given a step back.
 pub fn Faders.balance(edit self) {
   claim @is_within_budgets() and @has_no_needless_cut()
   claim terminates
@@ -233,7 +242,7 @@ fn Faders.gain_above_minimum(self, period: Size) -> F64 {
   gain(@cuts[period]) - gain(@max_cuts[period])
 }
 
-// Takes each decibel from the period that's loudest where things are worst. That's what spares the
+// Takes each step from the period that's loudest where things are worst. That's what spares the
 // others: a period is only reached once the louder ones are down to its level, or to their minimum.
 fn Faders.turn_down(edit self) {
   claim @is_within_budgets()
@@ -249,7 +258,7 @@ fn Faders.turn_down(edit self) {
     loads = gathered.get_or_insert_by(worst, () => @loads.map(each => each[worst]))
     period = @loudest_with_room(@turns[worst], loads)
       else panic("periods at their minimum use none of a budget")
-    @set_cut(period, @cuts[period] + 1)
+    @set_cut(period, @cuts[period] + @step)
   }
 }
 
@@ -268,7 +277,7 @@ fn Faders.loudest_with_room(self, turn: Size, loads: [F64]) -> Size? {
   loudest
 }
 
-// A later cut can make an earlier one needless. The periods take turns, a decibel at a time, so
+// A later cut can make an earlier one needless. The periods take turns, a step at a time, so
 // that the first doesn't get all that's free. One that's refused would be refused again.
 fn Faders.give_back(edit self) {
   proved require @is_within_budgets()
@@ -285,13 +294,13 @@ fn Faders.give_back(edit self) {
   }
 }
 
-// Gives a decibel back to each of these periods that can have one, and returns those.
+// Gives a step back to each of these periods that can have one, and returns those.
 fn Faders.take_turns(edit self, periods: [Size]) -> List<Size> {
   proved require @is_within_budgets()
   proved require every period in 0..@cuts.size { periods.has(period) or @is_settled(period) }
   claim @is_within_budgets()
   claim every period in 0..@cuts.size { result.has(period) or @is_settled(period) }
-  claim @cuts.sum() + result.size == old @cuts.sum()
+  claim @cuts.sum() + @step * result.size == old @cuts.sum()
 
   var raised = List<Size>()
   for at, period in periods {
@@ -309,7 +318,7 @@ fn Faders.try_raising(edit self, period: Size) -> Bool {
   require period < @cuts.size
   proved require @is_within_budgets()
   claim @is_within_budgets() and @cuts.size == old @cuts.size
-  claim @cuts.sum() + Int(result) == old @cuts.sum()
+  claim @cuts.sum() + @step * Int(result) == old @cuts.sum()
   claim result or @is_settled(period)
   claim every other in 0..@cuts.size {
     if other != period and (old self).is_settled(other) { @is_settled(other) }
@@ -319,23 +328,23 @@ fn Faders.try_raising(edit self, period: Size) -> Bool {
     return false
   }
 
-  proof each_decibel_is_quieter(@cuts[period])
-  spec step = @rise(period)
-  prove 0.0 < step <= 1.0
-  @set_cut(period, @cuts[period] - 1)
+  proof deeper_is_quieter(@cuts[period] - @step, @cuts[period])
+  spec rise = @rise(period)
+  prove 0.0 < rise <= 1.0
+  @set_cut(period, @cuts[period] - @step)
   prove every budget, share in @used {
     before = (old @used)[budget]
     identical(
       share,
       if is_in(@spans[period], budget) {
-        before + @loads_of(period)[budget] * step
+        before + @loads_of(period)[budget] * rise
       } else {
         before
       },
     )
   }
 
-  prove every load in @loads_of(period) { load * step >= 0.0 }
+  prove every load in @loads_of(period) { load * rise >= 0.0 }
   prove every other in 0..@cuts.size {
     every budget in 0..@used.size {
       if other != period and (old self).is_needed_for(other, budget) {
@@ -345,8 +354,8 @@ fn Faders.try_raising(edit self, period: Size) -> Bool {
   } by {
     stays_over(
       (old @used)[budget],
-      @loads_of(period)[budget] * step,
-      @loads_of(other)[budget] * (gain(@cuts[other] - 1) - gain(@cuts[other])),
+      @loads_of(period)[budget] * rise,
+      @loads_of(other)[budget] * (gain(@cuts[other] - @step) - gain(@cuts[other])),
     )
   }
 
@@ -357,9 +366,9 @@ proof fn stays_over(used: F64, added: F64, raised: F64) {
   claim if added >= 0.0 and used + raised > 1.0 { (used + added) + raised > 1.0 }
 }
 
-fn Faders.rise(self, period: Size) -> F64 { gain(@cuts[period] - 1) - gain(@cuts[period]) }
+fn Faders.rise(self, period: Size) -> F64 { gain(@cuts[period] - @step) - gain(@cuts[period]) }
 
-// The budget that would be furthest over if this period were one decibel louder.
+// The budget that would be furthest over if this period were one step louder.
 pub fn Faders.broken_by_raising(self, period: Size) -> Size {
   require @cuts[period] > 0
   proved require @has_no_needless_cut()
@@ -396,7 +405,7 @@ pub fn Faders.broken_by_raising(self, period: Size) -> Size {
 }
 
 fn Faders.set_cut(edit self, period: Size, cut: Cut) {
-  proved require period < @max_cuts.size and cut <= @max_cuts[period]
+  proved require period < @max_cuts.size and cut <= @max_cuts[period] and cut % @step == 0
 
   add_scaled(
     edit @used,

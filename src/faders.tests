@@ -5,8 +5,13 @@ import ./periods { Period }
 // Each cut, and the budget that needs it.
 data Balanced { cuts: List<Cut>, needed_for: List<Size?> }
 
-fn balanced_by(timetable: Timetable, max_cuts: List<Cut>, budgets: [Budget]) -> Balanced {
-  var faders = Faders(timetable, max_cuts)
+fn balanced_by(
+  timetable: Timetable,
+  max_cuts: List<Cut>,
+  budgets: [Budget],
+  step: Step = 1,
+) -> Balanced {
+  var faders = Faders(timetable, max_cuts, step)
   for budget in budgets {
     faders.add_budgets([budget])
     faders.balance()
@@ -21,13 +26,10 @@ fn balanced_by(timetable: Timetable, max_cuts: List<Cut>, budgets: [Budget]) -> 
 }
 
 // Each stage has one period, for the whole day.
-fn balanced(max_cuts: List<Cut>, budgets: [(List<F64>, F64)]) -> Balanced {
+fn balanced(max_cuts: List<Cut>, budgets: [(List<F64>, F64)], step: Step = 1) -> Balanced {
   timetable = Timetable(List.filled_by(max_cuts.size, stage => Period { stage, hours: all_day }))
-  balanced_by(timetable, max_cuts, budgets.map(((planned, energy)) => Budget {
-    turn: 0,
-    planned,
-    energy,
-  }))
+  all = budgets.map(((planned, energy)) => Budget { turn: 0, planned, energy })
+  balanced_by(timetable, max_cuts, all, step)
 }
 
 test "nothing is cut when everything fits" {
@@ -54,6 +56,16 @@ test "a cut that a later one makes needless is given back" {
   expect faders.cuts == [0, 10] and faders.needed_for[1] == 1
 }
 
+test "in steps, one stage's last step can leave room for another" {
+  expect balanced([60, 60, 60], [([100.0, 100.0, 100.0], 100.0)], step: 4).cuts == [8, 4, 4]
+}
+
+test "a step that a later one makes needless is given back" {
+  shared = ([80.0, 70.0], 100.0)
+  expect balanced([60, 60], [shared], step: 2).cuts == [2, 2]
+  expect balanced([60, 60], [shared, ([0.0, 70.0], 12.0)], step: 2).cuts == [0, 8]
+}
+
 test "a period is cut only for the budgets in its hours" {
   (day, night) = (Hours { from: 360, to: 1320 }, Hours { from: 1320, to: 360 })
   timetable = Timetable([
@@ -71,20 +83,24 @@ test "a period is cut only for the budgets in its hours" {
 
 test "every budget holds, and no stage is cut more than it must be" (
   seed: u32,
-  max_cuts: [Cut; 5],
+  rooms: [Cut; 5],
+  coarse: Step,
 ) {
+  step: Step = each(1, coarse)
+  max_cuts = rooms.map(room => Cut(room / step * step))
   var rng = random.new(seed)
   decades = rng.choice([1.0, 4.0, 25.0]) else panic("there are choices")
   budgets = List.filled_by(rng.between(1, 8), _ => {
     (List.filled_by(5, _ => F64(10).pow(decades * rng.float())), F64(10).pow(rng.float()))
   })
 
-  cuts = balanced(copy max_cuts[..], budgets).cuts
+  cuts = balanced(max_cuts, budgets, step).cuts
   expect fits(cuts, max_cuts, budgets, 1.0 + 1e-9)
   for stage, cut in cuts {
+    expect cut % step == 0 and cut <= max_cuts[stage]
     if cut == 0 { continue }
     var louder = copy cuts
-    louder[stage] -= 1
+    louder[stage] -= step
     expect not fits(louder, max_cuts, budgets, 1.0 - 1e-9)
   }
 }

@@ -53,7 +53,7 @@ pub fn propose(
 
   max_cuts = festival.stages.map(stage => stage.max_cut())
   timetable = Timetable(periods)
-  var faders = Faders(timetable, max_cuts)
+  var faders = Faders(timetable, max_cuts, step: 1)
   targets = Targets(festival, timetable, layout, soundscape, max_cuts)
   var watched = List<Reason>()
   var seen = Seen(festival.buildings.count(), soundscape.slots.starts.size)

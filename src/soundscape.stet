@@ -29,11 +29,13 @@ pub fn gain(cut: Cut) -> F64 { gain_by_cut[cut] }
 const gains_fall: Bool = gain_by_cut[0] == 1.0
   and every cut in 1..max_decibels + 1 { 0.0 < gain_by_cut[cut] < gain_by_cut[cut - 1] <= 1.0 }
 
-pub proof fn each_decibel_is_quieter(cut: Cut) {
-  require cut > 0
-  claim 0.0 < gain(cut) < gain(cut - 1) <= 1.0
+pub proof fn deeper_is_quieter(cut: Cut, deeper: Cut) {
+  require cut < deeper
+  claim 0.0 < gain(deeper) < gain(cut) <= 1.0
 
   prove gains_fall
+
+  if cut < deeper - 1 { deeper_is_quieter(cut, deeper - 1) }
 }
 
 // An energy for each of the places that are mixed together.
