@@ -52,7 +52,7 @@ fn assess(festival: Festival) -> Outcome {
 
   (layout, soundscape) =
     parallel.both_complete(() => Layout(festival.buildings), () => Soundscape(festival))
-  plan = propose(festival, periods.whole_days(festival), layout, soundscape)
+  plan = propose(festival, periods.whole_days(festival), layout, soundscape, step: 1)
 
   // What remains is measured afresh, so a fault in the planner can't hide an excess.
   no_cuts = festival.stages.map(_ => Cut(0))
@@ -74,7 +74,7 @@ fn assess_by_period(festival: Festival) -> Outcome {
     parallel.both_complete(() => Layout(festival.buildings), () => Soundscape(split.festival))
   needs = alone.needs(split, layout, soundscape)
   likely = needs.filter_map(need => need?.worst_at)
-  plan = propose(split.festival, split.periods, layout, soundscape, likely)
+  plan = propose(split.festival, split.periods, layout, soundscape, 1, likely)
   remaining = excess.find(split.festival, layout, soundscape, [plan.cuts[..]]).remove(0)
 
   // The split adds the speakers in another order, which could swap two nearly equal excesses.

@@ -10,7 +10,7 @@
 // round then looks at those first, and screens the rest only if none of them is over.
 import ./ceiling { Ceiling }
 import ./faders { Budget, Faders }
-import ./festival { Cut, Festival, Kind, Position }
+import ./festival { Cut, Festival, Kind, Position, Step }
 import ./hours { Hours, Minute, all_day, minutes_per_day }
 import ./layout { Layout }
 import ./periods { Period, Timetable }
@@ -27,7 +27,7 @@ const sparing_margin = 1.0232
 // what one aims at and what the other accepts, so a budget is seldom found to be over twice.
 const rounding = 1e-9
 
-// The place and time that would be too loud if a period were cut one decibel less.
+// The place and time that would be too loud if a period were cut one step less.
 pub data Reason { building: Size, minute: Minute }
 
 // Each list has an item for each period. A period has a reason if it's cut. `can_meet_limits` is
@@ -41,6 +41,7 @@ pub fn propose(
   periods: [Period],
   layout: Layout,
   soundscape: Soundscape,
+  step: Step,
   likely: [u32] = [],
 ) -> Plan {
   require periods.size == festival.stages.size
@@ -48,12 +49,13 @@ pub fn propose(
   // No stage is turned below its agreed minimum.
   claim result.cuts.size == festival.stages.size
   claim every index, stage in festival.stages { stage.allows(result.cuts[index]) }
+  claim every cut in result.cuts { cut % step == 0 }
   claim result.reasons.size == result.cuts.size
   claim every stage, cut in result.cuts { (result.reasons[stage] is none) == (cut == 0) }
 
-  max_cuts = festival.stages.map(stage => stage.max_cut())
+  max_cuts = festival.stages.map(stage => stage.max_cut_in(step))
   timetable = Timetable(periods)
-  var faders = Faders(timetable, max_cuts, step: 1)
+  var faders = Faders(timetable, max_cuts, step)
   targets = Targets(festival, timetable, layout, soundscape, max_cuts)
   var watched = List<Reason>()
   var seen = Seen(festival.buildings.count(), soundscape.slots.starts.size)

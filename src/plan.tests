@@ -7,11 +7,11 @@ import ./samples { Building, around_home, east, stage }
 // Two calculations of one level agree to within this many decibels.
 const error = 0.002
 
-fn plan_for(festival: Festival) -> Plan {
-  propose(festival, whole_days(festival), Layout(festival.buildings), Soundscape(festival))
+fn plan_for(festival: Festival, step: Step = 1) -> Plan {
+  propose(festival, whole_days(festival), Layout(festival.buildings), Soundscape(festival), step)
 }
 
-fn cuts_for(festival: Festival) -> List<Cut> { plan_for(festival).cuts }
+fn cuts_for(festival: Festival, step: Step = 1) -> List<Cut> { plan_for(festival, step).cuts }
 
 test "a stage that's 10 dB over is cut by 10, and one that's a little more by 11" {
   expect cuts_for(around_home([stage(east(1000.0), 130, 0)], 55)) == [10]
@@ -53,6 +53,23 @@ test "the loudest possible stage, right at a building with the lowest possible l
     == [188, 187]
 }
 
+test "in steps, a stage stops short of its minimum, even if that leaves an excess" {
+  expect cuts_for(around_home([stage(east(1000.0), 130, 118)], 55), step: 3) == [12]
+
+  plan = plan_for(around_home([stage(east(1000.0), 130, 119)], 55), step: 3)
+  expect plan.cuts == [9] and not plan.can_meet_limits
+}
+
+test "in steps, another stage makes up for one that has less than a step to spare" {
+  festival = around_home([stage(east(1000.0), 119, 117), stage(east(1000.0), 116, 0)], 55)
+  expect cuts_for(festival) == [2, 0]
+  expect cuts_for(festival, step: 3) == [0, 3]
+}
+
+test "in steps, the loudest possible stage stays within the deepest cut" {
+  expect cuts_for(around_home([stage(east(0.0), 194, 0)], 0), step: each(5, 10)) == [190]
+}
+
 // How far the plan is over a limit at the worst building and time. It's negative if all are met.
 fn worst_excess(festival: Festival, cuts: [Cut]) -> F64 {
   var worst = -F64.infinity()
@@ -66,16 +83,18 @@ fn worst_excess(festival: Festival, cuts: [Cut]) -> F64 {
   worst
 }
 
-fn deepest_cuts(festival: Festival) -> List<Cut> {
-  festival.stages.map(each => plain.deepest_cut(each))
+fn deepest_cuts(festival: Festival, step: Step) -> List<Cut> {
+  festival.stages.map(each => plain.deepest_cut(each, step))
 }
 
-// Checks rules 1, 4 and 5 by the plain calculation. Returns whether every limit could be met.
-fn expect_good_plan(festival: Festival) -> Bool { expect_good(festival, plan_for(festival)) }
+// Checks rules 1, 4, 5 and 10 by the plain calculation. Returns whether every limit could be met.
+fn expect_good_plan(festival: Festival, step: Step = 1) -> Bool {
+  expect_good(festival, plan_for(festival, step), step)
+}
 
-fn expect_good(festival: Festival, plan: Plan) -> Bool {
+fn expect_good(festival: Festival, plan: Plan, step: Step) -> Bool {
   Plan { cuts, reasons, can_meet_limits } = plan
-  deepest = deepest_cuts(festival)
+  deepest = deepest_cuts(festival, step)
   least_excess = worst_excess(festival, deepest)
   expect if can_meet_limits { least_excess < error } else { least_excess > 0.0 }
   if least_excess <= 0.0 { expect worst_excess(festival, cuts) < error }
@@ -89,10 +108,11 @@ fn expect_good(festival: Festival, plan: Plan) -> Bool {
   }
 
   for index, cut in cuts {
+    expect cut % step == 0
     expect cut <= deepest[index] and (reasons[index] is none) == (cut == 0)
     reason = reasons[index] else continue
     var louder = copy cuts
-    louder[index] -= 1
+    louder[index] -= step
 
     building = samples.buildings_of(festival)[reason.building]
     level = plain.level(festival, louder, building.position, reason.minute)
@@ -120,8 +140,9 @@ fn takes_over_its_share(
   cut: Cut,
   margin: F64,
   shares: Size,
+  step: Step,
 ) -> Bool {
-  deepest = deepest_cuts(festival)
+  deepest = deepest_cuts(festival, step)
   samples.buildings_of(festival).any(building => plain.changes(festival).any(minute => {
     quietest = plain.level(festival, deepest, building.position, minute)
     target = max(plain.limit_at(festival, building.kind, minute), quietest + margin)
@@ -136,24 +157,31 @@ test "a stage that keeps within its share everywhere is cut no further" (seed: u
   expect_spared(festival, plan, festival.stages.size)
 }
 
-fn expect_spared(festival: Festival, plan: Plan, shares: Size) {
+fn expect_spared(festival: Festival, plan: Plan, shares: Size, step: Step = 1) {
   margin = if plan.can_meet_limits { 0.0 } else { 0.1 }
   for stage, cut in plan.cuts {
-    expect cut == 0 or takes_over_its_share(festival, stage, cut - 1, margin, shares)
+    expect cut == 0 or takes_over_its_share(festival, stage, cut - step, margin, shares, step)
   }
 }
 
-fn plan_by_period(festival: Festival, likely: [u32]) -> Plan {
+test "a plan in steps keeps the same rules, a step at a time" (seed: u32, step: Step) {
+  festival = each(samples.random_festival(seed), samples.random_extreme(seed, 4, 6))
+  plan = plan_for(festival, step)
+  _ = expect_good(festival, plan, step)
+  expect_spared(festival, plan, festival.stages.size, step)
+}
+
+fn plan_by_period(festival: Festival, likely: [u32], step: Step) -> Plan {
   split = Split(festival)
   (layout, soundscape) = (Layout(festival.buildings), Soundscape(split.festival))
-  propose(split.festival, split.periods, layout, soundscape, likely)
+  propose(split.festival, split.periods, layout, soundscape, step, likely)
 }
 
 // Checks rule 8, and that periods that add little are spared.
-fn expect_good_plan_by_period(festival: Festival, likely: [u32]) {
-  (plan, parts) = (plan_by_period(festival, likely), plain.by_period(festival))
-  _ = expect_good(parts, plan)
-  expect_spared(parts, plan, festival.stages.size)
+fn expect_good_plan_by_period(festival: Festival, likely: [u32], step: Step = 1) {
+  (plan, parts) = (plan_by_period(festival, likely, step), plain.by_period(festival))
+  _ = expect_good(parts, plan, step)
+  expect_spared(parts, plan, festival.stages.size, step)
 
   for index, (stage, hours) in plain.periods(festival) {
     reason = plan.reasons[index] else continue
@@ -174,6 +202,11 @@ test "a plan by periods keeps the same rules, in each period" (seed: u32) {
 test "a plan by periods is as good if it looks first at the wrong building" (seed: u32) {
   festival = each(samples.random_festival(seed), samples.random_town(seed, 3, 20))
   expect_good_plan_by_period(festival, [seed % u32(festival.buildings.count())])
+}
+
+test "a plan by periods and in steps keeps the same rules" (seed: u32, step: Step) {
+  festival = each(samples.random_festival(seed), samples.random_extreme(seed, 3, 4))
+  expect_good_plan_by_period(festival, [seed % u32(festival.buildings.count())], step)
 }
 
 test "the random festivals include plenty that can meet their limits, and plenty that can't" {
