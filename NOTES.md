@@ -38,6 +38,7 @@
 - "Predicted excesses" is the same with `--by-period` as without it. It and "Too loud even alone"
   are the same with `--step` as without it.
 - `--step` takes a whole number from 1 to 10. Any other value, or none, is refused with exit code 2.
+  If the option is repeated, only the last one is read.
 - With `--step`, a stage is "at its minimum" at the last whole step that keeps its minimum. One that
   has less than a step to spare is left alone.
 - For "Worst at", buildings tie if they're within 0.0001 dB of the one that's furthest over, so that

@@ -1,4 +1,4 @@
-// speaker-budget [--by-period] FOLDER
+// speaker-budget [--by-period] [--step N] FOLDER
 //
 // Reads a festival's plans from the folder, and prints the report.
 import cli
@@ -8,7 +8,7 @@ import parallel
 import system
 import ./alone
 import ./excess
-import ./festival { Cut, Festival }
+import ./festival { Cut, Festival, Step }
 import ./input { Sheet, Sheets }
 import ./layout { Layout }
 import ./periods { Split }
@@ -20,9 +20,10 @@ import ./soundscape { Soundscape }
 data Options {
   folder: cli.File,  // holds stages.csv, speakers.csv, buildings.csv and limits.csv
   by_period: Bool,   // give each period of a stage's day its own reduction
+  step: Step = 1,    // turn down in steps of N decibels
 }
 
-Options is cli.Cli { folder as "FOLDER" }
+Options is cli.Cli { folder as "FOLDER", step as "--step N" }
 
 fn read_sheet(folder: Path, sheet: Sheet) -> Text {
   sheet.decode(io.read("{folder}/{sheet.file_name()}"))
@@ -46,13 +47,14 @@ fn read_festival(folder: Path) -> Festival {
   input.parse(sheets)
 }
 
-fn assess(festival: Festival) -> Outcome {
+fn assess(festival: Festival, step: Step) -> Outcome {
   claim every index, stage in festival.stages { stage.allows(result.plan.cuts[index]) }
+  claim every cut in result.plan.cuts { cut % step == 0 }
   claim if result.plan.can_meet_limits { result.remaining.ledger.excesses().size == 0 }
 
   (layout, soundscape) =
     parallel.both_complete(() => Layout(festival.buildings), () => Soundscape(festival))
-  plan = propose(festival, periods.whole_days(festival), layout, soundscape, step: 1)
+  plan = propose(festival, periods.whole_days(festival), layout, soundscape, step)
 
   // What remains is measured afresh, so a fault in the planner can't hide an excess.
   no_cuts = festival.stages.map(_ => Cut(0))
@@ -62,11 +64,12 @@ fn assess(festival: Festival) -> Outcome {
   outcome
 }
 
-fn assess_by_period(festival: Festival) -> Outcome {
+fn assess_by_period(festival: Festival, step: Step) -> Outcome {
   claim result.by_period is some(ByPeriod { split, .. }) and every index, period in split.periods {
     period.allows(festival.stages, result.plan.cuts[index])
   }
 
+  claim every cut in result.plan.cuts { cut % step == 0 }
   claim if result.plan.can_meet_limits { result.remaining.ledger.excesses().size == 0 }
 
   split = Split(festival)
@@ -74,7 +77,7 @@ fn assess_by_period(festival: Festival) -> Outcome {
     parallel.both_complete(() => Layout(festival.buildings), () => Soundscape(split.festival))
   needs = alone.needs(split, layout, soundscape)
   likely = needs.filter_map(need => need?.worst_at)
-  plan = propose(split.festival, split.periods, layout, soundscape, 1, likely)
+  plan = propose(split.festival, split.periods, layout, soundscape, step, likely)
   remaining = excess.find(split.festival, layout, soundscape, [plan.cuts[..]]).remove(0)
 
   // The split adds the speakers in another order, which could swap two nearly equal excesses.
@@ -105,11 +108,25 @@ fn stop(exit_code: u8, message: Str) -> u8 {
   io.report(exit_code, "speaker-budget: {system.unquoted_line(message)}")
 }
 
+// In `--step FOLDER`, the folder is taken for the step, and then seems to be what's missing.
+fn refuse_options(e: cli.Error) -> u8 {
+  if e.reason is :too_few and Env.args().any(arg => arg == "--step") {
+    return stop(2, "expected a whole number after --step, and a FOLDER (see --help)")
+  }
+
+  cli.report(e)
+}
+
 fn main() -> u8 {
-  options = cli.read<Options>("speaker-budget") catch e { return cli.report(e) }
+  options = cli.read<Options>("speaker-budget") catch e { return refuse_options(e) }
   festival = read_festival(options.folder.path()) catch e { return stop(2, "{e}") }
 
-  outcome = if options.by_period { assess_by_period(festival) } else { assess(festival) }
+  outcome = if options.by_period {
+    assess_by_period(festival, options.step)
+  } else {
+    assess(festival, options.step)
+  }
+
   report.with_pieces(festival, outcome, pieces => print(pieces)) catch e {
     return stop(3, "the report is incomplete: {e}")
   }

@@ -314,18 +314,29 @@ test "a reader that goes away is reported" with scenarios {
   })
 }
 
-// Runs the command on these rows, which have no headers.
-fn run_by_period(
+const day_and_night = "home,06:00,22:00,55\nhome,22:00,06:00,45\n"
+
+// The rows have no headers.
+fn write_rows(
   stage_rows: Str,
   speaker_rows: Str,
-  building_rows: Str = "Sai Sadan,home,0,200\n",
-  limit_rows: Str = "home,06:00,22:00,55\nhome,22:00,06:00,45\n",
-  arguments: Str = "--by-period plans",
-) -> CommandResult {
+  building_rows: Str,
+  limit_rows: Str = day_and_night,
+) {
   write_file("plans/stages.csv", "stage,minimum_db\n{stage_rows}")
   write_file("plans/speakers.csv", "stage,east,north,direction,level_db,from,to\n{speaker_rows}")
   write_file("plans/buildings.csv", "building,kind,east,north\n{building_rows}")
   write_file("plans/limits.csv", "kind,from,to,limit_db\n{limit_rows}")
+}
+
+fn run_by_period(
+  stage_rows: Str,
+  speaker_rows: Str,
+  building_rows: Str = "Sai Sadan,home,0,200\n",
+  limit_rows: Str = day_and_night,
+  arguments: Str = "--by-period plans",
+) -> CommandResult {
+  write_rows(stage_rows, speaker_rows, building_rows, limit_rows)
   run_command(arguments)
 }
 
@@ -602,11 +613,220 @@ test "by period, the most that a stage may play at can be below zero" with scena
   })
 }
 
+const three_limits = "home,06:00,20:00,55\nhome,20:00,22:00,53.5\nhome,22:00,06:00,45\n"
+
+test "a stage that needs 10 dB comes down by 12 in steps of 3" with scenarios {
+  with_example(() => {
+    stdout = """
+      Checked 1 speaker on 1 stage at 1 building.
+      As planned, 1 building is over a limit.
+      With 1 stage turned down, every limit is met.
+
+      Predicted excesses, in dB:
+      Building   Kind  Hours over   Loudest  Level  Limit  Over  Main contributors
+      Sai Sadan  home  18:00-22:00  18:00     65.0     55  10.0  Lalbaug 100%
+
+      Proposed reductions, in dB:
+      Stage    Down by  From   To  Minimum  Needed for
+      Lalbaug       12   112  100       82  Sai Sadan at 18:00
+
+      Remaining excesses: none
+
+      """
+    write_rows("Lalbaug,82\n", "Lalbaug,0,0,,112,18:00,22:00\n", "Sai Sadan,home,200,0\n")
+    expect run_command("--step 3 plans") == CommandResult { stdout }
+  })
+}
+
+test "a stage that needs exactly one step comes down by one" with scenarios {
+  with_example(() => {
+    stdout = """
+      Checked 1 speaker on 1 stage at 1 building.
+      As planned, 1 building is over a limit.
+      With 1 stage turned down, every limit is met.
+
+      Predicted excesses, in dB:
+      Building   Kind  Hours over   Loudest  Level  Limit  Over  Main contributors
+      Sai Sadan  home  18:00-22:00  18:00     65.0     55  10.0  Lalbaug 100%
+
+      Proposed reductions, in dB:
+      Stage    Down by  From   To  Minimum  Needed for
+      Lalbaug       10   112  102       82  Sai Sadan at 18:00
+
+      Remaining excesses: none
+
+      """
+    write_rows("Lalbaug,82\n", "Lalbaug,0,0,,112,18:00,22:00\n", "Sai Sadan,home,200,0\n")
+    expect run_command("plans --step 10") == CommandResult { stdout }
+  })
+}
+
+test "one stage's last step spares another" with scenarios {
+  with_example(() => {
+    stdout = """
+      Checked 2 speakers on 2 stages at 1 building.
+      As planned, 1 building is over a limit.
+      With 1 stage turned down, every limit is met.
+
+      Predicted excesses, in dB:
+      Building   Kind  Hours over   Loudest  Level  Limit  Over  Main contributors
+      Sai Sadan  home  18:00-22:00  18:00     66.2     55  11.2  Lalbaug 96%
+
+      Proposed reductions, in dB:
+      Stage    Down by  From  To  Minimum  Needed for
+      Lalbaug       15   113  98       88  Sai Sadan at 18:00
+
+      Remaining excesses: none
+
+      """
+    write_rows(
+      "Lalbaug,88\nGanesh Galli,84.5\n",
+      "Lalbaug,0,0,,113,18:00,22:00\nGanesh Galli,400,0,,99.5,18:00,22:00\n",
+      "Sai Sadan,home,200,0\n",
+    )
+    expect run_command("--step 5 plans") == CommandResult { stdout }
+  })
+}
+
+test "in steps, periods that now get the same reduction share a row" with scenarios {
+  with_example(() => {
+    stdout = """
+      Checked 1 speaker on 1 stage at 1 building.
+      As planned, 1 building is over a limit.
+      With 1 stage turned down, every limit is met.
+
+      Predicted excesses, in dB:
+      Building   Kind  Hours over   Loudest  Level  Limit  Over  Main contributors
+      Sai Sadan  home  22:00-23:00  22:00     65.0     45  20.0  Lalbaug 100%
+      Sai Sadan  home  20:00-22:00  20:00     65.0   53.5  11.5  Lalbaug 100%
+      Sai Sadan  home  18:00-20:00  18:00     65.0     55  10.0  Lalbaug 100%
+
+      Proposed reductions, in dB:
+      Stage    Hours        Down by  From   To  Minimum  Needed for
+      Lalbaug  18:00-22:00       12   112  100       88  Sai Sadan at 18:00
+      Lalbaug  22:00-23:00       21   112   91       88  Sai Sadan at 22:00
+
+      Remaining excesses: none
+
+      Too loud even alone: none
+
+      """
+    write_rows(
+      "Lalbaug,88\n",
+      "Lalbaug,0,0,,112,18:00,23:00\n",
+      "Sai Sadan,home,200,0\n",
+      three_limits,
+    )
+    expect run_command("--by-period --step 3 plans") == CommandResult { stdout }
+  })
+}
+
+test "in steps, a period that's too loud even alone is listed to the decibel" with scenarios {
+  with_example(() => {
+    stdout = """
+      Checked 1 speaker on 1 stage at 1 building.
+      As planned, 1 building is over a limit.
+      With 1 stage turned down, 1 building is over a limit.
+
+      Predicted excesses, in dB:
+      Building   Kind  Hours over   Loudest  Level  Limit  Over  Main contributors
+      Sai Sadan  home  22:00-23:00  22:00     65.0     45  20.0  Lalbaug 100%
+      Sai Sadan  home  18:00-22:00  18:00     65.0     55  10.0  Lalbaug 100%
+
+      Proposed reductions, in dB:
+      Stage    Hours        Down by  From   To  Minimum  Needed for
+      Lalbaug  18:00-22:00       12   112  100       94  Sai Sadan at 18:00
+      Lalbaug  22:00-23:00       18   112   94       94  Sai Sadan at 22:00
+
+      Remaining excesses, in dB:
+      Building   Kind  Hours over   Loudest  Level  Limit  Over  Main contributors
+      Sai Sadan  home  22:00-23:00  22:00     47.0     45   2.0  Lalbaug 100%
+
+      Too loud even alone, in dB:
+      Stage    Hours        From  At most  Minimum  Worst at
+      Lalbaug  22:00-23:00   112       92       94  Sai Sadan
+
+      """
+    write_rows("Lalbaug,94\n", "Lalbaug,0,0,,112,18:00,23:00\n", "Sai Sadan,home,200,0\n")
+    expect run_command("--step 6 plans --by-period") == CommandResult { exit_code: 1, stdout }
+  })
+}
+
+test "in steps of 1, periods keep their own reductions" with scenarios {
+  with_example(() => {
+    stdout = """
+      Checked 1 speaker on 1 stage at 1 building.
+      As planned, 1 building is over a limit.
+      With 1 stage turned down, every limit is met.
+
+      Predicted excesses, in dB:
+      Building   Kind  Hours over   Loudest  Level  Limit  Over  Main contributors
+      Sai Sadan  home  22:00-23:00  22:00     65.0     45  20.0  Lalbaug 100%
+      Sai Sadan  home  20:00-22:00  20:00     65.0   53.5  11.5  Lalbaug 100%
+      Sai Sadan  home  18:00-20:00  18:00     65.0     55  10.0  Lalbaug 100%
+
+      Proposed reductions, in dB:
+      Stage    Hours        Down by  From   To  Minimum  Needed for
+      Lalbaug  18:00-20:00       10   112  102       88  Sai Sadan at 18:00
+      Lalbaug  20:00-22:00       12   112  100       88  Sai Sadan at 20:00
+      Lalbaug  22:00-23:00       20   112   92       88  Sai Sadan at 22:00
+
+      Remaining excesses: none
+
+      Too loud even alone: none
+
+      """
+    write_rows(
+      "Lalbaug,88\n",
+      "Lalbaug,0,0,,112,18:00,23:00\n",
+      "Sai Sadan,home,200,0\n",
+      three_limits,
+    )
+    expect run_command("--step 1 --by-period plans") == CommandResult { stdout }
+  })
+}
+
+test "a step that would pass the minimum isn't taken, and the excess is listed" with scenarios {
+  with_example(() => {
+    ending = """
+      Proposed reductions, in dB:
+      Stage    Hours        Down by  From   To  Minimum  Needed for
+      Lalbaug  18:00-22:00        9   112  103      101  Sai Sadan at 18:00
+
+      Remaining excesses, in dB:
+      Building   Kind  Hours over   Loudest  Level  Limit  Over  Main contributors
+      Sai Sadan  home  18:00-22:00  18:00     56.0     55   1.0  Lalbaug 100%
+
+      Too loud even alone: none
+
+      """
+    write_rows("Lalbaug,101\n", "Lalbaug,0,0,,112,18:00,22:00\n", "Sai Sadan,home,200,0\n")
+    run = run_command("--by-period --step 3 plans")
+    expect run.exit_code == 1 and run.stdout.ends_with(ending)
+    expect (run_command("plans").exit_code, run_command("--step 3 plans").exit_code) == (0, 1)
+  })
+}
+
+test "a step of 1 changes nothing" with scenarios {
+  with_example(() => {
+    arguments = each("plans", "--by-period plans")
+    expect run_command("--step 1 {arguments}") == run_command(arguments)
+  })
+}
+
+test "a step that's missing, or isn't a whole number from 1 to 10, is refused" with scenarios {
+  with_example(() => {
+    value = each("11", "2.5", "0", "-3", "three", "99999999999999999999", "--by-period", "")
+    run = run_command(each("--step {value} plans", "plans --step {value}"))
+    expect (run.exit_code, run.stdout) == (2, "") and run.stderr.contains("--step")
+  })
+}
+
 test "a plan that falls short of a limit that could be met is noticed" {
   minimum: Level = each(0, 125)
   shortfall = each(0, 1)
   festival = samples.around_home([samples.stage(samples.east(1000.0), 130, minimum)], 55)
-  var outcome = assess(festival)
+  var outcome = assess(festival, step: 1)
   outcome.plan.cuts[0] -= shortfall
   (layout, soundscape) = (Layout(festival.buildings), Soundscape(festival))
   outcome.remaining = excess.find(festival, layout, soundscape, [outcome.plan.cuts[..]]).remove(0)
@@ -628,7 +848,7 @@ test "a limit that can be met by only the last few bits is met" {
     deepest = festival.stages.map(stage => stage.max_cut())
     least = excess.find(festival, Layout(festival.buildings), Soundscape(festival), [deepest[..]])
       .remove(0)
-    expect assess(festival).remaining.ledger.is_empty() == least.ledger.is_empty()
+    expect assess(festival, step: 1).remaining.ledger.is_empty() == least.ledger.is_empty()
     if least.ledger.is_empty() { far = middle } else { near = middle }
   }
 
@@ -646,7 +866,7 @@ fn report_text(festival: Festival, outcome: Outcome) -> Text {
 
 test "the predicted excesses are the same by period" (seed: u32) {
   festival = each(samples.random_town(seed, 8, 40), samples.random_extreme(seed, 4, 20))
-  sections = [assess(festival), assess_by_period(festival)].map(outcome => {
+  sections = [assess(festival, step: 1), assess_by_period(festival, step: 1)].map(outcome => {
     "{report_text(festival, outcome).split_text("\n\n").list()[1]}"
   })
 
@@ -654,11 +874,11 @@ test "the predicted excesses are the same by period" (seed: u32) {
 }
 
 fn expect_reference_report(festival: Festival) {
-  expect_same_lines(report_text(festival, assess(festival)), reference.report(festival))
+  expect_same_lines(report_text(festival, assess(festival, step: 1)), reference.report(festival))
 }
 
 fn expect_reference_report_by_period(festival: Festival) {
-  outcome = assess_by_period(festival)
+  outcome = assess_by_period(festival, step: 1)
   expect_same_lines(
     report_text(festival, outcome),
     reference.report_by_period(festival, outcome.plan),
