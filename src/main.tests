@@ -873,12 +873,25 @@ test "the predicted excesses are the same by period" (seed: u32) {
   expect sections[0] == sections[1]
 }
 
-fn expect_reference_report(festival: Festival) {
-  expect_same_lines(report_text(festival, assess(festival, step: 1)), reference.report(festival))
+test "the step changes neither the predicted excesses nor the periods that are too loud alone" (
+  seed: u32,
+  step: Step,
+) {
+  festival = each(samples.random_festival(seed), samples.random_extreme(seed, 3, 10))
+  (fine, coarse) = (sections_by_period(festival, 1), sections_by_period(festival, step))
+  expect (fine[1], fine[4]) == (coarse[1], coarse[4])
 }
 
-fn expect_reference_report_by_period(festival: Festival) {
-  outcome = assess_by_period(festival, step: 1)
+fn sections_by_period(festival: Festival, step: Step) -> List<Text> {
+  report_text(festival, assess_by_period(festival, step)).split_text("\n\n").map(each => "{each}")
+}
+
+fn expect_reference_report(festival: Festival, step: Step = 1) {
+  expect_same_lines(report_text(festival, assess(festival, step)), reference.report(festival, step))
+}
+
+fn expect_reference_report_by_period(festival: Festival, step: Step = 1) {
+  outcome = assess_by_period(festival, step)
   expect_same_lines(
     report_text(festival, outcome),
     reference.report_by_period(festival, outcome.plan),
@@ -928,5 +941,21 @@ test "the report by period is the reference's, for a small festival" (seed: u32)
 test "the report by period is the reference's, for a town and at the extremes" (seed: u32) {
   expect_reference_report_by_period(
     each(samples.random_town(seed, 6, 30), samples.random_extreme(seed, 3, 20))
+  )
+}
+
+test "the report in steps is the reference's" (seed: u32, step: Step) {
+  festival = each(
+    samples.random_town(seed, 12, 100),
+    samples.random_extreme(seed, 8, 100),
+    samples.random_grid(seed, 40),
+  )
+  expect_reference_report(festival, step)
+}
+
+test "the report by period and in steps is the reference's" (seed: u32, step: Step) {
+  expect_reference_report_by_period(
+    each(samples.random_festival(seed), samples.random_town(seed, 6, 30)),
+    step,
   )
 }

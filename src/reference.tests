@@ -2,7 +2,7 @@
 // print the same, byte for byte.
 import math
 import unicode { Align }
-import ./festival { Cut, Decibels, Festival }
+import ./festival { Cut, Decibels, Festival, Step }
 import ./hours { Hours, clock_text }
 import ./plain
 import ./plan { Plan }
@@ -10,10 +10,10 @@ import ./reference_plan
 import ./reference_sound { Heard, Sound, gain }
 import ./samples
 
-pub fn report(festival: Festival) -> Text {
+pub fn report(festival: Festival, step: Step) -> Text {
   sound = Sound(festival)
   heard = festival.buildings.positions.map(place => sound.hear(place))
-  plan = reference_plan.propose(festival, sound, heard)
+  plan = reference_plan.propose(festival, sound, heard, step)
   predicted = excesses(festival, sound, heard, plan.cuts.map(_ => Cut(0)))
   remaining = excesses(festival, sound, heard, plan.cuts)
   reductions = reduction_section(festival, plan)

@@ -1,6 +1,6 @@
 // The planner as the program first had it. Every round looks at every building. It lacks the
 // case of a limit that can be met by only a few parts in a billion, which main.tests tries by hand.
-import ./festival { Cut, Festival }
+import ./festival { Cut, Festival, Step }
 import ./plain
 import ./plan { Plan, Reason }
 import ./reference_sound { Heard, Sound, gain }
@@ -8,10 +8,10 @@ import ./reference_sound { Heard, Sound, gain }
 const rounding = 1e-9
 
 // `heard` has an item for each building.
-pub fn propose(festival: Festival, sound: Sound, heard: [Heard]) -> Plan {
-  max_cuts = festival.stages.map(stage => plain.deepest_cut(stage))
+pub fn propose(festival: Festival, sound: Sound, heard: [Heard], step: Step) -> Plan {
+  max_cuts = festival.stages.map(stage => plain.deepest_cut(stage, step))
   (targets, can_meet_limits) = targets_of(festival, sound, heard, max_cuts)
-  var faders = Faders { cuts: max_cuts.map(_ => Cut(0)), max_cuts }, watched = List<Reason>()
+  var faders = Faders { cuts: max_cuts.map(_ => Cut(0)), max_cuts, step }, watched = List<Reason>()
   loop {
     overloads = worst_of_each_stage(sound, heard, targets, faders)
     if overloads.is_empty() { break }
@@ -96,6 +96,7 @@ fn worst_of_each_stage(
 type Faders {
   cuts: List<Cut>,
   max_cuts: List<Cut>,
+  step: Step,
   loads: List<List<F64>> = [],
   used: List<F64> = [],
 }
@@ -105,7 +106,7 @@ fn Faders.above_minimum(self, stage: Size) -> F64 { gain(@cuts[stage]) - gain(@m
 fn Faders.add_budget(edit self, energies: [F64], budget: F64) {
   loads = energies.map(energy => energy / budget)
   for stage, load in loads {
-    while load * @above_minimum(stage) > 1.0 { @cuts[stage] += 1 }
+    while load * @above_minimum(stage) > 1.0 { @cuts[stage] += @step }
   }
 
   @loads.push(loads)
@@ -117,14 +118,14 @@ fn Faders.balance(edit self) {
 
   while @used.find_max_by(share => share) is some(worst) and @used[worst] > 1.0 {
     stage = @loudest_with_room(@loads[worst])
-    @set_cut(stage, @cuts[stage] + 1)
+    @set_cut(stage, @cuts[stage] + @step)
   }
 
   var waiting = Deque<Size>()
   for stage in 0..@cuts.size { waiting.push_back(stage) }
   while waiting.pop_front() is some(stage) {
     if @cuts[stage] > 0 and @broken_by_raising(stage) is none {
-      @set_cut(stage, @cuts[stage] - 1)
+      @set_cut(stage, @cuts[stage] - @step)
       waiting.push_back(stage)
     }
   }
@@ -141,7 +142,7 @@ fn Faders.loudest_with_room(self, planned: [F64]) -> Size {
 }
 
 fn Faders.broken_by_raising(self, stage: Size) -> Size? {
-  rise = gain(@cuts[stage] - 1) - gain(@cuts[stage])
+  rise = gain(@cuts[stage] - @step) - gain(@cuts[stage])
   var worst: Size? = none, most = 1.0
   for budget, loads in @loads {
     used = @used[budget] + loads[stage] * rise
