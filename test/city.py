@@ -1,5 +1,6 @@
 #!/usr/bin/env python3
-"""Runs the built program, $PROGRAM, on a whole city, and checks the printed report.
+"""Runs the built program, $PROGRAM, on a whole city, with and without --step, and checks the
+printed reports.
 
 Every reduction is checked against its stage's minimum, all day. For a sample of the buildings, both
 lists of excesses are checked against a plain calculation. It writes the CSV files to the current
@@ -116,7 +117,7 @@ def run_on(minimums, speakers, buildings, *options):
 
     started = time.monotonic()
     run = subprocess.run([os.environ["PROGRAM"], *options, "."], capture_output=True, text=True)
-    print(f"{len(speakers)} speakers at {len(buildings)} buildings: {time.monotonic() - started:.1f} s")
+    print(*options, f"{len(speakers)} speakers at {len(buildings)} buildings: {time.monotonic() - started:.1f} s")
     assert (run.returncode, run.stderr) == (1, ""), (run.returncode, run.stderr)
     return map(table_rows, run.stdout.split("\n\n")[1:])
 
@@ -126,17 +127,14 @@ def random_buildings():
     return [(f"Building {n}", kind, *random_place()) for n, kind in enumerate(kinds)]
 
 
-def main():
-    stages = {f"Stage {n}": random_speakers(f"Stage {n}") for n in range(STAGES)}
+def check_city(stages, minimums, buildings, step, *options):
+    """Returns the predicted excesses."""
     speakers = [speaker for group in stages.values() for speaker in group]
-    loudest = {name: max(speaker.level for speaker in group) for name, group in stages.items()}
-    minimums = {name: level - rng.randint(10, 30) for name, level in loudest.items()}
-    buildings = random_buildings()
-    predicted, reductions, remaining = run_on(minimums, speakers, buildings)
+    predicted, reductions, remaining = run_on(minimums, speakers, buildings, *options)
 
     cuts = {row[0]: int(row[1]) for row in reductions}
     for name, cut in cuts.items():
-        assert cut > 0, name
+        assert cut > 0 and cut % step == 0, name
         for minute in range(0, 1440, STEP):
             playing = [each.level for each in stages[name] if is_during(minute, each.start, each.end)]
             assert not playing or max(playing) - cut >= minimums[name], (name, minute)
@@ -153,6 +151,16 @@ def main():
             if building[0] in names:
                 levels = levels_by_minute(speakers, applied, *building[2:])
                 check_building(building, levels, by_name[building[0]])
+    return predicted
+
+
+def main():
+    stages = {f"Stage {n}": random_speakers(f"Stage {n}") for n in range(STAGES)}
+    loudest = {name: max(speaker.level for speaker in group) for name, group in stages.items()}
+    minimums = {name: level - rng.randint(10, 30) for name, level in loudest.items()}
+    buildings = random_buildings()
+    predicted = check_city(stages, minimums, buildings, 1)
+    assert check_city(stages, minimums, buildings, 3, "--step", "3") == predicted
 
 
 if __name__ == "__main__":

@@ -1,6 +1,6 @@
 #!/usr/bin/env python3
 """Runs the built program, $PROGRAM, with --by-period on a city whose speakers start and stop at any
-minute, and checks the printed report.
+minute, and checks the printed report. It then does the same with --step as well.
 
 Every reduction is checked against its period and its stage's minimum. Samples of "Needed for", of
 the remaining excesses and of the periods that are too loud alone are checked against a plain
@@ -93,12 +93,10 @@ def check_alone(period, minimum, row, buildings):
         assert overs[row[5]] > max(overs.values()) - ERROR, row
 
 
-def main():
-    stages = {f"Stage {n}": random_speakers(f"Stage {n}") for n in range(STAGES)}
-    minimums = {name: max(each.level for each in group) - rng.randint(3, 30) for name, group in stages.items()}
-    buildings = {building[0]: building for building in city.random_buildings()}
-    _, reductions, remaining, too_loud = city.run_on(
-        minimums, sum(stages.values(), []), buildings.values(), "--by-period")
+def check_city(stages, minimums, buildings, step, *options):
+    """Returns the two tables that don't depend on the step."""
+    predicted, reductions, remaining, too_loud = city.run_on(
+        minimums, sum(stages.values(), []), buildings.values(), "--by-period", *options)
 
     periods = {name: list(periods_of(group)) for name, group in stages.items()}
     cuts = dict.fromkeys(sum(periods.values(), []), 0)
@@ -106,14 +104,14 @@ def main():
     for period, row in reduced.items():
         cuts[period], level, to, minimum = map(int, row[2:6])
         assert (level, to, minimum) == (period.level, period.level - cuts[period], minimums[period.stage]), row
-        assert minimum <= to < level, row
+        assert minimum <= to < level and cuts[period] % step == 0, row
 
     # A joined row gives the reason for its first period.
     firsts = [(period, row) for period, row in reduced.items() if minute_of(row[1][:5]) == period.start]
     names = set(rng.sample(list(buildings), 15)) | {row[0] for row in remaining[:5] + remaining[-5:]}
     for period, row in rng.sample(firsts, 15):
         name, time = row[6].split(" at ")
-        louder = levels_by_minute({**cuts, period: cuts[period] - 1}, buildings[name])
+        louder = levels_by_minute({**cuts, period: cuts[period] - step}, buildings[name])
         assert is_during(minute_of(time), period.start, period.end), row
         assert louder[minute_of(time)] > limit_at(buildings[name][1], minute_of(time)), row
         names.add(name)
@@ -129,6 +127,15 @@ def main():
             check_alone(period, minimums[name], listed.get(period), near)
             are_listed.add(period in listed)
     assert are_listed == {False, True}
+    return predicted, too_loud
+
+
+def main():
+    stages = {f"Stage {n}": random_speakers(f"Stage {n}") for n in range(STAGES)}
+    minimums = {name: max(each.level for each in group) - rng.randint(3, 30) for name, group in stages.items()}
+    buildings = {building[0]: building for building in city.random_buildings()}
+    unchanged = check_city(stages, minimums, buildings, 1)
+    assert check_city(stages, minimums, buildings, 3, "--step", "3") == unchanged
 
 
 main()
