@@ -33,7 +33,8 @@ That prints:
 
 "Level" and the contributors are for the loudest time. "Needed for" is a place and time that would
 be too loud if the stage came down one decibel less. With `--by-period`, a stage can come down by
-different amounts at different times. See "Planning period by period".
+different amounts at different times. See "Planning period by period". With `--step N`, it comes
+down N decibels at a time. See "Turning down in steps".
 
 It exits with 0 if the proposed plan meets every limit, 1 if an excess remains, 2 if the input
 can't be used, and 3 if the report couldn't be written. If one of its own checks fails, which is a
@@ -128,6 +129,30 @@ midnight, and they differ only in "Hours" and the last column. The joined row ke
 of its first period. A row that fills the day shows 00:00-24:00, and its first period is the one
 that starts earliest by the clock. Rows come in the order of stages.csv, and then of their starts.
 
+## Turning down in steps
+    tmp/speaker-budget --step 3 example
+
+This is for volume switches that click in steps. N is a whole number from 1 to 10, and any other
+value, or none, is refused with exit code 2. The option may come before or after the folder, with or
+without `--by-period`. `--step 1` is the same as leaving it out.
+
+    Proposed reductions, in dB:
+    Stage         Down by  From   To  Minimum  Needed for
+    Lalbaug            15   112   97       95  Tejukaya Chawl at 19:00
+    Ganesh Galli       15   108   93       92  Tejukaya Chawl at 22:00
+    Parel Naka          6   106  100      100  Sai Sadan at 19:00
+
+Each reduction is a whole number of steps, counted from the planned level. The plan is made as "The
+reductions" says, with a step in place of each decibel, so one stage's last step may spare another.
+"Needed for" is a place and time that would be too loud with one step less.
+
+**A step that would take a stage below its minimum isn't taken.** Above, Ganesh Galli stops at 93,
+since its next click is 90. It then counts as being at its minimum, and other stages make up what
+they can. So **a limit that's met without the option may be missed with it.** "Remaining excesses"
+and the exit code show that. "Predicted excesses" and "Too loud even alone" take no account of the
+step, so a period that only its step keeps too loud isn't in the second, and "At most" may be
+between two clicks.
+
 ## Speed
 Every speaker is summed at every building once, for 128 buildings at a time in SIMD, on all cores.
 That gives both lists of excesses, and takes over half of the time. The search for the reductions
@@ -143,6 +168,8 @@ its own, there are some 15,000 periods, and it takes about 6 seconds and 270 MB.
 two unusual layouts miss the ten seconds that are asked for. It takes 9 to 11 if the whole city is
 put into one square kilometre, and up to 16 if no building is within 250 m of any stage, since many
 more buildings are then close to deciding a reduction.
+
+With `--step`, a city takes about as long as without it.
 
 slow/festival_day.py writes that day. slow/compare.py times two builds on it and on some unusual
 inputs, and checks that they print the same. test/city_by_period.py prints the time for a city whose
@@ -190,7 +217,7 @@ stage a decibel back would put one over. That doesn't depend on which buildings 
 It's only tested that the totals and targets are the model's, and that "Needed for" names that
 place. Rounding can put them out by a few parts in a billion.
 
-The planner's rounds, and its steps of a decibel, are proved to end. The code that sums the sound
+The planner's rounds, and its steps, are proved to end. The code that sums the sound
 within a round isn't covered by that. Nor is it proved that a place that's over always has a stage
 left to turn down, which is checked on every run. If rounding made two rounds in a row find only
 places that were already watched, the search would stop there. test/repeated_round.py reaches one
@@ -226,8 +253,15 @@ proved that the decibels that it needs are the fewest that are enough, and that 
 if those would take it below its minimum. Choosing "Worst at" on a tie, and joining and printing the
 rows, are only tested.
 
-Also only tested: the rest of what "The reductions" and "Planning period by period" say, the loudest
-time and the main contributors, the order of the rows, and the counts in the summary.
+**Reductions come in whole steps (rules 10 and 11).** It's proved that each proposed reduction is a
+whole number of steps, and that a stage's deepest reduction in steps is worked out exactly. The
+proofs and checks of rules 1, 4, 5 and 8 cover every step from 1 to 10, as far as they go above,
+with a step given back in place of a decibel. Reading the option is only tested. So is that
+`--step 1` changes no report, and that no step changes "Predicted excesses" or "Too loud even alone".
+
+Also only tested: the rest of what "The reductions", "Planning period by period" and "Turning down
+in steps" say, the loudest time and the main contributors, the order of the rows, and the counts in
+the summary.
 
 The tests compare with a plain calculation on random festivals, including ones at the extremes of
 level and distance. test/city.py and test/city_by_period.py check the printed report for a whole

@@ -4,7 +4,7 @@ printed reports.
 
 Every reduction is checked against its stage's minimum, all day. For a sample of the buildings, both
 lists of excesses are checked against a plain calculation. It writes the CSV files to the current
-folder. It takes some 20 seconds with an optimized build, and minutes with a development one.
+folder. It takes some 30 seconds with an optimized build, and minutes with a development one.
 """
 import collections
 import math

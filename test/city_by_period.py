@@ -4,7 +4,7 @@ minute, and checks the printed report. It then does the same with --step as well
 
 Every reduction is checked against its period and its stage's minimum. Samples of "Needed for", of
 the remaining excesses and of the periods that are too loud alone are checked against a plain
-calculation. It writes the CSV files to the current folder, and takes some 20 seconds.
+calculation. It writes the CSV files to the current folder, and takes some 40 seconds.
 """
 import collections
 import itertools
