@@ -257,7 +257,8 @@ rows, are only tested.
 whole number of steps, and that a stage's deepest reduction in steps is worked out exactly. The
 proofs and checks of rules 1, 4, 5 and 8 cover every step from 1 to 10, as far as they go above,
 with a step given back in place of a decibel. Reading the option is only tested. So is that
-`--step 1` changes no report, and that no step changes "Predicted excesses" or "Too loud even alone".
+`--step 1` changes no report, and that the step changes neither "Predicted excesses" nor "Too loud
+even alone".
 
 Also only tested: the rest of what "The reductions", "Planning period by period" and "Turning down
 in steps" say, the loudest time and the main contributors, the order of the rows, and the counts in
