@@ -179,86 +179,80 @@ speakers start and stop at any minute.
 The rules are those in NOTES.md. A proof covers every input, but says nothing about a run that stops
 at one of the program's own checks.
 
-**No stage goes below its minimum (rule 1).** It's proved that each proposed reduction is whole
-decibels, and that in every minute that a turned-down stage plays, one of the speakers playing is
-still at or above its agreed minimum. It's also proved that each stage's deepest reduction is worked
-out exactly, so no deeper one would keep its minimum. That the planner can use all of it, and
-printing the reductions, are only tested.
+**The proofs are about parts of the program, and no one proof runs from the files to the report.**
+For every rule below, these jobs are only tested:
+- reading the options, and the values in the cells
+- working out the sound, and turning decibels into energies and back
+- handing one part's results to the next
+- writing the report's text
 
-**No excess is hidden (rule 2).** Each of these steps is proved:
-- Every speaker is in exactly one group, with its own stage and hours. The day is split into slots
-  wherever a speaker or a limit starts or stops, even for one minute.
-- Given what each group brings to a place, a slot's total has each group that plays then, once, at
-  its stage's reduction, and no other group.
-- The buildings are divided into runs, and each is in exactly one, of its own kind.
-- Each building of a run is compared with every limit for its kind, both as planned and as reduced.
-  If its total is above a limit at any minute of that limit's hours, an excess is recorded, with
-  exactly those minutes.
-- Each recorded excess comes back unchanged on exactly one page, and a table has each page once.
-  That needs each core's excesses to be in order, which is checked on every run.
+**No stage goes below its minimum (rule 1).** It's proved that each reduction is whole decibels, and
+that whenever a turned-down stage plays, one of the speakers playing is still at or above its agreed
+minimum. It's also proved that the deepest reduction that a stage allows is worked out exactly. That
+the plan goes that deep when it needs to is only tested.
 
-No one proof joins those steps. Handing each one's results to the next is only tested, and so are
-turning limits and reductions into energies, writing a page's rows as text, and that nothing is
+**No excess is hidden (rule 2).** Each of these parts is proved:
+- At each minute, the total at a building counts every speaker that's playing, once, with its
+  stage's reduction, and no other speaker.
+- Every building is compared with every limit for its kind. If its total is above a limit at any
+  minute of that limit's hours, an excess is recorded, with exactly those minutes.
+- Each recorded excess reaches its table once, unchanged. That needs the excesses to be sorted,
+  which is checked on every run.
+
+It's only tested that the two lists of excesses are given the right reductions, and that nothing is
 listed that isn't an excess.
 
-**Levels are within a tenth of a decibel (rule 3).** This is only tested. They match a plain
-calculation to 0.002 dB, before they're rounded to a tenth for printing.
+**Levels are within a tenth of a decibel (rule 3).** This is only tested. In the tests, they match a
+plain calculation to 0.002 dB, before they're rounded to a tenth for printing.
 
 **If some plan that keeps the minimums meets every limit, this one does (rule 4).** This is checked
-on every run. Unless the planner has found a building that's over a limit with every stage at its
-minimum, the final sum has to leave no excess, or the program stops. That sum doesn't use the quick
-bounds. It's only tested that the check passes, and that such a building really is over. When not
-every limit can be met, coming within 0.1 dB of the quietest is only tested, and does rest on the
-bounds.
+on every run. Once the plan is made, every speaker is summed at every building. If an excess
+remains, the program stops, unless the planner has found a building that's over a limit with every
+stage at its minimum. It's only tested that the check passes, and that such a building really is
+over. So is coming within 0.1 dB of the quietest, when not every limit can be met.
 
-**No stage turns down for nothing (rule 5).** The planner keeps a running total for each place and
-time that it watches. It's proved that by those totals, none is over its target, and giving any
-stage a decibel back would put one over. That doesn't depend on which buildings the bounds pick.
-It's only tested that the totals and targets are the model's, and that "Needed for" names that
-place. Rounding can put them out by a few parts in a billion.
+**No stage turns down for nothing (rule 5).** The planner watches some places and times, and keeps
+its own total of the sound at each. It's proved that by those totals, none is too loud for the
+plan's target there, and that giving any turned-down stage a decibel back would make one too loud.
+It's only tested that the totals and targets are right, and that "Needed for" names that place and
+time. Rounding can put the totals out by a few parts in a billion.
 
-The planner's rounds, and its steps, are proved to end. The code that sums the sound
-within a round isn't covered by that. Nor is it proved that a place that's over always has a stage
-left to turn down, which is checked on every run. If rounding made two rounds in a row find only
-places that were already watched, the search would stop there. test/repeated_round.py reaches one
-such round, with 6,000 stages, but no test reaches two.
+**The search for a plan ends.** This is proved, apart from the code that sums the sound. It's
+checked on every run that a place that's over its target has a stage left to turn down. The search
+also stops if rounding makes it find only places that it already watches, twice in a row.
+test/repeated_round.py makes that happen once, but no test makes it happen twice.
 
 **A mistake is refused with its file and line (rule 6).** It's proved that a file is refused if it
-isn't UTF-8, that what's accepted has a stage and a building, and that every building has a limit
-for its kind. The search for a place that's too far is proved to find the first that the distance
-check rejects, if there is one. That check itself, and which places the search is given, are only
-tested, against a model in whole millimetres. The quick reader for buildings.csv is proved to miss
-no repeated name. The other mistakes, the line numbers, and reading the cells are only tested.
+isn't UTF-8, and that what's accepted has a stage, a building, and a limit for each building's kind.
+Refusing the other mistakes is only tested, and so are the line numbers, and that good files are
+accepted. Two of the searches for mistakes are proved. The quick search of the buildings' names
+misses no repeat, and the search for a place that's too far finds the first that fails the distance
+check. That check itself is only tested.
 
 **Every line is its own row (rule 7).** It's proved that there are as many stages, speakers and
-limits as their files have lines that aren't blank or a header. So it is for the buildings, with the
-general reader. Of the quick reader, it's proved that its pieces are whole lines that make up the
-file, and that it takes one building from each line of a piece or else gives up. Joining the pieces,
-and telling which lines are blank, are only tested. That includes comparing the two readers, on
-random files and on two small ones with a character added, changed or removed at each position, and
-checking that no pair of stray quotes in nine small files makes a row go missing.
+limits as their files have lines that aren't blank or a header. buildings.csv is usually read in
+pieces, on all cores. It's proved that the pieces are whole lines that make up the file, and that
+each line of a piece that isn't blank gives one building. Joining the pieces, and telling which
+lines are blank, are only tested. The tests try random files, files with one character added,
+changed or removed, and pairs of stray quotes.
 
-**Those rules hold for each period (rule 8).** It's proved that each minute that a stage plays is in
-one of its periods, that the pieces of its day don't overlap, and that none of its speakers and no
-limit starts or stops inside one. It's proved that in every minute of a turned-down period, one of
-the stage's speakers that play then is still at or above its minimum, and that no deeper reduction
-than a period's deepest would keep that. The planner is the same one, so rules 4 and 5 are checked
-and proved as far as above. It's also proved that a period's reduction counts toward just those of
-the watched times that are in its hours. It's only tested that the day is split nowhere else, and
-that the sound of the periods adds up to that of their stage.
+**Rules 1, 4 and 5 hold for each period (rule 8).** They're proved, checked and tested as far as
+above, with a period in place of a stage. It's also proved that a stage's day is split into pieces
+that don't overlap, that none of its speakers and no limit starts or stops inside one, and that each
+minute that it plays is in a period. It's only tested that the day is split nowhere else, and that
+the sound of the periods adds up to that of their stage.
 
 **Just the periods that are too loud even alone are listed (rule 9).** Finding a period's worst
-building, and how far over it is, is only tested, and rests on the quick bounds. Given that, it's
-proved that the decibels that it needs are the fewest that are enough, and that it gets a row just
-if those would take it below its minimum. Choosing "Worst at" on a tie, and joining and printing the
-rows, are only tested.
+building, and how far over it is, is only tested. Given that, it's proved that the program finds the
+fewest decibels that are enough, and lists the period just if those would take it below its minimum.
+Choosing "Worst at" on a tie, and joining the rows, are only tested.
 
-**Reductions come in whole steps (rules 10 and 11).** It's proved that each proposed reduction is a
-whole number of steps, and that a stage's deepest reduction in steps is worked out exactly. The
-proofs and checks of rules 1, 4, 5 and 8 cover every step from 1 to 10, as far as they go above,
-with a step given back in place of a decibel. Reading the option is only tested. So is that
-`--step 1` changes no report, and that the step changes neither "Predicted excesses" nor "Too loud
-even alone".
+**Reductions come in whole steps (rules 10 and 11).** For every step from 1 to 10, it's proved that
+each reduction is a whole number of steps and keeps the minimum, and that the deepest such reduction
+is worked out exactly. Rules 4, 5 and 8 are proved, checked and tested as far as above, but **only
+for plans in whole steps.** So rule 5 gives back a step and not a decibel, and rule 4 promises
+nothing if a limit can only be met between two clicks. It's only tested that `--step 1` changes no
+report, and that the step changes neither "Predicted excesses" nor "Too loud even alone".
 
 Also only tested: the rest of what "The reductions", "Planning period by period" and "Turning down
 in steps" say, the loudest time and the main contributors, the order of the rows, and the counts in
