@@ -822,6 +822,65 @@ test "a step that's missing, or isn't a whole number from 1 to 10, is refused" w
   })
 }
 
+test "hours that a forgotten limit leaves unchecked are named" with scenarios {
+  with_example(() => {
+    stdout = """
+      Checked 1 speaker on 1 stage at 1 building.
+      As planned, every limit is met.
+      With 0 stages turned down, every limit is met.
+      No home limit covers 22:00-02:00, when speakers play.
+
+      Predicted excesses: none
+
+      Proposed reductions: none
+
+      Remaining excesses: none
+
+      """
+    write_rows(
+      "Lalbaug,90\n",
+      "Lalbaug,0,0,,112,22:00,02:00\n",
+      "Sai Sadan,home,20,0\n",
+      "home,06:00,22:00,55\n",
+    )
+    expect run_command("plans") == CommandResult { stdout }
+  })
+}
+
+test "each kind's unchecked hours get a line, and change neither the plan nor the exit code"
+    with scenarios {
+  with_example(() => {
+    stdout = """
+      Checked 2 speakers on 1 stage at 3 buildings.
+      As planned, 1 building is over a limit.
+      With 1 stage turned down, every limit is met.
+      No school limit covers 06:00-07:00,19:00-24:00, when speakers play.
+      No hospital limit covers 23:00-24:00, when speakers play.
+
+      Predicted excesses, in dB:
+      Building   Kind  Hours over   Loudest  Level  Limit  Over  Main contributors
+      Sai Sadan  home  22:00-24:00  22:00     65.0     45  20.0  Lalbaug 100%
+      Sai Sadan  home  19:00-22:00  19:00     65.0     55  10.0  Lalbaug 100%
+
+      Proposed reductions, in dB:
+      Stage    Hours        Down by  From   To  Minimum  Needed for
+      Lalbaug  19:00-22:00       10   112  102       85  Sai Sadan at 19:00
+      Lalbaug  22:00-24:00       20   112   92       85  Sai Sadan at 22:00
+
+      Remaining excesses: none
+
+      Too loud even alone: none
+
+      """
+    expect run_by_period(
+      "Lalbaug,85\n",
+      "Lalbaug,0,0,,90,06:00,08:00\nLalbaug,0,0,,112,19:00,24:00\n",
+      "Ward Hospital,hospital,1000,0\nMunicipal School,school,0,300\nSai Sadan,home,200,0\n",
+      "hospital,06:00,23:00,50\nschool,07:00,18:00,50\n{day_and_night}",
+    ) == CommandResult { stdout }
+  })
+}
+
 test "a plan that falls short of a limit that could be met is noticed" {
   minimum: Level = each(0, 125)
   shortfall = each(0, 1)
