@@ -1,6 +1,8 @@
 // These tests run the real main on a simulated machine.
 import server/scenarios { CommandResult, run_command, start_command, write_file }
-import ./festival { Level }
+import ./festival { Kind, Level }
+import ./hours { Hours, minutes_per_day, parse_clock }
+import ./plain
 import ./reference
 import ./samples
 
@@ -921,6 +923,29 @@ fn report_text(festival: Festival, outcome: Outcome) -> Text {
   })
 
   printed
+}
+
+// The hours in which a report says that a kind of building has no limit.
+fn hours_named(printed: Str, kind: Kind) -> List<Hours> {
+  (start, end) = ("No {kind.name} limit covers ", ", when speakers play.")
+  lists = printed.lines().filter_map(line => line.strip_prefix(start)?.strip_suffix(end))
+  lists.flat_map(list => list.split(',').map(span => {
+    times = span.split('-').filter_map(time => parse_clock(time))
+    Hours { from: times[0], to: times[1] }
+  }))
+}
+
+test "a minute is named just if speakers play then, and a building has no limit" (seed: u32) {
+  festival = each(samples.random_festival(seed), samples.random_extreme(seed, 3, 4))
+  outcome = if each(false, true) { assess_by_period(festival, 1) } else { assess(festival, 1) }
+  printed = report_text(festival, outcome)
+  for kind in Kind.all {
+    named = hours_named(printed, kind)
+    for minute in 0..minutes_per_day {
+      expect named.any(span => plain.is_during(minute, span))
+        == plain.is_unchecked(festival, kind, minute)
+    }
+  }
 }
 
 test "the predicted excesses are the same by period" (seed: u32) {

@@ -118,6 +118,13 @@ pub fn limit_at(festival: Festival, kind: Kind, minute: Int) -> F64 {
   lowest
 }
 
+// Whether a speaker plays in this minute, while a building of this kind has no limit.
+pub fn is_unchecked(festival: Festival, kind: Kind, minute: Int) -> Bool {
+  festival.buildings.kinds.has(kind)
+    and not limit_at(festival, kind, minute).is_finite()
+    and festival.stages.any(stage => stage.speakers.any(each => is_during(minute, each.hours)))
+}
+
 // How many decibels one of the stages of `by_period` puts each building over its lowest limit.
 pub fn overs_alone(festival: Festival, part: Stage) -> List<F64> {
   minute = part.speakers[0].hours.from
