@@ -29,6 +29,7 @@
     some plan in steps meets every limit, the proposed one does. Giving any stage or period one step
     back would break a limit, or make worse an excess that no plan in steps can cure.
 11. With `--step 1`, every report is just as it is without the option.
+12. The report names every minute in which speakers play and a building has no limit.
 
 ## Other rules
 - A stage gets one reduction for all of its hours, or with `--by-period`, one for each period.
@@ -68,5 +69,7 @@
 - A level that equals its limit meets it. To allow for rounding, so does one up to 0.001 dB above.
 - Limits may overlap, and each is checked and listed separately. Outside its hours, a limit asks
   nothing.
+- Hours with no limit are named for homes, then schools, then hospitals, and are written as "Hours
+  over" is. Any speaker counts, however faint or far away.
 - An excess names its loudest stage, and up to two more that each bring at least 5% of the energy.
 - Excesses are listed largest first, and reductions in the order of stages.csv.

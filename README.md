@@ -11,6 +11,7 @@ That prints:
     Checked 6 speakers on 4 stages at 5 buildings.
     As planned, 3 buildings are over a limit.
     With 3 stages turned down, 2 buildings are over a limit.
+    No school limit covers 18:00-23:00, when speakers play.
 
     Predicted excesses, in dB:
     Building        Kind      Hours over   Loudest  Level  Limit  Over  Main contributors
@@ -35,6 +36,11 @@ That prints:
 be too loud if the stage came down one decibel less. With `--by-period`, a stage can come down by
 different amounts at different times. See "Planning period by period". With `--step N`, it comes
 down N decibels at a time. See "Turning down in steps".
+
+**Nothing is checked in hours that have no limit.** So the summary has a line for each kind of
+building that's there, and that has no limit in some minute when any speaker plays. It gives all of
+those minutes. A school may rightly have no limit at night, so this changes neither the plan nor the
+exit code.
 
 It exits with 0 if the proposed plan meets every limit, 1 if an excess remains, 2 if the input
 can't be used, and 3 if the report couldn't be written. If one of its own checks fails, which is a
@@ -253,6 +259,10 @@ is worked out exactly. Rules 4, 5 and 8 are proved, checked and tested as far as
 for plans in whole steps.** So rule 5 gives back a step and not a decibel, and rule 4 promises
 nothing if a limit can only be met between two clicks. It's only tested that `--step 1` changes no
 report, and that the step changes neither "Predicted excesses" nor "Too loud even alone".
+
+**Every minute that has no limit is named (rule 12).** For each kind of building, it's proved that
+the hours that are found have just the minutes in which a speaker plays, while a building of that
+kind has no limit.
 
 Also only tested: the rest of what "The reductions", "Planning period by period" and "Turning down
 in steps" say, the loudest time and the main contributors, the order of the rows, and the counts in

@@ -1,5 +1,5 @@
 // What the monitors enter: the stages and their speakers, the buildings, and the limits.
-import ./hours { Hours, Minute, Slots }
+import ./hours { Hours, Minute, Slots, is_covered }
 import ./names { Names }
 
 // Air can't carry a louder sound than this.
@@ -150,4 +150,23 @@ fn Stage.quietest_level(self) -> Level {
   }
 
   quietest
+}
+
+pub spec fn Stage.plays_at(self, minute: Minute) -> Bool {
+  any speaker in @speakers { speaker.hours.covers(minute) }
+}
+
+// The hours in which a speaker plays, while some building of this kind has no limit.
+pub fn Festival.unchecked_hours(self, kind: Kind) -> List<Hours> {
+  claim every minute: Minute {
+    is_covered(result, minute)
+      == (@buildings.kinds.has(kind)
+        and (any stage in @stages { stage.plays_at(minute) })
+        and every limit in @limits { limit.kind != kind or not limit.hours.covers(minute) })
+  }
+
+  if not @buildings.kinds.has(kind) { return [] }
+  playing = @stages.flat_map(stage => stage.speakers.map(speaker => speaker.hours))
+  limited = @limits.filter(limit => limit.kind == kind).map(limit => limit.hours)
+  hours.difference(playing, limited)
 }

@@ -192,6 +192,25 @@ pub fn Slots.hours_of(self, is_chosen: [Bool]) -> List<Hours> {
   spans
 }
 
+// The minutes that are in some of `these`, and in none of `those`.
+pub fn difference(these: [Hours], those: [Hours]) -> List<Hours> {
+  claim every minute: Minute {
+    is_covered(result, minute) == (is_covered(these, minute) and not is_covered(those, minute))
+  }
+
+  slots = Slots(these + those)
+  spans = slots.hours_of(slots.starts.map(start => {
+    not those.any(hours => hours.covers(start)) and these.any(hours => hours.covers(start))
+  }))
+
+  prove every minute: Minute {
+    start = slots.starts[slots.slot_of(minute, slots.starts.size - 1)]
+    is_covered(spans, minute) == is_covered(spans, start)
+  }
+
+  spans
+}
+
 fn add_span(edit spans: List<Hours>, span: Hours) {
   proved require span.from < span.to
   proved require every earlier in spans { earlier.from < earlier.to <= span.from }

@@ -88,17 +88,13 @@ spec fn is_in_period(periods: [Period], stage: Size, minute: Minute) -> Bool {
   any period in periods { period.stage == stage and period.hours.covers(minute) }
 }
 
-spec fn plays_at(stage: Stage, minute: Minute) -> Bool {
-  any speaker in stage.speakers { speaker.hours.covers(minute) }
-}
-
 pub fn Split.new(festival: Festival) -> Split {
   claim are_parts(result.festival.stages, result.periods, festival.stages)
 
   // Each minute that a stage plays is in one of its periods.
   claim every index, stage in festival.stages {
     every minute: Minute {
-      is_in_period(result.periods, index, minute) == plays_at(stage, minute)
+      is_in_period(result.periods, index, minute) == stage.plays_at(minute)
     }
   }
 
@@ -113,7 +109,7 @@ pub fn Split.new(festival: Festival) -> Split {
             == if each == index {
               is_covered(pieces[..at], minute)
             } else {
-              each < index and plays_at(real, minute)
+              each < index and real.plays_at(minute)
             }
         }
       }
@@ -128,7 +124,7 @@ pub fn Split.new(festival: Festival) -> Split {
 
 fn hours_of_periods(stage: Stage, limits: [Limit]) -> List<Hours> {
   // Each minute that the stage plays is in just one period, in which nothing starts or stops.
-  claim every minute: Minute { is_covered(result, minute) == plays_at(stage, minute) }
+  claim every minute: Minute { is_covered(result, minute) == stage.plays_at(minute) }
   claim are_apart(result)
   claim every piece in result {
     (every speaker in stage.speakers { speaker.hours.is_steady_in(piece) })

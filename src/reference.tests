@@ -2,8 +2,8 @@
 // print the same, byte for byte.
 import math
 import unicode { Align }
-import ./festival { Cut, Decibels, Festival, Step }
-import ./hours { Hours, clock_text }
+import ./festival { Cut, Decibels, Festival, Kind, Step }
+import ./hours { Hours, Slots, clock_text }
 import ./plain
 import ./plan { Plan }
 import ./reference_plan
@@ -69,11 +69,26 @@ fn sections(
     Checked {speakers} on {stages} at {buildings}.
     As planned, {verdict(predicted)}.
     With {turned_down} turned down, {verdict(remaining)}.
-
+    {unchecked_lines(festival)}
     {excess_section("Predicted excesses", predicted)}
     {reductions}
     {excess_section("Remaining excesses", remaining)}
     """
+}
+
+fn unchecked_lines(festival: Festival) -> Text {
+  playing = festival.stages.flat_map(stage => stage.speakers.map(speaker => speaker.hours))
+  slots = Slots(playing + festival.limits.map(limit => limit.hours))
+  var lines = ""
+  for kind in Kind.all {
+    spans = slots.hours_of(slots.starts.map(start => plain.is_unchecked(festival, kind, start)))
+    list = spans.map(span => "{span}").join(",")
+    if list != "" {
+      lines.add("No {kind.name} limit covers {list}, when speakers play.\n")
+    }
+  }
+
+  lines
 }
 
 data Excess { building: Size, over: F64, cells: List<Text> }

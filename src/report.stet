@@ -3,7 +3,7 @@ import unicode { Align }
 import ./alone { Need }
 import ./excess { Findings }
 import ./excess_table { ExcessTable, level_text }
-import ./festival { Decibels, Festival, Stage, max_decibels }
+import ./festival { Decibels, Festival, Kind, Stage, max_decibels }
 import ./hours { clock_text }
 import ./labels { Labels }
 import ./names { Names }
@@ -47,7 +47,7 @@ pub fn with_pieces<E>(festival: Festival, outcome: Outcome, write: fn([Piece]) f
   predicted = ExcessTable(festival, outcome.predicted, buildings, stages)
   remaining = ExcessTable(festival, outcome.remaining, buildings, parts)
 
-  var pieces: List<Piece> = [:text(summary(festival, outcome))]
+  var pieces: List<Piece> = [:text(summary(festival, outcome) + unchecked_lines(festival))]
   pieces.append(excess_section("Predicted excesses", predicted))
   pieces.push(:text(reduction_section(festival, outcome)))
   pieces.append(excess_section("Remaining excesses", remaining))
@@ -91,6 +91,17 @@ fn verdict(findings: Findings) -> Text {
   buildings = findings.is_listed.count(is_listed => is_listed)
   if buildings == 0 { return "every limit is met" }
   "{buildings.with_noun("building is", "buildings are")} over a limit"
+}
+
+fn unchecked_lines(festival: Festival) -> Text {
+  var lines = ""
+  for kind in Kind.all {
+    spans = festival.unchecked_hours(kind).map(span => "{span}")
+    if spans.is_empty() { continue }
+    lines.add("No {kind.name} limit covers {spans.join(",")}, when speakers play.\n")
+  }
+
+  lines
 }
 
 fn title(name: Str, is_empty: Bool) -> Text {

@@ -1,6 +1,7 @@
 Checked 6 speakers on 4 stages at 5 buildings.
 As planned, 3 buildings are over a limit.
 With 3 stages turned down, 2 buildings are over a limit.
+No school limit covers 18:00-23:00, when speakers play.
 
 Predicted excesses, in dB:
 Building        Kind      Hours over   Loudest  Level  Limit  Over  Main contributors
