@@ -883,6 +883,43 @@ test "each kind's unchecked hours get a line, and change neither the plan nor th
   })
 }
 
+test "evening hours on a 12-hour clock are refused" with scenarios {
+  with_example(() => {
+    write_rows("Lalbaug,95\n", "Lalbaug,0,0,,100,6:00,11:00\n", "Sai Sadan,home,200,0\n")
+    message = `"from" could be 06:00 or 18:00; write one of those, on the 24-hour clock`
+    expect run_command("plans")
+      == CommandResult { exit_code: 2, stderr: "speaker-budget: speakers.csv, line 2: {message}\n" }
+  })
+}
+
+test "a speaker may start at 0:30 or 09:00, and a limit at 6:00" with scenarios {
+  with_example(() => {
+    stdout = """
+      Checked 2 speakers on 1 stage at 1 building.
+      As planned, 1 building is over a limit.
+      With 1 stage turned down, every limit is met.
+
+      Predicted excesses, in dB:
+      Building   Kind  Hours over   Loudest  Level  Limit  Over  Main contributors
+      Sai Sadan  home  00:30-01:30  00:30     53.0     45   8.0  Lalbaug 100%
+
+      Proposed reductions, in dB:
+      Stage    Down by  From  To  Minimum  Needed for
+      Lalbaug        8   100  92       90  Sai Sadan at 00:30
+
+      Remaining excesses: none
+
+      """
+    write_rows(
+      "Lalbaug,90\n",
+      "Lalbaug,0,0,,100,0:30,01:30\nLalbaug,0,0,,100,09:00,11:00\n",
+      "Sai Sadan,home,200,0\n",
+      "home,6:00,22:00,55\nhome,22:00,6:00,45\nschool,7:00,18:00,50\n",
+    )
+    expect run_command("plans") == CommandResult { stdout }
+  })
+}
+
 test "a plan that falls short of a limit that could be met is noticed" {
   minimum: Level = each(0, 125)
   shortfall = each(0, 1)
