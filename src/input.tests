@@ -1,4 +1,5 @@
 import random { Rng }
+import ./hours { clock_text }
 import ./samples { Building }
 
 fn valid() -> Sheets {
@@ -121,6 +122,33 @@ test "hours have to be on the clock, and to have a length" {
   expect refusal(:limits, "home,6pm,22:00,55") == `"from" must be a time from 00:00 to 24:00`
   expect refusal(:limits, "home,18:00,25:00,55") == `"to" must be a time from 00:00 to 24:00`
   expect refusal(:limits, "home,06:00,06:00,55").starts_with("it starts and ends at the same time")
+}
+
+// A sheet whose only row has this time in one column. The other column has a minute to noon.
+fn with_time(sheet: Sheet, column: Str, time: Str) -> Sheets {
+  hours = if column == "from" { "{time},11:59" } else { "11:59,{time}" }
+  valid_but(
+    sheet,
+    valid().text_of(sheet).replace("18:00,01:00", hours).replace("00:00,24:00", hours),
+  )
+}
+
+test "a speaker's time is read on the 24-hour clock, unless it looks like a 12-hour one" {
+  (hour, minute, column) = (each(0..24), each(0, 30), each("from", "to"))
+  time = 60 * hour + minute
+  (on_24_hours, on_12_hours) = (hour.zero_pad(2), "{(hour + 11) % 12 + 1}")
+  form = each("#", "#:00", " # ", "\"#\"")
+
+  written = form.replace("#", "{on_24_hours}:{minute.zero_pad(2)}")
+  hours = parse(with_time(:speakers, column, written)).stages[0].speakers[0].hours
+  expect time == if column == "from" { hours.from } else { hours.to }
+
+  // From 10 to 12, the two clocks look alike.
+  if on_12_hours.size == 2 { return }
+  doubtful = form.replace("#", "{on_12_hours}:{minute.zero_pad(2)}")
+  said = mistake_in(with_time(:speakers, column, doubtful))
+  expect said.starts_with("speakers.csv, line 2: \"{column}\" ") and said.contains(clock_text(time))
+  expect mistake_in(with_time(:limits, column, doubtful)) == "no mistake"
 }
 
 test "hours from midnight to midnight are all day only if they're written 00:00 to 24:00" {
