@@ -64,6 +64,9 @@ buildings.csv that has no rows is refused.
   loud all round.
 - Levels are 0 to 194 dB, with up to two decimal places.
 - Hours such as `22:00,06:00` include their start and not their end, and may run past midnight.
+- **Every time that's accepted is read on the 24-hour clock,** so `11:00` is in the morning. In
+  speakers.csv, a time such as `6:00`, whose hour is one digit from 1 to 9, is refused, since it may
+  mean `06:00` or `18:00`. `0:30` passes, and so does `6:00` in limits.csv.
 - Each row must be on one line. A cell may be quoted, but one with a line break in it is refused, in
   any column and in the header too. So **notes of several lines aren't accepted**, since they can't
   be told from rows that are caught between two ditto marks (").

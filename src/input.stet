@@ -5,7 +5,7 @@ import csv
 import parallel
 import ./festival { Bearing, Buildings, Coordinate, Festival, Kind, Level, Limit }
 import ./festival { Position, Speaker, Stage }
-import ./hours { ClockTime, Hours, minutes_per_day, parse_clock }
+import ./hours { ClockTime, Hours, clock_text, minutes_per_day, parse_clock }
 import ./quick_csv { Cursor, lines_in }
 import ./strays
 
@@ -188,7 +188,7 @@ fn add_speakers(edit pending: Map<Text, PendingStage>, text: Str) -> List<Positi
       position,
       direction: row.direction,
       level: row.level_db,
-      hours: parse_hours(row.from, row.to),
+      hours: parse_hours(:speakers, row.from, row.to),
     })
   })
 
@@ -200,7 +200,8 @@ fn parse_limits(text: Str) -> List<Limit> {
 
   var limits = List<Limit>()
   each_row<LimitRow>(:limits, text, (_, row) => {
-    limits.push(Limit { kind: row.kind, hours: parse_hours(row.from, row.to), level: row.limit_db })
+    hours = parse_hours(:limits, row.from, row.to)
+    limits.push(Limit { kind: row.kind, hours, level: row.limit_db })
   })
 
   limits
@@ -309,8 +310,8 @@ inline fn kind_named(name: [u8]) -> Kind? { Kind.all.first_where(kind => kind.na
 
 fn column_name(heading: Str) -> Text { heading.trim().lower_ascii() }
 
-fn parse_hours(from_text: Str, to_text: Str) -> Hours {
-  (from, to) = (parse_time("from", from_text), parse_time("to", to_text))
+fn parse_hours(sheet: Sheet, from_text: Str, to_text: Str) -> Hours {
+  (from, to) = (parse_time(sheet, "from", from_text), parse_time(sheet, "to", to_text))
   if from == to or (from == minutes_per_day and to == 0) {
     fail BadRow {
       message: "it starts and ends at the same time; for all day, write 00:00 to 24:00",
@@ -320,8 +321,19 @@ fn parse_hours(from_text: Str, to_text: Str) -> Hours {
   Hours { from: from % minutes_per_day, to }
 }
 
-fn parse_time(column: Str, text: Str) -> ClockTime {
-  parse_clock(text) else fail BadRow { message: "\"{column}\" must be a time from 00:00 to 24:00" }
+fn parse_time(sheet: Sheet, column: Str, text: Str) -> ClockTime {
+  time = parse_clock(text)
+    else fail BadRow { message: "\"{column}\" must be a time from 00:00 to 24:00" }
+
+  // A speaker's 6:00 may mean the evening, which is a time that would then never be checked.
+  if sheet is :speakers and text.bytes is ['1'..='9', ':', ..] {
+    readings = "{clock_text(time)} or {clock_text(time + 12 * 60)}"
+    fail BadRow {
+      message: "\"{column}\" could be {readings}; write one of those, on the 24-hour clock",
+    }
+  }
+
+  time
 }
 
 // Passes each row that isn't blank to `handle`, with its line number.

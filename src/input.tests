@@ -359,12 +359,12 @@ test "two stray quotes, wherever they are, never make a row go missing" {
     (:limits, "note,kind,from,to,limit_db\n,home,0:00,6:00,45\nx,home,6:00,9:00,55\n"),
     (
       :speakers,
-      "stage,east,north,direction,level_db,from,to,\nA,0,0,,9,0:00,1:00,\nA,0,0,,9,0:00,1:00,",
+      "stage,east,north,direction,level_db,from,to,\nA,0,0,,9,0:00,0:30,\nA,0,0,,9,0:00,0:30,",
     ),
 
     // Each of these has a bad row, which the quotes mustn't hide.
     (:stages, "stage,minimum_db,\nA,90,\nB,9O,\n"),
-    (:speakers, "stage,east,north,direction,level_db,from,to,\nA,0,0,,9,0:00,1:00,\nA,0,"),
+    (:speakers, "stage,east,north,direction,level_db,from,to,\nA,0,0,,9,0:00,0:30,\nA,0,"),
     (:buildings, "building,kind,east,north,\nA,home,1,2,\rB,home,3,4,\nC,home,5,6,"),
     (:buildings, "building,kind,east,north,\nA,hom,1,2,\nB,home,3,4,\n"),
     (:limits, "kind,from,to,limit_db,\nhome,0:00,6:00,45,\nhome,6pm,9:00,55,\n"),
@@ -484,7 +484,7 @@ test "the first speaker that's far from all is refused, or else the first buildi
 
     // The two stages take turns, so the speakers aren't in the order of their stages.
     speakers = add_spots(edit rng, origin, edit sheets.speakers, (index, place) => {
-      "{index % 2},{place},,90,{index}:00,{index + 1}:00\n"
+      "{index % 2},{place},,90,0{index}:00,0{index + 1}:00\n"
     })
 
     buildings = add_spots(edit rng, origin, edit sheets.buildings, (index, place) => {
