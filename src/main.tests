@@ -809,6 +809,93 @@ test "a step that would pass the minimum isn't taken, and the excess is listed" 
   })
 }
 
+test "a short last step meets a limit that the minimum allows" with scenarios {
+  with_example(() => {
+    stdout = """
+      Checked 1 speaker on 1 stage at 1 building.
+      As planned, 1 building is over a limit.
+      With 1 stage turned down, every limit is met.
+
+      Predicted excesses, in dB:
+      Building   Kind  Hours over   Loudest  Level  Limit  Over  Main contributors
+      Sai Sadan  home  18:00-22:00  18:00     65.0     55  10.0  Lalbaug 100%
+
+      Proposed reductions, in dB:
+      Stage    Down by  From   To  Minimum  Needed for
+      Lalbaug       10   112  102      102  Sai Sadan at 18:00
+
+      Remaining excesses: none
+
+      """
+    write_rows("Lalbaug,102\n", "Lalbaug,0,0,,112,18:00,22:00\n", "Sai Sadan,home,200,0\n")
+    expect run_command("--step 3 plans") == CommandResult { stdout }
+  })
+}
+
+test "a period takes a short step only if whole ones aren't enough" with scenarios {
+  with_example(() => {
+    stdout = """
+      Checked 1 speaker on 1 stage at 1 building.
+      As planned, 1 building is over a limit.
+      With 1 stage turned down, 1 building is over a limit.
+
+      Predicted excesses, in dB:
+      Building   Kind  Hours over   Loudest  Level  Limit  Over  Main contributors
+      Sai Sadan  home  22:00-23:00  22:00     65.0     45  20.0  Lalbaug 100%
+      Sai Sadan  home  20:00-22:00  20:00     65.0     55  10.0  Lalbaug 100%
+      Sai Sadan  home  18:00-20:00  18:00     65.0   56.5   8.5  Lalbaug 100%
+
+      Proposed reductions, in dB:
+      Stage    Hours        Down by  From   To  Minimum  Needed for
+      Lalbaug  18:00-20:00        9   112  103    100.5  Sai Sadan at 18:00
+      Lalbaug  20:00-23:00       11   112  101    100.5  Sai Sadan at 20:00
+
+      Remaining excesses, in dB:
+      Building   Kind  Hours over   Loudest  Level  Limit  Over  Main contributors
+      Sai Sadan  home  22:00-23:00  22:00     54.0     45   9.0  Lalbaug 100%
+
+      Too loud even alone, in dB:
+      Stage    Hours        From  At most  Minimum  Worst at
+      Lalbaug  22:00-23:00   112       92    100.5  Sai Sadan
+
+      """
+    write_rows(
+      "Lalbaug,100.5\n",
+      "Lalbaug,0,0,,112,18:00,23:00\n",
+      "Sai Sadan,home,200,0\n",
+      "home,06:00,20:00,56.5\nhome,20:00,22:00,55\nhome,22:00,06:00,45\n",
+    )
+    expect run_command("--by-period --step 3 plans") == CommandResult { exit_code: 1, stdout }
+  })
+}
+
+test "a stage that has less than a step to spare comes down by what it has" with scenarios {
+  with_example(() => {
+    stdout = """
+      Checked 2 speakers on 2 stages at 1 building.
+      As planned, 1 building is over a limit.
+      With 1 stage turned down, every limit is met.
+
+      Predicted excesses, in dB:
+      Building   Kind  Hours over   Loudest  Level  Limit  Over  Main contributors
+      Sai Sadan  home  18:00-22:00  18:00     60.8     55   5.8  Lalbaug 100%
+
+      Proposed reductions, in dB:
+      Stage    Down by  From   To  Minimum  Needed for
+      Lalbaug        7   110  103      103  Sai Sadan at 18:00
+
+      Remaining excesses: none
+
+      """
+    write_rows(
+      "Lalbaug,103\nGanesh Galli,80\n",
+      "Lalbaug,0,0,,110,18:00,22:00\nGanesh Galli,600,0,,85,18:00,22:00\n",
+      "Sai Sadan,home,250,0\n",
+    )
+    expect run_command("--step 10 plans") == CommandResult { stdout }
+  })
+}
+
 test "a step of 1 changes nothing" with scenarios {
   with_example(() => {
     arguments = each("plans", "--by-period plans")
