@@ -1,6 +1,6 @@
 // These tests run the real main on a simulated machine.
 import server/scenarios { CommandResult, run_command, start_command, write_file }
-import ./festival { Kind, Level }
+import ./festival { Decibels, Kind, Level }
 import ./hours { Hours, minutes_per_day, parse_clock }
 import ./plain
 import ./reference
@@ -1070,6 +1070,28 @@ test "a minute is named just if speakers play then, and a building has no limit"
         == plain.is_unchecked(festival, kind, minute)
     }
   }
+}
+
+// The limits are put just above the least that the minimums allow, so some plan meets them all.
+test "limits that a plan in whole decibels can meet are met, whatever the step" (
+  seed: u32,
+  step: Step,
+) {
+  var festival = each(samples.random_festival(seed), samples.random_town(seed, 4, 10))
+  by_period = each(false, true)
+  parts = if by_period { plain.by_period(festival) } else { festival }
+  deepest = parts.stages.map(part => plain.deepest_cut(part))
+  for edit limit in festival.limits {
+    minutes = plain.changes(parts).filter(minute => plain.is_during(minute, limit.hours))
+    limited = samples.buildings_of(parts).filter(building => building.kind == limit.kind)
+    levels =
+      limited.flat_map(each => minutes.map(at => plain.level(parts, deepest, each.position, at)))
+    least = max(levels.max() else 0.0, 0.0)
+    limit.level = Decibels.units((100.0 * least + 2.0).floor().to_int() else panic("it's finite"))
+  }
+
+  outcome = if by_period { assess_by_period(festival, step) } else { assess(festival, step) }
+  expect outcome.plan.can_meet_limits and outcome.remaining.ledger.is_empty()
 }
 
 test "the predicted excesses are the same by period" (seed: u32) {

@@ -146,6 +146,14 @@ fn Targets.new(
   soundscape: Soundscape,
   max_cuts: [Cut],
 ) -> Targets {
+  // A limit is given up on only if no cuts that the stages allow would meet it, whatever the step.
+  proved require max_cuts.size == festival.stages.size
+  proved require every index, stage in festival.stages {
+    every cut: Cut {
+      if stage.allows(cut) { cut <= max_cuts[index] }
+    }
+  }
+
   var ceilings = Kind.all.map(_ => List.filled(soundscape.slots.starts.size, F64.infinity()))
   for limit in festival.limits {
     Ceiling { energy, applies } = Ceiling(limit, soundscape.slots)
