@@ -1,11 +1,7 @@
 # Notes
 
 ## Open questions
-- With `--step`, what if the step that a stage needs would take it below its minimum? The ticket
-  doesn't say. Take a stage at 112 dB with a minimum of 101, which needs 10 dB, and `--step 3`. Rule
-  1 forbids 12, and its switch can't play 10 or 11. So **it comes down by 9, and the excess that
-  remains is listed,** with exit code 1, though the limit is met without the option. It isn't "too
-  loud even alone", since that table ignores the step. Should a last part of a step be allowed?
+None.
 
 ## Rules that must always hold
 1. At no minute does a reduction leave a stage below its agreed minimum: the loudest of its speakers
@@ -13,7 +9,8 @@
 2. No excess is hidden: at every minute of the day, each building meets each of its limits, or
    the report lists it.
 3. Every level is within a tenth of a decibel of a plain calculation over all the speakers.
-4. If some plan that keeps those minimums meets every limit, the proposed one does.
+4. If some plan in whole decibels keeps those minimums and meets every limit, the proposed one meets
+   every limit, whatever the step.
 5. No stage turns down for nothing: giving any stage one decibel back would break a limit, or
    make worse an excess that can't be cured.
 6. A mistake in the input is refused with its file and line, and never left out of the sum.
@@ -24,10 +21,10 @@
    period one decibel back would break a limit during that period, or make worse an excess then
    that can't be cured.
 9. With `--by-period`, every period that's too loud even alone is listed, and no other.
-10. With `--step N`, every reduction is a whole number of steps of N dB, and rule 1 still holds. In
-    rules 4, 5 and 8, a plan is then one in such steps, and the step takes the decibel's place. If
-    some plan in steps meets every limit, the proposed one does. Giving any stage or period one step
-    back would break a limit, or make worse an excess that no plan in steps can cure.
+10. With `--step N`, every reduction is a whole number of steps of N dB, or else is the deepest whole
+    decibel that keeps the minimum. Rules 1 and 4 hold as they are, for periods too. In rules 5 and
+    8, a step takes the place of the decibel that's given back. One step back from a short step is
+    the last whole step, or no reduction.
 11. With `--step 1`, every report is just as it is without the option.
 12. The report names every minute in which speakers play and a building has no limit.
 
@@ -40,8 +37,6 @@
   are the same with `--step` as without it.
 - `--step` takes a whole number from 1 to 10. Any other value, or none, is refused with exit code 2.
   If the option is repeated, only the last one is read.
-- With `--step`, a stage is "at its minimum" at the last whole step that keeps its minimum. One that
-  has less than a step to spare is left alone.
 - For "Worst at", buildings tie if they're within 0.0001 dB of the one that's furthest over, so that
   rounding doesn't choose between two that are equally far from a stage.
 - A limit is on the level at each moment, and not on an average.

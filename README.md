@@ -148,19 +148,21 @@ without `--by-period`. `--step 1` is the same as leaving it out.
     Proposed reductions, in dB:
     Stage         Down by  From   To  Minimum  Needed for
     Lalbaug            15   112   97       95  Tejukaya Chawl at 19:00
-    Ganesh Galli       15   108   93       92  Tejukaya Chawl at 22:00
+    Ganesh Galli       16   108   92       92  Tejukaya Chawl at 22:00
     Parel Naka          6   106  100      100  Sai Sadan at 19:00
 
-Each reduction is a whole number of steps, counted from the planned level. The plan is made as "The
-reductions" says, with a step in place of each decibel, so one stage's last step may spare another.
-"Needed for" is a place and time that would be too loud with one step less.
+Steps are counted from the planned level. The plan is made as "The reductions" says, with a step in
+place of each decibel, so one stage's last step may spare another.
 
-**A step that would take a stage below its minimum isn't taken.** Above, Ganesh Galli stops at 93,
-since its next click is 90. It then counts as being at its minimum, and other stages make up what
-they can. So **a limit that's met without the option may be missed with it.** "Remaining excesses"
-and the exit code show that. "Predicted excesses" and "Too loud even alone" take no account of the
-step, so a period that only its step keeps too loud isn't in the second, and "At most" may be
-between two clicks.
+**The last step may be short, and that level has to be set by hand.** A step that would take a stage
+or a period below its minimum ends at the deepest whole decibel that keeps it, even if that's less
+than one step in all. Above, Ganesh Galli stops at 92, since its next click after 93 is 90. Every
+other reduction is whole steps. So "at its minimum" means the same as without the option, and if
+every limit can be met without it, every limit is met with it.
+
+"Needed for" is a place and time that would be too loud with one step less. One step back from a
+short step is the last whole step, or no reduction. "Predicted excesses" and "Too loud even alone"
+take no account of the step, so "At most" may be between two clicks.
 
 ## Speed
 Every speaker is summed at every building once, for 128 buildings at a time in SIMD, on all cores.
@@ -215,10 +217,11 @@ listed that isn't an excess.
 plain calculation to 0.002 dB, before they're rounded to a tenth for printing.
 
 **If some plan that keeps the minimums meets every limit, this one does (rule 4).** This is checked
-on every run. Once the plan is made, every speaker is summed at every building. If an excess
-remains, the program stops, unless the planner has found a building that's over a limit with every
-stage at its minimum. It's only tested that the check passes, and that such a building really is
-over. So is coming within 0.1 dB of the quietest, when not every limit can be met.
+on every run, whatever the step. Once the plan is made, every speaker is summed at every building.
+If an excess remains, the program stops, unless the planner has found a building that's over a limit
+with every stage at its minimum. It's proved that the reductions that it's given for this are the
+deepest that the stages allow. It's only tested that the check passes, and that such a building
+really is over. So is coming within 0.1 dB of the quietest, when not every limit can be met.
 
 **No stage turns down for nothing (rule 5).** The planner watches some places and times, and keeps
 its own total of the sound at each. It's proved that by those totals, none is too loud for the
@@ -256,12 +259,11 @@ building, and how far over it is, is only tested. Given that, it's proved that t
 fewest decibels that are enough, and lists the period just if those would take it below its minimum.
 Choosing "Worst at" on a tie, and joining the rows, are only tested.
 
-**Reductions come in whole steps (rules 10 and 11).** For every step from 1 to 10, it's proved that
-each reduction is a whole number of steps and keeps the minimum, and that the deepest such reduction
-is worked out exactly. Rules 4, 5 and 8 are proved, checked and tested as far as above, but **only
-for plans in whole steps.** So rule 5 gives back a step and not a decibel, and rule 4 promises
-nothing if a limit can only be met between two clicks. It's only tested that `--step 1` changes no
-report, and that the step changes neither "Predicted excesses" nor "Too loud even alone".
+**Reductions come in steps (rules 10 and 11).** For every step from 1 to 10, it's proved that each
+reduction keeps the minimum, and is either a whole number of steps or the deepest that does. Rules
+4, 5 and 8 are proved, checked and tested as far as above, except that rule 5 gives back a step and
+not a decibel. It's only tested that `--step 1` changes no report, and that the step changes neither
+"Predicted excesses" nor "Too loud even alone".
 
 **Every minute that has no limit is named (rule 12).** For each kind of building, it's proved that
 the hours that are found have just the minutes in which a speaker plays, while a building of that

@@ -1,4 +1,5 @@
-// Chooses a cut for each period, in whole steps, so that the stages fit into a set of budgets.
+// Chooses a cut for each period, a step at a time, so that the stages fit into a set of budgets.
+// The last step ends at the period's deepest cut, so it may be short.
 //
 // A budget stands for one building at one time. It's the energy that may arrive there beyond what
 // would with every stage at its minimum. So there's always a way to fit into all of them. A
@@ -20,7 +21,7 @@ pub type Faders {
 }
   claim @cuts.size == @max_cuts.size
   claim every period, cut in @cuts { cut <= @max_cuts[period] }
-  claim are_in_steps(@cuts, @step) and are_in_steps(@max_cuts, @step)
+  claim every period, cut in @cuts { cut % @step == 0 or cut == @max_cuts[period] }
   claim @timetable.periods.size == @cuts.size and @spans.size == @cuts.size
   claim every period in @timetable.periods { period.stage < @loads.size }
   claim every loads in @loads { are_loads(loads, @used.size) }
@@ -28,9 +29,15 @@ pub type Faders {
   claim every spans in @spans { are_spans(spans, @used.size) }
   claim every period, spans in @spans { are_during(spans, @timetable, period, @turns) }
 
-pub spec fn are_in_steps(cuts: [Cut], step: Step) -> Bool {
-  every cut in cuts { cut % step == 0 }
+// One step back from a short step is the last whole one.
+fn step_back(cut: Cut, step: Step) -> Cut {
+  require cut > 0
+  claim result % step == 0 and cut - step <= result < cut
+
+  cut - 1 - (cut - 1) % step
 }
+
+fn Faders.next_step(self, period: Size) -> Cut { min(@cuts[period] + @step, @max_cuts[period]) }
 
 // The budgets from number `first` up to `end`.
 data Span { first: Size, end: Size }
@@ -57,10 +64,10 @@ inline fn Faders.loads_of(self, period: Size) -> [F64] { @loads[@timetable.perio
 pub spec fn Faders.is_needed_for(self, period: Size, budget: Size) -> Bool {
   period < @cuts.size
     and budget < @used.size
-    and @cuts[period] >= @step
+    and @cuts[period] > 0
     and is_in(@spans[period], budget)
     and @used[budget]
-        + @loads_of(period)[budget] * (gain(@cuts[period] - @step) - gain(@cuts[period]))
+        + @loads_of(period)[budget] * (gain(step_back(@cuts[period], @step)) - gain(@cuts[period]))
       > 1.0
 }
 
@@ -79,7 +86,6 @@ pub spec fn Faders.is_within_budgets(self) -> Bool {
 
 pub fn Faders.new(timetable: Timetable, take max_cuts: List<Cut>, step: Step) -> Faders {
   require max_cuts.size == timetable.periods.size
-  require max_cuts.all(cut => cut % step == 0)
   claim result.is_within_budgets() and result.has_no_needless_cut()
 
   Faders {
@@ -114,7 +120,7 @@ pub fn Faders.add_budgets(edit self, budgets: [Budget]) {
     while @cuts[period] < @max_cuts[period] and load * @gain_above_minimum(period) > 1.0 {
       decreases @max_cuts[period] - @cuts[period]
 
-      @cuts[period] += @step
+      @cuts[period] = @next_step(period)
     }
   }
 }
@@ -258,7 +264,7 @@ fn Faders.turn_down(edit self) {
     loads = gathered.get_or_insert_by(worst, () => @loads.map(each => each[worst]))
     period = @loudest_with_room(@turns[worst], loads)
       else panic("periods at their minimum use none of a budget")
-    @set_cut(period, @cuts[period] + @step)
+    @set_cut(period, @next_step(period))
   }
 }
 
@@ -300,7 +306,7 @@ fn Faders.take_turns(edit self, periods: [Size]) -> List<Size> {
   proved require every period in 0..@cuts.size { periods.has(period) or @is_settled(period) }
   claim @is_within_budgets()
   claim every period in 0..@cuts.size { result.has(period) or @is_settled(period) }
-  claim @cuts.sum() + @step * result.size == old @cuts.sum()
+  claim @cuts.sum() + result.size <= old @cuts.sum()
 
   var raised = List<Size>()
   for at, period in periods {
@@ -318,7 +324,7 @@ fn Faders.try_raising(edit self, period: Size) -> Bool {
   require period < @cuts.size
   proved require @is_within_budgets()
   claim @is_within_budgets() and @cuts.size == old @cuts.size
-  claim @cuts.sum() + @step * Int(result) == old @cuts.sum()
+  claim @cuts.sum() + Int(result) <= old @cuts.sum()
   claim result or @is_settled(period)
   claim every other in 0..@cuts.size {
     if other != period and (old self).is_settled(other) { @is_settled(other) }
@@ -328,10 +334,10 @@ fn Faders.try_raising(edit self, period: Size) -> Bool {
     return false
   }
 
-  proof deeper_is_quieter(@cuts[period] - @step, @cuts[period])
+  proof deeper_is_quieter(step_back(@cuts[period], @step), @cuts[period])
   spec rise = @rise(period)
   prove 0.0 < rise <= 1.0
-  @set_cut(period, @cuts[period] - @step)
+  @set_cut(period, step_back(@cuts[period], @step))
   prove every budget, share in @used {
     before = (old @used)[budget]
     identical(
@@ -355,7 +361,7 @@ fn Faders.try_raising(edit self, period: Size) -> Bool {
     stays_over(
       (old @used)[budget],
       @loads_of(period)[budget] * rise,
-      @loads_of(other)[budget] * (gain(@cuts[other] - @step) - gain(@cuts[other])),
+      @loads_of(other)[budget] * (gain(step_back(@cuts[other], @step)) - gain(@cuts[other])),
     )
   }
 
@@ -366,7 +372,9 @@ proof fn stays_over(used: F64, added: F64, raised: F64) {
   claim if added >= 0.0 and used + raised > 1.0 { (used + added) + raised > 1.0 }
 }
 
-fn Faders.rise(self, period: Size) -> F64 { gain(@cuts[period] - @step) - gain(@cuts[period]) }
+fn Faders.rise(self, period: Size) -> F64 {
+  gain(step_back(@cuts[period], @step)) - gain(@cuts[period])
+}
 
 // The budget that would be furthest over if this period were one step louder.
 pub fn Faders.broken_by_raising(self, period: Size) -> Size {
@@ -405,7 +413,8 @@ pub fn Faders.broken_by_raising(self, period: Size) -> Size {
 }
 
 fn Faders.set_cut(edit self, period: Size, cut: Cut) {
-  proved require period < @max_cuts.size and cut <= @max_cuts[period] and cut % @step == 0
+  proved require period < @max_cuts.size and cut <= @max_cuts[period]
+  proved require cut % @step == 0 or cut == @max_cuts[period]
 
   add_scaled(
     edit @used,

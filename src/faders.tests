@@ -1,6 +1,7 @@
 import random
 import ./hours { Hours, all_day }
 import ./periods { Period }
+import ./plain
 
 // Each cut, and the budget that needs it.
 data Balanced { cuts: List<Cut>, needed_for: List<Size?> }
@@ -66,6 +67,12 @@ test "a step that a later one makes needless is given back" {
   expect balanced([60, 60], [shared, ([0.0, 70.0], 12.0)], step: 2).cuts == [0, 8]
 }
 
+test "a short step that a later one makes needless is given back to the last whole one" {
+  shared = ([100.0, 100.0], 14.0)
+  expect balanced([7, 60], [shared], step: 5).cuts == [7, 10]
+  expect balanced([7, 60], [shared, ([0.0, 100.0], 2.0)], step: 5).cuts == [5, 20]
+}
+
 test "a period is cut only for the budgets in its hours" {
   (day, night) = (Hours { from: 360, to: 1320 }, Hours { from: 1320, to: 360 })
   timetable = Timetable([
@@ -83,24 +90,23 @@ test "a period is cut only for the budgets in its hours" {
 
 test "every budget holds, and no stage is cut more than it must be" (
   seed: u32,
-  rooms: [Cut; 5],
+  max_cuts: [Cut; 5],
   coarse: Step,
 ) {
   step: Step = each(1, coarse)
-  max_cuts = rooms.map(room => Cut(room / step * step))
   var rng = random.new(seed)
   decades = rng.choice([1.0, 4.0, 25.0]) else panic("there are choices")
   budgets = List.filled_by(rng.between(1, 8), _ => {
     (List.filled_by(5, _ => F64(10).pow(decades * rng.float())), F64(10).pow(rng.float()))
   })
 
-  cuts = balanced(max_cuts, budgets, step).cuts
+  cuts = balanced(max_cuts.list(), budgets, step).cuts
   expect fits(cuts, max_cuts, budgets, 1.0 + 1e-9)
   for stage, cut in cuts {
-    expect cut % step == 0 and cut <= max_cuts[stage]
+    expect cut == max_cuts[stage] or (cut < max_cuts[stage] and cut % step == 0)
     if cut == 0 { continue }
     var louder = copy cuts
-    louder[stage] -= step
+    louder[stage] = plain.one_step_less(cut, step)
     expect not fits(louder, max_cuts, budgets, 1.0 - 1e-9)
   }
 }

@@ -97,28 +97,20 @@ pub spec fn Stage.allows(self, cut: Int) -> Bool {
   cut == 0 or every minute: Minute { @keeps_minimum(cut, minute) }
 }
 
-// The deepest cut that may be asked of this stage, which its quietest minute decides.
+pub spec fn Stage.allows_none_deeper(self, cut: Int) -> Bool {
+  every other: Cut {
+    if @allows(other) { other <= cut }
+  }
+}
+
+// The deepest cut that may be asked of this stage, which its quietest minute decides. A stage is
+// said to be at its minimum when it has this cut.
 pub fn Stage.max_cut(self) -> Cut {
   claim every cut in 0..=result { @allows(cut) }
-  claim every cut: Cut {
-    if @allows(cut) { cut <= result }
-  }
+  claim @allows_none_deeper(result)
 
   level = @quietest_level()
   if level < @minimum { 0 } else { (level - @minimum).to_int(:down) }
-}
-
-// The deepest cut that's a whole number of steps. A stage is said to be at its minimum when it has
-// this cut.
-pub fn Stage.max_cut_in(self, step: Step) -> Cut {
-  claim result % step == 0
-  claim every cut in 0..=result { @allows(cut) }
-  claim every cut: Cut {
-    if @allows(cut) and cut % step == 0 { cut <= result }
-  }
-
-  most = @max_cut()
-  most - most % step
 }
 
 // The stage's level in the quietest minute that it plays.

@@ -34,20 +34,3 @@ test "a stage can go down until it would be below its minimum in some minute" (s
     expect day.any(minute => plain.is_below_minimum(stage, cut + 1, minute))
   }
 }
-
-test "in steps, a stage stops at the last one that keeps its minimum" {
-  expect stage_with(100, [112]).max_cut_in(3) == 12
-  expect stage_with(100.01, [112]).max_cut_in(3) == 9
-  expect stage_with(110, [112]).max_cut_in(3) == 0
-  expect stage_with(0, [194]).max_cut_in(10) == 190
-}
-
-test "in steps, a stage can go down as far as clicking its switch would take it" (
-  seed: u32,
-  step: Step,
-) {
-  festival = each(samples.random_festival(seed), samples.random_extreme(seed, 6, 1))
-  for stage in festival.stages {
-    expect stage.max_cut_in(step) == plain.deepest_cut(stage, step)
-  }
-}

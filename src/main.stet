@@ -49,7 +49,10 @@ fn read_festival(folder: Path) -> Festival {
 
 fn assess(festival: Festival, step: Step) -> Outcome {
   claim every index, stage in festival.stages { stage.allows(result.plan.cuts[index]) }
-  claim every cut in result.plan.cuts { cut % step == 0 }
+  claim every index, cut in result.plan.cuts {
+    cut % step == 0 or festival.stages[index].allows_none_deeper(cut)
+  }
+
   claim if result.plan.can_meet_limits { result.remaining.ledger.excesses().size == 0 }
 
   (layout, soundscape) =
@@ -69,7 +72,12 @@ fn assess_by_period(festival: Festival, step: Step) -> Outcome {
     period.allows(festival.stages, result.plan.cuts[index])
   }
 
-  claim every cut in result.plan.cuts { cut % step == 0 }
+  claim result.by_period is some(ByPeriod { split, .. }) and every index, cut in result.plan.cuts {
+    cut % step == 0 or every other: Cut {
+      if split.periods[index].allows(festival.stages, other) { other <= cut }
+    }
+  }
+
   claim if result.plan.can_meet_limits { result.remaining.ledger.excesses().size == 0 }
 
   split = Split(festival)

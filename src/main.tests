@@ -788,24 +788,22 @@ test "in steps of 1, periods keep their own reductions" with scenarios {
   })
 }
 
-test "a step that would pass the minimum isn't taken, and the excess is listed" with scenarios {
+test "a step that would pass the minimum ends at it" with scenarios {
   with_example(() => {
     ending = """
       Proposed reductions, in dB:
       Stage    Hours        Down by  From   To  Minimum  Needed for
-      Lalbaug  18:00-22:00        9   112  103      101  Sai Sadan at 18:00
+      Lalbaug  18:00-22:00       11   112  101      101  Sai Sadan at 18:00
 
-      Remaining excesses, in dB:
-      Building   Kind  Hours over   Loudest  Level  Limit  Over  Main contributors
-      Sai Sadan  home  18:00-22:00  18:00     56.0     55   1.0  Lalbaug 100%
+      Remaining excesses: none
 
       Too loud even alone: none
 
       """
     write_rows("Lalbaug,101\n", "Lalbaug,0,0,,112,18:00,22:00\n", "Sai Sadan,home,200,0\n")
     run = run_command("--by-period --step 3 plans")
-    expect run.exit_code == 1 and run.stdout.ends_with(ending)
-    expect (run_command("plans").exit_code, run_command("--step 3 plans").exit_code) == (0, 1)
+    expect run.exit_code == 0 and run.stdout.ends_with(ending)
+    expect (run_command("plans").exit_code, run_command("--step 3 plans").exit_code) == (0, 0)
   })
 }
 
@@ -1008,14 +1006,14 @@ test "a speaker may start at 0:30 or 09:00, and a limit at 6:00" with scenarios 
 }
 
 test "a plan that falls short of a limit that could be met is noticed" {
-  minimum: Level = each(0, 125)
+  (minimum, step) = each((Level(0), Step(1)), (Level(120), Step(3)), (Level(125), Step(1)))
   shortfall = each(0, 1)
   festival = samples.around_home([samples.stage(samples.east(1000.0), 130, minimum)], 55)
-  var outcome = assess(festival, step: 1)
+  var outcome = assess(festival, step)
   outcome.plan.cuts[0] -= shortfall
   (layout, soundscape) = (Layout(festival.buildings), Soundscape(festival))
   outcome.remaining = excess.find(festival, layout, soundscape, [outcome.plan.cuts[..]]).remove(0)
-  expect falls_short(outcome) == (minimum == 0 and shortfall == 1)
+  expect falls_short(outcome) == (minimum <= 120 and shortfall == 1)
 }
 
 // The stuck stage is moved until it leaves the faint one less room than the planner's rounding.

@@ -36,13 +36,18 @@ pub fn level(festival: Festival, cuts: [Cut], place: Position, minute: Int) -> F
   10.0 * energy.log10()
 }
 
-// Turns the stage down until one more step would leave it below its minimum in some minute.
-pub fn deepest_cut(stage: Stage, step: Step = 1) -> Cut {
+// Turns the stage down until one more decibel would leave it below its minimum in some minute.
+pub fn deepest_cut(stage: Stage) -> Cut {
   // Who's playing changes only when a speaker starts or stops.
   minutes = stage.speakers.flat_map(speaker => [speaker.hours.from, speaker.hours.to % 1440].list())
   var cut = 0
-  while not minutes.any(minute => is_below_minimum(stage, cut + step, minute)) { cut += step }
+  while not minutes.any(minute => is_below_minimum(stage, cut + 1, minute)) { cut += 1 }
   Cut(cut)
+}
+
+// The last whole step before this cut, or no cut at all.
+pub fn one_step_less(cut: Cut, step: Step) -> Cut {
+  if cut % step == 0 { cut - step } else { cut - cut % step }
 }
 
 pub fn is_below_minimum(stage: Stage, cut: Int, minute: Int) -> Bool {

@@ -49,11 +49,16 @@ pub fn propose(
   // No stage is turned below its agreed minimum.
   claim result.cuts.size == festival.stages.size
   claim every index, stage in festival.stages { stage.allows(result.cuts[index]) }
-  claim every cut in result.cuts { cut % step == 0 }
+
+  // Only a step that ends at the minimum may be short.
+  claim every index, cut in result.cuts {
+    cut % step == 0 or festival.stages[index].allows_none_deeper(cut)
+  }
+
   claim result.reasons.size == result.cuts.size
   claim every stage, cut in result.cuts { (result.reasons[stage] is none) == (cut == 0) }
 
-  max_cuts = festival.stages.map(stage => stage.max_cut_in(step))
+  max_cuts = festival.stages.map(stage => stage.max_cut())
   timetable = Timetable(periods)
   var faders = Faders(timetable, max_cuts, step)
   targets = Targets(festival, timetable, layout, soundscape, max_cuts)
@@ -148,11 +153,7 @@ fn Targets.new(
 ) -> Targets {
   // A limit is given up on only if no cuts that the stages allow would meet it, whatever the step.
   proved require max_cuts.size == festival.stages.size
-  proved require every index, stage in festival.stages {
-    every cut: Cut {
-      if stage.allows(cut) { cut <= max_cuts[index] }
-    }
-  }
+  proved require every index, stage in festival.stages { stage.allows_none_deeper(max_cuts[index]) }
 
   var ceilings = Kind.all.map(_ => List.filled(soundscape.slots.starts.size, F64.infinity()))
   for limit in festival.limits {

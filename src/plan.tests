@@ -53,21 +53,20 @@ test "the loudest possible stage, right at a building with the lowest possible l
     == [188, 187]
 }
 
-test "in steps, a stage stops short of its minimum, even if that leaves an excess" {
-  expect cuts_for(around_home([stage(east(1000.0), 130, 118)], 55), step: 3) == [12]
+test "in steps, a stage stops at its minimum, even between two clicks" {
+  expect cuts_for(around_home([stage(east(1000.0), 130, 117)], 55), step: 3) == [12]
 
   plan = plan_for(around_home([stage(east(1000.0), 130, 119)], 55), step: 3)
-  expect plan.cuts == [9] and not plan.can_meet_limits
+  expect plan.cuts == [11] and plan.can_meet_limits
 }
 
-test "in steps, another stage makes up for one that has less than a step to spare" {
+test "in steps, a stage that has less than a step to spare still takes its part" {
   festival = around_home([stage(east(1000.0), 119, 117), stage(east(1000.0), 116, 0)], 55)
-  expect cuts_for(festival) == [2, 0]
-  expect cuts_for(festival, step: 3) == [0, 3]
+  expect cuts_for(festival, step: each(1, 3)) == [2, 0]
 }
 
 test "in steps, the loudest possible stage stays within the deepest cut" {
-  expect cuts_for(around_home([stage(east(0.0), 194, 0)], 0), step: each(5, 10)) == [190]
+  expect cuts_for(around_home([stage(east(0.0), 194, 0)], 0), step: each(5, 10)) == [194]
 }
 
 // How far the plan is over a limit at the worst building and time. It's negative if all are met.
@@ -83,8 +82,8 @@ fn worst_excess(festival: Festival, cuts: [Cut]) -> F64 {
   worst
 }
 
-fn deepest_cuts(festival: Festival, step: Step) -> List<Cut> {
-  festival.stages.map(each => plain.deepest_cut(each, step))
+fn deepest_cuts(festival: Festival) -> List<Cut> {
+  festival.stages.map(each => plain.deepest_cut(each))
 }
 
 // Checks rules 1, 4, 5 and 10 by the plain calculation. Returns whether every limit could be met.
@@ -94,7 +93,7 @@ fn expect_good_plan(festival: Festival, step: Step = 1) -> Bool {
 
 fn expect_good(festival: Festival, plan: Plan, step: Step) -> Bool {
   Plan { cuts, reasons, can_meet_limits } = plan
-  deepest = deepest_cuts(festival, step)
+  deepest = deepest_cuts(festival)
   least_excess = worst_excess(festival, deepest)
   expect if can_meet_limits { least_excess < error } else { least_excess > 0.0 }
   if least_excess <= 0.0 { expect worst_excess(festival, cuts) < error }
@@ -108,11 +107,11 @@ fn expect_good(festival: Festival, plan: Plan, step: Step) -> Bool {
   }
 
   for index, cut in cuts {
-    expect cut % step == 0
+    expect cut % step == 0 or cut == deepest[index]
     expect cut <= deepest[index] and (reasons[index] is none) == (cut == 0)
     reason = reasons[index] else continue
     var louder = copy cuts
-    louder[index] -= step
+    louder[index] = plain.one_step_less(cut, step)
 
     building = samples.buildings_of(festival)[reason.building]
     level = plain.level(festival, louder, building.position, reason.minute)
@@ -140,9 +139,8 @@ fn takes_over_its_share(
   cut: Cut,
   margin: F64,
   shares: Size,
-  step: Step,
 ) -> Bool {
-  deepest = deepest_cuts(festival, step)
+  deepest = deepest_cuts(festival)
   samples.buildings_of(festival).any(building => plain.changes(festival).any(minute => {
     quietest = plain.level(festival, deepest, building.position, minute)
     target = max(plain.limit_at(festival, building.kind, minute), quietest + margin)
@@ -160,7 +158,8 @@ test "a stage that keeps within its share everywhere is cut no further" (seed: u
 fn expect_spared(festival: Festival, plan: Plan, shares: Size, step: Step = 1) {
   margin = if plan.can_meet_limits { 0.0 } else { 0.1 }
   for stage, cut in plan.cuts {
-    expect cut == 0 or takes_over_its_share(festival, stage, cut - step, margin, shares, step)
+    if cut == 0 { continue }
+    expect takes_over_its_share(festival, stage, plain.one_step_less(cut, step), margin, shares)
   }
 }
 

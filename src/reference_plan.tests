@@ -9,7 +9,7 @@ const rounding = 1e-9
 
 // `heard` has an item for each building.
 pub fn propose(festival: Festival, sound: Sound, heard: [Heard], step: Step) -> Plan {
-  max_cuts = festival.stages.map(stage => plain.deepest_cut(stage, step))
+  max_cuts = festival.stages.map(stage => plain.deepest_cut(stage))
   (targets, can_meet_limits) = targets_of(festival, sound, heard, max_cuts)
   var faders = Faders { cuts: max_cuts.map(_ => Cut(0)), max_cuts, step }, watched = List<Reason>()
   loop {
@@ -103,10 +103,14 @@ type Faders {
 
 fn Faders.above_minimum(self, stage: Size) -> F64 { gain(@cuts[stage]) - gain(@max_cuts[stage]) }
 
+fn Faders.one_step_more(self, stage: Size) -> Cut {
+  if @max_cuts[stage] - @cuts[stage] < @step { @max_cuts[stage] } else { @cuts[stage] + @step }
+}
+
 fn Faders.add_budget(edit self, energies: [F64], budget: F64) {
   loads = energies.map(energy => energy / budget)
   for stage, load in loads {
-    while load * @above_minimum(stage) > 1.0 { @cuts[stage] += @step }
+    while load * @above_minimum(stage) > 1.0 { @cuts[stage] = @one_step_more(stage) }
   }
 
   @loads.push(loads)
@@ -118,14 +122,14 @@ fn Faders.balance(edit self) {
 
   while @used.find_max_by(share => share) is some(worst) and @used[worst] > 1.0 {
     stage = @loudest_with_room(@loads[worst])
-    @set_cut(stage, @cuts[stage] + @step)
+    @set_cut(stage, @one_step_more(stage))
   }
 
   var waiting = Deque<Size>()
   for stage in 0..@cuts.size { waiting.push_back(stage) }
   while waiting.pop_front() is some(stage) {
     if @cuts[stage] > 0 and @broken_by_raising(stage) is none {
-      @set_cut(stage, @cuts[stage] - @step)
+      @set_cut(stage, plain.one_step_less(@cuts[stage], @step))
       waiting.push_back(stage)
     }
   }
@@ -142,7 +146,7 @@ fn Faders.loudest_with_room(self, planned: [F64]) -> Size {
 }
 
 fn Faders.broken_by_raising(self, stage: Size) -> Size? {
-  rise = gain(@cuts[stage] - @step) - gain(@cuts[stage])
+  rise = gain(plain.one_step_less(@cuts[stage], @step)) - gain(@cuts[stage])
   var worst: Size? = none, most = 1.0
   for budget, loads in @loads {
     used = @used[budget] + loads[stage] * rise

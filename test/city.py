@@ -134,10 +134,10 @@ def check_city(stages, minimums, buildings, step, *options):
 
     cuts = {row[0]: int(row[1]) for row in reductions}
     for name, cut in cuts.items():
-        assert cut > 0 and cut % step == 0, name
-        for minute in range(0, 1440, STEP):
-            playing = [each.level for each in stages[name] if is_during(minute, each.start, each.end)]
-            assert not playing or max(playing) - cut >= minimums[name], (name, minute)
+        playing = ([each.level for each in stages[name] if is_during(minute, each.start, each.end)]
+                   for minute in range(0, 1440, STEP))
+        deepest = min(max(levels) for levels in playing if levels) - minimums[name]
+        assert 0 < cut <= deepest and (cut % step == 0 or cut == deepest), name
 
     # The sample has buildings at random, and those that the plan leaves closest to their limits.
     names = {building[0] for building in rng.sample(buildings, 60) + buildings[-1:]}

@@ -104,14 +104,14 @@ def check_city(stages, minimums, buildings, step, *options):
     for period, row in reduced.items():
         cuts[period], level, to, minimum = map(int, row[2:6])
         assert (level, to, minimum) == (period.level, period.level - cuts[period], minimums[period.stage]), row
-        assert minimum <= to < level and cuts[period] % step == 0, row
+        assert minimum <= to < level and (cuts[period] % step == 0 or to == minimum), row
 
     # A joined row gives the reason for its first period.
     firsts = [(period, row) for period, row in reduced.items() if minute_of(row[1][:5]) == period.start]
     names = set(rng.sample(list(buildings), 15)) | {row[0] for row in remaining[:5] + remaining[-5:]}
     for period, row in rng.sample(firsts, 15):
         name, time = row[6].split(" at ")
-        louder = levels_by_minute({**cuts, period: cuts[period] - step}, buildings[name])
+        louder = levels_by_minute({**cuts, period: (cuts[period] - 1) // step * step}, buildings[name])
         assert is_during(minute_of(time), period.start, period.end), row
         assert louder[minute_of(time)] > limit_at(buildings[name][1], minute_of(time)), row
         names.add(name)
