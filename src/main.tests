@@ -1005,6 +1005,26 @@ test "a speaker may start at 0:30 or 09:00, and a limit at 6:00" with scenarios 
   })
 }
 
+test "sorting stages.csv changes only the order of the rows" with scenarios {
+  with_example(() => {
+    stage_rows: List<Text> = ["A,80\n", "B,87\n", "C,71\n"]
+    rows: List<Text> = [
+      "A            2   105  103       80  Sai Sadan at 18:00\n",
+      "B           25   112   87       87  Sai Sadan at 18:00\n",
+      "C            8    96   88       71  Kamgar Niwas at 18:00\n",
+    ]
+
+    order = each([0, 1, 2], [0, 2, 1], [1, 0, 2], [1, 2, 0], [2, 0, 1], [2, 1, 0])
+    write_rows(
+      order.map(at => stage_rows[at]).join(""),
+      "A,300,0,,105,18:00,22:00\nB,600,0,,112,18:00,22:00\nC,850,0,,96,18:00,22:00\n",
+      "Sai Sadan,home,650,0\nKamgar Niwas,home,800,0\n",
+    )
+    run = run_command("plans")
+    expect run.exit_code == 0 and run.stdout.contains(order.map(at => rows[at]).join(""))
+  })
+}
+
 test "a plan that falls short of a limit that could be met is noticed" {
   (minimum, step) = each((Level(0), Step(1)), (Level(120), Step(3)), (Level(125), Step(1)))
   shortfall = each(0, 1)
