@@ -1,4 +1,5 @@
 // These tests run the real main on a simulated machine.
+import random
 import server/scenarios { CommandResult, run_command, start_command, write_file }
 import ./festival { Decibels, Kind, Level }
 import ./hours { Hours, minutes_per_day, parse_clock }
@@ -1110,6 +1111,27 @@ test "limits that a plan in whole decibels can meet are met, whatever the step" 
 
   outcome = if by_period { assess_by_period(festival, step) } else { assess(festival, step) }
   expect outcome.plan.can_meet_limits and outcome.remaining.ledger.is_empty()
+}
+
+// The summary, the rows of the reductions in any order, and each remaining level to its last bit.
+fn results_of(festival: Festival, by_period: Bool, step: Step) -> (Text, List<Text>, List<F64>) {
+  outcome = if by_period { assess_by_period(festival, step) } else { assess(festival, step) }
+  sections = report_text(festival, outcome).split_text("\n\n").map(each => "{each}")
+  levels = samples.read_all(outcome.remaining.ledger).map(each => each.level)
+  (sections[0], sections[2].lines().map(line => "{line}").sorted(), levels)
+}
+
+test "the order of the stages changes no reduction, and no level" (seed: u32, coarse: Step) {
+  festival = each(
+    samples.random_town(seed, 12, 40),
+    samples.random_extreme(seed, 5, 10),
+    samples.random_grid(seed, 10),
+  )
+
+  var shuffled = copy festival, rng = random.new(seed)
+  rng.shuffle(edit shuffled.stages)
+  (by_period, step) = (each(false, true), each(Step(1), coarse))
+  expect results_of(shuffled, by_period, step) == results_of(festival, by_period, step)
 }
 
 test "the predicted excesses are the same by period" (seed: u32) {
