@@ -27,6 +27,7 @@ None.
     the last whole step, or no reduction.
 11. With `--step 1`, every report is just as it is without the option.
 12. The report names every minute in which speakers play and a building has no limit.
+13. The order of stages.csv changes no reduction, with any options.
 
 ## Other rules
 - A stage gets one reduction for all of its hours, or with `--by-period`, one for each period.
@@ -67,4 +68,5 @@ None.
 - Hours with no limit are named for homes, then schools, then hospitals, and are written as "Hours
   over" is. Any speaker counts, however faint or far away.
 - An excess names its loudest stage, and up to two more that each bring at least 5% of the energy.
+  Stages that bring exactly the same are named in the order of stages.csv.
 - Excesses are listed largest first, and reductions in the order of stages.csv.

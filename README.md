@@ -102,6 +102,11 @@ this one does. If none does, each building is brought down to its limit, or to w
 quietest that the agreed minimums allow. No single stage could be cut less, but another plan might
 have a smaller total, or be easier on a faint stage.
 
+**The order of stages.csv changes no reduction,** with any options. The planner goes through the
+stages, or the periods, from the quietest to the loudest by "From", so the quietest is the first to
+be offered a decibel back. **Names settle ties,** in the order of their Unicode code points. So
+renaming a stage can change the plan, but only if another is planned just as loud.
+
 ## Planning period by period
     tmp/speaker-budget --by-period example
 
@@ -268,6 +273,9 @@ not a decibel. It's only tested that `--step 1` changes no report, and that the 
 **Every minute that has no limit is named (rule 12).** For each kind of building, it's proved that
 the hours that are found have just the minutes in which a speaker plays, while a building of that
 kind has no limit.
+
+**The order of stages.csv changes no reduction (rule 13).** This is only tested, on shuffled
+festivals, with and without each option.
 
 Also only tested: the rest of what "The reductions", "Planning period by period" and "Turning down
 in steps" say, the loudest time and the main contributors, the order of the rows, and the counts in

@@ -57,7 +57,7 @@ fn assess(festival: Festival, step: Step) -> Outcome {
 
   (layout, soundscape) =
     parallel.both_complete(() => Layout(festival.buildings), () => Soundscape(festival))
-  plan = propose(festival, periods.whole_days(festival), layout, soundscape, step)
+  plan = propose(festival, periods.whole_days(festival), layout, step)
 
   // What remains is measured afresh, so a fault in the planner can't hide an excess.
   no_cuts = festival.stages.map(_ => Cut(0))
@@ -85,7 +85,7 @@ fn assess_by_period(festival: Festival, step: Step) -> Outcome {
     parallel.both_complete(() => Layout(festival.buildings), () => Soundscape(split.festival))
   needs = alone.needs(split, layout, soundscape)
   likely = needs.filter_map(need => need?.worst_at)
-  plan = propose(split.festival, split.periods, layout, soundscape, step, likely)
+  plan = propose(split.festival, split.periods, layout, step, likely)
   remaining = excess.find(split.festival, layout, soundscape, [plan.cuts[..]]).remove(0)
 
   // The split adds the speakers in another order, which could swap two nearly equal excesses.

@@ -2,6 +2,7 @@
 import parallel
 import ./festival { Cut, Festival, Limit, Speaker, Stage }
 import ./hours { Hours, Minute, Slots, all_day, are_apart, is_covered, split_day }
+import ./ranking { Ranking }
 import ./soundscape { are_ascending }
 
 // Some hours of one stage, which get one cut.
@@ -10,6 +11,15 @@ pub data Period { stage: Size, hours: Hours }
 // One period for each stage, for a plan that isn't made period by period.
 pub fn whole_days(festival: Festival) -> List<Period> {
   List.filled_by(festival.stages.size, stage => Period { stage, hours: all_day })
+}
+
+// The stages are numbered afresh as they come up, so what's kept for each is read in order too.
+pub fn in_rank_order(periods: [Period], ranking: Ranking) -> List<Period> {
+  var numbers = Map<Size, Size>()
+  ranking.stages.map(index => {
+    (period, next) = (periods[index], numbers.size)
+    Period { ..period, stage: numbers.get_or_insert(period.stage, next) }
+  })
 }
 
 // Says which periods take in each minute of the day.

@@ -50,6 +50,15 @@ pub fn one_step_less(cut: Cut, step: Step) -> Cut {
   if cut % step == 0 { cut - step } else { cut - cut % step }
 }
 
+// The numbers of the stages, quietest first, and then by name.
+pub fn by_rank(stages: [Stage]) -> List<Size> {
+  numbers = List.filled_by(stages.size, index => Size(index))
+  by_name = numbers.sorted_by(index => stages[index].name[..])
+  by_name.sorted_by(
+    index => stages[index].speakers.map(speaker => speaker.level.units).max() else 0
+  )
+}
+
 pub fn is_below_minimum(stage: Stage, cut: Int, minute: Int) -> Bool {
   playing = stage.speakers.filter(speaker => is_during(minute, speaker.hours))
   loudest = playing.max_by(speaker => speaker.level.units) else return false

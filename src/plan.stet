@@ -13,7 +13,8 @@ import ./faders { Budget, Faders }
 import ./festival { Cut, Festival, Kind, Position, Step }
 import ./hours { Hours, Minute, all_day, minutes_per_day }
 import ./layout { Layout }
-import ./periods { Period, Timetable }
+import ./periods { Period, Timetable, in_rank_order }
+import ./ranking { Ranking }
 import ./rows { doubles, larger, whole }
 import ./screen { Round, Screen }
 import ./soundscape { Heard, Soundscape, Totals, gain, lanes, width }
@@ -40,7 +41,6 @@ pub fn propose(
   festival: Festival,
   periods: [Period],
   layout: Layout,
-  soundscape: Soundscape,
   step: Step,
   likely: [u32] = [],
 ) -> Plan {
@@ -58,13 +58,18 @@ pub fn propose(
   claim result.reasons.size == result.cuts.size
   claim every stage, cut in result.cuts { (result.reasons[stage] is none) == (cut == 0) }
 
-  max_cuts = festival.stages.map(stage => stage.max_cut())
-  timetable = Timetable(periods)
+  // The search knows the periods only by their ranks, so it can't tell how they were entered.
+  // Every soundscape adds by rank, so this one has just the totals that the report will have.
+  ranking = Ranking(festival.stages)
+  ranked = Festival { ..festival, stages: ranking.stages.map(stage => festival.stages[stage]) }
+  (timetable, soundscape) = (Timetable(in_rank_order(periods, ranking)), Soundscape(ranked))
+
+  max_cuts = ranked.stages.map(stage => stage.max_cut())
   var faders = Faders(timetable, max_cuts, step)
-  targets = Targets(festival, timetable, layout, soundscape, max_cuts)
+  targets = Targets(ranked, timetable, layout, soundscape, max_cuts)
   var watched = List<Reason>()
   var seen = Seen(festival.buildings.count(), soundscape.slots.starts.size)
-  var was_repeat = false, few = Set.of(likely)
+  var was_repeat = false, few = Set.of(likely.sorted())
   loop {
     invariant faders.is_within_budgets() and faders.has_no_needless_cut()
     decreases (seen.unseen(), Int(not was_repeat))
@@ -95,12 +100,13 @@ pub fn propose(
     faders.balance()
   }
 
-  reasons = List.filled_by(faders.cuts.size, stage => {
-    if faders.cuts[stage] == 0 { return none }
-    watched[faders.broken_by_raising(stage)]
+  cuts = ranking.ranks.map(rank => faders.cuts[rank])
+  reasons: List<Reason?> = ranking.ranks.map(rank => {
+    if faders.cuts[rank] == 0 { return none }
+    watched[faders.broken_by_raising(rank)]
   })
 
-  Plan { cuts: faders.cuts, reasons, can_meet_limits: targets.can_meet_limits }
+  Plan { cuts, reasons, can_meet_limits: targets.can_meet_limits }
 }
 
 // The budgets that the faders have been given. Each building in each slot has a number.

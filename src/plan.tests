@@ -1,5 +1,5 @@
 import random
-import ./festival { Limit }
+import ./festival { Level, Limit, Stage }
 import ./periods { Split, whole_days }
 import ./plain
 import ./samples { Building, around_home, east, stage }
@@ -8,7 +8,7 @@ import ./samples { Building, around_home, east, stage }
 const error = 0.002
 
 fn plan_for(festival: Festival, step: Step = 1) -> Plan {
-  propose(festival, whole_days(festival), Layout(festival.buildings), Soundscape(festival), step)
+  propose(festival, whole_days(festival), Layout(festival.buildings), step)
 }
 
 fn cuts_for(festival: Festival, step: Step = 1) -> List<Cut> { plan_for(festival, step).cuts }
@@ -51,6 +51,15 @@ test "a faint stage is cut for a limit that can barely be met, only if all limit
 test "the loudest possible stage, right at a building with the lowest possible limit" {
   expect cuts_for(around_home([stage(east(0.0), 194, 0), stage(east(0.0), 194, 0)], 10))
     == [188, 187]
+}
+
+test "a name decides only between stages that are planned equally loud" {
+  (loud, names) = (each(Level(120), Level(120.01)), each(["A", "B"], ["B", "A"]))
+  first = Stage { ..stage(east(1000.0), 120, 0), name: names[0] }
+  second = Stage { ..stage(east(1000.0), loud, 0), name: names[1] }
+  is_first_cut_more = loud == 120 and names[0] == "A"
+  expect cuts_for(around_home([first, second], 55.6))
+    == if is_first_cut_more { [3, 2] } else { [2, 3] }
 }
 
 test "in steps, a stage stops at its minimum, even between two clicks" {
@@ -172,8 +181,7 @@ test "a plan in steps keeps the same rules, a step at a time" (seed: u32, step: 
 
 fn plan_by_period(festival: Festival, likely: [u32], step: Step) -> Plan {
   split = Split(festival)
-  (layout, soundscape) = (Layout(festival.buildings), Soundscape(split.festival))
-  propose(split.festival, split.periods, layout, soundscape, step, likely)
+  propose(split.festival, split.periods, Layout(festival.buildings), step, likely)
 }
 
 // Checks rule 8, and that periods that add little are spared.

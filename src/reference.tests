@@ -13,7 +13,7 @@ import ./samples
 pub fn report(festival: Festival, step: Step) -> Text {
   sound = Sound(festival)
   heard = festival.buildings.positions.map(place => sound.hear(place))
-  plan = reference_plan.propose(festival, sound, heard, step)
+  plan = reference_plan.propose(festival, step)
   predicted = excesses(festival, sound, heard, plan.cuts.map(_ => Cut(0)))
   remaining = excesses(festival, sound, heard, plan.cuts)
   reductions = reduction_section(festival, plan)

@@ -7,8 +7,21 @@ import ./reference_sound { Heard, Sound, gain }
 
 const rounding = 1e-9
 
-// `heard` has an item for each building.
-pub fn propose(festival: Festival, sound: Sound, heard: [Heard], step: Step) -> Plan {
+pub fn propose(festival: Festival, step: Step) -> Plan {
+  order = plain.by_rank(festival.stages)
+  ranked = Festival { ..festival, stages: order.map(index => festival.stages[index]) }
+  found = propose_in_order(ranked, step)
+  var plan = copy found
+  for rank, index in order {
+    (plan.cuts[index], plan.reasons[index]) = (found.cuts[rank], found.reasons[rank])
+  }
+
+  plan
+}
+
+fn propose_in_order(festival: Festival, step: Step) -> Plan {
+  sound = Sound(festival)
+  heard = festival.buildings.positions.map(place => sound.hear(place))
   max_cuts = festival.stages.map(stage => plain.deepest_cut(stage))
   (targets, can_meet_limits) = targets_of(festival, sound, heard, max_cuts)
   var faders = Faders { cuts: max_cuts.map(_ => Cut(0)), max_cuts, step }, watched = List<Reason>()

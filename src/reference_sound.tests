@@ -3,6 +3,7 @@
 // decides the order of nearly equal excesses. It shares only the slots of the day with the program.
 import ./festival { Cut, Festival, Position, Speaker }
 import ./hours { Hours, Minute, Slots }
+import ./plain
 
 pub fn gain(cut: Cut) -> F64 { F64(10).pow(F64(-cut) / 10.0) }
 
@@ -57,8 +58,8 @@ pub type Heard = List<List<F32>>
 
 pub fn Sound.new(festival: Festival) -> Sound {
   var by_hours = Map<Hours, Map<Size, List<Source>>>()
-  for index, stage in festival.stages {
-    for speaker in stage.speakers {
+  for index in plain.by_rank(festival.stages) {
+    for speaker in festival.stages[index].speakers {
       by_hours.get_or_insert(speaker.hours, Map()).get_or_insert(index, []).push(Source(speaker))
     }
   }

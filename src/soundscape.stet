@@ -11,6 +11,7 @@ import ./acoustics { Emitter, Reach, Tile }
 import ./disc { Disc }
 import ./festival { Cut, Festival, Position, Speaker, Stage, max_decibels }
 import ./hours { Hours, Minute, Slots, minutes_per_day }
+import ./ranking { Ranking }
 import ./rows { doubles, larger }
 
 // A term takes some thirty steps that each wait for the last. This many places fill eight AVX-512

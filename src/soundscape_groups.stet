@@ -50,22 +50,24 @@ fn speakers_by_hours(stages: [Stage]) -> Map<Hours, ByStage> {
   }
 
   var by_hours = Map<Hours, ByStage>()
-  for index, stage in stages {
+  ranking = Ranking(stages)
+  for rank, index in ranking.stages {
     invariant every each: Size {
       every hours: Hours {
         identical(
           sorted_into(by_hours, each, hours),
-          if each < index { planned(stages, each, hours) } else { [] },
+          if ranking.stages[..rank].has(each) { planned(stages, each, hours) } else { [] },
         )
       }
     }
 
+    stage = stages[index]
     for at, speaker in stage.speakers {
       invariant every each: Size {
         every hours: Hours {
           identical(
             sorted_into(by_hours, each, hours),
-            if each < index {
+            if ranking.stages[..rank].has(each) {
               planned(stages, each, hours)
             } else if each == index {
               stage.speakers[..at].filter(done => done.hours == hours)
