@@ -1026,6 +1026,46 @@ test "sorting stages.csv changes only the order of the rows" with scenarios {
   })
 }
 
+test "a cell of more than 40 characters doesn't widen its column" with scenarios {
+  with_example(() => {
+    stdout = """
+      Checked 5 speakers on 2 stages at 4 buildings.
+      As planned, 4 buildings are over a limit.
+      With 1 stage turned down, 1 building is over a limit.
+
+      Predicted excesses, in dB:
+      Building                                  Kind  Hours over   Loudest  Level  Limit  Over  Main contributors
+      Sai Sadan                                 home  18:00-22:00  18:00     65.0     55  10.0  Lalbaug 100%
+      Kamgar Niwas                              home  10:00-10:01,11:00-11:01,12:00-12:01,13:00-13:01  10:00     63.9     55   8.9  Bell 100%
+      Tejukaya Co-operative Housing Society 12  home  18:00-22:00  18:00     61.0     55   6.0  Lalbaug 100%
+      Tejukaya Co-operative Housing Society 12A  home  18:00-22:00  18:00     58.0     55   3.0  Lalbaug 100%
+
+      Proposed reductions, in dB:
+      Stage    Down by  From   To  Minimum  Needed for
+      Lalbaug       10   112  102       95  Sai Sadan at 18:00
+
+      Remaining excesses, in dB:
+      Building      Kind  Hours over  Loudest  Level  Limit  Over  Main contributors
+      Kamgar Niwas  home  10:00-10:01,11:00-11:01,12:00-12:01,13:00-13:01  10:00     63.9     55   8.9  Bell 100%
+
+      """
+    bells = [10, 11, 12, 13].map(hour => "Bell,5000,0,,90,{hour}:00,{hour}:01\n")
+    building_rows = """
+      Sai Sadan,home,200,0
+      Kamgar Niwas,home,5020,0
+      Tejukaya Co-operative Housing Society 12,home,-300,0
+      Tejukaya Co-operative Housing Society 12A,home,0,400
+
+      """
+    write_rows(
+      "Bell,90\nLalbaug,95\n",
+      "{bells.join("")}Lalbaug,0,0,,112,18:00,22:00\n",
+      building_rows,
+    )
+    expect run_command("plans") == CommandResult { exit_code: 1, stdout }
+  })
+}
+
 test "a plan that falls short of a limit that could be met is noticed" {
   (minimum, step) = each((Level(0), Step(1)), (Level(120), Step(3)), (Level(125), Step(1)))
   shortfall = each(0, 1)
