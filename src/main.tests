@@ -1254,6 +1254,12 @@ test "the report by period is the reference's, for a town and at the extremes" (
   )
 }
 
+test "the report is the reference's, when cells are long" (seed: u32) {
+  festival = samples.random_long_cells(seed)
+  expect_reference_report(festival)
+  expect_reference_report_by_period(festival)
+}
+
 test "the report in steps is the reference's" (seed: u32, step: Step) {
   festival = each(
     samples.random_town(seed, 12, 100),

@@ -244,5 +244,28 @@ fn level_text(level: Decibels) -> Text { level.text().without_trailing_zeros() }
 fn section(title: Str, headings: Str, alignments: [Align], take rows: List<List<Text>>) -> Text {
   if rows.is_empty() { return "{title}: none\n" }
   rows.insert(0, headings.split(',').map(heading => "{heading}"))
-  "{title}, in dB:\n{unicode.format_table(rows, alignments)}"
+  "{title}, in dB:\n{table_text(rows, alignments)}"
 }
+
+// Cells of up to 40 characters are padded to the widest of those in their column.
+fn table_text(rows: [List<Text>], alignments: [Align]) -> Text {
+  var lines = rows.map(row => row.map(cell => shown(cell)))
+  for column, alignment in alignments {
+    short = lines.map(line => line[column]).filter(cell => cell.char_count() <= 40)
+    width = short.map(cell => unicode.display_width(cell)).max() else panic("a heading is short")
+    for edit line in lines {
+      if line[column].char_count() > 40 { continue }
+      padding = " ".repeat(width - unicode.display_width(line[column]))
+      line[column] = if alignment is :left {
+        line[column] + padding
+      } else {
+        padding + line[column]
+      }
+    }
+  }
+
+  lines.map(line => "{line.join("  ")}\n").join("")
+}
+
+// Has whatever could break a table replaced.
+fn shown(cell: Str) -> Text { unicode.format_table([["{cell}"]], []).trim_suffix("\n") }

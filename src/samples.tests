@@ -161,6 +161,28 @@ pub fn random_grid(seed: Int, building_count: Size) -> Festival {
   Festival { stages, buildings: packed(buildings), limits: [limit, limit] }
 }
 
+// A town whose names are near 40 characters, in several scripts, and whose stages play in spells.
+pub fn random_long_cells(seed: Int) -> Festival {
+  var rng = random.new(seed), festival = random_town(seed, 4, 12)
+  for index, edit each_stage in festival.stages {
+    each_stage.name = long_name(edit rng, index)
+    (first, start) = (each_stage.speakers[0], rng.below(1000))
+    each_stage.speakers = List.filled_by(rng.between(1, 6), spell => {
+      Speaker { ..first, hours: Hours { from: start + 15 * spell, to: start + 15 * spell + 1 } }
+    })
+  }
+
+  var buildings = buildings_of(festival)
+  for index, edit building in buildings { building.name = long_name(edit rng, index) }
+  festival.buildings = packed(buildings)
+  festival
+}
+
+fn long_name(edit rng: Rng, index: Size) -> Text {
+  letters: List<Text> = ["a", "a", "ल", "会", "\u{301}", "\u{200e}", "\t"]
+  "{index.zero_pad(2)}{pick(edit rng, letters).repeat(pick(edit rng, [3, 20, 37, 38, 39, 70]))}"
+}
+
 // Anything that the files allow, favouring the extremes: levels from 0 to 194 dB, places from a
 // centimetre to a continent apart, anywhere on the map, and hours that start on any minute.
 pub fn random_extreme(seed: Int, stage_count: Size, building_count: Size) -> Festival {
