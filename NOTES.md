@@ -1,7 +1,9 @@
 # Notes
 
 ## Open questions
-None.
+- What's a "character", in the 40 that a cell may have and still count toward its column's width?
+  It's taken to be **a Unicode code point of the cell as it's printed.** So a vowel sign in Marathi
+  counts as one, and so does a Chinese character that's two columns wide. Should it be a column?
 
 ## Rules that must always hold
 1. At no minute does a reduction leave a stage below its agreed minimum: the loudest of its speakers

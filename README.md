@@ -37,6 +37,9 @@ be too loud if the stage came down one decibel less. With `--by-period`, a stage
 different amounts at different times. See "Planning period by period". With `--step N`, it comes
 down N decibels at a time. See "Turning down in steps".
 
+In every table, a cell of more than 40 characters doesn't count toward its column's width. It's
+printed whole, and moves along only the rest of its own row.
+
 **Nothing is checked in hours that have no limit.** So the summary has a line for each kind of
 building that's there, and that has no limit in some minute when any speaker plays. It gives all of
 those minutes. A school may rightly have no limit at night, so this changes neither the plan nor the

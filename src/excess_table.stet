@@ -1,13 +1,13 @@
-// Writes a table of excesses, a page at a time, as `unicode.format_table` would lay it out.
+// Writes a table of excesses, a page at a time, as `unicode.format_table` would lay it out, except
+// that a long name or a long list of hours moves along just the rest of its own row.
 import ./excess { Findings }
 import ./festival { Decibels, Festival }
-import ./hours { clock_text, minutes_per_day }
+import ./hours { Hours, clock_text, minutes_per_day }
 import ./labels { Labels }
-import ./ledger { Excess }
+import ./ledger { Excess, span_width }
 
 const gap = 2
 const clock_width = "00:00".size
-const span_width = "00:00-00:00,".size
 
 const clock_texts = List.filled_by(minutes_per_day + 1, time => five_bytes(clock_text(time)))
 
@@ -42,7 +42,7 @@ pub fn ExcessTable.new(
 ) -> ExcessTable {
   var name_width = "Building".size, kind_width = "Kind".size, limit_width = "Limit".size
   for building, is_listed in findings.is_listed {
-    name_width = max(name_width, buildings.width(building) * Int(is_listed))
+    name_width = max(name_width, (buildings.width(building) else 0) * Int(is_listed))
   }
 
   extent = findings.ledger.extent
@@ -97,11 +97,20 @@ pub fn ExcessTable.page(self, page: Size) -> List<u8> {
 
     entry.unpack(edit excess)
     out.extend(@buildings.text(entry.building))
-    out.grow_by(@name_width - @buildings.width(entry.building), ' ')
+    out.grow_by(@buildings.padding(entry.building, @name_width), ' ')
 
-    start = out.size
-    out.extend(@blanks[excess.limit])
-    @columns.fill(edit out[start..], excess, entry.over)
+    (start, blank) = (out.size, @blanks[excess.limit].bytes)
+    overhang = @columns.overhang(excess.hours.size)
+    if overhang == 0 {
+      out.extend(blank)
+    } else {
+      out.extend(blank[..@columns.hours])
+      out.grow_by(overhang, ' ')
+      out.extend(blank[@columns.hours..])
+    }
+
+    @columns.put_hours(edit out[start..], excess.hours)
+    @columns.put_numbers(edit out[start + overhang..], excess, entry.over)
 
     for contributor in excess.contributors {
       out.extend(@stages.text(contributor.stage))
@@ -117,15 +126,22 @@ pub fn ExcessTable.page(self, page: Size) -> List<u8> {
   out
 }
 
-inline fn Columns.fill(self, edit cells: [u8], excess: Excess, over: F64) {
-  for index, span in excess.hours {
+// How far this many spans run past the end of their column.
+inline fn Columns.overhang(self, spans: Size) -> Size {
+  max(@hours + spans * span_width - 1 + gap - @loudest, 0)
+}
+
+inline fn Columns.put_hours(self, edit cells: [u8], spans: [Hours]) {
+  for index, span in spans {
     at = @hours + index * span_width
     if index > 0 { cells[at - 1] = ',' }
     put_clock(edit cells, at, span.from)
     cells[at + clock_width] = '-'
     put_clock(edit cells, at + clock_width + 1, span.to)
   }
+}
 
+inline fn Columns.put_numbers(self, edit cells: [u8], excess: Excess, over: F64) {
   put_clock(edit cells, @loudest, excess.loudest_at)
   put_tenths(edit cells, @level_end, tenths_in(excess.level))
   match tenths_in(over) {

@@ -16,10 +16,17 @@ test "labels line up as a table's cells do" (texts: List<Text>) {
   for text in all { names.push(text) }
 
   labels = Labels(names)
-  widest = List.filled_by(all.size, at => labels.width(at)).max() else 0
-  rows = List.filled_by(all.size, at => {
-    "{labels.text(at).utf8_lossy()}{" ".repeat(widest - labels.width(at))}  end\n"
-  })
+  widest = List.filled_by(all.size, at => labels.width(at) else 0).max() else 0
+  var rows = "", short = List<List<Text>>()
+  for at, text in all {
+    row = "{labels.text(at).utf8_lossy()}{" ".repeat(labels.padding(at, widest))}  end\n"
+    if labels.text(at).utf8_lossy().char_count() > 40 {
+      expect row == unicode.format_table([[text, "end"]], [])
+    } else {
+      rows.add(row)
+      short.push([text, "end"])
+    }
+  }
 
-  expect rows.join("") == unicode.format_table(all.map(text => [text, "end"]), [])
+  expect rows == unicode.format_table(short, [])
 }

@@ -7,6 +7,7 @@ import leb128
 import sorted/numbers
 import ./festival { Limit }
 import ./hours { ClockTime, Hours, Minute }
+import ./labels { max_aligned_chars }
 
 pub type Percent = Int where 0 <= it <= 100
 
@@ -23,7 +24,12 @@ pub data Excess {
   contributors: List<Contributor> = [],
 }
 
-// The most of each thing in some excesses, which decides how wide their table is.
+// What each span adds to the cell of an excess's hours. The last has no comma.
+pub const span_width = "00:00-00:00,".size
+const max_aligned_spans = (max_aligned_chars + 1) / span_width
+
+// The most of each thing in some excesses, which decides how wide their table is. `spans` leaves
+// out the hours that are too long to line up.
 pub data Extent { spans: Size = 0, level: F64 = 0.0, over: F64 = 0.0, is_exceeded: List<Bool> }
 
 // Page n has the excesses that are over by at most `tops[n]`, and by more than `tops[n + 1]`.

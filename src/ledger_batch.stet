@@ -29,7 +29,10 @@ pub fn Draft.add(edit self, excess: Excess) {
   pack(excess, edit @bytes)
   @ends.push(@bytes.size)
   @excesses = proof_only(@excesses + [excess])
-  @extent.spans = max(@extent.spans, excess.hours.size)
+  if excess.hours.size <= max_aligned_spans {
+    @extent.spans = max(@extent.spans, excess.hours.size)
+  }
+
   if excess.level > @extent.level { @extent.level = excess.level }
   @extent.is_exceeded[excess.limit] = true
 }
