@@ -3,7 +3,8 @@
 printed reports.
 
 Every reduction is checked against its stage's minimum, all day. For a sample of the buildings, both
-lists of excesses are checked against a plain calculation. It writes the CSV files to the current
+lists of excesses are checked against a plain calculation. It also checks the hours that have no
+limit, and that reversing stages.csv changes no reduction. It writes the CSV files to the current
 folder. It takes some 30 seconds with an optimized build, and minutes with a development one.
 """
 import collections
@@ -106,6 +107,17 @@ def check_building(building, levels, rows):
             assert abs(float(row[4]) - max(during.values())) < 0.052, (name, row)
 
 
+def check_unchecked_hours(speakers, lines):
+    """Only schools have hours with no limit, which are 18:00 to 07:00."""
+    [line] = lines
+    listed = re.fullmatch(r"No school limit covers (.*), when speakers play\.", line)[1]
+    spans = [tuple(map(minute_of, span.split("-"))) for span in listed.split(",")]
+    playing = {(each.start, each.end) for each in speakers}
+    for minute in range(1440):
+        is_unchecked = is_during(minute, 1080, 420) and any(is_during(minute, *hours) for hours in playing)
+        assert any(is_during(minute, *span) for span in spans) == is_unchecked, minute
+
+
 def run_on(minimums, speakers, buildings, *options):
     """Returns the rows of each of the report's tables."""
     write_csv("stages.csv", "stage,minimum_db", minimums.items())
@@ -119,7 +131,9 @@ def run_on(minimums, speakers, buildings, *options):
     run = subprocess.run([os.environ["PROGRAM"], *options, "."], capture_output=True, text=True)
     print(*options, f"{len(speakers)} speakers at {len(buildings)} buildings: {time.monotonic() - started:.1f} s")
     assert (run.returncode, run.stderr) == (1, ""), (run.returncode, run.stderr)
-    return map(table_rows, run.stdout.split("\n\n")[1:])
+    summary, *sections = run.stdout.split("\n\n")
+    check_unchecked_hours(speakers, summary.splitlines()[3:])
+    return map(table_rows, sections)
 
 
 def random_buildings():
@@ -131,6 +145,9 @@ def check_city(stages, minimums, buildings, step, *options):
     """Returns the predicted excesses."""
     speakers = [speaker for group in stages.values() for speaker in group]
     predicted, reductions, remaining = run_on(minimums, speakers, buildings, *options)
+
+    _, of_reversed, _ = run_on(dict(reversed(minimums.items())), speakers, buildings, *options)
+    assert of_reversed == reductions[::-1]
 
     cuts = {row[0]: int(row[1]) for row in reductions}
     for name, cut in cuts.items():
