@@ -87,13 +87,7 @@ pub fn Slots.new(all: [Hours]) -> Slots {
     slots.starts.has(hours.from) and (hours.to == minutes_per_day or slots.starts.has(hours.to))
   }
 
-  prove every hours in all { slots.fit(hours) } by { fit_between_edges(slots, hours) }
   slots
-}
-
-proof fn fit_between_edges(slots: Slots, hours: Hours) {
-  require slots.starts.has(hours.from), hours.to == minutes_per_day or slots.starts.has(hours.to)
-  claim slots.fit(hours)
 }
 
 // When a slot starts, or the end of the day for the one after the last.

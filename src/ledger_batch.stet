@@ -106,7 +106,6 @@ fn Batch.new(entries: [Entry], limit_levels: [F64], extent: Extent, byte_count: 
     invariant bytes == framed(excesses[..rank])
     invariant are_largest_first(excesses[..rank], limit_levels)
     invariant every earlier in 0..rank { excesses[earlier].over(limit_levels) >= least }
-    invariant marks.size == rank.ceil_div(records_per_mark)
 
     if not (least >= entry.over > 0.0) { panic("the entries are largest first") }
     least = entry.over

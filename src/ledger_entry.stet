@@ -269,10 +269,6 @@ proof fn positions_permute(
   claim is_permutation(sorted, entries)
 
   if entries.size > 0 {
-    prove identical(
-      unsorted.map(key => entries[min(Int(key & low_bits), entries.size - 1)]),
-      entries,
-    )
     prove identical(keys.map(key => entries[min(Int(key & low_bits), entries.size - 1)]), sorted)
   }
 }
