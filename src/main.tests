@@ -1162,6 +1162,7 @@ fn results_of(festival: Festival, by_period: Bool, step: Step) -> (Text, List<Te
 }
 
 test "the order of the stages changes no reduction, and no level" (seed: u32, coarse: Step) {
+  set_time_limit(120s)
   festival = each(
     samples.random_town(seed, 12, 40),
     samples.random_extreme(seed, 5, 10),
