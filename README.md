@@ -183,7 +183,7 @@ about 0.4 seconds and 42 MB, and its report is 50 MB. With only AVX2 it takes ha
 The search is slow when thousands of stages are all within earshot: 10,000 take some 6 seconds.
 
 With `--by-period`, that day takes under a second. If each speaker starts and stops at a minute of
-its own, there are some 15,000 periods, and it takes about 6 seconds and 270 MB. With those hours,
+its own, there are some 15,000 periods, and it takes about 6 seconds and 290 MB. With those hours,
 two unusual layouts miss the ten seconds that are asked for. It takes 9 to 11 if the whole city is
 put into one square kilometre, and up to 16 if no building is within 250 m of any stage, since many
 more buildings are then close to deciding a reduction.
@@ -227,9 +227,9 @@ plain calculation to 0.002 dB, before they're rounded to a tenth for printing.
 **If some plan that keeps the minimums meets every limit, this one does (rule 4).** This is checked
 on every run, whatever the step. Once the plan is made, every speaker is summed at every building.
 If an excess remains, the program stops, unless the planner has found a building that's over a limit
-with every stage at its minimum. It's proved that the reductions that it's given for this are the
-deepest that the stages allow. It's only tested that the check passes, and that such a building
-really is over. So is coming within 0.1 dB of the quietest, when not every limit can be met.
+with every stage at its minimum. It's proved that no stage allows a deeper reduction than the one
+that's tried for this. It's only tested that the check passes, and that such a building really is
+over. So is coming within 0.1 dB of the quietest, when not every limit can be met.
 
 **No stage turns down for nothing (rule 5).** The planner watches some places and times, and keeps
 its own total of the sound at each. It's proved that by those totals, none is too loud for the
