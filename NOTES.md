@@ -23,10 +23,10 @@
    period one decibel back would break a limit during that period, or make worse an excess then
    that can't be cured.
 9. With `--by-period`, every period that's too loud even alone is listed, and no other.
-10. With `--step N`, every reduction is a whole number of steps of N dB, or else is the deepest whole
-    decibel that keeps the minimum. Rules 1 and 4 hold as they are, for periods too. In rules 5 and
-    8, a step takes the place of the decibel that's given back. One step back from a short step is
-    the last whole step, or no reduction.
+10. With `--step N`, every reduction is a whole number of steps of N dB, or else is the deepest
+    whole decibel that keeps the minimum. Rules 1 and 4 hold as they are, for periods too. In rules
+    5 and 8, a step takes the place of the decibel that's given back. One step back from a short
+    step is the last whole step, or no reduction.
 11. With `--step 1`, every report is just as it is without the option.
 12. The report names every minute in which speakers play and a building has no limit.
 13. The order of stages.csv changes no reduction, with any options.
