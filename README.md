@@ -38,7 +38,8 @@ different amounts at different times. See "Planning period by period". With `--s
 down N decibels at a time. See "Turning down in steps".
 
 In every table, a cell of more than 40 characters doesn't count toward its column's width. It's
-printed whole, and moves along only the rest of its own row.
+printed whole, and moves along only the rest of its own row. A character is a Unicode code point of
+the printed cell.
 
 **Nothing is checked in hours that have no limit.** So the summary has a line for each kind of
 building that's there, and that has no limit in some minute when any speaker plays. It gives all of
@@ -249,35 +250,35 @@ accepted. Two of the searches for mistakes are proved. The quick search of the b
 misses no repeat, and the search for a place that's too far finds the first that fails the distance
 check. That check itself is only tested.
 
-**Every line is its own row (rule 7).** It's proved that there are as many stages, speakers and
+**Every line is its own row (rule 6).** It's proved that there are as many stages, speakers and
 limits as their files have lines that aren't blank or a header. buildings.csv is usually read in
 pieces, on all cores. It's proved that the pieces are whole lines that make up the file, and that
 each line of a piece that isn't blank gives one building. Joining the pieces, and telling which
 lines are blank, are only tested. The tests try random files, files with one character added,
 changed or removed, and pairs of stray quotes.
 
-**Rules 1, 4 and 5 hold for each period (rule 8).** They're proved, checked and tested as far as
+**Rules 1, 4 and 5 hold for each period.** They're proved, checked and tested as far as
 above, with a period in place of a stage. It's also proved that a stage's day is split into pieces
 that don't overlap, that none of its speakers and no limit starts or stops inside one, and that each
 minute that it plays is in a period. It's only tested that the day is split nowhere else, and that
 the sound of the periods adds up to that of their stage.
 
-**Just the periods that are too loud even alone are listed (rule 9).** Finding a period's worst
+**Just the periods that are too loud even alone are listed (rule 7).** Finding a period's worst
 building, and how far over it is, is only tested. Given that, it's proved that the program finds the
 fewest decibels that are enough, and lists the period just if those would take it below its minimum.
 Choosing "Worst at" on a tie, and joining the rows, are only tested.
 
-**Reductions come in steps (rules 10 and 11).** For every step from 1 to 10, it's proved that each
+**Reductions come in steps (rule 1).** For every step from 1 to 10, it's proved that each
 reduction keeps the minimum, and is either a whole number of steps or the deepest that does. Rules
-4, 5 and 8 are proved, checked and tested as far as above, except that rule 5 gives back a step and
+4 and 5 are proved, checked and tested as far as above, except that rule 5 gives back a step and
 not a decibel. It's only tested that `--step 1` changes no report, and that the step changes neither
 "Predicted excesses" nor "Too loud even alone".
 
-**Every minute that has no limit is named (rule 12).** For each kind of building, it's proved that
+**Every minute that has no limit is named (rule 8).** For each kind of building, it's proved that
 the hours that are found have just the minutes in which a speaker plays, while a building of that
 kind has no limit.
 
-**The order of stages.csv changes no reduction (rule 13).** This is only tested, on shuffled
+**The order of stages.csv changes no reduction (rule 9).** This is only tested, on shuffled
 festivals, with and without each option.
 
 Also only tested: the rest of what "The reductions", "Planning period by period" and "Turning down

@@ -95,7 +95,7 @@ fn deepest_cuts(festival: Festival) -> List<Cut> {
   festival.stages.map(each => plain.deepest_cut(each))
 }
 
-// Checks rules 1, 4, 5 and 10 by the plain calculation. Returns whether every limit could be met.
+// Checks rules 1, 4 and 5 by the plain calculation. Returns whether every limit could be met.
 fn expect_good_plan(festival: Festival, step: Step = 1) -> Bool {
   expect_good(festival, plan_for(festival, step), step)
 }
@@ -184,7 +184,7 @@ fn plan_by_period(festival: Festival, likely: [u32], step: Step) -> Plan {
   propose(split.festival, split.periods, Layout(festival.buildings), step, likely)
 }
 
-// Checks rule 8, and that periods that add little are spared.
+// Checks rules 1, 4 and 5 in each period, and that periods that add little are spared.
 fn expect_good_plan_by_period(festival: Festival, likely: [u32], step: Step = 1) {
   (plan, parts) = (plan_by_period(festival, likely, step), plain.by_period(festival))
   _ = expect_good(parts, plan, step)
