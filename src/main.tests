@@ -1066,6 +1066,215 @@ test "a cell of more than 40 characters doesn't widen its column" with scenarios
   })
 }
 
+test "a speaker is quieter to its side, and quieter still behind" with scenarios {
+  with_example(() => {
+    stdout = """
+      Checked 1 speaker on 1 stage at 3 buildings.
+      As planned, 3 buildings are over a limit.
+      With 1 stage turned down, every limit is met.
+
+      Predicted excesses, in dB:
+      Building        Kind  Hours over   Loudest  Level  Limit  Over  Main contributors
+      Sai Sadan       home  18:00-22:00  18:00     68.0     55  13.0  Lalbaug 100%
+      Tejukaya Chawl  home  18:00-22:00  18:00     63.1     55   8.1  Lalbaug 100%
+      Kamgar Niwas    home  18:00-22:00  18:00     58.0     55   3.0  Lalbaug 100%
+
+      Proposed reductions, in dB:
+      Stage    Down by  From   To  Minimum  Needed for
+      Lalbaug       13   115  102       85  Sai Sadan at 18:00
+
+      Remaining excesses: none
+
+      """
+    write_rows(
+      "Lalbaug,85\n",
+      "Lalbaug,0,0,90,115,18:00,22:00\n",
+      "Kamgar Niwas,home,-200,0\nTejukaya Chawl,home,0,200\nSai Sadan,home,200,0\n",
+    )
+    expect run_command("plans") == CommandResult { stdout }
+  })
+}
+
+test "by period, overlapping limits are each listed, and each splits a period" with scenarios {
+  with_example(() => {
+    stdout = """
+      Checked 1 speaker on 1 stage at 1 building.
+      As planned, 1 building is over a limit.
+      With 1 stage turned down, every limit is met.
+
+      Predicted excesses, in dB:
+      Building   Kind  Hours over   Loudest  Level  Limit  Over  Main contributors
+      Sai Sadan  home  19:00-20:00  19:00     65.0     50  15.0  Lalbaug 100%
+      Sai Sadan  home  18:00-22:00  18:00     65.0     55  10.0  Lalbaug 100%
+
+      Proposed reductions, in dB:
+      Stage    Hours        Down by  From   To  Minimum  Needed for
+      Lalbaug  18:00-19:00       10   112  102       85  Sai Sadan at 18:00
+      Lalbaug  19:00-20:00       15   112   97       85  Sai Sadan at 19:00
+      Lalbaug  20:00-22:00       10   112  102       85  Sai Sadan at 20:00
+
+      Remaining excesses: none
+
+      Too loud even alone: none
+
+      """
+    write_rows(
+      "Lalbaug,85\n",
+      "Lalbaug,0,0,,112,18:00,22:00\n",
+      "Sai Sadan,home,200,0\n",
+      "home,06:00,22:00,55\nhome,22:00,06:00,45\nhome,19:00,20:00,50\n",
+    )
+    expect run_command("--by-period plans") == CommandResult { stdout }
+  })
+}
+
+test "by period, a level that equals its limit is left alone, and one just above is cut"
+    with scenarios {
+  with_example(() => {
+    stdout = """
+      Checked 2 speakers on 1 stage at 1 building.
+      As planned, 1 building is over a limit.
+      With 1 stage turned down, every limit is met.
+
+      Predicted excesses, in dB:
+      Building   Kind  Hours over   Loudest  Level  Limit  Over  Main contributors
+      Sai Sadan  home  20:00-22:00  20:00     55.0     55  <0.1  Lalbaug 100%
+
+      Proposed reductions, in dB:
+      Stage    Hours        Down by    From      To  Minimum  Needed for
+      Lalbaug  20:00-22:00        1  120.02  119.02       85  Sai Sadan at 20:00
+
+      Remaining excesses: none
+
+      Too loud even alone: none
+
+      """
+    write_rows(
+      "Lalbaug,85\n",
+      "Lalbaug,0,0,,120,18:00,20:00\nLalbaug,0,0,,120.02,20:00,22:00\n",
+      "Sai Sadan,home,1000,0\n",
+    )
+    expect run_command("--by-period plans") == CommandResult { stdout }
+  })
+}
+
+test "an excess names at most three stages" with scenarios {
+  with_example(() => {
+    stdout = """
+      Checked 4 speakers on 4 stages at 1 building.
+      As planned, 1 building is over a limit.
+      With 0 stages turned down, 1 building is over a limit.
+
+      Predicted excesses, in dB:
+      Building   Kind  Hours over   Loudest  Level  Limit  Over  Main contributors
+      Sai Sadan  home  18:00-22:00  18:00     63.6     55   8.6  Ganesh Galli 34%, Chinchpokli 27%, Parel Naka 22%
+
+      Proposed reductions: none
+
+      Remaining excesses, in dB:
+      Building   Kind  Hours over   Loudest  Level  Limit  Over  Main contributors
+      Sai Sadan  home  18:00-22:00  18:00     63.6     55   8.6  Ganesh Galli 34%, Chinchpokli 27%, Parel Naka 22%
+
+      """
+    write_rows(
+      "Lalbaug,103\nGanesh Galli,106\nParel Naka,104\nChinchpokli,105\n",
+      "Lalbaug,200,0,,103,18:00,22:00\nGanesh Galli,0,200,,106,18:00,22:00\nParel Naka,-200,0,,104,18:00,22:00\nChinchpokli,0,-200,,105,18:00,22:00\n",
+      "Sai Sadan,home,0,0\n",
+    )
+    expect run_command("plans") == CommandResult { exit_code: 1, stdout }
+  })
+}
+
+test "a spreadsheet's seconds, blank rows, quotes and other columns are accepted" with scenarios {
+  with_example(() => {
+    stdout = """
+      Checked 1 speaker on 1 stage at 1 building.
+      As planned, 1 building is over a limit.
+      With 1 stage turned down, every limit is met.
+
+      Predicted excesses, in dB:
+      Building           Kind  Hours over   Loudest  Level  Limit  Over  Main contributors
+      Sai Sadan, B wing  home  18:00-22:00  18:00     65.0     55  10.0  Lalbaug 100%
+
+      Proposed reductions, in dB:
+      Stage    Down by  From   To  Minimum  Needed for
+      Lalbaug       10   112  102       85  Sai Sadan, B wing at 18:00
+
+      Remaining excesses: none
+
+      """
+    write_rows("Lalbaug,85\n", "Lalbaug,0,0,,112,18:00:00,22:00:00\n", "")
+    write_file(
+      "plans/buildings.csv",
+      "North,Ward,KIND,Building,East\r\n,,,,\r\n 160 ,F South,home,\"Sai Sadan, B wing\",120\r\n\r\n",
+    )
+    expect run_command("plans") == CommandResult { stdout }
+  })
+}
+
+test "a long cell is measured in code points, and not in the columns that it fills" with scenarios {
+  with_example(() => {
+    stdout = """
+      Checked 1 speaker on 1 stage at 2 buildings.
+      As planned, 2 buildings are over a limit.
+      With 1 stage turned down, every limit is met.
+
+      Predicted excesses, in dB:
+      Building   Kind  Hours over   Loudest  Level  Limit  Over  Main contributors
+      Sai Sadan  home  18:00-22:00  18:00     65.0     55  10.0  Lalbaug 100%
+      श्री सिद्धिविनायक सहकारी गृहनिर्माण संस्था  home  18:00-22:00  18:00     61.0     55   6.0  Lalbaug 100%
+
+      Proposed reductions, in dB:
+      Stage    Down by  From   To  Minimum  Needed for
+      Lalbaug       10   112  102       85  Sai Sadan at 18:00
+
+      Remaining excesses: none
+
+      """
+    write_rows(
+      "Lalbaug,85\n",
+      "Lalbaug,0,0,,112,18:00,22:00\n",
+      "Sai Sadan,home,200,0\nश्री सिद्धिविनायक सहकारी गृहनिर्माण संस्था,home,0,300\n",
+    )
+    expect run_command("plans") == CommandResult { stdout }
+  })
+}
+
+test "the last --step is the one that counts" with scenarios {
+  with_example(() => {
+    stdout = """
+      Checked 1 speaker on 1 stage at 1 building.
+      As planned, 1 building is over a limit.
+      With 1 stage turned down, every limit is met.
+
+      Predicted excesses, in dB:
+      Building   Kind  Hours over   Loudest  Level  Limit  Over  Main contributors
+      Sai Sadan  home  18:00-22:00  18:00     70.0     55  15.0  Lalbaug 100%
+
+      Proposed reductions, in dB:
+      Stage    Down by  From  To  Minimum  Needed for
+      Lalbaug       16    70  54       40  Sai Sadan at 18:00
+
+      Remaining excesses: none
+
+      """
+    write_rows("Lalbaug,40\n", "Lalbaug,0,0,,70,18:00,22:00\n", "Sai Sadan,home,0.5,0\n")
+    expect run_command("--step 10 --step 4 plans") == CommandResult { stdout }
+  })
+}
+
+test "a stage with no speakers is refused" with scenarios {
+  with_example(() => {
+    stderr = "speaker-budget: stages.csv, line 3: \"Ganesh Galli\" has no speakers\n"
+    write_rows(
+      "Lalbaug,85\nGanesh Galli,90\n",
+      "Lalbaug,0,0,,112,18:00,22:00\n",
+      "Sai Sadan,home,200,0\n",
+    )
+    expect run_command("plans") == CommandResult { exit_code: 2, stderr }
+  })
+}
+
 test "a plan that falls short of a limit that could be met is noticed" {
   (minimum, step) = each((Level(0), Step(1)), (Level(120), Step(3)), (Level(125), Step(1)))
   shortfall = each(0, 1)
