@@ -23,11 +23,11 @@ pub fn decibels_of(energy: F64) -> F64 { 10.0 * energy.log10() }
 
 // One F32 holds a UTM northing only to a quarter of a metre, which is 2 dB next to a speaker. So a
 // coordinate is kept as two that add up to it, and each is subtracted separately.
-type Split<T> { coarse: T, fine: T }
+type SplitMetres<T> { coarse: T, fine: T }
 
-inline fn split(metres: F64) -> Split<F32> {
+inline fn split(metres: F64) -> SplitMetres<F32> {
   coarse = F32(metres)
-  Split { coarse, fine: F32(metres - F64(coarse)) }
+  SplitMetres { coarse, fine: F32(metres - F64(coarse)) }
 }
 
 // `scaled_inverse_sqrt` is this many times too large. The numbers that it's multiplied by are made
@@ -37,8 +37,8 @@ const scale = F32(16)
 // A speaker, as the inner loop needs it. At one metre, and an angle `a` from where it points, its
 // energy is `rear + beam * ((1 + cos a) / 2)²`, apart from the scale.
 pub type Emitter {
-  east: Split<F32>,
-  north: Split<F32>,
+  east: SplitMetres<F32>,
+  north: SplitMetres<F32>,
   aim_east: F32,  // The aim is half a unit long, which does that division by 2.
   aim_north: F32,
   rear: F32,
@@ -89,7 +89,7 @@ pub inline fn Reach.between(speakers: Disc, places: Disc) -> Reach {
 }
 
 // The places that are listened at together, one in each of `n` lanes.
-pub type Tile<n> { east: Split<[F32; n]>, north: Split<[F32; n]> }
+pub type Tile<n> { east: SplitMetres<[F32; n]>, north: SplitMetres<[F32; n]> }
 
 // Spare lanes listen at the last place again.
 pub inline fn Tile.new<n>(places: [Position]) -> Tile<n> {
@@ -104,8 +104,11 @@ pub inline fn Tile.new<n>(places: [Position]) -> Tile<n> {
   Tile { east: split_each(east), north: split_each(north) }
 }
 
-inline fn split_each<n>(metres: [F64; n]) -> Split<[F32; n]> {
-  Split { coarse: row<n>(k => split(metres[k]).coarse), fine: row<n>(k => split(metres[k]).fine) }
+inline fn split_each<n>(metres: [F64; n]) -> SplitMetres<[F32; n]> {
+  SplitMetres {
+    coarse: row<n>(k => split(metres[k]).coarse),
+    fine: row<n>(k => split(metres[k]).fine),
+  }
 }
 
 // Returns the energy that the emitters together bring to each place.
@@ -139,7 +142,7 @@ inline fn Tile.add_up<n>(self, emitters: [Emitter], reach: Reach) -> [F32; n] {
   sum
 }
 
-inline fn offsets<n>(places: Split<[F32; n]>, from: Split<F32>) -> [F32; n] {
+inline fn offsets<n>(places: SplitMetres<[F32; n]>, from: SplitMetres<F32>) -> [F32; n] {
   row<n>(k => (places.coarse[k] - from.coarse) + (places.fine[k] - from.fine))
 }
 

@@ -71,9 +71,10 @@ pub fn Watch.new(limit: Limit, slots: Slots) -> Watch {
   Watch { ceiling: Ceiling(limit, slots), first_slot }
 }
 
-// A scan takes the slots in turn from the start of the limit's hours, and counts on past midnight.
-inline fn slot_at(turn: Int, slot_count: Size) -> Int {
-  if turn < slot_count { turn } else { turn - slot_count }
+// A scan goes round the clock from the start of the limit's hours, a slot at each tick. Ticks are
+// numbered as the slots are, except that they count on past midnight.
+inline fn slot_at(tick: Int, slot_count: Size) -> Int {
+  if tick < slot_count { tick } else { tick - slot_count }
 }
 
 // The comparison of some buildings with a limit. `totals` has their sound in each slot.
@@ -102,11 +103,11 @@ pub spec fn Watch.is_over(self, totals: [Totals], slot: Int, lane: Int) -> Bool 
     and totals[slot][lane] > @ceiling.energy
 }
 
-// Each lane is first over at turn `first`. Its latest unbroken spell is from turn `from` up to
+// Each lane is first over at tick `first`. Its latest unbroken spell is from tick `from` up to
 // `to`. They're all -1 in a lane that's never over.
 data Spells { first: [Int; width], from: [Int; width], to: [Int; width] }
 
-// Whether that's true of one lane, in the turns before `end`.
+// Whether that's true of one lane, in the ticks before `end`.
 spec fn Spells.is_right(
   self,
   watch: Watch,
@@ -119,11 +120,11 @@ spec fn Spells.is_right(
     and (first < 0
       or watch.is_over(totals, if first < totals.size { first } else { first - totals.size }, lane))
     and every slot in 0..totals.size {
-      turn = if slot < watch.first_slot { slot + totals.size } else { slot }
-      if turn < end and watch.is_over(totals, slot, lane) {
-        0 <= first <= turn < to
+      tick = if slot < watch.first_slot { slot + totals.size } else { slot }
+      if tick < end and watch.is_over(totals, slot, lane) {
+        0 <= first <= tick < to
       } else {
-        first < 0 or not (from <= turn < to)
+        first < 0 or not (from <= tick < to)
       }
     }
 }
@@ -144,32 +145,32 @@ inline fn Watch.spells(self, totals: [Totals]) -> Spells {
   }
 
   var spells = Spells { first: [-1; width], from: [-1; width], to: [-1; width] }
-  for turn in @first_slot..@first_slot + totals.size {
-    // The spells describe all the turns so far.
-    invariant every lane in 0..width { spells.is_right(self, totals, lane, turn) }
+  for tick in @first_slot..@first_slot + totals.size {
+    // The spells describe all the ticks so far.
+    invariant every lane in 0..width { spells.is_right(self, totals, lane, tick) }
 
-    slot = slot_at(turn, totals.size)
-    if @ceiling.applies[slot] { spells.add(turn, totals[slot], @ceiling.energy) }
+    slot = slot_at(tick, totals.size)
+    if @ceiling.applies[slot] { spells.add(tick, totals[slot], @ceiling.energy) }
   }
 
   spells
 }
 
-inline fn Spells.add(edit self, turn: Int, energies: Totals, most: F64) {
+inline fn Spells.add(edit self, tick: Int, energies: Totals, most: F64) {
   claim every k in 0..width {
     is_over = energies[k] > most
-    @first[k] == (if is_over and old @first[k] < 0 { turn } else { old @first[k] })
-      and @from[k] == (if is_over and old @to[k] != turn { turn } else { old @from[k] })
-      and @to[k] == (if is_over { turn + 1 } else { old @to[k] })
+    @first[k] == (if is_over and old @first[k] < 0 { tick } else { old @first[k] })
+      and @from[k] == (if is_over and old @to[k] != tick { tick } else { old @from[k] })
+      and @to[k] == (if is_over { tick + 1 } else { old @to[k] })
   }
 
-  next = turn + 1
+  next = tick + 1
   for k in 0..width {
-    @first[k] = if (energies[k] > most) & (@first[k] < 0) { turn } else { @first[k] }
+    @first[k] = if (energies[k] > most) & (@first[k] < 0) { tick } else { @first[k] }
   }
 
   for k in 0..width {
-    @from[k] = if (energies[k] > most) & (@to[k] != turn) { turn } else { @from[k] }
+    @from[k] = if (energies[k] > most) & (@to[k] != tick) { tick } else { @from[k] }
   }
 
   for k in 0..width {

@@ -14,10 +14,10 @@ pub type Faders {
   pub readonly max_cuts: List<Cut>,
   pub readonly step: Step,
   timetable: read Timetable,
-  loads: List<List<F64>>,   // For each stage, its planned energy as a multiple of each budget.
-  spans: List<List<Span>>,  // For each period, the budgets that are in its hours.
-  turns: List<Size> = [],   // For each budget, its turn in the timetable.
-  used: List<F64> = [],     // The share of each budget that's used.
+  loads: List<List<F64>>,    // For each stage, its planned energy as a multiple of each budget.
+  spans: List<List<Span>>,   // For each period, the budgets that are in its hours.
+  lineups: List<Size> = [],  // For each budget, its lineup in the timetable.
+  used: List<F64> = [],      // The share of each budget that's used.
 }
   claim @cuts.size == @max_cuts.size
   claim every period, cut in @cuts { cut <= @max_cuts[period] }
@@ -25,9 +25,9 @@ pub type Faders {
   claim @timetable.periods.size == @cuts.size and @spans.size == @cuts.size
   claim every period in @timetable.periods { period.stage < @loads.size }
   claim every loads in @loads { are_loads(loads, @used.size) }
-  claim @turns.size == @used.size
+  claim @lineups.size == @used.size
   claim every spans in @spans { are_spans(spans, @used.size) }
-  claim every period, spans in @spans { are_during(spans, @timetable, period, @turns) }
+  claim every period, spans in @spans { are_during(spans, @timetable, period, @lineups) }
 
 // One step back from a short step is the last whole one.
 fn step_back(cut: Cut, step: Step) -> Cut {
@@ -54,8 +54,8 @@ spec fn is_in(spans: [Span], budget: Int) -> Bool {
 }
 
 // Whether the spans have just those of these budgets that are in the period's hours.
-spec fn are_during(spans: [Span], timetable: Timetable, period: Size, turns: [Size]) -> Bool {
-  every budget, turn in turns { is_in(spans, budget) == timetable.takes_in(period, turn) }
+spec fn are_during(spans: [Span], timetable: Timetable, period: Size, lineups: [Size]) -> Bool {
+  every budget, lineup in lineups { is_in(spans, budget) == timetable.takes_in(period, lineup) }
 }
 
 inline fn Faders.loads_of(self, period: Size) -> [F64] { @loads[@timetable.periods[period].stage] }
@@ -99,10 +99,11 @@ pub fn Faders.new(timetable: Timetable, take max_cuts: List<Cut>, step: Step) ->
 }
 
 // `planned` has what each stage brings. `energy` is the most that may arrive beyond the minimum.
-pub data Budget { turn: Size, planned: List<F64>, energy: F64 }
+pub data Budget { lineup: Size, planned: List<F64>, energy: F64 }
   where energy > 0.0 and planned.all(each => 0.0 <= each <= F64.max_value())
 
-// The budgets are numbered as they're added. It's quickest if they're in the order of their turns.
+// The budgets are numbered as they're added. It's quickest if they're in the order of their
+// lineups.
 pub fn Faders.add_budgets(edit self, budgets: [Budget]) {
   require budgets.all(budget => budget.planned.size == @loads.size)
   claim terminates
@@ -110,8 +111,8 @@ pub fn Faders.add_budgets(edit self, budgets: [Budget]) {
   add_all_loads(edit @loads, budgets)
   first_new = @used.size
   @used.grow_by(budgets.size, 0.0)
-  for budget in budgets { @turns.push(budget.turn) }
-  add_spans(edit @spans, @timetable, @turns, first_new)
+  for budget in budgets { @lineups.push(budget.lineup) }
+  add_spans(edit @spans, @timetable, @lineups, first_new)
 
   // A period has to fit by itself, whatever the others do. Seeing to that here also keeps huge
   // numbers out of `used`, whose rounding errors would outlast them.
@@ -165,26 +166,26 @@ inline fn add_loads(edit stages: [List<F64>], first: Size, budgets: [Budget]) {
 }
 
 // Gives the budgets from number `first` on to the periods whose hours they're in.
-fn add_spans(edit spans: [List<Span>], timetable: Timetable, turns: [Size], take first: Size) {
-  proved require first <= turns.size and spans.size == timetable.periods.size
+fn add_spans(edit spans: [List<Span>], timetable: Timetable, lineups: [Size], take first: Size) {
+  proved require first <= lineups.size and spans.size == timetable.periods.size
   proved require every period, each in spans {
-    are_spans(each, first) and are_during(each, timetable, period, turns[..first])
+    are_spans(each, first) and are_during(each, timetable, period, lineups[..first])
   }
 
   claim every period, each in spans {
-    are_spans(each, turns.size) and are_during(each, timetable, period, turns)
+    are_spans(each, lineups.size) and are_during(each, timetable, period, lineups)
   }
 
-  for end in first + 1..turns.size + 1 {
+  for end in first + 1..lineups.size + 1 {
     invariant first < end
-      and every budget in first..min(end, turns.size) { turns[budget] == turns[first] }
+      and every budget in first..min(end, lineups.size) { lineups[budget] == lineups[first] }
 
     invariant every period, each in spans {
-      are_spans(each, first) and are_during(each, timetable, period, turns[..first])
+      are_spans(each, first) and are_during(each, timetable, period, lineups[..first])
     }
 
-    if end < turns.size and turns[end] == turns[first] { continue }
-    add_to_each(edit spans, timetable.during(turns[first]), Span { first, end })
+    if end < lineups.size and lineups[end] == lineups[first] { continue }
+    add_to_each(edit spans, timetable.during(lineups[first]), Span { first, end })
     first = end
   }
 }
@@ -262,18 +263,18 @@ fn Faders.turn_down(edit self) {
     if most <= 1.0 { return }
     worst = @used.find(most) else panic("the largest is one of them")
     loads = gathered.get_or_insert_by(worst, () => @loads.map(each => each[worst]))
-    period = @loudest_with_room(@turns[worst], loads)
+    period = @loudest_with_room(@lineups[worst], loads)
       else panic("periods at their minimum use none of a budget")
     @set_cut(period, @next_step(period))
   }
 }
 
-// `loads` has each stage's load on a budget that's in this turn.
-fn Faders.loudest_with_room(self, turn: Size, loads: [F64]) -> Size? {
+// `loads` has each stage's load on a budget that has this lineup.
+fn Faders.loudest_with_room(self, lineup: Size, loads: [F64]) -> Size? {
   claim if result is some(period) { period < @cuts.size and @cuts[period] < @max_cuts[period] }
 
   var loudest: Size? = none, most = 0.0
-  for period in @timetable.during(turn) {
+  for period in @timetable.during(lineup) {
     cut = @cuts[period]
     if cut == @max_cuts[period] { continue }
     load = loads[@timetable.periods[period].stage] * gain(cut)
@@ -283,7 +284,7 @@ fn Faders.loudest_with_room(self, turn: Size, loads: [F64]) -> Size? {
   loudest
 }
 
-// A later cut can make an earlier one needless. The periods take turns, a step at a time, so
+// A later cut can make an earlier one needless. Each period is offered one step at a time, so
 // that the first doesn't get all that's free. One that's refused would be refused again.
 fn Faders.give_back(edit self) {
   proved require @is_within_budgets()
@@ -296,12 +297,12 @@ fn Faders.give_back(edit self) {
     // A period only stops waiting when it has nothing to get back, or some budget needs its cut.
     invariant every period in 0..@cuts.size { waiting.has(period) or @is_settled(period) }
 
-    waiting = @take_turns(waiting)
+    waiting = @offer_steps_back(waiting)
   }
 }
 
 // Gives a step back to each of these periods that can have one, and returns those.
-fn Faders.take_turns(edit self, periods: [Size]) -> List<Size> {
+fn Faders.offer_steps_back(edit self, periods: [Size]) -> List<Size> {
   proved require @is_within_budgets()
   proved require every period in 0..@cuts.size { periods.has(period) or @is_settled(period) }
   claim @is_within_budgets()

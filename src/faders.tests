@@ -29,7 +29,7 @@ fn balanced_by(
 // Each stage has one period, for the whole day.
 fn balanced(max_cuts: List<Cut>, budgets: [(List<F64>, F64)], step: Step = 1) -> Balanced {
   timetable = Timetable(List.filled_by(max_cuts.size, stage => Period { stage, hours: all_day }))
-  all = budgets.map(((planned, energy)) => Budget { turn: 0, planned, energy })
+  all = budgets.map(((planned, energy)) => Budget { lineup: 0, planned, energy })
   balanced_by(timetable, max_cuts, all, step)
 }
 
@@ -81,7 +81,7 @@ test "a period is cut only for the budgets in its hours" {
     Period { stage: 1, hours: all_day },
   ])
   budgets = [(0, 900.0), (720, 180.0), (1380, 1800.0), (600, 10.0)].map(((minute, energy)) => {
-    Budget { turn: timetable.turn(minute), planned: [energy, 1.0], energy: 100.0 }
+    Budget { lineup: timetable.lineup_at(minute), planned: [energy, 1.0], energy: 100.0 }
   })
 
   expect balanced_by(timetable, [50, 50, 50], budgets)

@@ -84,9 +84,9 @@ fn samples_of(batches: [Batch]) -> List<F64> {
   samples
 }
 
-// Starts a page at the largest sample, and after every `step` more.
-fn tops_from(take samples: List<F64>, step: Size) -> List<F64> {
-  require step > 0
+// Starts a page at the largest sample, and after every `stride` more.
+fn tops_from(take samples: List<F64>, stride: Size) -> List<F64> {
+  require stride > 0
   proved require every sample in samples { sample > 0.0 }
   claim are_tops(result) and (result.size == 1) == (old samples.size == 0)
   claim every sample in old samples { sample <= result[0] }
@@ -108,7 +108,7 @@ fn tops_from(take samples: List<F64>, step: Size) -> List<F64> {
     }
 
     tops.push(samples[at])
-    at -= step
+    at -= stride
   }
 
   tops.push(0.0)

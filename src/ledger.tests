@@ -10,13 +10,13 @@ test "a ledger gives back what was written, largest first" (
 ) {
   var rng = random.new(seed)
   limits = [Level(40), Level(45)].map(level => Limit { kind: :home, hours: all_day, level })
-  step = [5.0, 1e-14, 0.001][rng.below(3)]
+  spacing = [5.0, 1e-14, 0.001][rng.below(3)]
   var written = List.filled_by(rng.below(300), index => Excess {
     building: u32(index / 2),
     limit: index % 2,
     hours: copy hours[..rng.between(0, hours.size)],
     loudest_at: rng.below(1440),
-    level: 50.0 + step * F64(rng.below(50)),
+    level: 50.0 + spacing * F64(rng.below(50)),
     contributors: copy contributors[..rng.between(0, contributors.size)],
   })
 

@@ -22,10 +22,11 @@ pub fn in_rank_order(periods: [Period], ranking: Ranking) -> List<Period> {
   })
 }
 
-// Says which periods take in each minute of the day.
-pub type Timetable { pub readonly periods: List<Period>, slots: Slots, by_slot: List<List<Size>> }
-  claim @by_slot.size == @slots.starts.size
-  claim every turn, found in @by_slot { are_playing(found, @periods, @slots.starts[turn]) }
+// Says which periods take in each minute of the day. Those are its lineup. A new lineup begins
+// whenever any period starts or stops, and they're numbered from midnight.
+pub type Timetable { pub readonly periods: List<Period>, slots: Slots, by_lineup: List<List<Size>> }
+  claim @by_lineup.size == @slots.starts.size
+  claim every lineup, found in @by_lineup { are_playing(found, @periods, @slots.starts[lineup]) }
 
 // Whether `found` has, in order, the numbers of just the periods that take in this minute.
 spec fn are_playing(found: [Size], periods: [Period], minute: Minute) -> Bool {
@@ -36,8 +37,8 @@ spec fn are_playing(found: [Size], periods: [Period], minute: Minute) -> Bool {
 
 pub fn Timetable.new(periods: [Period]) -> Timetable {
   slots = Slots(periods.map(period => period.hours))
-  by_slot = parallel.map(slots.starts, start => playing_at(periods, start))
-  Timetable { periods: copy periods, slots, by_slot }
+  by_lineup = parallel.map(slots.starts, start => playing_at(periods, start))
+  Timetable { periods: copy periods, slots, by_lineup }
 }
 
 fn playing_at(periods: [Period], minute: Minute) -> List<Size> {
@@ -55,23 +56,22 @@ pub fn Timetable.stage_count(self) -> Size {
   (@periods.map(period => period.stage).max() else -1) + 1
 }
 
-// The turn goes up with the clock, whenever any period starts or stops.
-pub fn Timetable.turn(self, minute: Minute) -> Size {
+pub fn Timetable.lineup_at(self, minute: Minute) -> Size {
   @slots.starts.partition_point(start => start <= minute) - 1
 }
 
 // The numbers of the periods, in order.
-pub fn Timetable.during(self, turn: Size) -> [Size] {
+pub fn Timetable.during(self, lineup: Size) -> [Size] {
   claim are_ascending(result)
-  claim every period in 0..@periods.size { result.has(period) == @takes_in(period, turn) }
+  claim every period in 0..@periods.size { result.has(period) == @takes_in(period, lineup) }
 
-  @by_slot[turn]
+  @by_lineup[lineup]
 }
 
-pub spec fn Timetable.takes_in(self, period: Size, turn: Size) -> Bool {
+pub spec fn Timetable.takes_in(self, period: Size, lineup: Size) -> Bool {
   period < @periods.size
-    and turn < @slots.starts.size
-    and @periods[period].hours.covers(@slots.starts[turn])
+    and lineup < @slots.starts.size
+    and @periods[period].hours.covers(@slots.starts[lineup])
 }
 
 // `festival` has each period as a stage of its own, with the real stage's name and minimum. They're

@@ -82,7 +82,7 @@ pub fn propose(
     }
 
     if found.is_empty() { found = targets.overloads(faders.cuts) }
-    overloads = worst_of_each_period(found).sorted_by(overload => targets.turn_of(overload))
+    overloads = worst_of_each_period(found).sorted_by(overload => targets.lineup_of(overload))
     if overloads.is_empty() { break }
 
     // Thousands of steps can leave the faders' running totals a little out. Balancing the same
@@ -363,8 +363,8 @@ fn worst_of_each_period(overloads: [Overload]) -> List<Overload> {
   by_period.values()
 }
 
-fn Targets.turn_of(self, overload: Overload) -> Size {
-  @timetable.turn(@soundscape.slots.starts[overload.slot])
+fn Targets.lineup_of(self, overload: Overload) -> Size {
+  @timetable.lineup_at(@soundscape.slots.starts[overload.slot])
 }
 
 fn Targets.budgets(self, overloads: [Overload]) -> List<Budget> {
@@ -372,13 +372,13 @@ fn Targets.budgets(self, overloads: [Overload]) -> List<Budget> {
   stage_count = @timetable.stage_count()
   @soundscape.survey(places, heard => List.filled_by(heard.count, lane => {
     overload = overloads[heard.first + lane]
-    (turn, minute) = (@turn_of(overload), @soundscape.slots.starts[overload.slot])
+    (lineup, minute) = (@lineup_of(overload), @soundscape.slots.starts[overload.slot])
     var planned = List.filled(stage_count, 0.0)
-    for period in @timetable.during(turn) {
+    for period in @timetable.during(lineup) {
       planned[@timetable.periods[period].stage] =
         @soundscape.stage_energy(heard, period, lane, minute)
     }
 
-    Budget { turn, planned, energy: overload.budget }
+    Budget { lineup, planned, energy: overload.budget }
   }))
 }

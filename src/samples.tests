@@ -107,14 +107,14 @@ pub fn random_town(seed: Int, stage_count: Size, building_count: Size) -> Festiv
   var rng = random.new(seed)
   (width, spread) = (500.0 * F64(200).pow(rng.float()), 30.0 * F64(100).pow(rng.float()))
   clusters = List.filled_by(rng.between(1, 4), _ => random_position(edit rng, width))
-  (step, most_room) = (pick(edit rng, [5, 60, 180]), pick(edit rng, [10, 25, 80]))
+  (grid_minutes, most_room) = (pick(edit rng, [5, 60, 180]), pick(edit rng, [10, 25, 80]))
 
   stages = List.filled_by(stage_count, index => {
     middle = scatter(edit rng, pick(edit rng, clusters), spread)
     (level, is_mixed) = (rng.between(85, 120), rng.chance(0.2))
-    var hours = stepped_hours(edit rng, step)
+    var hours = hours_on_grid(edit rng, grid_minutes)
     speakers = List.filled_by(rng.between(1, 4), _ => {
-      if is_mixed { hours = stepped_hours(edit rng, step) }
+      if is_mixed { hours = hours_on_grid(edit rng, grid_minutes) }
       Speaker {
         position: scatter(edit rng, middle, if is_mixed { spread } else { 10.0 }),
         direction: if rng.chance(0.8) { 360.0 * rng.float() } else { none },
@@ -201,7 +201,7 @@ pub fn random_extreme(seed: Int, stage_count: Size, building_count: Size) -> Fes
       position: scatter_widely(edit rng, spot),
       direction: if rng.chance(0.8) { 360.0 * rng.float() } else { none },
       level: extreme_level(edit rng),
-      hours: stepped_hours(edit rng, 1),
+      hours: hours_on_grid(edit rng, 1),
     })
 
     Stage {
@@ -225,7 +225,7 @@ pub fn random_extreme(seed: Int, stage_count: Size, building_count: Size) -> Fes
 
   limits = List.filled_by(rng.between(3, 6), index => Limit {
     kind: Kind.all[index % 3],
-    hours: if rng.chance(0.3) { all_day } else { stepped_hours(edit rng, 1) },
+    hours: if rng.chance(0.3) { all_day } else { hours_on_grid(edit rng, 1) },
     level: if rng.chance(0.5) { random_level(edit rng, 0, 60) } else { extreme_level(edit rng) },
   })
 
@@ -260,9 +260,9 @@ fn grid_point(edit rng: Rng, size: Int, pitch: F64) -> Position {
   Position { east: pitch * F64(across), north: pitch * F64(up) }
 }
 
-fn stepped_hours(edit rng: Rng, step: Int) -> Hours {
-  from = step * rng.below(1440 / step)
-  Hours { from, to: (from + step * rng.between(1, 900 / step)) % 1440 }
+fn hours_on_grid(edit rng: Rng, grid_minutes: Int) -> Hours {
+  from = grid_minutes * rng.below(1440 / grid_minutes)
+  Hours { from, to: (from + grid_minutes * rng.between(1, 900 / grid_minutes)) % 1440 }
 }
 
 fn random_name(edit rng: Rng, index: Size) -> Text {

@@ -16,10 +16,10 @@ type Voice {
   times: Times,
 }
 
-// The slots are dealt into 64 periods, and a set of those is a mask.
-inline fn period_of(slot: Size, slot_count: Size) -> u64 { u64(1) << (slot * 64 / slot_count) }
+// The slots are divided into 64 bands of neighbours, so that a set of bands is a mask.
+inline fn band_of(slot: Size, slot_count: Size) -> u64 { u64(1) << (slot * 64 / slot_count) }
 
-// The periods in which a group is ever playing, and those in which it's ever silent.
+// The bands in which a group is ever playing, and those in which it's ever silent.
 data Times { playing: u64 = 0, silent: u64 = 0 }
 
 // A stage's voices are next to each other.
@@ -28,8 +28,8 @@ fn voices_of(soundscape: Soundscape, round: Round) -> List<Voice> {
   times = soundscape.shifts.map(shift => {
     var found = Times {}
     for slot, start in starts {
-      period = period_of(slot, starts.size)
-      if shift.hours.covers(start) { found.playing |= period } else { found.silent |= period }
+      band = band_of(slot, starts.size)
+      if shift.hours.covers(start) { found.playing |= band } else { found.silent |= band }
     }
 
     found
@@ -63,7 +63,7 @@ fn voices_of(soundscape: Soundscape, round: Round) -> List<Voice> {
 type Goal {
   per_ceiling: List<F32>,       // For each slot, 1 over its ceiling, or 0 if it has none.
   most_per_ceiling: List<F32>,  // For each shift, the most of that in its slots.
-  periods: List<u64>,           // For each slot.
+  bands: List<u64>,             // For each slot.
   highest_ceiling: F32,
   per_floor_margin: F32,
   slack: F32,  // This factor covers the rounding in a sum of all the groups.
@@ -83,7 +83,7 @@ fn Goal.new(soundscape: Soundscape, ceilings: [F64], floor_margin: F64) -> Goal 
   Goal {
     per_ceiling,
     most_per_ceiling,
-    periods: List.filled_by(ceilings.size, slot => period_of(slot, ceilings.size)),
+    bands: List.filled_by(ceilings.size, slot => band_of(slot, ceilings.size)),
     highest_ceiling: F32(ceilings.filter(ceiling => ceiling.is_finite()).max() else 1.0),
     per_floor_margin: F32(1.0 / floor_margin),
     slack: (F32(soundscape.groups.size + 64) * F32.epsilon()).exp(),

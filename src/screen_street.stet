@@ -51,18 +51,18 @@ simd fn Search.street(
   blames.add_to(edit shortlist, buildings, low, high)
 }
 
-// For each building, the periods that could hold its worst slot if it's over, and the least
+// For each building, the bands that could hold its worst slot if it's over, and the least
 // `per_ceiling` of the slots that could be that one.
-data WorstTimes { periods: [u64; width], per_ceiling: Row }
+data WorstTimes { bands: [u64; width], per_ceiling: Row }
 
 // `highs` bounds the ratio in each slot from above, and `low` bounds the worst of them from below.
 inline fn Goal.worst_times(self, highs: [Row], low: Row) -> WorstTimes {
   needed = row<width>(k => larger(low[k], 1.0))
-  var periods = [u64(0); width], least = [F32.infinity(); width]
+  var bands = [u64(0); width], least = [F32.infinity(); width]
   for slot, high in highs {
-    (period, per_ceiling) = (@periods[slot], @per_ceiling[slot])
+    (band, per_ceiling) = (@bands[slot], @per_ceiling[slot])
     for k in 0..width {
-      periods[k] |= if high[k] >= needed[k] { period } else { 0 }
+      bands[k] |= if high[k] >= needed[k] { band } else { 0 }
     }
 
     for k in 0..width {
@@ -70,7 +70,7 @@ inline fn Goal.worst_times(self, highs: [Row], low: Row) -> WorstTimes {
     }
   }
 
-  WorstTimes { periods, per_ceiling: least }
+  WorstTimes { bands, per_ceiling: least }
 }
 
 // The lanes in which each stage could be the loudest of those that can be cut, and the lanes in
@@ -85,11 +85,11 @@ inline fn Search.blames(self, scene: Scene, heard: [Row], times: WorstTimes, lan
     if voice.blame_gain == 0.0 { continue }
     energy = row<width>(k => heard[at][k] * voice.blame_gain)
     for k in 0..width {
-      least[k] += if times.periods[k] & voice.times.silent == 0 { energy[k] } else { 0.0 }
+      least[k] += if times.bands[k] & voice.times.silent == 0 { energy[k] } else { 0.0 }
     }
 
     for k in 0..width {
-      most[k] += if times.periods[k] & voice.times.playing != 0 { energy[k] } else { 0.0 }
+      most[k] += if times.bands[k] & voice.times.playing != 0 { energy[k] } else { 0.0 }
     }
 
     if scene.open.get(at + 1) is some(next) and @voices[next].stage == voice.stage { continue }

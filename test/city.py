@@ -17,7 +17,7 @@ import time
 
 STAGES, SPEAKERS_PER_STAGE, BUILDINGS = 1_000, 8, 200_000
 WEST, SOUTH, WIDTH, HEIGHT = 270_000, 2_095_000, 12_000, 36_000
-STEP = 30  # Everything starts and stops on the half hour.
+GRID_MINUTES = 30  # Everything starts and stops on the half hour.
 LIMITS = [
     ("home", 360, 1320, 55),
     ("home", 1320, 360, 45),
@@ -49,11 +49,11 @@ def random_place():
 def random_speakers(stage):
     east, north = random_place()
     level = rng.randint(85, 115)
-    start, end = rng.randrange(480, 1200, STEP), rng.randrange(1260, 1560, STEP) % 1440
+    start, end = rng.randrange(480, 1200, GRID_MINUTES), rng.randrange(1260, 1560, GRID_MINUTES) % 1440
     return [
         Speaker(stage, east + rng.randint(-15, 15), north + rng.randint(-15, 15),
                 rng.choice([rng.randrange(360)] * 7 + [""]), level - rng.randint(0, 6),
-                start + rng.choice([0, 0, STEP]), end)
+                start + rng.choice([0, 0, GRID_MINUTES]), end)
         for _ in range(SPEAKERS_PER_STAGE)
     ]
 
@@ -79,7 +79,7 @@ def levels_by_minute(speakers, cuts, east, north):
         level = speaker_level(speaker, east, north) - cuts.get(speaker.stage, 0)
         energies[speaker.start, speaker.end] += 10 ** (level / 10)
     levels = {}
-    for minute in range(0, 1440, STEP):
+    for minute in range(0, 1440, GRID_MINUTES):
         total = sum(energy for hours, energy in energies.items() if is_during(minute, *hours))
         levels[minute] = 10 * math.log10(total) if total else -math.inf
     return levels
@@ -152,7 +152,7 @@ def check_city(stages, minimums, buildings, step, *options):
     cuts = {row[0]: int(row[1]) for row in reductions}
     for name, cut in cuts.items():
         playing = ([each.level for each in stages[name] if is_during(minute, each.start, each.end)]
-                   for minute in range(0, 1440, STEP))
+                   for minute in range(0, 1440, GRID_MINUTES))
         deepest = min(max(levels) for levels in playing if levels) - minimums[name]
         assert 0 < cut <= deepest and (cut % step == 0 or cut == deepest), name
 
