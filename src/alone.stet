@@ -6,10 +6,10 @@ import parallel
 import ./acoustics { Areas, Blend, Tile }
 import ./ceiling { most_energy }
 import ./disc { Disc }
-import ./festival { Kind, Limit }
+import ./festival { Festival, Kind, Limit }
 import ./hours { Minute }
 import ./layout { Layout, Run }
-import ./periods { Split }
+import ./periods { Schedule }
 import ./rows { larger }
 import ./soundscape { Group, Soundscape, lanes, width }
 
@@ -20,9 +20,14 @@ const tie_ratio = 1.000023
 pub data Need { decibels: Size, worst_at: u32 }
 
 // Has an item for each period, which is none if no building has a limit during it.
-// `soundscape` is that of the split.
-pub fn needs(split: Split, layout: Layout, soundscape: Soundscape) -> List<Need?> {
-  positions = split.festival.buildings.positions
+// `soundscape` is that of the schedule.
+pub fn needs(
+  festival: Festival,
+  schedule: Schedule,
+  layout: Layout,
+  soundscape: Soundscape,
+) -> List<Need?> {
+  positions = festival.buildings.positions
   blocks = layout.runs(lanes).map(run => {
     places = run.buildings.map(building => positions[building])
     Block { run, tile: Tile.new<lanes>(places), disc: Disc.around(places) }
@@ -30,9 +35,9 @@ pub fn needs(split: Split, layout: Layout, soundscape: Soundscape) -> List<Need?
 
   areas = blocks.chunks(width).map(part => Areas.new<width>(part.map(block => block.disc)))
   city = City { blocks, areas }
-  parallel.filled_by(split.periods.size, index => {
+  parallel.filled_by(schedule.periods.size, index => {
     groups: List<read Group> = soundscape.stage_groups[index].map(group => soundscape.groups[group])
-    ceilings = ceilings_at(split.festival.limits, split.periods[index].hours.from)
+    ceilings = ceilings_at(festival.limits, schedule.periods[index].hours.from)
     need_of(city.contenders(groups, ceilings))
   })
 }

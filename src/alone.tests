@@ -6,8 +6,8 @@ import ./samples { around_home, east, stage }
 const error = 0.002
 
 fn needs_of(festival: Festival) -> List<Need?> {
-  split = Split(festival)
-  needs(split, Layout(festival.buildings), Soundscape(split.festival))
+  schedule = Schedule.by_period(festival)
+  needs(festival, schedule, Layout(festival.buildings), Soundscape(schedule.acts, festival.limits))
 }
 
 fn decibels_of(festival: Festival) -> List<Int> {

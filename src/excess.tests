@@ -4,7 +4,8 @@ import ./plain
 import ./samples { around_home, east, stage }
 
 fn listed_with(festival: Festival, cuts: [Cut]) -> List<Excess> {
-  found = find(festival, Layout(festival.buildings), Soundscape(festival), [cuts])
+  found =
+    find(festival, Layout(festival.buildings), Soundscape(festival.stages, festival.limits), [cuts])
   samples.read_all(found[0].ledger)
 }
 

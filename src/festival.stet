@@ -8,7 +8,7 @@ pub const max_decibels = 194
 pub type Decibels = Decimal(2)
 pub type Level = Decibels where 0 <= it <= max_decibels
 
-// The whole decibels by which all of a stage's speakers are turned down.
+// The whole decibels by which all of a stage's speakers are turned down in one period.
 pub type Cut = Int where 0 <= it <= max_decibels
 
 // The decibels in one click of a stage's volume switch.
@@ -26,6 +26,10 @@ pub data Position { east: Coordinate, north: Coordinate }
 pub data Speaker { position: Position, direction: Bearing?, level: Level, hours: Hours }
 
 pub data Stage { name: Text, minimum: Level, speakers: List<Speaker> } where speakers.size > 0
+
+// What a stage plays in one period: its name and minimum, with only the speakers that play then,
+// each for only those hours. If the period is the whole day, that's the stage as it was entered.
+pub type Act = Stage
 
 pub type Kind = home | school | hospital
 pub data Limit { kind: Kind, hours: Hours, level: Level }

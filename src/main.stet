@@ -11,7 +11,7 @@ import ./excess
 import ./festival { Cut, Festival, Step }
 import ./input { Sheet, Sheets }
 import ./layout { Layout }
-import ./periods { Split }
+import ./periods { Schedule }
 import ./plan { propose }
 import ./report { ByPeriod, Outcome, Piece }
 import ./soundscape { Soundscape }
@@ -55,9 +55,11 @@ fn assess(festival: Festival, step: Step) -> Outcome {
 
   claim if result.plan.can_meet_limits { result.remaining.ledger.excesses().size == 0 }
 
-  (layout, soundscape) =
-    parallel.both_complete(() => Layout(festival.buildings), () => Soundscape(festival))
-  plan = propose(festival, periods.whole_days(festival), layout, step)
+  (layout, soundscape) = parallel.both_complete(
+    () => Layout(festival.buildings),
+    () => Soundscape(festival.stages, festival.limits),
+  )
+  plan = propose(festival, Schedule.whole_days(festival), layout, step)
 
   // What remains is measured afresh, so a fault in the planner can't hide an excess.
   no_cuts = festival.stages.map(_ => Cut(0))
@@ -68,30 +70,36 @@ fn assess(festival: Festival, step: Step) -> Outcome {
 }
 
 fn assess_by_period(festival: Festival, step: Step) -> Outcome {
-  claim result.by_period is some(ByPeriod { split, .. }) and every index, period in split.periods {
-    period.allows(festival.stages, result.plan.cuts[index])
-  }
-
-  claim result.by_period is some(ByPeriod { split, .. }) and every index, cut in result.plan.cuts {
-    cut % step == 0 or every other: Cut {
-      if split.periods[index].allows(festival.stages, other) { other <= cut }
+  claim result.by_period is some(ByPeriod { schedule, .. })
+    and every index, period in schedule.periods {
+      period.allows(festival.stages, result.plan.cuts[index])
     }
-  }
+
+  claim result.by_period is some(ByPeriod { schedule, .. })
+    and every index, cut in result.plan.cuts {
+      cut % step == 0 or every other: Cut {
+        if schedule.periods[index].allows(festival.stages, other) { other <= cut }
+      }
+    }
 
   claim if result.plan.can_meet_limits { result.remaining.ledger.excesses().size == 0 }
 
-  split = Split(festival)
-  (layout, soundscape) =
-    parallel.both_complete(() => Layout(festival.buildings), () => Soundscape(split.festival))
-  needs = alone.needs(split, layout, soundscape)
+  schedule = Schedule.by_period(festival)
+  (layout, soundscape) = parallel.both_complete(
+    () => Layout(festival.buildings),
+    () => Soundscape(schedule.acts, festival.limits),
+  )
+  needs = alone.needs(festival, schedule, layout, soundscape)
   likely = needs.filter_map(need => need?.worst_at)
-  plan = propose(split.festival, split.periods, layout, step, likely)
-  remaining = excess.find(split.festival, layout, soundscape, [plan.cuts[..]]).remove(0)
+  plan = propose(festival, schedule, layout, step, likely)
+  remaining = excess.find(festival, layout, soundscape, [plan.cuts[..]]).remove(0)
 
-  // The split adds the speakers in another order, which could swap two nearly equal excesses.
+  // The periods add the speakers in another order, which could swap two nearly equal excesses.
   no_cuts = festival.stages.map(_ => Cut(0))
-  predicted = excess.find(festival, layout, Soundscape(festival), [no_cuts[..]]).remove(0)
-  outcome = Outcome { predicted, plan, remaining, by_period: ByPeriod { split, needs } }
+  predicted = excess.find(festival, layout, Soundscape(festival.stages, festival.limits), [
+    no_cuts[..],
+  ]).remove(0)
+  outcome = Outcome { predicted, plan, remaining, by_period: ByPeriod { schedule, needs } }
   if falls_short(outcome) { panic("the planner met every limit, so no excess remains") }
   outcome
 }

@@ -1281,7 +1281,7 @@ test "a plan that falls short of a limit that could be met is noticed" {
   festival = samples.around_home([samples.stage(samples.east(1000.0), 130, minimum)], 55)
   var outcome = assess(festival, step)
   outcome.plan.cuts[0] -= shortfall
-  (layout, soundscape) = (Layout(festival.buildings), Soundscape(festival))
+  (layout, soundscape) = (Layout(festival.buildings), Soundscape(festival.stages, festival.limits))
   outcome.remaining = excess.find(festival, layout, soundscape, [outcome.plan.cuts[..]]).remove(0)
   expect falls_short(outcome) == (minimum <= 120 and shortfall == 1)
 }
@@ -1299,8 +1299,12 @@ test "a limit that can be met by only the last few bits is met" {
     stuck = samples.stage(samples.east(middle), 83.6, 83.6)
     festival = samples.around_home([loud, stuck, faint], 55)
     deepest = festival.stages.map(stage => stage.max_cut())
-    least = excess.find(festival, Layout(festival.buildings), Soundscape(festival), [deepest[..]])
-      .remove(0)
+    least = excess.find(
+      festival,
+      Layout(festival.buildings),
+      Soundscape(festival.stages, festival.limits),
+      [deepest[..]],
+    ).remove(0)
     expect assess(festival, step: 1).remaining.ledger.is_empty() == least.ledger.is_empty()
     if least.ledger.is_empty() { far = middle } else { near = middle }
   }

@@ -2,7 +2,7 @@ import ./plain
 import ./samples { around_home, east, stage }
 
 fn periods_text(festival: Festival) -> Text {
-  Split(festival).periods.map(period => "{period.stage}:{period.hours}").join(" ")
+  Schedule.by_period(festival).periods.map(period => "{period.stage}:{period.hours}").join(" ")
 }
 
 test "a stage is split by a limit for any kind, but not by other stages or by midnight" {
@@ -18,7 +18,7 @@ test "a stage is split by a limit for any kind, but not by other stages or by mi
 
 test "the periods are those that a walk through the day finds" (seed: u32) {
   festival = each(samples.random_festival(seed), samples.random_extreme(seed, 4, 1))
-  split = Split(festival)
-  expect split.periods.map(period => (period.stage, period.hours)) == plain.periods(festival)
-  expect split.festival.stages == plain.by_period(festival).stages
+  schedule = Schedule.by_period(festival)
+  expect schedule.periods.map(period => (period.stage, period.hours)) == plain.periods(festival)
+  expect schedule.acts == plain.by_period(festival).stages
 }

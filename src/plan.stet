@@ -10,10 +10,10 @@
 // round then looks at those first, and screens the rest only if none of them is over.
 import ./ceiling { Ceiling }
 import ./faders { Budget, Faders }
-import ./festival { Cut, Festival, Kind, Position, Step }
+import ./festival { Act, Cut, Festival, Kind, Position, Step }
 import ./hours { Hours, Minute, all_day, minutes_per_day }
 import ./layout { Layout }
-import ./periods { Period, Timetable, in_rank_order }
+import ./periods { Schedule, Timetable }
 import ./ranking { Ranking }
 import ./rows { doubles, larger, whole }
 import ./screen { Round, Screen }
@@ -35,38 +35,35 @@ pub data Reason { building: Size, minute: Minute }
 // false only if a building was found to be over a limit with every stage at its minimum.
 pub data Plan { cuts: List<Cut>, reasons: List<Reason?>, can_meet_limits: Bool }
 
-// `festival` has a stage for each of the periods, which plays only in that period's hours. If
-// there are `likely` buildings, they're the first few to be looked at.
+// If there are `likely` buildings, they're the first few to be looked at.
 pub fn propose(
   festival: Festival,
-  periods: [Period],
+  schedule: Schedule,
   layout: Layout,
   step: Step,
   likely: [u32] = [],
 ) -> Plan {
-  require periods.size == festival.stages.size
-
   // No stage is turned below its agreed minimum.
-  claim result.cuts.size == festival.stages.size
-  claim every index, stage in festival.stages { stage.allows(result.cuts[index]) }
+  claim result.cuts.size == schedule.acts.size
+  claim every index, act in schedule.acts { act.allows(result.cuts[index]) }
 
   // Only a step that ends at the minimum may be short.
   claim every index, cut in result.cuts {
-    cut % step == 0 or festival.stages[index].allows_none_deeper(cut)
+    cut % step == 0 or schedule.acts[index].allows_none_deeper(cut)
   }
 
   claim result.reasons.size == result.cuts.size
-  claim every stage, cut in result.cuts { (result.reasons[stage] is none) == (cut == 0) }
+  claim every index, cut in result.cuts { (result.reasons[index] is none) == (cut == 0) }
 
   // The search knows the periods only by their ranks, so it can't tell how they were entered.
   // Every soundscape adds by rank, so this one has just the totals that the report will have.
-  ranking = Ranking(festival.stages)
-  ranked = Festival { ..festival, stages: ranking.stages.map(stage => festival.stages[stage]) }
-  (timetable, soundscape) = (Timetable(in_rank_order(periods, ranking)), Soundscape(ranked))
+  ranking = Ranking(schedule.acts)
+  ranked = schedule.in_rank_order(ranking)
+  (timetable, soundscape) = (Timetable(ranked.periods), Soundscape(ranked.acts, festival.limits))
 
-  max_cuts = ranked.stages.map(stage => stage.max_cut())
+  max_cuts = ranked.acts.map(act => act.max_cut())
   var faders = Faders(timetable, max_cuts, step)
-  targets = Targets(ranked, timetable, layout, soundscape, max_cuts)
+  targets = Targets(festival, ranked.acts, timetable, layout, soundscape, max_cuts)
   var watched = List<Reason>()
   var seen = Seen(festival.buildings.count(), soundscape.slots.starts.size)
   var was_repeat = false, few = Set.of(likely.sorted())
@@ -152,14 +149,15 @@ data Overload { building: Size, slot: Size, ratio: F64, budget: F64, period: Siz
 
 fn Targets.new(
   festival: Festival,
+  acts: [Act],
   timetable: Timetable,
   layout: Layout,
   soundscape: Soundscape,
   max_cuts: [Cut],
 ) -> Targets {
-  // A limit is given up on only if no cuts that the stages allow would meet it, whatever the step.
-  proved require max_cuts.size == festival.stages.size
-  proved require every index, stage in festival.stages { stage.allows_none_deeper(max_cuts[index]) }
+  // A limit is given up on only if no cuts that the acts allow would meet it, whatever the step.
+  proved require max_cuts.size == acts.size
+  proved require every index, act in acts { act.allows_none_deeper(max_cuts[index]) }
 
   var ceilings = Kind.all.map(_ => List.filled(soundscape.slots.starts.size, F64.infinity()))
   for limit in festival.limits {

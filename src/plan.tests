@@ -1,6 +1,5 @@
 import random
 import ./festival { Level, Limit, Stage }
-import ./periods { Split, whole_days }
 import ./plain
 import ./samples { Building, around_home, east, stage }
 
@@ -8,7 +7,7 @@ import ./samples { Building, around_home, east, stage }
 const error = 0.002
 
 fn plan_for(festival: Festival, step: Step = 1) -> Plan {
-  propose(festival, whole_days(festival), Layout(festival.buildings), step)
+  propose(festival, Schedule.whole_days(festival), Layout(festival.buildings), step)
 }
 
 fn cuts_for(festival: Festival, step: Step = 1) -> List<Cut> { plan_for(festival, step).cuts }
@@ -180,8 +179,8 @@ test "a plan in steps keeps the same rules, a step at a time" (seed: u32, step: 
 }
 
 fn plan_by_period(festival: Festival, likely: [u32], step: Step) -> Plan {
-  split = Split(festival)
-  propose(split.festival, split.periods, Layout(festival.buildings), step, likely)
+  schedule = Schedule.by_period(festival)
+  propose(festival, schedule, Layout(festival.buildings), step, likely)
 }
 
 // Checks rules 1, 4 and 5 in each period, and that periods that add little are spared.
@@ -224,9 +223,9 @@ test "the random festivals include plenty that can meet their limits, and plenty
 fn expect_screen_loses_nothing(festival: Festival, seed: u32) {
   var rng = random.new(seed)
   max_cuts = festival.stages.map(each => each.max_cut())
-  (layout, soundscape) = (Layout(festival.buildings), Soundscape(festival))
-  timetable = Timetable(whole_days(festival))
-  targets = Targets(festival, timetable, layout, soundscape, max_cuts)
+  (layout, soundscape) = (Layout(festival.buildings), Soundscape(festival.stages, festival.limits))
+  timetable = Timetable(Schedule.whole_days(festival).periods)
+  targets = Targets(festival, festival.stages, timetable, layout, soundscape, max_cuts)
   everyone = List.filled_by(festival.buildings.count(), index => u32(index))
   expect targets.can_meet_every_limit() == targets.can_meet_limits_at(everyone)
 
@@ -280,10 +279,12 @@ test "one building that can't meet its limit is found among many that can" {
     position: east(if index == 200 { 999.0 } else { 1001.0 + F64(index) }),
   }))
 
-  (layout, soundscape) = (Layout(festival.buildings), Soundscape(festival))
-  timetable = Timetable(whole_days(festival))
-  expect not Targets(festival, timetable, layout, soundscape, [Cut(10)]).can_meet_every_limit()
-  expect Targets(festival, timetable, layout, soundscape, [Cut(11)]).can_meet_every_limit()
+  (layout, soundscape) = (Layout(festival.buildings), Soundscape(festival.stages, festival.limits))
+  timetable = Timetable(Schedule.whole_days(festival).periods)
+  expect not Targets(festival, festival.stages, timetable, layout, soundscape, [Cut(10)])
+    .can_meet_every_limit()
+  expect Targets(festival, festival.stages, timetable, layout, soundscape, [Cut(11)])
+    .can_meet_every_limit()
 }
 
 test "one round finds a building's worst time in each period" {
@@ -292,10 +293,10 @@ test "one round finds a building's worst time in each period" {
     55,
   )
   festival.limits.push(Limit { kind: :home, hours: Hours { from: 1320, to: 360 }, level: 45 })
-  split = Split(festival)
-  (layout, soundscape) = (Layout(festival.buildings), Soundscape(split.festival))
-  timetable = Timetable(split.periods)
-  targets = Targets(split.festival, timetable, layout, soundscape, [Cut(99); 3])
+  schedule = Schedule.by_period(festival)
+  (layout, soundscape) = (Layout(festival.buildings), Soundscape(schedule.acts, festival.limits))
+  timetable = Timetable(schedule.periods)
+  targets = Targets(festival, schedule.acts, timetable, layout, soundscape, [Cut(99); 3])
   found = targets.overloads_at([0], [Cut(0); 3])
   expect found.map(each => (each.period, soundscape.slots.starts[each.slot])) == [(1, 60), (0, 360)]
 }

@@ -8,11 +8,11 @@ import ./hours { clock_text }
 import ./labels { Labels }
 import ./names { Names }
 import ./period_rows { PeriodRow }
-import ./periods { Period, Split }
+import ./periods { Period, Schedule }
 import ./plan { Plan }
 
 // The excesses with no cuts, the plan, and the excesses that it leaves. With `by_period`, the
-// stages in the plan and in what it leaves are those of the split.
+// periods in the plan and in what it leaves are those of the schedule.
 pub data Outcome {
   predicted: Findings,
   plan: Plan,
@@ -21,7 +21,7 @@ pub data Outcome {
 }
 
 // `needs` has an item for each period.
-pub data ByPeriod { split: Split, needs: List<Need?> }
+pub data ByPeriod { schedule: Schedule, needs: List<Need?> }
 
 // A city's report is tens of megabytes, so it's made in pieces, which can be made in any order.
 pub type Piece = text(Text) | page(table: read ExcessTable, number: Size)
@@ -36,16 +36,16 @@ pub fn Piece.bytes(self) -> List<u8> {
 // Passes all of the report's pieces to `write`.
 pub fn with_pieces<E>(festival: Festival, outcome: Outcome, write: fn([Piece]) fails E) {
   stage_names = names_of(festival.stages)
-  part_names = if outcome.by_period is some(each) {
-    names_of(each.split.festival.stages)
+  act_names = if outcome.by_period is some(each) {
+    names_of(each.schedule.acts)
   } else {
     names_of(festival.stages)
   }
 
-  (buildings, stages, parts) =
-    (Labels(festival.buildings.names), Labels(stage_names), Labels(part_names))
+  (buildings, stages, acts) =
+    (Labels(festival.buildings.names), Labels(stage_names), Labels(act_names))
   predicted = ExcessTable(festival, outcome.predicted, buildings, stages)
-  remaining = ExcessTable(festival, outcome.remaining, buildings, parts)
+  remaining = ExcessTable(festival, outcome.remaining, buildings, acts)
 
   var pieces: List<Piece> = [:text(summary(festival, outcome) + unchecked_lines(festival))]
   pieces.append(excess_section("Predicted excesses", predicted))
@@ -80,7 +80,7 @@ fn summary(festival: Festival, outcome: Outcome) -> Text {
 fn count_turned_down(outcome: Outcome) -> Size {
   by_period = outcome.by_period else return outcome.plan.cuts.count(cut => cut > 0)
   var stages = Set<Size>()
-  for index, period in by_period.split.periods {
+  for index, period in by_period.schedule.periods {
     if outcome.plan.cuts[index] > 0 { stages.add(period.stage) }
   }
 
@@ -135,30 +135,29 @@ const reduction_columns: List<Column> = [
 // The stages or periods that are cut, in the order that the stages were entered.
 fn reduction_section(festival: Festival, outcome: Outcome) -> Text {
   rows = match outcome.by_period {
-    some(ByPeriod { split, .. }) => reduction_rows(split.festival, split.periods, outcome.plan)
-    none => reduction_rows(festival, periods.whole_days(festival), outcome.plan)
+    some(ByPeriod { schedule, .. }) => reduction_rows(festival, schedule, outcome.plan)
+    none => reduction_rows(festival, Schedule.whole_days(festival), outcome.plan)
   }
 
   has_hours = outcome.by_period is not none
   stage_section("Proposed reductions", reduction_columns, festival, rows, has_hours)
 }
 
-// `parts` has a stage for each of the periods.
-fn reduction_rows(parts: Festival, all: [Period], plan: Plan) -> List<PeriodRow> {
+fn reduction_rows(festival: Festival, schedule: Schedule, plan: Plan) -> List<PeriodRow> {
   var rows = List<PeriodRow>()
-  for index, part in parts.stages {
+  for index, act in schedule.acts {
     cut = plan.cuts[index]
     if cut == 0 { continue }
-    reason = plan.reasons[index] else panic("a stage that's cut has a reason")
+    reason = plan.reasons[index] else panic("a period that's cut has a reason")
     rows.push(PeriodRow {
-      period: all[index],
+      period: schedule.periods[index],
       cells: [
         "{cut}",
-        level_text(part.level()),
-        level_text(part.level() - Decibels.units(100 * cut)),
-        level_text(part.minimum),
+        level_text(act.level()),
+        level_text(act.level() - Decibels.units(100 * cut)),
+        level_text(act.minimum),
       ],
-      last: "{parts.buildings.names.at(reason.building).utf8_lossy()} at {clock_text(reason.minute)}",
+      last: "{festival.buildings.names.at(reason.building).utf8_lossy()} at {clock_text(reason.minute)}",
     })
   }
 
@@ -173,39 +172,39 @@ const too_loud_columns: List<Column> = [
 ]
 
 fn too_loud_section(festival: Festival, by_period: ByPeriod) -> Text {
-  rows = too_loud_rows(by_period)
+  rows = too_loud_rows(festival, by_period)
   stage_section("Too loud even alone", too_loud_columns, festival, rows, has_hours: true)
 }
 
 // Whether a period needs a cut that would take it below its minimum.
 spec fn ByPeriod.is_too_loud(self, index: Int) -> Bool {
   @needs.get(index) is some(some(need))
-    and @split.festival.stages.get(index) is some(part)
-    and (need.decibels > max_decibels or not part.allows(need.decibels))
+    and @schedule.acts.get(index) is some(act)
+    and (need.decibels > max_decibels or not act.allows(need.decibels))
 }
 
 spec fn ByPeriod.too_loud_before(self, end: Int) -> [Period] {
-  if not (0 < end <= @split.periods.size) { return [] }
-  @too_loud_before(end - 1) + if @is_too_loud(end - 1) { [@split.periods[end - 1]] } else { [] }
+  if not (0 < end <= @schedule.periods.size) { return [] }
+  @too_loud_before(end - 1) + if @is_too_loud(end - 1) { [@schedule.periods[end - 1]] } else { [] }
 }
 
 // The periods that need more than their deepest cut.
-fn too_loud_rows(by_period: ByPeriod) -> List<PeriodRow> {
-  claim result.map(row => row.period) == by_period.too_loud_before(by_period.split.periods.size)
+fn too_loud_rows(festival: Festival, by_period: ByPeriod) -> List<PeriodRow> {
+  claim result.map(row => row.period) == by_period.too_loud_before(by_period.schedule.periods.size)
 
-  ByPeriod { split, needs } = by_period
+  ByPeriod { schedule, needs } = by_period
   var rows = List<PeriodRow>()
-  for index, part in split.festival.stages {
+  for index, act in schedule.acts {
     need = needs[index] else continue
-    if need.decibels <= part.max_cut() { continue }
+    if need.decibels <= act.max_cut() { continue }
     rows.push(PeriodRow {
-      period: split.periods[index],
+      period: schedule.periods[index],
       cells: [
-        level_text(part.level()),
-        level_text(part.level() - Decibels.units(100 * need.decibels)),
-        level_text(part.minimum),
+        level_text(act.level()),
+        level_text(act.level() - Decibels.units(100 * need.decibels)),
+        level_text(act.minimum),
       ],
-      last: split.festival.buildings.names.at(need.worst_at).utf8_lossy(),
+      last: festival.buildings.names.at(need.worst_at).utf8_lossy(),
     })
   }
 

@@ -9,7 +9,7 @@ import masks
 import parallel
 import ./acoustics { Emitter, Reach, Tile }
 import ./disc { Disc }
-import ./festival { Cut, Festival, Position, Speaker, Stage, max_decibels }
+import ./festival { Act, Cut, Limit, Position, Speaker, Stage, max_decibels }
 import ./hours { Hours, Minute, Slots, minutes_per_day }
 import ./ranking { Ranking }
 import ./rows { doubles, larger }
@@ -80,18 +80,18 @@ pub type Heard {
 
 pub type Row = [F32; width]
 
-pub fn Soundscape.new(festival: Festival) -> Soundscape {
+pub fn Soundscape.new(acts: [Act], limits: [Limit]) -> Soundscape {
   // Every speaker is in exactly one group, which has its stage and its hours.
   claim every stage: Size {
     every hours: Hours {
-      identical(grouped(result.groups, stage, hours), planned(festival.stages, stage, hours))
+      identical(grouped(result.groups, stage, hours), planned(acts, stage, hours))
     }
   }
 
-  claim every limit in festival.limits { result.slots.fit(limit.hours) }
+  claim every limit in limits { result.slots.fit(limit.hours) }
 
-  by_hours = speakers_by_hours(festival.stages)
-  slots = Slots(by_hours.keys() + festival.limits.map(limit => limit.hours))
+  by_hours = speakers_by_hours(acts)
+  slots = Slots(by_hours.keys() + limits.map(limit => limit.hours))
   var groups = List<Group>(), shifts = List<Shift>()
   for hours, by_stage in by_hours {
     invariant every shift in shifts {
@@ -113,7 +113,7 @@ pub fn Soundscape.new(festival: Festival) -> Soundscape {
     shifts.push(Shift { hours, first_group, end_group: groups.size, nodes })
   }
 
-  var stage_groups = festival.stages.map(_ => List<Size>())
+  var stage_groups = acts.map(_ => List<Size>())
   for index, group in groups { stage_groups[group.stage].push(index) }
   count_siblings(edit groups, stage_groups)
   sources = Sources(groups, stage_groups)

@@ -1,11 +1,12 @@
 import ./acoustics { decibels_of }
-import ./periods { Split }
+import ./festival { Festival }
+import ./periods { Schedule }
 import ./plain
 import ./samples { around_home, east, stage }
 
 // Returns the level in each slot, for each building.
 fn levels(festival: Festival, cuts: [Cut]) -> List<List<F64>> {
-  soundscape = Soundscape(festival)
+  soundscape = Soundscape(festival.stages, festival.limits)
   soundscape.survey(festival.buildings.positions, heard => {
     mix = soundscape.mix(heard, soundscape.settings(cuts))
     List.filled_by(heard.count, lane => mix.slots().map(totals => decibels_of(totals[lane])))
@@ -13,7 +14,8 @@ fn levels(festival: Festival, cuts: [Cut]) -> List<List<F64>> {
 }
 
 fn expect_plain_levels(festival: Festival, cuts: [Cut], minutes: [Minute]) {
-  (starts, found) = (Soundscape(festival).slots.starts, levels(festival, cuts))
+  (starts, found) =
+    (Soundscape(festival.stages, festival.limits).slots.starts, levels(festival, cuts))
   expect found.size == festival.buildings.count()
   for index, building in samples.buildings_of(festival) {
     for minute in minutes {
@@ -35,7 +37,8 @@ test "levels match the plain calculation at the extremes" (seed: u32, cuts: [Cut
 
 test "each stage's part matches the plain calculation" (seed: u32) {
   festival = samples.random_festival(seed)
-  (soundscape, place) = (Soundscape(festival), festival.buildings.positions[0])
+  (soundscape, place) =
+    (Soundscape(festival.stages, festival.limits), festival.buildings.positions[0])
   for slot, minute in soundscape.slots.starts {
     parts = soundscape.survey([east(0.0), place], heard => soundscape.by_stage(heard, 1, slot))
     for index, each_stage in festival.stages {
@@ -56,7 +59,7 @@ test "every minute may be a slot of its own" {
   })
 
   festival = around_home(stages, 55)
-  expect Soundscape(festival).slots.starts.size == 1440
+  expect Soundscape(festival.stages, festival.limits).slots.starts.size == 1440
   expect_plain_levels(festival, List.filled(720, 0), List.filled_by(131, i => 11 * i))
 }
 
@@ -74,7 +77,7 @@ test "hearing a speaker once for all of its periods changes no bit of any level"
 
   festival.limits[0].hours = Hours { from: 1, to: 2 }
   festival.limits[1].hours = Hours { from: 3, to: 4 }
-  shared = Soundscape(Split(festival).festival)
+  shared = Soundscape(Schedule.by_period(festival).acts, festival.limits)
   expect shared.sources is not none
 
   rows = [shared, Soundscape { ..shared, sources: none }].map(soundscape => {

@@ -51,12 +51,12 @@ fn speakers_by_hours(stages: [Stage]) -> Map<Hours, ByStage> {
 
   var by_hours = Map<Hours, ByStage>()
   ranking = Ranking(stages)
-  for rank, index in ranking.stages {
+  for rank, index in ranking.periods {
     invariant every each: Size {
       every hours: Hours {
         identical(
           sorted_into(by_hours, each, hours),
-          if ranking.stages[..rank].has(each) { planned(stages, each, hours) } else { [] },
+          if ranking.periods[..rank].has(each) { planned(stages, each, hours) } else { [] },
         )
       }
     }
@@ -67,7 +67,7 @@ fn speakers_by_hours(stages: [Stage]) -> Map<Hours, ByStage> {
         every hours: Hours {
           identical(
             sorted_into(by_hours, each, hours),
-            if ranking.stages[..rank].has(each) {
+            if ranking.periods[..rank].has(each) {
               planned(stages, each, hours)
             } else if each == index {
               stage.speakers[..at].filter(done => done.hours == hours)
