@@ -36,7 +36,8 @@ pub fn needs(
   areas = blocks.chunks(width).map(part => Areas.new<width>(part.map(block => block.disc)))
   city = City { blocks, areas }
   parallel.filled_by(schedule.periods.size, index => {
-    groups: List<read Group> = soundscape.stage_groups[index].map(group => soundscape.groups[group])
+    groups: List<read Group> =
+      soundscape.period_groups[index].map(group => soundscape.groups[group])
     ceilings = ceilings_at(festival.limits, schedule.periods[index].hours.from)
     need_of(city.contenders(groups, ceilings))
   })

@@ -214,7 +214,7 @@ fn Inspector.record(self, strip: Strip, set: Size, limit: Size, edit draft: Draf
     if not podium.read(lane, edit excess.contributors) {
       slot = slots.starts.find(excess.loudest_at) else panic("a peak is at the start of a slot")
       excess.contributors =
-        main_contributors(@soundscape.by_stage(strip.heard, lane, slot), @cuts[set])
+        main_contributors(@soundscape.energy_per_period(strip.heard, lane, slot), @cuts[set])
     }
 
     draft.add(excess)

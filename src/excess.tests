@@ -15,7 +15,7 @@ fn as_planned(festival: Festival) -> List<Excess> {
 
 fn shares(excess: Excess) -> Text {
   excess.contributors
-    .map(each => "{each.stage}:{(F64(each.percent) / 100.0).to_fixed(2)}")
+    .map(each => "{each.period}:{(F64(each.percent) / 100.0).to_fixed(2)}")
     .join(" ")
 }
 
@@ -87,7 +87,7 @@ test "the list agrees with the plain calculation" (seed: u32, small_cuts: [u8; 6
     level = plain.level(festival, cuts, place, minute)
     expect excess.level.is_near(level, 0.002)
     expect excess.hours.any(span => plain.is_during(minute, span))
-    for Contributor { stage: index, percent } in excess.contributors {
+    for Contributor { period: index, percent } in excess.contributors {
       energy = plain.stage_energy(festival.stages[index], cuts[index], place, minute)
       share = energy / F64(10).pow(level / 10.0)
       expect F64(percent).is_near(100.0 * share, 0.5 + 0.1)  // It's rounded to a whole number.

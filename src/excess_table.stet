@@ -28,7 +28,7 @@ pub type ExcessTable {
   pub readonly heading: Text,
   findings: read Findings,
   buildings: read Labels,
-  stages: read Labels,
+  acts: read Labels,
   name_width: Size,
   columns: Columns,
   blanks: List<Text>,  // For each limit, the cells after the name, with only its kind and level.
@@ -38,7 +38,7 @@ pub fn ExcessTable.new(
   festival: Festival,
   findings: Findings,
   buildings: Labels,
-  stages: Labels,
+  acts: Labels,
 ) -> ExcessTable {
   var name_width = "Building".size, kind_width = "Kind".size, limit_width = "Limit".size
   for building, is_listed in findings.is_listed {
@@ -78,7 +78,7 @@ pub fn ExcessTable.new(
   })
 
   columns = Columns { hours, loudest, level_end, over_end }
-  ExcessTable { heading, findings, buildings, stages, name_width, columns, blanks }
+  ExcessTable { heading, findings, buildings, acts, name_width, columns, blanks }
 }
 
 pub fn level_text(level: Decibels) -> Text { level.text().without_trailing_zeros() }
@@ -113,7 +113,7 @@ pub fn ExcessTable.page(self, page: Size) -> List<u8> {
     @columns.put_numbers(edit out[start + overhang..], excess, entry.over)
 
     for contributor in excess.contributors {
-      out.extend(@stages.text(contributor.stage))
+      out.extend(@acts.text(contributor.period))
       percent = percent_texts[contributor.percent]
       out.put_le64(percent.bytes)
       out.truncate(out.size - 8 + percent.size)

@@ -11,8 +11,8 @@ import ./labels { max_aligned_chars }
 
 pub type Percent = Int where 0 <= it <= 100
 
-// `percent` is the stage's part of the energy, to the nearest whole number.
-pub data Contributor { stage: Size, percent: Percent }
+// `percent` is the period's part of the energy, to the nearest whole number.
+pub data Contributor { period: Size, percent: Percent }
 
 // One building is over one limit during `hours`. The rest describes the loudest of those times.
 pub data Excess {

@@ -22,7 +22,7 @@ spec fn packed_spans(spans: [Hours]) -> List<u8> {
 }
 
 spec fn packed_contributors(contributors: [Contributor]) -> List<u8> {
-  contributors.flat_map(each => leb128.encoding(each.stage) + [u8(each.percent)])
+  contributors.flat_map(each => leb128.encoding(each.period) + [u8(each.percent)])
 }
 
 inline fn pack(excess: Excess, edit out: List<u8>) {
@@ -56,7 +56,7 @@ inline fn pack_contributors(contributors: [Contributor], edit out: List<u8>) {
   claim out == old out + packed_contributors(contributors)
 
   for contributor in contributors {
-    leb128.put(edit out, u64(contributor.stage))
+    leb128.put(edit out, u64(contributor.period))
     out.push(u8(contributor.percent))
   }
 }
@@ -209,13 +209,13 @@ inline fn unpack_contributors(
 
     spec done = contributors.size
     spec later = packed_contributors(expected[done + 1..])
-    stage = read_size(
+    period = read_size(
       bytes,
       edit at,
-      proof_only(expected[done].stage),
+      proof_only(expected[done].period),
       proof_only([u8(expected[done].percent)] + later),
     )
-    contributors.push(Contributor { stage, percent: bytes[at] })
+    contributors.push(Contributor { period, percent: bytes[at] })
     at += 1
   }
 }

@@ -32,7 +32,7 @@ const rounding = 1e-9
 pub data Reason { building: Size, minute: Minute }
 
 // Each list has an item for each period. A period has a reason if it's cut. `can_meet_limits` is
-// false only if a building was found to be over a limit with every stage at its minimum.
+// false only if a building was found to be over a limit with every period at its minimum.
 pub data Plan { cuts: List<Cut>, reasons: List<Reason?>, can_meet_limits: Bool }
 
 // If there are `likely` buildings, they're the first few to be looked at.
@@ -224,7 +224,7 @@ fn Targets.can_meet_limits_at(self, buildings: [u32]) -> Bool {
 // How many times its target a building gets in one slot, and how much it may get above the floor.
 data Strain { ratio: F64, budget: F64 }
 
-// `floor` is the energy with every stage at its minimum.
+// `floor` is the energy with every period at its minimum.
 inline fn Targets.strain(self, total: F64, floor: F64, ceiling: F64) -> Strain {
   // If every limit can be met, no margin lets a round pass a building that's over one.
   claim if @can_meet_limits and 1.0 <= ceiling < total <= 1e50 and 0.0 <= floor {
@@ -246,7 +246,7 @@ fn tight_strain(total: F64, floor: F64, ceiling: F64) -> Strain {
   }
 }
 
-// This leaves out only overloads that `worst_of_each_period` would have no use for.
+// The overloads at the buildings that the screen leaves. There are some if any building is over.
 fn Targets.overloads(self, cuts: [Cut]) -> List<Overload> {
   round = Round { cuts, max_cuts: @max_cuts, ceilings: @ceilings, floor_margin: @floor_margin() }
   @overloads_at(@screen.suspects(round), cuts)
@@ -274,7 +274,7 @@ fn Targets.overloads_at(self, buildings: [u32], cuts: [Cut]) -> List<Overload> {
         (total, floor) = (totals.slots()[slot][lane], floors.slots()[slot][lane])
         Strain { ratio, budget } = @strain(total, floor, @ceilings_at(building)[slot])
         period = Size.of(whole(periods[lane]))
-          else panic("with every stage at its minimum, no building is over its target")
+          else panic("with every period at its minimum, no building is over its target")
         by_lane[lane].push(Overload { building, slot, ratio, budget, period })
         blamed[lane] = @timetable.periods[period].hours
       }
@@ -337,11 +337,11 @@ simd fn clear_during(edit by_slot: [Totals], starts: [Minute], hours: [Hours; wi
 // For each place, the loudest period at its minute of those that can still be cut, or else -1.
 simd fn Targets.loudest_with_room(self, heard: Heard, minutes: Totals, cuts: [Cut]) -> Totals {
   var loudest = [-1.0; width], most = [0.0; width]
-  for stage, cut in cuts {
-    if cut == @max_cuts[stage] { continue }
-    (planned, left) = (@soundscape.stage_energies(heard, stage, minutes), gain(cut))
+  for period, cut in cuts {
+    if cut == @max_cuts[period] { continue }
+    (planned, left) = (@soundscape.period_energies(heard, period, minutes), gain(cut))
     for k in 0..width {
-      loudest[k] = if planned[k] * left > most[k] { F64(stage) } else { loudest[k] }
+      loudest[k] = if planned[k] * left > most[k] { F64(period) } else { loudest[k] }
     }
 
     for k in 0..width { most[k] = larger(planned[k] * left, most[k]) }
@@ -374,7 +374,7 @@ fn Targets.budgets(self, overloads: [Overload]) -> List<Budget> {
     var planned = List.filled(stage_count, 0.0)
     for period in @timetable.during(lineup) {
       planned[@timetable.periods[period].stage] =
-        @soundscape.stage_energy(heard, period, lane, minute)
+        @soundscape.period_energy(heard, period, lane, minute)
     }
 
     Budget { lineup, planned, energy: overload.budget }

@@ -45,9 +45,9 @@ pub fn Screen.new(positions: [Position], layout: Layout, soundscape: Soundscape)
 // `max_cuts`, if that's more. `ceilings` has a list for each kind, with an item for each slot.
 pub data Round { cuts: [Cut], max_cuts: [Cut], ceilings: [List<F64>], floor_margin: F64 }
 
-// Lists, in order, some buildings that may be over their targets. For each stage, they include the
+// Lists, in order, some buildings that may be over their targets. For each period, they include the
 // first and the worst of those at which it's the loudest that can be cut, in their worst slots.
-// They include every building that's over where no stage can be cut.
+// They include every building that's over where no period can be cut.
 pub fn Screen.suspects(self, round: Round) -> List<u32> {
   voices = voices_of(@soundscape, round)
   goals = Kind.all.map(kind => Goal(@soundscape, round.ceilings[Int(kind)], round.floor_margin))
@@ -56,12 +56,12 @@ pub fn Screen.suspects(self, round: Round) -> List<u32> {
     search.region(region)
   })
 
-  var shortlist = Shortlist(@soundscape.stage_groups.size)
+  var shortlist = Shortlist(@soundscape.period_groups.size)
   for part in parts { shortlist.add_all(part) }
   shortlist.buildings()
 }
 
-// What's known about an area. By its settled groups, no stage that can be cut ever brings more
+// What's known about an area. By its settled groups, no period that can be cut ever brings more
 // than `most_blame` times the ceiling.
 type Scene { open: List<Size>, settled: List<Range>, most_blame: F32 }
 
@@ -74,7 +74,7 @@ fn Search.region(self, region: Region) -> Shortlist {
     most_blame: 0.0,
   }
 
-  var shortlist = Shortlist(@screen.soundscape.stage_groups.size)
+  var shortlist = Shortlist(@screen.soundscape.period_groups.size)
   for (district, outer) in @divide(whole, Areas.new<width>(region.districts)) {
     if district >= region.districts.size { break }
     streets = region.streets.chunk_up_to(district, width)

@@ -2,17 +2,17 @@
 part of screen
 
 // A group in this round. Its energy is split in two: the floor is what it would bring at its
-// stage's minimum, and the surplus is the rest.
+// period's minimum, and the surplus is the rest.
 type Voice {
-  stage: u32,
+  period: u32,
   shift: Size,
   blend: Blend,
   emitters: [Emitter],
   nodes: [Size],
   floor_gain: F32,
   surplus_gain: F32,
-  blame_gain: F32,   // All that's left of its energy, or 0 if its stage can't be cut.
-  group_count: F32,  // How many groups its stage has.
+  blame_gain: F32,   // All that's left of its energy, or 0 if its period can't be cut.
+  group_count: F32,  // How many groups its period has.
   times: Times,
 }
 
@@ -22,7 +22,7 @@ inline fn band_of(slot: Size, slot_count: Size) -> u64 { u64(1) << (slot * 64 / 
 // The bands in which a group is ever playing, and those in which it's ever silent.
 data Times { playing: u64 = 0, silent: u64 = 0 }
 
-// A stage's voices are next to each other.
+// A period's voices are next to each other.
 fn voices_of(soundscape: Soundscape, round: Round) -> List<Voice> {
   starts = soundscape.slots.starts
   times = soundscape.shifts.map(shift => {
@@ -36,13 +36,13 @@ fn voices_of(soundscape: Soundscape, round: Round) -> List<Voice> {
   })
 
   var voices = List<Voice>()
-  for stage, groups in soundscape.stage_groups {
-    (now, least) = (gain(round.cuts[stage]), gain(round.max_cuts[stage]))
+  for period, groups in soundscape.period_groups {
+    (now, least) = (gain(round.cuts[period]), gain(round.max_cuts[period]))
     for index in groups {
       group = soundscape.groups[index]
       emitters = group.emitters[..]
       voices.push(Voice {
-        stage: u32(stage),
+        period: u32(period),
         shift: group.shift,
         blend: Blend(emitters, group.disc),
         emitters,

@@ -73,13 +73,13 @@ inline fn Goal.worst_times(self, highs: [Row], low: Row) -> WorstTimes {
   WorstTimes { bands, per_ceiling: least }
 }
 
-// The lanes in which each stage could be the loudest of those that can be cut, and the lanes in
-// which a stage that has no open group could be.
-data Blames { stages: List<(u32, u16)>, unknown: u16 }
+// The lanes in which each period could be the loudest of those that can be cut, and the lanes in
+// which a period that has no open group could be.
+data Blames { periods: List<(u32, u16)>, unknown: u16 }
 
 inline fn Search.blames(self, scene: Scene, heard: [Row], times: WorstTimes, lanes: u16) -> Blames {
-  // Whichever slot is the worst, some stage brings `loudest` then, and none more than its `most`.
-  var stages = List<(u32, Row)>(), loudest = no_sound, least = no_sound, most = no_sound
+  // Whichever slot is the worst, some period brings `loudest` then, and none more than its `most`.
+  var periods = List<(u32, Row)>(), loudest = no_sound, least = no_sound, most = no_sound
   for at, index in scene.open {
     voice = @voices[index]
     if voice.blame_gain == 0.0 { continue }
@@ -92,20 +92,20 @@ inline fn Search.blames(self, scene: Scene, heard: [Row], times: WorstTimes, lan
       most[k] += if times.bands[k] & voice.times.playing != 0 { energy[k] } else { 0.0 }
     }
 
-    if scene.open.get(at + 1) is some(next) and @voices[next].stage == voice.stage { continue }
+    if scene.open.get(at + 1) is some(next) and @voices[next].period == voice.period { continue }
 
     for k in 0..width { loudest[k] = larger(loudest[k], least[k]) }
-    stages.push((voice.stage, most))
+    periods.push((voice.period, most))
     (least, most) = (no_sound, no_sound)
   }
 
   settled_blame = row<width>(k => scene.most_blame / times.per_ceiling[k])
   needed = row<width>(k => loudest[k] / (@goal.slack * @goal.slack) - settled_blame[k])
   unknown = masks.bitmask_x16(k => needed[k] <= 0.0) & lanes
-  var blames = Blames { stages: [], unknown }
-  for (stage, energy) in stages {
+  var blames = Blames { periods: [], unknown }
+  for (period, energy) in periods {
     could_be = masks.bitmask_x16(k => energy[k] >= needed[k]) & lanes & ~unknown
-    if could_be != 0 { blames.stages.push((stage, could_be)) }
+    if could_be != 0 { blames.periods.push((period, could_be)) }
   }
 
   blames
@@ -113,14 +113,14 @@ inline fn Search.blames(self, scene: Scene, heard: [Row], times: WorstTimes, lan
 
 inline fn Blames.add_to(self, edit shortlist: Shortlist, buildings: [u32], low: Row, high: Row) {
   var once: u16 = 0, twice: u16 = 0
-  for (_, lanes) in @stages { (once, twice) = (once | lanes, twice | (once & lanes)) }
+  for (_, lanes) in @periods { (once, twice) = (once | lanes, twice | (once & lanes)) }
 
-  for (stage, lanes) in @stages {
+  for (period, lanes) in @periods {
     var left = u64(lanes)
     while left != 0 {
       k = masks.first_set_bit(left)
       certain_low = if (twice >> k) & 1 == 0 { low[k] } else { 0.0 }
-      shortlist.add(Suspect { building: buildings[k], stage, low: certain_low, high: high[k] })
+      shortlist.add(Suspect { building: buildings[k], period, low: certain_low, high: high[k] })
       left = masks.clear_first_set_bit(left)
     }
   }

@@ -1,20 +1,25 @@
 // Keeps the few buildings that a round of the planner could pick, out of many that are too loud.
 //
-// The planner blames each building on one stage. For each stage it picks the worst building, and
-// it orders the stages by their first buildings. So a building is dropped only if a worse one and
-// an earlier one are both certain to be blamed on the same stage.
+// Here each building is blamed on one period: the loudest in its worst slot of those that can still
+// be cut. For each period the planner picks the worst building, and it orders the periods by their
+// first buildings. So a building is dropped only if a worse one and an earlier one are both certain
+// to be blamed on the same period.
+//
+// The planner's `overloads_at` goes on to blame more periods for a building that's kept, if it's
+// also over outside the first one's hours. For a building that's dropped, those times wait for a
+// later round.
 
-// A building that may be blamed on this stage, and is at most `high` times its target. If `low`
-// is above 1, it's certainly blamed on the stage, and is at least `low` times its target.
-pub data Suspect { building: u32, stage: u32, low: F32, high: F32 }
+// A building that may be blamed on this period, and is at most `high` times its target. If `low`
+// is above 1, it's certainly blamed on the period, and is at least `low` times its target.
+pub data Suspect { building: u32, period: u32, low: F32, high: F32 }
 
-// What's certain about the buildings that are blamed on a stage.
+// What's certain about the buildings that are blamed on a period.
 data Known { worst: F32 = 0.0, first: u32 = u32.max_value() }
 
 pub type Shortlist { known: List<Known>, suspects: List<Suspect> = [], unblamed: List<u32> = [] }
 
-pub fn Shortlist.new(stage_count: Size) -> Shortlist {
-  Shortlist { known: List.filled(stage_count, Known {}) }
+pub fn Shortlist.new(period_count: Size) -> Shortlist {
+  Shortlist { known: List.filled(period_count, Known {}) }
 }
 
 inline fn Known.leaves_room_for(self, suspect: Suspect) -> Bool {
@@ -22,7 +27,7 @@ inline fn Known.leaves_room_for(self, suspect: Suspect) -> Bool {
 }
 
 pub inline fn Shortlist.add(edit self, suspect: Suspect) {
-  edit known = @known[Int(suspect.stage)]
+  edit known = @known[Int(suspect.period)]
   if not known.leaves_room_for(suspect) { return }
   if suspect.low > 1.0 {
     known = Known {
@@ -34,7 +39,7 @@ pub inline fn Shortlist.add(edit self, suspect: Suspect) {
   @suspects.push(suspect)
 }
 
-// Adds a building that could be blamed on any stage.
+// Adds a building that could be blamed on any period.
 pub fn Shortlist.add_unblamed(edit self, building: u32) { @unblamed.push(building) }
 
 pub fn Shortlist.add_all(edit self, other: Shortlist) {
@@ -46,7 +51,7 @@ pub fn Shortlist.add_all(edit self, other: Shortlist) {
 pub fn Shortlist.buildings(self) -> List<u32> {
   var buildings = copy @unblamed
   for suspect in @suspects {
-    if @known[Int(suspect.stage)].leaves_room_for(suspect) { buildings.push(suspect.building) }
+    if @known[Int(suspect.period)].leaves_room_for(suspect) { buildings.push(suspect.building) }
   }
 
   buildings.sort()

@@ -1,13 +1,13 @@
 fn kept(suspects: [(u32, u32, F32, F32)]) -> List<u32> {
   var shortlist = Shortlist(2)
-  for (building, stage, low, high) in suspects {
-    shortlist.add(Suspect { building, stage, low, high })
+  for (building, period, low, high) in suspects {
+    shortlist.add(Suspect { building, period, low, high })
   }
 
   shortlist.buildings()
 }
 
-test "each stage keeps its first building and its worst" {
+test "each period keeps its first building and its worst" {
   expect kept([(2, 0, 3.0, 3.1), (3, 0, 5.0, 5.1), (1, 0, 2.0, 2.1), (4, 1, 1.5, 1.6)]) == [1, 3, 4]
 }
 

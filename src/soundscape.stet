@@ -1,15 +1,15 @@
 // Adds up all of a festival's speakers at many places, for every slot of the day.
 //
 // The costly part, a term for each speaker and place, is done once for all slots and all cuts.
-// It gives an energy for each group of speakers that share a stage and their hours. `mix` then
-// weighs and adds the groups.
+// It gives an energy for each group of speakers that share a period and their hours. `mix` then
+// weighs and adds the groups. Without --by-period, a period is a stage's whole day.
 part soundscape_groups, soundscape_sources, soundscape_mix, proofs/mix
 
 import masks
 import parallel
 import ./acoustics { Emitter, Reach, Tile }
 import ./disc { Disc }
-import ./festival { Act, Cut, Limit, Position, Speaker, Stage, max_decibels }
+import ./festival { Act, Cut, Limit, Position, Speaker, max_decibels }
 import ./hours { Hours, Minute, Slots, minutes_per_day }
 import ./ranking { Ranking }
 import ./rows { doubles, larger }
@@ -24,7 +24,7 @@ const strips = lanes / width
 
 const gain_by_cut = List.filled_by(max_decibels + 1, cut => F64(10).pow(F64(-cut) / 10.0))
 
-// The share of a stage's energy that's left after a cut.
+// The share of a period's energy that's left after a cut.
 pub fn gain(cut: Cut) -> F64 { gain_by_cut[cut] }
 
 const gains_fall: Bool = gain_by_cut[0] == 1.0
@@ -47,7 +47,7 @@ pub data Shift { hours: Hours, first_group: Size, end_group: Size, nodes: List<S
 
 pub type Soundscape {
   pub readonly slots: Slots,
-  pub readonly stage_groups: List<List<Size>>,  // For each stage, the numbers of its groups.
+  pub readonly period_groups: List<List<Size>>,  // For each period, the numbers of its groups.
   pub readonly shifts: List<Shift>,
   pub readonly groups: List<Group>,
   sources: Sources?,
@@ -69,7 +69,7 @@ spec fn are_in_shifts(groups: [Group], shifts: [Shift]) -> Bool {
 }
 
 // What each group brings, as planned, to `count` places from number `first` on. `loud_groups` is
-// in the order of the stages, and has each group for which `is_loud` could be true of the energy
+// in the order of the periods, and has each group for which `is_loud` could be true of the energy
 // that `listen` was given.
 pub type Heard {
   pub readonly first: Size,
@@ -80,11 +80,12 @@ pub type Heard {
 
 pub type Row = [F32; width]
 
+// `acts` has an item for each period.
 pub fn Soundscape.new(acts: [Act], limits: [Limit]) -> Soundscape {
-  // Every speaker is in exactly one group, which has its stage and its hours.
-  claim every stage: Size {
+  // Every speaker is in exactly one group, which has its period and its hours.
+  claim every period: Size {
     every hours: Hours {
-      identical(grouped(result.groups, stage, hours), planned(acts, stage, hours))
+      identical(grouped(result.groups, period, hours), planned(acts, period, hours))
     }
   }
 
@@ -93,31 +94,31 @@ pub fn Soundscape.new(acts: [Act], limits: [Limit]) -> Soundscape {
   by_hours = speakers_by_hours(acts)
   slots = Slots(by_hours.keys() + limits.map(limit => limit.hours))
   var groups = List<Group>(), shifts = List<Shift>()
-  for hours, by_stage in by_hours {
+  for hours, per_period in by_hours {
     invariant every shift in shifts {
       slots.fit(shift.hours) and covers_once(shift.nodes, shift.hours, slots.starts)
     }
 
-    invariant every stage: Size {
+    invariant every period: Size {
       every each: Hours {
         identical(
-          grouped(groups, stage, each),
-          if _rest.has(each) { [] } else { sorted_into(by_hours, stage, each) },
+          grouped(groups, period, each),
+          if _rest.has(each) { [] } else { sorted_into(by_hours, period, each) },
         )
       }
     }
 
     first_group = groups.size
-    groups.append(groups_of(shifts.size, hours, by_stage))
+    groups.append(groups_of(shifts.size, hours, per_period))
     nodes = covering_nodes(hours, slots.starts)
     shifts.push(Shift { hours, first_group, end_group: groups.size, nodes })
   }
 
-  var stage_groups = acts.map(_ => List<Size>())
-  for index, group in groups { stage_groups[group.stage].push(index) }
-  count_siblings(edit groups, stage_groups)
-  sources = Sources(groups, stage_groups)
-  Soundscape { slots, stage_groups, shifts, groups, sources }
+  var period_groups = acts.map(_ => List<Size>())
+  for index, group in groups { period_groups[group.period].push(index) }
+  count_siblings(edit groups, period_groups)
+  sources = Sources(groups, period_groups)
+  Soundscape { slots, period_groups, shifts, groups, sources }
 }
 
 // Hears every speaker at every place, and passes that to `use` with its number, for each strip of
@@ -137,7 +138,7 @@ pub fn Soundscape.listen(self, places: [Position], loud_energy: F64, use: fn(Int
         sources.hear(tile, disc, edit rows)
       } else {
         loud_groups = @hear(tile, disc, F32(loud_energy), edit rows)
-        loud_groups.sort_by(group => @groups[group].stage)
+        loud_groups.sort_by(group => @groups[group].period)
       }
     }
 
@@ -203,7 +204,7 @@ simd fn Soundscape.hear(
   loud_groups
 }
 
-// Whether a group brings its part of these energies to any place. If a whole stage brings them,
+// Whether a group brings its part of these energies to any place. If a whole period brings them,
 // then at least one of its groups does that.
 pub inline fn Soundscape.is_loud(
   self,
@@ -216,16 +217,16 @@ pub inline fn Soundscape.is_loud(
   masks.bitmask_x16(k => brought[k] * factor >= energies[k]) != 0
 }
 
-// What a stage brings as planned to each place, at that place's minute.
-pub inline fn Soundscape.stage_energies(
+// What a period brings as planned to each place, at that place's minute.
+pub inline fn Soundscape.period_energies(
   self,
   heard: Heard,
-  stage: Size,
+  period: Size,
   minutes: Totals,
 ) -> Totals {
   day = F64(minutes_per_day)
   var sum = [0.0; width]
-  for group in @stage_groups[stage] {
+  for group in @period_groups[period] {
     hours = @groups[group].hours
     (from, to) = (F64(hours.from), F64(hours.to) + (if hours.to < hours.from { day } else { 0.0 }))
     since = doubles<width>(k => if minutes[k] < from { minutes[k] + day } else { minutes[k] })
@@ -239,28 +240,28 @@ pub inline fn Soundscape.stage_energies(
 }
 
 // The same for one place.
-pub inline fn Soundscape.stage_energy(
+pub inline fn Soundscape.period_energy(
   self,
   heard: Heard,
-  stage: Size,
+  period: Size,
   lane: Size,
   minute: Minute,
 ) -> F64 {
   var sum = 0.0
-  for group in @stage_groups[stage] {
+  for group in @period_groups[period] {
     if @groups[group].hours.covers(minute) { sum += F64(heard.groups[group][lane]) }
   }
 
   sum
 }
 
-// Returns the energy that each stage brings, as planned, to one place in one slot.
-pub fn Soundscape.by_stage(self, heard: Heard, lane: Size, slot: Size) -> List<F64> {
-  var energies = List.filled(@stage_groups.size, 0.0)
+// Returns the energy that each period brings, as planned, to one place in one slot.
+pub fn Soundscape.energy_per_period(self, heard: Heard, lane: Size, slot: Size) -> List<F64> {
+  var energies = List.filled(@period_groups.size, 0.0)
   for shift in @shifts {
     if not shift.hours.covers(@slots.starts[slot]) { continue }
     for group in shift.first_group..shift.end_group {
-      energies[@groups[group].stage] += F64(heard.groups[group][lane])
+      energies[@groups[group].period] += F64(heard.groups[group][lane])
     }
   }
 

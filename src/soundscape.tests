@@ -40,7 +40,8 @@ test "each stage's part matches the plain calculation" (seed: u32) {
   (soundscape, place) =
     (Soundscape(festival.stages, festival.limits), festival.buildings.positions[0])
   for slot, minute in soundscape.slots.starts {
-    parts = soundscape.survey([east(0.0), place], heard => soundscape.by_stage(heard, 1, slot))
+    parts =
+      soundscape.survey([east(0.0), place], heard => soundscape.energy_per_period(heard, 1, slot))
     for index, each_stage in festival.stages {
       expected = plain.stage_energy(each_stage, 0, place, minute)
       expect parts[index].is_near(expected, expected * 1e-4)

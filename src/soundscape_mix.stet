@@ -1,9 +1,9 @@
-// Weighs the groups by their stages' cuts, and adds them up for each slot.
+// Weighs the groups by their periods' cuts, and adds them up for each slot.
 part of soundscape
 
 // The slots are the leaves of a binary tree, in which node n has the children 2n and 2n + 1. So a
 // shift is added to a few nodes, and not to each of up to 1,440 slots. A running total would be
-// simpler, but subtracting a loud stage when it stops would round away the quiet ones.
+// simpler, but subtracting a loud period when it stops would round away the quiet ones.
 fn covering_nodes(hours: Hours, starts: [Minute]) -> List<Size> {
   claim covers_once(result, hours, starts)
 
@@ -76,10 +76,10 @@ pub type Settings { gains: List<F64> }
 pub fn Soundscape.settings(self, cuts: [Cut]) -> Settings {
   claim result.gains.size == @groups.size
   claim every index, group in @groups {
-    group.stage < cuts.size and identical(result.gains[index], gain(cuts[group.stage]))
+    group.period < cuts.size and identical(result.gains[index], gain(cuts[group.period]))
   }
 
-  Settings { gains: @groups.map(group => gain(cuts[group.stage])) }
+  Settings { gains: @groups.map(group => gain(cuts[group.period])) }
 }
 
 pub type Mix { tree: List<Totals> }

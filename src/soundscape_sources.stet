@@ -1,19 +1,19 @@
-// Hears a speaker just once if it's in many groups, as it is when a stage is split into periods.
+// Hears a speaker just once if it's in many groups, as it is when a stage is divided into periods.
 // The terms are added in the same order as they otherwise would be, so that changes no result.
 part of soundscape
 
 // The different emitters, each with a disc that it stands in. `members` has the numbers of each
-// group's emitters, for one group after another, in the order of the stages.
+// group's emitters, for one group after another, in the order of the periods.
 type Sources { emitters: List<(Emitter, Disc)>, groups: List<Blending>, members: List<u32> }
 
 // A group whose numbers in `members` run up to `end`.
 data Blending { group: u32, end: u32, siblings: F32 }
 
 // Returns none unless this would save over half of the terms.
-fn Sources.new(groups: [Group], stage_groups: [List<Size>]) -> Sources? {
+fn Sources.new(groups: [Group], period_groups: [List<Size>]) -> Sources? {
   var sources = Sources { emitters: [], groups: [], members: [] }, numbers = Map<[u32; 8], u32>()
-  for of_stage in stage_groups {
-    for index in of_stage {
+  for of_period in period_groups {
+    for index in of_period {
       group = groups[index]
       for emitter in group.emitters {
         number = numbers.get_or_insert(emitter.bits(), u32(sources.emitters.size))
