@@ -4,17 +4,11 @@
 import cli
 import cores
 import io
-import parallel
 import system
-import ./alone
-import ./excess
-import ./festival { Cut, Festival, Step }
+import ./assessment { Planning, assess }
+import ./festival { Festival, Step }
 import ./input { Sheet, Sheets }
-import ./layout { Layout }
-import ./periods { Schedule }
-import ./plan { propose }
-import ./report { ByPeriod, Outcome, Piece }
-import ./soundscape { Soundscape }
+import ./report { Piece }
 
 // Predicts a festival's sound at nearby buildings, and says which stages should turn down.
 data Options {
@@ -47,68 +41,6 @@ fn read_festival(folder: Path) -> Festival {
   input.parse(sheets)
 }
 
-fn assess(festival: Festival, step: Step) -> Outcome {
-  claim every index, stage in festival.stages { stage.allows(result.plan.cuts[index]) }
-  claim every index, cut in result.plan.cuts {
-    cut % step == 0 or festival.stages[index].allows_none_deeper(cut)
-  }
-
-  claim if result.plan.can_meet_limits { result.remaining.ledger.excesses().size == 0 }
-
-  (layout, soundscape) = parallel.both_complete(
-    () => Layout(festival.buildings),
-    () => Soundscape(festival.stages, festival.limits),
-  )
-  plan = propose(festival, Schedule.whole_days(festival), layout, step)
-
-  // What remains is measured afresh, so a fault in the planner can't hide an excess.
-  no_cuts = festival.stages.map(_ => Cut(0))
-  var found = excess.find(festival, layout, soundscape, [no_cuts[..], plan.cuts[..]])
-  outcome = Outcome { predicted: found.remove(0), remaining: found.remove(0), plan }
-  if falls_short(outcome) { panic("the planner met every limit, so no excess remains") }
-  outcome
-}
-
-fn assess_by_period(festival: Festival, step: Step) -> Outcome {
-  claim result.by_period is some(ByPeriod { schedule, .. })
-    and every index, period in schedule.periods {
-      period.allows(festival.stages, result.plan.cuts[index])
-    }
-
-  claim result.by_period is some(ByPeriod { schedule, .. })
-    and every index, cut in result.plan.cuts {
-      cut % step == 0 or every other: Cut {
-        if schedule.periods[index].allows(festival.stages, other) { other <= cut }
-      }
-    }
-
-  claim if result.plan.can_meet_limits { result.remaining.ledger.excesses().size == 0 }
-
-  schedule = Schedule.by_period(festival)
-  (layout, soundscape) = parallel.both_complete(
-    () => Layout(festival.buildings),
-    () => Soundscape(schedule.acts, festival.limits),
-  )
-  needs = alone.needs(festival, schedule, layout, soundscape)
-  likely = needs.filter_map(need => need?.worst_at)
-  plan = propose(festival, schedule, layout, step, likely)
-  remaining = excess.find(festival, layout, soundscape, [plan.cuts[..]]).remove(0)
-
-  // The periods add the speakers in another order, which could swap two nearly equal excesses.
-  no_cuts = festival.stages.map(_ => Cut(0))
-  predicted = excess.find(festival, layout, Soundscape(festival.stages, festival.limits), [
-    no_cuts[..],
-  ]).remove(0)
-  outcome = Outcome { predicted, plan, remaining, by_period: ByPeriod { schedule, needs } }
-  if falls_short(outcome) { panic("the planner met every limit, so no excess remains") }
-  outcome
-}
-
-// This would mean that the screen had dropped a building that matters.
-fn falls_short(outcome: Outcome) -> Bool {
-  outcome.plan.can_meet_limits and not outcome.remaining.ledger.is_empty()
-}
-
 // The other cores make the next pieces while one is being written.
 fn print(pieces: [Piece]) {
   _ = cores.fold(
@@ -137,11 +69,8 @@ fn main() -> u8 {
   options = cli.read<Options>("speaker-budget") catch e { return refuse_options(e) }
   festival = read_festival(options.folder.path()) catch e { return stop(2, "{e}") }
 
-  outcome = if options.by_period {
-    assess_by_period(festival, options.step)
-  } else {
-    assess(festival, options.step)
-  }
+  planning: Planning = if options.by_period { :by_period } else { :whole_days }
+  outcome = assess(festival, planning, options.step)
 
   report.with_pieces(festival, outcome, pieces => print(pieces)) catch e {
     return stop(3, "the report is incomplete: {e}")

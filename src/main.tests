@@ -1,7 +1,8 @@
 // These tests run the real main on a simulated machine.
 import random
 import server/scenarios { CommandResult, run_command, start_command, write_file }
-import ./festival { Decibels, Kind, Level }
+import ./assessment { Outcome }
+import ./festival { Kind }
 import ./hours { Hours, minutes_per_day, parse_clock }
 import ./plain
 import ./reference
@@ -1275,43 +1276,6 @@ test "a stage with no speakers is refused" with scenarios {
   })
 }
 
-test "a plan that falls short of a limit that could be met is noticed" {
-  (minimum, step) = each((Level(0), Step(1)), (Level(120), Step(3)), (Level(125), Step(1)))
-  shortfall = each(0, 1)
-  festival = samples.around_home([samples.stage(samples.east(1000.0), 130, minimum)], 55)
-  var outcome = assess(festival, step)
-  outcome.plan.cuts[0] -= shortfall
-  (layout, soundscape) = (Layout(festival.buildings), Soundscape(festival.stages, festival.limits))
-  outcome.remaining = excess.find(festival, layout, soundscape, [outcome.plan.cuts[..]]).remove(0)
-  expect falls_short(outcome) == (minimum <= 120 and shortfall == 1)
-}
-
-// The stuck stage is moved until it leaves the faint one less room than the planner's rounding.
-test "a limit that can be met by only the last few bits is met" {
-  faint_level: Level = each(25, 45, 5)
-  (loud, faint) = (
-    samples.stage(samples.east(1000.0), 130, 120),
-    samples.stage(samples.east(1000.0), faint_level, 0),
-  )
-  var near = 900.0, far = 1100.0
-  for _ in 0..40 {
-    middle = (near + far) / 2.0
-    stuck = samples.stage(samples.east(middle), 83.6, 83.6)
-    festival = samples.around_home([loud, stuck, faint], 55)
-    deepest = festival.stages.map(stage => stage.max_cut())
-    least = excess.find(
-      festival,
-      Layout(festival.buildings),
-      Soundscape(festival.stages, festival.limits),
-      [deepest[..]],
-    ).remove(0)
-    expect assess(festival, step: 1).remaining.ledger.is_empty() == least.ledger.is_empty()
-    if least.ledger.is_empty() { far = middle } else { near = middle }
-  }
-
-  expect 900.0 < near < far < 1100.0
-}
-
 fn report_text(festival: Festival, outcome: Outcome) -> Text {
   var printed = ""
   report.with_pieces(festival, outcome, pieces => {
@@ -1333,7 +1297,7 @@ fn hours_named(printed: Str, kind: Kind) -> List<Hours> {
 
 test "a minute is named just if speakers play then, and a building has no limit" (seed: u32) {
   festival = each(samples.random_festival(seed), samples.random_extreme(seed, 3, 4))
-  outcome = if each(false, true) { assess_by_period(festival, 1) } else { assess(festival, 1) }
+  outcome = assess(festival, each(Planning.all), 1)
   printed = report_text(festival, outcome)
   for kind in Kind.all {
     named = hours_named(printed, kind)
@@ -1344,31 +1308,9 @@ test "a minute is named just if speakers play then, and a building has no limit"
   }
 }
 
-// The limits are put just above the least that the minimums allow, so some plan meets them all.
-test "limits that a plan in whole decibels can meet are met, whatever the step" (
-  seed: u32,
-  step: Step,
-) {
-  var festival = each(samples.random_festival(seed), samples.random_town(seed, 4, 10))
-  by_period = each(false, true)
-  parts = if by_period { plain.by_period(festival) } else { festival }
-  deepest = parts.stages.map(part => plain.deepest_cut(part))
-  for edit limit in festival.limits {
-    minutes = plain.changes(parts).filter(minute => plain.is_during(minute, limit.hours))
-    limited = samples.buildings_of(parts).filter(building => building.kind == limit.kind)
-    levels =
-      limited.flat_map(each => minutes.map(at => plain.level(parts, deepest, each.position, at)))
-    least = max(levels.max() else 0.0, 0.0)
-    limit.level = Decibels.units((100.0 * least + 2.0).floor().to_int() else panic("it's finite"))
-  }
-
-  outcome = if by_period { assess_by_period(festival, step) } else { assess(festival, step) }
-  expect outcome.plan.can_meet_limits and outcome.remaining.ledger.is_empty()
-}
-
 // The summary, the rows of the reductions in any order, and each remaining level to its last bit.
-fn results_of(festival: Festival, by_period: Bool, step: Step) -> (Text, List<Text>, List<F64>) {
-  outcome = if by_period { assess_by_period(festival, step) } else { assess(festival, step) }
+fn results_of(festival: Festival, planning: Planning, step: Step) -> (Text, List<Text>, List<F64>) {
+  outcome = assess(festival, planning, step)
   sections = report_text(festival, outcome).split_text("\n\n").map(each => "{each}")
   levels = samples.read_all(outcome.remaining.ledger).map(each => each.level)
   (sections[0], sections[2].lines().map(line => "{line}").sorted(), levels)
@@ -1384,15 +1326,17 @@ test "the order of the stages changes no reduction, and no level" (seed: u32, co
 
   var shuffled = copy festival, rng = random.new(seed)
   rng.shuffle(edit shuffled.stages)
-  (by_period, step) = (each(false, true), each(Step(1), coarse))
-  expect results_of(shuffled, by_period, step) == results_of(festival, by_period, step)
+  (planning, step) = (each(Planning.all), each(Step(1), coarse))
+  expect results_of(shuffled, planning, step) == results_of(festival, planning, step)
 }
 
 test "the predicted excesses are the same by period" (seed: u32) {
   festival = each(samples.random_town(seed, 8, 40), samples.random_extreme(seed, 4, 20))
-  sections = [assess(festival, step: 1), assess_by_period(festival, step: 1)].map(outcome => {
-    "{report_text(festival, outcome).split_text("\n\n").list()[1]}"
-  })
+  sections = [assess(festival, :whole_days, step: 1), assess(festival, :by_period, step: 1)].map(
+    outcome => {
+      "{report_text(festival, outcome).split_text("\n\n").list()[1]}"
+    }
+  )
 
   expect sections[0] == sections[1]
 }
@@ -1407,15 +1351,18 @@ test "the step changes neither the predicted excesses nor the periods that are t
 }
 
 fn sections_by_period(festival: Festival, step: Step) -> List<Text> {
-  report_text(festival, assess_by_period(festival, step)).split_text("\n\n").map(each => "{each}")
+  report_text(festival, assess(festival, :by_period, step)).split_text("\n\n").map(each => "{each}")
 }
 
 fn expect_reference_report(festival: Festival, step: Step = 1) {
-  expect_same_lines(report_text(festival, assess(festival, step)), reference.report(festival, step))
+  expect_same_lines(
+    report_text(festival, assess(festival, :whole_days, step)),
+    reference.report(festival, step),
+  )
 }
 
 fn expect_reference_report_by_period(festival: Festival, step: Step = 1) {
-  outcome = assess_by_period(festival, step)
+  outcome = assess(festival, :by_period, step)
   expect_same_lines(
     report_text(festival, outcome),
     reference.report_by_period(festival, outcome.plan),

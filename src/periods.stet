@@ -17,6 +17,12 @@ pub spec fn Period.allows(self, stages: [Stage], cut: Int) -> Bool {
     })
 }
 
+pub spec fn Period.allows_none_deeper(self, stages: [Stage], cut: Int) -> Bool {
+  every other: Cut {
+    if @allows(stages, other) { other <= cut }
+  }
+}
+
 // A festival's periods, and the act that plays in each. A period's number is its place here.
 pub type Schedule { pub readonly periods: List<Period>, pub readonly acts: List<Act> }
   claim @periods.size == @acts.size
@@ -28,7 +34,13 @@ pub spec fn are_acts(acts: [Act], periods: [Period], stages: [Stage]) -> Bool {
   }
 }
 
+pub spec fn are_whole_days(periods: [Period], stages: [Stage]) -> Bool {
+  periods.size == stages.size
+    and every stage, period in periods { period.stage == stage and period.hours == all_day }
+}
+
 pub fn Schedule.whole_days(festival: Festival) -> Schedule {
+  claim are_whole_days(result.periods, festival.stages)
   claim are_acts(result.acts, result.periods, festival.stages)
 
   periods = List.filled_by(festival.stages.size, stage => Period { stage, hours: all_day })

@@ -1,6 +1,7 @@
 // Writes the results for a person to read.
 import unicode { Align }
 import ./alone { Need }
+import ./assessment { Outcome }
 import ./excess { Findings }
 import ./excess_table { ExcessTable, level_text }
 import ./festival { Decibels, Festival, Kind, Stage, max_decibels }
@@ -10,18 +11,6 @@ import ./names { Names }
 import ./period_rows { PeriodRow }
 import ./periods { Period, Schedule }
 import ./plan { Plan }
-
-// The excesses with no cuts, the plan, and the excesses that it leaves. With `by_period`, the
-// periods in the plan and in what it leaves are those of the schedule.
-pub data Outcome {
-  predicted: Findings,
-  plan: Plan,
-  remaining: Findings,
-  by_period: ByPeriod? = none,
-}
-
-// `needs` has an item for each period.
-pub data ByPeriod { schedule: Schedule, needs: List<Need?> }
 
 // A city's report is tens of megabytes, so it's made in pieces, which can be made in any order.
 pub type Piece = text(Text) | page(table: read ExcessTable, number: Size)
@@ -35,26 +24,23 @@ pub fn Piece.bytes(self) -> List<u8> {
 
 // Passes all of the report's pieces to `write`.
 pub fn with_pieces<E>(festival: Festival, outcome: Outcome, write: fn([Piece]) fails E) {
-  stage_names = names_of(festival.stages)
-  act_names = if outcome.by_period is some(each) {
-    names_of(each.schedule.acts)
-  } else {
-    names_of(festival.stages)
-  }
-
+  (stage_names, act_names) = (names_of(festival.stages), names_of(outcome.schedule.acts))
   (buildings, stages, acts) =
     (Labels(festival.buildings.names), Labels(stage_names), Labels(act_names))
   predicted = ExcessTable(festival, outcome.predicted, buildings, stages)
   remaining = ExcessTable(festival, outcome.remaining, buildings, acts)
 
-  var pieces: List<Piece> = [:text(summary(festival, outcome) + unchecked_lines(festival))]
-  pieces.append(excess_section("Predicted excesses", predicted))
-  pieces.push(:text(reduction_section(festival, outcome)))
-  pieces.append(excess_section("Remaining excesses", remaining))
-  if outcome.by_period is some(by_period) {
-    pieces.push(:text(too_loud_section(festival, by_period)))
+  // A report by period gives the hours of each reduction, and ends with one more table.
+  (has_hours, ending): (Bool, List<Piece>) = match outcome.needs {
+    some(needs) => (true, [:text(too_loud_section(festival, outcome.schedule, needs))])
+    none => (false, [])
   }
 
+  var pieces: List<Piece> = [:text(summary(festival, outcome) + unchecked_lines(festival))]
+  pieces.append(excess_section("Predicted excesses", predicted))
+  pieces.push(:text(reduction_section(festival, outcome, has_hours)))
+  pieces.append(excess_section("Remaining excesses", remaining))
+  pieces.append(ending)
   write(pieces)
 }
 
@@ -78,9 +64,8 @@ fn summary(festival: Festival, outcome: Outcome) -> Text {
 }
 
 fn count_turned_down(outcome: Outcome) -> Size {
-  by_period = outcome.by_period else return outcome.plan.cuts.count(cut => cut > 0)
   var stages = Set<Size>()
-  for index, period in by_period.schedule.periods {
+  for index, period in outcome.schedule.periods {
     if outcome.plan.cuts[index] > 0 { stages.add(period.stage) }
   }
 
@@ -132,14 +117,9 @@ const reduction_columns: List<Column> = [
   ("Needed for", :left),
 ]
 
-// The stages or periods that are cut, in the order that the stages were entered.
-fn reduction_section(festival: Festival, outcome: Outcome) -> Text {
-  rows = match outcome.by_period {
-    some(ByPeriod { schedule, .. }) => reduction_rows(festival, schedule, outcome.plan)
-    none => reduction_rows(festival, Schedule.whole_days(festival), outcome.plan)
-  }
-
-  has_hours = outcome.by_period is not none
+// The periods that are cut, in the order that their stages were entered.
+fn reduction_section(festival: Festival, outcome: Outcome, has_hours: Bool) -> Text {
+  rows = reduction_rows(festival, outcome.schedule, outcome.plan)
   stage_section("Proposed reductions", reduction_columns, festival, rows, has_hours)
 }
 
@@ -171,28 +151,28 @@ const too_loud_columns: List<Column> = [
   ("Worst at", :left),
 ]
 
-fn too_loud_section(festival: Festival, by_period: ByPeriod) -> Text {
-  rows = too_loud_rows(festival, by_period)
+fn too_loud_section(festival: Festival, schedule: Schedule, needs: [Need?]) -> Text {
+  rows = too_loud_rows(festival, schedule, needs)
   stage_section("Too loud even alone", too_loud_columns, festival, rows, has_hours: true)
 }
 
 // Whether a period needs a cut that would take it below its minimum.
-spec fn ByPeriod.is_too_loud(self, index: Int) -> Bool {
-  @needs.get(index) is some(some(need))
-    and @schedule.acts.get(index) is some(act)
+spec fn is_too_loud(schedule: Schedule, needs: [Need?], index: Int) -> Bool {
+  needs.get(index) is some(some(need))
+    and schedule.acts.get(index) is some(act)
     and (need.decibels > max_decibels or not act.allows(need.decibels))
 }
 
-spec fn ByPeriod.too_loud_before(self, end: Int) -> [Period] {
-  if not (0 < end <= @schedule.periods.size) { return [] }
-  @too_loud_before(end - 1) + if @is_too_loud(end - 1) { [@schedule.periods[end - 1]] } else { [] }
+spec fn too_loud_before(schedule: Schedule, needs: [Need?], end: Int) -> [Period] {
+  if not (0 < end <= schedule.periods.size) { return [] }
+  too_loud_before(schedule, needs, end - 1)
+    + if is_too_loud(schedule, needs, end - 1) { [schedule.periods[end - 1]] } else { [] }
 }
 
 // The periods that need more than their deepest cut.
-fn too_loud_rows(festival: Festival, by_period: ByPeriod) -> List<PeriodRow> {
-  claim result.map(row => row.period) == by_period.too_loud_before(by_period.schedule.periods.size)
+fn too_loud_rows(festival: Festival, schedule: Schedule, needs: [Need?]) -> List<PeriodRow> {
+  claim result.map(row => row.period) == too_loud_before(schedule, needs, schedule.periods.size)
 
-  ByPeriod { schedule, needs } = by_period
   var rows = List<PeriodRow>()
   for index, act in schedule.acts {
     need = needs[index] else continue
