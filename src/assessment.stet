@@ -6,7 +6,7 @@ import ./excess { Findings }
 import ./festival { Cut, Festival, Step }
 import ./layout { Layout }
 import ./periods { Schedule, are_whole_days }
-import ./plan { Plan, propose }
+import ./plan { Plan, Strategy, propose }
 import ./soundscape { Soundscape }
 
 // Whether a stage gets one cut for its whole day, or its day is divided into periods.
@@ -48,15 +48,15 @@ pub fn assess(festival: Festival, planning: Planning, step: Step) -> Outcome {
 
   // Only a report by period says what each period needs by itself. Finding that gives each one's
   // worst building, which is where a search among thousands of periods had best begin.
-  (needs, likely): (List<Need?>?, List<u32>) = match planning {
-    :whole_days => (none, [])
+  (needs, strategy): (List<Need?>?, Strategy) = match planning {
+    :whole_days => (none, :always_screen)
     :by_period => {
       found = alone.needs(festival, schedule, layout, soundscape)
-      (found, found.filter_map(need => need?.worst_at))
+      (found, :few_first(Set.of(found.filter_map(need => need?.worst_at).sorted())))
     }
   }
 
-  plan = propose(festival, schedule, layout, step, likely)
+  plan = propose(festival, schedule, layout, step, strategy)
 
   // What remains is measured afresh, so a fault in the planner can't hide an excess.
   (predicted, remaining) = measure(festival, planning, layout, soundscape, plan.cuts)

@@ -4,10 +4,6 @@
 // only a few of them decide anything. So each round screens the buildings, gives the faders the
 // budgets that are furthest over, and balances them again. It ends when none is over,
 // or when rounding is all that's left.
-//
-// With thousands of periods, the screen is slow, and leaves most of a city to be heard in full
-// until the cuts are nearly right. But the same few buildings decide period after period. So a
-// round then looks at those first, and screens the rest only if none of them is over.
 import ./ceiling { Ceiling }
 import ./faders { Budget, Faders }
 import ./festival { Act, Cut, Festival, Kind, Position, Step }
@@ -35,47 +31,70 @@ pub data Reason { building: Size, minute: Minute }
 // false only if a building was found to be over a limit with every period at its minimum.
 pub data Plan { cuts: List<Cut>, reasons: List<Reason?>, can_meet_limits: Bool }
 
-// If there are `likely` buildings, they're the first few to be looked at.
+spec fn Plan.suits(self, acts: [Act], step: Step) -> Bool {
+  @cuts.size == acts.size and @reasons.size == acts.size and every period, cut in @cuts {
+    // No stage is turned below its agreed minimum, and only a step that ends there may be short.
+    acts[period].allows(cut)
+      and (cut % step == 0 or acts[period].allows_none_deeper(cut))
+      and (@reasons[period] is none) == (cut == 0)
+  }
+}
+
+// Where a round looks for buildings that are over.
+//
+// With thousands of periods, the screen is slow, and leaves most of a city to be heard in full
+// until the cuts are nearly right. But the same few buildings decide period after period. So
+// `few_first` looks at those, and screens the rest only if none of them is over. Each building
+// that's given a budget joins the few.
+pub type Strategy = always_screen | few_first(Set<u32>)
+
 pub fn propose(
   festival: Festival,
   schedule: Schedule,
   layout: Layout,
   step: Step,
-  likely: [u32] = [],
+  strategy: Strategy,
 ) -> Plan {
-  // No stage is turned below its agreed minimum.
-  claim result.cuts.size == schedule.acts.size
-  claim every index, act in schedule.acts { act.allows(result.cuts[index]) }
-
-  // Only a step that ends at the minimum may be short.
-  claim every index, cut in result.cuts {
-    cut % step == 0 or schedule.acts[index].allows_none_deeper(cut)
-  }
-
-  claim result.reasons.size == result.cuts.size
-  claim every index, cut in result.cuts { (result.reasons[index] is none) == (cut == 0) }
+  claim result.suits(schedule.acts, step)
 
   // The search knows the periods only by their ranks, so it can't tell how they were entered.
-  // Every soundscape adds by rank, so this one has just the totals that the report will have.
   ranking = Ranking(schedule.acts)
-  ranked = schedule.in_rank_order(ranking)
-  (timetable, soundscape) = (Timetable(ranked.periods), Soundscape(ranked.acts, festival.limits))
+  ranked = search(festival, schedule.in_rank_order(ranking), layout, step, strategy)
+  Plan {
+    cuts: ranking.ranks.map(rank => ranked.cuts[rank]),
+    reasons: ranking.ranks.map(rank => ranked.reasons[rank]),
+    can_meet_limits: ranked.can_meet_limits,
+  }
+}
 
-  max_cuts = ranked.acts.map(act => act.max_cut())
+// Where it has a choice, this goes by the order of the schedule.
+fn search(
+  festival: Festival,
+  schedule: Schedule,
+  layout: Layout,
+  step: Step,
+  take strategy: Strategy,
+) -> Plan {
+  claim result.suits(schedule.acts, step)
+
+  // Every soundscape adds by rank, so this one has just the totals that the report will have.
+  (timetable, soundscape) =
+    (Timetable(schedule.periods), Soundscape(schedule.acts, festival.limits))
+
+  max_cuts = schedule.acts.map(act => act.max_cut())
   var faders = Faders(timetable, max_cuts, step)
-  targets = Targets(festival, ranked.acts, timetable, layout, soundscape, max_cuts)
+  targets = Targets(festival, schedule.acts, timetable, layout, soundscape, max_cuts)
   var watched = List<Reason>()
   var seen = Seen(festival.buildings.count(), soundscape.slots.starts.size)
-  var was_repeat = false, few = Set.of(likely.sorted())
+  var was_repeat = false
   loop {
     invariant faders.is_within_budgets() and faders.has_no_needless_cut()
     decreases (seen.unseen(), Int(not was_repeat))
 
     // The search may end after two repeats, so the second has to have looked everywhere.
-    var found = if was_repeat {
-      List<Overload>()
-    } else {
-      targets.overloads_at(few.keys(), faders.cuts)
+    var found = List<Overload>()
+    if strategy is :few_first(few) and not was_repeat {
+      found = targets.overloads_at(few.keys(), faders.cuts)
     }
 
     if found.is_empty() { found = targets.overloads(faders.cuts) }
@@ -90,20 +109,19 @@ pub fn propose(
 
     for Overload { building, slot, .. } in overloads {
       watched.push(Reason { building, minute: soundscape.slots.starts[slot] })
-      if not likely.is_empty() { few.add(u32(building)) }
+      if edit strategy is :few_first(few) { few.add(u32(building)) }
     }
 
     faders.add_budgets(targets.budgets(overloads))
     faders.balance()
   }
 
-  cuts = ranking.ranks.map(rank => faders.cuts[rank])
-  reasons: List<Reason?> = ranking.ranks.map(rank => {
-    if faders.cuts[rank] == 0 { return none }
-    watched[faders.broken_by_raising(rank)]
+  reasons: List<Reason?> = List.filled_by(faders.cuts.size, period => {
+    if faders.cuts[period] == 0 { return none }
+    watched[faders.broken_by_raising(period)]
   })
 
-  Plan { cuts, reasons, can_meet_limits: targets.can_meet_limits }
+  Plan { cuts: faders.cuts, reasons, can_meet_limits: targets.can_meet_limits }
 }
 
 // The budgets that the faders have been given. Each building in each slot has a number.

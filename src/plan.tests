@@ -7,7 +7,7 @@ import ./samples { Building, around_home, east, stage }
 const error = 0.002
 
 fn plan_for(festival: Festival, step: Step = 1) -> Plan {
-  propose(festival, Schedule.whole_days(festival), Layout(festival.buildings), step)
+  propose(festival, Schedule.whole_days(festival), Layout(festival.buildings), step, :always_screen)
 }
 
 fn cuts_for(festival: Festival, step: Step = 1) -> List<Cut> { plan_for(festival, step).cuts }
@@ -178,14 +178,14 @@ test "a plan in steps keeps the same rules, a step at a time" (seed: u32, step: 
   expect_spared(festival, plan, festival.stages.size, step)
 }
 
-fn plan_by_period(festival: Festival, likely: [u32], step: Step) -> Plan {
+fn plan_by_period(festival: Festival, strategy: Strategy, step: Step) -> Plan {
   schedule = Schedule.by_period(festival)
-  propose(festival, schedule, Layout(festival.buildings), step, likely)
+  propose(festival, schedule, Layout(festival.buildings), step, strategy)
 }
 
 // Checks rules 1, 4 and 5 in each period, and that periods that add little are spared.
-fn expect_good_plan_by_period(festival: Festival, likely: [u32], step: Step = 1) {
-  (plan, parts) = (plan_by_period(festival, likely, step), plain.by_period(festival))
+fn expect_good_plan_by_period(festival: Festival, strategy: Strategy, step: Step = 1) {
+  (plan, parts) = (plan_by_period(festival, strategy, step), plain.by_period(festival))
   _ = expect_good(parts, plan, step)
   expect_spared(parts, plan, festival.stages.size, step)
 
@@ -201,18 +201,22 @@ fn expect_good_plan_by_period(festival: Festival, likely: [u32], step: Step = 1)
 test "a plan by periods keeps the same rules, in each period" (seed: u32) {
   expect_good_plan_by_period(
     each(samples.random_festival(seed), samples.random_extreme(seed, 3, 4)),
-    [],
+    :always_screen,
   )
 }
 
 test "a plan by periods is as good if it looks first at the wrong building" (seed: u32) {
   festival = each(samples.random_festival(seed), samples.random_town(seed, 3, 20))
-  expect_good_plan_by_period(festival, [seed % u32(festival.buildings.count())])
+  expect_good_plan_by_period(festival, :few_first(Set.of([seed % u32(festival.buildings.count())])))
 }
 
 test "a plan by periods and in steps keeps the same rules" (seed: u32, step: Step) {
   festival = each(samples.random_festival(seed), samples.random_extreme(seed, 3, 4))
-  expect_good_plan_by_period(festival, [seed % u32(festival.buildings.count())], step)
+  expect_good_plan_by_period(
+    festival,
+    :few_first(Set.of([seed % u32(festival.buildings.count())])),
+    step,
+  )
 }
 
 test "the random festivals include plenty that can meet their limits, and plenty that can't" {
