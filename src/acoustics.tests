@@ -1,12 +1,10 @@
 import random
 import ./festival { Bearing }
-import ./hours { Hours }
-import ./plain
+import ./hours { all_day }
+import ./plain { error }
 import ./reference_sound { Source }
 
 const lanes = 16
-
-const all_day = Hours { from: 0, to: 1440 }
 
 fn at(east: F64, north: F64) -> Position { Position { east, north } }
 
@@ -46,7 +44,7 @@ test "two equal speakers in a group are 3 dB louder than one" {
 test "the farthest corners of the map, at the lowest and highest levels" {
   speaker = Speaker { ..loud(at(-1e7, -1e7), 225.0), level: each(0, 194) }
   place = each(at(1e7, 1e7), at(-1e7, -1e7))
-  expect level_at(speaker, place).is_near(plain.speaker_level(speaker, place), 0.002)
+  expect level_at(speaker, place).is_near(plain.speaker_level(speaker, place), error)
 }
 
 test "every lane matches the plain calculation, from a centimetre to 1,000 km" (
@@ -64,7 +62,7 @@ test "every lane matches the plain calculation, from a centimetre to 1,000 km" (
 
   heard = Tile.new<lanes>(places).hear([Emitter(speaker)], :unknown)
   for lane, place in places {
-    expect decibels_of(F64(heard[lane])).is_near(plain.speaker_level(speaker, place), 0.002)
+    expect decibels_of(F64(heard[lane])).is_near(plain.speaker_level(speaker, place), error)
   }
 }
 

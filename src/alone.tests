@@ -1,9 +1,6 @@
 import ./festival { Festival, Level, Position }
-import ./plain
+import ./plain { error }
 import ./samples { around_home, east, stage }
-
-// Two calculations of one level agree to within this many decibels.
-const error = 0.002
 
 fn needs_of(festival: Festival) -> List<Need?> {
   schedule = Schedule.by_period(festival)

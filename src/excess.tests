@@ -1,6 +1,6 @@
 import ./hours { Hours }
 import ./ledger { Contributor }
-import ./plain
+import ./plain { error }
 import ./samples { around_home, east, stage }
 
 fn listed_with(festival: Festival, cuts: [Cut]) -> List<Excess> {
@@ -74,9 +74,9 @@ test "the list agrees with the plain calculation" (seed: u32, small_cuts: [u8; 6
         applies = limit.kind == building.kind and plain.is_during(minute, limit.hours)
         over_by = levels[at] - plain.number(limit.level)
         if listed.any(each => each.hours.any(span => plain.is_during(minute, span))) {
-          expect applies and over_by > 0.0 and levels[at] < listed[0].level + 0.002
+          expect applies and over_by > 0.0 and levels[at] < listed[0].level + error
         } else {
-          expect not applies or over_by < 0.002
+          expect not applies or over_by < error
         }
       }
     }
@@ -85,7 +85,7 @@ test "the list agrees with the plain calculation" (seed: u32, small_cuts: [u8; 6
   for excess in excesses {
     (place, minute) = (festival.buildings.positions[excess.building], excess.loudest_at)
     level = plain.level(festival, cuts, place, minute)
-    expect excess.level.is_near(level, 0.002)
+    expect excess.level.is_near(level, error)
     expect excess.hours.any(span => plain.is_during(minute, span))
     for Contributor { period: index, percent } in excess.contributors {
       energy = plain.stage_energy(festival.stages[index], cuts[index], place, minute)

@@ -1,3 +1,4 @@
+import ./hours { all_day }
 import ./plain
 import ./samples
 
@@ -6,7 +7,7 @@ fn stage_with(minimum: Level, levels: [Level]) -> Stage {
     position: Position { east: 0.0, north: 0.0 },
     direction: none,
     level,
-    hours: Hours { from: 0, to: 1440 },
+    hours: all_day,
   })
 
   Stage { name: "stage", minimum, speakers }

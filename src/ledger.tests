@@ -1,6 +1,7 @@
 import random
 import ./festival { Level }
-import ./samples { all_day, read_all }
+import ./hours { all_day }
+import ./samples { read_all }
 
 test "a ledger gives back what was written, largest first" (
   seed: u32,

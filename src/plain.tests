@@ -3,6 +3,9 @@
 import ./festival { Cut, Festival, Kind, Level, Position, Speaker, Stage, Step }
 import ./hours { Hours, Minute }
 
+// Two calculations of one level agree to within this many decibels.
+pub const error = 0.002
+
 pub fn number(level: Level) -> F64 { F64(level.units) / 100.0 }
 
 pub fn speaker_level(speaker: Speaker, place: Position) -> F64 {

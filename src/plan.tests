@@ -1,10 +1,7 @@
 import random
 import ./festival { Level, Limit, Stage }
-import ./plain
+import ./plain { error }
 import ./samples { Building, around_home, east, stage }
-
-// Two calculations of one level agree to within this many decibels.
-const error = 0.002
 
 fn plan_for(festival: Festival, step: Step = 1) -> Plan {
   propose(festival, Schedule.whole_days(festival), Layout(festival.buildings), step, :always_screen)

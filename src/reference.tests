@@ -1,5 +1,5 @@
-// The whole report as the program first made it, with no thought for speed. The program has to
-// print the same, byte for byte.
+// A slow model of the whole report, which takes one building at a time. The program has to print
+// the same, byte for byte.
 import math
 import unicode { Align }
 import ./festival { Cut, Decibels, Festival, Kind, Step }

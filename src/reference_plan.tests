@@ -1,6 +1,6 @@
-// The planner as the program first had it. Every round looks at every building. It lacks the
-// case of a limit that can be met by only a few parts in a billion, which assessment.tests tries by
-// hand.
+// A slow model of the planner, for whole days, in which every round looks at every building. It
+// lacks the case of a limit that can be met by only a few parts in a billion, which
+// assessment.tests tries by hand.
 import ./festival { Cut, Festival, Step }
 import ./plain
 import ./plan { Plan, Reason }

@@ -1,6 +1,6 @@
-// The sum as the program first did it, for one place at a time. plain.tests says what the levels
-// should be, to within a tolerance. This says how they're rounded, to the last bit, because that
-// decides the order of nearly equal excesses. It shares only the slots of the day with the program.
+// A slow model of the sum, for one place at a time. plain.tests says what the levels should be, to
+// within a tolerance. This says how they're rounded, to the last bit, because that decides the
+// order of nearly equal excesses. It shares only the slots of the day with the program.
 import ./festival { Cut, Festival, Position, Speaker }
 import ./hours { Hours, Minute, Slots }
 import ./plain

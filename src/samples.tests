@@ -1,10 +1,8 @@
 // Festivals for the tests, made by hand or from a seed.
 import random { Rng }
 import ./festival { Buildings, Decibels, Festival, Kind, Level, Limit, Position, Speaker, Stage }
-import ./hours { Hours, Minute }
+import ./hours { Hours, Minute, all_day }
 import ./ledger { Excess, Ledger }
-
-pub const all_day = Hours { from: 0, to: 1440 }
 
 // In a random festival, everything starts and stops on one of these minutes.
 pub const changes: List<Minute> = [0, 1, 360, 1080, 1200, 1320, 1439]

@@ -1,7 +1,8 @@
 import ./acoustics { decibels_of }
 import ./festival { Festival }
+import ./hours { all_day }
 import ./periods { Schedule }
-import ./plain
+import ./plain { error }
 import ./samples { around_home, east, stage }
 
 // Returns the level in each slot, for each building.
@@ -21,7 +22,7 @@ fn expect_plain_levels(festival: Festival, cuts: [Cut], minutes: [Minute]) {
     for minute in minutes {
       level = found[index][starts.count(start => start <= minute) - 1]
       expected = plain.level(festival, cuts, building.position, minute)
-      expect level == expected or level.is_near(expected, 0.002)
+      expect level == expected or level.is_near(expected, error)
     }
   }
 }
@@ -73,7 +74,7 @@ test "a stage may have more speakers than fit in a group" {
 test "hearing a speaker once for all of its periods changes no bit of any level" (seed: u32) {
   var festival = samples.random_extreme(seed, 4, 150)
   for edit each_stage in festival.stages {
-    for edit speaker in each_stage.speakers { speaker.hours = samples.all_day }
+    for edit speaker in each_stage.speakers { speaker.hours = all_day }
   }
 
   festival.limits[0].hours = Hours { from: 1, to: 2 }
