@@ -1,13 +1,16 @@
-// Writes a table of excesses, a page at a time, as `unicode.format_table` would lay it out, except
-// that a long name or a long list of hours moves along just the rest of its own row.
+// Writes a table of excesses, a page at a time. It's lined up as columns.stet says.
+import ./columns { ascii_width, gap, padding, room_for }
 import ./excess { Findings }
 import ./festival { Decibels, Festival }
 import ./hours { Hours, clock_text, minutes_per_day }
 import ./labels { Labels }
-import ./ledger { Excess, span_width }
+import ./ledger { Excess }
 
-const gap = 2
 const clock_width = "00:00".size
+const span_width = "00:00-00:00,".size
+
+// The size of a cell that lists this many spans of hours. The last has no comma.
+inline fn hours_size(spans: Size) -> Size { spans * span_width - 1 }
 
 const clock_texts = List.filled_by(minutes_per_day + 1, time => five_bytes(clock_text(time)))
 
@@ -22,7 +25,7 @@ const percent_texts = List.filled_by(101, percent => {
 })
 
 // Where each cell starts, or ends if it's a number, counted from the end of the building's name.
-data Columns { hours: Size, loudest: Size, level_end: Size, over_end: Size }
+data Offsets { hours: Size, loudest: Size, level_end: Size, over_end: Size }
 
 pub type ExcessTable {
   pub readonly heading: Text,
@@ -30,7 +33,7 @@ pub type ExcessTable {
   buildings: read Labels,
   acts: read Labels,
   name_width: Size,
-  columns: Columns,
+  offsets: Offsets,
   blanks: List<Text>,  // For each limit, the cells after the name, with only its kind and level.
 }
 
@@ -42,7 +45,7 @@ pub fn ExcessTable.new(
 ) -> ExcessTable {
   var name_width = "Building".size, kind_width = "Kind".size, limit_width = "Limit".size
   for building, is_listed in findings.is_listed {
-    name_width = max(name_width, (buildings.width(building) else 0) * Int(is_listed))
+    name_width = max(name_width, room_for(buildings.width(building)) * Int(is_listed))
   }
 
   extent = findings.ledger.extent
@@ -52,14 +55,20 @@ pub fn ExcessTable.new(
     limit_width = max(limit_width, level_text(limit.level).size)
   }
 
-  hours_width = max(extent.spans * span_width - 1, "Hours over".size)
+  var hours_width = "Hours over".size
+  for spans, is_there in extent.has_span_count {
+    if is_there {
+      hours_width = max(hours_width, room_for(ascii_width(hours_size(spans))))
+    }
+  }
+
   level_width = max(extent.level.to_fixed(1).size, "Level".size)
   over_width = max(extent.over.to_fixed(1).size, "Over".size)
 
-  hours = gap + kind_width + gap
-  loudest = hours + hours_width + gap
-  level_end = loudest + "Loudest".size + gap + level_width
-  over_end = level_end + gap + limit_width + gap + over_width
+  hours = gap.size + kind_width + gap.size
+  loudest = hours + hours_width + gap.size
+  level_end = loudest + "Loudest".size + gap.size + level_width
+  over_end = level_end + gap.size + limit_width + gap.size + over_width
 
   heading = [
     "Building".pad_end(name_width),
@@ -70,15 +79,15 @@ pub fn ExcessTable.new(
     "Limit".pad_start(limit_width),
     "Over".pad_start(over_width),
     "Main contributors\n",
-  ].join("  ")
+  ].join(gap)
 
   blanks = festival.limits.map(limit => {
-    start = "  {limit.kind.name}".pad_end(level_end + gap)
-    "{start}{level_text(limit.level).pad_start(limit_width)}".pad_end(over_end + gap)
+    start = "{gap}{limit.kind.name}".pad_end(level_end + gap.size)
+    "{start}{level_text(limit.level).pad_start(limit_width)}".pad_end(over_end + gap.size)
   })
 
-  columns = Columns { hours, loudest, level_end, over_end }
-  ExcessTable { heading, findings, buildings, acts, name_width, columns, blanks }
+  offsets = Offsets { hours, loudest, level_end, over_end }
+  ExcessTable { heading, findings, buildings, acts, name_width, offsets, blanks }
 }
 
 pub fn level_text(level: Decibels) -> Text { level.text().without_trailing_zeros() }
@@ -97,20 +106,20 @@ pub fn ExcessTable.page(self, page: Size) -> List<u8> {
 
     entry.unpack(edit excess)
     out.extend(@buildings.text(entry.building))
-    out.grow_by(@buildings.padding(entry.building, @name_width), ' ')
+    out.grow_by(padding(@buildings.width(entry.building), @name_width), ' ')
 
     (start, blank) = (out.size, @blanks[excess.limit].bytes)
-    overhang = @columns.overhang(excess.hours.size)
+    overhang = @offsets.overhang(excess.hours.size)
     if overhang == 0 {
       out.extend(blank)
     } else {
-      out.extend(blank[..@columns.hours])
+      out.extend(blank[..@offsets.hours])
       out.grow_by(overhang, ' ')
-      out.extend(blank[@columns.hours..])
+      out.extend(blank[@offsets.hours..])
     }
 
-    @columns.put_hours(edit out[start..], excess.hours)
-    @columns.put_numbers(edit out[start + overhang..], excess, entry.over)
+    @offsets.put_hours(edit out[start..], excess.hours)
+    @offsets.put_numbers(edit out[start + overhang..], excess, entry.over)
 
     for contributor in excess.contributors {
       out.extend(@acts.text(contributor.period))
@@ -127,11 +136,11 @@ pub fn ExcessTable.page(self, page: Size) -> List<u8> {
 }
 
 // How far this many spans run past the end of their column.
-inline fn Columns.overhang(self, spans: Size) -> Size {
-  max(@hours + spans * span_width - 1 + gap - @loudest, 0)
+inline fn Offsets.overhang(self, spans: Size) -> Size {
+  max(@hours + hours_size(spans) + gap.size - @loudest, 0)
 }
 
-inline fn Columns.put_hours(self, edit cells: [u8], spans: [Hours]) {
+inline fn Offsets.put_hours(self, edit cells: [u8], spans: [Hours]) {
   for index, span in spans {
     at = @hours + index * span_width
     if index > 0 { cells[at - 1] = ',' }
@@ -141,7 +150,7 @@ inline fn Columns.put_hours(self, edit cells: [u8], spans: [Hours]) {
   }
 }
 
-inline fn Columns.put_numbers(self, edit cells: [u8], excess: Excess, over: F64) {
+inline fn Offsets.put_numbers(self, edit cells: [u8], excess: Excess, over: F64) {
   put_clock(edit cells, @loudest, excess.loudest_at)
   put_tenths(edit cells, @level_end, tenths_in(excess.level))
   match tenths_in(over) {

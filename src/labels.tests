@@ -19,7 +19,8 @@ test "labels line up as a table's cells do" (texts: List<Text>) {
   widest = List.filled_by(all.size, at => labels.width(at) else 0).max() else 0
   var rows = "", short = List<List<Text>>()
   for at, text in all {
-    row = "{labels.text(at).utf8_lossy()}{" ".repeat(labels.padding(at, widest))}  end\n"
+    row =
+      "{labels.text(at).utf8_lossy()}{" ".repeat(columns.padding(labels.width(at), widest))}  end\n"
     if labels.text(at).utf8_lossy().char_count() > 40 {
       expect row == unicode.format_table([[text, "end"]], [])
     } else {

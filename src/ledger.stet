@@ -7,7 +7,6 @@ import leb128
 import sorted/numbers
 import ./festival { Limit }
 import ./hours { ClockTime, Hours, Minute }
-import ./labels { max_aligned_chars }
 
 pub type Percent = Int where 0 <= it <= 100
 
@@ -24,13 +23,19 @@ pub data Excess {
   contributors: List<Contributor> = [],
 }
 
-// What each span adds to the cell of an excess's hours. The last has no comma.
-pub const span_width = "00:00-00:00,".size
-const max_aligned_spans = (max_aligned_chars + 1) / span_width
+// What some excesses have among them: the highest level, the most that one is over, whether each
+// limit is exceeded, and for each number of spans, whether any has that many in its hours.
+pub data Extent {
+  level: F64 = 0.0,
+  over: F64 = 0.0,
+  is_exceeded: List<Bool>,
+  has_span_count: List<Bool> = [],
+}
 
-// The most of each thing in some excesses, which decides how wide their table is. `spans` leaves
-// out the hours that are too long to line up.
-pub data Extent { spans: Size = 0, level: F64 = 0.0, over: F64 = 0.0, is_exceeded: List<Bool> }
+inline fn Extent.add_span_count(edit self, count: Size) {
+  if count >= @has_span_count.size { @has_span_count.grow_to(count + 1, false) }
+  @has_span_count[count] = true
+}
 
 // Page n has the excesses that are over by at most `tops[n]`, and by more than `tops[n + 1]`.
 pub type Ledger { pub readonly extent: Extent, batches: List<Batch>, tops: List<F64> }
@@ -55,10 +60,12 @@ pub fn Ledger.new(limits: [Limit], take batches: List<Batch>, page_size: Size = 
 
   var extent = Extent { is_exceeded: limits.map(_ => false) }
   for batch in batches {
-    extent.spans = max(extent.spans, batch.extent.spans)
     extent.level = max(extent.level, batch.extent.level)
     extent.over = max(extent.over, batch.extent.over)
     for limit, is_exceeded in batch.extent.is_exceeded { extent.is_exceeded[limit] |= is_exceeded }
+    for count, is_there in batch.extent.has_span_count {
+      if is_there { extent.add_span_count(count) }
+    }
   }
 
   tops = tops_from(samples_of(batches), page_size.ceil_div(records_per_mark))

@@ -29,10 +29,7 @@ pub fn Draft.add(edit self, excess: Excess) {
   pack(excess, edit @bytes)
   @ends.push(@bytes.size)
   @excesses = proof_only(@excesses + [excess])
-  if excess.hours.size <= max_aligned_spans {
-    @extent.spans = max(@extent.spans, excess.hours.size)
-  }
-
+  @extent.add_span_count(excess.hours.size)
   if excess.level > @extent.level { @extent.level = excess.level }
   @extent.is_exceeded[excess.limit] = true
 }

@@ -2,6 +2,7 @@
 import unicode { Align }
 import ./alone { Need }
 import ./assessment { Outcome }
+import ./columns { table_text }
 import ./excess { Findings }
 import ./excess_table { ExcessTable, level_text }
 import ./festival { Decibels, Festival, Kind, Stage, max_decibels }
@@ -201,31 +202,17 @@ fn stage_section(
 ) -> Text {
   if rows.is_empty() { return title(name, is_empty: true) }
 
-  var all = List<Column>()
+  var all: List<Column> = [("Stage", :left)]
   if has_hours { all.push(("Hours", :left)) }
   all.extend(columns)
 
-  var lines: List<List<Text>> = [all.map(((heading, _)) => heading)], names = Names()
-  names.push("Stage")
+  var lines: List<List<Text>> = [all.map(((heading, _)) => heading)]
   for PeriodRow { period, cells, last } in period_rows.joined(rows) {
-    names.push(festival.stages[period.stage].name)
-    hours: List<Text> = if has_hours { ["{period.hours}"] } else { [] }
-    lines.push(hours + cells + [last])
+    var line: List<Text> = [festival.stages[period.stage].name]
+    if has_hours { line.push("{period.hours}") }
+    lines.push(line + cells + [last])
   }
 
-  // Only a stage's name can be too long to line up, since the last column is never padded.
-  rest = unicode.format_table(lines, all.map(((_, align)) => align))
-  title(name, is_empty: false) + with_first_column(names, rest)
-}
-
-// Puts a name at the start of each of a table's lines.
-fn with_first_column(names: Names, table: Str) -> Text {
-  labels = Labels(names)
-  var width: Size = 0, text = ""
-  for row in 0..names.count() { width = max(width, labels.width(row) else 0) }
-  for row, line in table.lines() {
-    text.add("{labels.text(row).utf8_lossy()}{" ".repeat(labels.padding(row, width))}  {line}\n")
-  }
-
-  text
+  alignments = all[..all.size - 1].map(((_, align)) => align)
+  title(name, is_empty: false) + table_text(lines, alignments)
 }
