@@ -1,5 +1,8 @@
 // Reads a festival from its four CSV files, and refuses anything that would leave a speaker or a
-// building out of the calculation.
+// building out of the calculation. sheet.stet refuses what isn't good CSV, or doesn't fit the types
+// of the rows below. Every other refusal is in this file.
+part input_quick
+
 import cores
 import csv
 import parallel
@@ -7,33 +10,12 @@ import ./festival { Bearing, Buildings, Coordinate, Festival, Kind, Level, Limit
 import ./festival { Position, Speaker, Stage }
 import ./hours { ClockTime, Hours, clock_text, minutes_per_day, parse_clock }
 import ./quick_csv { Cursor, lines_in }
+import ./sheet { BadRow, Mistake, Sheet, column_name, each_row }
+import ./sheet { line_of_header, line_of_row, rows_in }
 import ./strays
-
-pub type Sheet = stages | speakers | buildings | limits
-
-pub fn Sheet.file_name(self) -> Text { "{@name}.csv" }
 
 // The text of each file.
 pub data Sheets { stages: Text, speakers: Text, buildings: Text, limits: Text }
-
-pub data Mistake { sheet: Sheet, line: Int, message: Text }
-
-pub Mistake is Shown {
-  fn text(self) -> Text { "{@sheet.file_name()}, line {@line}: {@message}" }
-}
-
-// Returns a file's text, or refuses the line that has the first byte that isn't UTF-8.
-pub fn Sheet.decode(self, take bytes: List<u8>) -> Text {
-  claim succeeds == is_utf8(old bytes)
-  claim if succeeds { result.bytes == old bytes }
-
-  if bytes.find_invalid_utf8() is some(at) {
-    line = quick_csv.count_lines(bytes[..at])
-    fail Mistake { sheet: self, line, message: "it isn't UTF-8 text; save the file as CSV UTF-8" }
-  }
-
-  bytes.into_text() else panic("every byte was checked")
-}
 
 type Name = Text where not it.is_blank(), "can't be blank"
 
@@ -55,9 +37,6 @@ StageRow is csv.Csv
 BuildingRow is csv.Csv
 LimitRow is csv.Csv
 SpeakerRow is csv.Csv
-
-// What's wrong with the current row. `each_row` adds the file and the line.
-type BadRow { message: Text }
 
 // A stage whose speakers are still being read.
 type PendingStage { line: Int, minimum: Level, speakers: List<Speaker> = [] }
@@ -110,19 +89,14 @@ pub fn parse(sheets: Sheets, piece_bytes: Size = 64 * 1024) -> Festival {
 }
 
 fn no_rows(sheet: Sheet, text: Str) -> Mistake {
-  Mistake {
-    sheet,
-    line: filled_lines(text)[0].number,
-    message: "there are no rows below this header",
-  }
+  Mistake { sheet, line: line_of_header(text), message: "there are no rows below this header" }
 }
 
-// `row` counts from 0, at the first row after the header.
 fn too_far(sheet: Sheet, text: Str, row: Size, other: Str) -> Mistake {
   problem = "it's more than {strays.max_kilometres} km from every {other}"
   Mistake {
     sheet,
-    line: filled_lines(text)[1 + row].number,
+    line: line_of_row(text, row),
     message: "{problem}; positions must be metres on the same map",
   }
 }
@@ -232,84 +206,6 @@ fn parse_buildings(text: Str, limited: [Kind]) -> Buildings {
   buildings
 }
 
-// Reads the buildings faster than `parse_buildings`, but leaves any mistake for that to describe.
-// It doesn't check that the names differ, or that the kinds have limits.
-fn parse_pieces(text: Str, size: Size) -> Buildings? {
-  (header, some(rows)) = text.cut('\n') else return none
-  columns = try columns_of("{header}\n")
-
-  // This is more than the names need, but the part that's never written takes no memory.
-  var room = Buildings()
-  room.reserve(quick_csv.count_lines(rows), rows.size)
-  cores.fold(
-    quick_csv.whole_lines(rows, size),
-    :in_order,
-    room,
-    piece => parse_ordinary_rows(piece, columns)
-      else parse_buildings("{header}\n{piece}", Kind.all),
-    (edit all, take part) => all.extend(part),
-  ) catch _ {
-    return none
-  }
-}
-
-type Column = building | kind | east | north | other
-
-fn columns_of(header: Str) -> List<Column>? {
-  {
-    _ = parse_buildings(header, [])
-    csv.rows(header, ',')[0].map(name => Column.from_name(column_name(name)) else :other)
-  } catch _ {
-    none
-  }
-}
-
-fn parse_ordinary_rows(rows: [u8], columns: [Column]) -> Buildings? {
-  require columns.size > 0
-
-  // No line is passed over, and none is read twice.
-  claim if result is some(found) { found.count() == lines_in(rows) }
-
-  var buildings = Buildings(), cursor = Cursor(rows)
-  buildings.reserve(quick_csv.count_lines(rows), rows.size)
-  while not cursor.is_done() {
-    invariant cursor.bytes == rows and cursor.has_read_lines(buildings.count())
-
-    var name = rows[..0], kind = Kind.home, position = Position { east: 0.0, north: 0.0 }
-    for at, column in columns {
-      invariant if at < columns.size {
-        cursor.is_in_line(buildings.count())
-      } else {
-        cursor.has_read_lines(buildings.count() + 1)
-      }
-
-      cell = try cursor.cell(at == columns.size - 1)
-      match column {
-        :building => name = cell
-        :kind => kind = try kind_named(cell)
-        :east => position.east = try Coordinate.of(try quick_csv.number(cell))
-        :north => position.north = try Coordinate.of(try quick_csv.number(cell))
-        :other => {}
-      }
-    }
-
-    if not is_ordinary_name(name) { return none }
-    buildings.push(name, kind, position)
-  }
-
-  buildings
-}
-
-// Whether it has no spaces to trim, and isn't blank, which a wider space such as U+00A0 is too.
-inline fn is_ordinary_name(name: [u8]) -> Bool {
-  if name.is_empty() or name[0] <= ' ' or name[name.size - 1] <= ' ' { return false }
-  name[0] < 0x80 or name.utf8()?.is_blank() == false
-}
-
-inline fn kind_named(name: [u8]) -> Kind? { Kind.all.first_where(kind => kind.name.bytes == name) }
-
-fn column_name(heading: Str) -> Text { heading.trim().lower_ascii() }
-
 fn parse_hours(sheet: Sheet, from_text: Str, to_text: Str) -> Hours {
   (from, to) = (parse_time(sheet, "from", from_text), parse_time(sheet, "to", to_text))
   if from == to or (from == minutes_per_day and to == 0) {
@@ -334,100 +230,4 @@ fn parse_time(sheet: Sheet, column: Str, text: Str) -> ClockTime {
   }
 
   time
-}
-
-// Passes each row that isn't blank to `handle`, with its line number.
-fn each_row<Row: csv.Csv + Owned>(sheet: Sheet, text: Str, handle: fn(Int, Row) fails BadRow) {
-  lines = filled_lines(text)
-  var line = lines.first() else Line { number: 1, text: "" }
-  {
-    // A `named_reader` would refuse some blank rows and other columns, which are to be ignored.
-    header = Header(cells_in(line.text), csv.column_names<Row>())
-    for at in 1..lines.size {
-      line = lines[at]
-      handle(line.number, header.decode<Row>(cells_in(line.text)))
-    }
-  } catch e {
-    message = match e {
-      csv.ParseError(bad) => "{bad.kind.message()}"
-      csv.RecordError(bad) => describe_cell(bad)
-      BadRow(bad) => bad.message
-    }
-
-    fail Mistake { sheet, line: line.number, message }
-  }
-}
-
-data Line { number: Int, text: Str }
-
-// How many lines aren't blank or the header.
-spec fn rows_in(text: Str) -> Int {
-  max(text.lines().count(line => not is_blank_row(line)) - 1, 0)
-}
-
-// The header, and then the rows.
-fn filled_lines(text: Str) -> List<Line> {
-  claim result.size == text.lines().count(line => not is_blank_row(line))
-
-  var filled = List<Line>()
-  for index, line in text.lines() {
-    if not is_blank_row(line) { filled.push(Line { number: index + 1, text: line }) }
-  }
-
-  filled
-}
-
-fn is_blank_row(line: Str) -> Bool {
-  if line.bytes.any(byte => byte.is_digit()) { return false }  // This saves reading a row twice.
-  cells_in(line).all(cell => cell.is_blank()) catch _ { false }
-}
-
-// The csv package is given one line at a time. Otherwise two stray quotes, such as ditto marks,
-// would make one cell of all the rows between them. A CR by itself is a line break too.
-fn cells_in(line: Str) -> List<Text> {
-  (before_cr, after_cr) = line.cut('\r')
-  var reader = csv.reader_with_blank_lines(before_cr, ',')
-  _ = reader.next() catch csv.ParseError { kind: :unclosed_quote, .. } {
-    fail BadRow { message: "a quote isn't closed on this line; each row must be on one line" }
-  }
-
-  if after_cr is not none { fail BadRow { message: "{csv.ErrorKind.bare_cr.message()}" } }
-  reader.row
-}
-
-// How many cells a file's rows have, and where each of the columns that are needed is among them.
-type Header { width: Size, places: List<Size> }
-
-fn Header.new(headings: [Text], columns: [Text]) -> Header {
-  names = headings.map(heading => column_name(heading))
-  places: List<Size> = columns.map(column => {
-    if names.count(name => name == column) > 1 {
-      fail BadRow { message: "two columns are named \"{column}\"" }
-    }
-
-    names.find(column) else fail BadRow { message: "no column is named \"{column}\"" }
-  })
-
-  Header { width: names.size, places }
-}
-
-fn Header.decode<Row: csv.Csv + Owned>(self, cells: [Text]) -> Row {
-  if cells.size != @width {
-    fail BadRow { message: "a row has a different number of cells than the header" }
-  }
-
-  // The csv package decodes only what it has read, so it's given a tidy table of this one row.
-  var writer = csv.Writer.for_programs(',')
-  writer.write_row(csv.column_names<Row>())
-  for place in @places { writer.write_cell(cells[place]) }
-  writer.end_row()
-  text = writer.take_text()
-  var reader = csv.named_reader(text, ',')
-  _ = reader.next()
-  reader.decode<Row>(csv.RecordOptions { trim_cells: true })
-}
-
-fn describe_cell(bad: csv.RecordError) -> Text {
-  hint = if bad.hint.is_empty() { "" } else { " ({bad.hint})" }
-  "\"{bad.column}\" {bad.message}{hint}"
 }

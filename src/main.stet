@@ -7,8 +7,9 @@ import io
 import system
 import ./assessment { Planning, assess }
 import ./festival { Festival, Step }
-import ./input { Sheet, Sheets }
+import ./input { Sheets }
 import ./report { Piece }
+import ./sheet { Sheet }
 
 // Predicts a festival's sound at nearby buildings, and says which stages should turn down.
 data Options {
