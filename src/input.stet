@@ -162,7 +162,7 @@ fn add_speakers(edit pending: Map<Text, PendingStage>, text: Str) -> List<Positi
       position,
       direction: row.direction,
       level: row.level_db,
-      hours: parse_hours(:speakers, row.from, row.to),
+      hours: hours_between(parse_speaker_time("from", row.from), parse_speaker_time("to", row.to)),
     })
   })
 
@@ -174,7 +174,7 @@ fn parse_limits(text: Str) -> List<Limit> {
 
   var limits = List<Limit>()
   each_row<LimitRow>(:limits, text, (_, row) => {
-    hours = parse_hours(:limits, row.from, row.to)
+    hours = hours_between(parse_time("from", row.from), parse_time("to", row.to))
     limits.push(Limit { kind: row.kind, hours, level: row.limit_db })
   })
 
@@ -206,8 +206,7 @@ fn parse_buildings(text: Str, limited: [Kind]) -> Buildings {
   buildings
 }
 
-fn parse_hours(sheet: Sheet, from_text: Str, to_text: Str) -> Hours {
-  (from, to) = (parse_time(sheet, "from", from_text), parse_time(sheet, "to", to_text))
+fn hours_between(from: ClockTime, to: ClockTime) -> Hours {
   if from == to or (from == minutes_per_day and to == 0) {
     fail BadRow {
       message: "it starts and ends at the same time; for all day, write 00:00 to 24:00",
@@ -217,12 +216,14 @@ fn parse_hours(sheet: Sheet, from_text: Str, to_text: Str) -> Hours {
   Hours { from: from % minutes_per_day, to }
 }
 
-fn parse_time(sheet: Sheet, column: Str, text: Str) -> ClockTime {
-  time = parse_clock(text)
-    else fail BadRow { message: "\"{column}\" must be a time from 00:00 to 24:00" }
+fn parse_time(column: Str, text: Str) -> ClockTime {
+  parse_clock(text) else fail BadRow { message: "\"{column}\" must be a time from 00:00 to 24:00" }
+}
 
-  // A speaker's 6:00 may mean the evening, which is a time that would then never be checked.
-  if sheet is :speakers and text.bytes is ['1'..='9', ':', ..] {
+// A speaker's 6:00 may mean the evening, which is a time that would then never be checked.
+fn parse_speaker_time(column: Str, text: Str) -> ClockTime {
+  time = parse_time(column, text)
+  if text.bytes is ['1'..='9', ':', ..] {
     readings = "{clock_text(time)} or {clock_text(time + 12 * 60)}"
     fail BadRow {
       message: "\"{column}\" could be {readings}; write one of those, on the 24-hour clock",
