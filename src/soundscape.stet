@@ -50,7 +50,7 @@ pub type Soundscape {
   pub readonly period_groups: List<List<Size>>,  // For each period, the numbers of its groups.
   pub readonly shifts: List<Shift>,
   pub readonly groups: List<Group>,
-  sources: Sources?,
+  sources: Sources?,  // A quicker way to hear, if speakers repeat.
 }
   claim are_in_shifts(@groups, @shifts)
   claim every shift in @shifts {
@@ -124,56 +124,26 @@ pub fn Soundscape.new(acts: [Act], limits: [Limit]) -> Soundscape {
 // Hears every speaker at every place, and passes that to `use` with its number, for each strip of
 // `width` places. It's quickest if the places are close together.
 pub fn Soundscape.listen(self, places: [Position], loud_energy: F64, use: fn(Int, Heard)) {
-  // With sources, a tile has a row for each emitter, and the groups' rows are made a strip at a
-  // time.
-  row_count = @sources?.emitters.size else @groups.size
-  var rows = List.filled(strips * row_count, [F32(0); width]), loud_groups = List<Size>()
-  var sums = List.filled(if @sources is none { 0 } else { @groups.size }, [F32(0); width])
+  match @sources {
+    none => @listen_by_group(places, F32(loud_energy), use)
+    some(sources) => sources.listen(places, F32(loud_energy), use)
+  }
+}
+
+// Hears each group at a tile of places, and then passes on that tile's strips.
+fn Soundscape.listen_by_group(self, places: [Position], loud_energy: F32, use: fn(Int, Heard)) {
+  var rows = List.filled(strips * @groups.size, [F32(0); width]), loud_groups = List<Size>()
   for strip in 0..places.size.ceil_div(width) {
     first = strip * width
     if strip % strips == 0 {
       part = places[first..].first_items(lanes)
-      (tile, disc) = (Tile.new<lanes>(part), Disc.around(part))
-      if @sources is some(sources) {
-        sources.hear(tile, disc, edit rows)
-      } else {
-        loud_groups = @hear(tile, disc, F32(loud_energy), edit rows)
-        loud_groups.sort_by(group => @groups[group].period)
-      }
+      loud_groups = @hear(Tile.new<lanes>(part), Disc.around(part), loud_energy, edit rows)
+      loud_groups.sort_by(group => @groups[group].period)
     }
 
-    (count, heard) = (min(places.size - first, width), rows.chunk(strip % strips, row_count))
-    if @sources is some(sources) {
-      loud_groups = sources.add_up(heard, F32(loud_energy), edit sums)
-    }
-
-    use(strip, Heard {
-      first,
-      count,
-      loud_groups,
-      groups: if @sources is none { heard } else { sums },
-    })
+    groups = rows.chunk(strip % strips, @groups.size)
+    use(strip, Heard { first, count: min(places.size - first, width), loud_groups, groups })
   }
-}
-
-// Listens at every place on all cores, and joins what `report` makes of them.
-pub fn Soundscape.survey<T: Owned>(
-  self,
-  places: [Position],
-  report: pure fn(Heard) -> List<T>,
-) -> List<T> {
-  reports = parallel.filled_by(places.size.ceil_div(lanes), index => {
-    var part = List<T>()
-    @listen(places.chunk_up_to(index, lanes), F64.infinity(), (_, heard) => {
-      part.append(report(Heard { ..heard, first: index * lanes + heard.first }))
-    })
-
-    part
-  })
-
-  var all = List<T>()
-  for part in take reports { all.append(part) }
-  all
 }
 
 // Fills in each group's row for each strip of the tile, and returns the loud groups.
@@ -202,6 +172,26 @@ simd fn Soundscape.hear(
 
   loud_groups.truncate(loud_count)
   loud_groups
+}
+
+// Listens at every place on all cores, and joins what `report` makes of them.
+pub fn Soundscape.survey<T: Owned>(
+  self,
+  places: [Position],
+  report: pure fn(Heard) -> List<T>,
+) -> List<T> {
+  reports = parallel.filled_by(places.size.ceil_div(lanes), index => {
+    var part = List<T>()
+    @listen(places.chunk_up_to(index, lanes), F64.infinity(), (_, heard) => {
+      part.append(report(Heard { ..heard, first: index * lanes + heard.first }))
+    })
+
+    part
+  })
+
+  var all = List<T>()
+  for part in take reports { all.append(part) }
+  all
 }
 
 // Whether a group brings its part of these energies to any place. If a whole period brings them,

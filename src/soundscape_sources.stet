@@ -29,6 +29,22 @@ fn Sources.new(groups: [Group], period_groups: [List<Size>]) -> Sources? {
   if 2 * sources.emitters.size < sources.members.size { sources } else { none }
 }
 
+// Hears each emitter at a tile of places, and then adds up the groups for one strip at a time.
+fn Sources.listen(self, places: [Position], loud_energy: F32, use: fn(Int, Heard)) {
+  var rows = List.filled(strips * @emitters.size, [F32(0); width])
+  var groups = List.filled(@groups.size, [F32(0); width])
+  for strip in 0..places.size.ceil_div(width) {
+    first = strip * width
+    if strip % strips == 0 {
+      part = places[first..].first_items(lanes)
+      @hear(Tile.new<lanes>(part), Disc.around(part), edit rows)
+    }
+
+    loud_groups = @add_up(rows.chunk(strip % strips, @emitters.size), loud_energy, edit groups)
+    use(strip, Heard { first, count: min(places.size - first, width), loud_groups, groups })
+  }
+}
+
 // Fills in each emitter's row for each strip of the tile.
 simd fn Sources.hear(self, tile: Tile<lanes>, disc: Disc, edit rows: [Row]) {
   require rows.size == strips * @emitters.size
