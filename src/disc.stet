@@ -29,8 +29,6 @@ pub fn Disc.around(places: [Position]) -> Disc {
   Disc { east: F32(middle_east), north: F32(middle_north), radius: F32(radius) }
 }
 
-pub inline fn Disc.centre(self) -> Position { Position { east: F64(@east), north: F64(@north) } }
-
 // The square of the distance between the centres.
 pub inline fn Disc.square_distance(self, other: Disc) -> F32 {
   (across, up) = (@east - other.east, @north - other.north)
