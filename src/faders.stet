@@ -4,6 +4,10 @@
 // A budget stands for one building at one time. It's the energy that may arrive there beyond what
 // would with every stage at its minimum. So there's always a way to fit into all of them. A
 // period's cut counts only toward the budgets that are in its hours.
+//
+// `balance` turns periods down until every budget holds, and then gives back what isn't needed.
+part faders_budgets, faders_loops
+
 import ./festival { Cut, Step, max_decibels }
 import ./periods { Timetable }
 import ./rows { larger }
@@ -38,27 +42,6 @@ fn step_back(cut: Cut, step: Step) -> Cut {
 }
 
 fn Faders.next_step(self, period: Size) -> Cut { min(@cuts[period] + @step, @max_cuts[period]) }
-
-// The budgets from number `first` up to `end`.
-data Span { first: Size, end: Size }
-
-spec fn are_spans(spans: [Span], count: Int) -> Bool {
-  every later, span in spans {
-    span.first <= span.end <= count
-      and every earlier in 0..later { spans[earlier].end <= span.first }
-  }
-}
-
-spec fn is_in(spans: [Span], budget: Int) -> Bool {
-  any span in spans { span.first <= budget < span.end }
-}
-
-// Whether the spans have just those of these budgets that are in the period's hours.
-spec fn are_during(spans: [Span], timetable: Timetable, period: Size, lineups: [Size]) -> Bool {
-  every budget, lineup in lineups { is_in(spans, budget) == timetable.takes_in(period, lineup) }
-}
-
-inline fn Faders.loads_of(self, period: Size) -> [F64] { @loads[@timetable.periods[period].stage] }
 
 // Whether a budget would be over if this period were one step louder.
 pub spec fn Faders.is_needed_for(self, period: Size, budget: Size) -> Bool {
@@ -123,105 +106,6 @@ pub fn Faders.add_budgets(edit self, budgets: [Budget]) {
 
       @cuts[period] = @next_step(period)
     }
-  }
-}
-
-// A period's largest load on the budgets from number `first` on.
-fn Faders.largest_load(self, period: Size, first: Size) -> F64 {
-  var most = 0.0
-  for span in @spans[period] {
-    if span.end <= first { continue }
-    most = larger(largest(@loads_of(period)[max(span.first, first)..span.end]), most)
-  }
-
-  most
-}
-
-spec fn are_loads(loads: [F64], count: Int) -> Bool {
-  loads.size == count and every load in loads { load >= 0.0 }
-}
-
-spec fn extends(loads: [F64], earlier: [F64], count: Int) -> Bool {
-  if are_loads(earlier, earlier.size) { are_loads(loads, earlier.size + count) }
-}
-
-// Each core takes a few stages, whose energies are side by side in every budget.
-fn add_all_loads(edit stages: [List<F64>], budgets: [Budget]) {
-  proved require every budget in budgets { budget.planned.size == stages.size }
-  claim every at, loads in stages { extends(loads, (old stages)[at], budgets.size) }
-  claim terminates
-
-  stages.parallel_chunks(16, (first, edit part) => { add_loads(edit part, first, budgets) })
-}
-
-inline fn add_loads(edit stages: [List<F64>], first: Size, budgets: [Budget]) {
-  claim every at, loads in stages { extends(loads, (old stages)[at], budgets.size) }
-
-  for edit loads in stages { loads.reserve_exact(budgets.size) }
-  for done, budget in budgets {
-    invariant every at, loads in stages { extends(loads, (old stages)[at], done) }
-
-    for at, edit loads in stages { loads.push(budget.planned[first + at] / budget.energy) }
-  }
-}
-
-// Gives the budgets from number `first` on to the periods whose hours they're in.
-fn add_spans(edit spans: [List<Span>], timetable: Timetable, lineups: [Size], take first: Size) {
-  proved require first <= lineups.size and spans.size == timetable.periods.size
-  proved require every period, each in spans {
-    are_spans(each, first) and are_during(each, timetable, period, lineups[..first])
-  }
-
-  claim every period, each in spans {
-    are_spans(each, lineups.size) and are_during(each, timetable, period, lineups)
-  }
-
-  for end in first + 1..lineups.size + 1 {
-    invariant first < end
-      and every budget in first..min(end, lineups.size) { lineups[budget] == lineups[first] }
-
-    invariant every period, each in spans {
-      are_spans(each, first) and are_during(each, timetable, period, lineups[..first])
-    }
-
-    if end < lineups.size and lineups[end] == lineups[first] { continue }
-    add_to_each(edit spans, timetable.during(lineups[first]), Span { first, end })
-    first = end
-  }
-}
-
-spec fn has_gained(spans: [Span], earlier: [Span], span: Span) -> Bool {
-  are_spans(spans, span.end) and every budget in 0..span.end {
-    is_in(spans, budget) == (is_in(earlier, budget) or budget >= span.first)
-  }
-}
-
-inline fn add_to_each(edit spans: [List<Span>], periods: [Size], span: Span) {
-  proved require are_ascending(periods) and span.first <= span.end
-  proved require every each in spans { are_spans(each, span.first) }
-  claim every period, each in spans {
-    earlier = (old spans)[period]
-    if periods.has(period) { has_gained(each, earlier, span) } else { each == earlier }
-  }
-
-  for at, period in periods {
-    invariant every other, each in spans {
-      earlier = (old spans)[other]
-      if periods[..at].has(other) { has_gained(each, earlier, span) } else { each == earlier }
-    }
-
-    add_span(edit spans[period], span)
-  }
-}
-
-inline fn add_span(edit spans: List<Span>, span: Span) {
-  proved require are_spans(spans, span.first) and span.first <= span.end
-  claim has_gained(spans, old spans, span)
-
-  if spans.last() is some(last) and last.end == span.first {
-    spans[spans.size - 1].end = span.end
-  } else {
-    spans.push(span)
   }
 }
 
@@ -377,42 +261,6 @@ fn Faders.rise(self, period: Size) -> F64 {
   gain(step_back(@cuts[period], @step)) - gain(@cuts[period])
 }
 
-// The budget that would be furthest over if this period were one step louder.
-pub fn Faders.broken_by_raising(self, period: Size) -> Size {
-  require @cuts[period] > 0
-  proved require @has_no_needless_cut()
-  claim @is_needed_for(period, result)
-
-  rise = @rise(period)
-  var worst: Size = 0, most = 1.0
-  loads = @loads_of(period)
-  for at, span in @spans[period] {
-    invariant if most == 1.0 {
-      every earlier in 0..@used.size {
-        not (is_in(@spans[period][..at], earlier) and @is_needed_for(period, earlier))
-      }
-    } else {
-      most > 1.0 and @is_needed_for(period, worst)
-    }
-
-    for budget in span.first..span.end {
-      invariant if most == 1.0 {
-        every earlier in 0..@used.size {
-          not ((is_in(@spans[period][..at], earlier) or span.first <= earlier < budget)
-            and @is_needed_for(period, earlier))
-        }
-      } else {
-        most > 1.0 and @is_needed_for(period, worst)
-      }
-
-      used = @used[budget] + loads[budget] * rise
-      if used > most { (worst, most) = (budget, used) }
-    }
-  }
-
-  worst
-}
-
 fn Faders.set_cut(edit self, period: Size, cut: Cut) {
   proved require period < @max_cuts.size and cut <= @max_cuts[period]
   proved require cut % @step == 0 or cut == @max_cuts[period]
@@ -424,77 +272,4 @@ fn Faders.set_cut(edit self, period: Size, cut: Cut) {
     gain(cut) - gain(@cuts[period]),
   )
   @cuts[period] = cut
-}
-
-simd fn add_scaled(edit totals: [F64], terms: [F64], spans: [Span], scale: F64) {
-  require totals.size == terms.size
-  proved require are_spans(spans, totals.size)
-  claim every i, total in totals {
-    identical(
-      total,
-      if is_in(spans, i) { (old totals)[i] + terms[i] * scale } else { (old totals)[i] },
-    )
-  }
-
-  for Span { first, end } in spans { add_each(edit totals[first..end], terms[first..end], scale) }
-}
-
-inline fn add_each(edit totals: [F64], terms: [F64], scale: F64) {
-  require totals.size == terms.size
-  claim every i, total in totals { identical(total, (old totals)[i] + terms[i] * scale) }
-
-  for i in 0..totals.size { totals[i] += terms[i] * scale }
-}
-
-simd fn would_break(used: [F64], loads: [F64], spans: [Span], rise: F64) -> Bool {
-  require used.size == loads.size
-  proved require are_spans(spans, used.size)
-  claim result == any i in 0..used.size { is_in(spans, i) and used[i] + loads[i] * rise > 1.0 }
-
-  for Span { first, end } in spans {
-    if would_break_any(used[first..end], loads[first..end], rise) { return true }
-  }
-
-  false
-}
-
-inline fn would_break_any(used: [F64], loads: [F64], rise: F64) -> Bool {
-  require used.size == loads.size
-  claim result == any i in 0..used.size { used[i] + loads[i] * rise > 1.0 }
-
-  for i in 0..used.size {
-    if used[i] + loads[i] * rise > 1.0 { return true }
-  }
-
-  false
-}
-
-// This is 0 if none is positive.
-simd fn largest(numbers: [F64]) -> F64 {
-  claim every number in numbers { not (number > result) }
-
-  var tops = [0.0; 16], at: Size = 0
-  while at + 16 <= numbers.size {
-    invariant at % 16 == 0 and at <= numbers.size and every top in tops { top >= 0.0 }
-    invariant every done in 0..at { not (numbers[done] > tops[done % 16]) }
-
-    for k in 0..16 { tops[k] = larger(numbers[at + k], tops[k]) }
-    at += 16
-  }
-
-  var most = 0.0
-  for rest in at..numbers.size {
-    invariant most >= 0.0 and every done in at..rest { not (numbers[done] > most) }
-
-    most = larger(numbers[rest], most)
-  }
-
-  for k in 0..16 {
-    invariant most >= 0.0 and every done in at..numbers.size { not (numbers[done] > most) }
-    invariant every done in 0..k { tops[done] <= most }
-
-    most = larger(tops[k], most)
-  }
-
-  most
 }
