@@ -88,6 +88,7 @@ fn search(
   var seen = Seen(festival.buildings.count(), soundscape.slots.starts.size)
   var was_repeat = false
   loop {
+    // Whenever the search ends, every budget holds and no period is cut for nothing.
     invariant faders.is_within_budgets() and faders.has_no_needless_cut()
     decreases (seen.unseen(), Int(not was_repeat))
 
